@@ -99,6 +99,10 @@ pub fn Request.load(self, contract: Contract) -> Int {
   @deliveries.sum(delivery => if delivery.contract == contract { delivery.quantity } else { 0 })
 }
 
+pub fn Request.is_within_contracts(self) -> Bool {
+  Contract.all.all(contract => @load(contract) <= contract.limit)
+}
+
 pub fn Request.fuel_at(self, source: Source) -> Int {
   @deliveries.sum(delivery => if delivery.route.source == source { delivery.fuel() } else { 0 })
 }

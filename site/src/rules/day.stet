@@ -1,0 +1,100 @@
+// One gas day: which cycle it has reached, and the requests that have been filed for it.
+import json { Json }
+import time
+import ./cycle { Cycle }
+import ./fuel { Quantity }
+import ./request { Contract, Delivery, Request }
+
+// A request as it was filed. `flowed_before` has what each of its deliveries had flowed by then.
+pub type Filing {
+  pub readonly cycle: Cycle,
+  pub readonly request: Request,
+  flowed_before: List<Quantity>,
+}
+  claim @request.is_balanced()
+  claim @request.is_within_contracts()
+  claim @flowed_before.size == @request.deliveries.size
+  claim every i in 0..@flowed_before.size { @flowed_before[i] <= @request.deliveries[i].quantity }
+
+pub Filing is Json
+
+// How much of a delivery has flowed by the cycle `now`, while this filing stands.
+fn Filing.flowed(self, id: Int, now: Cycle) -> Quantity {
+  require not @cycle.is_after(now)
+
+  position = @request.deliveries.find_where(delivery => delivery.id == id) else return 0
+  cycle.flowed(@request.deliveries[position].quantity, @flowed_before[position], @cycle, now)
+}
+
+// A delivery whose gas has begun to move, and how much of it has.
+pub data Moved { delivery: Delivery, flowed: Quantity }
+
+// Gas that has moved can't be taken back, sent another way or put on another contract.
+pub fn Moved.is_kept_by(self, revision: Request) -> Bool {
+  revised = revision.find(@delivery.id) else return false
+  revised.quantity >= @flowed
+    and revised.route == @delivery.route
+    and revised.contract == @delivery.contract
+}
+
+pub type Day {
+  pub readonly date: time.Date,
+  pub readonly cycle: Cycle = :timely,
+  pub readonly filings: List<Filing> = [],
+}
+  claim every filing in @filings { not filing.cycle.is_after(@cycle) }
+
+pub Day is Json
+
+pub fn Day.new(date: time.Date) -> Day { Day { date } }
+
+// The request that the pipeline is following, which is the latest to be filed.
+pub fn Day.standing(self) -> Request? { @filings.last()?.request }
+
+// How much of a delivery will have flowed by the time that a request filed now takes effect.
+pub fn Day.flowed(self, id: Int) -> Quantity {
+  filing = @filings.last() else return 0
+  filing.flowed(id, @cycle)
+}
+
+pub fn Day.moved(self) -> List<Moved> {
+  standing = @standing() else return []
+  standing.deliveries
+    .map(delivery => Moved { delivery, flowed: @flowed(delivery.id) })
+    .filter(moved => moved.flowed > 0)
+}
+
+pub fn Day.accepts(self, request: Request) -> Bool {
+  request.is_balanced()
+    and request.is_within_contracts()
+    and @moved().all(moved => moved.is_kept_by(request))
+}
+
+// Returns false, and changes nothing, if the request breaks a rule.
+pub fn Day.file(edit self, request: Request) -> Bool {
+  claim result == (old self).accepts(request)
+  claim if result { @standing() == request } else { identical(self, old self) }
+  claim @cycle == old @cycle and @date == old @date
+
+  // A revision never goes below what has flowed, whether by lowering a delivery or leaving it out.
+  claim if result {
+    every id: Int { (request.find(id)?.quantity else 0) >= (old self).flowed(id) }
+  }
+
+  // Nor does filing change the record of what has flowed, so two revisions can't do it in stages.
+  claim every id: Int { @flowed(id) == (old self).flowed(id) }
+
+  if not @accepts(request) { return false }
+  flowed_before = request.deliveries.map(delivery => @flowed(delivery.id))
+  @filings.push(Filing { cycle: @cycle, request, flowed_before })
+  true
+}
+
+// Moves on to a later cycle. The day never goes back to an earlier one.
+pub fn Day.advance(edit self, to: Cycle) {
+  claim @cycle == if to.is_after(old @cycle) { to } else { old @cycle }
+  claim identical(@filings, old @filings)
+  claim every id: Int { @flowed(id) >= (old self).flowed(id) }
+
+  if to.is_after(@cycle) { @cycle = to }
+}

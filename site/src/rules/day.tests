@@ -1,0 +1,78 @@
+import ./helpers { day_at, new_day, revised, sound_request }
+
+fn lakeport_at(quantity: Quantity) -> Request {
+  revised(sound_request(), 1, it => it.quantity = quantity)
+}
+
+test "a request that's a unit out of balance is refused" {
+  var day = new_day(), request = sound_request()
+  request.receipts.antelope += each(-1, 1)
+  expect not day.file(request)
+  expect day.standing() is none
+}
+
+test "a contract can be filled, but not by a unit more" {
+  var day = new_day()
+  expect not day.file(lakeport_at(22_001))
+  expect day.file(lakeport_at(22_000))
+}
+
+test "before the day starts, everything can be withdrawn" {
+  var day = day_at(:evening)
+  expect day.file(Request())
+}
+
+test "a revision can go down to what has flowed, and no further" {
+  var day = day_at(:intraday_1)
+  expect day.flowed(1) == 3_750
+  expect not day.file(lakeport_at(3_749))
+  expect day.file(lakeport_at(3_750))
+  day.advance(:intraday_3)
+  expect day.flowed(1) == 3_750
+}
+
+test "gas that has moved can't be dropped, rerouted or put on another contract" {
+  var day = day_at(:intraday_1), without = sound_request()
+  without.remove(2)
+  without.balance()
+  expect not day.file(without)
+  expect not day.file(revised(sound_request(), 2, it => it.route.source = :antelope))
+  expect not day.file(revised(sound_request(), 5, it => it.route.outlet = :lakeport))
+  expect not day.file(revised(lakeport_at(18_000), 7, it => {
+    it.quantity = 2_000
+    it.contract = :winter
+  }))
+
+  expect day.file(revised(sound_request(), 2, it => it.priority = 5))
+}
+
+test "after a revision, gas flows at the new rate" {
+  var day = day_at(:intraday_1)
+  expect day.file(lakeport_at(5_650))
+  day.advance(:intraday_2)
+
+  // The 1,900 that were left run at 100 an hour, for four hours.
+  expect day.flowed(1) == 4_150
+}
+
+test "a first request that's filed late has flowed only since then" {
+  var day = new_day()
+  day.advance(:intraday_2)
+  expect day.file(sound_request())
+  expect day.flowed(1) == 0
+  day.advance(:intraday_3)
+  expect day.flowed(1) == 4_800
+}
+
+test "the day doesn't go back" {
+  var day = day_at(:intraday_2)
+  day.advance(:evening)
+  expect day.cycle == :intraday_2
+}
+
+test "a saved day that breaks a rule isn't loaded" {
+  saved = json.encode(day_at(:intraday_1))
+  expect json.try_decode<Day>(saved) == day_at(:intraday_1)
+  expect json.try_decode<Day>(saved.replace("18219", "18220")) is none
+  expect json.try_decode<Day>(saved.replace("peaking", "winter")) is none
+}

@@ -86,6 +86,19 @@ pub fn Request.remove(edit self, id: Int) {
   _ = @deliveries.remove(position)
 }
 
+// A copy in which each delivery is smaller by the amount at its position in `cuts`.
+pub fn Request.reduced_by(self, cuts: [Quantity]) -> Request {
+  require cuts.size == @deliveries.size
+  require every i, delivery in @deliveries { cuts[i] <= delivery.quantity }
+
+  deliveries = List.filled_by(cuts.size, i => Delivery {
+    ..@deliveries[i],
+    quantity: @deliveries[i].quantity - cuts[i],
+  })
+
+  Request { receipts: @receipts, deliveries }
+}
+
 pub fn Request.received(self) -> Int { Source.all.sum(source => @receipts.at(source)) }
 pub fn Request.delivered(self) -> Int { @deliveries.sum(delivery => delivery.quantity) }
 pub fn Request.fuel(self) -> Int { @deliveries.sum(delivery => delivery.fuel()) }

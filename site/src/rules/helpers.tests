@@ -2,7 +2,6 @@ import time
 import ./cycle { Cycle }
 import ./day { Day }
 import ./example
-import ./fuel { Quantity }
 import ./request { Delivery, Request }
 
 pub fn new_day() -> Day { Day(time.Date { year: 2027, month: 1, day: 10 }) }

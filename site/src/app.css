@@ -1,0 +1,21 @@
+.page {
+  display: grid;
+  grid-template-columns: minmax(0, 1fr);
+  gap: 0.875rem;
+  max-width: 86rem;
+  margin-inline: auto;
+  padding: 0.875rem clamp(0.625rem, 2vw, 1.5rem) 3rem;
+}
+
+header {
+  display: flex;
+  flex-wrap: wrap;
+  align-items: center;
+  gap: 0.5rem 0.75rem;
+
+  hgroup { flex: 1 1 14rem }
+  h1 { margin: 0; font-size: 1.25rem; line-height: 1.2 }
+  p { margin: 0; color: var(--muted-foreground); font-size: 0.875rem }
+}
+
+.tools { display: flex; gap: 0.25rem }

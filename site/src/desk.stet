@@ -1,0 +1,71 @@
+// The shipper's desk: the gas day and the draft for it, which are saved in the browser. Other files
+// change them only through the functions here.
+import json { Json }
+import locale
+import storage
+import time
+import extra/undo
+import ./rules/day { Day }
+import ./rules/example
+import ./rules/request { Delivery, Request }
+
+// `next_id` is kept outside the draft, so that Undo can't give a filed delivery's id to a new one.
+data Saved { day: Day, draft: Request, next_id: Int }
+Saved is Json
+
+var history = undo.History<Request>.new()
+var first_visit = example_desk()
+
+live store = storage.slot("desk", @first_visit, on.outside_change: @history.clear())
+
+pub live today = @store.value.day
+pub live draft = @store.value.draft
+pub live can_undo = @history.can_undo()
+pub live can_redo = @history.can_redo()
+
+fn tomorrow() -> time.Date {
+  locale.local_date(Clock.now())?.plus_days(1) else panic("the device's clock is far off")
+}
+
+fn example_desk() -> Saved {
+  request = example.request()
+  Saved { day: Day(tomorrow()), draft: request, next_id: request.deliveries.size + 1 }
+}
+
+// Changes the draft, as one step for Undo.
+fn revise(change: pure fn(edit Request, Day)) {
+  before = @store.change(saved => {
+    unchanged = copy saved.draft
+    change(edit saved.draft, saved.day)
+    unchanged
+  })
+
+  if before != @draft { @history.record(before) }
+}
+
+pub fn undo() {
+  var request = @draft
+  if @history.undo(edit request) { @store.change(saved => saved.draft = request) }
+}
+
+pub fn redo() {
+  var request = @draft
+  if @history.redo(edit request) { @store.change(saved => saved.draft = request) }
+}
+
+// The delivery is given an id of its own.
+pub fn add_delivery(delivery: Delivery) {
+  id = @store.change(saved => replace(edit saved.next_id, saved.next_id + 1))
+  revise((request, _) => request.put(Delivery { ..delivery, id }))
+}
+
+pub fn change_delivery(id: Int, change: pure fn(edit Delivery)) {
+  revise((request, _) => {
+    // Another tab may have just removed it.
+    var delivery = request.find(id) else return
+    change(edit delivery)
+    request.put(delivery)
+  })
+}
+
+pub fn remove_delivery(id: Int) { revise((request, _) => request.remove(id)) }

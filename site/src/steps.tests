@@ -1,0 +1,13 @@
+// The steps that the page's tests share.
+import test_tabs { BrowserTab, css }
+
+pub const lakeport = "Lakeport City from Sage Basin"
+pub const fairview = "Fairview Town from Sage Basin"
+pub const glassworks = "Glassworks from Sage Basin"
+
+pub fn enter(tab: BrowserTab, field: Str, text: Str) {
+  tab.type(field, text)
+  tab.press("enter")
+}
+
+pub fn deliveries(tab: BrowserTab) -> List<Text> { tab.texts(css(".deliveries .route")) }

@@ -1,0 +1,14 @@
+.quantity {
+  width: 6.5rem;
+  font-weight: 600;
+  text-align: end;
+}
+
+.priority { border-inline-start: 7px solid var(--priority) }
+
+.route {
+  line-height: 1.25;
+
+  strong { font-weight: 600 }
+  small { display: block; color: var(--muted-foreground) }
+}

@@ -1,0 +1,58 @@
+// The controls and the wording that several parts of the page share.
+import widgets/toasts
+import ../rules/entry
+import ../rules/fuel { Quantity, Rate, max_quantity }
+import ../rules/request { Delivery, Priority, lowest_priority }
+
+pub const quantity_hint = "Enter a whole number from 0 to {max_quantity.with_commas()}."
+
+pub table priority_name(priority: Priority) -> Str {
+  1    => "Essential"
+  2    => "High"
+  3    => "Normal"
+  4    => "Low"
+  else => "First to go"
+}
+
+pub fn percent(rate: Rate) -> Text { "{rate / 100}.{(rate % 100).zero_pad(2)}%" }
+
+pub fn name_of(delivery: Delivery) -> Text {
+  "{delivery.route.outlet.label} from {delivery.route.source.label}"
+}
+
+// What's typed takes effect on Enter, or as the focus leaves. If it isn't a quantity, the field
+// goes back to what it held, and a toast says why.
+pub view QuantityField(quantity: Int, on.enter: Quantity, ...input) {
+  fn enter(typed: Str) {
+    if entry.quantity(typed) is some(entered) {
+      on.enter(entered)
+    } else {
+      toasts.show("That wasn't a quantity, so nothing changed. {quantity_hint}", kind: :error)
+    }
+  }
+
+  <input
+    class="quantity"
+    inputmode="numeric"
+    autocomplete="off"
+    value={quantity.with_commas()}
+    on.change={enter(value)}
+    ...
+  />
+}
+
+pub view PriorityField(priority: Priority, on.choose: Priority, ...select) {
+  <select class="priority priority-{priority}" value={priority} on.change={on.choose(value)} ...>
+    for choice in 1..=lowest_priority {
+      <option value="{choice}">"{choice} · {priority_name(choice)}"</option>
+    }
+  </select>
+}
+
+pub view RouteName(delivery: Delivery) {
+  <div class="route">
+    <strong>{delivery.route.outlet.label}</strong>
+    " "
+    <small>"from {delivery.route.source.label}"</small>
+  </div>
+}

@@ -1,0 +1,90 @@
+// The table in which the shipper edits the deliveries.
+import fields { Fields }
+import icons { Icon }
+import extra/data_table
+import ../desk
+import ../rules/fuel
+import ../rules/request { Contract, Delivery }
+import ./controls { PriorityField, QuantityField, RouteName, name_of, percent }
+import ./new_delivery { NewDelivery }
+
+data Row { name: Text, delivery: Delivery, fuel: Int, receipt: Int }
+Row is Fields
+
+fn row_for(delivery: Delivery) -> Row {
+  fuel = delivery.fuel()
+  Row { name: name_of(delivery), delivery, fuel, receipt: delivery.quantity + fuel }
+}
+
+pub view Deliveries() {
+  var is_adding = false
+
+  live columns = [
+    data_table.column("name", "Delivery"),
+    data_table.column("delivery.contract", "Contract"),
+    data_table.column("delivery.priority", "Priority"),
+    data_table.column("delivery.quantity", "Quantity"),
+    data_table.column("fuel", "Fuel"),
+    data_table.column("receipt", "To put in"),
+    data_table.actions_column("Remove"),
+  ]
+  live table =
+    data_table.table(desk.draft.deliveries.map(row_for), row => "{row.delivery.id}", @columns)
+
+  <section class="stack deliveries">
+    <div class="heading">
+      <div>
+        <h2>"Gas taken out"</h2>
+        <p>"Quantities are in dekatherms (Dth) for the whole day."</p>
+      </div>
+      <button disabled={desk.draft.is_full()} on.click={@is_adding = true}>
+        <Icon name={icons.plus}/>"Add a delivery"
+      </button>
+    </div>
+    <data_table.Table
+      table={@table}
+      label="Deliveries"
+      empty="There are no deliveries yet. Add one to begin."
+    >
+      view cell(row, field) { <Cell row={row} field={field}/> }
+    </data_table.Table>
+    if @table.page_count > 1 { <data_table.Footer table={@table}/> }
+    if @is_adding { <NewDelivery on.close={@is_adding = false}/> }
+  </section>
+}
+
+view Cell(row: Row, field: Str) {
+  delivery = row.delivery
+
+  match field {
+    "name" => <RouteName delivery={delivery}/>
+    "delivery.contract" => <select
+      aria-label="Contract for {row.name}"
+      value={delivery.contract}
+      on.change={desk.change_delivery(delivery.id, it => it.contract = value)}
+    >
+      for contract in Contract.all { <option value={contract.name}>{contract.label}</option> }
+    </select>
+    "delivery.priority" => <PriorityField
+      aria-label="Priority for {row.name}"
+      priority={delivery.priority}
+      on.choose={desk.change_delivery(delivery.id, it => it.priority = value)}
+    />
+    "delivery.quantity" => <QuantityField
+      aria-label="Quantity for {row.name}"
+      quantity={delivery.quantity}
+      on.enter={desk.change_delivery(delivery.id, it => it.quantity = value)}
+    />
+    "fuel" => <div class="figure fuel">
+      "{row.fuel.with_commas()} " <small>{percent(fuel.rate(delivery.route))}</small>
+    </div>
+    "receipt" => <span class="receipt">{row.receipt.with_commas()}</span>
+    else => <button
+      class="ghost icon"
+      aria-label="Remove {row.name}"
+      on.click={desk.remove_delivery(delivery.id)}
+    >
+      <Icon name={icons.trash_2}/>
+    </button>
+  }
+}

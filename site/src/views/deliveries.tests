@@ -1,0 +1,76 @@
+import test_tabs { css, open_tab, role }
+import ../steps { deliveries, enter, fairview, lakeport }
+
+with test_tabs
+
+test "each delivery shows its fuel, and what has to be put in for it" {
+  tab = open_tab("/")
+  expect tab.texts(css(".deliveries .fuel"))
+    == ["462 2.50%", "94 1.55%", "65 0.90%", "146 1.20%", "123 2.50%", "73 1.20%", "72 0.95%"]
+
+  enter(tab, "Quantity for {lakeport}", "9750")
+  expect tab.value("Quantity for {lakeport}") == "9,750"
+  expect tab.texts(css(".deliveries .receipt"))
+    == ["10,000", "6,094", "7,265", "12,146", "4,923", "6,073", "7,572"]
+}
+
+test "what isn't a quantity is turned down, with the reason" {
+  tab = open_tab("/")
+  enter(tab, "Quantity for {lakeport}", each("", "-1", "12.5", "lots", "1000000"))
+  expect tab.value("Quantity for {lakeport}") == "18,000"
+  expect tab.has_text(css(".toast"), "Enter a whole number from 0 to 999,999.")
+  expect tab.is_disabled("Undo")
+}
+
+test "a new delivery previews its fuel, and joins the table" {
+  tab = open_tab("/")
+  tab.click("Add a delivery")
+  tab.type("From", "Salt Dome")
+  tab.type("To", "Glassworks")
+  tab.type("Contract", "Peaking (2,500 free)")
+  tab.type(css("dialog .priority"), "4 · Low")
+  tab.type("Quantity to deliver, in Dth", "1,981")
+  expect tab.is_visible("Put in 2,000, of which 19 (0.95%) is kept as fuel.")
+  tab.click("Add")
+  expect deliveries(tab).last() == "Glassworks from Salt Dome"
+  expect tab.value("Contract for Glassworks from Salt Dome") == "peaking"
+  expect tab.value("Priority for Glassworks from Salt Dome") == "4"
+  expect tab.value("Quantity for Glassworks from Salt Dome") == "1,981"
+}
+
+test "a delivery can't be added without a quantity, or against the flow" {
+  tab = open_tab("/")
+  tab.click("Add a delivery")
+  tab.click("Add")
+  expect tab.is_visible("Enter a whole number from 0 to 999,999.")
+  tab.type("Quantity to deliver, in Dth", "5")
+  tab.type("From", "Salt Dome")
+  tab.type("To", "Mesa Power")
+  tab.click("Add")
+  expect tab.is_visible("Gas only flows east, so it can't reach Mesa Power from Salt Dome.")
+  tab.click("Cancel")
+  expect deliveries(tab).size == 7
+}
+
+test "changes can be undone and redone, by button or by key" {
+  tab = open_tab("/")
+  tab.type("Priority for {lakeport}", "5 · First to go")
+  tab.click("Remove {fairview}")
+  expect not deliveries(tab).has(fairview)
+  tab.click("Undo")
+  expect deliveries(tab)[1] == fairview
+  tab.press("ctrl+z")
+  expect tab.value("Priority for {lakeport}") == "1" and tab.is_disabled("Undo")
+  tab.click("Redo")
+  expect tab.value("Priority for {lakeport}") == "5"
+}
+
+test "two tabs share one draft, which outlasts a reload, and neither can undo the other's work" {
+  (first, second) = (open_tab("/"), open_tab("/"))
+  enter(first, "Quantity for {lakeport}", "100")
+  second.type("Contract for {fairview}", "Peaking")
+  expect first.is_disabled("Undo")
+  first.reload()
+  expect first.value("Quantity for {lakeport}") == "100"
+  expect first.value("Contract for {fairview}") == "peaking"
+}

@@ -14,7 +14,7 @@
   font-variant-numeric: tabular-nums;
 }
 
-body { background: var(--ground) }
+html, body { background: var(--ground) }
 
 /* A priority has the same color wherever it's shown. */
 .priority-1 { --priority: #6aa2ff }
@@ -24,6 +24,7 @@ body { background: var(--ground) }
 .priority-5 { --priority: #ffbf57 }
 
 .panel {
+  --background: var(--card);
   min-width: 0;
   padding: 1rem 1.25rem;
   border: 1px solid var(--border);

@@ -19,3 +19,28 @@ header {
 }
 
 .tools { display: flex; gap: 0.25rem }
+
+main {
+  display: grid;
+  grid-template-columns: minmax(0, 1fr) 20rem;
+  gap: 0.875rem;
+  align-items: start;
+}
+
+.form { --gap: 1.25rem }
+
+aside {
+  position: sticky;
+  top: 0.875rem;
+  display: grid;
+  gap: 0.875rem;
+}
+
+@media (max-width: 1060px) {
+  main { grid-template-columns: minmax(0, 1fr) }
+
+  aside {
+    position: static;
+    grid-template-columns: repeat(auto-fit, minmax(17rem, 1fr));
+  }
+}

@@ -6,7 +6,10 @@ import widgets/shortcuts
 import widgets/toasts
 import widgets/tooltips
 import ./desk
+import ./views/checks { Checks }
+import ./views/contracts { Contracts }
 import ./views/deliveries { Deliveries }
+import ./views/receipts { Receipts }
 
 type Command = undo | redo
 
@@ -28,7 +31,8 @@ view Page() {
   >
     <Masthead/>
     <main>
-      <div class="panel form"><Deliveries/></div>
+      <div class="panel stack form"><Deliveries/><Receipts/></div>
+      <aside><Checks/><Contracts/></aside>
     </main>
     <toasts.ToastList/>
     <tooltips.Tooltips/>

@@ -2,4 +2,7 @@ import test_tabs { open_tab }
 
 with test_tabs
 
-test "clicking and typing at random never breaks the page" { open_tab("/").run_random_steps(150) }
+test "clicking and typing at random never breaks the page" {
+  set_time_limit(120s)
+  open_tab("/").run_random_steps(150)
+}

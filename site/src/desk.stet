@@ -7,6 +7,9 @@ import time
 import extra/undo
 import ./rules/day { Day }
 import ./rules/example
+import ./rules/fuel { Quantity }
+import ./rules/network { Source }
+import ./rules/problems { Problem }
 import ./rules/request { Delivery, Request }
 
 // `next_id` is kept outside the draft, so that Undo can't give a filed delivery's id to a new one.
@@ -20,6 +23,7 @@ live store = storage.slot("desk", @first_visit, on.outside_change: @history.clea
 
 pub live today = @store.value.day
 pub live draft = @store.value.draft
+pub live open_problems = problems.all(@draft, @today)
 pub live can_undo = @history.can_undo()
 pub live can_redo = @history.can_redo()
 
@@ -69,3 +73,13 @@ pub fn change_delivery(id: Int, change: pure fn(edit Delivery)) {
 }
 
 pub fn remove_delivery(id: Int) { revise((request, _) => request.remove(id)) }
+
+pub fn set_receipt(source: Source, quantity: Quantity) {
+  revise((request, _) => request.receipts.set(source, quantity))
+}
+
+pub fn balance() { revise((request, _) => request.balance()) }
+
+pub fn mend(problem: Problem) {
+  revise((request, day) => problems.mend(edit request, problem, day))
+}

@@ -11,3 +11,11 @@ pub fn enter(tab: BrowserTab, field: Str, text: Str) {
 }
 
 pub fn deliveries(tab: BrowserTab) -> List<Text> { tab.texts(css(".deliveries .route")) }
+
+pub fn problems(tab: BrowserTab) -> List<Text> { tab.texts(css(".problem h3")) }
+
+// Mends the example's two mistakes.
+pub fn mend_example(tab: BrowserTab) {
+  tab.click("Move Glassworks to Annual")
+  tab.click("Put in 18,219")
+}

@@ -1,0 +1,105 @@
+// The running balance, and each problem with a button that mends it.
+import icons { Icon }
+import ../desk
+import ../rules/day { Moved }
+import ../rules/network { Source }
+import ../rules/problems { Problem }
+import ../rules/request { Contract }
+import ./controls { name_of }
+
+pub view Checks() {
+  request = desk.draft
+  left = request.received() - request.fuel() - request.delivered()
+
+  <section class="panel stack" id="checks" tabindex="-1">
+    <h2>"Balance " <small class="muted">"in Dth"</small></h2>
+    <dl class="ledger">
+      <div><dt>"Put in"</dt><dd>{request.received().with_commas()}</dd></div>
+      <div><dt>"− Kept as fuel"</dt><dd>{request.fuel().with_commas()}</dd></div>
+      <div><dt>"− Taken out"</dt><dd>{request.delivered().with_commas()}</dd></div>
+      <div class="total" class.bad={left != 0}>
+        <dt>
+          if left < 0 { "Short by" } else { "Left over" }
+        </dt>
+        <dd>{left.abs().with_commas()}</dd>
+      </div>
+    </dl>
+    <div class="stack problems" aria-live="polite">
+      for problem in desk.open_problems key subject(problem) { <ProblemCard problem={problem}/> }
+      if desk.open_problems.is_empty() {
+        <p class="clear good"><Icon name={icons.circle_check}/>"Every check passes."</p>
+      }
+    </div>
+  </section>
+}
+
+fn subject(problem: Problem) -> Text {
+  match problem {
+    :late(moved) => "{moved.delivery.id}"
+    :overloaded(contract) => contract.name
+    :unbalanced(source) => source.name
+  }
+}
+
+// `mend` is the label of the button that mends the problem, if one can.
+data Advice { title: Text, detail: Text, mend: Text? = none }
+
+view ProblemCard(problem: Problem) {
+  advice = match problem {
+    :late(moved) => on_late(moved)
+    :overloaded(contract) => on_overloaded(contract)
+    :unbalanced(source) => on_unbalanced(source)
+  }
+
+  <div class="problem">
+    <h3>{advice.title}</h3>
+    <p>{advice.detail}</p>
+    if advice.mend is some(label) {
+      <button class="small" on.click={desk.mend(problem)}>{label}</button>
+    }
+  </div>
+}
+
+fn on_late(moved: Moved) -> Advice {
+  (filed, flowed) = (moved.delivery, moved.flowed.with_commas())
+  title = "Too late for {name_of(filed)}"
+  drafted = desk.draft.find(filed.id) else return Advice {
+    title,
+    detail: "It's been removed, but {flowed} has already flowed.",
+    mend: "Bring it back at {flowed}",
+  }
+
+  if drafted.contract != filed.contract {
+    detail = "{flowed} has already flowed on the {filed.contract.label} contract."
+    return Advice { title, detail, mend: "Put it back on {filed.contract.label}" }
+  }
+
+  detail = "It asks for {drafted.quantity.with_commas()}, but {flowed} has already flowed."
+  Advice { title, detail, mend: "Raise it to {flowed}" }
+}
+
+fn on_overloaded(contract: Contract) -> Advice {
+  excess = desk.draft.load(contract) - contract.limit
+  title = "The {contract.label} contract is overloaded"
+  detail = "It's {excess.with_commas()} over its limit."
+  moved = problems.relief(desk.draft, desk.today, contract) else return Advice {
+    title,
+    detail: "{detail} Lower a delivery, or split it between contracts.",
+  }
+
+  Advice { title, detail, mend: "Move {moved.route.outlet.label} to {moved.contract.label}" }
+}
+
+fn on_unbalanced(source: Source) -> Advice {
+  (received, needed) = (desk.draft.receipts.at(source), desk.draft.needed_at(source))
+  gap = (received - needed).abs().with_commas()
+  Advice {
+    title: if received < needed {
+      "{source.label} is {gap} short"
+    } else {
+      "{source.label} has {gap} too much"
+    },
+    detail: "Its deliveries and their fuel come to {needed.with_commas()}.",
+    mend: "Put in {needed.with_commas()}",
+  }
+}

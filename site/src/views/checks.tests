@@ -1,0 +1,57 @@
+import test_tabs { css, open_tab }
+import ../steps { enter, fairview, glassworks, lakeport, mend_example, problems }
+
+with test_tabs
+
+test "the example opens with its totals and its two mistakes" {
+  tab = open_tab("/")
+  expect tab.texts(css(".ledger dd")) == ["62,316", "1,035", "61,500", "219"]
+  expect tab.texts(css(".total dt")) == ["Short by"]
+  expect problems(tab) == ["The Winter contract is overloaded", "Antelope Plant is 219 short"]
+  expect tab.is_visible("It's 2,800 over its limit.")
+  expect tab.texts(css(".contract p"))
+    == ["Annual 31,200 of 40,000", "Winter 22,800 of 20,000", "Peaking 7,500 of 10,000"]
+  expect tab.texts(css(".source .sum")) == [
+    "36,000 out + 744 fuel = 36,744",
+    "18,000 out + 219 fuel = 18,219",
+    "7,500 out + 72 fuel = 7,572",
+  ]
+  expect tab.texts(css(".source .status")) == ["Balanced", "219 short", "Balanced"]
+}
+
+test "each problem's button does what it says" {
+  tab = open_tab("/")
+  mend_example(tab)
+  expect tab.value("Contract for {glassworks}") == "annual"
+  expect tab.value("Put in at Antelope Plant") == "18,219"
+  expect tab.is_visible("Every check passes.")
+  expect tab.texts(css(".ledger dd")) == ["62,535", "1,035", "61,500", "0"]
+}
+
+test "totals that agree aren't enough, if the gas is at the wrong source" {
+  tab = open_tab("/")
+  tab.click("Move Glassworks to Annual")
+  enter(tab, "Put in at Salt Dome", "7,791")
+  expect tab.texts(css(".total dd")) == ["0"]
+  expect problems(tab) == ["Antelope Plant is 219 short", "Salt Dome has 219 too much"]
+  expect tab.texts(css(".source .status")) == ["Balanced", "219 short", "219 too much"]
+  tab.click("Balance all")
+  expect problems(tab) == [] and tab.is_disabled("Balance all")
+}
+
+test "a contract may be exactly full" {
+  tab = open_tab("/")
+  mend_example(tab)
+  enter(tab, "Quantity for {fairview}", "10,000")
+  tab.click("Balance all")
+  expect problems(tab) == []
+  enter(tab, "Quantity for {fairview}", "10,001")
+  expect tab.is_visible("It's 1 over its limit. Lower a delivery, or split it between contracts.")
+}
+
+test "an entry that's still being typed counts before a button is pressed" {
+  tab = open_tab("/")
+  tab.type("Quantity for {lakeport}", "9750")
+  tab.click("Balance all")
+  expect tab.value("Put in at Sage Basin") == "28,282"
+}

@@ -24,12 +24,14 @@ html, body { background: var(--ground) }
 .priority-5 { --priority: #ffbf57 }
 
 .panel {
-  --background: var(--card);
   min-width: 0;
   padding: 1rem 1.25rem;
   border: 1px solid var(--border);
   border-radius: 14px;
   background: var(--card);
+
+  tr { --row-background: var(--card) }
+  th { background: var(--card) }
 }
 
 h2 { margin: 0; font-size: 1.05rem }

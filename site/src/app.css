@@ -27,6 +27,7 @@ main {
   align-items: start;
 }
 
+.work { display: grid; grid-template-columns: minmax(0, 1fr); gap: 0.875rem }
 .form { --gap: 1.25rem }
 
 aside {

@@ -9,6 +9,7 @@ import ./desk
 import ./views/checks { Checks }
 import ./views/contracts { Contracts }
 import ./views/deliveries { Deliveries }
+import ./views/map { FlowMap }
 import ./views/receipts { Receipts }
 
 type Command = undo | redo
@@ -31,7 +32,10 @@ view Page() {
   >
     <Masthead/>
     <main>
-      <div class="panel stack form"><Deliveries/><Receipts/></div>
+      <div class="work">
+        <FlowMap/>
+        <div class="panel stack form"><Deliveries/><Receipts/></div>
+      </div>
       <aside><Checks/><Contracts/></aside>
     </main>
     <toasts.ToastList/>

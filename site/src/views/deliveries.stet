@@ -6,6 +6,7 @@ import ../desk
 import ../rules/fuel
 import ../rules/request { Contract, Delivery }
 import ./controls { PriorityField, QuantityField, RouteName, name_of, percent }
+import ./map
 import ./new_delivery { NewDelivery }
 
 data Row { name: Text, delivery: Delivery, fuel: Int, receipt: Int }
@@ -46,14 +47,23 @@ pub view Deliveries() {
       label="Deliveries"
       empty="There are no deliveries yet. Add one to begin."
     >
-      view cell(row, field) { <Cell row={row} field={field}/> }
+      view row(index, row) {
+        <data_table.TableRow
+          table={@table}
+          index={index}
+          row={row}
+          cell={Cell}
+          on.pointerenter={map.spotlight(row.record.delivery.id)}
+          on.pointerleave={map.spotlight(none)}
+        />
+      }
     </data_table.Table>
     if @table.page_count > 1 { <data_table.Footer table={@table}/> }
     if @is_adding { <NewDelivery on.close={@is_adding = false}/> }
   </section>
 }
 
-view Cell(row: Row, field: Str) {
+view Cell(row: Row, field: Text) {
   delivery = row.delivery
 
   match field {

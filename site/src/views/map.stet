@@ -1,0 +1,125 @@
+// The map of the pipeline, with the flow through every stretch.
+import ../desk
+import ../rules/network { Outlet, Source, Station }
+import ../rules/request { lowest_priority }
+import ./controls { percent, priority_name }
+import ./diagram { Pipe, Strand, main_line_y, most_thickness, station_width }
+
+// The delivery that the pointer is on in a table, whose strand stands out.
+var spotlit: Int? = none
+
+pub fn spotlight(id: Int?) { @spotlit = id }
+
+pub view FlowMap() {
+  live pipes = diagram.pipes(desk.draft)
+
+  <section class="map" aria-label="Flow through the pipeline">
+    <div class="scroller">
+      <svg viewBox="0 0 {diagram.width} {diagram.height}">
+        for pipe in @pipes { <Bundle pipe={pipe}/> }
+        for station in Station.all { <StationMark station={station}/> }
+        for source in Source.all { <SourceMark source={source}/> }
+        for outlet in Outlet.all { <OutletMark outlet={outlet}/> }
+        for pipe in @pipes { <FlowTag pipe={pipe}/> }
+      </svg>
+    </div>
+    <footer>
+      <p>"Dth through each stretch, after the fuel that each station keeps."</p>
+      <ul aria-label="Priorities">
+        for priority in 1..=lowest_priority {
+          <li class="priority-{priority}">"{priority} {priority_name(priority)}"</li>
+        }
+      </ul>
+    </footer>
+  </section>
+}
+
+view Bundle(pipe: Pipe) {
+  <g>
+    <path class="bare" d={pipe.ribbon.center_line()}/>
+    for strand in pipe.strands key strand.delivery.id { <StrandMark strand={strand}/> }
+    <Cap ribbon={pipe.ribbon} stretch={pipe.stretch}/>
+  </g>
+}
+
+view StrandMark(strand: Strand) {
+  (delivery, ribbon) = (strand.delivery, strand.ribbon)
+  is_dim = @spotlit is some(id) and id != delivery.id and desk.draft.find(id) is not none
+
+  <g class="strand priority-{delivery.priority}" class.is-dim={is_dim}>
+    <path class="gas" d={ribbon.outline()}/>
+    if ribbon.thickness > 3.0 { <path class="drift" d={ribbon.center_line()}/> }
+  </g>
+}
+
+// The meter at the far end of a feeder or a lateral.
+view Cap(ribbon: diagram.Ribbon, stretch: network.Stretch) {
+  top = match stretch {
+    :feeder(_) => ribbon.start
+    :trunk(_) => return
+    :lateral(_) => ribbon.end
+  }
+
+  <rect
+    class="cap"
+    x={top.x - 2.5}
+    y={top.y - 5.0}
+    width="5"
+    height={ribbon.thickness + 10.0}
+    rx="2.5"
+  />
+}
+
+view StationMark(station: Station) {
+  x = diagram.station_x(station)
+  reach = most_thickness / 2.0 + 4.0
+
+  <g class="station">
+    <rect
+      x={x - station_width / 2.0}
+      y={main_line_y - reach}
+      width={station_width}
+      height={2.0 * reach}
+      rx="5"
+    />
+    <text x={x} y={main_line_y + 4.0} transform="rotate(-90 {x} {main_line_y})">
+      {station.label}
+    </text>
+    <text class="note" x={x} y={main_line_y + reach + 15.0}>{percent(station.fuel_rate)}</text>
+  </g>
+}
+
+view SourceMark(source: Source) {
+  point = diagram.source_point(source)
+  received = desk.draft.receipts.at(source)
+
+  <g class="source-mark" class.is-off={received != desk.draft.needed_at(source)}>
+    <text x={point.x - 10.0} y={point.y - 3.0}>{source.label}</text>
+    <text class="note" x={point.x - 10.0} y={point.y + 13.0}>"{received.with_commas()} in"</text>
+  </g>
+}
+
+view OutletMark(outlet: Outlet) {
+  point = diagram.outlet_point(outlet)
+
+  <g class="outlet-mark">
+    <text x={point.x + 10.0} y={point.y + 5.0}>{outlet.label}</text>
+  </g>
+}
+
+view FlowTag(pipe: Pipe) {
+  middle = pipe.ribbon.middle()
+  flow = desk.draft.flow(pipe.stretch).with_commas()
+  half_width = 10.0 + 3.5 * F64(flow.size)
+
+  <g class="tag" role="img" aria-label="{pipe.stretch.label()}: {flow}">
+    <rect
+      x={middle.x - half_width}
+      y={middle.y - 11.0}
+      width={2.0 * half_width}
+      height="22"
+      rx="11"
+    />
+    <text x={middle.x} y={middle.y + 4.5}>{flow}</text>
+  </g>
+}

@@ -28,7 +28,20 @@ main {
 }
 
 .work { display: grid; grid-template-columns: minmax(0, 1fr); gap: 0.875rem }
-.form { --gap: 1.25rem }
+.form { --gap: 1rem; padding-top: 1rem }
+.steps { padding-top: 0.375rem }
+
+.number {
+  display: inline-grid;
+  place-items: center;
+  width: 1.4rem;
+  height: 1.4rem;
+  border-radius: 50%;
+  background: var(--muted);
+  font-size: 0.8125rem;
+}
+
+:global([aria-selected=true]) .number { background: var(--primary); color: var(--primary-foreground) }
 
 aside {
   position: sticky;

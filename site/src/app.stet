@@ -3,14 +3,17 @@
 import icons { Icon }
 import locale
 import widgets/shortcuts
+import widgets/tabs
 import widgets/toasts
 import widgets/tooltips
 import ./desk
+import ./trial { Step }
 import ./views/checks { Checks }
 import ./views/contracts { Contracts }
 import ./views/deliveries { Deliveries }
 import ./views/map { FlowMap }
 import ./views/receipts { Receipts }
+import ./views/trial_panel { TrialPanel }
 
 type Command = undo | redo
 
@@ -34,12 +37,36 @@ view Page() {
     <main>
       <div class="work">
         <FlowMap/>
-        <div class="panel stack form"><Deliveries/><Receipts/></div>
+        <Steps/>
       </div>
       <aside><Checks/><Contracts/></aside>
     </main>
     <toasts.ToastList/>
     <tooltips.Tooltips/>
+  </div>
+}
+
+view Steps() {
+  <div class="panel steps">
+    <tabs.Tabs
+      id="steps"
+      aria-label="Steps"
+      items={Step.all}
+      selected={trial.step}
+      on.select={trial.open(value)}
+    >
+      view label(step) {
+        <span class="number" aria-hidden="true">"{Int(step) + 1}"</span>{step.label}
+      }
+    </tabs.Tabs>
+    <tabs.Panel id="steps">
+      <div class="stack form">
+        match trial.step {
+          :write => { <Deliveries/><Receipts/> }
+          :trial => <TrialPanel/>
+        }
+      </div>
+    </tabs.Panel>
   </div>
 }
 

@@ -5,6 +5,7 @@ import locale
 import storage
 import time
 import extra/undo
+import ./rules/cutback { Restriction }
 import ./rules/day { Day }
 import ./rules/example
 import ./rules/fuel { Quantity }
@@ -82,4 +83,8 @@ pub fn balance() { revise((request, _) => request.balance()) }
 
 pub fn mend(problem: Problem) {
   revise((request, day) => problems.mend(edit request, problem, day))
+}
+
+pub fn cut_back(restriction: Restriction) {
+  revise((request, day) => request = cutback.cut_back(request, day, restriction))
 }

@@ -6,7 +6,7 @@ import ../desk
 import ../rules/fuel
 import ../rules/request { Contract, Delivery }
 import ./controls { PriorityField, QuantityField, RouteName, name_of, percent }
-import ./map
+import ./delivery_table { DeliveryTable }
 import ./new_delivery { NewDelivery }
 
 data Row { name: Text, delivery: Delivery, fuel: Int, receipt: Int }
@@ -42,23 +42,12 @@ pub view Deliveries() {
         <Icon name={icons.plus}/>"Add a delivery"
       </button>
     </div>
-    <data_table.Table
+    <DeliveryTable
       table={@table}
       label="Deliveries"
       empty="There are no deliveries yet. Add one to begin."
-    >
-      view row(index, row) {
-        <data_table.TableRow
-          table={@table}
-          index={index}
-          row={row}
-          cell={Cell}
-          on.pointerenter={map.spotlight(row.record.delivery.id)}
-          on.pointerleave={map.spotlight(none)}
-        />
-      }
-    </data_table.Table>
-    if @table.page_count > 1 { <data_table.Footer table={@table}/> }
+      cell={Cell}
+    />
     if @is_adding { <NewDelivery on.close={@is_adding = false}/> }
   </section>
 }

@@ -23,6 +23,9 @@ text { fill: var(--ink); font-size: 13.5px; font-weight: 600 }
 .strand.is-dim { opacity: 0.15 }
 .gas { fill: var(--priority); stroke: var(--night); stroke-width: 0.6 }
 
+.hatch { fill: var(--cut) }
+.lost { stroke: var(--cut); stroke-width: 0.8 }
+
 .drift {
   fill: none;
   stroke: #ffffffb0;
@@ -45,11 +48,16 @@ text { fill: var(--ink); font-size: 13.5px; font-weight: 600 }
 }
 
 .source-mark { text-anchor: end }
-.source-mark.is-off .note { fill: #ff8b93; font-weight: 600 }
+.is-off .note { fill: #ff8b93; font-weight: 600 }
 
 .tag {
+  outline: none;
+  cursor: pointer;
+
   rect { fill: var(--night); stroke: #7f97c2 }
   text { font-size: 12.5px; text-anchor: middle }
+  &:is(:hover, :focus-visible) rect { stroke: white; stroke-width: 3 }
+  &[aria-pressed=true] rect { fill: #c4232f; stroke: white }
 }
 
 footer {

@@ -2,6 +2,7 @@
 import ../desk
 import ../rules/network { Outlet, Source, Station }
 import ../rules/request { lowest_priority }
+import ../trial
 import ./controls { percent, priority_name }
 import ./diagram { Pipe, Strand, main_line_y, most_thickness, station_width }
 
@@ -16,6 +17,15 @@ pub view FlowMap() {
   <section class="map" aria-label="Flow through the pipeline">
     <div class="scroller">
       <svg viewBox="0 0 {diagram.width} {diagram.height}">
+        <pattern
+          id="hatch"
+          width="5"
+          height="5"
+          patternUnits="userSpaceOnUse"
+          patternTransform="rotate(45)"
+        >
+          <rect class="hatch" width="2" height="5"/>
+        </pattern>
         for pipe in @pipes { <Bundle pipe={pipe}/> }
         for station in Station.all { <StationMark station={station}/> }
         for source in Source.all { <SourceMark source={source}/> }
@@ -24,7 +34,13 @@ pub view FlowMap() {
       </svg>
     </div>
     <footer>
-      <p>"Dth through each stretch, after the fuel that each station keeps."</p>
+      <p>
+        if trial.is_showing {
+          "Flows as they'd be after the trial. Red stripes are gas that's cut."
+        } else {
+          "Dth through each stretch, after fuel. Press a figure to try a cut there."
+        }
+      </p>
       <ul aria-label="Priorities">
         for priority in 1..=lowest_priority {
           <li class="priority-{priority}">"{priority} {priority_name(priority)}"</li>
@@ -42,13 +58,19 @@ view Bundle(pipe: Pipe) {
   </g>
 }
 
+// What a trial would cut is hatched, along the whole of the delivery's route.
 view StrandMark(strand: Strand) {
   (delivery, ribbon) = (strand.delivery, strand.ribbon)
+  lost = ribbon.thickness * F64(trial.cut_from(delivery)) / F64(delivery.quantity)
+  kept = ribbon.slice(0.0, ribbon.thickness - lost)
   is_dim = @spotlit is some(id) and id != delivery.id and desk.draft.find(id) is not none
 
   <g class="strand priority-{delivery.priority}" class.is-dim={is_dim}>
-    <path class="gas" d={ribbon.outline()}/>
-    if ribbon.thickness > 3.0 { <path class="drift" d={ribbon.center_line()}/> }
+    <path class="gas" d={kept.outline()}/>
+    if kept.thickness > 3.0 { <path class="drift" d={kept.center_line()}/> }
+    if lost > 0.0 {
+      <path class="lost" fill="url(#hatch)" d={ribbon.slice(kept.thickness, lost).outline()}/>
+    }
   </g>
 }
 
@@ -86,14 +108,15 @@ view StationMark(station: Station) {
       {station.label}
     </text>
     <text class="note" x={x} y={main_line_y + reach + 15.0}>{percent(station.fuel_rate)}</text>
+    <text class="note" x={x} y={main_line_y + reach + 28.0}>"fuel"</text>
   </g>
 }
 
 view SourceMark(source: Source) {
   point = diagram.source_point(source)
-  received = desk.draft.receipts.at(source)
+  received = trial.outcome.receipts.at(source)
 
-  <g class="source-mark" class.is-off={received != desk.draft.needed_at(source)}>
+  <g class="source-mark" class.is-off={received != trial.outcome.needed_at(source)}>
     <text x={point.x - 10.0} y={point.y - 3.0}>{source.label}</text>
     <text class="note" x={point.x - 10.0} y={point.y + 13.0}>"{received.with_commas()} in"</text>
   </g>
@@ -101,18 +124,35 @@ view SourceMark(source: Source) {
 
 view OutletMark(outlet: Outlet) {
   point = diagram.outlet_point(outlet)
+  cut = desk.draft.flow(:lateral(outlet)) - trial.outcome.flow(:lateral(outlet))
 
-  <g class="outlet-mark">
-    <text x={point.x + 10.0} y={point.y + 5.0}>{outlet.label}</text>
+  <g class="outlet-mark" class.is-off={cut > 0}>
+    <text x={point.x + 10.0} y={point.y + if cut > 0 { -3.0 } else { 5.0 }}>
+      {outlet.label}
+    </text>
+    if cut > 0 {
+      <text class="note" x={point.x + 10.0} y={point.y + 13.0}>"loses {cut.with_commas()}"</text>
+    }
   </g>
 }
 
+// A stretch's flow, which is also the button that tries a cut there.
 view FlowTag(pipe: Pipe) {
   middle = pipe.ribbon.middle()
-  flow = desk.draft.flow(pipe.stretch).with_commas()
+  flow = trial.outcome.flow(pipe.stretch).with_commas()
   half_width = 10.0 + 3.5 * F64(flow.size)
 
-  <g class="tag" role="img" aria-label="{pipe.stretch.label()}: {flow}">
+  <g
+    class="tag"
+    role="button"
+    tabindex="0"
+    aria-label="{pipe.stretch.label()}: {flow}"
+    aria-pressed={trial.is_showing and pipe.stretch == trial.stretch}
+    data-tip="Try a cut from {pipe.stretch.label()}"
+    on.click={trial.restrict(pipe.stretch)}
+    on.keydown.enter={trial.restrict(pipe.stretch)}
+    on.keydown.space.prevent={trial.restrict(pipe.stretch)}
+  >
     <rect
       x={middle.x - half_width}
       y={middle.y - 11.0}

@@ -1,0 +1,52 @@
+// Which step of the form is open, and the cutback that's being tried. A trial is never saved, and
+// leaves the draft alone until it's applied.
+import ./desk
+import ./rules/cutback { Restriction }
+import ./rules/network { Stretch }
+import ./rules/request { Delivery }
+
+pub table Step | label: Str {
+  write        | "Request"
+  trial        | "Trial cutback"
+}
+
+pub var step = Step.write
+pub var stretch = Stretch.trunk(:middle)
+var chosen_limit: Size? = none
+
+pub live flow = desk.draft.flow(@stretch)
+
+// Until a limit is chosen, the stretch loses a fifth of its flow.
+pub live limit: Size = @chosen_limit else @flow * 4 / 5
+
+// A draft that contradicts what has flowed would give figures that couldn't come true.
+pub live is_blocked = desk.open_problems.any(problem => problem is :late(_))
+pub live is_showing = @step == :trial and not @is_blocked
+
+live restriction = Restriction { stretch: @stretch, limit: @limit }
+
+// The draft as the page should show it, which is cut back only during a trial.
+pub live outcome = if @is_showing {
+  cutback.cut_back(desk.draft, desk.today, @restriction)
+} else {
+  desk.draft
+}
+
+pub fn cut_from(delivery: Delivery) -> Int {
+  delivery.quantity - (@outcome.find(delivery.id)?.quantity else delivery.quantity)
+}
+
+pub fn open(chosen: Step) { @step = chosen }
+
+pub fn restrict(chosen: Stretch) {
+  if chosen != @stretch { (@stretch, @chosen_limit) = (chosen, none) }
+  @step = :trial
+}
+
+pub fn set_limit(chosen: Size) { @chosen_limit = chosen }
+
+pub fn apply() {
+  // The limit is pinned, or the trial would go on to cut a fifth of what's left.
+  @chosen_limit = @limit
+  desk.cut_back(@restriction)
+}

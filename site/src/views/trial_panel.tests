@@ -1,0 +1,76 @@
+import test_tabs { BrowserTab, css, open_tab }
+import ../steps { enter, glassworks, lakeport, problems }
+
+with test_tabs
+
+fn open_trial(limit: Str) -> BrowserTab {
+  tab = open_tab("/")
+  tab.click("Trial cutback")
+  enter(tab, "could carry only", limit)
+  tab
+}
+
+fn column(tab: BrowserTab, name: Str) -> Text { tab.texts(css(".trial .{name}")).join(" | ") }
+
+test "the table, the ladder and the map all show the same cut" {
+  tab = open_trial("32,000")
+  expect tab.is_visible("2 deliveries would shrink, by 8,800 in all.")
+  expect column(tab, "route strong")
+    .starts_with("Lakeport City | Elk River Power | Glassworks | Fertilizer Works")
+  expect column(tab, "asked") == "18,000 | 12,000 | 4,800 | 6,000 | 6,000 | 7,200 | 7,500"
+  expect column(tab, "cut") == "0 | 0 | −2,800 | −6,000 | 0 | 0 | 0"
+  expect column(tab, "left") == "18,000 | 12,000 | 2,000 | 0 | 6,000 | 7,200 | 7,500"
+  expect column(tab, "effect")
+    .starts_with("Kept in full | Kept in full | Partly cut | Stopped | Not on this stretch")
+  expect column(tab, "rung") == "Essential 18,000 | High 12,000 | Low 4,800 | First to go 6,000"
+  expect tab.texts(css(".tag")).join(" ")
+    == "26,000 32,000 27,500 33,200 12,000 7,500 7,200 6,000 12,000 0 25,500 2,000"
+  expect tab.texts(css(".outlet-mark .note")) == ["loses 6,000", "loses 2,800"]
+
+  // Glassworks is hatched on five stretches, and Fertilizer Works on three.
+  expect tab.count(css(".strand .lost")) == 8
+}
+
+test "a trial leaves the request alone" {
+  tab = open_trial("0")
+  tab.click("Request")
+  expect tab.value("Quantity for {lakeport}") == "18,000" and tab.is_disabled("Undo")
+  expect tab.count(css(".strand .lost")) == 0
+}
+
+test "raising a priority moves the cut to someone else" {
+  tab = open_trial("32,000")
+  tab.type("Priority for {glassworks}", "1 · Essential")
+  expect column(tab, "cut") == "0 | −2,800 | 0 | −6,000 | 0 | 0 | 0"
+}
+
+test "a stretch can be chosen on the map or from the list, and starts at four fifths" {
+  tab = open_tab("/")
+  tab.click("Millbrook to Lakeport City: 25,500")
+  expect tab.value("could carry only") == "20,400"
+  expect column(tab, "cut").starts_with("0 | −5,100 | 0")
+  tab.type("Limit", "25500")
+  expect tab.is_visible("All 25,500 fits, so nothing would be cut.")
+  expect tab.is_disabled("Apply this cut to my request")
+  tab.type("If this stretch", "Red Butte to Mesa Power")
+  expect tab.is_visible("1 delivery would shrink, by 1,440 in all.")
+}
+
+test "a stretch that carries nothing has nothing to cut" {
+  tab = open_tab("/")
+  tab.click("Remove {glassworks}")
+  tab.click("Millbrook to Glassworks: 0")
+  expect tab.is_visible("None of your gas uses this stretch, so nothing would be cut.")
+}
+
+test "applying a cut leaves a balanced request, happens once, and can be undone" {
+  tab = open_tab("/")
+  tab.click("Trial cutback")
+  tab.click("Apply this cut to my request")
+  expect tab.is_disabled("Apply this cut to my request") and problems(tab) == []
+  tab.click("Request")
+  expect tab.value("Quantity for {glassworks}") == "2,640"
+  expect tab.value("Put in at Antelope Plant") == "12,146"
+  tab.click("Undo")
+  expect tab.value("Quantity for {glassworks}") == "4,800"
+}

@@ -13,6 +13,7 @@ import ./views/contracts { Contracts }
 import ./views/deliveries { Deliveries }
 import ./views/map { FlowMap }
 import ./views/receipts { Receipts }
+import ./views/review { Review }
 import ./views/trial_panel { TrialPanel }
 
 type Command = undo | redo
@@ -64,6 +65,7 @@ view Steps() {
         match trial.step {
           :write => { <Deliveries/><Receipts/> }
           :trial => <TrialPanel/>
+          :file => <Review/>
         }
       </div>
     </tabs.Panel>

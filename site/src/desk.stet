@@ -25,6 +25,12 @@ live store = storage.slot("desk", @first_visit, on.outside_change: @history.clea
 pub live today = @store.value.day
 pub live draft = @store.value.draft
 pub live open_problems = problems.all(@draft, @today)
+pub live is_filed = @today.standing() == @draft
+
+// An empty request is worth filing only to withdraw an earlier one.
+live has_news = not @is_filed and not (@draft.deliveries.is_empty() and @today.filings.is_empty())
+
+pub live can_file = @has_news and @open_problems.is_empty()
 pub live can_undo = @history.can_undo()
 pub live can_redo = @history.can_redo()
 
@@ -87,4 +93,16 @@ pub fn mend(problem: Problem) {
 
 pub fn cut_back(restriction: Restriction) {
   revise((request, day) => request = cutback.cut_back(request, day, restriction))
+}
+
+pub fn discard_changes() {
+  revise((request, day) => request = day.standing() else return)
+}
+
+// Files the draft that the shipper can see. If another tab has just moved the day on, that may be
+// refused, and the page then shows why.
+pub fn file() {
+  if not @can_file { return }
+  request = @draft
+  _ = @store.change(saved => saved.day.file(request))
 }

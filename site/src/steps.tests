@@ -1,5 +1,5 @@
 // The steps that the page's tests share.
-import test_tabs { BrowserTab, css }
+import test_tabs { BrowserTab, css, open_tab }
 
 pub const lakeport = "Lakeport City from Sage Basin"
 pub const fairview = "Fairview Town from Sage Basin"
@@ -18,4 +18,13 @@ pub fn problems(tab: BrowserTab) -> List<Text> { tab.texts(css(".problem h3")) }
 pub fn mend_example(tab: BrowserTab) {
   tab.click("Move Glassworks to Annual")
   tab.click("Put in 18,219")
+}
+
+// Opens the page, mends the example and files it.
+pub fn open_filed() -> BrowserTab {
+  tab = open_tab("/")
+  mend_example(tab)
+  tab.click("Review it for filing")
+  tab.click("File this request")
+  tab
 }

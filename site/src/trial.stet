@@ -8,6 +8,7 @@ import ./rules/request { Delivery }
 pub table Step | label: Str {
   write        | "Request"
   trial        | "Trial cutback"
+  file         | "Review and file"
 }
 
 pub var step = Step.write

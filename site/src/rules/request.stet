@@ -27,6 +27,8 @@ pub data Delivery {
 
 pub fn Delivery.fuel(self) -> Size { fuel.needed(@quantity, fuel.rate(@route)) }
 
+pub fn Delivery.receipt(self) -> Int { @quantity + @fuel() }
+
 // What the shipper puts in at each source.
 pub data Receipts { sage_basin: Size = 0, antelope: Size = 0, salt_dome: Size = 0 }
 

@@ -5,6 +5,7 @@ import ../rules/day { Moved }
 import ../rules/network { Source }
 import ../rules/problems { Problem }
 import ../rules/request { Contract }
+import ../trial
 import ./controls { name_of }
 
 pub view Checks() {
@@ -28,6 +29,9 @@ pub view Checks() {
       for problem in desk.open_problems key subject(problem) { <ProblemCard problem={problem}/> }
       if desk.open_problems.is_empty() {
         <p class="clear good"><Icon name={icons.circle_check}/>"Every check passes."</p>
+        if desk.can_file and trial.step != :file {
+          <button class="primary" on.click={trial.open(:file)}>"Review it for filing"</button>
+        }
       }
     </div>
   </section>

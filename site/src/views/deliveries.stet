@@ -13,8 +13,7 @@ data Row { name: Text, delivery: Delivery, fuel: Int, receipt: Int }
 Row is Fields
 
 fn row_for(delivery: Delivery) -> Row {
-  fuel = delivery.fuel()
-  Row { name: name_of(delivery), delivery, fuel, receipt: delivery.quantity + fuel }
+  Row { name: name_of(delivery), delivery, fuel: delivery.fuel(), receipt: delivery.receipt() }
 }
 
 pub view Deliveries() {

@@ -1,0 +1,120 @@
+// The last step, where the shipper reads the request over and files it.
+import fields { Fields }
+import icons { Icon }
+import extra/data_table
+import ../desk
+import ../rules/request { Delivery }
+import ./controls { RouteName, name_of, priority_name }
+import ./delivery_table { DeliveryTable }
+import ./filings { Filings }
+
+pub view Review() {
+  <section class="stack review">
+    <Verdict/>
+    <Summary/>
+    if not desk.today.filings.is_empty() { <Filings/> }
+  </section>
+}
+
+view Verdict() {
+  (request, cycle) = (desk.draft, desk.today.cycle)
+  problem_count = desk.open_problems.size
+  is_revision = not desk.today.filings.is_empty()
+
+  <div class="verdict" class.is-filed={desk.is_filed} class.is-refused={problem_count > 0}>
+    <div role="status">
+      if problem_count > 0 {
+        <h2>"Mend {problem_count.with_noun("problem", "problems")} before you file"</h2>
+        <p><a href="#checks">"See what's wrong"</a></p>
+      } else if not desk.is_filed and not desk.can_file {
+        <h2>"There's nothing to file yet"</h2>
+        <p>"Add a delivery to begin."</p>
+      } else {
+        <h2>
+          if desk.is_filed {
+            "This request is on file"
+          } else {
+            "Ready for the {cycle.label} cycle"
+          }
+        </h2>
+        <p class="equation">
+          "{request.received().with_commas()} put in = {request.delivered().with_commas()} taken out + {request.fuel().with_commas()} fuel"
+        </p>
+      }
+    </div>
+    if desk.is_filed {
+      <Icon name={icons.badge_check} class="seal"/>
+    } else {
+      <div class="row">
+        if is_revision {
+          <button class="ghost" on.click={desk.discard_changes()}>"Discard changes"</button>
+        }
+        <button class="primary" disabled={not desk.can_file} on.click={desk.file()}>
+          if is_revision { "File this revision" } else { "File this request" }
+        </button>
+      </div>
+    }
+  </div>
+}
+
+data Row { name: Text, delivery: Delivery, fuel: Int, receipt: Int, change: Text }
+Row is Fields
+
+fn row_for(delivery: Delivery, change: Text) -> Row {
+  Row {
+    name: name_of(delivery),
+    delivery,
+    fuel: delivery.fuel(),
+    receipt: delivery.receipt(),
+    change,
+  }
+}
+
+// A delivery that's on file but has left the draft is listed too, since filing would withdraw it.
+fn rows() -> List<Row> {
+  standing = desk.today.standing() else return desk.draft.deliveries.map(it => row_for(it, ""))
+  withdrawn = standing.deliveries.filter(it => desk.draft.find(it.id) is none)
+  desk.draft.deliveries.map(it => row_for(it, change(standing.find(it.id), it)))
+    + withdrawn.map(it => row_for(Delivery { ..it, quantity: 0 }, "Withdrawn"))
+}
+
+fn change(on_file: Delivery?, drafted: Delivery) -> Text {
+  filed = on_file else return "New"
+  var was = List<Text>()
+  if filed.quantity != drafted.quantity { was.push(filed.quantity.with_commas()) }
+  if filed.contract != drafted.contract { was.push("on {filed.contract.label}") }
+  if filed.priority != drafted.priority { was.push("priority {filed.priority}") }
+  if was.is_empty() { "" } else { "Was {was.join(", ")}" }
+}
+
+view Summary() {
+  live listed = rows()
+  live columns = [
+    data_table.column("name", "Delivery"),
+    data_table.column("delivery.contract", "Contract"),
+    data_table.column("delivery.priority", "Priority"),
+    data_table.column("receipt", "Put in"),
+    data_table.column("fuel", "Fuel"),
+    data_table.column("delivery.quantity", "Taken out"),
+    data_table.column("change", "Change", hidden: @listed.all(row => row.change.is_empty())),
+  ]
+  live table = data_table.table(@listed, row => "{row.delivery.id}", @columns)
+
+  <DeliveryTable table={@table} label="The request" empty="There are no deliveries." cell={Cell}/>
+}
+
+view Cell(row: Row, field: Text) {
+  delivery = row.delivery
+
+  match field {
+    "name" => <RouteName delivery={delivery}/>
+    "delivery.contract" => <span class="on">{delivery.contract.label}</span>
+    "delivery.priority" => <span class="rank priority-{delivery.priority}">
+      "{delivery.priority} · {priority_name(delivery.priority)}"
+    </span>
+    "receipt" => <span class="receipt">{row.receipt.with_commas()}</span>
+    "fuel" => <span class="fuel">{row.fuel.with_commas()}</span>
+    "delivery.quantity" => <strong class="taken">{delivery.quantity.with_commas()}</strong>
+    else => if not row.change.is_empty() { <span class="badge primary change">{row.change}</span> }
+  }
+}

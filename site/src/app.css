@@ -13,7 +13,7 @@ header {
   align-items: center;
   gap: 0.5rem 0.75rem;
 
-  hgroup { flex: 1 1 14rem }
+  hgroup { flex: 1 1 10rem }
   h1 { margin: 0; font-size: 1.25rem; line-height: 1.2 }
   p { margin: 0; color: var(--muted-foreground); font-size: 0.875rem }
 }
@@ -51,6 +51,7 @@ aside {
 }
 
 @media (max-width: 1060px) {
+  .cycles { order: 1; width: 100% }
   main { grid-template-columns: minmax(0, 1fr) }
 
   aside {

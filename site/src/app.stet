@@ -2,6 +2,7 @@
 // views/, what it remembers is in desk.stet, and the rules that it keeps are in rules/.
 import icons { Icon }
 import locale
+import widgets/dialog
 import widgets/shortcuts
 import widgets/tabs
 import widgets/toasts
@@ -14,6 +15,7 @@ import ./views/deliveries { Deliveries }
 import ./views/map { FlowMap }
 import ./views/receipts { Receipts }
 import ./views/review { Review }
+import ./views/timeline { Timeline }
 import ./views/trial_panel { TrialPanel }
 
 type Command = undo | redo
@@ -42,6 +44,7 @@ view Page() {
       </div>
       <aside><Checks/><Contracts/></aside>
     </main>
+    <dialog.ConfirmDialog/>
     <toasts.ToastList/>
     <tooltips.Tooltips/>
   </div>
@@ -79,6 +82,7 @@ view Masthead() {
       <h1>"Daily gas shipping request"</h1>
       <p>"For the gas day of {locale.date(desk.today.date, :full)}"</p>
     </hgroup>
+    <div class="cycles"><Timeline/></div>
     <div class="tools">
       <button
         class="ghost icon"

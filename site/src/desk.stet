@@ -6,6 +6,7 @@ import storage
 import time
 import extra/undo
 import ./rules/cutback { Restriction }
+import ./rules/cycle { Cycle }
 import ./rules/day { Day }
 import ./rules/example
 import ./rules/fuel { Quantity }
@@ -105,4 +106,20 @@ pub fn file() {
   if not @can_file { return }
   request = @draft
   _ = @store.change(saved => saved.day.file(request))
+}
+
+// `date` is the day that the shipper was asked about, in case another tab has started a new one.
+pub fn advance(date: time.Date, cycle: Cycle) {
+  @store.change(saved => if saved.day.date == date { saved.day.advance(cycle) })
+}
+
+// Someone who's been away for a while doesn't have to step through the days that they missed.
+pub fn next_date() -> time.Date {
+  following = @today.date.plus_days(1) else panic("the calendar has run out")
+  soonest = tomorrow()
+  if following > soonest { following } else { soonest }
+}
+
+pub fn start_day(date: time.Date) {
+  @store.change(saved => if date > saved.day.date { saved.day = Day(date) })
 }

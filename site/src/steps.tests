@@ -28,3 +28,8 @@ pub fn open_filed() -> BrowserTab {
   tab.click("File this request")
   tab
 }
+
+pub fn move_on(tab: BrowserTab, cycle: Str) {
+  tab.click(cycle)
+  tab.click("Move on")
+}

@@ -3,3 +3,6 @@
 
   small { display: block; color: var(--muted-foreground) }
 }
+
+.flowed { display: inline-flex; align-items: center; gap: 0.25rem }
+.flowed:not(.bad) { color: var(--muted-foreground) }

@@ -9,11 +9,18 @@ import ./controls { PriorityField, QuantityField, RouteName, name_of, percent }
 import ./delivery_table { DeliveryTable }
 import ./new_delivery { NewDelivery }
 
-data Row { name: Text, delivery: Delivery, fuel: Int, receipt: Int }
+data Row { name: Text, delivery: Delivery, flowed: Int, fuel: Int, receipt: Int }
 Row is Fields
 
 fn row_for(delivery: Delivery) -> Row {
-  Row { name: name_of(delivery), delivery, fuel: delivery.fuel(), receipt: delivery.receipt() }
+  flowed = desk.today.flowed(delivery.id)
+  Row {
+    name: name_of(delivery),
+    delivery,
+    flowed,
+    fuel: delivery.fuel(),
+    receipt: delivery.receipt(),
+  }
 }
 
 pub view Deliveries() {
@@ -23,19 +30,28 @@ pub view Deliveries() {
     data_table.column("name", "Delivery"),
     data_table.column("delivery.contract", "Contract"),
     data_table.column("delivery.priority", "Priority"),
+    data_table.column("flowed", "Flowed", hidden: desk.today.moved().is_empty()),
     data_table.column("delivery.quantity", "Quantity"),
     data_table.column("fuel", "Fuel"),
     data_table.column("receipt", "To put in"),
     data_table.actions_column("Remove"),
   ]
-  live table =
-    data_table.table(desk.draft.deliveries.map(row_for), row => "{row.delivery.id}", @columns)
+  live table = data_table.table(
+    desk.draft.deliveries.map(it => row_for(it)),
+    row => "{row.delivery.id}",
+    @columns,
+  )
 
   <section class="stack deliveries">
     <div class="heading">
       <div>
         <h2>"Gas taken out"</h2>
-        <p>"Quantities are in dekatherms (Dth) for the whole day."</p>
+        <p>
+          "Quantities are in dekatherms (Dth) for the whole day."
+          if not desk.today.moved().is_empty() {
+            " What has flowed by {desk.today.cycle.takes_effect} is locked in."
+          }
+        </p>
       </div>
       <button disabled={desk.draft.is_full()} on.click={@is_adding = true}>
         <Icon name={icons.plus}/>"Add a delivery"
@@ -59,6 +75,7 @@ view Cell(row: Row, field: Text) {
     "delivery.contract" => <select
       aria-label="Contract for {row.name}"
       value={delivery.contract}
+      disabled={row.flowed > 0}
       on.change={desk.change_delivery(delivery.id, it => it.contract = value)}
     >
       for contract in Contract.all { <option value={contract.name}>{contract.label}</option> }
@@ -70,9 +87,14 @@ view Cell(row: Row, field: Text) {
     />
     "delivery.quantity" => <QuantityField
       aria-label="Quantity for {row.name}"
+      aria-invalid={delivery.quantity < row.flowed}
       quantity={delivery.quantity}
       on.enter={desk.change_delivery(delivery.id, it => it.quantity = value)}
     />
+    "flowed" => <span class="flowed" class.bad={delivery.quantity < row.flowed}>
+      if row.flowed > 0 { <Icon name={icons.lock}/> }
+      {row.flowed.with_commas()}
+    </span>
     "fuel" => <div class="figure fuel">
       "{row.fuel.with_commas()} " <small>{percent(fuel.rate(delivery.route))}</small>
     </div>
@@ -80,6 +102,7 @@ view Cell(row: Row, field: Text) {
     else => <button
       class="ghost icon"
       aria-label="Remove {row.name}"
+      disabled={row.flowed > 0}
       on.click={desk.remove_delivery(delivery.id)}
     >
       <Icon name={icons.trash_2}/>

@@ -1,0 +1,81 @@
+// The gas day's cycles. The page has no control room behind it, so the shipper moves the day on.
+import icons { Icon }
+import locale
+import widgets/dialog
+import ../desk
+import ../rules/cycle { Cycle, hours_in_day }
+import ../trial
+
+pub view Timeline() {
+  <div class="timeline" role="group" aria-label="Cycles">
+    for cycle in Cycle.all { <Stop cycle={cycle}/> }
+    <button class="plain next" on.click={await start_next_day()}>
+      <Icon name={icons.sunrise}/>"Next day"
+    </button>
+  </div>
+}
+
+view Stop(cycle: Cycle) {
+  now = desk.today.cycle
+  was_filed = desk.today.filings.any(filing => filing.cycle == cycle)
+
+  <button
+    class="plain stop"
+    aria-label={cycle.label}
+    aria-current={cycle == now}
+    disabled={not cycle.is_after(now)}
+    data-tip="Due by {cycle.due}, and in effect from {cycle.takes_effect}"
+    on.click={await move_to(cycle)}
+  >
+    <strong>
+      {cycle.label} if was_filed { <Icon name={icons.check} class="filed"/> }
+    </strong>
+    <small>
+      if cycle.hours_gone == 0 { "The day before" } else { "{cycle.hours_gone} hours gone" }
+    </small>
+  </button>
+}
+
+fn move_to(cycle: Cycle) {
+  date = desk.today.date
+  question = "Move on to {cycle.label}?"
+  if await dialog.confirm(
+    question,
+    "{consequence(cycle)} The day can't go back.",
+    accept: "Move on",
+  ) {
+    desk.advance(date, cycle)
+    trial.open(:write)
+  }
+}
+
+fn consequence(cycle: Cycle) -> Text {
+  if desk.today.filings.is_empty() {
+    return "Nothing has been filed, so no gas can flow before {cycle.takes_effect}."
+  }
+
+  flowing = if cycle.hours_gone == 0 {
+    "No gas will have flowed, so anything can still be revised."
+  } else {
+    "By {cycle.takes_effect}, {cycle.hours_gone} of the day's {hours_in_day} hours will have flowed, and that gas can't be taken back."
+  }
+
+  if desk.is_filed {
+    flowing
+  } else {
+    "{flowing} Your latest changes aren't filed, so the pipeline won't follow them."
+  }
+}
+
+fn start_next_day() {
+  date = desk.next_date()
+  detail = "Your deliveries carry over as a draft. What was filed for this day is cleared, so download anything that you need first."
+  if await dialog.confirm(
+    "Start the request for {locale.date(date, :long)}?",
+    detail,
+    accept: "Start",
+  ) {
+    desk.start_day(date)
+    trial.open(:write)
+  }
+}

@@ -1,0 +1,114 @@
+import test_tabs { BrowserTab, css, open_tab, wait }
+import ../steps {
+  deliveries, enter, fairview, glassworks, lakeport, mend_example, move_on, open_filed, problems,
+}
+
+with test_tabs
+
+fn flowed(tab: BrowserTab) -> Text { tab.texts(css(".deliveries .flowed")).join(" ") }
+fn current(tab: BrowserTab) -> List<Text> { tab.texts(css(".stop[aria-current=true] strong")) }
+
+fn file_revision(tab: BrowserTab) {
+  tab.click("Balance all")
+  tab.click("Review it for filing")
+  tab.click("File this revision")
+}
+
+test "the day moves on only if that's confirmed, and never goes back" {
+  tab = open_filed()
+  tab.click("Intraday 2")
+  expect tab.has_text(css("dialog"), "By 6 pm, 9 of the day's 24 hours will have flowed")
+  tab.click("Cancel")
+  expect current(tab) == ["Timely"]
+  move_on(tab, "Intraday 2")
+  tab.reload()
+  expect current(tab) == ["Intraday 2"] and tab.is_disabled("Intraday 1")
+  expect flowed(tab) == "6,750 2,250 2,700 4,500 1,800 2,250 2,813"
+  expect tab.is_disabled("Remove {lakeport}") and tab.is_disabled("Contract for {lakeport}")
+}
+
+test "a revision below what has flowed is caught, and can be raised to it" {
+  tab = open_filed()
+  move_on(tab, "Intraday 1")
+  enter(tab, "Quantity for {lakeport}", "3,749")
+  tab.click("Balance all")
+  expect problems(tab) == ["Too late for {lakeport}"]
+  expect tab.is_visible("It asks for 3,749, but 3,750 has already flowed.")
+  tab.click("Review and file")
+  expect tab.is_disabled("File this revision")
+  tab.click("Trial cutback")
+  expect tab.has_text(css(".alert"), "contradicts gas that has already flowed")
+  tab.click("Raise it to 3,750")
+  tab.click("Request")
+  file_revision(tab)
+  move_on(tab, "Intraday 3")
+  expect flowed(tab).starts_with("3,750 3,250")
+}
+
+test "changes that were never filed are caught once the gas has moved" {
+  tab = open_filed()
+  tab.click("Request")
+  tab.click("Remove {fairview}")
+  tab.type("Contract for {glassworks}", "Peaking")
+  tab.click("Intraday 1")
+  expect tab.has_text(css("dialog"), "Your latest changes aren't filed")
+  tab.click("Move on")
+  tab.click("Bring it back at 1,250")
+  tab.click("Put it back on Annual")
+  expect deliveries(tab).has(fairview) and problems(tab) == ["Sage Basin has 4,824 too much"]
+}
+
+test "Undo can't get round gas that has flowed" {
+  tab = open_filed()
+  move_on(tab, "Intraday 1")
+  tab.click("Undo")
+  tab.click("Undo")
+  expect problems(tab).has("Too late for {glassworks}")
+}
+
+test "a trial spares what has flowed, and says if the limit can't be met" {
+  tab = open_filed()
+  move_on(tab, "Intraday 2")
+  tab.click("Trial cutback")
+  enter(tab, "could carry only", "15,000")
+  expect tab.is_visible(
+    "4 deliveries would shrink, by 25,500 in all. The stretch would still be 300 over, since 15,300 has already flowed."
+  )
+  expect tab.texts(css(".trial .left"))[..4] == ["6,750", "4,500", "1,800", "2,250"]
+  expect tab.count(css(".effect", text: "Cut to what has flowed")) == 4
+  expect tab.texts(css(".rung"))[..2] == ["Flowed 15,300", "Essential 11,250"]
+}
+
+test "if nothing was filed, nothing has flowed" {
+  tab = open_tab("/")
+  move_on(tab, "Intraday 3")
+  tab.click("Remove {lakeport}")
+  expect flowed(tab) == ""
+}
+
+test "the next day starts from this one's deliveries, with nothing filed or flowed" {
+  tab = open_filed()
+  move_on(tab, "Intraday 3")
+  tab.click("Next day")
+  tab.click("Start")
+  expect tab.is_visible("For the gas day of Wednesday, March 3, 2027")
+  expect current(tab) == ["Timely"] and flowed(tab) == "" and deliveries(tab).size == 7
+  tab.click("Review and file")
+  expect tab.is_visible("Ready for the Timely cycle")
+}
+
+test "after a week away, the next day is tomorrow" {
+  tab = open_filed()
+  wait(168h)
+  tab.click("Next day")
+  expect tab.is_visible("Start the request for March 9, 2027?")
+}
+
+test "a question that's left open doesn't act on the day that another tab starts" {
+  (first, second) = (open_filed(), open_tab("/"))
+  first.click("Intraday 3")
+  second.click("Next day")
+  second.click("Start")
+  first.click("Move on")
+  expect current(first) == ["Timely"]
+}

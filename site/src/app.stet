@@ -12,6 +12,7 @@ import ./trial { Step }
 import ./views/checks { Checks }
 import ./views/contracts { Contracts }
 import ./views/deliveries { Deliveries }
+import ./views/help { Help }
 import ./views/map { FlowMap }
 import ./views/receipts { Receipts }
 import ./views/review { Review }
@@ -76,6 +77,8 @@ view Steps() {
 }
 
 view Masthead() {
+  var is_helping = false
+
   <header>
     <img src="/icon.svg" alt="" width="40" height="40"/>
     <hgroup>
@@ -102,6 +105,15 @@ view Masthead() {
       >
         <Icon name={icons.redo_2}/>
       </button>
+      <button
+        class="ghost icon"
+        aria-label="How it works"
+        data-tip="How it works"
+        on.click={@is_helping = true}
+      >
+        <Icon name={icons.circle_question_mark}/>
+      </button>
     </div>
   </header>
+  if @is_helping { <Help on.close={@is_helping = false}/> }
 }

@@ -19,7 +19,7 @@ data Saved { day: Day, draft: Request, next_id: Int }
 Saved is Json
 
 var history = undo.History<Request>.new()
-var first_visit = example_desk()
+var first_visit = new_desk(example.request())
 
 live store = storage.slot("desk", @first_visit, on.outside_change: @history.clear())
 
@@ -32,6 +32,7 @@ pub live is_filed = @today.standing() == @draft
 live has_news = not @is_filed and not (@draft.deliveries.is_empty() and @today.filings.is_empty())
 
 pub live can_file = @has_news and @open_problems.is_empty()
+pub live is_first_visit = @store.found is none
 pub live can_undo = @history.can_undo()
 pub live can_redo = @history.can_redo()
 
@@ -39,9 +40,14 @@ fn tomorrow() -> time.Date {
   locale.local_date(Clock.now())?.plus_days(1) else panic("the device's clock is far off")
 }
 
-fn example_desk() -> Saved {
-  request = example.request()
-  Saved { day: Day(tomorrow()), draft: request, next_id: request.deliveries.size + 1 }
+fn new_desk(draft: Request) -> Saved {
+  last_id = draft.deliveries.map(delivery => delivery.id).max() else 0
+  Saved { day: Day(tomorrow()), draft, next_id: last_id + 1 }
+}
+
+pub fn start_over(draft: Request) {
+  @store.set(new_desk(draft))
+  @history.clear()
 }
 
 // Changes the draft, as one step for Undo.

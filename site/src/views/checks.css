@@ -18,6 +18,7 @@ h2 small { font-weight: 400 }
   font-weight: 650;
 }
 
+.welcome { margin: 0; color: var(--muted-foreground); font-size: 0.875rem }
 .problems { --gap: 0.5rem }
 
 .problem, .clear {

@@ -25,6 +25,11 @@ pub view Checks() {
         <dd>{left.abs().with_commas()}</dd>
       </div>
     </dl>
+    if desk.is_first_visit {
+      <p class="welcome">
+        "This example has two mistakes. Mend them, try a cutback, and then file it."
+      </p>
+    }
     <div class="stack problems" aria-live="polite">
       for problem in desk.open_problems key subject(problem) { <ProblemCard problem={problem}/> }
       if desk.open_problems.is_empty() {

@@ -1,0 +1,50 @@
+// What the page is for, what its words mean, and a way to start over.
+import widgets/dialog
+import ../desk
+import ../rules/example
+import ../rules/request { Request }
+import ../trial
+
+pub view Help(on.close) {
+  fn start_over(request: Request) {
+    detail = "Your draft and everything that you've filed will be erased."
+    if await dialog.confirm("Start over?", detail, accept: "Start over", is_destructive: true) {
+      desk.start_over(request)
+      trial.open(:write)
+      await on.close()
+    }
+  }
+
+  <dialog.Sheet side={:right} aria-label="How it works" on.close={on.close()}>
+    <div class="stack">
+      <div class="heading">
+        <h2>"How it works"</h2>
+        <button class="small" on.click={on.close()}>"Close"</button>
+      </div>
+      <p>
+        "You're a shipper on a made-up pipeline. Each day, you tell its control room where your gas will enter and leave, in dekatherms (Dth)."
+      </p>
+      <Topic title="Fuel">
+        "Each station that a delivery passes keeps a share of what's put in, to run its compressors. So at 2.50%, you put in 10,000 to take out 9,750."
+      </Topic>
+      <Topic title="Contracts">
+        "Each delivery travels on one contract, which has a daily limit. Any contract can be used on any route, and fuel doesn't count against it."
+      </Topic>
+      <Topic title="Cutbacks">
+        "If a stretch can't carry everything, priority 5 is cut first and priority 1 last. Equal priorities lose the same share of what has yet to flow. Deliveries that don't use the stretch are untouched."
+      </Topic>
+      <Topic title="Cycles">
+        "The gas day runs for 24 hours from 9 am. File your request, and then choose a later cycle at the top of the page to let time pass. Gas flows evenly, and a revision can't go below what has gone."
+      </Topic>
+      <Topic title="Starting over">"Your work is saved in this browser, and nowhere else."</Topic>
+      <div class="row">
+        <button on.click={await start_over(Request())}>"Start with an empty form"</button>
+        <button on.click={await start_over(example.request())}>"Start with the example"</button>
+      </div>
+    </div>
+  </dialog.Sheet>
+}
+
+view Topic(title: Str, children: view()) {
+  <div><h3>{title}</h3><p class="muted">children()</p></div>
+}

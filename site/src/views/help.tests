@@ -1,0 +1,35 @@
+import test_tabs { css, open_tab }
+import ../steps { deliveries, mend_example, move_on, open_filed, problems }
+
+with test_tabs
+
+test "the example is introduced until it's changed" {
+  tab = open_tab("/")
+  expect tab.is_visible(css(".welcome"))
+  mend_example(tab)
+  expect not tab.is_visible(css(".welcome"))
+}
+
+test "starting over asks first, and then erases the day" {
+  tab = open_filed()
+  move_on(tab, "Intraday 1")
+  tab.click("How it works")
+  tab.click("Start with an empty form")
+  tab.click("Cancel")
+  expect deliveries(tab).size == 7
+  tab.click("Start with an empty form")
+  tab.click("Start over")
+  expect deliveries(tab) == [] and problems(tab) == [] and tab.is_disabled("Undo")
+  expect tab.texts(css(".stop[aria-current=true] strong")) == ["Timely"]
+}
+
+test "a delivery that's added after starting over doesn't take another's place" {
+  tab = open_filed()
+  tab.click("How it works")
+  tab.click("Start with the example")
+  tab.click("Start over")
+  tab.click("Add a delivery")
+  tab.type("Quantity to deliver, in Dth", "5")
+  tab.click("Add")
+  expect deliveries(tab).size == 8
+}

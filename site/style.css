@@ -6,6 +6,7 @@
 :root {
   --radius: 8px;
   --font-size: 15px;
+  --card: light-dark(#fff, #131c2b);
   --night: #0d1b33;
   --cut: #ff5a66;
   --good: light-dark(#0d7a4c, #5fdba3);

@@ -50,7 +50,7 @@ aside {
   gap: 0.875rem;
 }
 
-@media (max-width: 1060px) {
+@media (max-width: 1160px) {
   .cycles { order: 1; width: 100% }
   main { grid-template-columns: minmax(0, 1fr) }
 
@@ -58,4 +58,11 @@ aside {
     position: static;
     grid-template-columns: repeat(auto-fit, minmax(17rem, 1fr));
   }
+}
+
+@media (max-width: 480px) {
+  header img, .number { display: none }
+  header h1 { font-size: 1.05rem }
+  header p { font-size: 0.75rem }
+  .tools { gap: 0 }
 }

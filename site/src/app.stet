@@ -9,7 +9,7 @@ import widgets/toasts
 import widgets/tooltips
 import ./desk
 import ./trial { Step }
-import ./views/checks { Checks }
+import ./views/checks { Checks, ProblemBar }
 import ./views/contracts { Contracts }
 import ./views/deliveries { Deliveries }
 import ./views/help { Help }
@@ -45,6 +45,7 @@ view Page() {
       </div>
       <aside><Checks/><Contracts/></aside>
     </main>
+    <ProblemBar/>
     <dialog.ConfirmDialog/>
     <toasts.ToastList/>
     <tooltips.Tooltips/>

@@ -42,3 +42,24 @@ h2 small { font-weight: 400 }
   background: color-mix(in srgb, var(--good) 10%, transparent);
   font-weight: 600;
 }
+
+.problem-bar {
+  position: sticky;
+  bottom: 0.75rem;
+  z-index: 5;
+  display: none;
+  align-items: center;
+  justify-self: center;
+  gap: 0.375rem;
+  padding: 0.5rem 1rem;
+  border-radius: 2rem;
+  background: #c4232f;
+  box-shadow: 0 2px 10px #0005;
+  color: white;
+  font-weight: 600;
+  text-decoration: none;
+}
+
+@media (max-width: 1160px) {
+  .problem-bar { display: flex }
+}

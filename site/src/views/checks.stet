@@ -42,6 +42,17 @@ pub view Checks() {
   </section>
 }
 
+// On a narrow screen the checks are below the form, so this stays in sight and leads to them.
+pub view ProblemBar() {
+  count = desk.open_problems.size
+
+  if count > 0 {
+    <a class="problem-bar" href="#checks">
+      "{count.with_noun("problem", "problems")} to mend"<Icon name={icons.arrow_down}/>
+    </a>
+  }
+}
+
 fn subject(problem: Problem) -> Text {
   match problem {
     :late(moved) => "{moved.delivery.id}"

@@ -1,5 +1,5 @@
 .quantity {
-  width: 6.5rem;
+  width: 6rem;
   font-weight: 600;
   text-align: end;
 }
@@ -10,5 +10,5 @@
   line-height: 1.25;
 
   strong { font-weight: 600 }
-  small { display: block; color: var(--muted-foreground) }
+  small { display: block; color: var(--muted-foreground); font-weight: 400 }
 }

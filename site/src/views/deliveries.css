@@ -6,3 +6,7 @@
 
 .flowed { display: inline-flex; align-items: center; gap: 0.25rem }
 .flowed:not(.bad) { color: var(--muted-foreground) }
+
+@media (max-width: 640px) {
+  .figure small { display: inline }
+}

@@ -26,14 +26,17 @@ fn row_for(delivery: Delivery) -> Row {
 pub view Deliveries() {
   var is_adding = false
 
+  live is_flowing = not desk.today.moved().is_empty()
+
+  // There isn't room for every column, so "Flowed" takes the place of "To put in".
   live columns = [
     data_table.column("name", "Delivery"),
     data_table.column("delivery.contract", "Contract"),
     data_table.column("delivery.priority", "Priority"),
-    data_table.column("flowed", "Flowed", hidden: desk.today.moved().is_empty()),
+    data_table.column("flowed", "Flowed", hidden: not @is_flowing),
     data_table.column("delivery.quantity", "Quantity"),
     data_table.column("fuel", "Fuel"),
-    data_table.column("receipt", "To put in"),
+    data_table.column("receipt", "To put in", hidden: @is_flowing, cell_class: "wide-only"),
     data_table.actions_column("Remove"),
   ]
   live table = data_table.table(
@@ -48,7 +51,7 @@ pub view Deliveries() {
         <h2>"Gas taken out"</h2>
         <p>
           "Quantities are in dekatherms (Dth) for the whole day."
-          if not desk.today.moved().is_empty() {
+          if @is_flowing {
             " What has flowed by {desk.today.cycle.takes_effect} is locked in."
           }
         </p>

@@ -40,6 +40,7 @@ pub view FlowMap() {
         } else {
           "Dth through each stretch, after fuel. Press a figure to try a cut there."
         }
+        <span class="narrow-only">" Swipe to see the rest."</span>
       </p>
       <ul aria-label="Priorities">
         for priority in 1..=lowest_priority {

@@ -39,3 +39,8 @@ button {
 }
 
 .next { display: flex; align-items: center; justify-content: center; gap: 0.375rem }
+
+@media (max-width: 680px) {
+  .timeline { display: grid; grid-template-columns: repeat(3, 1fr) }
+  button { padding-inline: 0.25rem }
+}

@@ -8,8 +8,15 @@
 
   label { display: flex; flex-wrap: wrap; align-items: center; gap: 0.25rem 0.5rem }
   select { width: auto }
-  button { margin-inline-start: auto }
 }
 
-.verdict { margin: 0; font-weight: 600 }
+.verdict {
+  display: flex;
+  flex-wrap: wrap;
+  align-items: center;
+  gap: 0.5rem 1rem;
+
+  p { flex: 1 1 16rem; max-width: none; margin: 0; font-weight: 600 }
+}
+
 .left { font-weight: 600 }

@@ -36,16 +36,14 @@ pub view TrialPanel() {
       <label>
         "could carry only" <QuantityField quantity={trial.limit} on.enter={trial.set_limit(value)}/>
       </label>
-      <button
-        class="end"
-        disabled={trial.outcome.deliveries == desk.draft.deliveries}
-        on.click={apply()}
-      >
+    </div>
+    if trial.flow > 0 { <Ladder/> }
+    <div class="verdict">
+      <p role="status">{verdict()}</p>
+      <button disabled={trial.outcome.deliveries == desk.draft.deliveries} on.click={apply()}>
         <Icon name={icons.scissors}/>"Apply this cut to my request"
       </button>
     </div>
-    if trial.flow > 0 { <Ladder/> }
-    <p class="verdict" role="status">{verdict()}</p>
     <Outcomes/>
   </section>
 }

@@ -2,6 +2,8 @@
 // first two close the day before. The other three revise a day whose gas is already moving.
 import ./fuel { Quantity }
 
+must not panic
+
 pub const hours_in_day = 24
 
 // `hours_gone` is how much of the day has passed when a request from that cycle takes effect.

@@ -5,6 +5,8 @@ import ./cycle { Cycle }
 import ./fuel { Quantity }
 import ./request { Contract, Delivery, Request }
 
+must not panic
+
 // A request as it was filed. `flowed_before` has what each of its deliveries had flowed by then.
 pub type Filing {
   pub readonly cycle: Cycle,

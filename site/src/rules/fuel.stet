@@ -2,6 +2,8 @@
 // dekatherms (Dth).
 import ./network { Route, Station }
 
+must not panic
+
 // This is far more than any contract allows, so it only stops a slip of the keyboard.
 pub const max_quantity = 999_999
 

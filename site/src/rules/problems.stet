@@ -3,6 +3,8 @@ import ./day { Day, Moved }
 import ./network { Source }
 import ./request { Contract, Delivery, Request }
 
+must not panic
+
 pub type Problem = late(Moved) | overloaded(Contract) | unbalanced(Source)
 
 // The problems come in the order in which to mend them, since mending a delivery changes what has

@@ -2,6 +2,8 @@
 import ./fuel { Quantity }
 import ./request { Priority, lowest_priority, max_deliveries }
 
+must not panic
+
 // `spare` is the most that can be taken from this party.
 pub data Party { priority: Priority, spare: Quantity }
 

@@ -4,6 +4,8 @@ import json { Json }
 import ./fuel { Quantity }
 import ./network { Route, Source, Station, Stretch, stretches }
 
+must not panic
+
 // `limit` is the most that a contract may deliver in a day.
 pub table Contract | label: Str | limit: Int {
   annual           | "Annual"   | 40_000

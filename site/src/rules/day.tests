@@ -76,3 +76,26 @@ test "a saved day that breaks a rule isn't loaded" {
   expect json.try_decode<Day>(saved.replace("18219", "18220")) is none
   expect json.try_decode<Day>(saved.replace("peaking", "winter")) is none
 }
+
+// The model runs the pipe an hour at a time, in fractions of a unit.
+test "what has flowed matches an hourly meter, through any revisions" (
+  revisions: List<(Cycle, u16)>,
+) {
+  var day = day_at(:timely)
+  var hour = 0, ordered = 18_000.0, metered = 0.0
+  for (now, drawn) in revisions {
+    day.advance(now)
+    while hour < day.cycle.hours_gone {
+      metered += (ordered - metered) / F64(24 - hour)
+      hour += 1
+    }
+
+    // Each of the three intraday cycles can round up by less than a unit.
+    expect metered - 0.001 <= F64(day.flowed(1)) < metered + 3.0
+
+    quantity = Int(drawn) % 22_001
+    is_allowed = quantity >= day.flowed(1)
+    expect day.file(lakeport_at(quantity)) == is_allowed
+    if is_allowed { ordered = F64(quantity) }
+  }
+}

@@ -83,10 +83,13 @@ view ProblemCard(problem: Problem) {
 fn on_late(moved: Moved) -> Advice {
   (filed, flowed) = (moved.delivery, moved.flowed.with_commas())
   title = "Too late for {name_of(filed)}"
-  drafted = desk.draft.find(filed.id) else return Advice {
-    title,
-    detail: "It's been removed, but {flowed} has already flowed.",
-    mend: "Bring it back at {flowed}",
+  drafted = desk.draft.find(filed.id) else {
+    removed = "It's been removed, but {flowed} has already flowed."
+    if desk.draft.is_full() {
+      return Advice { title, detail: "{removed} Remove another delivery to make room for it." }
+    }
+
+    return Advice { title, detail: removed, mend: "Bring it back at {flowed}" }
   }
 
   if drafted.contract != filed.contract {

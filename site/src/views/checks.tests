@@ -55,3 +55,11 @@ test "an entry that's still being typed counts before a button is pressed" {
   tab.click("Balance all")
   expect tab.value("Put in at Sage Basin") == "28,282"
 }
+
+test "a contract's bar shows its load, and its excess" {
+  tab = open_tab("/")
+  whole = tab.bounding_box(css(".contract:nth-of-type(1) .gauge")).width
+  annual = tab.bounding_box(css(".contract:nth-of-type(1) .within")).width
+  winter_excess = tab.bounding_box(css(".contract:nth-of-type(2) .excess")).width
+  expect ((annual / whole).to_fixed(2), (winter_excess / whole).to_fixed(2)) == ("0.78", "0.12")
+}

@@ -4,7 +4,7 @@ import icons { Icon }
 import extra/data_table
 import ../desk
 import ../rules/fuel
-import ../rules/request { Contract, Delivery }
+import ../rules/request { Contract, Delivery, max_deliveries }
 import ./controls { PriorityField, QuantityField, RouteName, name_of, percent }
 import ./delivery_table { DeliveryTable }
 import ./new_delivery { NewDelivery }
@@ -51,6 +51,9 @@ pub view Deliveries() {
         <h2>"Gas taken out"</h2>
         <p>
           "Quantities are in dekatherms (Dth) for the whole day."
+          if desk.draft.is_full() {
+            " A request can't have more than {max_deliveries} deliveries."
+          }
           if @is_flowing {
             " What has flowed by {desk.today.cycle.takes_effect} is locked in."
           }

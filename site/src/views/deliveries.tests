@@ -74,3 +74,18 @@ test "two tabs share one draft, which outlasts a reload, and neither can undo th
   expect first.value("Quantity for {lakeport}") == "100"
   expect first.value("Contract for {fairview}") == "peaking"
 }
+
+test "a full request says that it's full, and is shown in pages" {
+  set_time_limit(120s)
+  tab = open_tab("/")
+  for _ in 7..max_deliveries {
+    tab.click("Add a delivery")
+    tab.type("Quantity to deliver, in Dth", "999,999")
+    tab.click("Add")
+  }
+
+  expect tab.is_disabled("Add a delivery") and deliveries(tab).size == 25
+  expect tab.has_text(css(".deliveries"), "A request can't have more than 100 deliveries.")
+  tab.click("Balance all")
+  expect tab.texts(css(".ledger dd")) == ["95,447,055", "2,385,648", "93,061,407", "0"]
+}

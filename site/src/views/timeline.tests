@@ -112,3 +112,14 @@ test "a question that's left open doesn't act on the day that another tab starts
   first.click("Move on")
   expect current(first) == ["Timely"]
 }
+
+test "once a cut has taken all that it can, the trial says so" {
+  tab = open_filed()
+  move_on(tab, "Intraday 2")
+  tab.click("Trial cutback")
+  enter(tab, "could carry only", "0")
+  tab.click("Apply this cut to my request")
+  expect tab.is_visible("All 15,300 has already flowed, so none of it can be cut.")
+  tab.click("Review it for filing")
+  expect tab.is_visible("Ready for the Intraday 2 cycle")
+}

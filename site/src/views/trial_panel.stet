@@ -63,6 +63,10 @@ fn verdict() -> Text {
   }
 
   left = trial.outcome.flow(trial.stretch)
+  if left == trial.flow {
+    return "All {left.with_commas()} has already flowed, so none of it can be cut."
+  }
+
   shrunk = desk.draft.deliveries.count(delivery => trial.cut_from(delivery) > 0)
   loss = "{shrunk.with_noun("delivery", "deliveries")} would shrink, by {(trial.flow - left).with_commas()} in all."
   if left <= trial.limit { return loss }

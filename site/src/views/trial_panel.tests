@@ -1,4 +1,5 @@
 import test_tabs { BrowserTab, css, open_tab }
+import ../rules/entry
 import ../steps { enter, glassworks, lakeport, problems }
 
 with test_tabs
@@ -73,4 +74,23 @@ test "applying a cut leaves a balanced request, happens once, and can be undone"
   expect tab.value("Put in at Antelope Plant") == "12,146"
   tab.click("Undo")
   expect tab.value("Quantity for {glassworks}") == "4,800"
+}
+
+test "the ladder is drawn to scale, and dragging its handle sets the limit" {
+  tab = open_trial("30,600")
+  (bar, lost) = (tab.bounding_box(css(".rungs")), tab.bounding_box(css(".rungs .lost")))
+  expect ((lost.x - bar.x) / bar.width).to_fixed(2) == "0.75"
+  expect (lost.width / bar.width).to_fixed(2) == "0.25"
+  expect (tab.bounding_box(css(".rung.priority-1")).width / bar.width).to_fixed(2) == "0.44"
+  tab.drag("Limit", css(".ladder p span", text: "Closed"))
+  expect (entry.quantity(tab.value("could carry only")) else 40_800) < 2_000
+}
+
+test "the map hatches as much of a strand as is cut" {
+  tab = open_trial("9,000")
+
+  // Sage Basin's feeder is level, and Lakeport's 18,000 are its top strand. Half of that is lost.
+  strand = "g:nth-of-type(4) > .strand:nth-of-type(1)"
+  kept = tab.bounding_box(css("{strand} .gas")).height
+  expect (tab.bounding_box(css("{strand} .lost")).height / kept).to_fixed(1) == "1.0"
 }

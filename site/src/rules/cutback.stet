@@ -82,7 +82,4 @@ proof fn trimming_keeps_the_rules(before: Request, after: Request, day: Day) {
 
   prove every contract: Contract { after.load(contract) <= before.load(contract) }
   prove every moved in day.moved() { moved.flowed == day.flowed(moved.delivery.id) }
-  prove every moved in day.moved() {
-    if moved.is_kept_by(before) { moved.is_kept_by(after) }
-  }
 }

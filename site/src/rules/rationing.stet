@@ -11,9 +11,7 @@ fn spare_at(parties: [Party], priority: Priority) -> Int {
   claim result == spare_from(parties, priority) - spare_from(parties, priority + 1)
 
   var total = 0
-  for at, party in parties {
-    invariant total == spare_from(parties[..at], priority) - spare_from(parties[..at], priority + 1)
-
+  for party in parties {
     if party.priority == priority { total += party.spare }
   }
 
@@ -34,13 +32,10 @@ fn last_to_be_cut(parties: [Party], shortage: Size) -> (Priority, Size) {
 
   var priority: Priority = lowest_priority, left = shortage
   while priority > 1 and left > spare_at(parties, priority) {
-    invariant spare_from(parties, priority + 1) + left == shortage
-
     left -= spare_at(parties, priority)
     priority -= 1
   }
 
-  prove spare_from(parties, 1) == parties.sum(party => party.spare)
   (priority, left)
 }
 

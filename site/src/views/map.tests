@@ -25,3 +25,8 @@ test "pointing at a delivery picks out its route" {
   tab.hover(css("h1"))
   expect tab.count(css(".strand.is-dim")) == 0
 }
+
+test "each station shows the share that it keeps" {
+  expect open_tab("/").texts(css(".station text")).join(" ")
+    == "Red Butte 0.90% fuel Cottonwood 0.65% fuel Prairie Hub 0.55% fuel Millbrook 0.40% fuel"
+}

@@ -43,6 +43,7 @@ test "a revision below what has flowed is caught, and can be raised to it" {
   file_revision(tab)
   move_on(tab, "Intraday 3")
   expect flowed(tab).starts_with("3,750 3,250")
+  expect tab.texts(css(".stop strong:has(.filed)")) == ["Timely", "Intraday 1"]
 }
 
 test "changes that were never filed are caught once the gas has moved" {

@@ -26,6 +26,7 @@ test "the table, the ladder and the map all show the same cut" {
   expect column(tab, "rung") == "Essential 18,000 | High 12,000 | Low 4,800 | First to go 6,000"
   expect tab.texts(css(".tag")).join(" ")
     == "26,000 32,000 27,500 33,200 12,000 7,500 7,200 6,000 12,000 0 25,500 2,000"
+  expect tab.texts(css(".source-mark .note")) == ["33,872 in", "12,146 in", "7,572 in"]
   expect tab.texts(css(".outlet-mark .note")) == ["loses 6,000", "loses 2,800"]
 
   // Glassworks is hatched on five stretches, and Fertilizer Works on three.

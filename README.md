@@ -24,7 +24,7 @@ These are proved for every input, by the claims in site/src/rules.
 - **Receipts equal deliveries plus fuel, exactly.** No request is on file unless each source balances in whole dekatherms, and then its totals balance too. Fuel is the rate's share of what goes in, to the nearest unit. (day.stet, request.stet, fuel.stet)
 - **No request on file overloads a contract.** (day.stet)
 - **A revision never goes below what has flowed,** whether it lowers a delivery or leaves it out. Filing doesn't change what has flowed, and moving to a later cycle never lessens it. (day.stet)
-- **A request that keeps those rules is accepted,** so long as it also leaves gas that has moved on its route and contract. The list of problems is empty just when a request would be accepted. (day.stet, problems.stet)
+- **No request is refused without a reason.** The list of problems is empty just when filing would succeed. (day.stet, problems.stet)
 - **On a restricted stretch, lower priorities are cut first.** No delivery loses a unit while a lower one on that stretch has gas yet to flow. Equal priorities lose the same share of what has yet to flow, but for rounding each cut to a whole unit. (cutback.stet)
 - **Deliveries that don't use the stretch are untouched.** (cutback.stet)
 - **A cut takes no more than it has to, and never takes gas that has flowed.** It meets the limit unless more than that has flowed. The result balances, and can be filed if the request could. (cutback.stet)
@@ -34,6 +34,7 @@ These are only tested:
 
 - Which stretches a route uses, its fuel rate, and the totals for each stretch, source and contract that the rules above are stated in. They're compared with figures worked out by hand.
 - How much has flowed. The formula for one filing is proved, but carrying it from one revision to the next is compared with an hour-by-hour model.
+- That gas which has moved stays on its route and contract, and that a request right at a limit is accepted.
 - What each problem says, and what its button does.
 - All of the page itself: its figures, the map and the bars, typing, saving, two tabs at once, undo, the download and the layout.
 

@@ -16,6 +16,12 @@ pub fn spare(delivery: Delivery, day: Day, stretch: Stretch) -> Quantity {
 
 // The least that a stretch can be cut to, which is what has already flowed through it.
 pub fn least_flow(request: Request, day: Day, stretch: Stretch) -> Int {
+  claim result == request.deliveries.sum(it => if it.route.uses(stretch) {
+    min(it.quantity, day.flowed(it.id))
+  } else {
+    0
+  })
+
   request.flow(stretch) - request.deliveries.sum(delivery => spare(delivery, day, stretch))
 }
 

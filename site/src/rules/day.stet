@@ -14,7 +14,7 @@ pub type Filing {
   flowed_before: List<Quantity>,
 }
   claim @request.is_balanced()
-  claim @request.is_within_contracts()
+  claim Contract.all.all(contract => @request.load(contract) <= contract.limit)
   claim @flowed_before.size == @request.deliveries.size
   claim every i in 0..@flowed_before.size { @flowed_before[i] <= @request.deliveries[i].quantity }
 

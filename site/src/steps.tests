@@ -29,6 +29,12 @@ pub fn open_filed() -> BrowserTab {
   tab
 }
 
+pub fn file_revision(tab: BrowserTab) {
+  tab.click("Balance all")
+  tab.click("Review it for filing")
+  tab.click("File this revision")
+}
+
 pub fn move_on(tab: BrowserTab, cycle: Str) {
   tab.click(cycle)
   tab.click("Move on")

@@ -1,5 +1,8 @@
 import test_tabs { css, open_tab }
-import ../steps { deliveries, enter, fairview, glassworks, lakeport, mend_example, open_filed }
+import ../steps {
+  deliveries, enter, fairview, file_revision, glassworks, lakeport, mend_example, move_on,
+  open_filed,
+}
 
 with test_tabs
 
@@ -65,4 +68,26 @@ test "a download has what was filed, and not the draft" {
   expect file.name == "gas-request-2027-03-02-1.csv" and lines.size == 8
   expect lines[0] == "Gas day,Cycle,From,To,Contract,Priority,Put in,Fuel,Delivered"
   expect lines[5] == "2027-03-02,Timely,Sage Basin,Glassworks,Annual,4,4923,123,4800"
+}
+
+test "each filing is listed and downloaded with its own cycle, however far the day has gone" {
+  tab = open_filed()
+  move_on(tab, "Intraday 1")
+  enter(tab, "Quantity for {lakeport}", "9,750")
+  file_revision(tab)
+  move_on(tab, "Intraday 3")
+  tab.click("Review and file")
+  expect tab.texts(css(".filing")) == [
+    "No. 2, Intraday 1 53,250 Dth for the day, in effect from 2 pm",
+    "No. 1, Timely 61,500 Dth for the day, in effect from 9 am",
+  ]
+
+  tab.click("Download no. 1")
+  tab.click("Download no. 2")
+  expect tab.downloads().map(file => file.name)
+    == ["gas-request-2027-03-02-1.csv", "gas-request-2027-03-02-2.csv"]
+  expect tab.downloads().map(file => "{file.text().replace("\"", "").lines()[1]}") == [
+    "2027-03-02,Timely,Sage Basin,Lakeport City,Annual,1,18462,462,18000",
+    "2027-03-02,Intraday 1,Sage Basin,Lakeport City,Annual,1,10000,250,9750",
+  ]
 }

@@ -1,18 +1,13 @@
 import test_tabs { BrowserTab, css, open_tab, wait }
 import ../steps {
-  deliveries, enter, fairview, glassworks, lakeport, mend_example, move_on, open_filed, problems,
+  deliveries, enter, fairview, file_revision, glassworks, lakeport, mend_example, move_on,
+  open_filed, problems,
 }
 
 with test_tabs
 
 fn flowed(tab: BrowserTab) -> Text { tab.texts(css(".deliveries .flowed")).join(" ") }
 fn current(tab: BrowserTab) -> List<Text> { tab.texts(css(".stop[aria-current=true] strong")) }
-
-fn file_revision(tab: BrowserTab) {
-  tab.click("Balance all")
-  tab.click("Review it for filing")
-  tab.click("File this revision")
-}
 
 test "the day moves on only if that's confirmed, and never goes back" {
   tab = open_filed()

@@ -3,6 +3,7 @@ import json { Json }
 import time
 import ./cycle { Cycle }
 import ./fuel { Quantity }
+import ./network { Source }
 import ./request { Contract, Delivery, Request }
 
 must not panic
@@ -45,6 +46,12 @@ pub type Day {
   pub readonly filings: List<Filing> = [],
 }
   claim every filing in @filings { not filing.cycle.is_after(@cycle) }
+  // Whatever is done to a day, gas that has moved stays moved, on its route and its contract.
+  claim every method {
+    every id: Int {
+      @flowed(id) >= (old self).flowed(id) and (old self).is_covered(id, @on_file(id))
+    }
+  }
 
 pub Day is Json
 
@@ -66,7 +73,37 @@ pub fn Day.moved(self) -> List<Moved> {
     .filter(moved => moved.flowed > 0)
 }
 
+spec fn Day.on_file(self, id: Int) -> Delivery? { (try @standing()).find(id) }
+
+// Whether `revised` accounts for all the gas that has moved under this id.
+spec fn Day.is_covered(self, id: Int, revised: Delivery?) -> Bool {
+  if @flowed(id) == 0 { return true }
+  (some(was), some(now)) = (@on_file(id), revised) else return false
+  now.quantity >= @flowed(id) and now.route == was.route and now.contract == was.contract
+}
+
+// The brief's rules, stated without the helpers that check them.
+spec fn Day.is_sound(self, request: Request) -> Bool {
+  is_balanced = every source: Source {
+    request.receipts.at(source) == request.deliveries.sum(it => if it.route.source == source {
+      it.quantity + it.fuel()
+    } else {
+      0
+    })
+  }
+
+  fits = every contract: Contract {
+    request.deliveries.sum(it => if it.contract == contract { it.quantity } else { 0 })
+      <= contract.limit
+  }
+
+  is_balanced and fits and every id: Int { @is_covered(id, request.find(id)) }
+}
+
 pub fn Day.accepts(self, request: Request) -> Bool {
+  // Every sound request is taken, even one that's right at a limit, and no other is.
+  claim result == @is_sound(request)
+
   request.is_balanced()
     and request.is_within_contracts()
     and @moved().all(moved => moved.is_kept_by(request))

@@ -125,7 +125,12 @@ pub fn Request.fuel_at(self, source: Source) -> Int {
 }
 
 // What has to go in at a source, to cover the deliveries that draw on it and their fuel.
-pub fn Request.needed_at(self, source: Source) -> Int { @flow(:feeder(source)) + @fuel_at(source) }
+pub fn Request.needed_at(self, source: Source) -> Int {
+  claim result
+    == @deliveries.sum(it => if it.route.source == source { it.quantity + it.fuel() } else { 0 })
+
+  @flow(:feeder(source)) + @fuel_at(source)
+}
 
 // Each source has to balance by itself, since spare gas at one can't make up for another.
 pub fn Request.is_balanced(self) -> Bool {

@@ -29,6 +29,37 @@ fn Filing.flowed(self, id: Int, now: Cycle) -> Quantity {
   cycle.flowed(@request.deliveries[position].quantity, @flowed_before[position], @cycle, now)
 }
 
+// Whether this filing starts from what had flowed under the one before it, if there was one.
+fn Filing.takes_over_from(self, previous: Filing?) -> Bool {
+  replaced = previous else return @flowed_before.all(flowed => flowed == 0)
+  not replaced.cycle.is_after(@cycle)
+    and (every i, it in @request.deliveries { @flowed_before[i] == replaced.flowed(it.id, @cycle) })
+    and replaced.request.deliveries.all(it => {
+      replaced.flowed(it.id, @cycle) == 0 or @request.find(it.id) is not none
+    })
+}
+
+// What has flowed by the cycle `now`, worked out from nothing but what was filed and when. Each
+// filing spreads what's left of a delivery evenly over what's left of the day, until the next one.
+spec fn metered(filings: [Filing], id: Int, now: Cycle) -> Int {
+  latest = filings.last() else return 0
+  before = metered(filings[..filings.size - 1], id, latest.cycle)
+  left = (latest.request.find(id)?.quantity else 0) - before
+  hours_run = now.hours_gone - latest.cycle.hours_gone
+  before + (left * hours_run).ceil_div(24 - latest.cycle.hours_gone)
+}
+
+proof fn filings_agree_with_the_meter(filings: [Filing], id: Int, now: Cycle) {
+  require filings.size > 0 and not filings[filings.size - 1].cycle.is_after(now)
+  require every i, filing in filings { filing.takes_over_from(filings[..i].last()) }
+  claim filings[filings.size - 1].flowed(id, now) == metered(filings, id, now)
+
+  last = filings.size - 1
+  if last > 0 {
+    filings_agree_with_the_meter(filings[..last], id, filings[last].cycle)
+  }
+}
+
 // A delivery whose gas has begun to move, and how much of it has.
 pub data Moved { delivery: Delivery, flowed: Quantity }
 
@@ -46,6 +77,8 @@ pub type Day {
   pub readonly filings: List<Filing> = [],
 }
   claim every filing in @filings { not filing.cycle.is_after(@cycle) }
+  claim every i, filing in @filings { filing.takes_over_from(@filings[..i].last()) }
+
   // Whatever is done to a day, gas that has moved stays moved, on its route and its contract.
   claim every method {
     every id: Int {
@@ -62,7 +95,10 @@ pub fn Day.standing(self) -> Request? { @filings.last()?.request }
 
 // How much of a delivery will have flowed by the time that a request filed now takes effect.
 pub fn Day.flowed(self, id: Int) -> Quantity {
+  claim result == metered(@filings, id, @cycle)
+
   filing = @filings.last() else return 0
+  proof filings_agree_with_the_meter(@filings, id, @cycle)
   filing.flowed(id, @cycle)
 }
 
@@ -115,6 +151,11 @@ pub fn Day.file(edit self, request: Request) -> Bool {
   claim if result { @standing() == request } else { identical(self, old self) }
   claim @cycle == old @cycle and @date == old @date
 
+  // It's added in this cycle, and the earlier filings stay as they were.
+  claim if result {
+    @filings[..@filings.size - 1] == old @filings and @filings.last()?.cycle == @cycle
+  }
+
   // A revision never goes below what has flowed, whether by lowering a delivery or leaving it out.
   claim if result {
     every id: Int { (request.find(id)?.quantity else 0) >= (old self).flowed(id) }
@@ -132,7 +173,7 @@ pub fn Day.file(edit self, request: Request) -> Bool {
 // Moves on to a later cycle. The day never goes back to an earlier one.
 pub fn Day.advance(edit self, to: Cycle) {
   claim @cycle == if to.is_after(old @cycle) { to } else { old @cycle }
-  claim identical(@filings, old @filings)
+  claim identical(@filings, old @filings) and @date == old @date
   claim every id: Int { @flowed(id) >= (old self).flowed(id) }
 
   if to.is_after(@cycle) { @cycle = to }

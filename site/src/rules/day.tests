@@ -77,6 +77,17 @@ test "a saved day that breaks a rule isn't loaded" {
   expect json.try_decode<Day>(saved.replace("peaking", "winter")) is none
 }
 
+test "a saved day whose filings disagree about what has flowed isn't loaded" {
+  var day = day_at(:intraday_1)
+  expect day.file(lakeport_at(5_650))
+  day.advance(:intraday_3)
+  saved = json.encode(day)
+  expect json.try_decode<Day>(saved) == day
+  expect json.try_decode<Day>(saved.replace("[3750,", each("[3749,", "[3751,"))) is none
+  expect json.try_decode<Day>(saved.replace("timely", "intraday_2")) is none
+  expect json.try_decode<Day>(json.encode(day_at(:timely)).replace("[0,", "[1,")) is none
+}
+
 // The model runs the pipe an hour at a time, in fractions of a unit.
 test "what has flowed matches an hourly meter, through any revisions" (
   revisions: List<(Cycle, u16)>,

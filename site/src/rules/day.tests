@@ -64,6 +64,20 @@ test "a first request that's filed late has flowed only since then" {
   expect day.flowed(1) == 4_800
 }
 
+test "a delivery that's withdrawn and then put back has flowed only since its return" {
+  var day = day_at(:evening), without = sound_request()
+  without.remove(1)
+  without.balance()
+  expect day.file(without)
+  day.advance(:intraday_2)
+  expect day.file(sound_request())
+  expect (day.flowed(1), day.flowed(2)) == (0, 2_250)
+  day.advance(:intraday_3)
+
+  // Lakeport City's 18,000 run over the 15 hours that are left, and four of those have passed.
+  expect (day.flowed(1), day.flowed(2)) == (4_800, 3_250)
+}
+
 test "the day doesn't go back" {
   var day = day_at(:intraday_2)
   day.advance(:evening)

@@ -1,0 +1,90 @@
+// Runs a day beside a model that has a meter on every delivery, and moves the gas an hour at a
+// time.
+import random
+import ./cycle { Cycle }
+import ./day { Day }
+import ./helpers { new_day }
+import ./network { Route }
+import ./request { Contract, Delivery, Request }
+
+// A meter counts in parts of a unit, so small that any rate that a cycle can set is exact.
+const parts = 24 * 19 * 15 * 11
+
+const slots = 4
+
+// `delivery` is none while it isn't on file. `reading` and `hourly` are in parts.
+data Meter { delivery: Delivery? = none, reading: Int = 0, hourly: Int = 0 }
+
+fn Meter.flowed(self) -> Int { @reading.ceil_div(parts) }
+
+fn Meter.allows(self, revised: Delivery?) -> Bool {
+  if @reading == 0 { return true }
+  (some(was), some(now)) = (@delivery, revised) else return false
+  now.quantity * parts >= @reading and (now.route, now.contract) == (was.route, was.contract)
+}
+
+fn Meter.follow(edit self, revised: Delivery?, hour: Int) {
+  @delivery = revised
+  @reading = @flowed() * parts
+  @hourly = ((revised?.quantity else 0) * parts - @reading) / (24 - hour)
+}
+
+const hours: List<(Cycle, Int)> = [
+  (:timely, 0), (:evening, 0), (:intraday_1, 5), (:intraday_2, 9), (:intraday_3, 13),
+]
+
+// One change to one delivery. No quantity is over 2,400, so no contract is ever overloaded.
+fn revision(standing: Request, id: Int, flowed: Int, edit dice: random.Rng) -> Request {
+  var request = standing
+  var delivery = standing.find(id) else Delivery {
+    id,
+    route: Route { source: :sage_basin, outlet: :lakeport },
+    contract: :annual,
+    priority: 3,
+    quantity: 1_000,
+  }
+
+  // A delivery that's taken out and put back goes to the end, so the order changes too.
+  if dice.below(2) == 0 { request.remove(id) }
+  match dice.below(6) {
+    0 | 1 => delivery.quantity = dice.below(2_401)
+    2 => delivery.quantity = (flowed + dice.below(3) - 1).clamp(0, 2_400)
+    3 => delivery.route.outlet = if dice.below(2) == 0 { :lakeport } else { :glassworks }
+    4 => delivery.contract = Contract.all[dice.below(3)]
+    else => {
+      request.remove(id)
+      request.balance()
+      return request
+    }
+  }
+
+  request.put(delivery)
+  request.balance()
+  request
+}
+
+test "every delivery matches its meter, as deliveries are added, revised, removed and put back" (
+  seed: u32,
+) {
+  var dice = random.new(seed), day = new_day(), meters = List.filled(slots, Meter {}), hour = 0
+  for (cycle, starts_at) in hours {
+    if dice.below(5) == 0 { continue }
+    day.advance(cycle)
+    while hour < starts_at {
+      for edit meter in meters { meter.reading += meter.hourly }
+      hour += 1
+    }
+
+    for _ in 0..dice.below(6) {
+      id = dice.below(slots)
+      request = revision(day.standing() else Request(), id, meters[id].flowed(), edit dice)
+      is_allowed = meters[id].allows(request.find(id))
+      expect day.file(request) == is_allowed
+      if is_allowed {
+        for other in 0..slots { meters[other].follow(request.find(other), hour) }
+      }
+    }
+
+    for id, meter in meters { expect day.flowed(id) == meter.flowed() }
+  }
+}

@@ -22,6 +22,24 @@ test "a delivery that's too small to help isn't moved" {
   expect relief(request, new_day(), :winter)?.id == 6
 }
 
+test "a move that ends an overload exactly is offered" {
+  // Winter is 4,800 over, which is just what Glassworks takes.
+  request = revised(example.request(), 4, it => it.quantity = 14_000)
+  expect relief(request, new_day(), :winter)?.id == 5
+  expect mended(request, new_day()).load(:winter) == 20_000
+}
+
+test "a move that fills the other contract exactly is offered" {
+  request = revised(example.request(), 1, it => it.quantity = 22_000)
+  expect mended(request, new_day()).load(:annual) == 40_000
+}
+
+test "a problem that has already been mended is left alone" {
+  var request = sound_request()
+  mend(edit request, :overloaded(:winter), new_day())
+  expect request == sound_request()
+}
+
 test "a delivery that has begun to flow isn't moved" {
   request = revised(sound_request(), 4, it => it.quantity = 14_001)
   expect relief(request, day_at(:evening), :winter) is none

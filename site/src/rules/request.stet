@@ -78,6 +78,13 @@ pub fn Request.is_full(self) -> Bool { @deliveries.size == max_deliveries }
 
 // Replaces the delivery that has this one's id, or else adds it at the end if there's room.
 pub fn Request.put(edit self, delivery: Delivery) {
+  spec has_room = old (@find(delivery.id) is not none or @deliveries.size < max_deliveries)
+  claim every id: Int {
+    @find(id) == if id == delivery.id and has_room { some(delivery) } else { old @find(id) }
+  }
+
+  claim @receipts == old @receipts
+
   if @deliveries.find_where(other => other.id == delivery.id) is some(position) {
     @deliveries[position] = delivery
   } else if not @is_full() {
@@ -86,6 +93,12 @@ pub fn Request.put(edit self, delivery: Delivery) {
 }
 
 pub fn Request.remove(edit self, id: Int) {
+  claim every other: Int {
+    @find(other) == if other == id { none } else { old @find(other) }
+  }
+
+  claim @receipts == old @receipts
+
   position = @deliveries.find_where(delivery => delivery.id == id) else return
   _ = @deliveries.remove(position)
 }

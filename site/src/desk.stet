@@ -1,6 +1,5 @@
 // The shipper's desk: the gas day and the draft for it, which are saved in the browser. Other files
 // change them only through the functions here.
-import json { Json }
 import locale
 import storage
 import time
@@ -13,13 +12,10 @@ import ./rules/fuel { Quantity }
 import ./rules/network { Source }
 import ./rules/problems { Problem }
 import ./rules/request { Delivery, Request }
-
-// `next_id` is kept outside the draft, so that Undo can't give a filed delivery's id to a new one.
-data Saved { day: Day, draft: Request, next_id: Int }
-Saved is Json
+import ./rules/saved { Saved }
 
 var history = undo.History<Request>.new()
-var first_visit = new_desk(example.request())
+var first_visit = Saved(tomorrow(), example.request())
 
 live store = storage.slot("desk", @first_visit, on.outside_change: @history.clear())
 
@@ -40,42 +36,42 @@ fn tomorrow() -> time.Date {
   locale.local_date(Clock.now())?.plus_days(1) else panic("the device's clock is far off")
 }
 
-fn new_desk(draft: Request) -> Saved {
-  last_id = draft.deliveries.map(delivery => delivery.id).max() else 0
-  Saved { day: Day(tomorrow()), draft, next_id: last_id + 1 }
-}
-
 pub fn start_over(draft: Request) {
-  @store.set(new_desk(draft))
+  @store.set(Saved(tomorrow(), draft))
   @history.clear()
 }
 
-// Changes the draft, as one step for Undo.
-fn revise(change: pure fn(edit Request, Day)) {
+// Makes a change as one step for Undo.
+fn take_step(change: pure fn(edit Saved)) {
   before = @store.change(saved => {
     unchanged = copy saved.draft
-    change(edit saved.draft, saved.day)
+    change(edit saved)
     unchanged
   })
 
   if before != @draft { @history.record(before) }
 }
 
+fn revise(change: pure fn(edit Request, Day)) {
+  take_step(saved => {
+    var request = saved.draft
+    change(edit request, saved.day)
+    saved.revise(request)
+  })
+}
+
 pub fn undo() {
   var request = @draft
-  if @history.undo(edit request) { @store.change(saved => saved.draft = request) }
+  if @history.undo(edit request) { @store.change(saved => saved.revise(request)) }
 }
 
 pub fn redo() {
   var request = @draft
-  if @history.redo(edit request) { @store.change(saved => saved.draft = request) }
+  if @history.redo(edit request) { @store.change(saved => saved.revise(request)) }
 }
 
 // The delivery is given an id of its own.
-pub fn add_delivery(delivery: Delivery) {
-  id = @store.change(saved => replace(edit saved.next_id, saved.next_id + 1))
-  revise((request, _) => request.put(Delivery { ..delivery, id }))
-}
+pub fn add_delivery(delivery: Delivery) { take_step(saved => saved.add(delivery)) }
 
 pub fn change_delivery(id: Int, change: pure fn(edit Delivery)) {
   revise((request, _) => {
@@ -106,18 +102,15 @@ pub fn discard_changes() {
   revise((request, day) => request = day.standing() else return)
 }
 
-// Files the draft that the shipper can see. If another tab has just moved the day on, that may be
-// refused, and the page then shows why.
+// Files the draft that the shipper can see. If another tab has just changed it or moved the day on,
+// that may be refused, and the page then shows what's new.
 pub fn file() {
   if not @can_file { return }
-  request = @draft
-  _ = @store.change(saved => saved.day.file(request))
+  (date, shown) = (@today.date, @draft)
+  @store.change(saved => saved.file(date, shown))
 }
 
-// `date` is the day that the shipper was asked about, in case another tab has started a new one.
-pub fn advance(date: time.Date, cycle: Cycle) {
-  @store.change(saved => if saved.day.date == date { saved.day.advance(cycle) })
-}
+pub fn advance(date: time.Date, cycle: Cycle) { @store.change(saved => saved.advance(date, cycle)) }
 
 // Someone who's been away for a while doesn't have to step through the days that they missed.
 pub fn next_date() -> time.Date {
@@ -126,6 +119,4 @@ pub fn next_date() -> time.Date {
   if following > soonest { following } else { soonest }
 }
 
-pub fn start_day(date: time.Date) {
-  @store.change(saved => if date > saved.day.date { saved.day = Day(date) })
-}
+pub fn start_day(date: time.Date) { @store.change(saved => saved.start_day(date)) }

@@ -39,3 +39,15 @@ pub fn move_on(tab: BrowserTab, cycle: Str) {
   tab.click(cycle)
   tab.click("Move on")
 }
+
+// The new delivery is on the Annual contract.
+pub fn add_from_sage_basin(tab: BrowserTab, outlet: Str, quantity: Str) {
+  tab.click("Add a delivery")
+  tab.type("To", outlet)
+  tab.type("Quantity to deliver, in Dth", quantity)
+  tab.click("Add")
+}
+
+pub fn saved_text(tab: BrowserTab) -> Text {
+  tab.stored(:local, "desk") else panic("nothing has been saved")
+}

@@ -1,0 +1,116 @@
+// All that's kept in the browser: the gas day, the draft for it, and the ids that have been given
+// out. Each change is made to the newest saved value, which another tab may have just replaced.
+import json { Json }
+import time
+import ./cycle { Cycle }
+import ./day { Day }
+import ./request { Delivery, Request }
+
+// What has flowed is matched by id, so no id is given out twice. `last_id` is kept outside the
+// draft, so that Undo can't turn it back.
+pub type Saved { pub readonly day: Day, pub readonly draft: Request, last_id: Int }
+  claim has_ids_up_to(@draft, @last_id)
+  claim every filing in @day.filings { has_ids_up_to(filing.request, @last_id) }
+  claim every method { @last_id >= old @last_id }
+
+  // Only starting a later day clears a filing, turns the cycle back or forgets what has flowed.
+  claim every method except [start_day] { carries_on(old @day, @day) }
+
+fn has_ids_up_to(request: Request, last_id: Int) -> Bool {
+  request.deliveries.all(delivery => delivery.id <= last_id)
+}
+
+spec fn carries_on(was: Day, now: Day) -> Bool {
+  now.date == was.date
+    and not was.cycle.is_after(now.cycle)
+    and was.filings.size <= now.filings.size
+    and now.filings[..was.filings.size] == was.filings
+    and every id: Int { now.flowed(id) >= was.flowed(id) }
+}
+
+// A Saved as it's written. Its `next_id` may be too low, since an earlier version let that happen.
+pub data Written { day: Day, draft: Request, next_id: Int }
+
+pub Saved is StandIn {
+  fn stand_in(self) -> Written {
+    Written { day: @day, draft: @draft, next_id: @last_id.saturating_add(1) }
+  }
+
+  fn from_stand_in(take written: Written) -> Saved? { restored(written) }
+}
+
+pub Saved is Json
+
+// A `next_id` that's too low is raised, since refusing the desk would lose its filings.
+fn restored(written: Written) -> Saved {
+  claim result.day == written.day and result.draft == written.draft
+  claim result.last_id >= written.next_id - 1
+
+  var last_id = max(highest_id(written.draft), written.next_id.saturating_sub(1))
+  for filing in written.day.filings { last_id = max(last_id, highest_id(filing.request)) }
+  Saved { day: written.day, draft: written.draft, last_id }
+}
+
+fn highest_id(request: Request) -> Int { request.deliveries.map(it => it.id).max() else 0 }
+
+pub fn Saved.new(date: time.Date, draft: Request) -> Saved {
+  Saved { day: Day(date), draft, last_id: highest_id(draft) }
+}
+
+// Adds a delivery at the end of the draft, with an id of its own, unless the draft is full.
+pub fn Saved.add(edit self, delivery: Delivery) {
+  claim @last_id > old @last_id
+  claim if old @draft.is_full() {
+    @draft == old @draft
+  } else {
+    @draft.deliveries == old @draft.deliveries + [Delivery { ..delivery, id: @last_id }]
+  }
+
+  claim @draft.receipts == old @draft.receipts and @day == old @day
+
+  // It's never taken for a delivery that was filed, even one that has since been withdrawn.
+  claim every filing in @day.filings { filing.request.find(@last_id) is none }
+  claim @day.flowed(@last_id) == 0
+
+  @last_id += 1
+  @draft.put(Delivery { ..delivery, id: @last_id })
+}
+
+// Replaces the draft, unless the new one has an id that was never given out.
+pub fn Saved.revise(edit self, take draft: Request) {
+  claim @draft == if has_ids_up_to(draft, @last_id) { draft } else { old @draft }
+  claim @day == old @day
+
+  if has_ids_up_to(draft, @last_id) { @draft = draft }
+}
+
+// Files the draft, if it and the day are the ones that the shipper was shown.
+pub fn Saved.file(edit self, date: time.Date, shown: Request) {
+  spec is_taken = old (@day.date == date and @draft == shown and @day.accepts(shown))
+  claim if is_taken { @day.standing() == shown } else { @day == old @day }
+  claim @draft == old @draft
+
+  if @day.date == date and @draft == shown { _ = @day.file(shown) }
+}
+
+// `date` is the day that the shipper was asked about, in case another tab has started a new one.
+pub fn Saved.advance(edit self, date: time.Date, cycle: Cycle) {
+  spec is_taken = old (@day.date == date and cycle.is_after(@day.cycle))
+  claim @day.cycle == if is_taken { cycle } else { old @day.cycle }
+  claim @day.filings == old @day.filings and @draft == old @draft
+
+  if @day.date == date { @day.advance(cycle) }
+}
+
+pub fn Saved.start_day(edit self, date: time.Date) {
+  claim if date > old @day.date {
+    @day.date == date and @day.cycle == :timely and @day.filings == []
+  }
+
+  claim @draft == old @draft
+
+  // Another tab may have started this day already, and filed for it.
+  claim if date <= old @day.date { @day == old @day }
+
+  if date > @day.date { @day = Day(date) }
+}

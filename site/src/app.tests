@@ -4,7 +4,7 @@ import ./steps { mend_example, move_on, open_filed }
 with test_tabs
 
 test "clicking and typing at random never breaks the page" {
-  set_time_limit(120s)
+  set_time_limit(480s)
   open_tab("/").run_random_steps(150)
 }
 

@@ -1,5 +1,8 @@
 // The steps that the page's tests share.
-import test_tabs { BrowserTab, css, open_tab }
+import json
+import test_tabs { BrowserTab, css, open_blank_tab, open_tab }
+import ./rules/request { Delivery }
+import ./rules/saved { Saved }
 
 pub const lakeport = "Lakeport City from Sage Basin"
 pub const fairview = "Fairview Town from Sage Basin"
@@ -13,6 +16,20 @@ pub fn enter(tab: BrowserTab, field: Str, text: Str) {
 pub fn deliveries(tab: BrowserTab) -> List<Text> { tab.texts(css(".deliveries .route")) }
 
 pub fn problems(tab: BrowserTab) -> List<Text> { tab.texts(css(".problem h3")) }
+
+pub fn open_saved(saved: Saved) -> BrowserTab {
+  tab = open_blank_tab()
+  tab.store(:local, "desk", json.encode(saved))
+  tab.visit("/")
+  tab
+}
+
+// Adds deliveries like the draft's first, until it has `size` of them.
+pub fn fill(edit saved: Saved, size: Int, quantity: Int) {
+  while saved.draft.deliveries.size < size {
+    saved.add(Delivery { ..saved.draft.deliveries[0], quantity })
+  }
+}
 
 // Mends the example's two mistakes.
 pub fn mend_example(tab: BrowserTab) {

@@ -1,5 +1,7 @@
 import test_tabs { css, open_tab }
-import ../steps { enter, fairview, glassworks, lakeport, mend_example, problems }
+import ../rules/helpers { new_day, sound_request }
+import ../rules/saved { Saved }
+import ../steps { enter, fairview, fill, glassworks, lakeport, mend_example, open_saved, problems }
 
 with test_tabs
 
@@ -47,6 +49,25 @@ test "a contract may be exactly full" {
   expect problems(tab) == []
   enter(tab, "Quantity for {fairview}", "10,001")
   expect tab.is_visible("It's 1 over its limit. Lower a delivery, or split it between contracts.")
+}
+
+test "a full request has to make room before a delivery that has flowed can come back" {
+  date = new_day().date
+  var saved = Saved(date, sound_request()), without = sound_request()
+  saved.file(date, sound_request())
+  without.remove(2)
+  saved.revise(without)
+  fill(edit saved, 100, 0)
+  saved.advance(date, :intraday_1)
+
+  tab = open_saved(saved)
+  expect tab.is_visible(
+    "It's been removed, but 1,250 has already flowed. Remove another delivery to make room for it."
+  )
+  expect not tab.is_visible("Bring it back at 1,250")
+  tab.click(css(".deliveries tr:last-child button[aria-label^=Remove]"))
+  tab.click("Bring it back at 1,250")
+  expect problems(tab) == ["Sage Basin has 4,824 too much"]
 }
 
 test "an entry that's still being typed counts before a button is pressed" {

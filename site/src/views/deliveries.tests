@@ -1,5 +1,8 @@
 import test_tabs { css, open_tab, role }
-import ../steps { deliveries, enter, fairview, lakeport }
+import ../rules/example
+import ../rules/helpers { new_day }
+import ../rules/saved { Saved }
+import ../steps { deliveries, enter, fairview, fill, lakeport, open_saved }
 
 with test_tabs
 
@@ -77,8 +80,10 @@ test "two tabs share one draft, which outlasts a reload, and neither can undo th
 
 test "a full request says that it's full, and is shown in pages" {
   set_time_limit(120s)
-  tab = open_tab("/")
-  for _ in 7..max_deliveries {
+  var saved = Saved(new_day().date, example.request())
+  fill(edit saved, max_deliveries - 2, 999_999)
+  tab = open_saved(saved)
+  for _ in 0..2 {
     tab.click("Add a delivery")
     tab.type("Quantity to deliver, in Dth", "999,999")
     tab.click("Add")

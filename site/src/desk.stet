@@ -60,14 +60,20 @@ fn revise(change: pure fn(edit Request, Day)) {
   })
 }
 
+// If another tab has changed the draft and this one hasn't heard yet, that tab's work is kept.
+fn recall(take request: Request) {
+  shown = @draft
+  @store.change(saved => if saved.draft == shown { saved.revise(request) })
+}
+
 pub fn undo() {
   var request = @draft
-  if @history.undo(edit request) { @store.change(saved => saved.revise(request)) }
+  if @history.undo(edit request) { recall(request) }
 }
 
 pub fn redo() {
   var request = @draft
-  if @history.redo(edit request) { @store.change(saved => saved.revise(request)) }
+  if @history.redo(edit request) { recall(request) }
 }
 
 // The delivery is given an id of its own.

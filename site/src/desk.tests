@@ -97,3 +97,25 @@ test "a tab that has missed a change files nothing that it didn't show" {
   tab.click("File this request")
   expect filings(tab).size == 1 and saved_text(tab).contains(to)
 }
+
+test "a tab that has missed a change can't undo or redo over it" {
+  tab = open_tab("/")
+  mend_example(tab)
+  tab.click("Undo")
+  change_unheard(tab, `"quantity":7500`, `"quantity":7400`)
+  before = saved_text(tab)
+  tab.click(each("Undo", "Redo"))
+  expect saved_text(tab) == before
+  expect tab.value("Quantity for {from_salt_dome}") == "7,400"
+  expect tab.is_disabled("Undo") and tab.is_disabled("Redo")
+}
+
+test "nor can it, after it has made a change of its own" {
+  tab = open_tab("/")
+  mend_example(tab)
+  change_unheard(tab, `"quantity":7500`, `"quantity":7400`)
+  enter(tab, "Quantity for {lakeport}", "100")
+  for _ in 0..3 { tab.press_in("Request", "ctrl+z") }
+  expect tab.value("Quantity for {lakeport}") == "18,000"
+  expect tab.value("Quantity for {from_salt_dome}") == "7,400"
+}

@@ -38,6 +38,11 @@ view Page() {
     }}
   >
     <Masthead/>
+    if desk.is_lost {
+      <p class="alert warning" role="alert">
+        "Your saved work couldn't be read, so this is the example. It knows nothing of what you had filed, or of the gas that had flowed."
+      </p>
+    }
     <main>
       <div class="work">
         <FlowMap/>

@@ -32,6 +32,9 @@ pub live is_first_visit = @store.found is none
 pub live can_undo = @history.can_undo()
 pub live can_redo = @history.can_redo()
 
+// A tab that was already open loses nothing, since it keeps the last desk that it could read.
+pub live is_lost = @store.is_unreadable and @store.found is none
+
 fn tomorrow() -> time.Date {
   locale.local_date(Clock.now())?.plus_days(1) else panic("the device's clock is far off")
 }

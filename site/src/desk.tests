@@ -1,5 +1,5 @@
-// What's saved, as a shipper meets it: the ids of deliveries, and other tabs.
-import test_tabs { BrowserTab, css, open_tab }
+// What's saved, as a shipper meets it: the ids of deliveries, other tabs, and storage that fails.
+import test_tabs { BrowserTab, css, open_tab, role }
 import ./steps {
   add_from_sage_basin, deliveries, enter, file_revision, lakeport, mend_example, move_on,
   open_filed, saved_text,
@@ -118,4 +118,71 @@ test "nor can it, after it has made a change of its own" {
   for _ in 0..3 { tab.press_in("Request", "ctrl+z") }
   expect tab.value("Quantity for {lakeport}") == "18,000"
   expect tab.value("Quantity for {from_salt_dome}") == "7,400"
+}
+
+const not_saved = "Your changes couldn't be saved on this device. Dismiss"
+
+test "while storage is full, the page says so and goes on working, and it saves once there's room" {
+  tab = open_tab("/")
+  mend_example(tab)
+  tab.set_storage_full(true)
+  add_from_sage_basin(tab, "Elk River Power", "100")
+  add_from_sage_basin(tab, "Fertilizer Works", "200")
+  expect tab.texts(role(:alert)) == [not_saved] and deliveries(tab).size == 9
+  tab.click("Balance all")
+  tab.click("Review it for filing")
+  tab.click("File this request")
+
+  tab.set_storage_full(false)
+  move_on(tab, "Evening")
+  expect tab.texts(role(:alert)) == []
+  tab.reload()
+  expect filings(tab) == ["No. 1, Timely 61,800 Dth for the day, in effect from 9 am"]
+}
+
+test "a revision that couldn't be saved is warned of, and leaves the last saved desk whole" {
+  tab = open_filed()
+  move_on(tab, "Intraday 1")
+  enter(tab, "Quantity for {lakeport}", "9,750")
+  tab.click("Balance all")
+  before = saved_text(tab)
+  tab.set_storage_full(true)
+  tab.click("Review it for filing")
+  tab.click("File this revision")
+  expect tab.texts(role(:alert)) == [not_saved] and saved_text(tab) == before
+  tab.reload()
+  expect filings(tab).size == 1 and tab.is_visible("Ready for the Intraday 1 cycle")
+}
+
+test "a saved desk that can't be read is reported, and set aside before anything replaces it" {
+  tab = open_filed()
+  whole = saved_text(tab)
+  expect tab.texts(role(:alert)) == []
+
+  // It's cut short, empty, out of balance, has an id twice, or has gas that flowed before it could.
+  damaged = each(
+    whole.first_bytes(200),
+    "",
+    whole.replace("18219", "18220"),
+    whole.replace(`"id":2`, `"id":1`),
+    whole.replace("[0,", "[1,"),
+  )
+  tab.store(:local, "desk", damaged)
+  tab.reload()
+  expect tab.has_text(role(:alert), "Your saved work couldn't be read, so this is the example.")
+  expect filings(tab) == [] and saved_text(tab) == damaged
+
+  mend_example(tab)
+  expect tab.stored(:local, "desk.unread") == damaged and tab.texts(role(:alert)) == []
+  tab.reload()
+  expect tab.is_visible("Every check passes.")
+}
+
+test "a tab that's open when the saved desk is damaged keeps its own, and saves that again" {
+  tab = open_filed()
+  tab.store(:local, "desk", "damaged")
+  expect filings(tab).size == 1 and tab.texts(role(:alert)) == []
+  move_on(tab, "Evening")
+  tab.reload()
+  expect filings(tab).size == 1 and tab.stored(:local, "desk.unread") == "damaged"
 }

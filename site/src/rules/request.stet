@@ -27,7 +27,12 @@ pub data Delivery {
   quantity: Quantity,
 }
 
-pub fn Delivery.fuel(self) -> Size { fuel.needed(@quantity, fuel.rate(@route)) }
+pub fn Delivery.fuel(self) -> Size {
+  // It's the route's share of what goes in, to the nearest unit. A rate is out of 10,000.
+  claim (result * 10_000 - (@quantity + result) * fuel.rate(@route)).abs() <= 5_000
+
+  fuel.needed(@quantity, fuel.rate(@route))
+}
 
 pub fn Delivery.receipt(self) -> Int { @quantity + @fuel() }
 

@@ -1,7 +1,10 @@
 import test_tabs { css, open_tab }
 import ../rules/helpers { new_day, sound_request }
 import ../rules/saved { Saved }
-import ../steps { enter, fairview, fill, glassworks, lakeport, mend_example, open_saved, problems }
+import ../steps {
+  enter, fairview, fill, glassworks, lakeport, mend_example, move_on, open_filed, open_saved,
+  problems,
+}
 
 with test_tabs
 
@@ -39,6 +42,23 @@ test "totals that agree aren't enough, if the gas is at the wrong source" {
   expect tab.texts(css(".source .status")) == ["Balanced", "219 short", "219 too much"]
   tab.click("Balance all")
   expect problems(tab) == [] and tab.is_disabled("Balance all")
+}
+
+test "each source's field sets that source alone" {
+  tab = open_tab("/")
+  enter(tab, "Put in at Sage Basin", "36,745")
+  enter(tab, "Put in at Antelope Plant", "18,217")
+  expect tab.texts(css(".source .status")) == ["1 too much", "2 short", "Balanced"]
+}
+
+test "no move is offered for a delivery whose gas is flowing" {
+  tab = open_filed()
+  move_on(tab, "Evening")
+  enter(tab, "Quantity for Mesa Power from Sage Basin", "2,000")
+  enter(tab, "Quantity for Elk River Power from Antelope Plant", "14,001")
+  expect tab.is_visible("Move Fertilizer Works to Annual")
+  move_on(tab, "Intraday 1")
+  expect tab.is_visible("It's 1 over its limit. Lower a delivery, or split it between contracts.")
 }
 
 test "a contract may be exactly full" {

@@ -66,6 +66,14 @@ test "changes can be undone and redone, by button or by key" {
   expect tab.value("Priority for {lakeport}") == "1" and tab.is_disabled("Undo")
   tab.click("Redo")
   expect tab.value("Priority for {lakeport}") == "5"
+  tab.press_in("Request", "ctrl+shift+z")
+  expect not deliveries(tab).has(fairview)
+}
+
+test "an entry that changes nothing isn't a step to undo" {
+  tab = open_tab("/")
+  enter(tab, "Quantity for {lakeport}", "18000")
+  expect tab.is_disabled("Undo")
 }
 
 test "two tabs share one draft, which outlasts a reload, and neither can undo the other's work" {

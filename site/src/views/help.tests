@@ -28,6 +28,7 @@ test "a delivery that's added after starting over doesn't take another's place" 
   tab.click("How it works")
   tab.click("Start with the example")
   tab.click("Start over")
+  expect tab.texts(css(".ledger dd")) == ["62,316", "1,035", "61,500", "219"]
   tab.click("Add a delivery")
   tab.type("Quantity to deliver, in Dth", "5")
   tab.click("Add")

@@ -17,6 +17,10 @@ test "a request can be filed only once its problems are mended" {
     == "18,462 6,094 7,265 12,146 4,923 6,073 7,572"
   expect tab.texts(css(".review .fuel")).join(" ") == "462 94 65 146 123 73 72"
   expect tab.texts(css(".review .taken")).join(" ") == "18,000 6,000 7,200 12,000 4,800 6,000 7,500"
+  expect tab.texts(css(".review .on")).join(" ")
+    == "Annual Annual Annual Winter Annual Winter Peaking"
+  expect tab.texts(css(".review .rank")).join(", ")
+    == "1 · Essential, 1 · Essential, 3 · Normal, 2 · High, 4 · Low, 5 · First to go, 2 · High"
   tab.click("File this request")
   expect tab.is_visible("This request is on file")
   expect tab.texts(css(".filing")) == ["No. 1, Timely 61,500 Dth for the day, in effect from 9 am"]
@@ -34,6 +38,7 @@ test "a revision lists what it changes, and replaces the first request" {
   tab.click("Review and file")
   expect tab.texts(css(".change"))
     == ["Was 18,000", "Was 4,800, on Annual, priority 4", "Withdrawn"]
+  expect tab.texts(css(".review .taken")).join(" ") == "9,750 7,200 12,000 0 6,000 7,500 0"
   tab.click("File this revision")
   expect tab.texts(css(".list .badge")) == ["Stands", "Replaced"]
   expect tab.texts(css(".filing small"))[0].starts_with("42,450 Dth")
@@ -47,6 +52,25 @@ test "changes can be discarded, to go back to what's on file" {
   tab.click("Review and file")
   tab.click("Discard changes")
   expect tab.is_visible("This request is on file")
+}
+
+test "discarding goes back to the latest filing, and not to the first" {
+  tab = open_filed()
+  tab.click("Request")
+  enter(tab, "Quantity for {lakeport}", "9,750")
+  file_revision(tab)
+  tab.click("Undo")
+  tab.click("Discard changes")
+  expect tab.is_visible("This request is on file")
+    and tab.texts(css(".review .taken"))[0] == "9,750"
+}
+
+test "an empty revision can be filed, to withdraw everything" {
+  tab = open_filed()
+  tab.click("Request")
+  for name in deliveries(tab) { tab.click("Remove {name}") }
+  file_revision(tab)
+  expect tab.texts(css(".filing small"))[0].starts_with("0 Dth")
 }
 
 test "an empty first request can't be filed" {

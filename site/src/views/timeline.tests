@@ -22,6 +22,19 @@ test "the day moves on only if that's confirmed, and never goes back" {
   expect tab.is_disabled("Remove {lakeport}") and tab.is_disabled("Contract for {lakeport}")
 }
 
+test "the question says how much will have flowed" {
+  tab = open_filed()
+  (cycle, flowing) = each(
+    ("Evening", "No gas will have flowed, so anything can still be revised."),
+    (
+      "Intraday 1",
+      "By 2 pm, 5 of the day's 24 hours will have flowed, and that gas can't be taken back.",
+    ),
+  )
+  tab.click(cycle)
+  expect tab.is_visible("{flowing} The day can't go back.")
+}
+
 test "a revision below what has flowed is caught, and can be raised to it" {
   tab = open_filed()
   move_on(tab, "Intraday 1")
@@ -29,12 +42,16 @@ test "a revision below what has flowed is caught, and can be raised to it" {
   tab.click("Balance all")
   expect problems(tab) == ["Too late for {lakeport}"]
   expect tab.is_visible("It asks for 3,749, but 3,750 has already flowed.")
+  expect tab.attribute("Quantity for {lakeport}", "aria-invalid") == "true"
   tab.click("Review and file")
   expect tab.is_disabled("File this revision")
   tab.click("Trial cutback")
   expect tab.has_text(css(".alert"), "contradicts gas that has already flowed")
+  expect tab.count(css(".strand .lost")) == 0
   tab.click("Raise it to 3,750")
+  expect tab.count(css(".strand .lost")) > 0
   tab.click("Request")
+  expect tab.attribute("Quantity for {lakeport}", "aria-invalid") != "true"
   file_revision(tab)
   move_on(tab, "Intraday 3")
   expect flowed(tab).starts_with("3,750 3,250")

@@ -6,6 +6,8 @@ import ./cycle { Cycle }
 import ./day { Day }
 import ./request { Delivery, Request }
 
+must only panic explicitly
+
 // What has flowed is matched by id, so no id is given out twice. `last_id` is kept outside the
 // draft, so that Undo can't turn it back.
 pub type Saved { pub readonly day: Day, pub readonly draft: Request, last_id: Int }

@@ -21,22 +21,32 @@ Then choose a later cycle at the top to let time pass. Gas starts to flow, and y
 
 These are proved for every input, by the claims in site/src/rules.
 
-- **Receipts equal deliveries plus fuel, exactly.** No request is on file unless each source balances in whole dekatherms, and then its totals balance too. Fuel is the rate's share of what goes in, to the nearest unit. (day.stet, request.stet, fuel.stet)
+- **Receipts equal deliveries plus fuel, exactly.** No request is on file unless each source balances in whole dekatherms, and then its totals balance too. A delivery's fuel is its route's share of what goes in, to the nearest unit. (day.stet, request.stet, fuel.stet)
 - **No request on file overloads a contract.** (day.stet)
-- **A revision never goes below what has flowed,** whether it lowers a delivery or leaves it out. Filing doesn't change what has flowed, and moving to a later cycle never lessens it. (day.stet)
-- **No request is refused without a reason.** The list of problems is empty just when filing would succeed. (day.stet, problems.stet)
+- **A revision never goes below what has flowed,** whether it lowers a delivery or leaves it out. Gas that has moved keeps its route and its contract. (day.stet)
+- **What has flowed follows from what was filed and when,** through any number of revisions: each spreads what's left of a delivery evenly over what's left of the day, rounded up to a whole unit. Filing doesn't change it, and moving to a later cycle never lessens it. (day.stet, cycle.stet)
+- **Every request that keeps those rules is accepted,** even one that's right at a limit. The list of problems has just the rules that a request breaks, so it's empty just when filing would succeed. (day.stet, problems.stet)
+- **A mend ends its problem, and changes only the one delivery or receipt.** It does nothing if a full request has no room to bring a delivery back, or if no one move would end an overload. If any move would, the smallest is offered, and it overloads no other contract. A mend can leave a new problem, as when a raised delivery needs more put in. (problems.stet)
+- **A new delivery never overwrites another, or takes the id of one that's on file for the day,** whatever was saved in the browser. (saved.stet)
+- **Filings are cleared only by starting a later day,** or by starting over, which replaces everything. Starting a day that has already been started changes nothing. (saved.stet)
 - **On a restricted stretch, lower priorities are cut first.** No delivery loses a unit while a lower one on that stretch has gas yet to flow. Equal priorities lose the same share of what has yet to flow, but for rounding each cut to a whole unit. (cutback.stet)
 - **Deliveries that don't use the stretch are untouched.** (cutback.stet)
 - **A cut takes no more than it has to, and never takes gas that has flowed.** It meets the limit unless more than that has flowed. The result balances, and can be filed if the request could. (cutback.stet)
 - **The flows add up.** All the gas that reaches a station leaves it. (request.stet, network.stet)
 
+It's also proved that the page has asked, and been told yes, before it moves to a later cycle, starts a day or starts over. That proof relies on Stet's experimental model of a page. (app.stet)
+
+These are checked at run time, each time that a saved desk is read: every filing balances, fits its contracts and starts from what had flowed under the one before, and no request has an id twice.
+
 These are only tested:
 
-- Which stretches a route uses, its fuel rate, and the totals for each stretch, source and contract that the rules above are stated in. They're compared with figures worked out by hand.
-- How much has flowed. The formula for one filing is proved, but carrying it from one revision to the next is compared with an hour-by-hour model.
-- That gas which has moved stays on its route and contract, and that a request right at a limit is accepted.
-- What each problem says, and what its button does.
-- All of the page itself: its figures, the map and the bars, typing, saving, two tabs at once, undo, the download and the layout.
+- The facts that the rules are stated in: the contracts' limits, the cycles' hours, and the stretches and fuel rate of each of the 15 routes. They're compared with figures worked out by hand, as are the totals for each stretch. What has flowed is also compared with an hourly meter on every delivery, as deliveries are added, removed and put back.
+- That each control hands the rules the right delivery, day and draft. The proofs stop where desk.stet calls them.
+- What each problem says, and each filing's CSV.
+- Saving: that a desk reads back as it was written, two tabs at once, a tab that has missed another's change, storage that's full, and a desk that can't be read.
+- The rest of the page: its figures, the map and the bars, typing, undo, the download and the layout.
+
+Neither proved nor tested: a browser has no lock on its storage, so if two tabs save within a few milliseconds, one's change can be lost.
 
 ## What the brief left open
 
@@ -48,10 +58,13 @@ These are only tested:
 - A trial restricts one stretch at a time, and its limit is for the whole day. Applying it balances every source.
 - A quantity is at most 999,999, and a request has at most 100 deliveries.
 - Only the current gas day is kept. Starting the next one carries the draft over, and clears the filings.
+- If storage is full, the page says so and goes on. What it couldn't save, even a filing, is saved with the next change once there's room, and is lost if the page is closed first.
+- If the saved desk can't be read, or fails the checks above, the page says so and opens the example. The next change copies the old text to the storage key "desk.unread". A desk whose only fault is a next id that's too low is repaired instead.
+- A tab that has missed another's change to the draft doesn't file, undo or redo over it, and doesn't file for a day that it wasn't showing. It shows what's new instead.
 
 ## The code
 
-site/src/rules has the rules, with no vars or views. desk.stet has what's saved, trial.stet has the trial's state, and views/ draws them.
+site/src/rules has the rules, with no vars or views. rules/saved.stet is what's saved, and desk.stet keeps it in the browser. trial.stet has the trial's state, and views/ draws them.
 
 The page uses Stet's look, data_table, undo, icons, tabs, dialogs, toasts, tooltips and shortcuts. It leaves these parts out:
 

@@ -166,7 +166,9 @@ pub fn Day.file(edit self, request: Request) -> Bool {
 
   if not @accepts(request) { return false }
   flowed_before = request.deliveries.map(delivery => @flowed(delivery.id))
-  @filings.push(Filing { cycle: @cycle, request, flowed_before })
+  filing = Filing { cycle: @cycle, request, flowed_before }
+  prove filing.takes_over_from(@filings.last())
+  @filings.push(filing)
   true
 }
 

@@ -98,6 +98,26 @@ test "a tab that has missed a change files nothing that it didn't show" {
   expect filings(tab).size == 1 and saved_text(tab).contains(to)
 }
 
+test "a request that's shown as ready for one cycle isn't filed in another" {
+  tab = open_tab("/")
+  mend_example(tab)
+  tab.click("Review it for filing")
+  expect tab.is_visible("Ready for the Timely cycle")
+  change_unheard(tab, "timely", "intraday_3")
+  tab.click("File this request")
+  expect filings(tab) == [] and tab.is_visible("Ready for the Intraday 3 cycle")
+}
+
+test "a Start question that's left open doesn't wipe a filing that has been made since" {
+  (first, second) = (open_tab("/"), open_tab("/"))
+  first.click("Next day")
+  mend_example(second)
+  second.click("Review it for filing")
+  second.click("File this request")
+  first.click("Start")
+  expect filings(second).size == 1
+}
+
 test "a tab that has missed a change can't undo or redo over it" {
   tab = open_tab("/")
   mend_example(tab)

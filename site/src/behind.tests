@@ -1,0 +1,65 @@
+// A tab can be behind what's saved: it was frozen while another tab saved, or it has a question
+// open from before that. What the shipper then agrees to was about a desk that's no longer there.
+import test_tabs { BrowserTab, open_blank_tab }
+import ./steps { enter, file_revision, lakeport, move_on, open_filed, saved_text }
+
+with test_tabs
+
+type Change = same_revision | other_revision | later_cycle | next_day
+
+// What's saved once another tab has made a change to the day. Each leaves the draft as it was.
+fn saved_after(change: Change, text: Str) -> Text {
+  other = open_blank_tab(browser: "other")
+  other.store(:local, "desk", text)
+  other.visit("/")
+  match change {
+    :same_revision => {
+      other.click("Review it for filing")
+      other.click("File this revision")
+    }
+    :other_revision => {
+      enter(other, "Quantity for {lakeport}", "12,000")
+      file_revision(other)
+      for _ in 0..2 { other.click("Undo") }
+    }
+    :later_cycle => move_on(other, "Evening")
+    :next_day => for label in ["Next day", "Start"] { other.click(label) }
+  }
+
+  saved_text(other)
+}
+
+// The presses that take each step that can't be undone.
+const final_steps: List<List<Text>> = [
+  ["Review it for filing", "File this revision"],
+  ["Intraday 2", "Move on"],
+  ["Next day", "Start"],
+  ["How it works", "Start with an empty form", "Start over"],
+]
+
+// One request is on file, and a revision is ready.
+fn open_revised() -> BrowserTab {
+  tab = open_filed()
+  tab.click("Request")
+  enter(tab, "Quantity for {lakeport}", "9,750")
+  tab.click("Balance all")
+  tab
+}
+
+test "a step that can't be undone is taken only on the day as it was shown" {
+  set_time_limit(240s)
+  tab = open_revised()
+  presses = final_steps[each(0..final_steps.size)]
+  last = presses.size - 1
+  for label in presses[..last] { tab.click(label) }
+
+  // A tab that hears of the change is still behind if it has a question open.
+  is_heard = presses[last] != "File this revision" and each(false, true)
+  newer = saved_after(Change.all[each(0..Change.all.size)], saved_text(tab))
+  tab.store(:local, "desk", newer, is_heard: is_heard)
+  tab.click(presses[last])
+  expect saved_text(tab) == newer
+  expect tab.is_visible(
+    "Another tab had changed this, so nothing was done. Check it, and try again."
+  )
+}

@@ -4,6 +4,7 @@ import locale
 import storage
 import time
 import extra/undo
+import widgets/toasts
 import ./rules/cutback { Restriction }
 import ./rules/cycle { Cycle }
 import ./rules/day { Day }
@@ -39,9 +40,23 @@ fn tomorrow() -> time.Date {
   locale.local_date(Clock.now())?.plus_days(1) else panic("the device's clock is far off")
 }
 
-pub fn start_over(draft: Request) {
+// `change` returns false if it found that the desk wasn't as the shipper had seen it. The page then
+// shows what's new.
+fn change_as_shown(change: pure fn(edit Saved) -> Bool) -> Bool {
+  is_done = @store.change(saved => change(edit saved))
+  if not is_done {
+    notice = "Another tab had changed this, so nothing was done. Check it, and try again."
+    toasts.show(notice, kind: :warning, duration: 10s)
+  }
+
+  is_done
+}
+
+pub fn start_over(shown: Day, draft: Request) -> Bool {
+  if not change_as_shown(saved => saved.day == shown) { return false }
   @store.set(Saved(tomorrow(), draft))
   @history.clear()
+  true
 }
 
 // Makes a change as one step for Undo.
@@ -111,15 +126,15 @@ pub fn discard_changes() {
   revise((request, day) => request = day.standing() else return)
 }
 
-// Files the draft that the shipper can see. If another tab has just changed it or moved the day on,
-// that may be refused, and the page then shows what's new.
 pub fn file() {
   if not @can_file { return }
-  (date, shown) = (@today.date, @draft)
-  @store.change(saved => saved.file(date, shown))
+  (shown, request) = (@today, @draft)
+  _ = change_as_shown(saved => saved.file(shown, request))
 }
 
-pub fn advance(date: time.Date, cycle: Cycle) { @store.change(saved => saved.advance(date, cycle)) }
+pub fn advance(shown: Day, cycle: Cycle) -> Bool {
+  change_as_shown(saved => saved.advance(shown, cycle))
+}
 
 // Someone who's been away for a while doesn't have to step through the days that they missed.
 pub fn next_date() -> time.Date {
@@ -128,4 +143,6 @@ pub fn next_date() -> time.Date {
   if following > soonest { following } else { soonest }
 }
 
-pub fn start_day(date: time.Date) { @store.change(saved => saved.start_day(date)) }
+pub fn start_day(shown: Day, date: time.Date) -> Bool {
+  change_as_shown(saved => saved.start_day(shown, date))
+}

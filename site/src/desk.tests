@@ -198,6 +198,16 @@ test "a saved desk that can't be read is reported, and set aside before anything
   expect tab.is_visible("Every check passes.")
 }
 
+test "starting over ends the warning about a desk that can't be read, and doesn't lose its text" {
+  tab = open_filed()
+  tab.store(:local, "desk", "damaged")
+  tab.reload()
+  for label in ["How it works", "Start with the example", "Start over"] { tab.click(label) }
+  expect tab.texts(role(:alert)) == []
+  mend_example(tab)
+  expect tab.stored(:local, "desk.unread") == "damaged"
+}
+
 test "a tab that's open when the saved desk is damaged keeps its own, and saves that again" {
   tab = open_filed()
   tab.store(:local, "desk", "damaged")

@@ -86,33 +86,47 @@ pub fn Saved.revise(edit self, take draft: Request) {
   if has_ids_up_to(draft, @last_id) { @draft = draft }
 }
 
-// Files the draft, if it and the day are the ones that the shipper was shown.
-pub fn Saved.file(edit self, date: time.Date, shown: Request) {
-  spec is_taken = old (@day.date == date and @draft == shown and @day.accepts(shown))
-  claim if is_taken { @day.standing() == shown } else { @day == old @day }
-  claim @draft == old @draft
+// The three steps below can't be undone. Each is given the day as the shipper was shown it, and
+// does nothing and returns false if another tab has changed that since.
 
-  if @day.date == date and @draft == shown { _ = @day.file(shown) }
+// `request` is the draft as it was shown.
+pub fn Saved.file(edit self, shown: Day, request: Request) -> Bool {
+  claim result == old (@day == shown and @draft == request and @day.accepts(request))
+  claim if result {
+    @day.standing() == request and @day.filings.last()?.cycle == shown.cycle
+  } else {
+    @day == old @day
+  }
+
+  claim @draft == old @draft and @day.cycle == old @day.cycle
+
+  @day == shown and @draft == request and @day.file(request)
 }
 
-// `date` is the day that the shipper was asked about, in case another tab has started a new one.
-pub fn Saved.advance(edit self, date: time.Date, cycle: Cycle) {
-  spec is_taken = old (@day.date == date and cycle.is_after(@day.cycle))
-  claim @day.cycle == if is_taken { cycle } else { old @day.cycle }
+pub fn Saved.advance(edit self, shown: Day, cycle: Cycle) -> Bool {
+  claim result == old (@day == shown and cycle.is_after(@day.cycle))
+  claim @day.cycle == if result { cycle } else { old @day.cycle }
   claim @day.filings == old @day.filings and @draft == old @draft
 
-  if @day.date == date { @day.advance(cycle) }
+  if @day != shown or not cycle.is_after(@day.cycle) { return false }
+  @day.advance(cycle)
+  true
 }
 
-pub fn Saved.start_day(edit self, date: time.Date) {
-  claim if date > old @day.date {
+pub fn Saved.start_day(edit self, shown: Day, date: time.Date) -> Bool {
+  claim result == old (@day == shown and date > @day.date)
+  claim if result {
     @day.date == date and @day.cycle == :timely and @day.filings == []
+  } else {
+    @day == old @day
   }
 
   claim @draft == old @draft
 
-  // Another tab may have started this day already, and filed for it.
-  claim if date <= old @day.date { @day == old @day }
+  // No filing is cleared that the shipper hadn't been shown.
+  claim @day.filings == old @day.filings or old @day.filings == shown.filings
 
-  if date > @day.date { @day = Day(date) }
+  if @day != shown or date <= @day.date { return false }
+  @day = Day(date)
+  true
 }

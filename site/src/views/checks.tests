@@ -72,13 +72,12 @@ test "a contract may be exactly full" {
 }
 
 test "a full request has to make room before a delivery that has flowed can come back" {
-  date = new_day().date
-  var saved = Saved(date, sound_request()), without = sound_request()
-  saved.file(date, sound_request())
+  var saved = Saved(new_day().date, sound_request()), without = sound_request()
+  expect saved.file(new_day(), sound_request())
   without.remove(2)
   saved.revise(without)
   fill(edit saved, 100, 0)
-  saved.advance(date, :intraday_1)
+  expect saved.advance(copy saved.day, :intraday_1)
 
   tab = open_saved(saved)
   expect tab.is_visible(

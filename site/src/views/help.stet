@@ -7,10 +7,10 @@ import ../trial
 
 pub view Help(on.close) {
   fn start_over(request: Request) {
+    shown = desk.today
     detail = "Your draft and everything that you've filed will be erased."
     if await dialog.confirm("Start over?", detail, accept: "Start over", is_destructive: true) {
-      desk.start_over(request)
-      trial.open(:write)
+      if desk.start_over(shown, request) { trial.open(:write) }
       await on.close()
     }
   }

@@ -37,15 +37,14 @@ view Stop(cycle: Cycle) {
 }
 
 fn move_to(cycle: Cycle) {
-  date = desk.today.date
+  shown = desk.today
   question = "Move on to {cycle.label}?"
   if await dialog.confirm(
     question,
     "{consequence(cycle)} The day can't go back.",
     accept: "Move on",
   ) {
-    desk.advance(date, cycle)
-    trial.open(:write)
+    if desk.advance(shown, cycle) { trial.open(:write) }
   }
 }
 
@@ -68,14 +67,13 @@ fn consequence(cycle: Cycle) -> Text {
 }
 
 fn start_next_day() {
-  date = desk.next_date()
+  (shown, date) = (desk.today, desk.next_date())
   detail = "Your deliveries carry over as a draft. What was filed for this day is cleared, so download anything that you need first."
   if await dialog.confirm(
     "Start the request for {locale.date(date, :long)}?",
     detail,
     accept: "Start",
   ) {
-    desk.start_day(date)
-    trial.open(:write)
+    if desk.start_day(shown, date) { trial.open(:write) }
   }
 }

@@ -140,6 +140,14 @@ test "nor can it, after it has made a change of its own" {
   expect tab.value("Quantity for {from_salt_dome}") == "7,400"
 }
 
+test "a tab that has missed a change doesn't move a delivery that its button didn't name" {
+  tab = open_tab("/")
+  tab.click("Put in 18,219")
+  change_unheard(tab, `"quantity":12000`, `"quantity":14001`)
+  tab.click("Move Glassworks to Annual")
+  expect tab.value("Contract for Fertilizer Works from Antelope Plant") == "winter"
+}
+
 const not_saved = "Your changes couldn't be saved on this device. Dismiss"
 
 test "while storage is full, the page says so and goes on working, and it saves once there's room" {

@@ -96,6 +96,17 @@ test "an entry that's still being typed counts before a button is pressed" {
   expect tab.value("Put in at Sage Basin") == "28,282"
 }
 
+test "a press on one move doesn't make another, if what was typed changes the offer" {
+  tab = open_tab("/")
+  enter(tab, "Quantity for Elk River Power from Antelope Plant", "13,000")
+  tab.type("Quantity for Elk River Power from Antelope Plant", "14,001")
+  tab.hover("Move Glassworks to Annual")
+  tab.pointer_down()
+  tab.pointer_up()
+  expect tab.value("Contract for Fertilizer Works from Antelope Plant") == "winter"
+  expect tab.is_visible("Move Fertilizer Works to Annual")
+}
+
 test "a contract's bar shows its load, and its excess" {
   tab = open_tab("/")
   whole = tab.bounding_box(css(".contract:nth-of-type(1) .gauge")).width

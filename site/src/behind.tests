@@ -1,9 +1,11 @@
 // A tab can be behind what's saved: it was frozen while another tab saved, or it has a question
 // open from before that. What the shipper then agrees to was about a desk that's no longer there.
-import test_tabs { BrowserTab, open_blank_tab }
+import test_tabs { BrowserTab, css, open_blank_tab }
 import ./steps { enter, file_revision, lakeport, move_on, open_filed, saved_text }
 
 with test_tabs
+
+const nothing_done = "Another tab had changed this, so nothing was done. Check it, and try again."
 
 type Change = same_revision | other_revision | later_cycle | next_day
 
@@ -59,7 +61,34 @@ test "a step that can't be undone is taken only on the day as it was shown" {
   tab.store(:local, "desk", newer, is_heard: is_heard)
   tab.click(presses[last])
   expect saved_text(tab) == newer
-  expect tab.is_visible(
-    "Another tab had changed this, so nothing was done. Check it, and try again."
-  )
+  expect tab.is_visible(nothing_done)
+}
+
+// The presses for each change that's worked out from the whole draft, or replaces it.
+const sweeping_steps: List<List<Text>> = [
+  ["Move Fertilizer Works to Annual"],
+  ["Put in 21,255"],
+  ["Trial cutback", "Apply this cut to my request"],
+  ["Review and file", "Discard changes"],
+  ["Undo"],
+  ["Undo", "Redo"],
+]
+
+test "a change that's worked out from the draft is made only to the desk as it was shown" {
+  set_time_limit(120s)
+  tab = open_filed()
+  tab.click("Request")
+  enter(tab, "Quantity for Mesa Power from Sage Basin", "2,000")
+  enter(tab, "Quantity for Elk River Power from Antelope Plant", "15,000")
+  presses = sweeping_steps[each(0..sweeping_steps.size)]
+  last = presses.size - 1
+  for label in presses[..last] { tab.click(label) }
+
+  (from, to) =
+    each((`"quantity":2000`, `"quantity":1000`), (`"timely","filings"`, `"intraday_1","filings"`))
+  newer = saved_text(tab).replace(from, to)
+  tab.store(:local, "desk", newer, is_heard: false)
+  tab.click(presses[last])
+  expect saved_text(tab) == newer
+  expect tab.texts(css(".toast")) == [nothing_done]
 }

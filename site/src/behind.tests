@@ -90,5 +90,5 @@ test "a change that's worked out from the draft is made only to the desk as it w
   tab.store(:local, "desk", newer, is_heard: false)
   tab.click(presses[last])
   expect saved_text(tab) == newer
-  expect tab.texts(css(".toast")) == [nothing_done]
+  expect tab.texts(css(".toast")) == ["{nothing_done} ×"]
 }

@@ -70,35 +70,48 @@ fn take_step(change: pure fn(edit Saved)) {
   if before != @draft { @history.record(before) }
 }
 
-fn revise(change: pure fn(edit Request, Day)) {
+// An entry in one field is made to the newest draft, so that it joins another tab's changes.
+fn revise(change: pure fn(edit Request)) {
   take_step(saved => {
     var request = saved.draft
-    change(edit request, saved.day)
+    change(edit request)
     saved.revise(request)
   })
 }
 
-// If another tab has changed the draft and this one hasn't heard yet, that tab's work is kept.
-fn recall(take request: Request) {
-  shown = @draft
-  @store.change(saved => if saved.draft == shown { saved.revise(request) })
+// `request` was worked out from the draft and the day that are showing, so it replaces no others.
+fn replace_draft(take request: Request) -> Bool {
+  (day, shown) = (@today, @draft)
+  change_as_shown(saved => {
+    if saved.day != day or saved.draft != shown { return false }
+    saved.revise(request)
+    true
+  })
+}
+
+// Replaces the draft, as one step for Undo.
+fn step_to(take request: Request) -> Bool {
+  before = @draft
+  if not replace_draft(request) { return false }
+  if before != @draft { @history.record(before) }
+  true
 }
 
 pub fn undo() {
   var request = @draft
-  if @history.undo(edit request) { recall(request) }
+  if @history.undo(edit request) { _ = replace_draft(request) }
 }
 
 pub fn redo() {
   var request = @draft
-  if @history.redo(edit request) { recall(request) }
+  if @history.redo(edit request) { _ = replace_draft(request) }
 }
 
 // The delivery is given an id of its own.
 pub fn add_delivery(delivery: Delivery) { take_step(saved => saved.add(delivery)) }
 
 pub fn change_delivery(id: Int, change: pure fn(edit Delivery)) {
-  revise((request, _) => {
+  revise(request => {
     // Another tab may have just removed it.
     var delivery = request.find(id) else return
     change(edit delivery)
@@ -106,25 +119,25 @@ pub fn change_delivery(id: Int, change: pure fn(edit Delivery)) {
   })
 }
 
-pub fn remove_delivery(id: Int) { revise((request, _) => request.remove(id)) }
+pub fn remove_delivery(id: Int) { revise(request => request.remove(id)) }
 
 pub fn set_receipt(source: Source, quantity: Quantity) {
-  revise((request, _) => request.receipts.set(source, quantity))
+  revise(request => request.receipts.set(source, quantity))
 }
 
-pub fn balance() { revise((request, _) => request.balance()) }
+pub fn balance() { revise(request => request.balance()) }
 
 pub fn mend(problem: Problem) {
-  revise((request, day) => problems.mend(edit request, problem, day))
+  var request = @draft
+  problems.mend(edit request, problem, @today)
+  _ = step_to(request)
 }
 
-pub fn cut_back(restriction: Restriction) {
-  revise((request, day) => request = cutback.cut_back(request, day, restriction))
+pub fn cut_back(restriction: Restriction) -> Bool {
+  step_to(cutback.cut_back(@draft, @today, restriction))
 }
 
-pub fn discard_changes() {
-  revise((request, day) => request = day.standing() else return)
-}
+pub fn discard_changes() { _ = step_to(@today.standing() else return) }
 
 pub fn file() {
   if not @can_file { return }

@@ -46,7 +46,7 @@ pub fn restrict(chosen: Stretch) {
 
 pub fn set_limit(chosen: Size) { @chosen_limit = chosen }
 
-pub fn apply() {
+pub fn apply() -> Bool {
   // The limit is pinned, or the trial would go on to cut a fifth of what's left.
   @chosen_limit = @limit
   desk.cut_back(@restriction)

@@ -75,7 +75,6 @@ pub fn mend(edit request: Request, problem: Problem, day: Day) {
     }
   }
 
-  // The button may have been drawn before another tab mended this.
   if not all(request, day).has(problem) { return }
   match problem {
     :late(moved) => request.put(restored(request, moved))

@@ -53,10 +53,15 @@ pub view ProblemBar() {
   }
 }
 
+// An entry that's still being typed takes effect as a button goes down, and may change the move
+// that's offered. Each move has a card of its own, so that the press can't end on a different one.
 fn subject(problem: Problem) -> Text {
   match problem {
     :late(moved) => "{moved.delivery.id}"
-    :overloaded(contract) => contract.name
+    :overloaded(contract) => match problems.relief(desk.draft, desk.today, contract) {
+      some(moved) => "{contract.name}: {moved.id} to {moved.contract.name}"
+      none => contract.name
+    }
     :unbalanced(source) => source.name
   }
 }

@@ -49,7 +49,7 @@ pub view TrialPanel() {
 }
 
 fn apply() {
-  trial.apply()
+  if not trial.apply() { return }
   toasts.show("The cut is in your request, and the receipts now match it.", kind: :success)
 }
 

@@ -182,6 +182,18 @@ test "a revision that couldn't be saved is warned of, and leaves the last saved 
   expect filings(tab).size == 1 and tab.is_visible("Ready for the Intraday 1 cycle")
 }
 
+test "a filing that couldn't be saved isn't shown as safely on file, or lost without a question" {
+  tab = open_tab("/")
+  mend_example(tab)
+  tab.set_storage_full(true)
+  tab.click("Review it for filing")
+  tab.click("File this request")
+  expect tab.texts(css(".verdict h2"))
+    == ["This request is filed, but your latest work isn't saved"]
+  tab.reload()
+  expect tab.browser_messages() == ["Leave site?"]
+}
+
 test "a saved desk that can't be read is reported, and set aside before anything replaces it" {
   tab = open_filed()
   whole = saved_text(tab)

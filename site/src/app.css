@@ -20,6 +20,20 @@ header {
 
 .tools { display: flex; gap: 0.25rem }
 
+/* It stays in sight, since the change that failed may be far down the page. */
+.unsaved {
+  position: sticky;
+  top: 0;
+  z-index: 6;
+  display: flex;
+  flex-wrap: wrap;
+  align-items: center;
+  gap: 0.5rem 1rem;
+  max-width: none;
+
+  p { flex: 1 1 18rem; max-width: none; margin: 0 }
+}
+
 main {
   display: grid;
   grid-template-columns: minmax(0, 1fr) 20rem;

@@ -48,6 +48,7 @@ view Page() {
         "Your saved work couldn't be read, so this is the example. It knows nothing of what you had filed, or of the gas that had flowed."
       </p>
     }
+    if desk.is_unsaved { <UnsavedWarning/> }
     <main>
       <div class="work">
         <FlowMap/>
@@ -59,6 +60,15 @@ view Page() {
     <dialog.ConfirmDialog/>
     <toasts.ToastList/>
     <tooltips.Tooltips/>
+  </div>
+}
+
+view UnsavedWarning() {
+  <div class="alert warning unsaved">
+    <p role="alert">
+      "Your latest work isn't saved, and will be lost if this page is closed. The browser's storage is full or blocked, or another tab has saved in the meantime. Download any filing that you need."
+    </p>
+    <button class="small" on.click={desk.save_again()}>"Try saving again"</button>
   </div>
 }
 

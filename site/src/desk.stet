@@ -1,6 +1,7 @@
 // The shipper's desk: the gas day and the draft for it, which are saved in the browser. Other files
 // change them only through the functions here.
 import locale
+import router
 import storage
 import time
 import extra/undo
@@ -18,7 +19,8 @@ import ./rules/saved { Saved }
 var history = undo.History<Request>.new()
 var first_visit = Saved(tomorrow(), example.request())
 
-live store = storage.slot("desk", @first_visit, on.outside_change: @history.clear())
+live store =
+  storage.slot("desk", @first_visit, shows_notice: false, on.outside_change: @history.clear())
 
 pub live today = @store.value.day
 pub live draft = @store.value.draft
@@ -35,6 +37,19 @@ pub live can_redo = @history.can_redo()
 
 // A tab that was already open loses nothing, since it keeps the last desk that it could read.
 pub live is_lost = @store.is_unreadable and @store.found is none
+
+// Storage is full or refused, so the latest changes are only in this page.
+pub live is_unsaved = @store.has_failed
+
+task hold_unsaved_work {
+  run while @is_unsaved
+
+  await router.ask_before_leaving("Leave, and lose the work that isn't saved?")
+}
+
+pub fn save_again() {
+  @store.change(_ => {})
+}
 
 fn tomorrow() -> time.Date {
   locale.local_date(Clock.now())?.plus_days(1) else panic("the device's clock is far off")

@@ -148,7 +148,7 @@ test "a tab that has missed a change doesn't move a delivery that its button did
   expect tab.value("Contract for Fertilizer Works from Antelope Plant") == "winter"
 }
 
-const not_saved = "Your changes couldn't be saved on this device. Dismiss"
+const not_saved = "Your latest work isn't saved, and will be lost if this page is closed. The browser's storage is full or blocked, or another tab has saved in the meantime. Download any filing that you need."
 
 test "while storage is full, the page says so and goes on working, and it saves once there's room" {
   tab = open_tab("/")

@@ -1,6 +1,6 @@
 // Work that exists only in the open page would go with it, so the shipper has to be warned.
-import test_tabs { BrowserTab, role }
-import ./steps { fairview, lakeport, open_filed, saved_text }
+import test_tabs { BrowserTab, css, open_tab, role }
+import ./steps { fairview, lakeport, move_on, open_filed, saved_text }
 
 with test_tabs
 
@@ -33,4 +33,27 @@ test "after any change, the page warns and asks before it's left just if that wa
 
   expect (saved_text(tab) == before) == is_full
   expect (is_warned(tab), asks_before_leaving(tab)) == (is_full, is_full)
+}
+
+test "trying again saves the work once there's room, and ends the warning" {
+  tab = open_filed()
+  tab.set_storage_full(true)
+  move_on(tab, "Evening")
+  tab.click("Try saving again")
+  expect is_warned(tab)
+  tab.set_storage_full(false)
+  tab.click("Try saving again")
+  expect not is_warned(tab) and not asks_before_leaving(tab)
+  expect tab.texts(css(".stop[aria-current=true] strong")) == ["Evening"]
+}
+
+test "work that couldn't be saved never replaces what another tab has saved since" {
+  (tab, other) = (open_filed(), open_tab("/"))
+  tab.set_storage_full(true)
+  move_on(tab, "Evening")
+  tab.set_storage_full(false)
+  other.click("Remove {fairview}")
+  newer = saved_text(other)
+  tab.click("Try saving again")
+  expect saved_text(tab) == newer and is_warned(tab) and asks_before_leaving(tab)
 }

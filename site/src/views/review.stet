@@ -20,8 +20,9 @@ view Verdict() {
   (request, cycle) = (desk.draft, desk.today.cycle)
   problem_count = desk.open_problems.size
   is_revision = not desk.today.filings.is_empty()
+  is_safe = desk.is_filed and not desk.is_unsaved
 
-  <div class="verdict" class.is-filed={desk.is_filed} class.is-refused={problem_count > 0}>
+  <div class="verdict" class.is-filed={is_safe} class.is-refused={problem_count > 0}>
     <div role="status">
       if problem_count > 0 {
         <h2>"Mend {problem_count.with_noun("problem", "problems")} before you file"</h2>
@@ -31,7 +32,9 @@ view Verdict() {
         <p>"Add a delivery to begin."</p>
       } else {
         <h2>
-          if desk.is_filed {
+          if desk.is_filed and desk.is_unsaved {
+            "This request is filed, but your latest work isn't saved"
+          } else if desk.is_filed {
             "This request is on file"
           } else {
             "Ready for the {cycle.label} cycle"
@@ -42,9 +45,8 @@ view Verdict() {
         </p>
       }
     </div>
-    if desk.is_filed {
-      <Icon name={icons.badge_check} class="seal"/>
-    } else {
+    if is_safe { <Icon name={icons.badge_check} class="seal"/> }
+    if not desk.is_filed {
       <div class="row">
         if is_revision {
           <button class="ghost" on.click={desk.discard_changes()}>"Discard changes"</button>

@@ -194,6 +194,14 @@ test "a filing that couldn't be saved isn't shown as safely on file, or lost wit
   expect tab.browser_messages() == ["Leave site?"]
 }
 
+// A browser that's killed can lose a minute of what was written to any area but :unsent.
+test "a filing outlasts the loss of what a killed browser hadn't written out" {
+  tab = open_filed()
+  tab.store(:local, "desk", none, is_heard: false)
+  tab.reload()
+  expect filings(tab).size == 1
+}
+
 test "a saved desk that can't be read is reported, and set aside before anything replaces it" {
   tab = open_filed()
   whole = saved_text(tab)

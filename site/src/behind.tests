@@ -1,7 +1,7 @@
 // A tab can be behind what's saved: it was frozen while another tab saved, or it has a question
 // open from before that. What the shipper then agrees to was about a desk that's no longer there.
-import test_tabs { BrowserTab, css, open_blank_tab }
-import ./steps { enter, file_revision, lakeport, move_on, open_filed, saved_text }
+import test_tabs { BrowserTab, css }
+import ./steps { enter, file_revision, lakeport, move_on, open_filed, open_with_text, saved_text }
 
 with test_tabs
 
@@ -11,9 +11,7 @@ type Change = same_revision | other_revision | later_cycle | next_day
 
 // What's saved once another tab has made a change to the day. Each leaves the draft as it was.
 fn saved_after(change: Change, text: Str) -> Text {
-  other = open_blank_tab(browser: "other")
-  other.store(:local, "desk", text)
-  other.visit("/")
+  other = open_with_text(text, browser: "other")
   match change {
     :same_revision => {
       other.click("Review it for filing")
@@ -58,7 +56,7 @@ test "a step that can't be undone is taken only on the day as it was shown" {
   // A tab that hears of the change is still behind if it has a question open.
   is_heard = presses[last] != "File this revision" and each(false, true)
   newer = saved_after(Change.all[each(0..Change.all.size)], saved_text(tab))
-  tab.store(:local, "desk", newer, is_heard: is_heard)
+  tab.store(:unsent, "desk", newer, is_heard: is_heard)
   tab.click(presses[last])
   expect saved_text(tab) == newer
   expect tab.is_visible(nothing_done)
@@ -87,7 +85,7 @@ test "a change that's worked out from the draft is made only to the desk as it w
   (from, to) =
     each((`"quantity":2000`, `"quantity":1000`), (`"timely","filings"`, `"intraday_1","filings"`))
   newer = saved_text(tab).replace(from, to)
-  tab.store(:local, "desk", newer, is_heard: false)
+  tab.store(:unsent, "desk", newer, is_heard: false)
   tab.click(presses[last])
   expect saved_text(tab) == newer
   expect tab.texts(css(".toast")) == ["{nothing_done} ×"]

@@ -1,5 +1,6 @@
 // The shipper's desk: the gas day and the draft for it, which are saved in the browser. Other files
 // change them only through the functions here.
+import json
 import locale
 import router
 import storage
@@ -17,10 +18,25 @@ import ./rules/request { Delivery, Request }
 import ./rules/saved { Saved }
 
 var history = undo.History<Request>.new()
+
+// Earlier releases kept the desk in :local. It's left there, and stands in until the first save.
+var earlier_text = if Storage.get(:unsent, "desk") is none {
+  Storage.get(:local, "desk")
+} else {
+  none
+}
+
+var earlier_desk = json.try_decode<Saved>(@earlier_text else "")
 var first_visit = Saved(tomorrow(), example.request())
 
-live store =
-  storage.slot("desk", @first_visit, shows_notice: false, on.outside_change: @history.clear())
+// :unsent is the one area that outlasts a browser that's killed.
+live store = storage.slot(
+  "desk",
+  @earlier_desk else @first_visit,
+  area: :unsent,
+  shows_notice: false,
+  on.outside_change: @history.clear(),
+)
 
 pub live today = @store.value.day
 pub live draft = @store.value.draft
@@ -31,12 +47,12 @@ pub live is_filed = @today.standing() == @draft
 live has_news = not @is_filed and not (@draft.deliveries.is_empty() and @today.filings.is_empty())
 
 pub live can_file = @has_news and @open_problems.is_empty()
-pub live is_first_visit = @store.found is none
+pub live is_first_visit = @store.found is none and @earlier_desk is none
 pub live can_undo = @history.can_undo()
 pub live can_redo = @history.can_redo()
 
 // A tab that was already open loses nothing, since it keeps the last desk that it could read.
-pub live is_lost = @store.is_unreadable and @store.found is none
+pub live is_lost = @is_first_visit and (@store.is_unreadable or @earlier_text is not none)
 
 // Storage is full or refused, so the latest changes are only in this page.
 pub live is_unsaved = @store.has_failed

@@ -1,5 +1,5 @@
 // What's saved, as a shipper meets it: the ids of deliveries, other tabs, and storage that fails.
-import test_tabs { BrowserTab, css, open_tab, role }
+import test_tabs { BrowserTab, css, open_blank_tab, open_tab, role }
 import ./steps {
   add_from_sage_basin, deliveries, enter, file_revision, lakeport, mend_example, move_on,
   open_filed, saved_text,
@@ -18,7 +18,7 @@ fn filings(tab: BrowserTab) -> List<Text> {
 // Changes what's saved, as another tab would while this one was frozen.
 fn change_unheard(tab: BrowserTab, from: Str, to: Str) {
   expect saved_text(tab).contains(from)
-  tab.store(:local, "desk", saved_text(tab).replace(from, to), is_heard: false)
+  tab.store(:unsent, "desk", saved_text(tab).replace(from, to), is_heard: false)
 }
 
 test "a new delivery isn't taken for a filed one that has left the draft" {
@@ -215,32 +215,62 @@ test "a saved desk that can't be read is reported, and set aside before anything
     whole.replace(`"id":2`, `"id":1`),
     whole.replace("[0,", "[1,"),
   )
-  tab.store(:local, "desk", damaged)
+  tab.store(:unsent, "desk", damaged)
   tab.reload()
   expect tab.has_text(role(:alert), "Your saved work couldn't be read, so this is the example.")
   expect filings(tab) == [] and saved_text(tab) == damaged
 
   mend_example(tab)
-  expect tab.stored(:local, "desk.unread") == damaged and tab.texts(role(:alert)) == []
+  expect tab.stored(:unsent, "desk.unread") == damaged and tab.texts(role(:alert)) == []
   tab.reload()
   expect tab.is_visible("Every check passes.")
 }
 
 test "starting over ends the warning about a desk that can't be read, and doesn't lose its text" {
   tab = open_filed()
-  tab.store(:local, "desk", "damaged")
+  tab.store(:unsent, "desk", "damaged")
   tab.reload()
   for label in ["How it works", "Start with the example", "Start over"] { tab.click(label) }
   expect tab.texts(role(:alert)) == []
   mend_example(tab)
-  expect tab.stored(:local, "desk.unread") == "damaged"
+  expect tab.stored(:unsent, "desk.unread") == "damaged"
 }
 
 test "a tab that's open when the saved desk is damaged keeps its own, and saves that again" {
   tab = open_filed()
-  tab.store(:local, "desk", "damaged")
+  tab.store(:unsent, "desk", "damaged")
   expect filings(tab).size == 1 and tab.texts(role(:alert)) == []
   move_on(tab, "Evening")
   tab.reload()
-  expect filings(tab).size == 1 and tab.stored(:local, "desk.unread") == "damaged"
+  expect filings(tab).size == 1 and tab.stored(:unsent, "desk.unread") == "damaged"
+}
+
+fn open_after_earlier_release(text: Str) -> BrowserTab {
+  tab = open_blank_tab(browser: "upgraded")
+  tab.store(:local, "desk", text)
+  tab.visit("/")
+  tab
+}
+
+test "a desk that an earlier release saved is carried on from, and left as it was" {
+  earlier = saved_text(open_filed())
+  tab = open_after_earlier_release(earlier)
+  expect filings(tab).size == 1 and tab.count(css(".welcome, .alert")) == 0
+  move_on(tab, "Intraday 1")
+  tab.reload()
+  expect tab.texts(css(".deliveries .flowed"))[0] == "3,750" and filings(tab).size == 1
+  expect tab.stored(:local, "desk") == earlier
+
+  // Once there's a newer desk, the earlier one never stands in for it.
+  tab.store(:unsent, "desk", "damaged")
+  tab.reload()
+  expect filings(tab) == [] and tab.has_text(role(:alert), "Your saved work couldn't be read")
+}
+
+test "an earlier release's desk that can't be read is reported, and left as it was" {
+  tab = open_after_earlier_release("damaged")
+  expect tab.has_text(role(:alert), "Your saved work couldn't be read")
+  mend_example(tab)
+  tab.reload()
+  expect tab.texts(role(:alert)) == [] and tab.stored(:local, "desk") == "damaged"
 }

@@ -1,6 +1,6 @@
 // The steps that the page's tests share.
 import json
-import test_tabs { BrowserTab, css, open_blank_tab, open_tab }
+import test_tabs { BrowserTab, css, open_tab }
 import ./rules/request { Delivery }
 import ./rules/saved { Saved }
 
@@ -17,10 +17,12 @@ pub fn deliveries(tab: BrowserTab) -> List<Text> { tab.texts(css(".deliveries .r
 
 pub fn problems(tab: BrowserTab) -> List<Text> { tab.texts(css(".problem h3")) }
 
-pub fn open_saved(saved: Saved) -> BrowserTab {
-  tab = open_blank_tab()
-  tab.store(:local, "desk", json.encode(saved))
-  tab.visit("/")
+pub fn open_saved(saved: Saved) -> BrowserTab { open_with_text(json.encode(saved)) }
+
+pub fn open_with_text(text: Str, browser: Str = "tab") -> BrowserTab {
+  tab = open_tab("/", browser: browser)
+  tab.store(:unsent, "desk", text, is_heard: false)
+  tab.reload()
   tab
 }
 
@@ -66,5 +68,5 @@ pub fn add_from_sage_basin(tab: BrowserTab, outlet: Str, quantity: Str) {
 }
 
 pub fn saved_text(tab: BrowserTab) -> Text {
-  tab.stored(:local, "desk") else panic("nothing has been saved")
+  tab.stored(:unsent, "desk") else panic("nothing has been saved")
 }

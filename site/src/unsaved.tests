@@ -1,6 +1,11 @@
 // Work that exists only in the open page would go with it, so the shipper has to be warned.
+import json
 import test_tabs { BrowserTab, css, open_tab, role }
-import ./steps { fairview, lakeport, move_on, open_filed, saved_text }
+import ./rules/example
+import ./rules/helpers { new_day }
+import ./rules/request { max_deliveries }
+import ./rules/saved { Saved }
+import ./steps { fairview, fill, lakeport, move_on, open_filed, open_saved, saved_text }
 
 with test_tabs
 
@@ -56,4 +61,36 @@ test "work that couldn't be saved never replaces what another tab has saved sinc
   newer = saved_text(other)
   tab.click("Try saving again")
   expect saved_text(tab) == newer and is_warned(tab) and asks_before_leaving(tab)
+}
+
+const new_quantity = "Quantity to deliver, in Dth"
+
+test "a quantity that's still being typed isn't lost without a question" {
+  tab = open_tab("/")
+  tab.type("Quantity for {lakeport}", "9750")
+  expect asks_before_leaving(tab)
+}
+
+test "a stray click doesn't throw away a new delivery" {
+  tab = open_tab("/")
+  tab.click("Add a delivery")
+  tab.type(new_quantity, "5")
+  tab.point_at(css("dialog"), -50.0, -50.0)
+  tab.pointer_down()
+  tab.pointer_up()
+  expect tab.count(css("dialog")) == 1 and tab.value(new_quantity) == "5"
+  tab.press_in(new_quantity, "escape")
+  expect tab.count(css("dialog")) == 0
+}
+
+test "a new delivery stays in its dialog, if another tab has filled the request" {
+  var full = Saved(new_day().date, example.request())
+  tab = open_saved(full)
+  tab.click("Add a delivery")
+  tab.type(new_quantity, "5")
+  fill(edit full, max_deliveries, 0)
+  tab.store(:unsent, "desk", json.encode(full), is_heard: each(true, false))
+  tab.click("Add")
+  expect tab.texts(css("dialog [role=alert]")) == ["The request is full, so this can't be added."]
+  expect tab.value(new_quantity) == "5" and saved_text(tab) == json.encode(full)
 }

@@ -94,3 +94,17 @@ test "a new delivery stays in its dialog, if another tab has filled the request"
   expect tab.texts(css("dialog [role=alert]")) == ["The request is full, so this can't be added."]
   expect tab.value(new_quantity) == "5" and saved_text(tab) == json.encode(full)
 }
+
+test "in any field of the request, the page asks before it's left just while an entry is unfinished" {
+  set_time_limit(120s)
+  tab = open_tab("/")
+  field = each("Quantity for {lakeport}", "Put in at Salt Dome", new_quantity)
+  if field == new_quantity { tab.click("Add a delivery") }
+  tab.type(field, "9750")
+  expect tab.value(field) == "9750"
+  is_finished = each(false, true)
+  if is_finished { tab.press("enter") }
+
+  expect asks_before_leaving(tab) == not is_finished
+  expect (tab.stored(:unsent, "desk") else "").contains(":9750") == is_finished
+}

@@ -90,20 +90,22 @@ pub fn start_over(shown: Day, draft: Request) -> Bool {
   true
 }
 
-// Makes a change as one step for Undo.
-fn take_step(change: pure fn(edit Saved)) {
+// Makes a change as one step for Undo. Returns false if it left the draft as it was.
+fn take_step(change: pure fn(edit Saved)) -> Bool {
   before = @store.change(saved => {
     unchanged = copy saved.draft
     change(edit saved)
     unchanged
   })
 
-  if before != @draft { @history.record(before) }
+  if before == @draft { return false }
+  @history.record(before)
+  true
 }
 
 // An entry in one field is made to the newest draft, so that it joins another tab's changes.
 fn revise(change: pure fn(edit Request)) {
-  take_step(saved => {
+  _ = take_step(saved => {
     var request = saved.draft
     change(edit request)
     saved.revise(request)
@@ -138,8 +140,8 @@ pub fn redo() {
   if @history.redo(edit request) { _ = replace_draft(request) }
 }
 
-// The delivery is given an id of its own.
-pub fn add_delivery(delivery: Delivery) { take_step(saved => saved.add(delivery)) }
+// The delivery is given an id of its own. Returns false if the request is full.
+pub fn add_delivery(delivery: Delivery) -> Bool { take_step(saved => saved.add(delivery)) }
 
 pub fn change_delivery(id: Int, change: pure fn(edit Delivery)) {
   revise(request => {

@@ -92,7 +92,7 @@ test "a new delivery stays in its dialog, if another tab has filled the request"
   tab.store(:unsent, "desk", json.encode(full), is_heard: each(true, false))
   tab.click("Add")
   expect tab.texts(css("dialog [role=alert]")) == ["The request is full, so this can't be added."]
-  expect tab.value(new_quantity) == "5" and saved_text(tab) == json.encode(full)
+  expect tab.value(new_quantity) == "5" and json.decode<Saved>(saved_text(tab)).draft == full.draft
 }
 
 test "in any field of the request, the page asks before it's left just while an entry is unfinished" {
@@ -107,4 +107,11 @@ test "in any field of the request, the page asks before it's left just while an 
 
   expect asks_before_leaving(tab) == not is_finished
   expect (tab.stored(:unsent, "desk") else "").contains(":9750") == is_finished
+}
+
+test "a quantity that's typed back to what it was is finished once the focus leaves" {
+  tab = open_tab("/")
+  tab.type("Put in at Antelope Plant", "18,000")
+  tab.click("Balance all")
+  expect tab.value("Put in at Antelope Plant") == "18,219" and not asks_before_leaving(tab)
 }

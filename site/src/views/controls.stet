@@ -1,4 +1,5 @@
 // The controls and the wording that several parts of the page share.
+import router
 import widgets/toasts
 import ../rules/entry
 import ../rules/fuel { Quantity, Rate, max_quantity }
@@ -23,7 +24,16 @@ pub fn name_of(delivery: Delivery) -> Text {
 // What's typed takes effect on Enter, or as the focus leaves. If it isn't a quantity, the field
 // goes back to what it held, and a toast says why.
 pub view QuantityField(quantity: Int, on.enter: Quantity, ...input) {
+  var unfinished: Text? = none
+
+  task hold_entry {
+    run while @unfinished is not none
+
+    await router.ask_before_leaving("Leave without entering this quantity?")
+  }
+
   fn enter(typed: Str) {
+    @unfinished = none
     if entry.quantity(typed) is some(entered) {
       on.enter(entered)
     } else {
@@ -31,12 +41,15 @@ pub view QuantityField(quantity: Int, on.enter: Quantity, ...input) {
     }
   }
 
+  // A browser sends no change for text that was typed back to what it had been.
   <input
     class="quantity"
     inputmode="numeric"
     autocomplete="off"
-    value={quantity.with_commas()}
+    value={@unfinished else quantity.with_commas()}
+    on.input={@unfinished = value}
     on.change={enter(value)}
+    on.blur={if @unfinished is some(typed) { enter(typed) }}
     ...
   />
 }

@@ -1,4 +1,5 @@
 // The dialog that adds a delivery.
+import router
 import widgets/dialog
 import ../desk
 import ../rules/entry
@@ -23,11 +24,17 @@ pub view NewDelivery(on.close) {
 
   live quantity = entry.quantity(@typed)
 
+  task hold_entry {
+    run while not @typed.is_blank()
+
+    await router.ask_before_leaving("Leave without adding this delivery?")
+  }
+
   fn add() {
     @has_tried = true
     chosen = @route else return
     amount = @quantity else return
-    desk.add_delivery(Delivery {
+    is_added = desk.add_delivery(Delivery {
       id: 0,
       route: chosen,
       contract: @contract,
@@ -35,10 +42,11 @@ pub view NewDelivery(on.close) {
       quantity: amount,
     })
 
-    on.close()
+    if is_added { on.close() }
   }
 
-  <dialog.Dialog aria-label="New delivery" on.close={on.close()}>
+  // An AlertDialog is one that a stray click doesn't close.
+  <dialog.AlertDialog role="dialog" aria-label="New delivery" on.close={on.close()}>
     <form on.submit={add()}>
       <h2>"New delivery"</h2>
       <div class="pair">
@@ -68,7 +76,9 @@ pub view NewDelivery(on.close) {
         "Quantity to deliver, in Dth"
         <input inputmode="numeric" autocomplete="off" value={edit @typed}/>
       </label>
-      if @route is none {
+      if desk.draft.is_full() {
+        <p class="bad" role="alert">"The request is full, so this can't be added."</p>
+      } else if @route is none {
         <p class="bad" role="alert">
           "Gas only flows east, so it can't reach {@outlet.label} from {@source.label}."
         </p>
@@ -82,7 +92,7 @@ pub view NewDelivery(on.close) {
         <button class="primary">"Add"</button>
       </footer>
     </form>
-  </dialog.Dialog>
+  </dialog.AlertDialog>
 }
 
 fn with_room(contract: Contract) -> Text {

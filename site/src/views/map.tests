@@ -26,6 +26,21 @@ test "pointing at a delivery picks out its route" {
   expect tab.count(css(".strand.is-dim")) == 0
 }
 
+test "the keyboard can pick out a route too" {
+  tab = open_tab("/")
+  tab.focus("Quantity for {fairview}")
+  expect tab.count(css(".strand:not(.is-dim)")) == 3 and tab.count(css(".strand.is-dim")) == 21
+  tab.focus("Add a delivery")
+  expect tab.count(css(".strand.is-dim")) == 0
+}
+
+test "the map doesn't stay dimmed once the row that was pointed at has gone" {
+  tab = open_tab("/")
+  tab.click("Remove Lakeport City from Salt Dome")
+  tab.click("Undo")
+  expect tab.count(css(".strand.is-dim")) == 0
+}
+
 test "each station shows the share that it keeps" {
   expect open_tab("/").texts(css(".station text")).join(" ")
     == "Red Butte 0.90% fuel Cottonwood 0.65% fuel Prairie Hub 0.55% fuel Millbrook 0.40% fuel"

@@ -41,6 +41,25 @@ test "the map doesn't stay dimmed once the row that was pointed at has gone" {
   expect tab.count(css(".strand.is-dim")) == 0
 }
 
+test "in either table with fields, a route stands out just while the pointer or the focus is on it" {
+  tab = open_tab("/")
+  tab.press_in(each("Request", "Trial cutback"), "enter")
+  field = "Priority for {fairview}"
+  is_pointer = each(true, false)
+  if is_pointer { tab.hover(field) } else { tab.focus(field) }
+  expect tab.count(css(".strand:not(.is-dim)")) == 3
+
+  // The row is left, or its whole table goes.
+  if each(true, false) {
+    if is_pointer { tab.hover(css("h1")) } else { tab.focus("Next day") }
+  } else {
+    tab.press_in("Review and file", "enter")
+    tab.hover(css("h1"))
+  }
+
+  expect tab.count(css(".strand.is-dim")) == 0
+}
+
 test "each station shows the share that it keeps" {
   expect open_tab("/").texts(css(".station text")).join(" ")
     == "Red Butte 0.90% fuel Cottonwood 0.65% fuel Prairie Hub 0.55% fuel Millbrook 0.40% fuel"

@@ -6,10 +6,20 @@ import ../trial
 import ./controls { percent, priority_name }
 import ./diagram { Pipe, Strand, main_line_y, most_thickness, station_width }
 
-// The delivery that the pointer is on in a table, whose strand stands out.
-var spotlit: Int? = none
+// The deliveries whose strands stand out.
+var spotlit = Set<Int>()
 
-pub fn spotlight(id: Int?) { @spotlit = id }
+// A delivery stands out for as long as this is drawn.
+pub view Spotlight(id: Int) {
+  task shine {
+    restart on id
+
+    lit = id
+    @spotlit.add(lit)
+    on_exit(() => _ = @spotlit.swap_remove(lit))
+    await sleep(forever)
+  }
+}
 
 pub view FlowMap() {
   live pipes = diagram.pipes(desk.draft)
@@ -64,7 +74,7 @@ view StrandMark(strand: Strand) {
   (delivery, ribbon) = (strand.delivery, strand.ribbon)
   lost = ribbon.thickness * F64(trial.cut_from(delivery)) / F64(delivery.quantity)
   kept = ribbon.slice(0.0, ribbon.thickness - lost)
-  is_dim = @spotlit is some(id) and id != delivery.id and desk.draft.find(id) is not none
+  is_dim = not @spotlit.has(delivery.id) and desk.draft.deliveries.any(it => @spotlit.has(it.id))
 
   <g class="strand priority-{delivery.priority}" class.is-dim={is_dim}>
     <path class="gas" d={kept.outline()}/>

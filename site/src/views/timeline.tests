@@ -1,4 +1,4 @@
-import test_tabs { BrowserTab, css, open_tab, wait }
+import test_tabs { BrowserTab, css, open_tab, role, wait }
 import ../steps {
   deliveries, enter, fairview, file_revision, glassworks, lakeport, mend_example, move_on,
   open_filed, problems,
@@ -20,6 +20,13 @@ test "the day moves on only if that's confirmed, and never goes back" {
   expect current(tab) == ["Intraday 2"] and tab.is_disabled("Intraday 1")
   expect flowed(tab) == "6,750 2,250 2,700 4,500 1,800 2,250 2,813"
   expect tab.is_disabled("Remove {lakeport}") and tab.is_disabled("Contract for {lakeport}")
+}
+
+test "the keyboard can find out when the current cycle is due" {
+  tab = open_tab("/")
+  tab.press_in("Evening", "shift+tab")
+  wait(1s)
+  expect tab.texts(role(:tooltip)) == ["Due by 1 pm the day before, and in effect from 9 am"]
 }
 
 test "the question says how much will have flowed" {

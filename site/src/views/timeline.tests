@@ -1,4 +1,5 @@
 import test_tabs { BrowserTab, css, open_tab, role, wait }
+import ../rules/cycle { Cycle }
 import ../steps {
   deliveries, enter, fairview, file_revision, glassworks, lakeport, mend_example, move_on,
   open_filed, problems,
@@ -27,6 +28,22 @@ test "the keyboard can find out when the current cycle is due" {
   tab.press_in("Evening", "shift+tab")
   wait(1s)
   expect tab.texts(role(:tooltip)) == ["Due by 1 pm the day before, and in effect from 9 am"]
+}
+
+test "Tab reaches every cycle and its hours, and Enter offers only a later one" {
+  tab = open_tab("/")
+  now = Cycle.all[each(0..Cycle.all.size)]
+  if now != :timely { move_on(tab, now.label) }
+  tab.focus("Next day")
+  for cycle in Cycle.all.reversed() {
+    tab.press("shift+tab")
+    wait(1s)
+    expect tab.texts(role(:tooltip))
+      == ["Due by {cycle.due}, and in effect from {cycle.takes_effect}"]
+    tab.press("enter")
+    expect tab.count(css("dialog")) == if cycle.is_after(now) { 1 } else { 0 }
+    if cycle.is_after(now) { tab.press("escape") }
+  }
 }
 
 test "the question says how much will have flowed" {

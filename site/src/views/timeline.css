@@ -18,7 +18,7 @@ button {
   text-align: center;
   white-space: nowrap;
 
-  &:hover:enabled { background: var(--muted) }
+  &:hover:not([aria-disabled=true]) { background: var(--muted) }
 }
 
 .stop {
@@ -28,7 +28,7 @@ button {
 
   strong { display: flex; align-items: center; gap: 0.2rem; font-weight: 600 }
   small { color: var(--muted-foreground); font-size: 0.75rem }
-  &:disabled { color: var(--muted-foreground); opacity: 1 }
+  &[aria-disabled=true] { color: var(--muted-foreground); opacity: 1 }
 
   &[aria-current=true] {
     background: var(--primary);

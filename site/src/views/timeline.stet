@@ -19,11 +19,12 @@ view Stop(cycle: Cycle) {
   now = desk.today.cycle
   was_filed = desk.today.filings.any(filing => filing.cycle == cycle)
 
+  // A cycle that has come still takes the focus, so that the keyboard can reach its tooltip.
   <button
     class="plain stop"
     aria-label={cycle.label}
     aria-current={cycle == now}
-    disabled={not cycle.is_after(now)}
+    aria-disabled={not cycle.is_after(now)}
     data-tip="Due by {cycle.due}, and in effect from {cycle.takes_effect}"
     on.click={await move_to(cycle)}
   >
@@ -38,6 +39,7 @@ view Stop(cycle: Cycle) {
 
 fn move_to(cycle: Cycle) {
   shown = desk.today
+  if not cycle.is_after(shown.cycle) { return }
   question = "Move on to {cycle.label}?"
   if await dialog.confirm(
     question,

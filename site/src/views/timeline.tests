@@ -95,6 +95,20 @@ test "changes that were never filed are caught once the gas has moved" {
   expect deliveries(tab).has(fairview) and problems(tab) == ["Sage Basin has 4,824 too much"]
 }
 
+test "a button that puts a delivery back on its contract says if it raises it too" {
+  tab = open_filed()
+  tab.click("Request")
+  tab.type("Contract for {glassworks}", "Peaking")
+  (drafted, label) = each(
+    ("999", "Put it back on Annual, and raise it to 1,000"),
+    ("1,000", "Put it back on Annual"),
+  )
+  enter(tab, "Quantity for {glassworks}", drafted)
+  move_on(tab, "Intraday 1")
+  tab.click(label)
+  expect tab.value("Quantity for {glassworks}") == "1,000"
+}
+
 test "Undo can't get round gas that has flowed" {
   tab = open_filed()
   move_on(tab, "Intraday 1")

@@ -46,6 +46,16 @@ test "raising a priority moves the cut to someone else" {
   expect column(tab, "cut") == "0 | −2,800 | 0 | −6,000 | 0 | 0 | 0"
 }
 
+test "the trial says that a priority is the request's own, and it can be undone" {
+  tab = open_trial("32,000")
+  expect tab.is_visible("Changing a priority here changes it in your request too.")
+  tab.type("Priority for {glassworks}", "1 · Essential")
+  tab.click("Request")
+  expect tab.value("Priority for {glassworks}") == "1"
+  tab.click("Undo")
+  expect tab.value("Priority for {glassworks}") == "4"
+}
+
 test "a stretch can be chosen on the map or from the list, and starts at four fifths" {
   tab = open_tab("/")
   tab.click("Millbrook to Lakeport City: 25,500")

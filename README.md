@@ -12,7 +12,7 @@ It's a web page with no server, written in Stet. Stet's pages are experimental, 
 ## Using it
 
 1. **Request.** Give each delivery a quantity, a contract and a priority, and say what goes in at each source. The page opens with an example that has two mistakes. Problems are listed beside the form, most with a button that mends them.
-2. **Trial cutback.** Press a figure on the map, and drag that stretch's limit down. The gas that would be lost is striped in red, all along its route. Nothing changes unless you apply the cut.
+2. **Trial cutback.** Press a figure on the map, and drag that stretch's limit down. The gas that would be lost is striped in red, all along its route. No quantity changes unless you apply the cut, but a priority that you change there is changed in the request.
 3. **Review and file.** File the balanced request, and download it as CSV.
 
 Then choose a later cycle at the top to let time pass. Gas starts to flow, and your revisions have to respect it. Undo and Redo cover the draft, but not filing or the passing of time. The **?** button explains the terms, and can start over.

@@ -1,5 +1,5 @@
 // Which step of the form is open, and the cutback that's being tried. A trial is never saved, and
-// leaves the draft alone until it's applied.
+// leaves the draft's quantities alone until it's applied.
 import ./desk
 import ./rules/cutback { Restriction }
 import ./rules/network { Stretch }

@@ -99,7 +99,8 @@ fn on_late(moved: Moved) -> Advice {
 
   if drafted.contract != filed.contract {
     detail = "{flowed} has already flowed on the {filed.contract.label} contract."
-    return Advice { title, detail, mend: "Put it back on {filed.contract.label}" }
+    raise = if drafted.quantity < moved.flowed { ", and raise it to {flowed}" } else { "" }
+    return Advice { title, detail, mend: "Put it back on {filed.contract.label}{raise}" }
   }
 
   detail = "It asks for {drafted.quantity.with_commas()}, but {flowed} has already flowed."

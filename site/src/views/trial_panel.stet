@@ -44,6 +44,7 @@ pub view TrialPanel() {
         <Icon name={icons.scissors}/>"Apply this cut to my request"
       </button>
     </div>
+    <small class="muted">"Changing a priority here changes it in your request too."</small>
     <Outcomes/>
   </section>
 }

@@ -20,9 +20,9 @@ import ./views/timeline { Timeline }
 import ./views/trial_panel { TrialPanel }
 
 // No handler takes one of these steps, which can't be undone, unless the shipper has agreed.
-claim before desk.start_over(_, _) { dialog.confirm returned true }
-claim before desk.start_day(_, _) { dialog.confirm returned true }
-claim before desk.advance(_, _) { dialog.confirm returned true }
+claim before desk.start_over(_, _) { dialog.confirm(accept: "Start over") returned true }
+claim before desk.start_day(_, _) { dialog.confirm(accept: "Start") returned true }
+claim before desk.advance(_, _) { dialog.confirm(accept: "Move on") returned true }
 
 type Command = undo | redo
 

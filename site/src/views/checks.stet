@@ -99,7 +99,7 @@ fn on_late(moved: Moved) -> Advice {
 
   if drafted.contract != filed.contract {
     detail = "{flowed} has already flowed on the {filed.contract.label} contract."
-    raise = if drafted.quantity < moved.flowed { ", and raise it to {flowed}" } else { "" }
+    raise = if drafted.quantity < moved.flowed { ", at {flowed}" } else { "" }
     return Advice { title, detail, mend: "Put it back on {filed.contract.label}{raise}" }
   }
 

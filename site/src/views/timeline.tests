@@ -99,10 +99,8 @@ test "a button that puts a delivery back on its contract says if it raises it to
   tab = open_filed()
   tab.click("Request")
   tab.type("Contract for {glassworks}", "Peaking")
-  (drafted, label) = each(
-    ("999", "Put it back on Annual, and raise it to 1,000"),
-    ("1,000", "Put it back on Annual"),
-  )
+  (drafted, label) =
+    each(("999", "Put it back on Annual, at 1,000"), ("1,000", "Put it back on Annual"))
   enter(tab, "Quantity for {glassworks}", drafted)
   move_on(tab, "Intraday 1")
   tab.click(label)

@@ -1,7 +1,10 @@
 // A tab can be behind what's saved: it was frozen while another tab saved, or it has a question
 // open from before that. What the shipper then agrees to was about a desk that's no longer there.
 import test_tabs { BrowserTab, css }
-import ./steps { enter, file_revision, lakeport, move_on, open_filed, open_with_text, saved_text }
+import ./steps {
+  add_from_sage_basin, enter, file_revision, lakeport, move_on, open_filed, open_with_text,
+  saved_text,
+}
 
 with test_tabs
 
@@ -89,4 +92,22 @@ test "a change that's worked out from the draft is made only to the desk as it w
   tab.click(presses[last])
   expect saved_text(tab) == newer
   expect tab.texts(css(".toast")) == ["{nothing_done} ×"]
+}
+
+test "a row's controls never change another delivery, which has its id since a start over" {
+  tab = open_filed()
+  tab.click("Request")
+  other = open_with_text(saved_text(tab), browser: "other")
+  for label in ["How it works", "Start with an empty form", "Start over"] { other.click(label) }
+  add_from_sage_basin(other, "Glassworks", "5")
+  tab.store(:unsent, "desk", saved_text(other), is_heard: false)
+  match each(0..4) {
+    0 => tab.click("Remove {lakeport}")
+    1 => enter(tab, "Quantity for {lakeport}", "9,750")
+    2 => tab.type("Priority for {lakeport}", "2 · High")
+    else => tab.type("Contract for {lakeport}", "Winter")
+  }
+
+  expect saved_text(tab) == saved_text(other)
+  expect tab.value("Quantity for Glassworks from Sage Basin") == "5"
 }

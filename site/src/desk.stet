@@ -144,15 +144,21 @@ pub fn redo() {
 pub fn add_delivery(delivery: Delivery) -> Bool { take_step(saved => saved.add(delivery)) }
 
 pub fn change_delivery(id: Int, change: pure fn(edit Delivery)) {
+  shown_route = @draft.find(id)?.route
   revise(request => {
-    // Another tab may have just removed it.
+    // Another tab may have removed it, or started over and given its id to another.
     var delivery = request.find(id) else return
+    if delivery.route != shown_route { return }
     change(edit delivery)
     request.put(delivery)
   })
 }
 
-pub fn remove_delivery(id: Int) { revise(request => request.remove(id)) }
+pub fn remove_delivery(id: Int) {
+  var request = @draft
+  request.remove(id)
+  _ = step_to(request)
+}
 
 pub fn set_receipt(source: Source, quantity: Quantity) {
   revise(request => request.receipts.set(source, quantity))

@@ -1,4 +1,5 @@
-// A table with a row for each delivery. The pointer or the focus on a row picks out its route on the map.
+// A table with a row for each delivery. The pointer or the focus on a row picks out its route on
+// the map.
 import fields { Fields }
 import extra/data_table
 import ./map

@@ -9,6 +9,16 @@ It's a web page with no server, written in Stet. Stet's pages are experimental, 
     stet test           # runs the tests, some of them in Chromium
     stet release        # writes the site to site/dist
 
+## Questions for the owner
+
+The brief doesn't settle these. Each says what the page does today, and then the alternative.
+
+1. **Should the real clock close a cycle?** It doesn't. A shipper who never moves the day on can file a Timely revision for a day that's over, and take back gas that would have flowed. After a few days away, Next day goes to tomorrow, so there's no way to file for today. The clock could move the cycles on instead.
+2. **May starting over reopen a day whose gas has flowed?** It may. It erases the filings and opens tomorrow, which can be the same date, so a new request can go below what had flowed. It could be made to start a later day.
+3. **Is fuel rounded for each delivery?** It is, so small ones pay none. From Salt Dome to Elk River Power, 100 deliveries of 90 Dth pay nothing, where one of 9,000 pays 50. Rounding up, or once for each route, would end that.
+4. **Do contracts and stretches have an hourly limit?** They have only a daily one, so a request in Intraday 3 can put a whole day's contract through in 11 hours. The limits could shrink with the hours that are left.
+5. **Should a priority that's changed in a trial change the request?** It does at once, and the page says so. It could wait until the cut is applied.
+
 ## Using it
 
 1. **Request.** Give each delivery a quantity, a contract and a priority, and say what goes in at each source. The page opens with an example that has two mistakes. Problems are listed beside the form, most with a button that mends them.
@@ -28,13 +38,14 @@ These are proved for every input, by the claims in site/src/rules.
 - **Every request that keeps those rules is accepted,** even one that's right at a limit. The list of problems has just the rules that a request breaks, so it's empty just when filing would succeed. (day.stet, problems.stet)
 - **A mend ends its problem, and changes only the one delivery or receipt.** It does nothing if a full request has no room to bring a delivery back, or if no one move would end an overload. If any move would, the smallest is offered, and it overloads no other contract. A mend can leave a new problem, as when a raised delivery needs more put in. (problems.stet)
 - **A new delivery never overwrites another, or takes the id of one that's on file for the day,** whatever was saved in the browser. (saved.stet)
-- **Filings are cleared only by starting a later day,** or by starting over, which replaces everything. Starting a day that has already been started changes nothing. (saved.stet)
+- **Of the changes to a saved desk, only starting a later day clears a filing.** Starting over replaces the whole desk, as the example does if it can't be read, and no claim covers those. (saved.stet)
+- **Filing, moving on and starting a day act only on the day that they're told was shown,** with the same cycle and filings, and filing only on the same draft. Otherwise they change nothing. (saved.stet)
 - **On a restricted stretch, lower priorities are cut first.** No delivery loses a unit while a lower one on that stretch has gas yet to flow. Equal priorities lose the same share of what has yet to flow, but for rounding each cut to a whole unit. (cutback.stet)
 - **Deliveries that don't use the stretch are untouched.** (cutback.stet)
 - **A cut takes no more than it has to, and never takes gas that has flowed.** It meets the limit unless more than that has flowed. The result balances, and can be filed if the request could. (cutback.stet)
 - **The flows add up.** All the gas that reaches a station leaves it. (request.stet, network.stet)
 
-It's also proved that the page has asked, and been told yes, before it moves to a later cycle, starts a day or starts over. That proof relies on Stet's experimental model of a page. (app.stet)
+It's also proved that the page has asked that step's own question, and been told yes, before it moves to a later cycle, starts a day or starts over. That proof relies on Stet's experimental model of a page. (app.stet)
 
 These are checked at run time, each time that a saved desk is read: every filing balances, fits its contracts and starts from what had flowed under the one before, and no request has an id twice.
 
@@ -43,10 +54,12 @@ These are only tested:
 - The facts that the rules are stated in: the contracts' limits, the cycles' hours, and the stretches and fuel rate of each of the 15 routes. They're compared with figures worked out by hand, as are the totals for each stretch. What has flowed is also compared with an hourly meter on every delivery, as deliveries are added, removed and put back.
 - That each control hands the rules the right delivery, day and draft. The proofs stop where desk.stet calls them.
 - What each problem says, and each filing's CSV.
-- Saving: that a desk reads back as it was written, two tabs at once, a tab that has missed another's change, storage that's full, and a desk that can't be read.
-- The rest of the page: its figures, the map and the bars, typing, undo, the download and the layout.
+- Saving: that a desk reads back as it was written, two tabs at once, a tab that has missed another's change, storage that's full, a desk that can't be read, and one that an earlier release saved.
+- The rest of the page: its figures, the map and the bars, typing, undo, the keyboard, the question before it's left, the download and the layout.
 
-Neither proved nor tested: a browser has no lock on its storage, so if two tabs save within a few milliseconds, one's change can be lost.
+That a filing outlasts a killed browser was tried by hand, in Chromium. The tests only check which storage area it's in.
+
+Not prevented: a browser has no lock on its storage, so if two tabs save within a few milliseconds, one's change can be lost.
 
 ## What the brief left open
 
@@ -58,13 +71,17 @@ Neither proved nor tested: a browser has no lock on its storage, so if two tabs 
 - A trial restricts one stretch at a time, and its limit is for the whole day. Applying it balances every source.
 - A quantity is at most 999,999, and a request has at most 100 deliveries.
 - Only the current gas day is kept. Starting the next one carries the draft over, and clears the filings.
-- If storage is full, the page says so and goes on. What it couldn't save, even a filing, is saved with the next change once there's room, and is lost if the page is closed first.
+- If storage is full, the page goes on, under a warning that stays until the work is saved, and it asks before it's closed. Once there's room, the next change or the warning's button saves everything. But if another tab has saved meanwhile, that tab's desk stands, and this one's filings can only be downloaded.
+- The page also asks before it's closed with a quantity or a new delivery half entered. A phone's browser may not ask.
 - If the saved desk can't be read, or fails the checks above, the page says so and opens the example. The next change copies the old text to the storage key "desk.unread". A desk whose only fault is a next id that's too low is repaired instead.
-- A tab that has missed another's change to the draft doesn't file, undo or redo over it, and doesn't file for a day that it wasn't showing. It shows what's new instead.
+- If another tab has changed the day since this one showed it or asked its question, this one doesn't file, move on, start a day or start over. If either the day or the draft has changed unseen, it doesn't file, mend, cut, remove, discard, undo or redo. It says so, and shows what's new. An entry in a field joins the other tab's changes.
+- The desk is kept in Stet's `:unsent` storage, which outlasts a killed browser. One that an earlier release kept in `:local` is read until the first save, and never changed. So that release, after a rollback or in a tab that's still open, doesn't share later work.
 
 ## The code
 
 site/src/rules has the rules, with no vars or views. rules/saved.stet is what's saved, and desk.stet keeps it in the browser. trial.stet has the trial's state, and views/ draws them.
+
+A saved filing is checked against today's fuel rates and contract limits. So changing a rate or lowering a limit can make a saved desk unreadable, unless the release converts it.
 
 The page uses Stet's look, data_table, undo, icons, tabs, dialogs, toasts, tooltips and shortcuts. It leaves these parts out:
 

@@ -8,6 +8,7 @@ import widgets/tabs
 import widgets/toasts
 import widgets/tooltips
 import ./desk
+import ./device { BrowserClock, DeviceClock }
 import ./trial { Step }
 import ./views/checks { Checks, ProblemBar }
 import ./views/contracts { Contracts }
@@ -18,6 +19,8 @@ import ./views/receipts { Receipts }
 import ./views/review { Review }
 import ./views/timeline { Timeline }
 import ./views/trial_panel { TrialPanel }
+
+with DeviceClock = BrowserClock {}
 
 // No handler takes one of these steps, which can't be undone, unless the shipper has agreed.
 claim before desk.start_over(_, _) { dialog.confirm(accept: "Start over") returned true }

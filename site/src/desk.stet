@@ -7,6 +7,7 @@ import storage
 import time
 import extra/undo
 import widgets/toasts
+import ./device { DeviceClock }
 import ./rules/cutback { Restriction }
 import ./rules/cycle { Cycle }
 import ./rules/day { Day }
@@ -68,7 +69,7 @@ pub fn save_again() {
 }
 
 fn tomorrow() -> time.Date {
-  locale.local_date(Clock.now())?.plus_days(1) else panic("the device's clock is far off")
+  locale.local_date(DeviceClock.now())?.plus_days(1) else panic("the device's clock is far off")
 }
 
 // `change` returns false if it found that the desk wasn't as the shipper had seen it. The page then

@@ -1,4 +1,5 @@
 import test_tabs { BrowserTab, css, open_tab, role, wait }
+import ../device { DeviceClock, TestClock, file_on_monday, march, wait_until }
 import ../rules/cycle { Cycle }
 import ../steps {
   deliveries, enter, fairview, file_revision, glassworks, lakeport, mend_example, move_on,
@@ -146,9 +147,9 @@ test "the next day starts from this one's deliveries, with nothing filed or flow
   expect tab.is_visible("Ready for the Timely cycle")
 }
 
-test "after a week away, the next day is tomorrow" {
-  tab = open_filed()
-  wait(168h)
+test "after a week away, the next day is tomorrow" with DeviceClock = TestClock {} {
+  tab = file_on_monday()
+  wait_until(march(8, "09:00"))
   tab.click("Next day")
   expect tab.is_visible("Start the request for March 9, 2027?")
 }

@@ -1,0 +1,33 @@
+// A clock for the page's tests to set. A file that uses it needs `with DeviceClock = TestClock {}`.
+import test_tabs { BrowserTab, wait }
+import time
+import ./steps { open_filed }
+
+pub shared type TestClock { pub ahead: Duration = 0s }
+
+pub TestClock is DeviceClock {
+  fn now(self) -> Moment { Clock.now() + @ahead }
+}
+
+with DeviceClock = TestClock {}
+
+// A time on a day of March 2027, by Central standard time, which lasts until the 14th. The 1st is a
+// Monday.
+pub fn march(day: Int, hour_and_minute: Str) -> Moment {
+  time.parse("2027-03-{day.zero_pad(2)}T{hour_and_minute}:00-06:00") else panic("that's no time")
+}
+
+// No timer runs meanwhile, so an open page misses the time, as it does while the device sleeps.
+pub fn set_clock(to: Moment) { DeviceClock.ahead = to - Clock.now() }
+
+// An open page's timers run for the last ten seconds.
+pub fn wait_until(moment: Moment) {
+  set_clock(moment - 10s)
+  wait(10s)
+}
+
+// Mends the example and files it at 9 am on Monday, March 1, for Tuesday.
+pub fn file_on_monday() -> BrowserTab {
+  set_clock(march(1, "09:00"))
+  open_filed()
+}

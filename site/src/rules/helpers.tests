@@ -1,10 +1,22 @@
 import time
 import ./cycle { Cycle }
 import ./day { Day }
+import ./deadlines { CentralTime }
 import ./example
 import ./request { Delivery, Request }
 
 pub fn new_day() -> Day { Day(time.Date { year: 2027, month: 1, day: 10 }) }
+
+// Reads a time such as "2027-03-01 14:30".
+pub fn central(text: Str) -> CentralTime {
+  (date, some(clock)) = text.cut(' ') else panic("it needs a date and a time")
+  of_day = time.TimeOfDay.parse(clock) else panic("that's no time")
+  CentralTime {
+    date: time.Date.parse(date) else panic("that's no date"),
+    hour: of_day.hour,
+    minute: of_day.minute,
+  }
+}
 
 // A balanced copy of a request, with one delivery changed.
 pub fn revised(request: Request, id: Int, change: fn(edit Delivery)) -> Request {

@@ -1,0 +1,58 @@
+// Which of a gas day's cycles have closed at a given time.
+import time
+import ./cycle { Cycle }
+
+must only panic explicitly
+
+// What a clock shows in US Central time, to the minute. Daylight saving skips and repeats only
+// hours of the night, when no cycle is due, so these can be compared as they are.
+pub data CentralTime { date: time.Date, hour: time.Hour, minute: time.MinuteOrSecond }
+
+pub fn CentralTime.is_after(self, other: CentralTime) -> Bool {
+  @date > other.date or @date == other.date and (@hour, @minute) > (other.hour, other.minute)
+}
+
+// A cycle is due this many days before the gas day's date, at this time on a 24-hour clock.
+pub data Deadline { days_early: Int, hour: time.Hour, minute: time.MinuteOrSecond = 0 }
+
+pub table deadline(cycle: Cycle) -> Deadline {
+  :timely     => Deadline { days_early: 1, hour: 13 }
+  :evening    => Deadline { days_early: 1, hour: 18 }
+  :intraday_1 => Deadline { days_early: 0, hour: 10 }
+  :intraday_2 => Deadline { days_early: 0, hour: 14, minute: 30 }
+  :intraday_3 => Deadline { days_early: 0, hour: 19 }
+}
+
+// A cycle is closed from its due time exactly.
+pub fn has_closed(date: time.Date, cycle: Cycle, now: CentralTime) -> Bool {
+  due = deadline(cycle)
+  days_left = time.days_between(now.date, date)
+  days_left < due.days_early
+    or days_left == due.days_early and (now.hour, now.minute) >= (due.hour, due.minute)
+}
+
+pub fn is_day_closed(date: time.Date, now: CentralTime) -> Bool {
+  claim result == every cycle: Cycle { has_closed(date, cycle, now) }
+
+  has_closed(date, :intraday_3, now)
+}
+
+// The first cycle that's still open. A day that has closed stays in its last.
+pub fn cycle_at(date: time.Date, now: CentralTime) -> Cycle {
+  claim every cycle: Cycle {
+    has_closed(date, cycle, now) == (result.is_after(cycle) or is_day_closed(date, now))
+  }
+
+  Cycle.all.first_where(cycle => not has_closed(date, cycle, now)) else :intraday_3
+}
+
+pub proof fn time_never_reopens_a_cycle(
+  date: time.Date,
+  cycle: Cycle,
+  earlier: CentralTime,
+  later: CentralTime,
+) {
+  claim if later.is_after(earlier) and has_closed(date, cycle, earlier) {
+    has_closed(date, cycle, later)
+  }
+}

@@ -181,8 +181,8 @@ pub fn discard_changes() { _ = step_to(@today.standing() else return) }
 
 pub fn file() {
   if not @can_file { return }
-  (shown, request) = (@today, @draft)
-  _ = change_as_shown(saved => saved.file(shown, request))
+  (shown, request, now) = (@today, @draft, device.central_time())
+  _ = change_as_shown(saved => saved.file(shown, request, now))
 }
 
 pub fn advance(shown: Day, cycle: Cycle) -> Bool {

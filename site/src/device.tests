@@ -1,6 +1,5 @@
 // A clock for the page's tests to set. A file that uses it needs `with DeviceClock = TestClock {}`.
 import test_tabs { BrowserTab, wait }
-import time
 import ./steps { open_filed }
 
 pub shared type TestClock { pub ahead: Duration = 0s }

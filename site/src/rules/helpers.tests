@@ -5,6 +5,9 @@ import ./deadlines { CentralTime }
 import ./example
 import ./request { Delivery, Request }
 
+// The gas day that a page test opens with.
+pub const tuesday = time.Date { year: 2027, month: 3, day: 2 }
+
 pub fn new_day() -> Day { Day(time.Date { year: 2027, month: 1, day: 10 }) }
 
 // Reads a time such as "2027-03-01 14:30".

@@ -4,6 +4,7 @@ import json { Json }
 import time
 import ./cycle { Cycle }
 import ./day { Day }
+import ./deadlines { CentralTime, has_closed }
 import ./request { Delivery, Request }
 
 must only panic explicitly
@@ -17,6 +18,9 @@ pub type Saved { pub readonly day: Day, pub readonly draft: Request, last_id: In
 
   // Only starting a later day clears a filing, turns the cycle back or forgets what has flowed.
   claim every method except [start_day] { carries_on(old @day, @day) }
+
+  // There's no way to add a filing but `file`, which is told the time.
+  claim every method except [file] { @day.filings.size <= old @day.filings.size }
 
 fn has_ids_up_to(request: Request, last_id: Int) -> Bool {
   request.deliveries.all(delivery => delivery.id <= last_id)
@@ -90,7 +94,7 @@ pub fn Saved.revise(edit self, take draft: Request) {
 // does nothing and returns false if another tab has changed that since.
 
 // `request` is the draft as it was shown.
-pub fn Saved.file(edit self, shown: Day, request: Request) -> Bool {
+pub fn Saved.file(edit self, shown: Day, request: Request, now: CentralTime) -> Bool {
   claim result == old (@day == shown and @draft == request and @day.accepts(request))
   claim if result {
     @day.standing() == request and @day.filings.last()?.cycle == shown.cycle
@@ -99,6 +103,12 @@ pub fn Saved.file(edit self, shown: Day, request: Request) -> Bool {
   }
 
   claim @draft == old @draft and @day.cycle == old @day.cycle
+
+  // Nothing is ever filed in a cycle that has closed, or in one that the shipper wasn't shown.
+  claim every filing in @day.filings[old @day.filings.size..] {
+    not has_closed(@day.date, filing.cycle, now)
+      and (@day.date, filing.cycle) == (shown.date, shown.cycle)
+  }
 
   @day == shown and @draft == request and @day.file(request)
 }

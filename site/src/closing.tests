@@ -1,7 +1,7 @@
 // The clock closes each cycle, whether or not the page is open. Times are US Central, in 2027.
-import test_tabs { BrowserTab }
-import ./device { DeviceClock, TestClock, file_on_monday, march, set_clock }
-import ./steps { enter, lakeport }
+import test_tabs { BrowserTab, css }
+import ./device { DeviceClock, TestClock, file_on_monday, march, set_clock, wait_until }
+import ./steps { enter, lakeport, move_on, problems, saved_text }
 
 with test_tabs, DeviceClock = TestClock {}
 
@@ -13,13 +13,111 @@ fn revise(tab: BrowserTab, quantity: Str) {
   tab.click("Review and file")
 }
 
+fn cycle(tab: BrowserTab) -> Text { tab.texts(css(".stop[aria-current=true] strong")).join(" ") }
+fn verdict(tab: BrowserTab) -> Text { tab.texts(css(".verdict h2")).join(" ") }
+
+fn filings(tab: BrowserTab) -> List<Text> {
+  tab.texts(css(".filing")).map(it => "{it.cut_text(" Dth").0}")
+}
+
+fn notices(tab: BrowserTab) -> List<Text> { tab.texts(css(".toast")) }
+
+// The cycle, what has flowed to Lakeport City, and the review's verdict.
+fn standing(tab: BrowserTab) -> (Text, Text, Text) {
+  tab.click("Request")
+  flowed = tab.texts(css(".deliveries .flowed")).first() else "0"
+  tab.click("Review and file")
+  (cycle(tab), flowed, verdict(tab))
+}
+
+const on_file = "This request is on file"
+const closed = "This gas day is closed"
+
+test "each cycle closes at its due time, in a page that's left open or opened afresh" {
+  tab = file_on_monday()
+  filed = saved_text(tab)
+  is_left_open = each(true, false)
+  for (moment, expected) in [
+    (march(1, "12:59"), ("Timely", "0", on_file)),
+    (march(1, "13:00"), ("Evening", "0", on_file)),
+    (march(1, "18:00"), ("Intraday 1", "3,750", on_file)),
+    (march(2, "10:00"), ("Intraday 2", "6,750", on_file)),
+    (march(2, "14:30"), ("Intraday 3", "9,750", on_file)),
+    (march(2, "19:00") - 1ms, ("Intraday 3", "9,750", on_file)),
+    (march(2, "19:00"), ("Intraday 3", "9,750", closed)),
+  ] {
+    if is_left_open {
+      wait_until(moment)
+    } else {
+      set_clock(moment)
+      tab.reload()
+    }
+
+    expect standing(tab) == expected and tab.count(css("dialog")) == 0
+  }
+
+  expect saved_text(tab) == filed
+}
+
 test "on Thursday, nothing can be filed for Tuesday, and its filing still downloads as it did" {
   tab = file_on_monday()
   tab.click("Download no. 1")
   set_clock(march(4, "09:00"))
   tab.reload()
   revise(tab, each("0", "19,000"))
-  expect tab.is_disabled("File this revision")
+  expect tab.is_disabled("File this revision") and verdict(tab) == closed
+  expect tab.has_text(css(".verdict"), "Choose Next day") and cycle(tab) == "Intraday 3"
   tab.click("Download no. 1")
   expect tab.downloads()[1] == tab.downloads()[0]
+}
+
+test "a revision that waits past its cycle has to cover what has flowed by the next" {
+  tab = file_on_monday()
+  wait_until(march(2, "09:59"))
+  revise(tab, "3,750")
+  expect verdict(tab) == "Ready for the Intraday 1 cycle"
+  wait_until(march(2, "10:00"))
+  expect tab.is_disabled("File this revision") and problems(tab) == ["Too late for {lakeport}"]
+  expect tab.is_visible("It asks for 3,750, but 6,750 has already flowed.")
+  revise(tab, "6,750")
+  tab.click("File this revision")
+  expect filings(tab) == ["No. 2, Intraday 2 50,250", "No. 1, Timely 61,500"]
+}
+
+test "nothing is filed if the cycle that's shown closed while the device slept" {
+  tab = file_on_monday()
+  set_clock(march(2, "09:59"))
+  tab.reload()
+  revise(tab, "19,000")
+  set_clock(march(2, "10:05"))
+  expect verdict(tab) == "Ready for the Intraday 1 cycle"
+  tab.click("File this revision")
+  expect filings(tab).size == 1 and verdict(tab) == "Ready for the Intraday 2 cycle"
+  expect notices(tab)
+    == ["Intraday 1 has closed, so nothing was filed. The day is now in Intraday 2. ×"]
+  tab.click("File this revision")
+  expect filings(tab) == ["No. 2, Intraday 2 62,500", "No. 1, Timely 61,500"]
+}
+
+test "nor if the whole day did" {
+  tab = file_on_monday()
+  set_clock(march(2, "18:59"))
+  tab.reload()
+  revise(tab, "19,000")
+  set_clock(march(2, "19:00"))
+  tab.click("File this revision")
+  expect filings(tab).size == 1 and verdict(tab) == closed
+  expect notices(tab) == ["Intraday 3 has closed, so nothing was filed. This gas day is closed. ×"]
+}
+
+test "a day that's moved ahead by hand waits there for the clock" {
+  tab = file_on_monday()
+  move_on(tab, "Intraday 2")
+  for moment in [march(1, "18:00"), march(2, "14:29")] {
+    wait_until(moment)
+    expect cycle(tab) == "Intraday 2" and notices(tab) == []
+  }
+
+  wait_until(march(2, "14:30"))
+  expect cycle(tab) == "Intraday 3"
 }

@@ -4,6 +4,7 @@ import json
 import locale
 import router
 import storage
+import tab
 import time
 import extra/undo
 import widgets/toasts
@@ -11,12 +12,19 @@ import ./device { DeviceClock }
 import ./rules/cutback { Restriction }
 import ./rules/cycle { Cycle }
 import ./rules/day { Day }
+import ./rules/deadlines { has_closed, is_day_closed }
 import ./rules/example
 import ./rules/fuel { Quantity }
 import ./rules/network { Source }
 import ./rules/problems { Problem }
 import ./rules/request { Delivery, Request }
 import ./rules/saved { Saved }
+
+// Every due time is a whole number of these, so the page reads the clock just as a cycle closes.
+const clock_step = 5s
+
+// The latest time that the clock has given, so that setting it back can't move the day back.
+pub var now = device.central_time()
 
 var history = undo.History<Request>.new()
 
@@ -39,7 +47,10 @@ live store = storage.slot(
   on.outside_change: @history.clear(),
 )
 
-pub live today = @store.value.day
+// The clock saves nothing, so it can't race another tab, fill the storage or replace a lost desk.
+pub live saved_day = @store.value.day
+pub live today = @saved_day.as_of(@now)
+pub live is_closed = is_day_closed(@today.date, @now)
 pub live draft = @store.value.draft
 pub live open_problems = problems.all(@draft, @today)
 pub live is_filed = @today.standing() == @draft
@@ -47,7 +58,7 @@ pub live is_filed = @today.standing() == @draft
 // An empty request is worth filing only to withdraw an earlier one.
 live has_news = not @is_filed and not (@draft.deliveries.is_empty() and @today.filings.is_empty())
 
-pub live can_file = @has_news and @open_problems.is_empty()
+pub live can_file = @has_news and @open_problems.is_empty() and not @is_closed
 pub live is_first_visit = @store.found is none and @earlier_desk is none
 pub live can_undo = @history.can_undo()
 pub live can_redo = @history.can_redo()
@@ -64,6 +75,22 @@ task hold_unsaved_work {
   await router.ask_before_leaving("Leave, and lose the work that isn't saved?")
 }
 
+// One long sleep wouldn't do, since it doesn't count the time for which the device is asleep.
+task follow_the_clock {
+  run while tab.visible
+
+  loop {
+    read_clock()
+    moment = DeviceClock.now()
+    await sleep(moment.round_down(clock_step) + clock_step - moment)
+  }
+}
+
+fn read_clock() {
+  reading = device.central_time()
+  if reading.is_after(@now) { @now = reading }
+}
+
 pub fn save_again() {
   @store.change(_ => {})
 }
@@ -72,13 +99,18 @@ fn tomorrow() -> time.Date {
   locale.local_date(DeviceClock.now())?.plus_days(1) else panic("the device's clock is far off")
 }
 
+fn where_it_stands() -> Text {
+  if @is_closed { "This gas day is closed." } else { "The day is now in {@today.cycle.label}." }
+}
+
+fn warn(notice: Str) { toasts.show(notice, kind: :warning, duration: 10s) }
+
 // `change` returns false if it found that the desk wasn't as the shipper had seen it. The page then
 // shows what's new.
 fn change_as_shown(change: pure fn(edit Saved) -> Bool) -> Bool {
   is_done = @store.change(saved => change(edit saved))
   if not is_done {
-    notice = "Another tab had changed this, so nothing was done. Check it, and try again."
-    toasts.show(notice, kind: :warning, duration: 10s)
+    warn("Another tab had changed this, so nothing was done. Check it, and try again.")
   }
 
   is_done
@@ -115,7 +147,7 @@ fn revise(change: pure fn(edit Request)) {
 
 // `request` was worked out from the draft and the day that are showing, so it replaces no others.
 fn replace_draft(take request: Request) -> Bool {
-  (day, shown) = (@today, @draft)
+  (day, shown) = (@saved_day, @draft)
   change_as_shown(saved => {
     if saved.day != day or saved.draft != shown { return false }
     saved.revise(request)
@@ -181,8 +213,15 @@ pub fn discard_changes() { _ = step_to(@today.standing() else return) }
 
 pub fn file() {
   if not @can_file { return }
-  (shown, request, now) = (@today, @draft, device.central_time())
-  _ = change_as_shown(saved => saved.file(shown, request, now))
+  (shown, request) = (@today, @draft)
+  read_clock()
+  filed_at = @now
+  if has_closed(shown.date, shown.cycle, filed_at) {
+    warn("{shown.cycle.label} has closed, so nothing was filed. {where_it_stands()}")
+    return
+  }
+
+  _ = change_as_shown(saved => saved.file(shown, request, filed_at))
 }
 
 pub fn advance(shown: Day, cycle: Cycle) -> Bool {

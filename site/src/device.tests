@@ -2,10 +2,11 @@
 import test_tabs { BrowserTab, wait }
 import ./steps { open_filed }
 
-pub shared type TestClock { pub ahead: Duration = 0s }
+// It stands still until it's set.
+pub shared type TestClock { pub moment: Moment = Moment.epoch() }
 
 pub TestClock is DeviceClock {
-  fn now(self) -> Moment { Clock.now() + @ahead }
+  fn now(self) -> Moment { @moment }
 }
 
 with DeviceClock = TestClock {}
@@ -17,12 +18,12 @@ pub fn march(day: Int, hour_and_minute: Str) -> Moment {
 }
 
 // No timer runs meanwhile, so an open page misses the time, as it does while the device sleeps.
-pub fn set_clock(to: Moment) { DeviceClock.ahead = to - Clock.now() }
+pub fn set_clock(to: Moment) { DeviceClock.moment = to }
 
-// An open page's timers run for the last ten seconds.
+// Sets the clock, and waits for long enough that an open page reads it.
 pub fn wait_until(moment: Moment) {
-  set_clock(moment - 10s)
-  wait(10s)
+  set_clock(moment)
+  wait(5s)
 }
 
 // Mends the example and files it at 9 am on Monday, March 1, for Tuesday.

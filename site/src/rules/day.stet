@@ -2,6 +2,7 @@
 import json { Json }
 import time
 import ./cycle { Cycle }
+import ./deadlines { CentralTime, cycle_at }
 import ./fuel { Quantity }
 import ./network { Source }
 import ./request { Contract, Delivery, Request }
@@ -179,4 +180,16 @@ pub fn Day.advance(edit self, to: Cycle) {
   claim every id: Int { @flowed(id) >= (old self).flowed(id) }
 
   if to.is_after(@cycle) { @cycle = to }
+}
+
+// The day as the clock leaves it, which is just as if the shipper had moved it on.
+pub fn Day.as_of(self, now: CentralTime) -> Day {
+  spec by_clock = cycle_at(@date, now)
+  claim result.cycle == if by_clock.is_after(@cycle) { by_clock } else { @cycle }
+  claim result.filings == @filings and result.date == @date
+  claim every id: Int { result.flowed(id) >= @flowed(id) }
+
+  var day = self
+  day.advance(cycle_at(@date, now))
+  day
 }

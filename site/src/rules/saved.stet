@@ -9,6 +9,9 @@ import ./request { Delivery, Request }
 
 must only panic explicitly
 
+// The day's cycle is the last that the shipper chose or filed in. The clock may have taken it
+// further.
+//
 // What has flowed is matched by id, so no id is given out twice. `last_id` is kept outside the
 // draft, so that Undo can't turn it back.
 pub type Saved { pub readonly day: Day, pub readonly draft: Request, last_id: Int }
@@ -90,19 +93,21 @@ pub fn Saved.revise(edit self, take draft: Request) {
   if has_ids_up_to(draft, @last_id) { @draft = draft }
 }
 
-// The three steps below can't be undone. Each is given the day as the shipper was shown it, and
-// does nothing and returns false if another tab has changed that since.
+// The three steps below can't be undone. Each is given the day that the page had when the shipper
+// chose it, and does nothing and returns false if another tab has changed that since.
 
-// `request` is the draft as it was shown.
+// `shown` is in the cycle that the clock had given it, and `request` is the draft as it was shown.
 pub fn Saved.file(edit self, shown: Day, request: Request, now: CentralTime) -> Bool {
-  claim result == old (@day == shown and @draft == request and @day.accepts(request))
+  spec is_as_shown = old (@day.as_of(now) == shown and @draft == request)
+  spec is_open = not has_closed(shown.date, shown.cycle, now)
+  claim result == (is_as_shown and is_open and shown.accepts(request))
   claim if result {
     @day.standing() == request and @day.filings.last()?.cycle == shown.cycle
   } else {
     @day == old @day
   }
 
-  claim @draft == old @draft and @day.cycle == old @day.cycle
+  claim @draft == old @draft and @day.cycle == if result { shown.cycle } else { old @day.cycle }
 
   // Nothing is ever filed in a cycle that has closed, or in one that the shipper wasn't shown.
   claim every filing in @day.filings[old @day.filings.size..] {
@@ -110,7 +115,19 @@ pub fn Saved.file(edit self, shown: Day, request: Request, now: CentralTime) -> 
       and (@day.date, filing.cycle) == (shown.date, shown.cycle)
   }
 
-  @day == shown and @draft == request and @day.file(request)
+  // A revision never goes below what has flowed, whether the clock or the shipper moved the day on.
+  claim if result {
+    every id: Int {
+      (request.find(id)?.quantity else 0)
+        >= max(old @day.as_of(now).flowed(id), old @day.flowed(id))
+    }
+  }
+
+  var day = @day.as_of(now)
+  if day != shown or @draft != request or has_closed(day.date, day.cycle, now) { return false }
+  if not day.file(request) { return false }
+  @day = day
+  true
 }
 
 pub fn Saved.advance(edit self, shown: Day, cycle: Cycle) -> Bool {

@@ -7,7 +7,7 @@ import ../trial
 
 pub view Help(on.close) {
   fn start_over(request: Request) {
-    shown = desk.today
+    shown = desk.saved_day
     detail = "Your draft and everything that you've filed will be erased."
     if await dialog.confirm("Start over?", detail, accept: "Start over", is_destructive: true) {
       if desk.start_over(shown, request) { trial.open(:write) }

@@ -21,10 +21,14 @@ view Verdict() {
   problem_count = desk.open_problems.size
   is_revision = not desk.today.filings.is_empty()
   is_safe = desk.is_filed and not desk.is_unsaved
+  is_refused = problem_count > 0 or desk.is_closed and not desk.is_filed
 
-  <div class="verdict" class.is-filed={is_safe} class.is-refused={problem_count > 0}>
+  <div class="verdict" class.is-filed={is_safe} class.is-refused={is_refused}>
     <div role="status">
-      if problem_count > 0 {
+      if desk.is_closed {
+        <h2>"This gas day is closed"</h2>
+        <p>"Nothing more can be filed for it. Choose Next day to carry your draft over."</p>
+      } else if problem_count > 0 {
         <h2>"Mend {problem_count.with_noun("problem", "problems")} before you file"</h2>
         <p><a href="#checks">"See what's wrong"</a></p>
       } else if not desk.is_filed and not desk.can_file {

@@ -1,4 +1,4 @@
-// The gas day's cycles. The page has no control room behind it, so the shipper moves the day on.
+// The gas day's cycles. The clock closes them, and the shipper can move ahead of it.
 import icons { Icon }
 import locale
 import widgets/dialog
@@ -38,8 +38,8 @@ view Stop(cycle: Cycle) {
 }
 
 fn move_to(cycle: Cycle) {
-  shown = desk.today
-  if not cycle.is_after(shown.cycle) { return }
+  shown = desk.saved_day
+  if not cycle.is_after(desk.today.cycle) { return }
   question = "Move on to {cycle.label}?"
   if await dialog.confirm(
     question,
@@ -69,7 +69,7 @@ fn consequence(cycle: Cycle) -> Text {
 }
 
 fn start_next_day() {
-  (shown, date) = (desk.today, desk.next_date())
+  (shown, date) = (desk.saved_day, desk.next_date())
   detail = "Your deliveries carry over as a draft. What was filed for this day is cleared, so download anything that you need first."
   if await dialog.confirm(
     "Start the request for {locale.date(date, :long)}?",

@@ -17,7 +17,7 @@ import ./views/help { Help }
 import ./views/map { FlowMap }
 import ./views/receipts { Receipts }
 import ./views/review { Review }
-import ./views/timeline { Timeline }
+import ./views/timeline { Closing, Timeline }
 import ./views/trial_panel { TrialPanel }
 
 with DeviceClock = BrowserClock {}
@@ -46,6 +46,7 @@ view Page() {
     }}
   >
     <Masthead/>
+    <Closing/>
     if desk.is_lost {
       <p class="alert warning" role="alert">
         "Your saved work couldn't be read, so this is the example. It knows nothing of what you had filed, or of the gas that had flowed."

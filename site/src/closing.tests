@@ -1,5 +1,5 @@
 // The clock closes each cycle, whether or not the page is open. Times are US Central, in 2027.
-import test_tabs { BrowserTab, css }
+import test_tabs { BrowserTab, css, wait }
 import ./device { DeviceClock, TestClock, file_on_monday, march, set_clock, wait_until }
 import ./steps { enter, lakeport, move_on, problems, saved_text }
 
@@ -20,6 +20,7 @@ fn filings(tab: BrowserTab) -> List<Text> {
   tab.texts(css(".filing")).map(it => "{it.cut_text(" Dth").0}")
 }
 
+fn closing(tab: BrowserTab) -> Text { tab.texts(css(".closing")).join(" ") }
 fn notices(tab: BrowserTab) -> List<Text> { tab.texts(css(".toast")) }
 
 // The cycle, what has flowed to Lakeport City, and the review's verdict.
@@ -120,4 +121,52 @@ test "a day that's moved ahead by hand waits there for the clock" {
 
   wait_until(march(2, "14:30"))
   expect cycle(tab) == "Intraday 3"
+}
+
+test "the page says when the current cycle closes, and tells of each one that has" {
+  tab = file_on_monday()
+  tab.resize(each(1280, 360), 800)
+  expect closing(tab) == "Timely closes at 1 pm Central on Monday, March 1, 2027."
+  for (moment, notice, line) in [
+    (
+      march(1, "13:00"),
+      "Timely has closed. The day is now in Evening.",
+      "Timely has closed. Evening closes at 6 pm Central on Monday, March 1, 2027.",
+    ),
+    (
+      march(1, "18:00"),
+      "Evening has closed. The day is now in Intraday 1.",
+      "Evening has closed. Intraday 1 closes at 10 am Central on Tuesday, March 2, 2027.",
+    ),
+    (
+      march(2, "14:30"),
+      "Intraday 1 has closed. The day is now in Intraday 3.",
+      "Intraday 2 has closed. Intraday 3 closes at 7 pm Central on Tuesday, March 2, 2027.",
+    ),
+    (
+      march(2, "19:00"),
+      "Intraday 3 has closed. This gas day is closed.",
+      "Tuesday's gas day is closed. Intraday 3 closed at 7 pm Central on Tuesday, March 2, 2027, so nothing more can be filed. Choose Next day to go on.",
+    ),
+  ] {
+    wait_until(moment)
+    expect notices(tab) == ["{notice} ×"] and closing(tab) == line
+    wait(15s)
+    expect notices(tab) == [] and closing(tab) == line
+  }
+}
+
+test "a cycle that was skipped by hand isn't said to have closed" {
+  tab = file_on_monday()
+  move_on(tab, "Intraday 2")
+  expect closing(tab) == "Intraday 2 closes at 2:30 pm Central on Tuesday, March 2, 2027."
+}
+
+test "a tab that was hidden tells of a closed cycle as soon as it's shown" {
+  tab = file_on_monday()
+  tab.hide()
+  wait_until(march(1, "13:00"))
+  wait(1m)
+  tab.show()
+  expect notices(tab) == ["Timely has closed. The day is now in Evening. ×"]
 }

@@ -80,9 +80,14 @@ task follow_the_clock {
   run while tab.visible
 
   loop {
+    woken = DeviceClock.now()
+    (cycle, was_closed) = (@today.cycle, @is_closed)
     read_clock()
-    moment = DeviceClock.now()
-    await sleep(moment.round_down(clock_step) + clock_step - moment)
+    if (@today.cycle, @is_closed) != (cycle, was_closed) {
+      warn("{cycle.label} has closed. {where_it_stands()}")
+    }
+
+    await sleep(woken.round_down(clock_step) + clock_step - woken)
   }
 }
 

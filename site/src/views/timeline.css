@@ -40,6 +40,26 @@ button {
 
 .next { display: flex; align-items: center; justify-content: center; gap: 0.375rem }
 
+.closing {
+  display: flex;
+  align-items: center;
+  gap: 0.5rem;
+  max-width: none;
+  margin: 0;
+  padding: 0.375rem 0.75rem;
+  border-radius: 10px;
+  background: color-mix(in srgb, var(--primary) 9%, transparent);
+  font-size: 0.875rem;
+
+  strong { font-weight: 600 }
+
+  &.is-closed {
+    background: color-mix(in srgb, var(--bad) 9%, transparent);
+
+    strong { color: var(--bad) }
+  }
+}
+
 @media (max-width: 680px) {
   .timeline { display: grid; grid-template-columns: repeat(3, 1fr) }
   button { padding-inline: 0.25rem }

@@ -1,9 +1,11 @@
 // The gas day's cycles. The clock closes them, and the shipper can move ahead of it.
 import icons { Icon }
 import locale
+import time
 import widgets/dialog
 import ../desk
 import ../rules/cycle { Cycle, hours_in_day }
+import ../rules/deadlines { deadline, has_closed }
 import ../trial
 
 pub view Timeline() {
@@ -13,6 +15,34 @@ pub view Timeline() {
       <Icon name={icons.sunrise}/>"Next day"
     </button>
   </div>
+}
+
+pub view Closing() {
+  (date, now) = (desk.today.date, desk.today.cycle)
+  previous = Cycle.all.last_where(cycle => now.is_after(cycle))
+
+  <p class="closing" class.is-closed={desk.is_closed}>
+    <Icon name={icons.clock}/>
+    <span>
+      if desk.is_closed {
+        <strong>"{locale.date(date, :weekday)}'s gas day is closed."</strong>
+        " {now.label} closed at {due_in_words(date, now)}, so nothing more can be filed. Choose Next day to go on."
+      } else {
+        if previous is some(cycle) and has_closed(date, cycle, desk.now) {
+          "{cycle.label} has closed. "
+        }
+        <strong>"{now.label} closes at {due_in_words(date, now)}."</strong>
+      }
+    </span>
+  </p>
+}
+
+fn due_in_words(date: time.Date, cycle: Cycle) -> Text {
+  due = deadline(cycle)
+  due_on = date.plus_days(-due.days_early) else panic("the calendar has run out")
+  minutes = if due.minute == 0 { "" } else { ":{due.minute.zero_pad(2)}" }
+  half = if due.hour < 12 { "am" } else { "pm" }
+  "{(due.hour + 11) % 12 + 1}{minutes} {half} Central on {locale.date(due_on, :full)}"
 }
 
 view Stop(cycle: Cycle) {

@@ -1,0 +1,32 @@
+// These run on the browser's own clock, from a time in UTC.
+import clock { FakeClock }
+import test_tabs { BrowserTab, css, open_blank_tab, wait }
+import time
+
+with test_tabs, Clock = FakeClock()
+
+fn first_visit(utc: Str, zone: Str) -> BrowserTab {
+  Clock.ms = (time.parse(utc) else panic("that's no time")).ms()
+  tab = open_blank_tab()
+  tab.set_time_zone(zone)
+  tab.visit("/")
+  tab
+}
+
+fn cycle(tab: BrowserTab) -> Text { tab.texts(css(".stop[aria-current=true] strong")).join(" ") }
+
+test "an open page closes Timely at 1 pm Central to the millisecond, in summer and winter" {
+  // The third and the fifth are the days on which the clocks change.
+  start = each(
+    "2027-03-01T18:59:48.500Z",
+    "2027-03-13T18:59:48.500Z",
+    "2027-03-14T17:59:48.500Z",
+    "2027-11-06T17:59:48.500Z",
+    "2027-11-07T18:59:48.500Z",
+  )
+  tab = first_visit(start, "UTC")
+  wait(11_499ms)
+  expect cycle(tab) == "Timely"
+  wait(1ms)
+  expect cycle(tab) == "Evening"
+}

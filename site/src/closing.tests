@@ -1,5 +1,5 @@
 // The clock closes each cycle, whether or not the page is open. Times are US Central, in 2027.
-import test_tabs { BrowserTab, css, wait }
+import test_tabs { BrowserTab, css, open_tab, wait }
 import ./device { DeviceClock, TestClock, file_on_monday, march, set_clock, wait_until }
 import ./steps { enter, lakeport, move_on, problems, saved_text }
 
@@ -169,4 +169,81 @@ test "a tab that was hidden tells of a closed cycle as soon as it's shown" {
   wait(1m)
   tab.show()
   expect notices(tab) == ["Timely has closed. The day is now in Evening. ×"]
+}
+
+test "a press that began before the cycle closed files nothing in the next" {
+  tab = file_on_monday()
+  revise(tab, "19,000")
+  is_by_key = each(false, true)
+  if is_by_key {
+    tab.focus("File this revision")
+    tab.key_down("space")
+  } else {
+    tab.hover("File this revision")
+    tab.pointer_down()
+  }
+
+  wait_until(march(1, "13:00"))
+  if is_by_key { tab.key_up("space") } else { tab.pointer_up() }
+  expect filings(tab).size == 1
+  expect notices(tab).first()
+    == "Timely has closed, so nothing was filed. The day is now in Evening. ×"
+  tab.press_in("File this revision", "enter")
+  expect filings(tab)[0] == "No. 2, Evening 62,500"
+}
+
+test "the clock keeps the draft, its Undo and an entry that's half typed, in every tab" {
+  (tab, other) = (file_on_monday(), open_tab("/"))
+  revise(tab, "19,000")
+  tab.click("Request")
+  before = saved_text(tab)
+  tab.type("Quantity for {lakeport}", "1700")
+  wait_until(each(march(1, "18:00"), march(2, "19:00")))
+  expect saved_text(tab) == before and cycle(other) == cycle(tab) and cycle(tab) != "Timely"
+  tab.press("0")
+  tab.press("enter")
+  expect other.value("Quantity for {lakeport}") == "17,000"
+  for _ in 0..3 { tab.click("Undo") }
+  expect tab.value("Quantity for {lakeport}") == "18,000"
+}
+
+test "the clock saves nothing, over a first visit, an earlier release's desk or an unreadable one" {
+  filed = saved_text(file_on_monday())
+  (earlier, saved) = each<(Text?, Text?)>((none, none), (filed, none), (none, "damaged"))
+  tab = open_tab("/", browser: "other")
+  tab.store(:local, "desk", earlier, is_heard: false)
+  tab.store(:unsent, "desk", saved, is_heard: false)
+  tab.reload()
+  alerts = tab.texts(css(".alert"))
+  wait_until(march(2, "10:00"))
+  expect cycle(tab) == "Intraday 2" and tab.texts(css(".alert")) == alerts
+  expect standing(tab).1 == if earlier is none { "0" } else { "6,750" }
+  expect (tab.stored(:local, "desk"), tab.stored(:unsent, "desk")) == (earlier, saved)
+}
+
+test "setting the clock back moves no open page back, nor any before a filing or a chosen cycle" {
+  tab = file_on_monday()
+  wait_until(march(1, "18:00"))
+  if each(true, false) {
+    wait_until(march(2, "10:00"))
+    revise(tab, "19,000")
+    tab.click("File this revision")
+  } else {
+    move_on(tab, "Intraday 2")
+  }
+
+  wait_until(march(2, "19:00"))
+  wait_until(march(1, "09:00"))
+  expect standing(tab).2 == closed
+  tab.reload()
+  expect cycle(tab) == "Intraday 2" and standing(tab).1 == "6,750"
+}
+
+test "a question about moving on holds good as the clock goes by, and never moves the day back" {
+  tab = file_on_monday()
+  tab.click("Intraday 2")
+  (moment, expected) = each((march(1, "13:00"), "Intraday 2"), (march(2, "14:30"), "Intraday 3"))
+  wait_until(moment)
+  tab.click("Move on")
+  expect cycle(tab) == expected and notices(tab).size == 1
 }

@@ -216,9 +216,9 @@ pub fn cut_back(restriction: Restriction) -> Bool {
 
 pub fn discard_changes() { _ = step_to(@today.standing() else return) }
 
-pub fn file() {
+pub fn file(shown: Day) {
   if not @can_file { return }
-  (shown, request) = (@today, @draft)
+  request = @draft
   read_clock()
   filed_at = @now
   if has_closed(shown.date, shown.cycle, filed_at) {

@@ -3,6 +3,7 @@ import fields { Fields }
 import icons { Icon }
 import extra/data_table
 import ../desk
+import ../rules/day { Day }
 import ../rules/request { Delivery }
 import ./controls { RouteName, name_of, priority_name }
 import ./delivery_table { DeliveryTable }
@@ -55,12 +56,25 @@ view Verdict() {
         if is_revision {
           <button class="ghost" on.click={desk.discard_changes()}>"Discard changes"</button>
         }
-        <button class="primary" disabled={not desk.can_file} on.click={desk.file()}>
-          if is_revision { "File this revision" } else { "File this request" }
-        </button>
+        <FileButton day={desk.today}/>
       </div>
     }
   </div>
+}
+
+view FileButton(day: Day) {
+  // A cycle can close while the button is down, so a press is for the day as it was when it began.
+  var pressed_on: Day? = none
+
+  <button
+    class="primary"
+    disabled={not desk.can_file}
+    on.pointerdown={@pressed_on = day}
+    on.keydown={@pressed_on = day}
+    on.click={desk.file(@pressed_on.take() else day)}
+  >
+    if day.filings.is_empty() { "File this request" } else { "File this revision" }
+  </button>
 }
 
 data Row { name: Text, delivery: Delivery, fuel: Int, receipt: Int, change: Text }

@@ -1,19 +1,10 @@
 // The clock closes each cycle, whether or not the page is open. Times are US Central, in 2027.
 import test_tabs { BrowserTab, css, open_tab, wait }
 import ./device { DeviceClock, TestClock, file_on_monday, march, set_clock, wait_until }
-import ./steps { enter, lakeport, move_on, problems, saved_text }
+import ./steps { current_cycle, lakeport, move_on, problems, revise, saved_text }
 
 with test_tabs, DeviceClock = TestClock {}
 
-// Sets Lakeport City from Sage Basin, balances, and turns to the review.
-fn revise(tab: BrowserTab, quantity: Str) {
-  tab.click("Request")
-  enter(tab, "Quantity for {lakeport}", quantity)
-  tab.click("Balance all")
-  tab.click("Review and file")
-}
-
-fn cycle(tab: BrowserTab) -> Text { tab.texts(css(".stop[aria-current=true] strong")).join(" ") }
 fn verdict(tab: BrowserTab) -> Text { tab.texts(css(".verdict h2")).join(" ") }
 
 fn filings(tab: BrowserTab) -> List<Text> {
@@ -28,7 +19,7 @@ fn standing(tab: BrowserTab) -> (Text, Text, Text) {
   tab.click("Request")
   flowed = tab.texts(css(".deliveries .flowed")).first() else "0"
   tab.click("Review and file")
-  (cycle(tab), flowed, verdict(tab))
+  (current_cycle(tab), flowed, verdict(tab))
 }
 
 const on_file = "This request is on file"
@@ -67,7 +58,7 @@ test "on Thursday, nothing can be filed for Tuesday, and its filing still downlo
   tab.reload()
   revise(tab, each("0", "19,000"))
   expect tab.is_disabled("File this revision") and verdict(tab) == closed
-  expect tab.has_text(css(".verdict"), "Choose Next day") and cycle(tab) == "Intraday 3"
+  expect tab.has_text(css(".verdict"), "Choose Next day") and current_cycle(tab) == "Intraday 3"
   tab.click("Download no. 1")
   expect tab.downloads()[1] == tab.downloads()[0]
 }
@@ -116,11 +107,11 @@ test "a day that's moved ahead by hand waits there for the clock" {
   move_on(tab, "Intraday 2")
   for moment in [march(1, "18:00"), march(2, "14:29")] {
     wait_until(moment)
-    expect cycle(tab) == "Intraday 2" and notices(tab) == []
+    expect current_cycle(tab) == "Intraday 2" and notices(tab) == []
   }
 
   wait_until(march(2, "14:30"))
-  expect cycle(tab) == "Intraday 3"
+  expect current_cycle(tab) == "Intraday 3"
 }
 
 test "the page says when the current cycle closes, and tells of each one that has" {
@@ -199,7 +190,9 @@ test "the clock keeps the draft, its Undo and an entry that's half typed, in eve
   before = saved_text(tab)
   tab.type("Quantity for {lakeport}", "1700")
   wait_until(each(march(1, "18:00"), march(2, "19:00")))
-  expect saved_text(tab) == before and cycle(other) == cycle(tab) and cycle(tab) != "Timely"
+  expect saved_text(tab) == before
+    and current_cycle(other) == current_cycle(tab)
+    and current_cycle(tab) != "Timely"
   tab.press("0")
   tab.press("enter")
   expect other.value("Quantity for {lakeport}") == "17,000"
@@ -216,7 +209,7 @@ test "the clock saves nothing, over a first visit, an earlier release's desk or 
   tab.reload()
   alerts = tab.texts(css(".alert"))
   wait_until(march(2, "10:00"))
-  expect cycle(tab) == "Intraday 2" and tab.texts(css(".alert")) == alerts
+  expect current_cycle(tab) == "Intraday 2" and tab.texts(css(".alert")) == alerts
   expect standing(tab).1 == if earlier is none { "0" } else { "6,750" }
   expect (tab.stored(:local, "desk"), tab.stored(:unsent, "desk")) == (earlier, saved)
 }
@@ -236,7 +229,7 @@ test "setting the clock back moves no open page back, nor any before a filing or
   wait_until(march(1, "09:00"))
   expect standing(tab).2 == closed
   tab.reload()
-  expect cycle(tab) == "Intraday 2" and standing(tab).1 == "6,750"
+  expect current_cycle(tab) == "Intraday 2" and standing(tab).1 == "6,750"
 }
 
 test "a question about moving on holds good as the clock goes by, and never moves the day back" {
@@ -245,5 +238,5 @@ test "a question about moving on holds good as the clock goes by, and never move
   (moment, expected) = each((march(1, "13:00"), "Intraday 2"), (march(2, "14:30"), "Intraday 3"))
   wait_until(moment)
   tab.click("Move on")
-  expect cycle(tab) == expected and notices(tab).size == 1
+  expect current_cycle(tab) == expected and notices(tab).size == 1
 }

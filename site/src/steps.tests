@@ -54,6 +54,18 @@ pub fn file_revision(tab: BrowserTab) {
   tab.click("File this revision")
 }
 
+// Sets Lakeport City from Sage Basin, balances, and turns to the review.
+pub fn revise(tab: BrowserTab, quantity: Str) {
+  tab.click("Request")
+  enter(tab, "Quantity for {lakeport}", quantity)
+  tab.click("Balance all")
+  tab.click("Review and file")
+}
+
+pub fn current_cycle(tab: BrowserTab) -> Text {
+  tab.texts(css(".stop[aria-current=true] strong")).join(" ")
+}
+
 pub fn move_on(tab: BrowserTab, cycle: Str) {
   tab.click(cycle)
   tab.click("Move on")

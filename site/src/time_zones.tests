@@ -2,6 +2,7 @@
 import clock { FakeClock }
 import test_tabs { BrowserTab, css, open_blank_tab, wait }
 import time
+import ./steps { current_cycle }
 
 with test_tabs, Clock = FakeClock()
 
@@ -12,8 +13,6 @@ fn first_visit(utc: Str, zone: Str) -> BrowserTab {
   tab.visit("/")
   tab
 }
-
-fn cycle(tab: BrowserTab) -> Text { tab.texts(css(".stop[aria-current=true] strong")).join(" ") }
 
 test "an open page closes Timely at 1 pm Central to the millisecond, in summer and winter" {
   // The third and the fifth are the days on which the clocks change.
@@ -26,7 +25,7 @@ test "an open page closes Timely at 1 pm Central to the millisecond, in summer a
   )
   tab = first_visit(start, "UTC")
   wait(11_499ms)
-  expect cycle(tab) == "Timely"
+  expect current_cycle(tab) == "Timely"
   wait(1ms)
-  expect cycle(tab) == "Evening"
+  expect current_cycle(tab) == "Evening"
 }

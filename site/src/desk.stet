@@ -233,13 +233,6 @@ pub fn advance(shown: Day, cycle: Cycle) -> Bool {
   change_as_shown(saved => saved.advance(shown, cycle))
 }
 
-// Someone who's been away for a while doesn't have to step through the days that they missed.
-pub fn next_date() -> time.Date {
-  following = @today.date.plus_days(1) else panic("the calendar has run out")
-  soonest = tomorrow()
-  if following > soonest { following } else { soonest }
-}
-
 pub fn start_day(shown: Day, date: time.Date) -> Bool {
   change_as_shown(saved => saved.start_day(shown, date))
 }

@@ -46,6 +46,23 @@ pub fn cycle_at(date: time.Date, now: CentralTime) -> Cycle {
   Cycle.all.first_where(cycle => not has_closed(date, cycle, now)) else :intraday_3
 }
 
+// The gas day that Next day starts.
+pub fn next_date(shown: time.Date, now: CentralTime) -> time.Date {
+  // It can still be filed for, and it skips no day that can.
+  claim result > shown and not is_day_closed(result, now)
+  claim every skipped: time.Date {
+    if shown < skipped < result { is_day_closed(skipped, now) }
+  }
+
+  following = days_after(shown, 1)
+  soonest = days_after(now.date, 1)
+  if following > soonest { following } else { soonest }
+}
+
+pub fn days_after(date: time.Date, days: Int) -> time.Date {
+  date.plus_days(days) else panic("the calendar has run out")
+}
+
 pub proof fn time_never_reopens_a_cycle(
   date: time.Date,
   cycle: Cycle,

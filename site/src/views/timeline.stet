@@ -4,8 +4,9 @@ import locale
 import time
 import widgets/dialog
 import ../desk
+import ../device
 import ../rules/cycle { Cycle, hours_in_day }
-import ../rules/deadlines { deadline, has_closed }
+import ../rules/deadlines { days_after, deadline, has_closed, next_date }
 import ../trial
 
 pub view Timeline() {
@@ -39,7 +40,7 @@ pub view Closing() {
 
 fn due_in_words(date: time.Date, cycle: Cycle) -> Text {
   due = deadline(cycle)
-  due_on = date.plus_days(-due.days_early) else panic("the calendar has run out")
+  due_on = days_after(date, -due.days_early)
   minutes = if due.minute == 0 { "" } else { ":{due.minute.zero_pad(2)}" }
   half = if due.hour < 12 { "am" } else { "pm" }
   "{(due.hour + 11) % 12 + 1}{minutes} {half} Central on {locale.date(due_on, :full)}"
@@ -99,7 +100,7 @@ fn consequence(cycle: Cycle) -> Text {
 }
 
 fn start_next_day() {
-  (shown, date) = (desk.saved_day, desk.next_date())
+  (shown, date) = (desk.saved_day, next_date(desk.today.date, device.central_time()))
   detail = "Your deliveries carry over as a draft. What was filed for this day is cleared, so download anything that you need first."
   if await dialog.confirm(
     "Start the request for {locale.date(date, :long)}?",

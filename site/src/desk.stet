@@ -12,7 +12,7 @@ import ./device { DeviceClock }
 import ./rules/cutback { Restriction }
 import ./rules/cycle { Cycle }
 import ./rules/day { Day }
-import ./rules/deadlines { has_closed, is_day_closed }
+import ./rules/deadlines { has_closed, is_day_closed, next_date }
 import ./rules/example
 import ./rules/fuel { Quantity }
 import ./rules/network { Source }
@@ -23,7 +23,9 @@ import ./rules/saved { Saved }
 // Every due time is a whole number of these, so the page reads the clock just as a cycle closes.
 const clock_step = 5s
 
-// The latest time that the clock has given, so that setting it back can't move the day back.
+const date_has_passed = "That's no longer the day to start, so nothing was done. Try again."
+
+// Setting the clock back doesn't turn this back, until another day is started.
 pub var now = device.central_time()
 
 var history = undo.History<Request>.new()
@@ -234,5 +236,13 @@ pub fn advance(shown: Day, cycle: Cycle) -> Bool {
 }
 
 pub fn start_day(shown: Day, date: time.Date) -> Bool {
-  change_as_shown(saved => saved.start_day(shown, date))
+  reading = device.central_time()
+  if date != next_date(shown.date, reading) {
+    warn(date_has_passed)
+    return false
+  }
+
+  if not change_as_shown(saved => saved.start_day(shown, date, reading)) { return false }
+  @now = reading
+  true
 }

@@ -1,7 +1,7 @@
 // Which day is opened by Next day, by starting over and by a first visit. Times are US Central.
 import test_tabs { BrowserTab, css }
-import ./device { DeviceClock, TestClock, file_on_monday, march, set_clock }
-import ./steps { current_cycle, lakeport, revise }
+import ./device { DeviceClock, TestClock, file_on_monday, march, set_clock, wait_until }
+import ./steps { current_cycle, lakeport, revise, saved_text }
 
 with test_tabs, DeviceClock = TestClock {}
 
@@ -15,6 +15,7 @@ test "on Thursday morning, Next day starts Thursday, and its draft can be filed"
   tab.reload()
   revise(tab, "19,000")
   tab.click("Next day")
+  expect tab.is_visible("Start the request for Thursday, March 4, 2027, in Intraday 1?")
   tab.click("Start")
   expect day(tab) == "Thursday, March 4, 2027: Intraday 1"
   expect tab.count(css(".flowed")) == 0 and tab.value("Quantity for {lakeport}") == "19,000"
@@ -22,4 +23,42 @@ test "on Thursday morning, Next day starts Thursday, and its draft can be filed"
   tab.click("File this request")
   expect tab.texts(css(".filing"))
     == ["No. 1, Intraday 1 62,500 Dth for the day, in effect from 2 pm"]
+  tab.click("Next day")
+  expect tab.is_visible("Start the request for Friday, March 5, 2027, in Timely?")
+}
+
+test "Next day offers the earliest day that's open, in the clock's cycle, even after a sleep" {
+  tab = file_on_monday()
+  (moment, date, cycle) = each(
+    (march(2, "13:00"), "Wednesday, March 3, 2027", "Evening"),
+    (march(4, "18:59"), "Thursday, March 4, 2027", "Intraday 3"),
+    (march(4, "19:00"), "Friday, March 5, 2027", "Intraday 1"),
+  )
+  set_clock(moment)
+  tab.click("Next day")
+  expect tab.is_visible("Start the request for {date}, in {cycle}?")
+  tab.click("Start")
+  expect day(tab) == "{date}: {cycle}"
+
+  // That cycle was agreed to, so it outlasts a clock that's set back.
+  set_clock(march(1, "09:00"))
+  tab.reload()
+  expect day(tab) == "{date}: {cycle}"
+}
+
+const nothing_done = "That's no longer the day to start, so nothing was done. Try again. ×"
+
+test "a Start question that's left open starts its day in the clock's cycle, unless that has closed" {
+  tab = file_on_monday()
+  filed = saved_text(tab)
+  wait_until(march(4, "09:00"))
+  tab.click("Next day")
+  has_closed = each(false, true)
+  set_clock(march(4, if has_closed { "19:00" } else { "10:00" }))
+  tab.click("Start")
+  if has_closed {
+    expect saved_text(tab) == filed and tab.texts(css(".toast")).first() == nothing_done
+  } else {
+    expect day(tab) == "Thursday, March 4, 2027: Intraday 2"
+  }
 }

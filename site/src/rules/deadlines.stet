@@ -2,7 +2,7 @@
 import time
 import ./cycle { Cycle }
 
-must only panic explicitly
+must not panic
 
 // What a clock shows in US Central time, to the minute. Daylight saving skips and repeats only
 // hours of the night, when no cycle is due, so these can be compared as they are.
@@ -46,21 +46,17 @@ pub fn cycle_at(date: time.Date, now: CentralTime) -> Cycle {
   Cycle.all.first_where(cycle => not has_closed(date, cycle, now)) else :intraday_3
 }
 
-// The gas day that Next day starts.
-pub fn next_date(shown: time.Date, now: CentralTime) -> time.Date {
+// The gas day that Next day starts. There's none once the calendar has run out.
+pub fn next_date(shown: time.Date, now: CentralTime) -> time.Date? {
   // It can still be filed for, and it skips no day that can.
-  claim result > shown and not is_day_closed(result, now)
-  claim every skipped: time.Date {
-    if shown < skipped < result { is_day_closed(skipped, now) }
+  claim if result is some(date) { date > shown and not is_day_closed(date, now) }
+  claim every open: time.Date {
+    if open > shown and not is_day_closed(open, now) { result is some(date) and date <= open }
   }
 
-  following = days_after(shown, 1)
-  soonest = days_after(now.date, 1)
+  following = try shown.plus_days(1)
+  soonest = if is_day_closed(now.date, now) { try now.date.plus_days(1) } else { now.date }
   if following > soonest { following } else { soonest }
-}
-
-pub fn days_after(date: time.Date, days: Int) -> time.Date {
-  date.plus_days(days) else panic("the calendar has run out")
 }
 
 pub proof fn time_never_reopens_a_cycle(

@@ -4,7 +4,7 @@ import json { Json }
 import time
 import ./cycle { Cycle }
 import ./day { Day }
-import ./deadlines { CentralTime, has_closed }
+import ./deadlines { CentralTime, cycle_at, has_closed, is_day_closed, next_date }
 import ./request { Delivery, Request }
 
 must only panic explicitly
@@ -140,10 +140,12 @@ pub fn Saved.advance(edit self, shown: Day, cycle: Cycle) -> Bool {
   true
 }
 
-pub fn Saved.start_day(edit self, shown: Day, date: time.Date) -> Bool {
-  claim result == old (@day == shown and date > @day.date)
+// `date` is the one that the question named, which may have closed while it was open.
+pub fn Saved.start_day(edit self, shown: Day, date: time.Date, now: CentralTime) -> Bool {
+  claim result == old (@day == shown and date == next_date(@day.date, now))
+  claim if result { date > shown.date and not is_day_closed(date, now) }
   claim if result {
-    @day.date == date and @day.cycle == :timely and @day.filings == []
+    @day.date == date and @day.cycle == cycle_at(date, now) and @day.filings == []
   } else {
     @day == old @day
   }
@@ -153,7 +155,7 @@ pub fn Saved.start_day(edit self, shown: Day, date: time.Date) -> Bool {
   // No filing is cleared that the shipper hadn't been shown.
   claim @day.filings == old @day.filings or old @day.filings == shown.filings
 
-  if @day != shown or date <= @day.date { return false }
-  @day = Day(date)
+  if @day != shown or date != next_date(@day.date, now) { return false }
+  @day = Day(date).as_of(now)
   true
 }

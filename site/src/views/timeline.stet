@@ -6,7 +6,7 @@ import widgets/dialog
 import ../desk
 import ../device
 import ../rules/cycle { Cycle, hours_in_day }
-import ../rules/deadlines { days_after, deadline, has_closed, next_date }
+import ../rules/deadlines { cycle_at, deadline, has_closed, next_date }
 import ../trial
 
 pub view Timeline() {
@@ -40,7 +40,7 @@ pub view Closing() {
 
 fn due_in_words(date: time.Date, cycle: Cycle) -> Text {
   due = deadline(cycle)
-  due_on = days_after(date, -due.days_early)
+  due_on = date.plus_days(-due.days_early) else panic("the calendar has run out")
   minutes = if due.minute == 0 { "" } else { ":{due.minute.zero_pad(2)}" }
   half = if due.hour < 12 { "am" } else { "pm" }
   "{(due.hour + 11) % 12 + 1}{minutes} {half} Central on {locale.date(due_on, :full)}"
@@ -100,10 +100,11 @@ fn consequence(cycle: Cycle) -> Text {
 }
 
 fn start_next_day() {
-  (shown, date) = (desk.saved_day, next_date(desk.today.date, device.central_time()))
+  (shown, now) = (desk.saved_day, device.central_time())
+  date = next_date(shown.date, now) else panic("the calendar has run out")
   detail = "Your deliveries carry over as a draft. What was filed for this day is cleared, so download anything that you need first."
   if await dialog.confirm(
-    "Start the request for {locale.date(date, :long)}?",
+    "Start the request for {locale.date(date, :full)}, in {cycle_at(date, now).label}?",
     detail,
     accept: "Start",
   ) {

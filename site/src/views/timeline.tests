@@ -147,11 +147,11 @@ test "the next day starts from this one's deliveries, with nothing filed or flow
   expect tab.is_visible("Ready for the Timely cycle")
 }
 
-test "after a week away, the next day is tomorrow" with DeviceClock = TestClock {} {
+test "after a week away, the next day is today" with DeviceClock = TestClock {} {
   tab = file_on_monday()
   wait_until(march(8, "09:00"))
   tab.click("Next day")
-  expect tab.is_visible("Start the request for March 9, 2027?")
+  expect tab.is_visible("Start the request for Monday, March 8, 2027, in Intraday 1?")
 }
 
 test "a question that's left open doesn't act on the day that another tab starts" {

@@ -62,3 +62,10 @@ test "a Start question that's left open starts its day in the clock's cycle, unl
     expect day(tab) == "Thursday, March 4, 2027: Intraday 2"
   }
 }
+
+test "starting over on Monday evening doesn't reopen Tuesday, which has gas locked in" {
+  tab = file_on_monday()
+  wait_until(march(1, "19:00"))
+  for label in ["How it works", "Start with the example", "Start over"] { tab.click(label) }
+  expect day(tab) == "Wednesday, March 3, 2027: Timely"
+}

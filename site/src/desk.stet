@@ -1,7 +1,6 @@
 // The shipper's desk: the gas day and the draft for it, which are saved in the browser. Other files
 // change them only through the functions here.
 import json
-import locale
 import router
 import storage
 import tab
@@ -38,7 +37,7 @@ var earlier_text = if Storage.get(:unsent, "desk") is none {
 }
 
 var earlier_desk = json.try_decode<Saved>(@earlier_text else "")
-var first_visit = Saved(tomorrow(), example.request())
+var first_visit = Saved(@now, example.request())
 
 // :unsent is the one area that outlasts a browser that's killed.
 live store = storage.slot(
@@ -102,10 +101,6 @@ pub fn save_again() {
   @store.change(_ => {})
 }
 
-fn tomorrow() -> time.Date {
-  locale.local_date(DeviceClock.now())?.plus_days(1) else panic("the device's clock is far off")
-}
-
 fn where_it_stands() -> Text {
   if @is_closed { "This gas day is closed." } else { "The day is now in {@today.cycle.label}." }
 }
@@ -125,7 +120,7 @@ fn change_as_shown(change: pure fn(edit Saved) -> Bool) -> Bool {
 
 pub fn start_over(shown: Day, draft: Request) -> Bool {
   if not change_as_shown(saved => saved.day == shown) { return false }
-  @store.set(Saved(tomorrow(), draft))
+  @store.set(Saved(device.central_time(), draft))
   @history.clear()
   true
 }

@@ -2,7 +2,7 @@
 import json
 import test_tabs { BrowserTab, css, open_tab, role }
 import ./rules/example
-import ./rules/helpers { new_day }
+import ./rules/helpers { monday_morning }
 import ./rules/request { max_deliveries }
 import ./rules/saved { Saved }
 import ./steps { fairview, fill, lakeport, move_on, open_filed, open_saved, saved_text }
@@ -84,7 +84,7 @@ test "a stray click doesn't throw away a new delivery" {
 }
 
 test "a new delivery stays in its dialog, if another tab has filled the request" {
-  var full = Saved(new_day().date, example.request())
+  var full = Saved(monday_morning, example.request())
   tab = open_saved(full)
   tab.click("Add a delivery")
   tab.type(new_quantity, "5")

@@ -46,6 +46,9 @@ pub fn cycle_at(date: time.Date, now: CentralTime) -> Cycle {
   Cycle.all.first_where(cycle => not has_closed(date, cycle, now)) else :intraday_3
 }
 
+// The gas day that a new desk opens. There's none once the calendar has run out.
+pub fn first_date(now: CentralTime) -> time.Date? { now.date.plus_days(1) }
+
 // The gas day that Next day starts. There's none once the calendar has run out.
 pub fn next_date(shown: time.Date, now: CentralTime) -> time.Date? {
   // It can still be filed for, and it skips no day that can.

@@ -1,4 +1,4 @@
-import ./helpers { central, tuesday }
+import ./helpers { central }
 
 test "each cycle is closed from its due time, and not a minute before" {
   (cycle, last_minute, due, next) = each(
@@ -8,6 +8,7 @@ test "each cycle is closed from its due time, and not a minute before" {
     (:intraday_2, "2027-03-02 14:29", "2027-03-02 14:30", :intraday_3),
     (:intraday_3, "2027-03-02 18:59", "2027-03-02 19:00", :intraday_3),
   )
+  tuesday = time.Date { year: 2027, month: 3, day: 2 }
   expect not has_closed(tuesday, cycle, central(last_minute))
   expect has_closed(tuesday, cycle, central(due))
   expect (cycle_at(tuesday, central(last_minute)), cycle_at(tuesday, central(due))) == (cycle, next)

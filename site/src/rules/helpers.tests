@@ -5,8 +5,8 @@ import ./deadlines { CentralTime }
 import ./example
 import ./request { Delivery, Request }
 
-// The gas day that a page test opens with.
-pub const tuesday = time.Date { year: 2027, month: 3, day: 2 }
+// The morning on which a page test begins.
+pub const monday_morning = central("2027-03-01 09:00")
 
 pub fn new_day() -> Day { Day(time.Date { year: 2027, month: 1, day: 10 }) }
 

@@ -4,7 +4,7 @@ import json { Json }
 import time
 import ./cycle { Cycle }
 import ./day { Day }
-import ./deadlines { CentralTime, cycle_at, has_closed, is_day_closed, next_date }
+import ./deadlines { CentralTime, cycle_at, first_date, has_closed, is_day_closed, next_date }
 import ./request { Delivery, Request }
 
 must only panic explicitly
@@ -62,8 +62,15 @@ fn restored(written: Written) -> Saved {
 
 fn highest_id(request: Request) -> Int { request.deliveries.map(it => it.id).max() else 0 }
 
-pub fn Saved.new(date: time.Date, draft: Request) -> Saved {
-  Saved { day: Day(date), draft, last_id: highest_id(draft) }
+pub fn Saved.new(now: CentralTime, draft: Request) -> Saved {
+  claim result.day.date == first_date(now) and result.day.cycle == cycle_at(result.day.date, now)
+  claim result.day.filings == [] and result.draft == draft
+
+  // It knows nothing of earlier filings, so its day is one on which they could have moved no gas.
+  claim result.day.as_of(now).cycle.hours_gone == 0
+
+  date = first_date(now) else panic("the device's clock is far off")
+  Saved { day: Day(date).as_of(now), draft, last_id: highest_id(draft) }
 }
 
 // Adds a delivery at the end of the draft, with an id of its own, unless the draft is full.

@@ -1,4 +1,4 @@
-import ./helpers { new_day, sound_request }
+import ./helpers { monday_morning, sound_request }
 
 // A desk as the first release wrote it. Delivery 3 is on file, but has left the draft.
 const first_release = `{"day":{"date":"2027-01-10","cycle":"intraday_1","filings":[`
@@ -26,7 +26,7 @@ test "a saved next id that a filing already has is raised" {
 }
 
 test "a draft can't bring in an id that was never given out" {
-  var saved = Saved(new_day().date, Request())
+  var saved = Saved(monday_morning, Request())
   saved.revise(sound_request())
   expect saved.draft == Request()
 }

@@ -1,5 +1,5 @@
 import test_tabs { css, open_tab }
-import ../rules/helpers { central, sound_request, tuesday }
+import ../rules/helpers { monday_morning, sound_request }
 import ../rules/saved { Saved }
 import ../steps {
   enter, fairview, fill, glassworks, lakeport, mend_example, move_on, open_filed, open_saved,
@@ -72,8 +72,8 @@ test "a contract may be exactly full" {
 }
 
 test "a full request has to make room before a delivery that has flowed can come back" {
-  var saved = Saved(tuesday, sound_request()), without = sound_request()
-  expect saved.file(copy saved.day, sound_request(), central("2027-03-01 09:00"))
+  var saved = Saved(monday_morning, sound_request()), without = sound_request()
+  expect saved.file(copy saved.day, sound_request(), monday_morning)
   without.remove(2)
   saved.revise(without)
   fill(edit saved, 100, 0)

@@ -1,6 +1,6 @@
 import test_tabs { css, open_tab, role }
 import ../rules/example
-import ../rules/helpers { new_day }
+import ../rules/helpers { monday_morning }
 import ../rules/saved { Saved }
 import ../steps { deliveries, enter, fairview, fill, lakeport, open_saved }
 
@@ -88,7 +88,7 @@ test "two tabs share one draft, which outlasts a reload, and neither can undo th
 
 test "a full request says that it's full, and is shown in pages" {
   set_time_limit(120s)
-  var saved = Saved(new_day().date, example.request())
+  var saved = Saved(monday_morning, example.request())
   fill(edit saved, max_deliveries - 2, 999_999)
   tab = open_saved(saved)
   for _ in 0..2 {

@@ -23,7 +23,7 @@ import ./views/trial_panel { TrialPanel }
 with DeviceClock = BrowserClock {}
 
 // No handler takes one of these steps, which can't be undone, unless the shipper has agreed.
-claim before desk.start_over(_, _) { dialog.confirm(accept: "Start over") returned true }
+claim before desk.start_over(_, _, _) { dialog.confirm(accept: "Start over") returned true }
 claim before desk.start_day(_, _) { dialog.confirm(accept: "Start") returned true }
 claim before desk.advance(_, _) { dialog.confirm(accept: "Move on") returned true }
 

@@ -11,7 +11,7 @@ import ./device { DeviceClock }
 import ./rules/cutback { Restriction }
 import ./rules/cycle { Cycle }
 import ./rules/day { Day }
-import ./rules/deadlines { has_closed, is_day_closed, next_date }
+import ./rules/deadlines { first_date, has_closed, is_day_closed, next_date }
 import ./rules/example
 import ./rules/fuel { Quantity }
 import ./rules/network { Source }
@@ -118,9 +118,17 @@ fn change_as_shown(change: pure fn(edit Saved) -> Bool) -> Bool {
   is_done
 }
 
-pub fn start_over(shown: Day, draft: Request) -> Bool {
+// `date` is the one that the question named.
+pub fn start_over(shown: Day, date: time.Date, draft: Request) -> Bool {
+  reading = device.central_time()
+  if date != first_date(reading) {
+    warn(date_has_passed)
+    return false
+  }
+
   if not change_as_shown(saved => saved.day == shown) { return false }
-  @store.set(Saved(device.central_time(), draft))
+  @store.set(Saved(reading, draft))
+  @now = reading
   @history.clear()
   true
 }

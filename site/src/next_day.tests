@@ -1,5 +1,5 @@
 // Which day is opened by Next day, by starting over and by a first visit. Times are US Central.
-import test_tabs { BrowserTab, css }
+import test_tabs { BrowserTab, css, open_tab }
 import ./device { DeviceClock, TestClock, file_on_monday, march, set_clock, wait_until }
 import ./steps { current_cycle, lakeport, revise, saved_text }
 
@@ -68,4 +68,36 @@ test "starting over on Monday evening doesn't reopen Tuesday, which has gas lock
   wait_until(march(1, "19:00"))
   for label in ["How it works", "Start with the example", "Start over"] { tab.click(label) }
   expect day(tab) == "Wednesday, March 3, 2027: Timely"
+}
+
+test "starting over and a first visit open tomorrow, or from 6 pm the day after" {
+  tab = file_on_monday()
+  (moment, date, cycle) = each(
+    (march(1, "17:59"), "Tuesday, March 2, 2027", "Evening"),
+    (march(1, "18:00"), "Wednesday, March 3, 2027", "Timely"),
+    (march(2, "00:00"), "Wednesday, March 3, 2027", "Timely"),
+  )
+  set_clock(moment)
+  for label in ["How it works", "Start with an empty form"] { tab.click(label) }
+  expect tab.has_text(css("dialog"), "will be erased, and the gas day will be {date}.")
+  tab.click("Start over")
+  expect day(tab) == "{date}: {cycle}" and day(open_tab("/", browser: "new")) == day(tab)
+}
+
+test "a question about starting over that's left open past 6 pm erases nothing" {
+  tab = file_on_monday()
+  filed = saved_text(tab)
+  wait_until(march(1, "17:59"))
+  for label in ["How it works", "Start with the example"] { tab.click(label) }
+  set_clock(march(1, "18:00"))
+  tab.click("Start over")
+  expect saved_text(tab) == filed and tab.texts(css(".toast")).first() == nothing_done
+}
+
+test "once a clock that ran far ahead is put right, starting over goes by the right time" {
+  tab = file_on_monday()
+  wait_until(march(13, "09:00"))
+  wait_until(march(1, "09:00"))
+  for label in ["How it works", "Start with the example", "Start over"] { tab.click(label) }
+  expect day(tab) == "Tuesday, March 2, 2027: Timely"
 }

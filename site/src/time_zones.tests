@@ -29,3 +29,17 @@ test "an open page closes Timely at 1 pm Central to the millisecond, in summer a
   wait(1ms)
   expect current_cycle(tab) == "Evening"
 }
+
+test "a device in another time zone opens tomorrow by Central time, and closes Timely by it" {
+  (start, date) = each(
+    ("2027-03-01T18:00:00Z", "Tuesday, March 2, 2027"),
+    ("2027-03-15T17:00:00Z", "Tuesday, March 16, 2027"),
+  )
+  tab = first_visit(start, each("Asia/Tokyo", "Pacific/Honolulu"))
+  expect tab.is_visible("For the gas day of {date}")
+  expect tab.has_text(css(".closing"), "Timely closes at 1 pm Central on Monday")
+  wait(1h - 1s)
+  expect current_cycle(tab) == "Timely"
+  wait(1s)
+  expect current_cycle(tab) == "Evening"
+}

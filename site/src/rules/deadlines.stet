@@ -47,7 +47,12 @@ pub fn cycle_at(date: time.Date, now: CentralTime) -> Cycle {
 }
 
 // The gas day that a new desk opens. There's none once the calendar has run out.
-pub fn first_date(now: CentralTime) -> time.Date? { now.date.plus_days(1) }
+pub fn first_date(now: CentralTime) -> time.Date? {
+  claim result == now.date.plus_days(if now.hour < 18 { 1 } else { 2 })
+
+  tomorrow = try now.date.plus_days(1)
+  if has_closed(tomorrow, :evening, now) { now.date.plus_days(2) } else { tomorrow }
+}
 
 // The gas day that Next day starts. There's none once the calendar has run out.
 pub fn next_date(shown: time.Date, now: CentralTime) -> time.Date? {

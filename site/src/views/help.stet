@@ -1,6 +1,9 @@
 // What the page is for, what its words mean, and a way to start over.
+import locale
 import widgets/dialog
 import ../desk
+import ../device
+import ../rules/deadlines { first_date }
 import ../rules/example
 import ../rules/request { Request }
 import ../trial
@@ -8,9 +11,10 @@ import ../trial
 pub view Help(on.close) {
   fn start_over(request: Request) {
     shown = desk.saved_day
-    detail = "Your draft and everything that you've filed will be erased."
+    date = first_date(device.central_time()) else panic("the device's clock is far off")
+    detail = "Your draft and everything that you've filed will be erased, and the gas day will be {locale.date(date, :full)}."
     if await dialog.confirm("Start over?", detail, accept: "Start over", is_destructive: true) {
-      if desk.start_over(shown, request) { trial.open(:write) }
+      if desk.start_over(shown, date, request) { trial.open(:write) }
       await on.close()
     }
   }

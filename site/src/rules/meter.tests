@@ -3,7 +3,7 @@
 import random
 import ./cycle { Cycle }
 import ./day { Day }
-import ./helpers { new_day }
+import ./helpers { central, new_day }
 import ./network { Route }
 import ./request { Contract, Delivery, Request }
 
@@ -29,8 +29,13 @@ fn Meter.follow(edit self, revised: Delivery?, hour: Int) {
   @hourly = ((revised?.quantity else 0) * parts - @reading) / (24 - hour)
 }
 
-const hours: List<(Cycle, Int)> = [
-  (:timely, 0), (:evening, 0), (:intraday_1, 5), (:intraday_2, 9), (:intraday_3, 13),
+// Each cycle, the hours that have gone by then, and when the clock brings January 10 into it.
+const hours: List<(Cycle, Int, Text)> = [
+  (:timely, 0, "2027-01-09 09:00"),
+  (:evening, 0, "2027-01-09 13:00"),
+  (:intraday_1, 5, "2027-01-09 18:00"),
+  (:intraday_2, 9, "2027-01-10 10:00"),
+  (:intraday_3, 13, "2027-01-10 14:30"),
 ]
 
 // One change to one delivery. No quantity is over 2,400, so no contract is ever overloaded.
@@ -67,9 +72,9 @@ test "every delivery matches its meter, as deliveries are added, revised, remove
   seed: u32,
 ) {
   var dice = random.new(seed), day = new_day(), meters = List.filled(slots, Meter {}), hour = 0
-  for (cycle, starts_at) in hours {
+  for (cycle, starts_at, by_clock) in hours {
     if dice.below(5) == 0 { continue }
-    day.advance(cycle)
+    if dice.below(2) == 0 { day.advance(cycle) } else { day = day.as_of(central(by_clock)) }
     while hour < starts_at {
       for edit meter in meters { meter.reading += meter.hourly }
       hour += 1

@@ -38,9 +38,17 @@ pub view Help(on.close) {
         "If a stretch can't carry everything, priority 5 is cut first and priority 1 last. Equal priorities lose the same share of what has yet to flow. Deliveries that don't use the stretch are untouched."
       </Topic>
       <Topic title="Cycles">
-        "The gas day runs for 24 hours from 9 am. File your request, and then choose a later cycle at the top of the page to let time pass. Gas flows evenly, and a revision can't go below what has gone."
+        "The gas day runs for 24 hours from 9 am, and the clock closes each of its cycles. Timely closes at 1 pm the day before, Evening at 6 pm the day before, Intraday 1 at 10 am, Intraday 2 at 2:30 pm and Intraday 3 at 7 pm. All times are US Central, by this device's clock."
       </Topic>
-      <Topic title="Starting over">"Your work is saved in this browser, and nowhere else."</Topic>
+      <Topic title="Revisions">
+        "When a cycle closes, the day moves to the next, and your draft is kept. To move ahead sooner, choose a later cycle at the top of the page. Gas flows evenly, and a revision can't go below what has gone."
+      </Topic>
+      <Topic title="A closed day">
+        "Once Intraday 3 closes, nothing more can be filed for that day, but you can still download its filings. Next day carries your draft to the earliest later day that hasn't closed."
+      </Topic>
+      <Topic title="Starting over">
+        "Your work is saved in this browser, and nowhere else. Starting over erases it and opens tomorrow, or from 6 pm the day after."
+      </Topic>
       <div class="row">
         <button on.click={await start_over(Request())}>"Start with an empty form"</button>
         <button on.click={await start_over(example.request())}>"Start with the example"</button>

@@ -1,4 +1,5 @@
 import test_tabs { css, open_tab }
+import ../rules/cycle { Cycle }
 import ../steps { deliveries, mend_example, move_on, open_filed, problems }
 
 with test_tabs
@@ -8,6 +9,16 @@ test "the example is introduced until it's changed" {
   expect tab.is_visible(css(".welcome"))
   mend_example(tab)
   expect not tab.is_visible(css(".welcome"))
+}
+
+test "the help gives each cycle's due time, and says that it's Central" {
+  tab = open_tab("/")
+  tab.click("How it works")
+  help = tab.texts(css("dialog")).join(" ")
+  expect Cycle.all.all(
+    cycle => help.replace(" closes", "").contains("{cycle.label} at {cycle.due}")
+  )
+  expect help.contains("All times are US Central")
 }
 
 test "starting over asks first, and then erases the day" {

@@ -1,7 +1,7 @@
 // The clock closes each cycle, whether or not the page is open. Times are US Central, in 2027.
 import test_tabs { BrowserTab, css, open_tab, wait }
 import ./device { DeviceClock, TestClock, file_on_monday, march, set_clock, wait_until }
-import ./steps { current_cycle, lakeport, move_on, problems, revise, saved_text }
+import ./steps { current_cycle, lakeport, mend_example, move_on, problems, revise, saved_text }
 
 with test_tabs, DeviceClock = TestClock {}
 
@@ -61,6 +61,18 @@ test "on Thursday, nothing can be filed for Tuesday, and its filing still downlo
   expect tab.has_text(css(".verdict"), "Choose Next day") and current_cycle(tab) == "Intraday 3"
   tab.click("Download no. 1")
   expect tab.downloads()[1] == tab.downloads()[0]
+}
+
+test "a closed day's draft isn't said to pass, or to be worth filing" {
+  set_clock(march(1, "09:00"))
+  tab = open_tab("/")
+  is_mended = each(false, true)
+  if is_mended { mend_example(tab) }
+  encouragement = css(if is_mended { ".clear" } else { ".welcome" })
+  expect tab.is_visible(encouragement)
+  wait_until(march(2, "19:00"))
+  expect tab.count(encouragement) == 0 and not tab.is_visible("Review it for filing")
+  expect tab.is_visible("This gas day is closed. Choose Next day to file this draft.")
 }
 
 test "a revision that waits past its cycle has to cover what has flowed by the next" {

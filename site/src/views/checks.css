@@ -21,7 +21,7 @@ h2 small { font-weight: 400 }
 .welcome { margin: 0; color: var(--muted-foreground); font-size: 0.875rem }
 .problems { --gap: 0.5rem }
 
-.problem, .clear {
+.problem, .clear, .closed {
   margin: 0;
   padding: 0.625rem 0.75rem;
   border-radius: 10px;
@@ -42,6 +42,8 @@ h2 small { font-weight: 400 }
   background: color-mix(in srgb, var(--good) 10%, transparent);
   font-weight: 600;
 }
+
+.closed { background: var(--muted); font-size: 0.875rem }
 
 .problem-bar {
   position: sticky;

@@ -25,14 +25,16 @@ pub view Checks() {
         <dd>{left.abs().with_commas()}</dd>
       </div>
     </dl>
-    if desk.is_first_visit {
+    if desk.is_first_visit and not desk.is_closed {
       <p class="welcome">
         "This example has two mistakes. Mend them, try a cutback, and then file it."
       </p>
     }
     <div class="stack problems" aria-live="polite">
       for problem in desk.open_problems key subject(problem) { <ProblemCard problem={problem}/> }
-      if desk.open_problems.is_empty() {
+      if desk.is_closed {
+        <p class="closed">"This gas day is closed. Choose Next day to file this draft."</p>
+      } else if desk.open_problems.is_empty() {
         <p class="clear good"><Icon name={icons.circle_check}/>"Every check passes."</p>
         if desk.can_file and trial.step != :file {
           <button class="primary" on.click={trial.open(:file)}>"Review it for filing"</button>

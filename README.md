@@ -9,23 +9,34 @@ It's a web page with no server, written in Stet. Stet's pages are experimental, 
     stet test           # runs the tests, some of them in Chromium
     stet release        # writes the site to site/dist
 
-## Questions for the owner
-
-The brief doesn't settle these. Each says what the page does today, and then the alternative.
-
-1. **Should the real clock close a cycle?** It doesn't. A shipper who never moves the day on can file a Timely revision for a day that's over, and take back gas that would have flowed. After a few days away, Next day goes to tomorrow, so there's no way to file for today. The clock could move the cycles on instead.
-2. **May starting over reopen a day whose gas has flowed?** It may. It erases the filings and opens tomorrow, which can be the same date, so a new request can go below what had flowed. It could be made to start a later day.
-3. **Is fuel rounded for each delivery?** It is, so small ones pay none. From Salt Dome to Elk River Power, 100 deliveries of 90 Dth pay nothing, where one of 9,000 pays 50. Rounding up, or once for each route, would end that.
-4. **Do contracts and stretches have an hourly limit?** They have only a daily one, so a request in Intraday 3 can put a whole day's contract through in 11 hours. The limits could shrink with the hours that are left.
-5. **Should a priority that's changed in a trial change the request?** It does at once, and the page says so. It could wait until the cut is applied.
-
 ## Using it
 
 1. **Request.** Give each delivery a quantity, a contract and a priority, and say what goes in at each source. The page opens with an example that has two mistakes. Problems are listed beside the form, most with a button that mends them.
 2. **Trial cutback.** Press a figure on the map, and drag that stretch's limit down. The gas that would be lost is striped in red, all along its route. No quantity changes unless you apply the cut, but a priority that you change there is changed in the request.
 3. **Review and file.** File the balanced request, and download it as CSV.
 
-Then choose a later cycle at the top to let time pass. Gas starts to flow, and your revisions have to respect it. Undo and Redo cover the draft, but not filing or the passing of time. The **?** button explains the terms, and can start over.
+As each cycle closes, the day moves on. Gas starts to flow, and your revisions have to respect it. To move ahead sooner, choose a later cycle at the top. Undo and Redo cover the draft, but not filing or the passing of time. The **?** button explains the terms, and can start over.
+
+## The clock
+
+Due times, "today" and "tomorrow" are in US Central time, with its daylight saving, wherever the device is. A gas day always counts as 24 hours, from 9 am.
+
+| Cycle | Closed from | In effect from |
+|-|-|-|
+| Timely | 1 pm the day before | 9 am |
+| Evening | 6 pm the day before | 9 am |
+| Intraday 1 | 10 am | 2 pm |
+| Intraday 2 | 2:30 pm | 6 pm |
+| Intraday 3 | 7 pm | 10 pm |
+
+- **When a cycle closes,** the day is in the next, with no question, and the draft is kept. An open page says so at once, or within five seconds of the device waking. A day that was moved ahead by hand waits for the clock. A line under the header always says when the current cycle closes.
+- **If the cycle that was shown has closed when you press to file,** or closes while the button is down, nothing is filed. The page says why, and shows the new cycle.
+- **A day closes when Intraday 3 does,** and nothing more can be filed for it. Its figures stay as in Intraday 3. You can still download its filings and work on the draft.
+- **Next day** starts the earliest day after the one shown that hasn't closed, in the cycle that the clock gives it.
+- **Starting over and a first visit** open tomorrow, or from 6 pm the day after, in the cycle that the clock gives it. Only the clock counts here, so starting over can reopen a day that was moved ahead by hand.
+- **If time overtakes an open question,** so that the date that it named is no longer the one to start, nothing is done, and the page says so.
+
+**The page trusts the device's clock,** since it has no other. If that's slow or set back, you can file in a cycle that has really closed. An open page doesn't go back with it, so reload once you've corrected a clock that ran ahead. A page that's opened afresh does go back, but never to a cycle before the day's last filing, one that you chose, or the one that Next day or starting over began it in.
 
 ## The rules, and what's proved
 
@@ -33,13 +44,17 @@ These are proved for every input, by the claims in site/src/rules.
 
 - **Receipts equal deliveries plus fuel, exactly.** No request is on file unless each source balances in whole dekatherms, and then its totals balance too. A delivery's fuel is its route's share of what goes in, to the nearest unit. (day.stet, request.stet, fuel.stet)
 - **No request on file overloads a contract.** (day.stet)
-- **A revision never goes below what has flowed,** whether it lowers a delivery or leaves it out. Gas that has moved keeps its route and its contract. (day.stet)
+- **A revision never goes below what has flowed,** whether it lowers a delivery or leaves it out, and whether the clock moved the day on or you did. Gas that has moved keeps its route and its contract. (day.stet, saved.stet)
+- **Nothing is filed in a cycle that has closed, or in one that wasn't shown,** going by the time and the shown day that filing is given. There's no other way to add a filing. (saved.stet)
+- **A day is in its first cycle that's still open, or in a later one that was chosen or filed in.** Working that out changes no filing. A later time never reopens a cycle, and a day is closed just when all five are. (deadlines.stet, day.stet)
+- **Next day starts a day that hasn't closed, and skips none that's open.** It keeps the draft. (deadlines.stet, saved.stet)
+- **A new desk opens tomorrow, or from 6 pm the day after,** so the clock has locked in no gas for its day. (deadlines.stet, saved.stet)
 - **What has flowed follows from what was filed and when,** through any number of revisions: each spreads what's left of a delivery evenly over what's left of the day, rounded up to a whole unit. Filing doesn't change it, and moving to a later cycle never lessens it. (day.stet, cycle.stet)
-- **Every request that keeps those rules is accepted,** even one that's right at a limit. The list of problems has just the rules that a request breaks, so it's empty just when filing would succeed. (day.stet, problems.stet)
+- **While its cycle is open, every request that keeps those rules is accepted,** even one that's right at a limit. The list of problems has just the rules that a request breaks, so on an open day it's empty just when filing would succeed. (day.stet, saved.stet, problems.stet)
 - **A mend ends its problem, and changes only the one delivery or receipt.** It does nothing if a full request has no room to bring a delivery back, or if no one move would end an overload. If any move would, the smallest is offered, and it overloads no other contract. A mend can leave a new problem, as when a raised delivery needs more put in. (problems.stet)
 - **A new delivery never overwrites another, or takes the id of one that's on file for the day,** whatever was saved in the browser. (saved.stet)
-- **Of the changes to a saved desk, only starting a later day clears a filing.** Starting over replaces the whole desk, as the example does if it can't be read, and no claim covers those. (saved.stet)
-- **Filing, moving on and starting a day act only on the day that they're told was shown,** with the same cycle and filings, and filing only on the same draft. Otherwise they change nothing. (saved.stet)
+- **Of the changes to a saved desk, only starting a later day clears a filing.** Starting over replaces the whole desk, as the example does if it can't be read, and that claim doesn't cover those. (saved.stet)
+- **Filing, moving on and starting a day act only on the day that they're told was shown,** with the same cycle and filings, and filing only on the same draft. For moving on and starting a day, it doesn't matter if the clock has closed a cycle since. Otherwise they change nothing. (saved.stet)
 - **On a restricted stretch, lower priorities are cut first.** No delivery loses a unit while a lower one on that stretch has gas yet to flow. Equal priorities lose the same share of what has yet to flow, but for rounding each cut to a whole unit. (cutback.stet)
 - **Deliveries that don't use the stretch are untouched.** (cutback.stet)
 - **A cut takes no more than it has to, and never takes gas that has flowed.** It meets the limit unless more than that has flowed. The result balances, and can be filed if the request could. (cutback.stet)
@@ -51,8 +66,10 @@ These are checked at run time, each time that a saved desk is read: every filing
 
 These are only tested:
 
-- The facts that the rules are stated in: the contracts' limits, the cycles' hours, and the stretches and fuel rate of each of the 15 routes. They're compared with figures worked out by hand, as are the totals for each stretch. What has flowed is also compared with an hourly meter on every delivery, as deliveries are added, removed and put back.
-- That each control hands the rules the right delivery, day and draft. The proofs stop where desk.stet calls them.
+- The facts that the rules are stated in: the contracts' limits, the cycles' hours and due times, and the stretches and fuel rate of each of the 15 routes. They're compared with figures worked out by hand, as are the totals for each stretch. What has flowed is also compared with an hourly meter on every delivery, as deliveries are added, removed and put back.
+- That each control hands the rules the right delivery, day, draft and time. The proofs stop where desk.stet calls them.
+- Reading the clock: Central time from another zone and as daylight saving begins and ends, a device that sleeps, a hidden tab, and a clock that's set back. So is that the clock saves nothing, and so leaves the draft and the filings as they were.
+- Which delivery bears the odd unit of a cut.
 - What each problem says, and each filing's CSV.
 - Saving: that a desk reads back as it was written, two tabs at once, a tab that has missed another's change, storage that's full, a desk that can't be read, and one that an earlier release saved.
 - The rest of the page: its figures, the map and the bars, typing, undo, the keyboard, the question before it's left, the download and the layout.
@@ -61,25 +78,29 @@ That a filing outlasts a killed browser was tried by hand, in Chromium. The test
 
 Not prevented: a browser has no lock on its storage, so if two tabs save within a few milliseconds, one's change can be lost.
 
-## What the brief left open
+## The other rules
 
 - The pipeline and its three contracts are fixed. A delivery draws on one source, and gas only flows east.
-- A route's fuel rate is the sum of its stations' rates. Fuel is rounded for each delivery and kept back where the gas enters, so it doesn't count against a stretch or a contract.
-- The five cycles follow North American practice, but you move the day on by hand, and no deadline is tied to the real clock. A gas day always has 24 hours.
+- A route's fuel rate is the sum of its stations' rates. Fuel is kept back where the gas enters, so it doesn't count against a stretch or a contract.
+- Fuel is rounded for each delivery, so a small one pays none. From Salt Dome to Elk River Power, 100 deliveries of 90 Dth pay nothing, where one of 9,000 pays 50.
+- Contracts and stretches have only a daily limit. So a request in Intraday 3 can put a whole day's contract through in 11 hours.
 - Gas flows evenly over what's left of the day, and a unit that has partly moved counts as flowed. A revision takes effect at its cycle's hour, so "flowed" means by then.
 - Where "cut lower priorities first" meets "never go below what has flowed", the second wins. A low priority keeps what has flowed, and the cut moves up to the next.
+- The odd unit of an equal cut is borne by the later delivery, in the order in which they were added to the request, however a table is sorted. Each share is rounded down and its fraction is carried to the next, and the delivery at which the fractions make a whole unit loses that unit too. So two equal deliveries lose 2 and 3 of a cut of 5, and four lose 0, 1, 0 and 1 of a cut of 2.
 - A trial restricts one stretch at a time, and its limit is for the whole day. Applying it balances every source.
+- A priority that's changed in a trial changes the request at once, and the page says so.
 - A quantity is at most 999,999, and a request has at most 100 deliveries.
 - Only the current gas day is kept. Starting the next one carries the draft over, and clears the filings.
 - If storage is full, the page goes on, under a warning that stays until the work is saved, and it asks before it's closed. Once there's room, the next change or the warning's button saves everything. But if another tab has saved meanwhile, that tab's desk stands, and this one's filings can only be downloaded.
 - The page also asks before it's closed with a quantity or a new delivery half entered. A phone's browser may not ask.
 - If the saved desk can't be read, or fails the checks above, the page says so and opens the example. The next change copies the old text to the storage key "desk.unread". A desk whose only fault is a next id that's too low is repaired instead.
 - If another tab has changed the day since this one showed it or asked its question, this one doesn't file, move on, start a day or start over. If either the day or the draft has changed unseen, it doesn't file, mend, cut, remove, discard, undo or redo. It says so, and shows what's new. An entry in a field joins the other tab's changes.
+- The clock applies to work that earlier releases saved, and the saved layout is the same as theirs.
 - The desk is kept in Stet's `:unsent` storage, which outlasts a killed browser. One that an earlier release kept in `:local` is read until the first save, and never changed. So that release, after a rollback or in a tab that's still open, doesn't share later work.
 
 ## The code
 
-site/src/rules has the rules, with no vars or views. rules/saved.stet is what's saved, and desk.stet keeps it in the browser. trial.stet has the trial's state, and views/ draws them.
+site/src/rules has the rules, with no vars or views. rules/saved.stet is what's saved, and desk.stet keeps it in the browser. device.stet reads the clock, through a port that a test can set. trial.stet has the trial's state, and views/ draws them.
 
 A saved filing is checked against today's fuel rates and contract limits. So changing a rate or lowering a limit can make a saved desk unreadable, unless the release converts it.
 

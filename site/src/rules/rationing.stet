@@ -105,3 +105,8 @@ expect cuts([party(1, 50), party(5, 30), party(3, 40)], 45) == [0, 30, 15]
 expect cuts([party(2, 600), party(2, 200), party(1, 9)], 100) == [75, 25, 0]
 expect cuts([party(4, 1), party(4, 1), party(4, 1)], 2) == [0, 1, 1]
 expect cuts([party(1, 7), party(5, 0)], 7) == [7, 0]
+
+// An odd unit falls where the fractions that were carried first make a whole one.
+expect cuts([party(4, 10), party(4, 10), party(4, 0)], 5) == [2, 3, 0]
+expect cuts([party(4, 1), party(4, 1), party(4, 2)], 2) == [0, 1, 1]
+expect cuts([party(4, 1), party(4, 1), party(4, 1), party(4, 1)], 2) == [0, 1, 0, 1]

@@ -68,7 +68,8 @@ These are only tested:
 
 - The facts that the rules are stated in: the contracts' limits, the cycles' hours and due times, and the stretches and fuel rate of each of the 15 routes. They're compared with figures worked out by hand, as are the totals for each stretch. What has flowed is also compared with an hourly meter on every delivery, as deliveries are added, removed and put back.
 - That each control hands the rules the right delivery, day, draft and time. The proofs stop where desk.stet calls them.
-- Reading the clock: Central time from another zone and as daylight saving begins and ends, a device that sleeps, a hidden tab, and a clock that's set back. So is that the clock saves nothing, and so leaves the draft and the filings as they were.
+- Reading the clock: Central time from another zone and as daylight saving begins and ends, a device that sleeps, a hidden tab, and a clock that's set back.
+- That the clock saves nothing, and so leaves the draft and the filings as they were.
 - Which delivery bears the odd unit of a cut.
 - What each problem says, and each filing's CSV.
 - Saving: that a desk reads back as it was written, two tabs at once, a tab that has missed another's change, storage that's full, a desk that can't be read, and one that an earlier release saved.

@@ -17,6 +17,22 @@ It's a web page with no server, written in Stet. Stet's pages are experimental, 
 
 As each cycle closes, the day moves on. Gas starts to flow, and your revisions have to respect it. To move ahead sooner, choose a later cycle at the top. Undo and Redo cover the draft, but not filing or the passing of time. The **?** button explains the terms, and can start over.
 
+## Several days
+
+The desk keeps up to 40 gas days, each with its own draft, cycle and filings. Every rule on this page applies to each day by itself.
+
+- **The list** gives them in date order, with what's on file and when the cycle closes. It says if tomorrow isn't started. Of the closed days, it folds away all but the latest and the one shown.
+- **Choosing a day** shows it, at the same step of the form and with a fresh trial. Each day keeps its own Undo and Redo until the page is reloaded. A half-typed quantity is entered on the day that you're leaving.
+- **Each tab keeps its own choice,** even when it's reloaded. A new tab shows the earliest open day, or else the latest.
+- **You can start any day that isn't kept and hasn't closed,** up to seven days after today. It begins in the clock's cycle with nothing filed. Its draft is a copy of the shown day's draft, or of one of that day's filings.
+- **The page knows only the filings that it keeps.** On a day that's started after its Evening has closed, nothing counts as flowed, even if you filed for it in another browser or before it was erased. The question warns of that.
+- **Next day** goes to the earliest day after the one shown that hasn't closed. It shows that day if it's kept, and otherwise offers to start it, or says that it's too far ahead.
+- **Starting over** erases the day that it opens and all later ones, and keeps the earlier ones.
+- **A 41st day drops the earliest,** whether you start it or starting over opens it. Time alone drops nothing.
+- **A day is erased only if the question named it.** If another tab has since changed which days would go, or has filed or moved on in one of them, nothing is done, and the page says so.
+- **If another tab erases the day that's shown,** whatever was half entered or being asked about it comes to nothing. The page says so until you dismiss that, and shows the day that has taken its date, or else the one that a new tab would.
+- **The record.** A closed day's review says which filing stood, or that nothing was filed. One CSV has every kept day's latest filing, in date order, and leaves out days with nothing filed.
+
 ## The clock
 
 Due times, "today" and "tomorrow" are in US Central time, with its daylight saving, wherever the device is. A gas day always counts as 24 hours, from 9 am.
@@ -29,12 +45,11 @@ Due times, "today" and "tomorrow" are in US Central time, with its daylight savi
 | Intraday 2 | 2:30 pm | 6 pm |
 | Intraday 3 | 7 pm | 10 pm |
 
-- **When a cycle closes,** the day is in the next, with no question, and the draft is kept. An open page says so at once, or within five seconds of the device waking. A day that was moved ahead by hand waits for the clock. A line under the header always says when the current cycle closes.
+- **When a cycle closes,** the day is in the next, with no question, and the draft is kept. An open page says so at once, for every kept day and by name, or within five seconds of the device waking. A day that was moved ahead by hand waits for the clock. A line under the header always says when the current cycle closes.
 - **If the cycle that was shown has closed when you press to file,** or closes while the button is down, nothing is filed. The page says why, and shows the new cycle.
 - **A day closes when Intraday 3 does,** and nothing more can be filed for it. Its figures stay as in Intraday 3. You can still download its filings and work on the draft.
-- **Next day** starts the earliest day after the one shown that hasn't closed, in the cycle that the clock gives it.
 - **Starting over and a first visit** open tomorrow, or from 6 pm the day after, in the cycle that the clock gives it. Only the clock counts here, so starting over can reopen a day that was moved ahead by hand.
-- **If time overtakes an open question,** so that the date that it named is no longer the one to start, nothing is done, and the page says so.
+- **If time overtakes an open question,** so that the date that it named has closed or is no longer the one that starting over opens, nothing is done, and the page says so.
 
 **The page trusts the device's clock,** since it has no other. If that's slow or set back, you can file in a cycle that has really closed. An open page doesn't go back with it, so reload once you've corrected a clock that ran ahead. A page that's opened afresh does go back, but never to a cycle before the day's last filing, one that you chose, or the one that Next day or starting over began it in.
 
@@ -91,7 +106,6 @@ Not prevented: a browser has no lock on its storage, so if two tabs save within 
 - A trial restricts one stretch at a time, and its limit is for the whole day. Applying it balances every source.
 - A priority that's changed in a trial changes the request at once, and the page says so.
 - A quantity is at most 999,999, and a request has at most 100 deliveries.
-- Only the current gas day is kept. Starting the next one carries the draft over, and clears the filings.
 - If storage is full, the page goes on, under a warning that stays until the work is saved, and it asks before it's closed. Once there's room, the next change or the warning's button saves everything. But if another tab has saved meanwhile, that tab's desk stands, and this one's filings can only be downloaded.
 - The page also asks before it's closed with a quantity or a new delivery half entered. A phone's browser may not ask.
 - If the saved desk can't be read, or fails the checks above, the page says so and opens the example. The next change copies the old text to the storage key "desk.unread". A desk whose only fault is a next id that's too low is repaired instead.

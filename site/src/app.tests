@@ -29,3 +29,13 @@ test "on a phone, a bar counts the problems that are out of sight" {
   mend_example(tab)
   expect tab.count(css(".problem-bar")) == 0
 }
+
+test "in every step, the Priority heading starts where its fields do" {
+  tab = open_tab("/")
+  tab.click(Step.all[each(0..Step.all.size)].label)
+  heading = tab.bounding_box(css("th", text: "Priority"))
+  words = tab.bounding_box(css("th button", text: "Priority"))
+  for field in tab.bounding_boxes(css("td .priority, td .rank")) {
+    expect (field.x - words.x).abs() <= 8.0 and field.x - heading.x <= 16.0
+  }
+}

@@ -9,7 +9,7 @@ import ./controls { PriorityField, QuantityField, RouteName, name_of, percent }
 import ./delivery_table { DeliveryTable }
 import ./new_delivery { NewDelivery }
 
-data Row { name: Text, delivery: Delivery, flowed: Int, fuel: Int, receipt: Int }
+data Row { name: Text, delivery: Delivery, priority: Text, flowed: Int, fuel: Int, receipt: Int }
 Row is Fields
 
 fn row_for(delivery: Delivery) -> Row {
@@ -17,6 +17,7 @@ fn row_for(delivery: Delivery) -> Row {
   Row {
     name: name_of(delivery),
     delivery,
+    priority: "{delivery.priority}",
     flowed,
     fuel: delivery.fuel(),
     receipt: delivery.receipt(),
@@ -32,7 +33,7 @@ pub view Deliveries() {
   live columns = [
     data_table.column("name", "Delivery"),
     data_table.column("delivery.contract", "Contract"),
-    data_table.column("delivery.priority", "Priority"),
+    data_table.column("priority", "Priority"),
     data_table.column("flowed", "Flowed", hidden: not @is_flowing),
     data_table.column("delivery.quantity", "Quantity"),
     data_table.column("fuel", "Fuel"),
@@ -86,7 +87,7 @@ view Cell(row: Row, field: Text) {
     >
       for contract in Contract.all { <option value={contract.name}>{contract.label}</option> }
     </select>
-    "delivery.priority" => <PriorityField
+    "priority" => <PriorityField
       aria-label="Priority for {row.name}"
       priority={delivery.priority}
       on.choose={desk.change_delivery(delivery.id, it => it.priority = value)}

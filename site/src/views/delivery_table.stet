@@ -4,7 +4,8 @@ import fields { Fields }
 import extra/data_table
 import ./map
 
-// Each row's id has to be its delivery's.
+// Each row's id has to be its delivery's. A column of numbers is set to the right, heading and all,
+// so a row gives its priority as text.
 pub view DeliveryTable<T: Fields + Owned + Copy>(
   table: data_table.table<T>,
   label: Str,

@@ -77,13 +77,14 @@ view FileButton(day: Day) {
   </button>
 }
 
-data Row { name: Text, delivery: Delivery, fuel: Int, receipt: Int, change: Text }
+data Row { name: Text, delivery: Delivery, priority: Text, fuel: Int, receipt: Int, change: Text }
 Row is Fields
 
 fn row_for(delivery: Delivery, change: Text) -> Row {
   Row {
     name: name_of(delivery),
     delivery,
+    priority: "{delivery.priority}",
     fuel: delivery.fuel(),
     receipt: delivery.receipt(),
     change,
@@ -112,7 +113,7 @@ view Summary() {
   live columns = [
     data_table.column("name", "Delivery"),
     data_table.column("delivery.contract", "Contract"),
-    data_table.column("delivery.priority", "Priority"),
+    data_table.column("priority", "Priority"),
     data_table.column("receipt", "Put in"),
     data_table.column("fuel", "Fuel"),
     data_table.column("delivery.quantity", "Taken out"),
@@ -129,7 +130,7 @@ view Cell(row: Row, field: Text) {
   match field {
     "name" => <RouteName delivery={delivery}/>
     "delivery.contract" => <span class="on">{delivery.contract.label}</span>
-    "delivery.priority" => <span class="rank priority-{delivery.priority}">
+    "priority" => <span class="rank priority-{delivery.priority}">
       "{delivery.priority} · {priority_name(delivery.priority)}"
     </span>
     "receipt" => <span class="receipt">{row.receipt.with_commas()}</span>

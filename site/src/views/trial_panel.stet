@@ -74,7 +74,7 @@ fn verdict() -> Text {
   "{loss} The stretch would still be {(left - trial.limit).with_commas()} over, since {left.with_commas()} has already flowed."
 }
 
-data Row { name: Text, delivery: Delivery, cut: Int, left: Int, effect: Text }
+data Row { name: Text, delivery: Delivery, priority: Text, cut: Int, left: Int, effect: Text }
 Row is Fields
 
 fn row_for(delivery: Delivery) -> Row {
@@ -82,6 +82,7 @@ fn row_for(delivery: Delivery) -> Row {
   Row {
     name: name_of(delivery),
     delivery,
+    priority: "{delivery.priority}",
     cut,
     left: delivery.quantity - cut,
     effect: effect(delivery, cut),
@@ -99,7 +100,7 @@ fn effect(delivery: Delivery, cut: Int) -> Text {
 view Outcomes() {
   live columns = [
     data_table.column("name", "Delivery"),
-    data_table.column("delivery.priority", "Priority"),
+    data_table.column("priority", "Priority"),
     data_table.column("delivery.quantity", "Asked for"),
     data_table.column("cut", "Cut"),
     data_table.column("left", "Left"),
@@ -122,7 +123,7 @@ view Cell(row: Row, field: Text) {
 
   match field {
     "name" => <RouteName delivery={delivery}/>
-    "delivery.priority" => <PriorityField
+    "priority" => <PriorityField
       aria-label="Priority for {row.name}"
       priority={delivery.priority}
       on.choose={desk.change_delivery(delivery.id, it => it.priority = value)}

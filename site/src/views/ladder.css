@@ -1,5 +1,5 @@
 .ladder {
-  --handle: 14px;
+  --handle: 18px;
   position: relative;
   padding-top: 6px;
 }
@@ -42,12 +42,26 @@
   background: repeating-linear-gradient(135deg, #ff8f97e6 0 3px, #ffd9dcd9 3px 9px);
 }
 
+/* The handle hangs below the bar, where it can't cover a label. */
+.rail { position: relative; height: 22px; margin-inline: calc(var(--handle) / 2) }
+
+.handle {
+  position: absolute;
+  inset-block: -4px 0;
+  width: var(--handle);
+  translate: -50%;
+  background: var(--foreground);
+  border-radius: 0 0 5px 5px;
+  clip-path: polygon(50% 0, 100% 40%, 100% 100%, 0 100%, 0 40%);
+}
+
+/* The slider lies unseen over both, so either can be dragged. */
 input {
   position: absolute;
   inset: 0 0 auto;
   z-index: 2;
   width: 100%;
-  height: 56px;
+  height: 72px;
   margin: 0;
   padding: 0;
   appearance: none;
@@ -55,35 +69,16 @@ input {
   cursor: ew-resize;
 }
 
-input::-webkit-slider-runnable-track { height: 56px; background: none }
+input::-webkit-slider-runnable-track { height: 72px; background: none }
 input::-moz-range-track { background: none }
-
-input::-webkit-slider-thumb {
-  box-sizing: border-box;
-  width: var(--handle);
-  height: 56px;
-  margin: 0;
-  border: 3px solid var(--card);
-  border-radius: 7px;
-  appearance: none;
-  background: var(--foreground);
-  box-shadow: 0 1px 4px #0006;
-}
-
-input::-moz-range-thumb {
-  box-sizing: border-box;
-  width: var(--handle);
-  height: 56px;
-  border: 3px solid var(--card);
-  border-radius: 7px;
-  background: var(--foreground);
-}
+input::-webkit-slider-thumb { width: var(--handle); height: 72px; margin: 0; appearance: none; opacity: 0 }
+input::-moz-range-thumb { width: var(--handle); height: 72px; border: 0; opacity: 0 }
 
 p {
   display: flex;
   justify-content: space-between;
   max-width: none;
-  margin: 0.5rem calc(var(--handle) / 2) 0;
+  margin: 0.25rem calc(var(--handle) / 2) 0;
   color: var(--muted-foreground);
   font-size: 0.8125rem;
 }

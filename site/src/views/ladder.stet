@@ -31,6 +31,9 @@ pub view Ladder() {
         style.width="{share(trial.flow - left, span)}%"
       ></div>
     </div>
+    <div class="rail">
+      <div class="handle" style.left="{share(min(trial.limit, span), span)}%"></div>
+    </div>
     <input
       type="range"
       aria-label="Limit"

@@ -97,6 +97,15 @@ test "the ladder is drawn to scale, and dragging its handle sets the limit" {
   expect (entry.quantity(tab.value("could carry only")) else 40_800) < 2_000
 }
 
+test "the handle points at the limit, and covers no band's label" {
+  // Each limit is in the middle of a band.
+  tab = open_trial(each("9,000", "24,000", "32,400", "37,800"))
+  (handle, lost) = (tab.bounding_box(css(".handle")), tab.bounding_box(css(".rungs .lost")))
+  expect (handle.x + handle.width / 2.0 - lost.x).abs() < 1.0
+  labels = tab.bounding_boxes(css(".rung span"))
+  expect labels.size == 4 and not labels.any(label => label.overlaps(handle))
+}
+
 test "the map hatches as much of a strand as is cut" {
   tab = open_trial("9,000")
 

@@ -67,6 +67,17 @@ pub fn next_date(shown: time.Date, now: CentralTime) -> time.Date? {
   if following > soonest { following } else { soonest }
 }
 
+pub const most_days_ahead = 7
+
+// Whether a day that isn't kept yet could be started now.
+pub fn is_in_reach(date: time.Date, now: CentralTime) -> Bool {
+  // It's today until 7 pm, or one of the seven days after.
+  spec ahead = time.days_between(now.date, date)
+  claim result == (1 <= ahead <= 7 or ahead == 0 and now.hour < 19)
+
+  not is_day_closed(date, now) and time.days_between(now.date, date) <= most_days_ahead
+}
+
 pub proof fn time_never_reopens_a_cycle(
   date: time.Date,
   cycle: Cycle,

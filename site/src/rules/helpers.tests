@@ -10,6 +10,11 @@ pub const monday_morning = central("2027-03-01 09:00")
 
 pub fn new_day() -> Day { Day(time.Date { year: 2027, month: 1, day: 10 }) }
 
+// A date in March 2027, or after it: the 32nd is April 1.
+pub fn march(day: Int) -> time.Date {
+  time.Date { year: 2027, month: 3, day: 1 }.plus_days(day - 1) else panic("that's no date")
+}
+
 // Reads a time such as "2027-03-01 14:30".
 pub fn central(text: Str) -> CentralTime {
   (date, some(clock)) = text.cut(' ') else panic("it needs a date and a time")

@@ -1,4 +1,4 @@
-// All that's kept in the browser: the gas day, the draft for it, and the ids that have been given
+// All that's kept for one gas day: its filings, its draft, and the ids that have been given
 // out. Each change is made to the newest saved value, which another tab may have just replaced.
 import json { Json }
 import time
@@ -14,16 +14,28 @@ must only panic explicitly
 //
 // What has flowed is matched by id, so no id is given out twice. `last_id` is kept outside the
 // draft, so that Undo can't turn it back.
-pub type Saved { pub readonly day: Day, pub readonly draft: Request, last_id: Int }
+pub type Saved {
+  pub readonly day: Day,
+  pub readonly draft: Request,
+  last_id: Int,
+  pub readonly serial: Int,
+}
   claim has_ids_up_to(@draft, @last_id)
   claim every filing in @day.filings { has_ids_up_to(filing.request, @last_id) }
-  claim every method { @last_id >= old @last_id }
+  claim every method { @last_id >= old @last_id and @serial == old @serial }
 
   // Only starting a later day clears a filing, turns the cycle back or forgets what has flowed.
   claim every method except [start_day] { carries_on(old @day, @day) }
 
   // There's no way to add a filing but `file`, which is told the time.
   claim every method except [file] { @day.filings.size <= old @day.filings.size }
+
+// A day can be erased and its date started again. The serial number tells those two apart.
+pub data DayId { date: time.Date, serial: Int }
+
+pub DayId is Json
+
+pub fn Saved.id(self) -> DayId { DayId { date: @day.date, serial: @serial } }
 
 fn has_ids_up_to(request: Request, last_id: Int) -> Bool {
   request.deliveries.all(delivery => delivery.id <= last_id)
@@ -38,26 +50,26 @@ spec fn carries_on(was: Day, now: Day) -> Bool {
 }
 
 // A Saved as it's written. Its `next_id` may be too low, since an earlier version let that happen.
-pub data Written { day: Day, draft: Request, next_id: Int }
+pub data Written { day: Day, draft: Request, next_id: Int, serial: Int = 0 }
 
 pub Saved is StandIn {
   fn stand_in(self) -> Written {
-    Written { day: @day, draft: @draft, next_id: @last_id.saturating_add(1) }
+    Written { day: @day, draft: @draft, next_id: @last_id.saturating_add(1), serial: @serial }
   }
 
   fn from_stand_in(take written: Written) -> Saved? { restored(written) }
 }
 
-pub Saved is Json
+pub Saved is Json { is_saved = true }
 
 // A `next_id` that's too low is raised, since refusing the desk would lose its filings.
 fn restored(written: Written) -> Saved {
   claim result.day == written.day and result.draft == written.draft
-  claim result.last_id >= written.next_id - 1
+  claim result.last_id >= written.next_id - 1 and result.serial == written.serial
 
   var last_id = max(highest_id(written.draft), written.next_id.saturating_sub(1))
   for filing in written.day.filings { last_id = max(last_id, highest_id(filing.request)) }
-  Saved { day: written.day, draft: written.draft, last_id }
+  Saved { day: written.day, draft: written.draft, last_id, serial: written.serial }
 }
 
 fn highest_id(request: Request) -> Int { request.deliveries.map(it => it.id).max() else 0 }
@@ -70,7 +82,14 @@ pub fn Saved.new(now: CentralTime, draft: Request) -> Saved {
   claim result.day.as_of(now).cycle.hours_gone == 0
 
   date = first_date(now) else panic("the device's clock is far off")
-  Saved { day: Day(date).as_of(now), draft, last_id: highest_id(draft) }
+  started(DayId { date, serial: 0 }, now, draft)
+}
+
+pub fn started(id: DayId, now: CentralTime, draft: Request) -> Saved {
+  claim result.id() == id and result.day.cycle == cycle_at(id.date, now)
+  claim result.day.filings == [] and result.draft == draft
+
+  Saved { day: Day(id.date).as_of(now), draft, last_id: highest_id(draft), serial: id.serial }
 }
 
 // Adds a delivery at the end of the draft, with an id of its own, unless the draft is full.

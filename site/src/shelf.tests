@@ -1,0 +1,155 @@
+import page { FakeStorage, StorageArea }
+import ./rules/days { Start, named }
+import ./rules/helpers { march, monday_morning, revised, sound_request }
+import ./rules/request { Request }
+
+with Storage = FakeStorage()
+
+fn open() -> Shelf { Shelf(monday_morning) }
+
+// Each day of March that's kept, with its Lakeport City.
+fn contents(shelf: Shelf) -> List<(Int, Int)> {
+  shelf.days.kept.map(it => (Int(it.day.date.day), Int(it.draft.find(1)?.quantity else 0)))
+}
+
+fn set_lakeport(edit shelf: Shelf, day: Int, quantity: u16) {
+  _ = shelf.catch_up(monday_morning)
+  var work = copy shelf.days.on(march(day)) else return
+  work.revise(revised(work.draft, 1, it => it.quantity = quantity))
+  shelf.put(work)
+}
+
+// It copies the earliest day.
+fn start(edit shelf: Shelf, day: Int) {
+  _ = shelf.catch_up(monday_morning)
+  var days = copy shelf.days
+  asked = Start { date: march(day), source: named(days.kept[0]), filing: none, dropped: [] }
+  _ = days.start(asked, monday_morning) catch :already_started { return }
+  shelf.replace(days)
+}
+
+fn start_over(edit shelf: Shelf) {
+  _ = shelf.catch_up(monday_morning)
+  var days = copy shelf.days
+  erased = days.erased_from(march(2))
+  days.start_over(march(2), erased, sound_request(), monday_morning)
+  shelf.replace(days)
+}
+
+type DayOfMarch = Int where 1 <= it <= 4
+type Step = set_lakeport(DayOfMarch, u16) | start(DayOfMarch) | start_over | reload
+
+test "two tabs that never hear of each other agree with one plain map" (steps: List<(Bool, Step)>) {
+  for name in Storage.keys(:unsent) { _ = Storage.set(:unsent, name, none) }
+  var tabs = [open(), open()], model = Map<Int, Int>()
+  model[2] = 18_000
+  for (is_first, step) in steps {
+    edit tab = tabs[if is_first { 0 } else { 1 }]
+    match step {
+      :set_lakeport(day, quantity) => {
+        set_lakeport(edit tab, day, quantity)
+        if model.has(day) { model[day] = quantity }
+      }
+      :start(day) => {
+        start(edit tab, day)
+        if not model.has(day) { model[day] = model[model.keys().sorted()[0]] }
+      }
+      :start_over => {
+        start_over(edit tab)
+        model.retain((day, _) => day < 2)
+        model[2] = 18_000
+      }
+      :reload => tab = open()
+    }
+
+    expected = model.map((day, quantity) => (day, quantity)).sorted()
+    expect contents(tab) == expected and contents(open()) == expected and not tab.is_unsaved()
+  }
+}
+
+test "an earlier release's desk is followed until the first save, and then kept as one day" {
+  var earlier = Saved(monday_morning, Request()), shelf = open()
+  for draft in [Request(), sound_request()] {
+    earlier = saved.started(DayId { date: march(5), serial: 0 }, monday_morning, draft)
+    expect Storage.set(:unsent, "desk", json.encode(earlier))
+    _ = shelf.catch_up(monday_morning)
+    expect shelf.days.kept == [earlier] and Storage.keys(:unsent) == ["desk"]
+  }
+
+  start(edit shelf, 3)
+  expect contents(open()) == [(3, 18_000), (5, 18_000)]
+  start_over(edit shelf)
+  expect contents(open()) == [(2, 18_000)] and Storage.get(:unsent, "desk") == json.encode(earlier)
+}
+
+test "a day that can't be read costs no other, and is left alone until it's changed" {
+  var shelf = open()
+  set_lakeport(edit shelf, 2, 5)
+  start(edit shelf, 3)
+  damaged = each("damaged", Storage.get(:unsent, "day/2027-03-02") else "")
+  expect Storage.set(:unsent, "day/2027-03-03", damaged)
+  shelf = open()
+  set_lakeport(edit shelf, 2, 6)
+  expect contents(shelf) == [(2, 6), (3, 18_000)]
+  expect shelf.is_lost(march(3)) and not shelf.is_lost(march(2))
+  expect Storage.get(:unsent, "day/2027-03-03") == damaged
+  if each(false, true) { set_lakeport(edit shelf, 3, 7) } else { start_over(edit shelf) }
+  expect Storage.get(:unsent, "day/2027-03-03.unread") == damaged and not open().is_lost(march(3))
+}
+
+test "unsaved work gives way only to another tab's work on the same day" {
+  var ours = open(), theirs = open()
+  start(edit ours, 3)
+  Storage.is_full = true
+  set_lakeport(edit ours, 3, 5)
+  Storage.is_full = false
+  other_work = each(0..3)
+  if other_work == 2 {
+    start_over(edit theirs)
+  } else {
+    set_lakeport(edit theirs, 2 + other_work, 6)
+  }
+
+  _ = ours.catch_up(monday_morning)
+  ours.save()
+  expect (contents(ours), contents(open()), ours.is_unsaved()) == match other_work {
+    0 => ([(2, 6), (3, 5)], [(2, 6), (3, 5)], false)
+    1 => ([(2, 18_000), (3, 5)], [(2, 18_000), (3, 6)], true)
+    else => ([(2, 18_000)], [(2, 18_000)], false)
+  }
+}
+
+test "storage that takes no writes loses no day, and takes the erasing once it can" {
+  var shelf = open()
+  set_lakeport(edit shelf, 2, 5)
+  start(edit shelf, 3)
+  Storage.is_full = true
+  start_over(edit shelf)
+  _ = shelf.catch_up(monday_morning)
+  expect contents(shelf) == [(2, 18_000)] and contents(open()) == [(2, 5), (3, 5)]
+  Storage.is_full = false
+  shelf.save()
+  expect contents(open()) == [(2, 18_000)] and not shelf.is_unsaved()
+}
+
+// It has room for just two days.
+type SmallStorage {}
+
+SmallStorage is Storage {
+  forward get, set, keys, get_file, set_file, files
+
+  fn set_if_unchanged(self, area: StorageArea, key: Str, old: Str?, value: Str) -> Bool {
+    (old is not none or Storage.keys(area).size < 2)
+      and Storage.set_if_unchanged(area, key, old, value)
+  }
+}
+
+test "a new day takes the room of one that it erases" with Storage = SmallStorage {} {
+  var shelf = open()
+  start(edit shelf, 3)
+  var days = copy shelf.days
+  days.forget(march(2))
+  days.put(saved.started(DayId { date: march(4), serial: 2 }, monday_morning, sound_request()))
+  shelf.replace(days)
+  expect contents(open()) == [(3, 18_000), (4, 18_000)] and not shelf.is_unsaved()
+}

@@ -24,10 +24,18 @@ with DeviceClock = BrowserClock {}
 
 // No handler takes one of these steps, which can't be undone, unless the shipper has agreed.
 claim before desk.start_over(_, _, _) { dialog.confirm(accept: "Start over") returned true }
-claim before desk.start_day(_, _) { dialog.confirm(accept: "Start") returned true }
+claim before desk.start_day(_) { dialog.confirm(accept: "Start") returned true }
 claim before desk.advance(_, _) { dialog.confirm(accept: "Move on") returned true }
 
 type Command = undo | redo
+
+// Going back to the first step keeps another day's File button from appearing under the pointer.
+task notice_erased_day {
+  run while desk.is_erased
+
+  desk.leave_erased_day()
+  trial.open(:write)
+}
 
 view Page() {
   var listener = shortcuts.Listener()
@@ -53,7 +61,8 @@ view Page() {
       </p>
     }
     if desk.is_unsaved { <UnsavedWarning/> }
-    <main>
+    // Whatever is half entered, sorted or being pressed goes with the day that it began on.
+    <main key={desk.chosen}>
       <div class="work">
         <FlowMap/>
         <Steps/>

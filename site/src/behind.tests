@@ -3,16 +3,16 @@
 import test_tabs { BrowserTab, css }
 import ./steps {
   add_from_sage_basin, enter, file_revision, lakeport, move_on, open_filed, open_with_text,
-  saved_text,
+  saved_days, saved_text, start_over, tuesday_key,
 }
 
 with test_tabs
 
 const nothing_done = "Another tab had changed this, so nothing was done. Check it, and try again."
 
-type Change = same_revision | other_revision | later_cycle | next_day
+type Change = same_revision | other_revision | later_cycle | started_over
 
-// What's saved once another tab has made a change to the day. Each leaves the draft as it was.
+// What's saved once another tab has made a change to the day. All but the last keep the draft.
 fn saved_after(change: Change, text: Str) -> Text {
   other = open_with_text(text, browser: "other")
   match change {
@@ -26,7 +26,7 @@ fn saved_after(change: Change, text: Str) -> Text {
       for _ in 0..2 { other.click("Undo") }
     }
     :later_cycle => move_on(other, "Evening")
-    :next_day => for label in ["Next day", "Start"] { other.click(label) }
+    :started_over => start_over(other, "the example")
   }
 
   saved_text(other)
@@ -58,11 +58,15 @@ test "a step that can't be undone is taken only on the day as it was shown" {
 
   // A tab that hears of the change is still behind if it has a question open.
   is_heard = presses[last] != "File this revision" and each(false, true)
-  newer = saved_after(Change.all[each(0..Change.all.size)], saved_text(tab))
-  tab.store(:unsent, "desk", newer, is_heard: is_heard)
+  change = Change.all[each(0..Change.all.size)]
+  newer = saved_after(change, saved_text(tab))
+  tab.store(:unsent, tuesday_key, newer, is_heard: is_heard)
   tab.click(presses[last])
-  expect saved_text(tab) == newer
-  expect tab.is_visible(nothing_done)
+  expect saved_days(tab).values() == [newer]
+  is_erased = change == :started_over and presses[last] != "Start over"
+  expect tab.is_visible(
+    if is_erased { "Another tab had erased that day, so nothing was done." } else { nothing_done }
+  )
 }
 
 // The presses for each change that's worked out from the whole draft, or replaces it.
@@ -88,7 +92,7 @@ test "a change that's worked out from the draft is made only to the desk as it w
   (from, to) =
     each((`"quantity":2000`, `"quantity":1000`), (`"timely","filings"`, `"intraday_1","filings"`))
   newer = saved_text(tab).replace(from, to)
-  tab.store(:unsent, "desk", newer, is_heard: false)
+  tab.store(:unsent, tuesday_key, newer, is_heard: false)
   tab.click(presses[last])
   expect saved_text(tab) == newer
   expect tab.texts(css(".toast")) == ["{nothing_done} ×"]
@@ -100,7 +104,7 @@ test "a row's controls never change another delivery, which has its id since a s
   other = open_with_text(saved_text(tab), browser: "other")
   for label in ["How it works", "Start with an empty form", "Start over"] { other.click(label) }
   add_from_sage_basin(other, "Glassworks", "5")
-  tab.store(:unsent, "desk", saved_text(other), is_heard: false)
+  tab.store(:unsent, tuesday_key, saved_text(other), is_heard: false)
   match each(0..4) {
     0 => tab.click("Remove {lakeport}")
     1 => enter(tab, "Quantity for {lakeport}", "9,750")

@@ -1,7 +1,10 @@
 // The clock closes each cycle, whether or not the page is open. Times are US Central, in 2027.
 import test_tabs { BrowserTab, css, open_tab, wait }
 import ./device { DeviceClock, TestClock, file_on_monday, march, set_clock, wait_until }
-import ./steps { current_cycle, lakeport, mend_example, move_on, problems, revise, saved_text }
+import ./steps {
+  current_cycle, lakeport, mend_example, move_on, notices, problems, revise, saved_days, saved_text,
+  tuesday_key,
+}
 
 with test_tabs, DeviceClock = TestClock {}
 
@@ -12,7 +15,6 @@ fn filings(tab: BrowserTab) -> List<Text> {
 }
 
 fn closing(tab: BrowserTab) -> Text { tab.texts(css(".closing")).join(" ") }
-fn notices(tab: BrowserTab) -> List<Text> { tab.texts(css(".toast")) }
 
 // The cycle, what has flowed to Lakeport City, and the review's verdict.
 fn standing(tab: BrowserTab) -> (Text, Text, Text) {
@@ -217,13 +219,16 @@ test "the clock saves nothing, over a first visit, an earlier release's desk or 
   (earlier, saved) = each<(Text?, Text?)>((none, none), (filed, none), (none, "damaged"))
   tab = open_tab("/", browser: "other")
   tab.store(:local, "desk", earlier, is_heard: false)
-  tab.store(:unsent, "desk", saved, is_heard: false)
+  key = each("desk", tuesday_key)
+  tab.store(:unsent, key, saved, is_heard: false)
   tab.reload()
+  before = saved_days(tab)
   alerts = tab.texts(css(".alert"))
   wait_until(march(2, "10:00"))
   expect current_cycle(tab) == "Intraday 2" and tab.texts(css(".alert")) == alerts
   expect standing(tab).1 == if earlier is none { "0" } else { "6,750" }
-  expect (tab.stored(:local, "desk"), tab.stored(:unsent, "desk")) == (earlier, saved)
+  expect (tab.stored(:local, "desk"), tab.stored(:unsent, key)) == (earlier, saved)
+  expect saved_days(tab) == before
 }
 
 test "setting the clock back moves no open page back, nor any before a filing or a chosen cycle" {

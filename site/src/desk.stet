@@ -1,6 +1,7 @@
-// The shipper's desk: the gas day and the draft for it, which are saved in the browser. Other files
-// change them only through the functions here.
+// The shipper's desk: the gas days that are saved in the browser, and the one that this tab shows.
+// Other files change them only through the functions here.
 import json
+import locale
 import router
 import storage
 import tab
@@ -11,48 +12,45 @@ import ./device { DeviceClock }
 import ./rules/cutback { Restriction }
 import ./rules/cycle { Cycle }
 import ./rules/day { Day }
-import ./rules/deadlines { first_date, has_closed, is_day_closed, next_date }
-import ./rules/example
+import ./rules/days { Days, Named, Refusal, Start }
+import ./rules/deadlines { CentralTime, has_closed, is_day_closed }
 import ./rules/fuel { Quantity }
 import ./rules/network { Source }
 import ./rules/problems { Problem }
 import ./rules/request { Delivery, Request }
-import ./rules/saved { Saved }
+import ./rules/saved { DayId, Saved }
+import ./shelf { Shelf }
 
 // Every due time is a whole number of these, so the page reads the clock just as a cycle closes.
 const clock_step = 5s
 
-const date_has_passed = "That's no longer the day to start, so nothing was done. Try again."
+const choice_key = "shown day"
 
-// Setting the clock back doesn't turn this back, until another day is started.
 pub var now = device.central_time()
 
-var history = undo.History<Request>.new()
+// The time that each day had reached before the clock was set back.
+var reached = Map<DayId, CentralTime>()
 
-// Earlier releases kept the desk in :local. It's left there, and stands in until the first save.
-var earlier_text = if Storage.get(:unsent, "desk") is none {
-  Storage.get(:local, "desk")
-} else {
-  none
-}
+var store = Shelf(@now)
+var histories = Map<DayId, undo.History<Request>>()
 
-var earlier_desk = json.try_decode<Saved>(@earlier_text else "")
-var first_visit = Saved(@now, example.request())
+live other_tabs = storage.watch(shelf.prefix, on.outside_change: catch_up())
+live earlier_release = storage.watch(shelf.earlier_key, on.outside_change: catch_up())
 
-// :unsent is the one area that outlasts a browser that's killed.
-live store = storage.slot(
-  "desk",
-  @earlier_desk else @first_visit,
-  area: :unsent,
-  shows_notice: false,
-  on.outside_change: @history.clear(),
-)
+// The day that this tab showed before it was reloaded.
+var remembered = json.try_decode<DayId>(Storage.get(:session, choice_key) else "")
 
-// The clock saves nothing, so it can't race another tab, fill the storage or replace a lost desk.
-pub live saved_day = @store.value.day
-pub live today = @saved_day.as_of(@now)
-pub live is_closed = is_day_closed(@today.date, @now)
-pub live draft = @store.value.draft
+pub var chosen = shown_for(@remembered?.date).id()
+
+pub live days = @store.days
+pub live shown = shown_for(@chosen.date)
+pub live is_erased = @shown.id() != @chosen
+
+// The clock saves nothing, so it can't race another tab, fill the storage or replace a lost day.
+pub live shown_time = time_for(@shown.id())
+pub live today = @shown.day.as_of(@shown_time)
+pub live is_closed = is_day_closed(@today.date, @shown_time)
+pub live draft = @shown.draft
 pub live open_problems = problems.all(@draft, @today)
 pub live is_filed = @today.standing() == @draft
 
@@ -60,15 +58,53 @@ pub live is_filed = @today.standing() == @draft
 live has_news = not @is_filed and not (@draft.deliveries.is_empty() and @today.filings.is_empty())
 
 pub live can_file = @has_news and @open_problems.is_empty() and not @is_closed
-pub live is_first_visit = @store.found is none and @earlier_desk is none
-pub live can_undo = @history.can_undo()
-pub live can_redo = @history.can_redo()
+pub live is_first_visit = @store.is_first_visit(@today.date)
+pub live can_undo = @histories.get(@chosen)?.can_undo() else false
+pub live can_redo = @histories.get(@chosen)?.can_redo() else false
 
-// A tab that was already open loses nothing, since it keeps the last desk that it could read.
-pub live is_lost = @is_first_visit and (@store.is_unreadable or @earlier_text is not none)
+// A tab that was already open loses nothing, since it keeps the last copy that it could read.
+pub live is_lost = @store.is_lost(@today.date)
 
 // Storage is full or refused, so the latest changes are only in this page.
-pub live is_unsaved = @store.has_failed
+pub live is_unsaved = @store.is_unsaved()
+
+// The day on that date, or else the one that a new tab would show.
+fn shown_for(date: time.Date?) -> Saved {
+  if date is some(wanted) and @store.days.on(wanted) is some(saved) { return saved }
+  @store.days.opening(@now) else panic("the shelf always has a day")
+}
+
+// Setting the clock back doesn't turn this back.
+pub fn time_for(id: DayId) -> CentralTime {
+  if @reached.get(id) is some(latest) and latest.is_after(@now) { latest } else { @now }
+}
+
+pub fn choose(id: DayId) { @chosen = id }
+
+task report_missing_choice {
+  if @remembered is some(id) and id != @chosen {
+    alert("{locale.date(id.date, :full)}, which this tab was showing, has been erased.")
+  }
+}
+
+// A first visit's day isn't kept until it's changed, so there'd be nothing to come back to.
+task remember_choice {
+  restart on @chosen, @is_first_visit
+
+  _ = Storage.set(:session, choice_key, if @is_first_visit { none } else { json.encode(@chosen) })
+}
+
+pub fn leave_erased_day() {
+  erased = "Another tab has erased {locale.date(@chosen.date, :full)}"
+  alert(
+    if @today.date == @chosen.date {
+      "{erased}, and started it afresh. This is the new one."
+    } else {
+      "{erased}, so nothing more can be done to it. This is {locale.date(@today.date, :full)}."
+    }
+  )
+  choose(@shown.id())
+}
 
 task hold_unsaved_work {
   run while @is_unsaved
@@ -94,11 +130,28 @@ task follow_the_clock {
 
 fn read_clock() {
   reading = device.central_time()
-  if reading.is_after(@now) { @now = reading }
+  if @now.is_after(reading) {
+    @reached = Map.of(@days.kept, saved => (saved.id(), time_for(saved.id())))
+  }
+
+  if reading != @now { @now = reading }
+}
+
+// Takes in other tabs' work, which Undo mustn't erase.
+fn catch_up() {
+  changed = @store.catch_up(@now)
+  @histories.retain((id, _) => not changed.has(id.date))
+}
+
+// A tab that was asleep or frozen is behind both the clock and the other tabs.
+pub fn refresh() {
+  read_clock()
+  catch_up()
 }
 
 pub fn save_again() {
-  @store.change(_ => {})
+  catch_up()
+  @store.save()
 }
 
 fn where_it_stands() -> Text {
@@ -107,42 +160,78 @@ fn where_it_stands() -> Text {
 
 fn warn(notice: Str) { toasts.show(notice, kind: :warning, duration: 10s) }
 
-// `change` returns false if it found that the desk wasn't as the shipper had seen it. The page then
-// shows what's new.
-fn change_as_shown(change: pure fn(edit Saved) -> Bool) -> Bool {
-  is_done = @store.change(saved => change(edit saved))
-  if not is_done {
-    warn("Another tab had changed this, so nothing was done. Check it, and try again.")
-  }
+// It stays until it's dismissed, since the shipper is probably in the other tab.
+fn alert(notice: Str) { toasts.show(notice, kind: :warning, duration: 0s) }
 
-  is_done
-}
+const changed_elsewhere =
+  "Another tab had changed this, so nothing was done. Check it, and try again."
 
-// `date` is the one that the question named.
-pub fn start_over(shown: Day, date: time.Date, draft: Request) -> Bool {
-  reading = device.central_time()
-  if date != first_date(reading) {
-    warn(date_has_passed)
+const erased_elsewhere = "Another tab had erased that day, so nothing was done."
+
+// Makes a change to the newest saved copy of one day. `change` returns false if it found that the
+// day wasn't as the shipper had seen it. The page then shows what's new.
+fn change_day(id: DayId, change: fn(edit Saved) -> Bool) -> Bool {
+  catch_up()
+  before = @days.find(id) else {
+    warn(erased_elsewhere)
     return false
   }
 
-  if not change_as_shown(saved => saved.day == shown) { return false }
-  @store.set(Saved(reading, draft))
-  @now = reading
-  @history.clear()
+  var saved: Saved = before
+  if not change(edit saved) {
+    warn(changed_elsewhere)
+    return false
+  }
+
+  if saved != before { @store.put(saved) }
   true
+}
+
+// Takes a step that adds the day on `date` to the newest saved days, and then shows that day.
+fn open_day(date: time.Date, step: fn(edit Days, CentralTime) fails Refusal) -> Bool {
+  refresh()
+  var changed = @days
+  step(edit changed, @now) catch refusal {
+    warn(match refusal {
+      :already_started => "{locale.date(date, :full)} is already started, so nothing was done."
+      :wrong_date => "That's no longer the day to start, so nothing was done. Try again."
+      :source_erased => erased_elsewhere
+      :changed => changed_elsewhere
+    })
+
+    return false
+  }
+
+  @histories.retain((id, _) => changed.find(id) is not none)
+  @store.replace(changed)
+  choose(shown_for(date).id())
+  true
+}
+
+pub fn start_day(start: Start) -> Bool {
+  open_day(start.date, (edit days, now) => days.start(start, now))
+}
+
+// `date` and `erased` are what the question named.
+pub fn start_over(date: time.Date, erased: [Named], draft: Request) -> Bool {
+  open_day(date, (edit days, now) => days.start_over(date, erased, draft, now))
+}
+
+fn record_step(take before: Request) {
+  @histories.get_or_insert(@chosen, undo.History<Request>.new()).record(before)
 }
 
 // Makes a change as one step for Undo. Returns false if it left the draft as it was.
 fn take_step(change: pure fn(edit Saved)) -> Bool {
-  before = @store.change(saved => {
-    unchanged = copy saved.draft
+  var before = Request()
+  is_done = change_day(@chosen, saved => {
+    before = saved.draft
     change(edit saved)
-    unchanged
+    true
   })
 
-  if before == @draft { return false }
-  @history.record(before)
+  if not is_done or before == @draft { return false }
+  record_step(before)
   true
 }
 
@@ -157,9 +246,9 @@ fn revise(change: pure fn(edit Request)) {
 
 // `request` was worked out from the draft and the day that are showing, so it replaces no others.
 fn replace_draft(take request: Request) -> Bool {
-  (day, shown) = (@saved_day, @draft)
-  change_as_shown(saved => {
-    if saved.day != day or saved.draft != shown { return false }
+  (day, seen) = (@shown.day, @draft)
+  change_day(@chosen, saved => {
+    if saved.day != day or saved.draft != seen { return false }
     saved.revise(request)
     true
   })
@@ -169,18 +258,18 @@ fn replace_draft(take request: Request) -> Bool {
 fn step_to(take request: Request) -> Bool {
   before = @draft
   if not replace_draft(request) { return false }
-  if before != @draft { @history.record(before) }
+  if before != @draft { record_step(before) }
   true
 }
 
 pub fn undo() {
   var request = @draft
-  if @history.undo(edit request) { _ = replace_draft(request) }
+  if @can_undo and @histories[@chosen].undo(edit request) { _ = replace_draft(request) }
 }
 
 pub fn redo() {
   var request = @draft
-  if @history.redo(edit request) { _ = replace_draft(request) }
+  if @can_redo and @histories[@chosen].redo(edit request) { _ = replace_draft(request) }
 }
 
 // The delivery is given an id of its own. Returns false if the request is full.
@@ -189,7 +278,7 @@ pub fn add_delivery(delivery: Delivery) -> Bool { take_step(saved => saved.add(d
 pub fn change_delivery(id: Int, change: pure fn(edit Delivery)) {
   shown_route = @draft.find(id)?.route
   revise(request => {
-    // Another tab may have removed it, or started over and given its id to another.
+    // Another tab may have removed it, or saved the example over a day that it couldn't read.
     var delivery = request.find(id) else return
     if delivery.route != shown_route { return }
     change(edit delivery)
@@ -225,27 +314,15 @@ pub fn file(shown: Day) {
   if not @can_file { return }
   request = @draft
   read_clock()
-  filed_at = @now
+  filed_at = @shown_time
   if has_closed(shown.date, shown.cycle, filed_at) {
     warn("{shown.cycle.label} has closed, so nothing was filed. {where_it_stands()}")
     return
   }
 
-  _ = change_as_shown(saved => saved.file(shown, request, filed_at))
+  _ = change_day(@chosen, saved => saved.file(shown, request, filed_at))
 }
 
-pub fn advance(shown: Day, cycle: Cycle) -> Bool {
-  change_as_shown(saved => saved.advance(shown, cycle))
-}
-
-pub fn start_day(shown: Day, date: time.Date) -> Bool {
-  reading = device.central_time()
-  if date != next_date(shown.date, reading) {
-    warn(date_has_passed)
-    return false
-  }
-
-  if not change_as_shown(saved => saved.start_day(shown, date, reading)) { return false }
-  @now = reading
-  true
+pub fn advance(shown: Named, cycle: Cycle) -> Bool {
+  change_day(shown.id, saved => saved.advance(shown.day, cycle))
 }

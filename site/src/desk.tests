@@ -1,8 +1,8 @@
 // What's saved, as a shipper meets it: the ids of deliveries, other tabs, and storage that fails.
-import test_tabs { BrowserTab, css, open_blank_tab, open_tab, role }
+import test_tabs { BrowserTab, TabStorageArea, css, open_tab, role }
 import ./steps {
   add_from_sage_basin, deliveries, enter, file_revision, lakeport, mend_example, move_on,
-  open_filed, saved_text,
+  open_filed, saved_days, saved_text, tuesday_key,
 }
 
 with test_tabs
@@ -18,7 +18,7 @@ fn filings(tab: BrowserTab) -> List<Text> {
 // Changes what's saved, as another tab would while this one was frozen.
 fn change_unheard(tab: BrowserTab, from: Str, to: Str) {
   expect saved_text(tab).contains(from)
-  tab.store(:unsent, "desk", saved_text(tab).replace(from, to), is_heard: false)
+  tab.store(:unsent, tuesday_key, saved_text(tab).replace(from, to), is_heard: false)
 }
 
 test "a new delivery isn't taken for a filed one that has left the draft" {
@@ -78,17 +78,17 @@ test "a Start question that's left open doesn't wipe what another tab has filed 
   second.click("Review it for filing")
   second.click("File this request")
   move_on(second, "Intraday 1")
-  before = saved_text(second)
+  before = saved_days(second)
   first.click("Start")
-  expect saved_text(first) == before
-  expect filings(first) == ["No. 1, Timely 61,500 Dth for the day, in effect from 9 am"]
+  expect saved_days(first) == before
+  expect filings(second) == ["No. 1, Timely 61,500 Dth for the day, in effect from 9 am"]
 }
 
 test "a tab that has missed a change files nothing that it didn't show" {
   tab = open_tab("/")
   mend_example(tab)
   tab.click("Review it for filing")
-  (from, to) = each(("2027-03-02", "2027-03-03"), (`"priority":4`, `"priority":3`))
+  (from, to) = each((`"serial":0`, `"serial":1`), (`"priority":4`, `"priority":3`))
   change_unheard(tab, from, to)
   tab.click("File this request")
   expect filings(tab) == []
@@ -197,7 +197,7 @@ test "a filing that couldn't be saved isn't shown as safely on file, or lost wit
 // A browser that's killed can lose a minute of what was written to any area but :unsent.
 test "a filing outlasts the loss of what a killed browser hadn't written out" {
   tab = open_filed()
-  tab.store(:local, "desk", none, is_heard: false)
+  tab.store(:local, tuesday_key, none, is_heard: false)
   tab.reload()
   expect filings(tab).size == 1
 }
@@ -215,62 +215,65 @@ test "a saved desk that can't be read is reported, and set aside before anything
     whole.replace(`"id":2`, `"id":1`),
     whole.replace("[0,", "[1,"),
   )
-  tab.store(:unsent, "desk", damaged)
+  tab.store(:unsent, tuesday_key, damaged)
   tab.reload()
   expect tab.has_text(role(:alert), "Your saved work couldn't be read, so this is the example.")
   expect filings(tab) == [] and saved_text(tab) == damaged
 
   mend_example(tab)
-  expect tab.stored(:unsent, "desk.unread") == damaged and tab.texts(role(:alert)) == []
+  expect tab.stored(:unsent, "{tuesday_key}.unread") == damaged and tab.texts(role(:alert)) == []
   tab.reload()
   expect tab.is_visible("Every check passes.")
 }
 
 test "starting over ends the warning about a desk that can't be read, and doesn't lose its text" {
   tab = open_filed()
-  tab.store(:unsent, "desk", "damaged")
+  tab.store(:unsent, tuesday_key, "damaged")
   tab.reload()
   for label in ["How it works", "Start with the example", "Start over"] { tab.click(label) }
   expect tab.texts(role(:alert)) == []
   mend_example(tab)
-  expect tab.stored(:unsent, "desk.unread") == "damaged"
+  expect tab.stored(:unsent, "{tuesday_key}.unread") == "damaged"
 }
 
 test "a tab that's open when the saved desk is damaged keeps its own, and saves that again" {
   tab = open_filed()
-  tab.store(:unsent, "desk", "damaged")
+  tab.store(:unsent, tuesday_key, "damaged")
   expect filings(tab).size == 1 and tab.texts(role(:alert)) == []
   move_on(tab, "Evening")
   tab.reload()
-  expect filings(tab).size == 1 and tab.stored(:unsent, "desk.unread") == "damaged"
+  expect filings(tab).size == 1 and tab.stored(:unsent, "{tuesday_key}.unread") == "damaged"
 }
 
-fn open_after_earlier_release(text: Str) -> BrowserTab {
-  tab = open_blank_tab(browser: "upgraded")
-  tab.store(:local, "desk", text)
-  tab.visit("/")
+// The first releases kept the desk in :local, and the later ones in :unsent.
+fn open_after_earlier_release(area: TabStorageArea, text: Str) -> BrowserTab {
+  tab = open_tab("/", browser: "upgraded")
+  tab.store(area, "desk", text, is_heard: false)
+  tab.reload()
   tab
 }
 
 test "a desk that an earlier release saved is carried on from, and left as it was" {
-  earlier = saved_text(open_filed())
-  tab = open_after_earlier_release(earlier)
+  earlier = saved_text(open_filed()).replace(`,"serial":0`, "")
+  area = each<TabStorageArea>(:local, :unsent)
+  tab = open_after_earlier_release(area, earlier)
   expect filings(tab).size == 1 and tab.count(css(".welcome, .alert")) == 0
   move_on(tab, "Intraday 1")
   tab.reload()
   expect tab.texts(css(".deliveries .flowed"))[0] == "3,750" and filings(tab).size == 1
-  expect tab.stored(:local, "desk") == earlier
+  expect tab.stored(area, "desk") == earlier
 
   // Once there's a newer desk, the earlier one never stands in for it.
-  tab.store(:unsent, "desk", "damaged")
+  tab.store(:unsent, tuesday_key, "damaged")
   tab.reload()
   expect filings(tab) == [] and tab.has_text(role(:alert), "Your saved work couldn't be read")
 }
 
 test "an earlier release's desk that can't be read is reported, and left as it was" {
-  tab = open_after_earlier_release("damaged")
+  area = each<TabStorageArea>(:local, :unsent)
+  tab = open_after_earlier_release(area, "damaged")
   expect tab.has_text(role(:alert), "Your saved work couldn't be read")
   mend_example(tab)
   tab.reload()
-  expect tab.texts(role(:alert)) == [] and tab.stored(:local, "desk") == "damaged"
+  expect tab.texts(role(:alert)) == [] and tab.stored(area, "desk") == "damaged"
 }

@@ -1,13 +1,9 @@
 // Which day is opened by Next day, by starting over and by a first visit. Times are US Central.
 import test_tabs { BrowserTab, css, open_tab }
 import ./device { DeviceClock, TestClock, file_on_monday, march, set_clock, wait_until }
-import ./steps { current_cycle, lakeport, revise, saved_text }
+import ./steps { day, lakeport, revise, saved_days }
 
 with test_tabs, DeviceClock = TestClock {}
-
-fn day(tab: BrowserTab) -> Text {
-  "{tab.texts(css("hgroup p"))[0].replace("For the gas day of ", "")}: {current_cycle(tab)}"
-}
 
 test "on Thursday morning, Next day starts Thursday, and its draft can be filed" {
   tab = file_on_monday()
@@ -50,14 +46,14 @@ const nothing_done = "That's no longer the day to start, so nothing was done. Tr
 
 test "a Start question that's left open starts its day in the clock's cycle, unless that has closed" {
   tab = file_on_monday()
-  filed = saved_text(tab)
+  filed = saved_days(tab)
   wait_until(march(4, "09:00"))
   tab.click("Next day")
   has_closed = each(false, true)
   set_clock(march(4, if has_closed { "19:00" } else { "10:00" }))
   tab.click("Start")
   if has_closed {
-    expect saved_text(tab) == filed and tab.texts(css(".toast")).first() == nothing_done
+    expect saved_days(tab) == filed and tab.texts(css(".toast")).first() == nothing_done
   } else {
     expect day(tab) == "Thursday, March 4, 2027: Intraday 2"
   }
@@ -72,26 +68,26 @@ test "starting over on Monday evening doesn't reopen Tuesday, which has gas lock
 
 test "starting over and a first visit open tomorrow, or from 6 pm the day after" {
   tab = file_on_monday()
-  (moment, date, cycle) = each(
-    (march(1, "17:59"), "Tuesday, March 2, 2027", "Evening"),
-    (march(1, "18:00"), "Wednesday, March 3, 2027", "Timely"),
-    (march(2, "00:00"), "Wednesday, March 3, 2027", "Timely"),
+  (moment, erased, date, cycle) = each(
+    (march(1, "17:59"), "for Tuesday, March 2, 2027", "Tuesday, March 2, 2027", "Evening"),
+    (march(1, "18:00"), "Nothing", "Wednesday, March 3, 2027", "Timely"),
+    (march(2, "00:00"), "Nothing", "Wednesday, March 3, 2027", "Timely"),
   )
   set_clock(moment)
   for label in ["How it works", "Start with an empty form"] { tab.click(label) }
-  expect tab.has_text(css("dialog"), "will be erased, and the gas day will be {date}.")
+  expect tab.has_text(css("dialog"), "{erased} will be erased, and the gas day will be {date}.")
   tab.click("Start over")
   expect day(tab) == "{date}: {cycle}" and day(open_tab("/", browser: "new")) == day(tab)
 }
 
 test "a question about starting over that's left open past 6 pm erases nothing" {
   tab = file_on_monday()
-  filed = saved_text(tab)
+  filed = saved_days(tab)
   wait_until(march(1, "17:59"))
   for label in ["How it works", "Start with the example"] { tab.click(label) }
   set_clock(march(1, "18:00"))
   tab.click("Start over")
-  expect saved_text(tab) == filed and tab.texts(css(".toast")).first() == nothing_done
+  expect saved_days(tab) == filed and tab.texts(css(".toast")).first() == nothing_done
 }
 
 test "once a clock that ran far ahead is put right, starting over goes by the right time" {

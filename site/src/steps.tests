@@ -8,6 +8,9 @@ pub const lakeport = "Lakeport City from Sage Basin"
 pub const fairview = "Fairview Town from Sage Basin"
 pub const glassworks = "Glassworks from Sage Basin"
 
+// A first visit opens Tuesday, March 2.
+pub const tuesday_key = "day/2027-03-02"
+
 pub fn enter(tab: BrowserTab, field: Str, text: Str) {
   tab.type(field, text)
   tab.press("enter")
@@ -21,7 +24,7 @@ pub fn open_saved(saved: Saved) -> BrowserTab { open_with_text(json.encode(saved
 
 pub fn open_with_text(text: Str, browser: Str = "tab") -> BrowserTab {
   tab = open_tab("/", browser: browser)
-  tab.store(:unsent, "desk", text, is_heard: false)
+  tab.store(:unsent, tuesday_key, text, is_heard: false)
   tab.reload()
   tab
 }
@@ -80,5 +83,27 @@ pub fn add_from_sage_basin(tab: BrowserTab, outlet: Str, quantity: Str) {
 }
 
 pub fn saved_text(tab: BrowserTab) -> Text {
-  tab.stored(:unsent, "desk") else panic("nothing has been saved")
+  tab.stored(:unsent, tuesday_key) else panic("nothing has been saved")
+}
+
+// Each stored day's key, with its text.
+pub fn saved_days(tab: BrowserTab) -> Map<Text, Text> {
+  keys = tab.stored_keys(:unsent).filter(key => key.starts_with("day/"))
+  Map.of(keys, key => (key, tab.stored(:unsent, key) else ""))
+}
+
+// The date and the cycle that are shown.
+pub fn day(tab: BrowserTab) -> Text {
+  "{tab.texts(css("hgroup p"))[0].replace("For the gas day of ", "")}: {current_cycle(tab)}"
+}
+
+pub fn notices(tab: BrowserTab) -> List<Text> { tab.texts(css(".toast")) }
+
+pub fn start_next_day(tab: BrowserTab) {
+  tab.click("Next day")
+  tab.click("Start")
+}
+
+pub fn start_over(tab: BrowserTab, form: Str) {
+  for label in ["How it works", "Start with {form}", "Start over"] { tab.click(label) }
 }

@@ -11,9 +11,17 @@ pub table Step | label: Str {
   file         | "Review and file"
 }
 
+const first_stretch = Stretch.trunk(:middle)
+
 pub var step = Step.write
-pub var stretch = Stretch.trunk(:middle)
+pub var stretch = first_stretch
 var chosen_limit: Size? = none
+
+task start_afresh {
+  restart on desk.chosen
+
+  (@stretch, @chosen_limit) = (first_stretch, none)
+}
 
 pub live flow = desk.draft.flow(@stretch)
 

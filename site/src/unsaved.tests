@@ -5,7 +5,9 @@ import ./rules/example
 import ./rules/helpers { monday_morning }
 import ./rules/request { max_deliveries }
 import ./rules/saved { Saved }
-import ./steps { fairview, fill, lakeport, move_on, open_filed, open_saved, saved_text }
+import ./steps {
+  fairview, fill, lakeport, move_on, open_filed, open_saved, saved_days, saved_text, tuesday_key,
+}
 
 with test_tabs
 
@@ -31,12 +33,12 @@ test "after any change, the page warns and asks before it's left just if that wa
   tab = open_filed()
   tab.click("Request")
   tab.type("Priority for {lakeport}", "2 · High")
-  before = saved_text(tab)
+  before = saved_days(tab)
   is_full = each(true, false)
   tab.set_storage_full(is_full)
   for label in changes[each(0..changes.size)] { tab.click(label) }
 
-  expect (saved_text(tab) == before) == is_full
+  expect (saved_days(tab) == before) == is_full
   expect (is_warned(tab), asks_before_leaving(tab)) == (is_full, is_full)
 }
 
@@ -89,7 +91,7 @@ test "a new delivery stays in its dialog, if another tab has filled the request"
   tab.click("Add a delivery")
   tab.type(new_quantity, "5")
   fill(edit full, max_deliveries, 0)
-  tab.store(:unsent, "desk", json.encode(full), is_heard: each(true, false))
+  tab.store(:unsent, tuesday_key, json.encode(full), is_heard: each(true, false))
   tab.click("Add")
   expect tab.texts(css("dialog [role=alert]")) == ["The request is full, so this can't be added."]
   expect tab.value(new_quantity) == "5" and json.decode<Saved>(saved_text(tab)).draft == full.draft
@@ -106,7 +108,7 @@ test "in any field of the request, the page asks before it's left just while an 
   if is_finished { tab.press("enter") }
 
   expect asks_before_leaving(tab) == not is_finished
-  expect (tab.stored(:unsent, "desk") else "").contains(":9750") == is_finished
+  expect (tab.stored(:unsent, tuesday_key) else "").contains(":9750") == is_finished
 }
 
 test "a quantity that's typed back to what it was is finished once the focus leaves" {

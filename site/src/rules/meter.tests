@@ -2,7 +2,6 @@
 // time.
 import random
 import ./cycle { Cycle }
-import ./day { Day }
 import ./helpers { central, new_day }
 import ./network { Route }
 import ./request { Contract, Delivery, Request }

@@ -4,7 +4,7 @@ import json { Json }
 import time
 import ./cycle { Cycle }
 import ./day { Day }
-import ./deadlines { CentralTime, cycle_at, first_date, has_closed, is_day_closed, next_date }
+import ./deadlines { CentralTime, cycle_at, first_date, has_closed }
 import ./request { Delivery, Request }
 
 must only panic explicitly
@@ -24,8 +24,8 @@ pub type Saved {
   claim every filing in @day.filings { has_ids_up_to(filing.request, @last_id) }
   claim every method { @last_id >= old @last_id and @serial == old @serial }
 
-  // Only starting a later day clears a filing, turns the cycle back or forgets what has flowed.
-  claim every method except [start_day] { carries_on(old @day, @day) }
+  // Nothing clears a filing, changes the date, turns the cycle back or forgets what has flowed.
+  claim every method { carries_on(old @day, @day) }
 
   // There's no way to add a filing but `file`, which is told the time.
   claim every method except [file] { @day.filings.size <= old @day.filings.size }
@@ -33,7 +33,7 @@ pub type Saved {
 // A day can be erased and its date started again. The serial number tells those two apart.
 pub data DayId { date: time.Date, serial: Int }
 
-pub DayId is Json
+pub DayId is Json { is_saved = true }
 
 pub fn Saved.id(self) -> DayId { DayId { date: @day.date, serial: @serial } }
 
@@ -119,7 +119,7 @@ pub fn Saved.revise(edit self, take draft: Request) {
   if has_ids_up_to(draft, @last_id) { @draft = draft }
 }
 
-// The three steps below can't be undone. Each is given the day that the page had when the shipper
+// The two steps below can't be undone. Each is given the day that the page had when the shipper
 // chose it, and does nothing and returns false if another tab has changed that since.
 
 // `shown` is in the cycle that the clock had given it, and `request` is the draft as it was shown.
@@ -163,25 +163,5 @@ pub fn Saved.advance(edit self, shown: Day, cycle: Cycle) -> Bool {
 
   if @day != shown or not cycle.is_after(@day.cycle) { return false }
   @day.advance(cycle)
-  true
-}
-
-// `date` is the one that the question named, which may have closed while it was open.
-pub fn Saved.start_day(edit self, shown: Day, date: time.Date, now: CentralTime) -> Bool {
-  claim result == old (@day == shown and date == next_date(@day.date, now))
-  claim if result { date > shown.date and not is_day_closed(date, now) }
-  claim if result {
-    @day.date == date and @day.cycle == cycle_at(date, now) and @day.filings == []
-  } else {
-    @day == old @day
-  }
-
-  claim @draft == old @draft
-
-  // No filing is cleared that the shipper hadn't been shown.
-  claim @day.filings == old @day.filings or old @day.filings == shown.filings
-
-  if @day != shown or date != next_date(@day.date, now) { return false }
-  @day = Day(date).as_of(now)
   true
 }

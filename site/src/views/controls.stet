@@ -1,6 +1,8 @@
 // The controls and the wording that several parts of the page share.
+import locale
 import router
 import widgets/toasts
+import ../rules/days { Named }
 import ../rules/entry
 import ../rules/fuel { Quantity, Rate, max_quantity }
 import ../rules/request { Delivery, Priority, lowest_priority }
@@ -19,6 +21,11 @@ pub fn percent(rate: Rate) -> Text { "{rate / 100}.{(rate % 100).zero_pad(2)}%" 
 
 pub fn name_of(delivery: Delivery) -> Text {
   "{delivery.route.outlet.label} from {delivery.route.source.label}"
+}
+
+// A full date has commas of its own, so these are joined by "and".
+pub fn dates_of(days: [Named]) -> Text {
+  days.map(day => locale.date(day.id.date, :full)).join(" and ")
 }
 
 // What's typed takes effect on Enter, or as the focus leaves. If it isn't a quantity, the field

@@ -1,20 +1,23 @@
 // What the page is for, what its words mean, and a way to start over.
 import locale
+import time
 import widgets/dialog
 import ../desk
-import ../device
+import ../rules/days { Named, most_days }
 import ../rules/deadlines { first_date }
 import ../rules/example
 import ../rules/request { Request }
 import ../trial
+import ./controls { dates_of }
 
 pub view Help(on.close) {
   fn start_over(request: Request) {
-    shown = desk.saved_day
-    date = first_date(device.central_time()) else panic("the device's clock is far off")
-    detail = "Your draft and everything that you've filed will be erased, and the gas day will be {locale.date(date, :full)}."
+    desk.refresh()
+    date = first_date(desk.now) else panic("the device's clock is far off")
+    erased = desk.days.erased_from(date)
+    detail = "{erasure(erased, date)}, and the gas day will be {locale.date(date, :full)}."
     if await dialog.confirm("Start over?", detail, accept: "Start over", is_destructive: true) {
-      if desk.start_over(shown, date, request) { trial.open(:write) }
+      if desk.start_over(date, erased, request) { trial.open(:write) }
       await on.close()
     }
   }
@@ -55,6 +58,12 @@ pub view Help(on.close) {
       </div>
     </div>
   </dialog.Sheet>
+}
+
+fn erasure(erased: [Named], opened: time.Date) -> Text {
+  if erased.is_empty() { return "Nothing will be erased" }
+  reason = if erased[0].id.date < opened { "At most {most_days} days are kept. " } else { "" }
+  "{reason}The draft and the filings for {dates_of(erased)} will be erased"
 }
 
 view Topic(title: Str, children: view()) {

@@ -3,16 +3,20 @@ import icons { Icon }
 import locale
 import time
 import widgets/dialog
+import widgets/toasts
 import ../desk
-import ../device
 import ../rules/cycle { Cycle, hours_in_day }
-import ../rules/deadlines { cycle_at, deadline, has_closed, next_date }
+import ../rules/days { Start, named }
+import ../rules/deadlines {
+  cycle_at, deadline, has_closed, is_in_reach, most_days_ahead, next_date,
+}
 import ../trial
+import ./controls { dates_of }
 
 pub view Timeline() {
   <div class="timeline" role="group" aria-label="Cycles">
     for cycle in Cycle.all { <Stop cycle={cycle}/> }
-    <button class="plain next" on.click={await start_next_day()}>
+    <button class="plain next" on.click={await go_to_next_day()}>
       <Icon name={icons.sunrise}/>"Next day"
     </button>
   </div>
@@ -29,7 +33,7 @@ pub view Closing() {
         <strong>"{locale.date(date, :weekday)}'s gas day is closed."</strong>
         " {now.label} closed at {due_in_words(date, now)}, so nothing more can be filed. Choose Next day to go on."
       } else {
-        if previous is some(cycle) and has_closed(date, cycle, desk.now) {
+        if previous is some(cycle) and has_closed(date, cycle, desk.shown_time) {
           "{cycle.label} has closed. "
         }
         <strong>"{now.label} closes at {due_in_words(date, now)}."</strong>
@@ -69,7 +73,7 @@ view Stop(cycle: Cycle) {
 }
 
 fn move_to(cycle: Cycle) {
-  shown = desk.saved_day
+  shown = named(desk.shown)
   if not cycle.is_after(desk.today.cycle) { return }
   question = "Move on to {cycle.label}?"
   if await dialog.confirm(
@@ -99,15 +103,36 @@ fn consequence(cycle: Cycle) -> Text {
   }
 }
 
-fn start_next_day() {
-  (shown, now) = (desk.saved_day, device.central_time())
-  date = next_date(shown.date, now) else panic("the calendar has run out")
-  detail = "Your deliveries carry over as a draft. What was filed for this day is cleared, so download anything that you need first."
+fn go_to_next_day() {
+  desk.refresh()
+  if desk.is_erased { return }
+  date = next_date(desk.today.date, desk.now) else panic("the calendar has run out")
+  if desk.days.on(date)?.id() is some(id) {
+    desk.choose(id)
+    return
+  }
+
+  if not is_in_reach(date, desk.now) {
+    toasts.show(
+      "{locale.date(date, :full)} can't be started yet, since it's more than {most_days_ahead} days after today.",
+      kind: :warning,
+      duration: 10s,
+    )
+    return
+  }
+
+  start = Start { date, source: named(desk.shown), filing: none, dropped: desk.days.dropped() }
+  dropping = if start.dropped.is_empty() {
+    ""
+  } else {
+    " {dates_of(start.dropped)} will be dropped."
+  }
+
   if await dialog.confirm(
-    "Start the request for {locale.date(date, :full)}, in {cycle_at(date, now).label}?",
-    detail,
+    "Start the request for {locale.date(date, :full)}, in {cycle_at(date, desk.now).label}?",
+    "Your deliveries carry over as a draft.{dropping}",
     accept: "Start",
   ) {
-    if desk.start_day(shown, date) { trial.open(:write) }
+    if desk.start_day(start) { trial.open(:write) }
   }
 }

@@ -160,7 +160,7 @@ test "a question that's left open doesn't act on the day that another tab starts
   second.click("Next day")
   second.click("Start")
   first.click("Move on")
-  expect current(first) == ["Timely"]
+  expect current(first) == ["Intraday 3"] and current(second) == ["Timely"]
 }
 
 test "once a cut has taken all that it can, the trial says so" {

@@ -12,6 +12,7 @@ import ./device { BrowserClock, DeviceClock }
 import ./trial { Step }
 import ./views/checks { Checks, ProblemBar }
 import ./views/contracts { Contracts }
+import ./views/day_list { DayList }
 import ./views/deliveries { Deliveries }
 import ./views/help { Help }
 import ./views/map { FlowMap }
@@ -54,8 +55,9 @@ view Page() {
     }}
   >
     <Masthead/>
+    <DayList/>
     <Closing/>
-    if desk.is_lost {
+    if desk.has_lost(desk.today.date) {
       <p class="alert warning" role="alert">
         "Your saved work couldn't be read, so this is the example. It knows nothing of what you had filed, or of the gas that had flowed."
       </p>

@@ -63,7 +63,7 @@ pub live can_undo = @histories.get(@chosen)?.can_undo() else false
 pub live can_redo = @histories.get(@chosen)?.can_redo() else false
 
 // A tab that was already open loses nothing, since it keeps the last copy that it could read.
-pub live is_lost = @store.is_lost(@today.date)
+pub fn has_lost(date: time.Date) -> Bool { @store.is_lost(date) }
 
 // Storage is full or refused, so the latest changes are only in this page.
 pub live is_unsaved = @store.is_unsaved()

@@ -1,8 +1,9 @@
 // The steps that the page's tests share.
 import json
 import test_tabs { BrowserTab, css, open_tab }
+import ./rules/helpers { march, monday_morning, sound_request }
 import ./rules/request { Delivery }
-import ./rules/saved { Saved }
+import ./rules/saved { DayId, Saved }
 
 pub const lakeport = "Lakeport City from Sage Basin"
 pub const fairview = "Fairview Town from Sage Basin"
@@ -106,4 +107,31 @@ pub fn start_next_day(tab: BrowserTab) {
 
 pub fn start_over(tab: BrowserTab, form: Str) {
   for label in ["How it works", "Start with {form}", "Start over"] { tab.click(label) }
+}
+
+// `date` is as the list gives it, such as "Mar 2".
+pub fn choose(tab: BrowserTab, date: Str) {
+  weekday = tab.texts(css(".day strong")).first_where(name => name.ends_with(date)) else date
+  tab.click(css(".day strong", text: weekday))
+}
+
+pub fn listed(tab: BrowserTab) -> List<Text> { tab.texts(css(".day")) }
+
+pub fn lakeport_on(tab: BrowserTab, date: Str) -> Text {
+  choose(tab, date)
+  tab.click("Request")
+  tab.value("Quantity for {lakeport}")
+}
+
+// The page is opened afresh on `count` days from March 2, each filed in Timely.
+pub fn open_with_days(count: Int) -> BrowserTab {
+  tab = open_tab("/")
+  for serial in 0..count {
+    var day = saved.started(DayId { date: march(2 + serial), serial }, monday_morning, sound_request())
+    expect day.file(copy day.day, sound_request(), monday_morning)
+    tab.store(:unsent, "day/{day.day.date}", json.encode(day), is_heard: false)
+  }
+
+  tab.reload()
+  tab
 }

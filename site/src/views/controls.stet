@@ -1,8 +1,11 @@
 // The controls and the wording that several parts of the page share.
 import locale
 import router
+import time
 import widgets/toasts
+import ../rules/cycle { Cycle }
 import ../rules/days { Named }
+import ../rules/deadlines { deadline }
 import ../rules/entry
 import ../rules/fuel { Quantity, Rate, max_quantity }
 import ../rules/request { Delivery, Priority, lowest_priority }
@@ -21,6 +24,16 @@ pub fn percent(rate: Rate) -> Text { "{rate / 100}.{(rate % 100).zero_pad(2)}%" 
 
 pub fn name_of(delivery: Delivery) -> Text {
   "{delivery.route.outlet.label} from {delivery.route.source.label}"
+}
+
+pub fn due_date(date: time.Date, cycle: Cycle) -> time.Date {
+  date.plus_days(-deadline(cycle).days_early) else panic("the calendar has run out")
+}
+
+pub fn due_time(cycle: Cycle) -> Text {
+  due = deadline(cycle)
+  minutes = if due.minute == 0 { "" } else { ":{due.minute.zero_pad(2)}" }
+  "{(due.hour + 11) % 12 + 1}{minutes} {if due.hour < 12 { "am" } else { "pm" }}"
 }
 
 // A full date has commas of its own, so these are joined by "and".

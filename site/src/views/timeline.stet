@@ -8,10 +8,10 @@ import ../desk
 import ../rules/cycle { Cycle, hours_in_day }
 import ../rules/days { Start, named }
 import ../rules/deadlines {
-  cycle_at, deadline, has_closed, is_in_reach, most_days_ahead, next_date,
+  cycle_at, has_closed, is_in_reach, most_days_ahead, next_date,
 }
 import ../trial
-import ./controls { dates_of }
+import ./controls { dates_of, due_date, due_time }
 
 pub view Timeline() {
   <div class="timeline" role="group" aria-label="Cycles">
@@ -43,11 +43,7 @@ pub view Closing() {
 }
 
 fn due_in_words(date: time.Date, cycle: Cycle) -> Text {
-  due = deadline(cycle)
-  due_on = date.plus_days(-due.days_early) else panic("the calendar has run out")
-  minutes = if due.minute == 0 { "" } else { ":{due.minute.zero_pad(2)}" }
-  half = if due.hour < 12 { "am" } else { "pm" }
-  "{(due.hour + 11) % 12 + 1}{minutes} {half} Central on {locale.date(due_on, :full)}"
+  "{due_time(cycle)} Central on {locale.date(due_date(date, cycle), :full)}"
 }
 
 view Stop(cycle: Cycle) {

@@ -1,0 +1,103 @@
+// The gas days that the desk keeps, in date order. Choosing one shows it.
+import icons { Icon }
+import locale
+import time
+import ../desk
+import ../rules/cycle { Cycle }
+import ../rules/deadlines { cycle_at, is_day_closed }
+import ../rules/saved { Saved }
+import ./controls { due_date, due_time }
+
+pub view DayList() {
+  var is_unfolded = false
+
+  kept = desk.days.kept
+
+  // These are the closed days but for the latest, which would otherwise crowd out the open ones.
+  earlier = max((kept.find_where(saved => not is_closed(saved)) else kept.size) - 1, 0)
+  listed = kept[..earlier].filter(saved => @is_unfolded or saved.id() == desk.chosen)
+  tomorrow = desk.now.date.plus_days(1) else panic("the calendar has run out")
+
+  <nav class="days" aria-label="Gas days">
+    <div class="lists">
+      if earlier > 0 {
+        <button
+          class="ghost small fold"
+          aria-expanded={@is_unfolded}
+          on.click={@is_unfolded = not @is_unfolded}
+        >
+          <Icon name={icons.chevron_down}/>{earlier.with_noun("earlier day", "earlier days")}
+        </button>
+      }
+      if not listed.is_empty() {
+        <ul class="earlier">
+          for saved in listed key saved.id() { <KeptDay saved={saved}/> }
+        </ul>
+      }
+      <ul>
+        for date in dates_from(earlier, tomorrow) key "{date}" {
+          if desk.days.on(date) is some(saved) {
+            <KeptDay saved={saved}/>
+          } else {
+            <Unstarted date={date}/>
+          }
+        }
+      </ul>
+    </div>
+  </nav>
+}
+
+// Tomorrow is listed whether or not it's kept.
+fn dates_from(position: Size, tomorrow: time.Date) -> List<time.Date> {
+  var dates = desk.days.kept[position..].map(saved => saved.day.date)
+  if desk.days.on(tomorrow) is none { dates.push(tomorrow) }
+  dates.sorted()
+}
+
+fn is_closed(saved: Saved) -> Bool { is_day_closed(saved.day.date, desk.time_for(saved.id())) }
+
+view KeptDay(saved: Saved) {
+  (id, day) = (saved.id(), saved.day)
+  standing = day.standing()
+
+  <li>
+    <button class="plain day" aria-current={id == desk.chosen} on.click={desk.choose(id)}>
+      <strong>{short_date(day.date)}</strong>
+      if desk.has_lost(day.date) {
+        <span class="badge danger">"Couldn't be read"</span>
+      } else if is_closed(saved) {
+        <span class="badge">"Closed"</span>
+      } else if standing is none {
+        <span class="badge warning">"Nothing filed"</span>
+      } else if standing == saved.draft {
+        <span class="badge success">"On file"</span>
+      } else {
+        <span class="badge warning">"Changes not filed"</span>
+      }
+      <small>"{(standing?.delivered() else 0).with_commas()} Dth on file"</small>
+      if not is_closed(saved) {
+        <small>{closes(day.date, day.as_of(desk.time_for(id)).cycle)}</small>
+      }
+    </button>
+  </li>
+}
+
+view Unstarted(date: time.Date) {
+  <li>
+    <div class="day unstarted">
+      <strong>{short_date(date)}</strong>
+      <small>"Tomorrow isn't started"</small>
+      <small>{closes(date, cycle_at(date, desk.now))}</small>
+    </div>
+  </li>
+}
+
+fn short_date(date: time.Date) -> Text {
+  "{locale.date(date, :weekday)}, {locale.date(date, :month_and_day)}"
+}
+
+fn closes(date: time.Date, cycle: Cycle) -> Text {
+  due_on = due_date(date, cycle)
+  day = if due_on == desk.now.date { "today" } else { "on {locale.date(due_on, :month_and_day)}" }
+  "{cycle.label} closes at {due_time(cycle)} {day}"
+}

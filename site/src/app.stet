@@ -16,6 +16,7 @@ import ./views/day_list { DayList }
 import ./views/deliveries { Deliveries }
 import ./views/help { Help }
 import ./views/map { FlowMap }
+import ./views/new_day
 import ./views/receipts { Receipts }
 import ./views/review { Review }
 import ./views/timeline { Closing, Timeline }
@@ -25,7 +26,7 @@ with DeviceClock = BrowserClock {}
 
 // No handler takes one of these steps, which can't be undone, unless the shipper has agreed.
 claim before desk.start_over(_, _, _) { dialog.confirm(accept: "Start over") returned true }
-claim before desk.start_day(_) { dialog.confirm(accept: "Start") returned true }
+claim before desk.start_day(start) { new_day.ask returned some(start) }
 claim before desk.advance(_, _) { dialog.confirm(accept: "Move on") returned true }
 
 type Command = undo | redo
@@ -72,6 +73,7 @@ view Page() {
       <aside><Checks/><Contracts/></aside>
     </main>
     <ProblemBar/>
+    <new_day.StartQuestion/>
     <dialog.ConfirmDialog/>
     <toasts.ToastList/>
     <tooltips.Tooltips/>

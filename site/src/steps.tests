@@ -135,3 +135,9 @@ pub fn open_with_days(count: Int) -> BrowserTab {
   tab.reload()
   tab
 }
+
+pub fn start_day(tab: BrowserTab, date: Str) {
+  tab.click("Start a day")
+  tab.type("Gas day", date)
+  tab.click("Start")
+}

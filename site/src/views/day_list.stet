@@ -7,6 +7,7 @@ import ../rules/cycle { Cycle }
 import ../rules/deadlines { cycle_at, is_day_closed }
 import ../rules/saved { Saved }
 import ./controls { due_date, due_time }
+import ./new_day
 
 pub view DayList() {
   var is_unfolded = false
@@ -43,6 +44,9 @@ pub view DayList() {
           }
         }
       </ul>
+    </div>
+    <div class="row">
+      <button on.click={await new_day.start_any()}><Icon name={icons.calendar_plus}/>"Start a day"</button>
     </div>
   </nav>
 }
@@ -84,11 +88,11 @@ view KeptDay(saved: Saved) {
 
 view Unstarted(date: time.Date) {
   <li>
-    <div class="day unstarted">
+    <button class="plain day unstarted" on.click={await new_day.go_to(date)}>
       <strong>{short_date(date)}</strong>
       <small>"Tomorrow isn't started"</small>
       <small>{closes(date, cycle_at(date, desk.now))}</small>
-    </div>
+    </button>
   </li>
 }
 

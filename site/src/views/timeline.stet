@@ -3,20 +3,18 @@ import icons { Icon }
 import locale
 import time
 import widgets/dialog
-import widgets/toasts
 import ../desk
 import ../rules/cycle { Cycle, hours_in_day }
-import ../rules/days { Start, named }
-import ../rules/deadlines {
-  cycle_at, has_closed, is_in_reach, most_days_ahead, next_date,
-}
+import ../rules/days { named }
+import ../rules/deadlines { has_closed }
 import ../trial
-import ./controls { dates_of, due_date, due_time }
+import ./controls { due_date, due_time }
+import ./new_day
 
 pub view Timeline() {
   <div class="timeline" role="group" aria-label="Cycles">
     for cycle in Cycle.all { <Stop cycle={cycle}/> }
-    <button class="plain next" on.click={await go_to_next_day()}>
+    <button class="plain next" on.click={await new_day.go_to_next()}>
       <Icon name={icons.sunrise}/>"Next day"
     </button>
   </div>
@@ -96,39 +94,5 @@ fn consequence(cycle: Cycle) -> Text {
     flowing
   } else {
     "{flowing} Your latest changes aren't filed, so the pipeline won't follow them."
-  }
-}
-
-fn go_to_next_day() {
-  desk.refresh()
-  if desk.is_erased { return }
-  date = next_date(desk.today.date, desk.now) else panic("the calendar has run out")
-  if desk.days.on(date)?.id() is some(id) {
-    desk.choose(id)
-    return
-  }
-
-  if not is_in_reach(date, desk.now) {
-    toasts.show(
-      "{locale.date(date, :full)} can't be started yet, since it's more than {most_days_ahead} days after today.",
-      kind: :warning,
-      duration: 10s,
-    )
-    return
-  }
-
-  start = Start { date, source: named(desk.shown), filing: none, dropped: desk.days.dropped() }
-  dropping = if start.dropped.is_empty() {
-    ""
-  } else {
-    " {dates_of(start.dropped)} will be dropped."
-  }
-
-  if await dialog.confirm(
-    "Start the request for {locale.date(date, :full)}, in {cycle_at(date, desk.now).label}?",
-    "Your deliveries carry over as a draft.{dropping}",
-    accept: "Start",
-  ) {
-    if desk.start_day(start) { trial.open(:write) }
   }
 }

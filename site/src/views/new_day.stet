@@ -1,0 +1,116 @@
+// The ways to start a day, and the question that each of them asks.
+import locale
+import time
+import widgets/dialog
+import widgets/toasts
+import ../desk
+import ../rules/days { Start, most_days, named }
+import ../rules/deadlines { cycle_at, has_closed, is_in_reach, most_days_ahead, next_date }
+import ../trial
+import ./controls { dates_of }
+
+// Nothing but the shipper changes what an open question names, whatever other tabs do meanwhile.
+var asked: Start? = none
+var offered = List<time.Date>()
+var answer: Start? = none
+
+// Gives what the question said when Start was pressed, or none if it was canceled.
+pub fn ask(date: time.Date) -> Start? {
+  @offered = startable_dates()
+  @asked = Start { date, source: named(desk.shown), filing: none, dropped: desk.days.dropped() }
+  await until @asked is none
+  @answer.take()
+}
+
+fn startable_dates() -> List<time.Date> {
+  last = desk.now.date.plus_days(most_days_ahead) else panic("the calendar has run out")
+  desk.now.date.through(last).filter(it => is_in_reach(it, desk.now) and desk.days.on(it) is none)
+}
+
+fn say_why_not(reason: Str) { toasts.show(reason, kind: :warning, duration: 10s) }
+
+// Shows the day if it's kept, and otherwise offers to start it.
+pub fn go_to(date: time.Date) {
+  desk.refresh()
+  if desk.is_erased { return }
+  if desk.days.on(date)?.id() is some(id) {
+    desk.choose(id)
+  } else if is_in_reach(date, desk.now) {
+    if await ask(date) is some(start) and desk.start_day(start) { trial.open(:write) }
+  } else if date > desk.now.date {
+    say_why_not(
+      "{locale.date(date, :full)} can't be started yet, since it's more than {most_days_ahead} days after today."
+    )
+  } else {
+    say_why_not("{locale.date(date, :full)} can't be started, since it has closed.")
+  }
+}
+
+pub fn go_to_next() {
+  desk.refresh()
+  await go_to(next_date(desk.today.date, desk.now) else panic("the calendar has run out"))
+}
+
+// Today comes with a warning, so it's suggested only if there's no other.
+pub fn start_any() {
+  desk.refresh()
+  dates = startable_dates()
+  date = dates.first_where(date => date > desk.now.date) else dates.first() else {
+    say_why_not("Every open day up to {most_days_ahead} days after today is already started.")
+    return
+  }
+
+  await go_to(date)
+}
+
+pub view StartQuestion() {
+  start = @asked else return
+  cycle = cycle_at(start.date, desk.now)
+  title = "Start the request for {locale.date(start.date, :full)}, in {cycle.label}?"
+
+  <dialog.AlertDialog aria-label={title} on.close={@asked = none}>
+    <form on.submit={(@answer, @asked) = (start, none)}>
+      <h2>{title}</h2>
+      <label>
+        "Gas day"
+        <select
+          value={@offered.find(start.date) else 0}
+          on.change={@asked = Start { ..start, date: @offered[value] }}
+        >
+          for position, date in @offered key position {
+            <option value="{position}">{locale.date(date, :full)}</option>
+          }
+        </select>
+      </label>
+      <label>
+        "Copy its draft from"
+        <select
+          value={start.filing else -1}
+          on.change={@asked = Start { ..start, filing: Size.of(value) }}
+        >
+          source = locale.date(start.source.id.date, :month_and_day)
+          <option value="-1">"The draft for {source}"</option>
+          for position, filing in start.source.day.filings key position {
+            <option value="{position}">
+              "No. {position + 1} for {source}: {filing.cycle.label}, {filing.request.delivered().with_commas()} Dth"
+            </option>
+          }
+        </select>
+      </label>
+      if has_closed(start.date, :evening, desk.now) {
+        <p class="alert warning" role="alert">
+          "Evening has closed for that day, and this page has no filing for it. So nothing will count as flowed, even if you filed for it elsewhere."
+        </p>
+      }
+      if not start.dropped.is_empty() {
+        <p class="alert warning" role="alert">
+          "At most {most_days} days are kept, so {dates_of(start.dropped)} will be dropped, with what was filed. Download anything that you need first."
+        </p>
+      }
+      <footer>
+        <button type="button" on.click={@asked = none}>"Cancel"</button>
+        <button class="primary">"Start"</button>
+      </footer>
+    </form>
+  </dialog.AlertDialog>
+}

@@ -3,7 +3,7 @@ import test_tabs { BrowserTab, css, open_tab, wait }
 import ./device { DeviceClock, TestClock, file_on_monday, march, set_clock, wait_until }
 import ./steps {
   current_cycle, lakeport, mend_example, move_on, notices, problems, revise, saved_days, saved_text,
-  tuesday_key,
+  start_next_day, tuesday_key,
 }
 
 with test_tabs, DeviceClock = TestClock {}
@@ -99,8 +99,9 @@ test "nothing is filed if the cycle that's shown closed while the device slept" 
   expect verdict(tab) == "Ready for the Intraday 1 cycle"
   tab.click("File this revision")
   expect filings(tab).size == 1 and verdict(tab) == "Ready for the Intraday 2 cycle"
-  expect notices(tab)
-    == ["Intraday 1 has closed, so nothing was filed. The day is now in Intraday 2. ×"]
+  expect notices(tab) == [
+    "Tuesday's Intraday 1 has closed, so nothing was filed. The gas day of Mar 2 is now in Intraday 2. ×",
+  ]
   tab.click("File this revision")
   expect filings(tab) == ["No. 2, Intraday 2 62,500", "No. 1, Timely 61,500"]
 }
@@ -113,7 +114,8 @@ test "nor if the whole day did" {
   set_clock(march(2, "19:00"))
   tab.click("File this revision")
   expect filings(tab).size == 1 and verdict(tab) == closed
-  expect notices(tab) == ["Intraday 3 has closed, so nothing was filed. This gas day is closed. ×"]
+  expect notices(tab)
+    == ["Tuesday's Intraday 3 has closed, so nothing was filed. The gas day of Mar 2 is closed. ×"]
 }
 
 test "a day that's moved ahead by hand waits there for the clock" {
@@ -135,22 +137,22 @@ test "the page says when the current cycle closes, and tells of each one that ha
   for (moment, notice, line) in [
     (
       march(1, "13:00"),
-      "Timely has closed. The day is now in Evening.",
-      "Timely has closed. Evening closes at 6 pm Central on Monday, March 1, 2027.",
+      "Tuesday's Timely has closed. The gas day of Mar 2 is now in Evening.",
+      "Tuesday's Timely has closed. Evening closes at 6 pm Central on Monday, March 1, 2027.",
     ),
     (
       march(1, "18:00"),
-      "Evening has closed. The day is now in Intraday 1.",
-      "Evening has closed. Intraday 1 closes at 10 am Central on Tuesday, March 2, 2027.",
+      "Tuesday's Evening has closed. The gas day of Mar 2 is now in Intraday 1.",
+      "Tuesday's Evening has closed. Intraday 1 closes at 10 am Central on Tuesday, March 2, 2027.",
     ),
     (
       march(2, "14:30"),
-      "Intraday 1 has closed. The day is now in Intraday 3.",
-      "Intraday 2 has closed. Intraday 3 closes at 7 pm Central on Tuesday, March 2, 2027.",
+      "Tuesday's Intraday 1 has closed. The gas day of Mar 2 is now in Intraday 3.",
+      "Tuesday's Intraday 2 has closed. Intraday 3 closes at 7 pm Central on Tuesday, March 2, 2027.",
     ),
     (
       march(2, "19:00"),
-      "Intraday 3 has closed. This gas day is closed.",
+      "Tuesday's Intraday 3 has closed. The gas day of Mar 2 is closed.",
       "Tuesday's gas day is closed. Intraday 3 closed at 7 pm Central on Tuesday, March 2, 2027, so nothing more can be filed. Choose Next day to go on.",
     ),
   ] {
@@ -159,6 +161,21 @@ test "the page says when the current cycle closes, and tells of each one that ha
     wait(15s)
     expect notices(tab) == [] and closing(tab) == line
   }
+}
+
+test "a day that isn't shown is told of too, even if it's a press that finds the time" {
+  tab = file_on_monday()
+  start_next_day(tab)
+  tab.click("Review and file")
+  set_clock(march(1, "13:00"))
+  if each(true, false) { wait(5s) } else { tab.click("File this request") }
+  expect notices(tab) == ["Tuesday's Timely has closed. The gas day of Mar 2 is now in Evening. ×"]
+  wait(15s)
+  wait_until(march(2, "19:00"))
+  expect notices(tab).sorted() == [
+    "Tuesday's Evening has closed. The gas day of Mar 2 is closed. ×",
+    "Wednesday's Timely has closed. The gas day of Mar 3 is now in Intraday 1. ×",
+  ]
 }
 
 test "a cycle that was skipped by hand isn't said to have closed" {
@@ -173,7 +190,7 @@ test "a tab that was hidden tells of a closed cycle as soon as it's shown" {
   wait_until(march(1, "13:00"))
   wait(1m)
   tab.show()
-  expect notices(tab) == ["Timely has closed. The day is now in Evening. ×"]
+  expect notices(tab) == ["Tuesday's Timely has closed. The gas day of Mar 2 is now in Evening. ×"]
 }
 
 test "a press that began before the cycle closed files nothing in the next" {
@@ -192,7 +209,7 @@ test "a press that began before the cycle closed files nothing in the next" {
   if is_by_key { tab.key_up("space") } else { tab.pointer_up() }
   expect filings(tab).size == 1
   expect notices(tab).first()
-    == "Timely has closed, so nothing was filed. The day is now in Evening. ×"
+    == "Tuesday's Timely has closed, so nothing was filed. The gas day of Mar 2 is now in Evening. ×"
   tab.press_in("File this revision", "enter")
   expect filings(tab)[0] == "No. 2, Evening 62,500"
 }

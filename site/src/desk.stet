@@ -75,7 +75,7 @@ fn shown_for(date: time.Date?) -> Saved {
 }
 
 // Setting the clock back doesn't turn this back.
-pub fn time_for(id: DayId) -> CentralTime {
+fn time_for(id: DayId) -> CentralTime {
   if @reached.get(id) is some(latest) and latest.is_after(@now) { latest } else { @now }
 }
 
@@ -118,23 +118,36 @@ task follow_the_clock {
 
   loop {
     woken = DeviceClock.now()
-    (cycle, was_closed) = (@today.cycle, @is_closed)
     read_clock()
-    if (@today.cycle, @is_closed) != (cycle, was_closed) {
-      warn("{cycle.label} has closed. {where_it_stands()}")
-    }
-
     await sleep(woken.round_down(clock_step) + clock_step - woken)
   }
 }
 
-fn read_clock() {
+// Tells of each day whose cycle has closed, unless the caller has its own words for that day.
+fn read_clock(unless: DayId? = none) {
   reading = device.central_time()
+  if reading == @now { return }
   if @now.is_after(reading) {
     @reached = Map.of(@days.kept, saved => (saved.id(), time_for(saved.id())))
   }
 
-  if reading != @now { @now = reading }
+  were_open = @days.kept.filter_map(saved => (saved.id(), try open_cycle(saved.id())))
+  @now = reading
+  for (id, cycle) in were_open {
+    if id != unless and open_cycle(id) != cycle {
+      warn("{closed_in_words(id.date, cycle)}. {where_it_stands(id)}")
+    }
+  }
+}
+
+// The cycle that a kept day is in, or none once it has closed.
+pub fn open_cycle(id: DayId) -> Cycle? {
+  if is_day_closed(id.date, time_for(id)) { return none }
+  (try @days.find(id)).day.as_of(time_for(id)).cycle
+}
+
+pub fn closed_in_words(date: time.Date, cycle: Cycle) -> Text {
+  "{locale.date(date, :weekday)}'s {cycle.label} has closed"
 }
 
 // Takes in other tabs' work, which Undo mustn't erase.
@@ -154,8 +167,9 @@ pub fn save_again() {
   @store.save()
 }
 
-fn where_it_stands() -> Text {
-  if @is_closed { "This gas day is closed." } else { "The day is now in {@today.cycle.label}." }
+fn where_it_stands(id: DayId) -> Text {
+  day = "The gas day of {locale.date(id.date, :month_and_day)}"
+  if open_cycle(id) is some(cycle) { "{day} is now in {cycle.label}." } else { "{day} is closed." }
 }
 
 fn warn(notice: Str) { toasts.show(notice, kind: :warning, duration: 10s) }
@@ -313,10 +327,11 @@ pub fn discard_changes() { _ = step_to(@today.standing() else return) }
 pub fn file(shown: Day) {
   if not @can_file { return }
   request = @draft
-  read_clock()
+  read_clock(unless: @chosen)
   filed_at = @shown_time
   if has_closed(shown.date, shown.cycle, filed_at) {
-    warn("{shown.cycle.label} has closed, so nothing was filed. {where_it_stands()}")
+    closed = closed_in_words(shown.date, shown.cycle)
+    warn("{closed}, so nothing was filed. {where_it_stands(@chosen)}")
     return
   }
 

@@ -4,7 +4,7 @@ import locale
 import time
 import ../desk
 import ../rules/cycle { Cycle }
-import ../rules/deadlines { cycle_at, is_day_closed }
+import ../rules/deadlines { cycle_at }
 import ../rules/saved { Saved }
 import ./controls { due_date, due_time }
 import ./new_day
@@ -15,7 +15,8 @@ pub view DayList() {
   kept = desk.days.kept
 
   // These are the closed days but for the latest, which would otherwise crowd out the open ones.
-  earlier = max((kept.find_where(saved => not is_closed(saved)) else kept.size) - 1, 0)
+  earlier =
+    max((kept.find_where(saved => desk.open_cycle(saved.id()) is not none) else kept.size) - 1, 0)
   listed = kept[..earlier].filter(saved => @is_unfolded or saved.id() == desk.chosen)
   tomorrow = desk.now.date.plus_days(1) else panic("the calendar has run out")
 
@@ -46,7 +47,9 @@ pub view DayList() {
       </ul>
     </div>
     <div class="row">
-      <button on.click={await new_day.start_any()}><Icon name={icons.calendar_plus}/>"Start a day"</button>
+      <button on.click={await new_day.start_any()}>
+        <Icon name={icons.calendar_plus}/>"Start a day"
+      </button>
     </div>
   </nav>
 }
@@ -58,18 +61,16 @@ fn dates_from(position: Size, tomorrow: time.Date) -> List<time.Date> {
   dates.sorted()
 }
 
-fn is_closed(saved: Saved) -> Bool { is_day_closed(saved.day.date, desk.time_for(saved.id())) }
-
 view KeptDay(saved: Saved) {
   (id, day) = (saved.id(), saved.day)
-  standing = day.standing()
+  (standing, open_cycle) = (day.standing(), desk.open_cycle(id))
 
   <li>
     <button class="plain day" aria-current={id == desk.chosen} on.click={desk.choose(id)}>
       <strong>{short_date(day.date)}</strong>
       if desk.has_lost(day.date) {
         <span class="badge danger">"Couldn't be read"</span>
-      } else if is_closed(saved) {
+      } else if open_cycle is none {
         <span class="badge">"Closed"</span>
       } else if standing is none {
         <span class="badge warning">"Nothing filed"</span>
@@ -79,9 +80,7 @@ view KeptDay(saved: Saved) {
         <span class="badge warning">"Changes not filed"</span>
       }
       <small>"{(standing?.delivered() else 0).with_commas()} Dth on file"</small>
-      if not is_closed(saved) {
-        <small>{closes(day.date, day.as_of(desk.time_for(id)).cycle)}</small>
-      }
+      if open_cycle is some(cycle) { <small>{closes(day.date, cycle)}</small> }
     </button>
   </li>
 }

@@ -32,7 +32,7 @@ pub view Closing() {
         " {now.label} closed at {due_in_words(date, now)}, so nothing more can be filed. Choose Next day to go on."
       } else {
         if previous is some(cycle) and has_closed(date, cycle, desk.shown_time) {
-          "{cycle.label} has closed. "
+          "{desk.closed_in_words(date, cycle)}. "
         }
         <strong>"{now.label} closes at {due_in_words(date, now)}."</strong>
       }

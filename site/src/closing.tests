@@ -74,7 +74,7 @@ test "a closed day's draft isn't said to pass, or to be worth filing" {
   expect tab.is_visible(encouragement)
   wait_until(march(2, "19:00"))
   expect tab.count(encouragement) == 0 and not tab.is_visible("Review it for filing")
-  expect tab.is_visible("This gas day is closed. Choose Next day to file this draft.")
+  expect tab.is_visible("This gas day is closed. To file this draft, start another day from it.")
 }
 
 test "a revision that waits past its cycle has to cover what has flowed by the next" {

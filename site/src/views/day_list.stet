@@ -1,11 +1,14 @@
 // The gas days that the desk keeps, in date order. Choosing one shows it.
+import browser
 import icons { Icon }
 import locale
 import time
+import widgets/toasts
 import ../desk
 import ../rules/cycle { Cycle }
 import ../rules/deadlines { cycle_at }
 import ../rules/saved { Saved }
+import ../rules/sheet
 import ./controls { due_date, due_time }
 import ./new_day
 
@@ -50,8 +53,22 @@ pub view DayList() {
       <button on.click={await new_day.start_any()}>
         <Icon name={icons.calendar_plus}/>"Start a day"
       </button>
+      <button disabled={kept.all(saved => saved.day.filings.is_empty())} on.click={download_all()}>
+        <Icon name={icons.download}/>"Download all days"
+      </button>
     </div>
   </nav>
+}
+
+fn download_all() {
+  desk.refresh()
+  Files.download(File([sheet.text_of_all(desk.days)], "gas-requests-{desk.now.date}.csv"))
+  for saved in desk.days.kept {
+    if desk.has_lost(saved.day.date) {
+      left_out = "{locale.date(saved.day.date, :full)} couldn't be read, so it's left out."
+      toasts.show(left_out, kind: :warning, duration: 10s)
+    }
+  }
 }
 
 // Tomorrow is listed whether or not it's kept.

@@ -108,8 +108,13 @@ test "a day that can't be read is marked, and warned of only while it's shown" {
   tab.store(:unsent, "day/2027-03-03", "damaged")
   expect tab.texts(css(".day .badge")) == ["On file", "Couldn't be read"]
   expect tab.count(css(".alert")) == 0
+  tab.click("Download all days")
+  expect tab.has_text(css(".toast"), "March 3, 2027 couldn't be read, so it's left out.")
   choose(tab, "Mar 3")
   expect tab.has_text(css(".alert"), "Your saved work couldn't be read")
+  wait_until(march(3, "19:00"))
+  tab.click("Review and file")
+  expect tab.texts(css(".outcome")) == ["There's no telling what was filed."]
 }
 
 test "starting a day with the clock set back gives another day none of its gas back" {

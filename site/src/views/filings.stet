@@ -33,7 +33,7 @@ view Entry(number: Int, filing: Filing, is_standing: Bool) {
       </small>
     </div>
     <span class="badge" class.success={is_standing}>
-      if is_standing { "Stands" } else { "Replaced" }
+      if not is_standing { "Replaced" } else if desk.is_closed { "Stood" } else { "Stands" }
     </span>
     <button class="small" aria-label="Download no. {number}" on.click={download()}>
       <Icon name={icons.download}/>"CSV"

@@ -26,3 +26,4 @@
 }
 
 .taken { font-weight: 600 }
+.outcome { font-weight: 600 }

@@ -28,7 +28,8 @@ view Verdict() {
     <div role="status">
       if desk.is_closed {
         <h2>"This gas day is closed"</h2>
-        <p>"Nothing more can be filed for it. Choose Next day to carry your draft over."</p>
+        <p class="outcome">{what_stood()}</p>
+        <p>"Nothing more can be filed for it. Choose Next day to go on."</p>
       } else if problem_count > 0 {
         <h2>"Mend {problem_count.with_noun("problem", "problems")} before you file"</h2>
         <p><a href="#checks">"See what's wrong"</a></p>
@@ -60,6 +61,12 @@ view Verdict() {
       </div>
     }
   </div>
+}
+
+fn what_stood() -> Text {
+  if desk.has_lost(desk.today.date) { return "There's no telling what was filed." }
+  filing = desk.today.filings.last() else return "Nothing was filed."
+  "No. {desk.today.filings.size} stood, at {filing.request.delivered().with_commas()} Dth. It was filed in {filing.cycle.label}."
 }
 
 view FileButton(day: Day) {

@@ -127,7 +127,8 @@ pub fn lakeport_on(tab: BrowserTab, date: Str) -> Text {
 pub fn open_with_days(count: Int) -> BrowserTab {
   tab = open_tab("/")
   for serial in 0..count {
-    var day = saved.started(DayId { date: march(2 + serial), serial }, monday_morning, sound_request())
+    var day =
+      saved.started(DayId { date: march(2 + serial), serial }, monday_morning, sound_request())
     expect day.file(copy day.day, sound_request(), monday_morning)
     tab.store(:unsent, "day/{day.day.date}", json.encode(day), is_heard: false)
   }

@@ -33,7 +33,9 @@ pub view Checks() {
     <div class="stack problems" aria-live="polite">
       for problem in desk.open_problems key subject(problem) { <ProblemCard problem={problem}/> }
       if desk.is_closed {
-        <p class="closed">"This gas day is closed. To file this draft, start another day from it."</p>
+        <p class="closed">
+          "This gas day is closed. To file this draft, start another day from it."
+        </p>
       } else if desk.open_problems.is_empty() {
         <p class="clear good"><Icon name={icons.circle_check}/>"Every check passes."</p>
         if desk.can_file and trial.step != :file {

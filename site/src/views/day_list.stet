@@ -83,7 +83,11 @@ view KeptDay(saved: Saved) {
   (standing, open_cycle) = (day.standing(), desk.open_cycle(id))
 
   <li>
-    <button class="plain day" aria-current={id == desk.chosen} on.click={desk.choose(id)}>
+    <button
+      class="plain day"
+      aria-current={id == desk.chosen}
+      on.click={await new_day.go_to(id.date)}
+    >
       <strong>{short_date(day.date)}</strong>
       if desk.has_lost(day.date) {
         <span class="badge danger">"Couldn't be read"</span>

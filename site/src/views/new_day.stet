@@ -1,4 +1,5 @@
-// The ways to start a day, and the question that each of them asks.
+// Going to another day, and the question that's asked if it has to be started.
+import browser
 import locale
 import time
 import widgets/dialog
@@ -31,6 +32,12 @@ fn say_why_not(reason: Str) { toasts.show(reason, kind: :warning, duration: 10s)
 
 // Shows the day if it's kept, and otherwise offers to start it.
 pub fn go_to(date: time.Date) {
+  // A tap on a phone may leave the focus in a field, whose entry belongs to the day being left.
+  if document.active_element?.as<HTMLInputElement>() is some(field) {
+    field.blur()
+    await next_draw()
+  }
+
   desk.refresh()
   if desk.is_erased { return }
   if desk.days.on(date)?.id() is some(id) {

@@ -4,7 +4,7 @@ import time
 import widgets/dialog
 import ../desk
 import ../rules/days { Named, most_days }
-import ../rules/deadlines { first_date }
+import ../rules/deadlines { first_date, most_days_ahead }
 import ../rules/example
 import ../rules/request { Request }
 import ../trial
@@ -46,11 +46,17 @@ pub view Help(on.close) {
       <Topic title="Revisions">
         "When a cycle closes, the day moves to the next, and your draft is kept. To move ahead sooner, choose a later cycle at the top of the page. Gas flows evenly, and a revision can't go below what has gone."
       </Topic>
+      <Topic title="Several days">
+        "Each gas day has its own draft, cycle, filings and Undo, so you can file for tomorrow and still revise today. Choose a day in the list to show it. Each tab keeps its own choice."
+      </Topic>
+      <Topic title="Starting a day">
+        "You can start any day that hasn't closed, up to {most_days_ahead} days after today, from a copy of the shown day's draft or of one of its filings. If its Evening has closed, nothing counts as flowed, since this page knows only the filings that it keeps. Next day shows the earliest later day that hasn't closed, or offers to start it."
+      </Topic>
       <Topic title="A closed day">
-        "Once Intraday 3 closes, nothing more can be filed for that day, but you can still download its filings. Next day carries your draft to the earliest later day that hasn't closed."
+        "Once Intraday 3 closes, nothing more can be filed for that day, and its review says which filing stood. Download all days gives each day's latest filing in one CSV. At most {most_days} days are kept, so starting another drops the earliest."
       </Topic>
       <Topic title="Starting over">
-        "Your work is saved in this browser, and nowhere else. Starting over erases it and opens tomorrow, or from 6 pm the day after."
+        "Your work is saved in this browser, and nowhere else. Starting over opens tomorrow, or from 6 pm the day after. It erases that day and all later ones, and keeps the earlier ones."
       </Topic>
       <div class="row">
         <button on.click={await start_over(Request())}>"Start with an empty form"</button>

@@ -21,6 +21,14 @@ test "the help gives each cycle's due time, and says that it's Central" {
   expect help.contains("All times are US Central")
 }
 
+test "the help gives the limits on days, and what starting over keeps" {
+  tab = open_tab("/")
+  tab.click("How it works")
+  for words in ["up to 7 days after today", "At most 40 days are kept", "keeps the earlier ones"] {
+    expect tab.has_text(css("dialog"), words)
+  }
+}
+
 test "starting over asks first, and then erases the day" {
   tab = open_filed()
   move_on(tab, "Intraday 1")

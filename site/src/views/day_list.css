@@ -1,24 +1,30 @@
-.days { display: flex; flex-wrap: wrap; align-items: end; gap: 0.5rem }
-.lists { display: grid; flex: 1 1 20rem; gap: 0.5rem; min-width: 0 }
+.days { display: grid; gap: 0.375rem }
+
+.bar {
+  display: flex;
+  flex-wrap: wrap;
+  align-items: center;
+
+  h2 { margin-inline-end: 0.5rem; font-size: 0.95rem }
+  h2 small { font-weight: 400 }
+}
 
 /* A day's size doesn't follow its words, which can change as a press enters a half-typed quantity. */
 ul {
   display: grid;
   grid-template-columns: repeat(auto-fill, minmax(min(17rem, 100%), 1fr));
-  gap: 0.5rem;
+  gap: 0.375rem;
   margin: 0;
   padding: 0;
   list-style: none;
 }
 
 li { display: grid; margin: 0 }
-.earlier { max-height: 11.5rem; overflow-y: auto }
 
-.fold {
-  justify-self: start;
+/* Part of a row shows, as a sign that it scrolls. */
+.earlier { max-height: 13rem; overflow-y: auto; border-bottom: 1px solid var(--border) }
 
-  &[aria-expanded=true] :global(svg) { rotate: 180deg }
-}
+.fold[aria-expanded=true] :global(svg) { rotate: 180deg }
 
 .day {
   display: grid;

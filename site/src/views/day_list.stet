@@ -24,7 +24,18 @@ pub view DayList() {
   tomorrow = desk.now.date.plus_days(1) else panic("the calendar has run out")
 
   <nav class="days" aria-label="Gas days">
-    <div class="lists">
+    <div class="bar">
+      <h2>"Gas days " <small class="muted">"in Central time"</small></h2>
+      <button class="ghost small" on.click={await new_day.start_any()}>
+        <Icon name={icons.calendar_plus}/>"Start a day"
+      </button>
+      <button
+        class="ghost small"
+        disabled={kept.all(saved => saved.day.filings.is_empty())}
+        on.click={download_all()}
+      >
+        <Icon name={icons.download}/>"Download all days"
+      </button>
       if earlier > 0 {
         <button
           class="ghost small fold"
@@ -34,29 +45,21 @@ pub view DayList() {
           <Icon name={icons.chevron_down}/>{earlier.with_noun("earlier day", "earlier days")}
         </button>
       }
-      if not listed.is_empty() {
-        <ul class="earlier">
-          for saved in listed key saved.id() { <KeptDay saved={saved}/> }
-        </ul>
-      }
-      <ul>
-        for date in dates_from(earlier, tomorrow) key "{date}" {
-          if desk.days.on(date) is some(saved) {
-            <KeptDay saved={saved}/>
-          } else {
-            <Unstarted date={date}/>
-          }
-        }
+    </div>
+    if not listed.is_empty() {
+      <ul class="earlier">
+        for saved in listed key saved.id() { <KeptDay saved={saved}/> }
       </ul>
-    </div>
-    <div class="row">
-      <button on.click={await new_day.start_any()}>
-        <Icon name={icons.calendar_plus}/>"Start a day"
-      </button>
-      <button disabled={kept.all(saved => saved.day.filings.is_empty())} on.click={download_all()}>
-        <Icon name={icons.download}/>"Download all days"
-      </button>
-    </div>
+    }
+    <ul>
+      for date in dates_from(earlier, tomorrow) key "{date}" {
+        if desk.days.on(date) is some(saved) {
+          <KeptDay saved={saved}/>
+        } else {
+          <Unstarted date={date}/>
+        }
+      }
+    </ul>
   </nav>
 }
 

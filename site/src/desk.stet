@@ -68,6 +68,8 @@ pub fn has_lost(date: time.Date) -> Bool { @store.is_lost(date) }
 // Storage is full or refused, so the latest changes are only in this page.
 pub live is_unsaved = @store.is_unsaved()
 
+pub fn has_unsaved(date: time.Date) -> Bool { @store.has_unsaved(date) }
+
 // The day on that date, or else the one that a new tab would show.
 fn shown_for(date: time.Date?) -> Saved {
   if date is some(wanted) and @store.days.on(wanted) is some(saved) { return saved }

@@ -43,6 +43,8 @@ pub fn Shelf.new(now: CentralTime) -> Shelf {
 
 pub fn Shelf.is_unsaved(self) -> Bool { not @unsaved.is_empty() }
 
+pub fn Shelf.has_unsaved(self, date: time.Date) -> Bool { @unsaved.has(date) }
+
 pub fn Shelf.is_first_visit(self, date: time.Date) -> Bool {
   @stand_in == date and @is_stand_in_example
 }

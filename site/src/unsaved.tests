@@ -6,7 +6,8 @@ import ./rules/helpers { monday_morning }
 import ./rules/request { max_deliveries }
 import ./rules/saved { Saved }
 import ./steps {
-  fairview, fill, lakeport, move_on, open_filed, open_saved, saved_days, saved_text, tuesday_key,
+  choose, fairview, fill, lakeport, listed, move_on, open_filed, open_saved, saved_days, saved_text,
+  start_next_day, tuesday_key,
 }
 
 with test_tabs
@@ -63,6 +64,16 @@ test "work that couldn't be saved never replaces what another tab has saved sinc
   newer = saved_text(other)
   tab.click("Try saving again")
   expect saved_text(tab) == newer and is_warned(tab) and asks_before_leaving(tab)
+}
+
+test "the list says which day isn't saved, and another day's filing is still shown as safe" {
+  tab = open_filed()
+  tab.set_storage_full(true)
+  start_next_day(tab)
+  choose(tab, "Mar 2")
+  tab.click("Review and file")
+  expect listed(tab).map(day => day.contains("Not saved")) == [false, true] and is_warned(tab)
+  expect tab.texts(css(".verdict h2")) == ["This request is on file"]
 }
 
 const new_quantity = "Quantity to deliver, in Dth"

@@ -103,7 +103,10 @@ view KeptDay(saved: Saved) {
       } else {
         <span class="badge warning">"Changes not filed"</span>
       }
-      <small>"{(standing?.delivered() else 0).with_commas()} Dth on file"</small>
+      <small>
+        "{(standing?.delivered() else 0).with_commas()} Dth on file"
+        if desk.has_unsaved(day.date) { <span class="bad">" · Not saved"</span> }
+      </small>
       if open_cycle is some(cycle) { <small>{closes(day.date, cycle)}</small> }
     </button>
   </li>

@@ -21,7 +21,8 @@ view Verdict() {
   (request, cycle) = (desk.draft, desk.today.cycle)
   problem_count = desk.open_problems.size
   is_revision = not desk.today.filings.is_empty()
-  is_safe = desk.is_filed and not desk.is_unsaved
+  is_unsaved = desk.has_unsaved(desk.today.date)
+  is_safe = desk.is_filed and not is_unsaved
   is_refused = problem_count > 0 or desk.is_closed and not desk.is_filed
 
   <div class="verdict" class.is-filed={is_safe} class.is-refused={is_refused}>
@@ -38,7 +39,7 @@ view Verdict() {
         <p>"Add a delivery to begin."</p>
       } else {
         <h2>
-          if desk.is_filed and desk.is_unsaved {
+          if desk.is_filed and is_unsaved {
             "This request is filed, but your latest work isn't saved"
           } else if desk.is_filed {
             "This request is on file"

@@ -58,8 +58,15 @@ pub fn Shelf.is_lost(self, date: time.Date) -> Bool {
 // least one day.
 pub fn Shelf.catch_up(edit self, now: CentralTime) -> List<time.Date> {
   stored = Storage.keys(:unsent).filter_map(name => time.Date.parse(try name.strip_prefix(prefix)))
-  var changed = @follow_earlier_release(is_superseded: not stored.is_empty())
-  for date in stored + @texts.keys().filter(date => not stored.has(date)) {
+  var changed = @texts.keys().filter(date => not stored.has(date))
+  for erased in changed {
+    _ = @texts.swap_remove(erased)
+    @settle(erased)
+    @days.forget(erased)
+  }
+
+  changed += @follow_earlier_release(is_superseded: not stored.is_empty())
+  for date in stored {
     if @take_in(date, now) { changed.push(date) }
   }
 
@@ -97,13 +104,7 @@ fn Shelf.follow_earlier_release(edit self, is_superseded: Bool = false) -> List<
 
 // Returns true if the day has changed.
 fn Shelf.take_in(edit self, date: time.Date, now: CentralTime) -> Bool {
-  text = Storage.get(:unsent, key(date)) else {
-    _ = @texts.swap_remove(date)
-    @settle(date)
-    @days.forget(date)
-    return true
-  }
-
+  text = Storage.get(:unsent, key(date)) else return false
   if text == @texts.get(date) { return false }
   if json.try_decode<Saved>(text) is some(theirs) and theirs.day.date == date {
     // Work that couldn't be saved stays here to be downloaded, unless its day has been erased.

@@ -82,6 +82,20 @@ test "an earlier release's desk is followed until the first save, and then kept 
   expect contents(open()) == [(2, 18_000)] and Storage.get(:unsent, "desk") == json.encode(earlier)
 }
 
+test "if every stored day goes, an open tab sees what a new one would" {
+  if each(false, true) {
+    expect Storage.set(:unsent, "desk", json.encode(Saved(monday_morning, sound_request())))
+  }
+
+  var shelf = open()
+  set_lakeport(edit shelf, 2, 5)
+  start(edit shelf, 3)
+  _ = shelf.catch_up(monday_morning)
+  for day in [2, 3] { expect Storage.set(:unsent, key(march(day)), none) }
+  _ = shelf.catch_up(monday_morning)
+  expect contents(shelf) == contents(open()) and not shelf.is_lost(march(2))
+}
+
 test "a day that can't be read costs no other, and is left alone until it's changed" {
   var shelf = open()
   set_lakeport(edit shelf, 2, 5)

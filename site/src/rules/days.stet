@@ -17,14 +17,26 @@ pub type Days { pub readonly kept: List<Saved> = [] }
     every earlier in 0..later { @kept[earlier].day.date < @kept[later].day.date }
   }
 
+  // Nothing else erases a day.
+  claim every method except [start, start_over, forget] {
+    every saved in old @kept { @on(saved.day.date) is not none }
+  }
+
 pub fn Days.new() -> Days { Days {} }
 
 pub fn Days.on(self, date: time.Date) -> read Saved? {
+  claim (result is none) == every saved in @kept { saved.day.date != date }
+  claim every saved in @kept { saved.day.date != date or result == saved }
+
   @kept.first_where(saved => saved.day.date == date)
 }
 
 // Gives none if that day has been erased, even if its date has been started again.
-pub fn Days.find(self, id: DayId) -> read Saved? { @kept.first_where(saved => saved.id() == id) }
+pub fn Days.find(self, id: DayId) -> read Saved? {
+  claim result == if @on(id.date)?.serial == id.serial { @on(id.date) } else { none }
+
+  @kept.first_where(saved => saved.id() == id)
+}
 
 // The day that a new tab shows.
 pub fn Days.opening(self, now: CentralTime) -> read Saved? {
@@ -76,7 +88,12 @@ pub fn Days.forget(edit self, erased: time.Date) {
 // A day as it was when a question named it. Its draft isn't part of that.
 pub data Named { id: DayId, day: Day }
 
-pub fn named(saved: Saved) -> Named { Named { id: saved.id(), day: saved.day } }
+pub fn named(saved: Saved) -> Named {
+  claim result.id == DayId { date: saved.day.date, serial: saved.serial }
+    and result.day == saved.day
+
+  Named { id: saved.id(), day: saved.day }
+}
 
 // `changed` means that another tab has been at a day that the step copies or erases.
 pub type Refusal = already_started | wrong_date | source_erased | changed
@@ -89,7 +106,12 @@ pub data Start { date: time.Date, source: Named, filing: Size?, dropped: List<Na
 fn excess(days: [Saved]) -> Size { max(days.size - (most_days - 1), 0) }
 
 // The days that starting one would drop.
-pub fn Days.dropped(self) -> List<Named> { @kept[..excess(@kept)].map(named) }
+pub fn Days.dropped(self) -> List<Named> {
+  claim result.size == max(@kept.size - 39, 0)
+  claim every i, day in result { day == named(@kept[i]) }
+
+  @kept[..excess(@kept)].map(named)
+}
 
 fn Days.count_before(self, date: time.Date) -> Size {
   claim result == @kept.count(saved => saved.day.date < date)

@@ -15,16 +15,16 @@ It's a web page with no server, written in Stet. Stet's pages are experimental, 
 2. **Trial cutback.** Press a figure on the map, and drag that stretch's limit down. The gas that would be lost is striped in red, all along its route. No quantity changes unless you apply the cut, but a priority that you change there is changed in the request.
 3. **Review and file.** File the balanced request, and download it as CSV.
 
-As each cycle closes, the day moves on. Gas starts to flow, and your revisions have to respect it. To move ahead sooner, choose a later cycle at the top. Undo and Redo cover the draft, but not filing or the passing of time. The **?** button explains the terms, and can start over.
+As each cycle closes, the day moves on. Gas starts to flow, and your revisions have to respect it. To move ahead sooner, choose a later cycle at the top. **Next day** goes on to tomorrow, and today stays in the list to be revised. Undo and Redo cover the shown day's draft, but not filing, starting a day or the passing of time. The **?** button explains the terms, and can start over.
 
 ## Several days
 
 The desk keeps up to 40 gas days, each with its own draft, cycle and filings. Every rule on this page applies to each day by itself.
 
 - **The list** gives them in date order, with what's on file and when the cycle closes. It says if tomorrow isn't started. Of the closed days, it folds away all but the latest and the one shown.
-- **Choosing a day** shows it, at the same step of the form and with a fresh trial. Each day keeps its own Undo and Redo until the page is reloaded. A half-typed quantity is entered on the day that you're leaving.
+- **Choosing a day** shows it, at the same step of the form and with a fresh trial. Each day keeps its own Undo and Redo until the page is reloaded, or another tab changes that day. A half-typed quantity is entered on the day that you're leaving.
 - **Each tab keeps its own choice,** even when it's reloaded. A new tab shows the earliest open day, or else the latest.
-- **You can start any day that isn't kept and hasn't closed,** up to seven days after today. It begins in the clock's cycle with nothing filed. Its draft is a copy of the shown day's draft, or of one of that day's filings.
+- **You can start any day that isn't kept and hasn't closed,** up to seven days after today. It begins in the clock's cycle with nothing filed. Its draft is a copy of the shown day's draft, or of one of that day's filings. If another tab has started that date meanwhile, nothing is replaced.
 - **The page knows only the filings that it keeps.** On a day that's started after its Evening has closed, nothing counts as flowed, even if you filed for it in another browser or before it was erased. The question warns of that.
 - **Next day** goes to the earliest day after the one shown that hasn't closed. It shows that day if it's kept, and otherwise offers to start it, or says that it's too far ahead.
 - **Starting over** erases the day that it opens and all later ones, and keeps the earlier ones.
@@ -51,7 +51,7 @@ Due times, "today" and "tomorrow" are in US Central time, with its daylight savi
 - **Starting over and a first visit** open tomorrow, or from 6 pm the day after, in the cycle that the clock gives it. Only the clock counts here, so starting over can reopen a day that was moved ahead by hand.
 - **If time overtakes an open question,** so that the date that it named has closed or is no longer the one that starting over opens, nothing is done, and the page says so.
 
-**The page trusts the device's clock,** since it has no other. If that's slow or set back, you can file in a cycle that has really closed. An open page doesn't go back with it, so reload once you've corrected a clock that ran ahead. A page that's opened afresh does go back, but never to a cycle before the day's last filing, one that you chose, or the one that Next day or starting over began it in.
+**The page trusts the device's clock,** since it has no other. If that's slow or set back, you can file in a cycle that has really closed. An open page doesn't take any of its days back with it, even when you start another, so reload once you've corrected a clock that ran ahead. A page that's opened afresh does go back, but never to a cycle before the day's last filing, one that you chose, or the one that it was started in.
 
 ## The rules, and what's proved
 
@@ -62,37 +62,45 @@ These are proved for every input, by the claims in site/src/rules.
 - **A revision never goes below what has flowed,** whether it lowers a delivery or leaves it out, and whether the clock moved the day on or you did. Gas that has moved keeps its route and its contract. (day.stet, saved.stet)
 - **Nothing is filed in a cycle that has closed, or in one that wasn't shown,** going by the time and the shown day that filing is given. There's no other way to add a filing. (saved.stet)
 - **A day is in its first cycle that's still open, or in a later one that was chosen or filed in.** Working that out changes no filing. A later time never reopens a cycle, and a day is closed just when all five are. (deadlines.stet, day.stet)
-- **Next day starts a day that hasn't closed, and skips none that's open.** It keeps the draft. (deadlines.stet, saved.stet)
-- **A new desk opens tomorrow, or from 6 pm the day after,** so the clock has locked in no gas for its day. (deadlines.stet, saved.stet)
+- **Next day's date hasn't closed, and skips none that's open.** (deadlines.stet)
+- **A first visit and starting over open tomorrow, or from 6 pm the day after,** so the clock has locked in no gas for that day. (deadlines.stet, saved.stet, days.stet)
+- **A day can be started just if it isn't kept, hasn't closed and is at most seven days after today,** so long as the question still holds. It begins in the clock's cycle with nothing filed, and with the draft or the filing that was chosen. (days.stet, deadlines.stet)
+- **Work on one day never changes another.** No change to a day alters its date, and putting it back among the days leaves every other as it was. (saved.stet, days.stet)
+- **A day is erased only by starting over or by the 40-day limit, and only if it's among those named,** with the cycle and filings that it has now. Starting over leaves no later day. Both steps keep every other day as it was, drop the earliest only for a 41st, and leave at most 40. The one other way that a day leaves a tab is by following what's stored, which is only tested. (days.stet)
+- **The days are in date order, with no date twice.** The one picked for a new tab is the earliest that's open, or else the latest. (days.stet)
 - **What has flowed follows from what was filed and when,** through any number of revisions: each spreads what's left of a delivery evenly over what's left of the day, rounded up to a whole unit. Filing doesn't change it, and moving to a later cycle never lessens it. (day.stet, cycle.stet)
 - **While its cycle is open, every request that keeps those rules is accepted,** even one that's right at a limit. The list of problems has just the rules that a request breaks, so on an open day it's empty just when filing would succeed. (day.stet, saved.stet, problems.stet)
 - **A mend ends its problem, and changes only the one delivery or receipt.** It does nothing if a full request has no room to bring a delivery back, or if no one move would end an overload. If any move would, the smallest is offered, and it overloads no other contract. A mend can leave a new problem, as when a raised delivery needs more put in. (problems.stet)
 - **A new delivery never overwrites another, or takes the id of one that's on file for the day,** whatever was saved in the browser. (saved.stet)
-- **Of the changes to a saved desk, only starting a later day clears a filing.** Starting over replaces the whole desk, as the example does if it can't be read, and that claim doesn't cover those. (saved.stet)
-- **Filing, moving on and starting a day act only on the day that they're told was shown,** with the same cycle and filings, and filing only on the same draft. For moving on and starting a day, it doesn't matter if the clock has closed a cycle since. Otherwise they change nothing. (saved.stet)
+- **No change to a day clears a filing.** That doesn't cover erasing the whole day, or the example taking its place if it can't be read. (saved.stet)
+- **Filing, moving on and starting a day act only on the day that they're told was shown,** with the same cycle and filings, and filing only on the same draft. For moving on and starting a day, it doesn't matter if the clock has closed a cycle since. Otherwise they change nothing. (saved.stet, days.stet)
 - **On a restricted stretch, lower priorities are cut first.** No delivery loses a unit while a lower one on that stretch has gas yet to flow. Equal priorities lose the same share of what has yet to flow, but for rounding each cut to a whole unit. (cutback.stet)
 - **Deliveries that don't use the stretch are untouched.** (cutback.stet)
 - **A cut takes no more than it has to, and never takes gas that has flowed.** It meets the limit unless more than that has flowed. The result balances, and can be filed if the request could. (cutback.stet)
 - **The flows add up.** All the gas that reaches a station leaves it. (request.stet, network.stet)
 
-It's also proved that the page has asked that step's own question, and been told yes, before it moves to a later cycle, starts a day or starts over. That proof relies on Stet's experimental model of a page. (app.stet)
+It's also proved that the page has asked that step's own question, and been told yes, before it moves to a later cycle, starts a day or starts over. For starting a day, the proof is that it starts just what the question returned, and it's only tested that the question returns nothing unless Start is pressed. That proof relies on Stet's experimental model of a page. (app.stet)
 
-These are checked at run time, each time that a saved desk is read: every filing balances, fits its contracts and starts from what had flowed under the one before, and no request has an id twice.
+These are checked at run time, each time that a saved day is read: every filing balances, fits its contracts and starts from what had flowed under the one before, and no request has an id twice.
 
 These are only tested:
 
 - The facts that the rules are stated in: the contracts' limits, the cycles' hours and due times, and the stretches and fuel rate of each of the 15 routes. They're compared with figures worked out by hand, as are the totals for each stretch. What has flowed is also compared with an hourly meter on every delivery, as deliveries are added, removed and put back.
 - That each control hands the rules the right delivery, day, draft and time. The proofs stop where desk.stet calls them.
+- That a question's words name the days that the rules are told it named, and that it warns once Evening has closed.
+- The list, each tab's choice, each day's Undo, and what becomes of an entry or a question when the day is left or erased.
 - Reading the clock: Central time from another zone and as daylight saving begins and ends, a device that sleeps, a hidden tab, and a clock that's set back.
 - That the clock saves nothing, and so leaves the draft and the filings as they were.
 - Which delivery bears the odd unit of a cut.
-- What each problem says, and each filing's CSV.
-- Saving: that a desk reads back as it was written, two tabs at once, a tab that has missed another's change, storage that's full, a desk that can't be read, and one that an earlier release saved.
+- What each problem says, which filing is said to have stood, and the CSVs.
+- Saving: that a day reads back as it was written, that a change writes no other day, two tabs at once, a tab that has missed another's change, storage that's full, a day that can't be read, and one that an earlier release saved.
 - The rest of the page: its figures, the map and the bars, typing, undo, the keyboard, the question before it's left, the download and the layout.
 
 That a filing outlasts a killed browser was tried by hand, in Chromium. The tests only check which storage area it's in.
 
-Not prevented: a browser has no lock on its storage, so if two tabs save within a few milliseconds, one's change can be lost.
+Speed was measured by hand, in Chromium. With 40 days of 100 deliveries, each filed five times, a key takes about 10 ms to show, an entry 15 to 70 ms and a change of day 50 to 90 ms. That desk fills a little over half of the browser's storage.
+
+Not prevented: a browser has no lock on its storage, so if two tabs save the same day within a few milliseconds, one's change can be lost. If they each start a day in that time, there can be 41 until the next is started.
 
 ## The other rules
 
@@ -106,21 +114,22 @@ Not prevented: a browser has no lock on its storage, so if two tabs save within 
 - A trial restricts one stretch at a time, and its limit is for the whole day. Applying it balances every source.
 - A priority that's changed in a trial changes the request at once, and the page says so.
 - A quantity is at most 999,999, and a request has at most 100 deliveries.
-- If storage is full, the page goes on, under a warning that stays until the work is saved, and it asks before it's closed. Once there's room, the next change or the warning's button saves everything. But if another tab has saved meanwhile, that tab's desk stands, and this one's filings can only be downloaded.
+- If storage is full, the page goes on, under a warning that stays until the work is saved, and it asks before it's closed. The list marks each day that isn't saved. Once there's room, the next change or the warning's button saves everything. But if another tab has saved that day meanwhile, that tab's work stands, and this one's filings can only be downloaded. If it has erased the day, they go too.
 - The page also asks before it's closed with a quantity or a new delivery half entered. A phone's browser may not ask.
-- If the saved desk can't be read, or fails the checks above, the page says so and opens the example. The next change copies the old text to the storage key "desk.unread". A desk whose only fault is a next id that's too low is repaired instead.
-- If another tab has changed the day since this one showed it or asked its question, this one doesn't file, move on, start a day or start over. If either the day or the draft has changed unseen, it doesn't file, mend, cut, remove, discard, undo or redo. It says so, and shows what's new. An entry in a field joins the other tab's changes.
-- The clock applies to work that earlier releases saved, and the saved layout is the same as theirs.
-- The desk is kept in Stet's `:unsent` storage, which outlasts a killed browser. One that an earlier release kept in `:local` is read until the first save, and never changed. So that release, after a rollback or in a tab that's still open, doesn't share later work.
+- If a saved day can't be read, or fails the checks above, the page says so and gives that day the example, with nothing filed. The other days are unharmed. The next change to that day copies the old text to a storage key such as "day/2027-03-02.unread". A day whose only fault is a next id that's too low is repaired instead.
+- If another tab has changed the day since this one showed it or asked its question, this one doesn't file, move on or start a day from it. If either the day or the draft has changed unseen, it doesn't file, mend, cut, remove, discard, undo or redo. It says so, and shows what's new. An entry in a field joins the other tab's changes, and a new day copies the draft as it then is.
+- Each day is kept under its own key in Stet's `:unsent` storage, which outlasts a killed browser.
+- The desk that an earlier release saved opens as one kept day. It's read until the first save, and never changed, even if it can't be read. So that release, after a rollback or in a tab that's still open, doesn't share later work.
 
 ## The code
 
-site/src/rules has the rules, with no vars or views. rules/saved.stet is what's saved, and desk.stet keeps it in the browser. device.stet reads the clock, through a port that a test can set. trial.stet has the trial's state, and views/ draws them.
+site/src/rules has the rules, with no vars or views. rules/saved.stet is what's saved for one day, and rules/days.stet has the days together. shelf.stet keeps them in the browser, and desk.stet has the one that a tab shows. device.stet reads the clock, through a port that a test can set. trial.stet has the trial's state, and views/ draws them.
 
-A saved filing is checked against today's fuel rates and contract limits. So changing a rate or lowering a limit can make a saved desk unreadable, unless the release converts it.
+A saved filing is checked against today's fuel rates and contract limits. So changing a rate or lowering a limit can make a saved day unreadable, unless the release converts it.
 
 The page uses Stet's look, data_table, undo, icons, tabs, dialogs, toasts, tooltips and shortcuts. It leaves these parts out:
 
 - data_table's grid, since a form of a few rows reads better with its fields always showing than with a cell cursor.
+- data_table and tabs for the list of days. It's a few buttons that always keep their order, with no columns to sort, and one of them asks a question rather than showing a panel.
 - extra/sortable, since priorities are five levels that deliveries can share, and not an order.
 - extra/zoomable, since it would open the map too small to read on a phone. The map scrolls sideways there.

@@ -13,16 +13,16 @@ It's a web page with no server, written in Stet. Stet's pages are experimental, 
 
 1. **Request.** Give each delivery a quantity, a contract and a priority, and say what goes in at each source. The page opens with an example that has two mistakes. Problems are listed beside the form, most with a button that mends them.
 2. **Trial cutback.** Press a figure on the map, and drag that stretch's limit down. The gas that would be lost is striped in red, all along its route. No quantity changes unless you apply the cut, but a priority that you change there is changed in the request.
-3. **Review and file.** File the balanced request, and download it as CSV.
+3. **Review and file.** File the balanced request, and download it as CSV. If it was a mistake, take it back.
 
-As each cycle closes, the day moves on. Gas starts to flow, and your revisions have to respect it. To move ahead sooner, choose a later cycle at the top. **Next day** goes on to tomorrow, and today stays in the list to be revised. Undo and Redo cover the shown day's draft, but not filing, starting a day or the passing of time. The **?** button explains the terms, and can start over.
+As each cycle closes, the day moves on. Gas starts to flow, and your revisions have to respect it. To move ahead sooner, choose a later cycle at the top. **Next day** goes on to tomorrow, and today stays in the list to be revised. Undo and Redo cover the shown day's draft, but not filing, taking a filing back, starting a day or the passing of time. The **?** button explains the terms, and can start over.
 
 ## Several days
 
 The desk keeps up to 40 gas days, each with its own draft, cycle and filings. Every rule on this page applies to each day by itself.
 
 - **The list** gives them in date order, with what's on file and when the cycle closes. It says if tomorrow isn't started. Of the closed days, it folds away all but the latest and the one shown.
-- **Choosing a day** shows it, at the same step of the form and with a fresh trial. Each day keeps its own Undo and Redo until the page is reloaded, or another tab changes that day. A half-typed quantity is entered on the day that you're leaving.
+- **Choosing a day** shows it, at the same step of the form and with a fresh trial. Each day keeps its own Undo and Redo until the page is reloaded, or another tab changes that day other than by taking a filing back. A half-typed quantity is entered on the day that you're leaving.
 - **Each tab keeps its own choice,** even when it's reloaded. A new tab shows the earliest open day, or else the latest.
 - **You can start any day that isn't kept and hasn't closed,** up to seven days after today. It begins in the clock's cycle with nothing filed. Its draft is a copy of the shown day's draft, or of one of that day's filings. If another tab has started that date meanwhile, nothing is replaced.
 - **The page knows only the filings that it keeps.** On a day that's started after its Evening has closed, nothing counts as flowed, even if you filed for it in another browser or before it was erased. The question warns of that.
@@ -32,6 +32,17 @@ The desk keeps up to 40 gas days, each with its own draft, cycle and filings. Ev
 - **A day is erased only if the question named it.** If another tab has since changed which days would go, or has filed or moved on in one of them, nothing is done, and the page says so.
 - **If another tab erases the day that's shown,** whatever was half entered or being asked about it comes to nothing. The page says so until you dismiss that, and shows the day that has taken its date, or else the one that a new tab would.
 - **The record.** A closed day's review says which filing stood, or that nothing was filed. One CSV has every kept day's latest filing, in date order, and leaves out days with nothing filed.
+
+## Taking a filing back
+
+On a day that hasn't closed, the latest filing has a **Take back** button in the review. Its question names the day and the filing, and says which filing will stand, at how many Dth, or that nothing will be on file.
+
+- **The day goes on as if that filing had never been made.** The one before it stands, and can be taken back in turn. The next filing takes the number that was freed.
+- **The draft, its Undo steps and the day's cycle stay as they are,** in other tabs too. Undo doesn't bring a filing back.
+- **Gas that has flowed can't be taken back.** A filing stays if, without it, less of any delivery would count as flowed, or gas that has moved would change its route or its contract. File a revision instead. So a filing can always go until Evening closes, or during the cycle that it was filed in. After that it can go only if the one before it would have moved at least as much, and that larger amount then counts as flowed.
+- **Whenever a filing isn't taken back, nothing changes, and the page says why.** Besides gas that has flowed, the day may have closed since the question was asked, or another tab may have erased it, moved it on or changed its filings, even by taking one back and filing the same again. It doesn't matter if another tab has changed only the draft, or if the clock has only closed a cycle. If the answer is already no when the button is pressed, the page says so without asking.
+
+**An open question for the owner.** The ticket lets any open day's latest filing be taken back, but SPEC.md says that a revision never goes below what has flowed. Taking back a filing whose gas has moved would let the next one do just that, so there the spec wins. It means that a day that was filed by mistake can't return to "Nothing filed" once its gas counts as flowed, which for a Timely filing is from 6 pm the day before. Should it?
 
 ## The clock
 
@@ -47,7 +58,7 @@ Due times, "today" and "tomorrow" are in US Central time, with its daylight savi
 
 - **When a cycle closes,** the day is in the next, with no question, and the draft is kept. An open page says so at once, for every kept day and by name, or within five seconds of the device waking. A day that was moved ahead by hand waits for the clock. A line under the header always says when the current cycle closes.
 - **If the cycle that was shown has closed when you press to file,** or closes while the button is down, nothing is filed. The page says why, and shows the new cycle.
-- **A day closes when Intraday 3 does,** and nothing more can be filed for it. Its figures stay as in Intraday 3. You can still download its filings and work on the draft.
+- **A day closes when Intraday 3 does,** and nothing more can be filed for it or taken back. Its figures stay as in Intraday 3. You can still download its filings and work on the draft.
 - **Starting over and a first visit** open tomorrow, or from 6 pm the day after, in the cycle that the clock gives it. Only the clock counts here, so starting over can reopen a day that was moved ahead by hand.
 - **If time overtakes an open question,** so that the date that it named has closed or is no longer the one that starting over opens, nothing is done, and the page says so.
 

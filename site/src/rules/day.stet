@@ -173,6 +173,49 @@ pub fn Day.file(edit self, request: Request) -> Bool {
   true
 }
 
+// The day as it would be if its latest filing had never been made.
+fn Day.without_latest(self) -> Day {
+  require not @filings.is_empty()
+
+  Day { ..self, filings: @filings[..@filings.size - 1] }
+}
+
+// Whether the latest filing can go, without undoing any gas that has moved.
+pub fn Day.can_take_back(self) -> Bool {
+  spec earlier = @filings[..max(@filings.size - 1, 0)]
+  claim result
+    == (not @filings.is_empty() and every id: Int {
+      metered(earlier, id, @cycle) >= @flowed(id)
+        and @is_covered(id, earlier.last()?.request.find(id))
+    })
+
+  // It always can before any gas flows, and in the cycle that it was filed in.
+  claim if @filings.last() is some(latest) and latest.cycle.hours_gone == @cycle.hours_gone {
+    result
+  }
+
+  if @filings.is_empty() { return false }
+  without = @without_latest()
+  standing = without.standing() else return @moved().is_empty()
+  @moved().all(it => it.is_kept_by(standing) and without.flowed(it.delivery.id) >= it.flowed)
+}
+
+// Removes the latest filing. Returns false, and changes nothing, if that can't be done.
+pub fn Day.take_back(edit self) -> Bool {
+  claim result == (old self).can_take_back()
+  claim if result {
+    @filings == old @filings[..@filings.size - 1]
+  } else {
+    identical(self, old self)
+  }
+
+  claim @cycle == old @cycle and @date == old @date
+
+  if not @can_take_back() { return false }
+  self = @without_latest()
+  true
+}
+
 // Moves on to a later cycle. The day never goes back to an earlier one.
 pub fn Day.advance(edit self, to: Cycle) {
   claim @cycle == if to.is_after(old @cycle) { to } else { old @cycle }

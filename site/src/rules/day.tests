@@ -78,6 +78,47 @@ test "a delivery that's withdrawn and then put back has flowed only since its re
   expect (day.flowed(1), day.flowed(2)) == (4_800, 3_250)
 }
 
+test "taking a filing back leaves the day as if it had never been made" {
+  before = day_at(each(:timely, :evening, :intraday_1, :intraday_3))
+  var day = copy before
+  expect day.file(lakeport_at(12_000)) and day.take_back()
+  expect (day.filings, day.cycle) == (before.filings, before.cycle)
+}
+
+test "the only filing can be taken back until its gas flows" {
+  var day = day_at(:evening)
+  expect day.take_back() and day.filings == [] and not day.take_back()
+  day = day_at(:intraday_1)
+  expect not day.take_back() and day == day_at(:intraday_1)
+}
+
+test "a filing whose gas has flowed can go only if the one before would have moved as much" {
+  // By 2 pm, the first filing moves 3,750. So does 17,996, and 18,001 moves a unit more.
+  (quantity, can_go) = each((1_800, true), (17_996, true), (18_000, true), (18_001, false))
+  var day = day_at(:timely)
+  expect day.file(lakeport_at(quantity))
+  day.advance(:intraday_1)
+  expect day.take_back() == can_go
+  expect day.flowed(1) == if can_go { 3_750 } else { 3_751 }
+}
+
+test "taking back doesn't drop gas that has moved, reroute it or put it on another contract" {
+  var day = day_at(:timely), added = sound_request()
+  added.put(Delivery { ..added.deliveries[0], id: 8, quantity: 1 })
+  added.balance()
+  expect day.file(
+    each(
+      added,
+      revised(sound_request(), 2, it => it.route.source = :antelope),
+      revised(lakeport_at(10_000), 7, it => it.contract = :annual),
+    )
+  )
+
+  expect day.can_take_back()
+  day.advance(:intraday_1)
+  expect not day.take_back()
+}
+
 test "the day doesn't go back" {
   var day = day_at(:intraday_2)
   day.advance(:evening)

@@ -92,3 +92,49 @@ test "every delivery matches its meter, as deliveries are added, revised, remove
     for id, meter in meters { expect day.flowed(id) == meter.flowed() }
   }
 }
+
+// Runs the pipe up to `hour`, on nothing but these requests and the hours at which they took
+// effect.
+fn meters_after(filed: [(Int, Request)], hour: Int) -> List<Meter> {
+  var meters = List.filled(slots, Meter {})
+  for now in 0..=hour {
+    for (takes_effect, request) in filed {
+      if takes_effect != now { continue }
+      for id in 0..slots { meters[id].follow(request.find(id), now) }
+    }
+
+    if now == hour { break }
+    for edit meter in meters { meter.reading += meter.hourly }
+  }
+
+  meters
+}
+
+test "a filing is taken back just if no meter would run backward, and is then as if never made" (
+  seed: u32,
+) {
+  var dice = random.new(seed), day = new_day(), filed = List<(Int, Request)>()
+  for (cycle, hour, _) in hours {
+    day.advance(cycle)
+    for _ in 0..dice.below(6) {
+      if dice.below(2) == 0 {
+        id = dice.below(slots)
+        request = revision(day.standing() else Request(), id, day.flowed(id), edit dice)
+        if day.file(request) { filed.push((hour, request)) }
+      } else if filed.is_empty() {
+        expect not day.take_back()
+      } else {
+        without = meters_after(filed[..filed.size - 1], hour)
+        is_allowed = every id, meter in meters_after(filed, hour) {
+          without[id].flowed() >= meter.flowed() and meter.allows(without[id].delivery)
+        }
+
+        expect day.take_back() == is_allowed
+        if is_allowed { _ = filed.pop() }
+      }
+
+      expect day.filings.map(filing => (filing.cycle.hours_gone, filing.request)) == filed
+      for id, meter in meters_after(filed, hour) { expect day.flowed(id) == meter.flowed() }
+    }
+  }
+}

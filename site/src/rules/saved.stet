@@ -4,7 +4,7 @@ import json { Json }
 import time
 import ./cycle { Cycle }
 import ./day { Day }
-import ./deadlines { CentralTime, cycle_at, first_date, has_closed }
+import ./deadlines { CentralTime, cycle_at, first_date, has_closed, is_day_closed }
 import ./request { Delivery, Request }
 
 must only panic explicitly
@@ -24,8 +24,11 @@ pub type Saved {
   claim every filing in @day.filings { has_ids_up_to(filing.request, @last_id) }
   claim every method { @last_id >= old @last_id and @serial == old @serial }
 
-  // Nothing clears a filing, changes the date, turns the cycle back or forgets what has flowed.
+  // Nothing changes the date, turns the cycle back or forgets what has flowed.
   claim every method { carries_on(old @day, @day) }
+
+  // There's no way to clear or alter a filing but `take_back`, which is told the time.
+  claim every method except [take_back] { keeps_filings(old @day, @day) }
 
   // There's no way to add a filing but `file`, which is told the time.
   claim every method except [file] { @day.filings.size <= old @day.filings.size }
@@ -44,9 +47,11 @@ fn has_ids_up_to(request: Request, last_id: Int) -> Bool {
 spec fn carries_on(was: Day, now: Day) -> Bool {
   now.date == was.date
     and not was.cycle.is_after(now.cycle)
-    and was.filings.size <= now.filings.size
-    and now.filings[..was.filings.size] == was.filings
     and every id: Int { now.flowed(id) >= was.flowed(id) }
+}
+
+spec fn keeps_filings(was: Day, now: Day) -> Bool {
+  was.filings.size <= now.filings.size and now.filings[..was.filings.size] == was.filings
 }
 
 // A Saved as it's written. Its `next_id` may be too low, since an earlier version let that happen.
@@ -119,8 +124,8 @@ pub fn Saved.revise(edit self, take draft: Request) {
   if has_ids_up_to(draft, @last_id) { @draft = draft }
 }
 
-// The two steps below can't be undone. Each is given the day that the page had when the shipper
-// chose it, and does nothing and returns false if another tab has changed that since.
+// Undo doesn't cover the three steps below. Each is given the day that the page had when the
+// shipper chose it, and does nothing if another tab has changed that since.
 
 // `shown` is in the cycle that the clock had given it, and `request` is the draft as it was shown.
 pub fn Saved.file(edit self, shown: Day, request: Request, now: CentralTime) -> Bool {
@@ -140,6 +145,9 @@ pub fn Saved.file(edit self, shown: Day, request: Request, now: CentralTime) -> 
     not has_closed(@day.date, filing.cycle, now)
       and (@day.date, filing.cycle) == (shown.date, shown.cycle)
   }
+
+  // A closed day's filings never change.
+  claim if is_day_closed(@day.date, now) { @day == old @day }
 
   // A revision never goes below what has flowed, whether the clock or the shipper moved the day on.
   claim if result {
@@ -164,4 +172,38 @@ pub fn Saved.advance(edit self, shown: Day, cycle: Cycle) -> Bool {
   if @day != shown or not cycle.is_after(@day.cycle) { return false }
   @day.advance(cycle)
   true
+}
+
+// Why a filing can't be taken back. `changed` means that another tab has been at the day's filings
+// or its cycle.
+pub type Obstacle = closed | changed | flowed
+
+// `named` is the day as it was saved when the question named its latest filing.
+pub fn Saved.take_back(edit self, named: Day, now: CentralTime) fails Obstacle {
+  spec was = old @day
+  spec is_open = not is_day_closed(was.date, now)
+  claim succeeds
+    == (is_open and was == named and was.can_take_back() and was.as_of(now).can_take_back())
+
+  // Only the filing that was named goes.
+  claim if fails {
+    identical(self, old self)
+  } else {
+    was.filings == named.filings and @day.filings == named.filings[..named.filings.size - 1]
+  }
+
+  claim @draft == old @draft and @day.cycle == was.cycle
+
+  // A closed day's filings never change.
+  claim if not is_open { @day == was }
+
+  // It opens no way to file less than has flowed, even if it was the clock that moved the day on.
+  claim every id: Int { @day.as_of(now).flowed(id) >= was.as_of(now).flowed(id) }
+
+  if is_day_closed(@day.date, now) { fail Obstacle.closed }
+  if @day != named { fail Obstacle.changed }
+
+  // The clock's cycle isn't saved, so the gas has to be accounted for in both that and the day's
+  // own.
+  if not @day.as_of(now).can_take_back() or not @day.take_back() { fail Obstacle.flowed }
 }

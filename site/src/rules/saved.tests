@@ -1,4 +1,4 @@
-import ./helpers { monday_morning, sound_request }
+import ./helpers { central, monday_morning, revised, sound_request }
 
 // A desk as the first release wrote it. Delivery 3 is on file, but has left the draft.
 const first_release = `{"day":{"date":"2027-01-10","cycle":"intraday_1","filings":[`
@@ -29,4 +29,45 @@ test "a draft can't bring in an id that was never given out" {
   var saved = Saved(monday_morning, Request())
   saved.revise(sound_request())
   expect saved.draft == Request()
+}
+
+fn file_lakeport(edit saved: Saved, quantity: Int, now: CentralTime) {
+  saved.revise(revised(sound_request(), 1, it => it.quantity = quantity))
+  expect saved.file(saved.day.as_of(now), copy saved.draft, now)
+}
+
+fn filed_on_monday() -> Saved {
+  var saved = Saved(monday_morning, sound_request())
+  file_lakeport(edit saved, 18_000, monday_morning)
+  saved
+}
+
+test "a filing can be taken back until the clock locks in its gas, which saves no cycle" {
+  var saved = filed_on_monday()
+  named = copy saved.day
+  expect saved.take_back(named, central("2027-03-01 18:00")) fails Obstacle.flowed
+  saved.take_back(named, central("2027-03-01 17:59"))
+  expect saved.day.filings == [] and saved.day.cycle == :timely
+}
+
+test "a filing from Intraday 3 can be taken back until the day closes" {
+  var saved = filed_on_monday()
+  file_lakeport(edit saved, 12_000, central("2027-03-02 18:50"))
+  named = copy saved.day
+  closed = central(each("2027-03-02 19:00", "2027-03-03 09:00", "2099-01-01 00:00"))
+  expect saved.take_back(named, closed) fails Obstacle.closed
+  saved.take_back(named, central("2027-03-02 18:59"))
+  expect saved.day.standing() == sound_request() and saved.day.cycle == :intraday_3
+}
+
+test "nothing is taken back from a day that has been filed in or moved on since it was named" {
+  var saved = filed_on_monday()
+  named = copy saved.day
+  if each(true, false) {
+    file_lakeport(edit saved, 19_000, monday_morning)
+  } else {
+    expect saved.advance(named, :evening)
+  }
+
+  expect saved.take_back(named, monday_morning) fails Obstacle.changed
 }

@@ -28,6 +28,7 @@ with DeviceClock = BrowserClock {}
 claim before desk.start_over(_, _, _) { dialog.confirm(accept: "Start over") returned true }
 claim before desk.start_day(start) { new_day.ask returned some(start) }
 claim before desk.advance(_, _) { dialog.confirm(accept: "Move on") returned true }
+claim before desk.take_back(_) { dialog.confirm(accept: "Take it back") returned true }
 
 type Command = undo | redo
 

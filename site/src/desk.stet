@@ -18,7 +18,7 @@ import ./rules/fuel { Quantity }
 import ./rules/network { Source }
 import ./rules/problems { Problem }
 import ./rules/request { Delivery, Request }
-import ./rules/saved { DayId, Saved }
+import ./rules/saved { DayId, Obstacle, Saved }
 import ./shelf { Shelf }
 
 // Every due time is a whole number of these, so the page reads the clock just as a cycle closes.
@@ -342,4 +342,35 @@ pub fn file(shown: Day) {
 
 pub fn advance(shown: Named, cycle: Cycle) -> Bool {
   change_day(shown.id, saved => saved.advance(shown.day, cycle))
+}
+
+// Tells the shipper why, if the answer is no.
+pub fn can_take_back(shown: Named) -> Bool { after_taking_back(shown) is not none }
+
+// `shown` is the day as it was when the question named its latest filing.
+pub fn take_back(shown: Named) { @store.put(after_taking_back(shown) else return) }
+
+// The newest saved copy of a day, without that filing. If it has to stay, the page says why.
+fn after_taking_back(shown: Named) -> Saved? {
+  refresh()
+  var saved: Saved = @days.find(shown.id) else {
+    warn(erased_elsewhere)
+    return none
+  }
+
+  saved.take_back(shown.day, time_for(shown.id)) catch obstacle {
+    warn(why_it_stays(obstacle, shown.day))
+    return none
+  }
+
+  saved
+}
+
+fn why_it_stays(obstacle: Obstacle, day: Day) -> Text {
+  date = locale.date(day.date, :full)
+  match obstacle {
+    :closed => "The gas day of {date} has closed, so nothing was taken back."
+    :changed => "Another tab had changed the filings or the cycle for {date}, so nothing was taken back."
+    :flowed => "Gas already counts as flowed under No. {day.filings.size}, so nothing was taken back. File a revision instead."
+  }
 }

@@ -66,6 +66,24 @@ pub fn revise(tab: BrowserTab, quantity: Str) {
   tab.click("Review and file")
 }
 
+// Files Lakeport City from Sage Basin at a new quantity.
+pub fn file_lakeport(tab: BrowserTab, quantity: Str) {
+  revise(tab, quantity)
+  tab.click("File this revision")
+}
+
+pub fn take_back(tab: BrowserTab, number: Int) {
+  for label in ["Review and file", "Take back no. {number}", "Take it back"] { tab.click(label) }
+}
+
+// Each filing in the review, such as "No. 1, Timely 61,500 Stands".
+pub fn filings(tab: BrowserTab) -> List<Text> {
+  marks = tab.texts(css(".review .list .badge"))
+  var found = List<Text>()
+  for i, filing in tab.texts(css(".filing")) { found.push("{filing.cut_text(" Dth").0} {marks[i]}") }
+  found
+}
+
 pub fn current_cycle(tab: BrowserTab) -> Text {
   tab.texts(css(".stop[aria-current=true] strong")).join(" ")
 }

@@ -1,8 +1,11 @@
 // The requests that have been filed for this gas day, with the latest first.
 import browser
 import icons { Icon }
+import locale
+import widgets/dialog
 import ../desk
 import ../rules/day { Filing }
+import ../rules/days { named }
 import ../rules/sheet
 
 pub view Filings() {
@@ -35,8 +38,33 @@ view Entry(number: Int, filing: Filing, is_standing: Bool) {
     <span class="badge" class.success={is_standing}>
       if not is_standing { "Replaced" } else if desk.is_closed { "Stood" } else { "Stands" }
     </span>
+    if is_standing and not desk.is_closed {
+      <button class="small" aria-label="Take back no. {number}" on.click={ask_to_take_back()}>
+        "Take back"
+      </button>
+    }
     <button class="small" aria-label="Download no. {number}" on.click={download()}>
       <Icon name={icons.download}/>"CSV"
     </button>
   </li>
+}
+
+// It's an action so that the question outlasts its button, which the clock or another tab may
+// remove.
+action ask_to_take_back() {
+  skip if running
+
+  shown = named(desk.shown)
+  if not desk.can_take_back(shown) { return }
+  filings = shown.day.filings
+  question = "Take back No. {filings.size} for {locale.date(shown.id.date, :full)}?"
+  detail = "{what_would_stand(filings[..filings.size - 1])} Your draft stays as it is, and Undo won't bring the filing back."
+  if await dialog.confirm(question, detail, accept: "Take it back", is_destructive: true) {
+    desk.take_back(shown)
+  }
+}
+
+fn what_would_stand(filings: [Filing]) -> Text {
+  filing = filings.last() else return "Nothing will be on file."
+  "No. {filings.size} will stand, at {filing.request.delivered().with_commas()} Dth."
 }

@@ -358,6 +358,14 @@ fn after_taking_back(shown: Named) -> Saved? {
     return none
   }
 
+  // This tab's copy can never be saved, so the filing would only seem to go.
+  if @store.is_overtaken(shown.id.date) {
+    warn(
+      "Another tab has saved that day, and this one's work on it isn't saved, so nothing was taken back."
+    )
+    return none
+  }
+
   saved.take_back(shown.day, time_for(shown.id)) catch obstacle {
     warn(why_it_stays(obstacle, shown.day))
     return none

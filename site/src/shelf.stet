@@ -54,8 +54,13 @@ pub fn Shelf.is_lost(self, date: time.Date) -> Bool {
   @lost.has(date) or @is_first_visit(date) and @earlier_text is not none
 }
 
-// Takes in what other tabs have saved, and returns the dates that they changed. It always leaves at
-// least one day.
+// Whether another tab has saved this day since this tab last took it in.
+pub fn Shelf.is_overtaken(self, date: time.Date) -> Bool {
+  Storage.get(:unsent, key(date)) != @texts.get(date)
+}
+
+// Takes in what other tabs have saved, and returns the dates whose Undo that ends. It always leaves
+// at least one day.
 pub fn Shelf.catch_up(edit self, now: CentralTime) -> List<time.Date> {
   stored = Storage.keys(:unsent).filter_map(name => time.Date.parse(try name.strip_prefix(prefix)))
   var changed = @texts.keys().filter(date => not stored.has(date))
@@ -102,7 +107,7 @@ fn Shelf.follow_earlier_release(edit self, is_superseded: Bool = false) -> List<
   changed
 }
 
-// Returns true if the day has changed.
+// Returns true if the day has changed, unless a filing was taken back and the draft is as it was.
 fn Shelf.take_in(edit self, date: time.Date, now: CentralTime) -> Bool {
   text = Storage.get(:unsent, key(date)) else return false
   if text == @texts.get(date) { return false }
@@ -112,10 +117,13 @@ fn Shelf.take_in(edit self, date: time.Date, now: CentralTime) -> Bool {
       if not (@texts.has(date) and theirs.serial > ours.serial) { return false }
     }
 
+    keeps_undo = @days.find(theirs.id()) is some(ours)
+      and theirs.day.taken_back > ours.day.taken_back
+      and theirs.draft == ours.draft
     @texts[date] = text
     @settle(date)
     @days.put(theirs)
-    return true
+    return not keeps_undo
   }
 
   @texts[date] = text
@@ -177,7 +185,7 @@ pub fn Shelf.save(edit self) {
 fn Shelf.write_days(edit self) {
   for date in copy @unsaved {
     text = json.encode(@days.on(date) else continue)
-    if Storage.get(:unsent, key(date)) != @texts.get(date) { continue }
+    if @is_overtaken(date) { continue }
     if not @write(date, text) { return }
     @settle(date)
   }

@@ -160,3 +160,18 @@ pub fn start_day(tab: BrowserTab, date: Str) {
   tab.type("Gas day", date)
   tab.click("Start")
 }
+
+// Takes some steps in a browser of their own, and then stores what they saved where `tab` looks.
+pub fn meanwhile(tab: BrowserTab, is_heard: Bool, steps: fn(BrowserTab)) {
+  other = open_tab("/", browser: "other")
+  before = saved_days(tab)
+  for key, text in before { other.store(:unsent, key, text, is_heard: false) }
+  other.reload()
+  steps(other)
+  after = saved_days(other)
+  for key in after.keys() + before.keys() {
+    if after.get(key) != before.get(key) {
+      tab.store(:unsent, key, after.get(key), is_heard: is_heard)
+    }
+  }
+}

@@ -1,8 +1,8 @@
 // One tab on Tuesday, March 2, and one on Wednesday.
 import test_tabs { BrowserTab, css, open_tab, wait }
 import ./steps {
-  choose, day, enter, lakeport, lakeport_on, listed, notices, open_filed, revise, saved_days,
-  start_day, start_next_day, start_over,
+  choose, day, enter, lakeport, lakeport_on, listed, meanwhile, notices, open_filed, revise,
+  saved_days, start_day, start_next_day, start_over,
 }
 
 with test_tabs
@@ -11,21 +11,6 @@ fn open_both() -> (BrowserTab, BrowserTab) {
   wednesday = open_filed()
   start_next_day(wednesday)
   (open_tab("/"), wednesday)
-}
-
-// Takes some steps in a browser of their own, and then stores what they saved where `tab` looks.
-fn meanwhile(tab: BrowserTab, is_heard: Bool, steps: fn(BrowserTab)) {
-  other = open_tab("/", browser: "other")
-  before = saved_days(tab)
-  for key, text in before { other.store(:unsent, key, text, is_heard: false) }
-  other.reload()
-  steps(other)
-  after = saved_days(other)
-  for key in after.keys() + before.keys() {
-    if after.get(key) != before.get(key) {
-      tab.store(:unsent, key, after.get(key), is_heard: is_heard)
-    }
-  }
 }
 
 fn file_wednesday(tab: BrowserTab) {

@@ -24,6 +24,7 @@ const changes: List<List<Text>> = [
   ["Remove {fairview}"],
   ["Undo"],
   ["Review it for filing", "File this revision"],
+  ["Review it for filing", "Take back no. 1", "Take it back"],
   ["Intraday 1", "Move on"],
   ["Next day", "Start"],
   ["How it works", "Start with an empty form", "Start over"],

@@ -13,10 +13,13 @@ fn id_of_next_delivery(text: Str) -> Int? {
   saved.draft.deliveries.last()?.id
 }
 
-test "a desk from the first release is read, and written back as it was, with a serial number" {
+test "a desk from the first release is read, and written back as it was, with the newer fields" {
   saved = json.decode<Saved>(first_release)
   expect saved.day.flowed(3) == 2_032
-  expect json.encode(saved) == first_release.replace(`"next_id":6`, `"next_id":6,"serial":0`)
+  expect json.encode(saved)
+    == first_release
+      .replace(`"next_id":6`, `"next_id":6,"serial":0`)
+      .replace(`},"draft"`, `,"taken_back":0},"draft"`)
   expect id_of_next_delivery(first_release) == 6
 }
 

@@ -46,6 +46,9 @@ pub view Help(on.close) {
       <Topic title="Revisions">
         "When a cycle closes, the day moves to the next, and your draft is kept. To move ahead sooner, choose a later cycle at the top of the page. Gas flows evenly, and a revision can't go below what has gone."
       </Topic>
+      <Topic title="Taking a filing back">
+        "Until a day closes, its latest filing has a Take back button in the review, which asks first. The day goes on as if that filing had never been made: the one before it stands, or nothing is on file, and the next filing takes its number. Your draft, its Undo and the cycle stay as they are, and Undo doesn't bring the filing back. A filing stays if taking it back would undo gas that counts as flowed, so file a revision instead. Whenever the page doesn't take one back, it changes nothing and says why."
+      </Topic>
       <Topic title="Several days">
         "Each gas day has its own draft, cycle, filings and Undo, so you can file for tomorrow and still revise today. Choose a day in the list to show it. Each tab keeps its own choice."
       </Topic>
@@ -53,7 +56,7 @@ pub view Help(on.close) {
         "You can start any day that hasn't closed, up to {most_days_ahead} days after today, from a copy of the shown day's draft or of one of its filings. If its Evening has closed, nothing counts as flowed, since this page knows only the filings that it keeps. Next day shows the earliest later day that hasn't closed, or offers to start it."
       </Topic>
       <Topic title="A closed day">
-        "Once Intraday 3 closes, nothing more can be filed for that day, and its review says which filing stood. Download all days gives each day's latest filing in one CSV. At most {most_days} days are kept, so starting another drops the earliest."
+        "Once Intraday 3 closes, nothing more can be filed for that day or taken back, and its review says which filing stood. Download all days gives each day's latest filing in one CSV. At most {most_days} days are kept, so starting another drops the earliest."
       </Topic>
       <Topic title="Starting over">
         "Your work is saved in this browser, and nowhere else. Starting over opens tomorrow, or from 6 pm the day after. It erases that day and all later ones, and keeps the earlier ones."

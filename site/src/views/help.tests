@@ -29,6 +29,14 @@ test "the help gives the limits on days, and what starting over keeps" {
   }
 }
 
+test "the help says how a filing is taken back, and when it can't be" {
+  tab = open_tab("/")
+  tab.click("How it works")
+  for words in ["a Take back button", "Undo doesn't bring the filing back", "would undo gas"] {
+    expect tab.has_text(css("dialog"), words)
+  }
+}
+
 test "starting over asks first, and then erases the day" {
   tab = open_filed()
   move_on(tab, "Intraday 1")

@@ -50,3 +50,41 @@ li { display: grid; margin: 0 }
 }
 
 .unstarted { border-style: dashed; border-color: var(--muted-foreground); background: none }
+
+/* On a phone, the days are the rows of one box, and each takes two lines. */
+@media (max-width: 580px) {
+  .bar {
+    h2 { margin-inline-end: auto; line-height: 1.1 }
+    h2 small { display: block; font-size: 0.75rem }
+    button { padding-inline: 0.25rem }
+  }
+
+  ul {
+    grid-template-columns: minmax(0, 1fr);
+    gap: 0;
+    border: 1px solid var(--border);
+    border-radius: 6px;
+    background: var(--card);
+  }
+
+  li + li { border-top: 1px solid var(--border) }
+
+  .day {
+    grid-template-columns: auto minmax(0, 1fr) auto;
+    gap: 0 0.25rem;
+    padding: 0.125rem 0.4375rem;
+    border: 0;
+    border-radius: 5px;
+    font-size: 0.8125rem;
+
+    strong { line-height: 1.125rem }
+    small { font-size: 0.75rem; line-height: 1rem }
+    .badge { min-height: 0; padding-block: 0; font-size: 0.75rem; line-height: 1rem }
+    .badge, .mark { grid-area: 1 / 2 / auto / -1; justify-self: end }
+    .due { grid-area: 2 / 1 / auto / 3; white-space: normal }
+    .amount { grid-area: 2 / 3 }
+    &[aria-current=true] { box-shadow: inset 0 0 0 2px var(--primary) }
+  }
+
+  .unstarted { background: var(--ground) }
+}

@@ -103,11 +103,11 @@ view KeptDay(saved: Saved) {
       } else {
         <span class="badge warning">"Changes not filed"</span>
       }
-      <small>
+      <small class="amount">
         "{(standing?.delivered() else 0).with_commas()} Dth on file"
         if desk.has_unsaved(day.date) { <span class="bad">" · Not saved"</span> }
       </small>
-      if open_cycle is some(cycle) { <small>{closes(day.date, cycle)}</small> }
+      if open_cycle is some(cycle) { <small class="due">{closes(day.date, cycle)}</small> }
     </button>
   </li>
 }
@@ -116,8 +116,8 @@ view Unstarted(date: time.Date) {
   <li>
     <button class="plain day unstarted" on.click={await new_day.go_to(date)}>
       <strong>{short_date(date)}</strong>
-      <small>"Tomorrow isn't started"</small>
-      <small>{closes(date, cycle_at(date, desk.now))}</small>
+      <small class="mark">"Tomorrow isn't started"</small>
+      <small class="due">{closes(date, cycle_at(date, desk.now))}</small>
     </button>
   </li>
 }

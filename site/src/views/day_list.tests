@@ -1,9 +1,9 @@
 // Times are US Central, in 2027.
-import test_tabs { css, open_tab }
+import test_tabs { BoundingBox, css, open_tab }
 import ../device { DeviceClock, TestClock, file_on_monday, march, set_clock, wait_until }
 import ../steps {
   choose, day, enter, lakeport, lakeport_on, listed, move_on, open_with_days, revise,
-  start_next_day,
+  start_next_day, tuesday_key,
 }
 
 with test_tabs, DeviceClock = TestClock {}
@@ -101,6 +101,34 @@ test "closed days are folded away, and even unfolded leave the open ones on a ph
   choose(tab, "Mar 3")
   tab.click("10 earlier days")
   expect tab.texts(css(".day strong")) == ["Wednesday, Mar 3"] + recent
+}
+
+// The rows were 616 pixels tall, when each day was a card of three lines.
+test "on a phone, eight open days take under half of the screen, with all their words" {
+  set_time_limit(120s)
+  set_clock(march(3, "12:30"))
+  tab = open_with_days(9)
+  tab.store(:unsent, tuesday_key, none)
+
+  // This day has the longest words that a row can.
+  choose(tab, "Mar 10")
+  move_on(tab, "Intraday 2")
+  revise(tab, "19,000")
+  words = listed(tab)
+  expect words.size == 8
+  expect words[7]
+    == "Wednesday, Mar 10 Changes not filed 61,500 Dth on file Intraday 2 closes at 2:30 pm on Mar 10"
+  for width in [320, 360, 430, 580] {
+    tab.resize(width, 800)
+    expect tab.bounding_box(css(".days ul")).height <= 330.0 and listed(tab) == words
+    expect not tab.overflows_horizontally(css("html, .day, .day > *"))
+    parts = tab.bounding_boxes(css(".day[aria-current=true] > *"))
+    for i, part in parts { expect parts[..i].all(other => are_apart(part, other)) }
+  }
+}
+
+fn are_apart(a: BoundingBox, b: BoundingBox) -> Bool {
+  a.x + a.width <= b.x or b.x + b.width <= a.x or a.y + a.height <= b.y or b.y + b.height <= a.y
 }
 
 test "a day that can't be read is marked, and warned of only while it's shown" {

@@ -38,6 +38,9 @@ html, body { background: var(--ground) }
 h2 { margin: 0; font-size: 1.05rem }
 h3 { margin: 0; font-size: 0.95rem }
 
+/* The look pulls a question's detail up toward its title. */
+dialog.confirm h2 { margin-bottom: 1rem }
+
 .heading {
   display: flex;
   flex-wrap: wrap;

@@ -144,3 +144,12 @@ test "a slip that moved less gas can go later, and what has flowed follows the f
   file_lakeport(tab, "3,750")
   expect filings(tab)[0] == "No. 2, Intraday 1 47,250 Stands"
 }
+
+test "on a phone, the button cuts off none of a filing's words, and its question is legible" {
+  tab = file_on_monday()
+  tab.resize(360, 800)
+  expect not tab.overflows_horizontally(css("html, .filing small"))
+  tab.click("Take back no. 1")
+  (title, detail) = (tab.bounding_box(css("dialog h2")), tab.bounding_box(css("dialog p")))
+  expect title.y + title.height <= detail.y
+}

@@ -345,28 +345,28 @@ pub fn advance(shown: Named, cycle: Cycle) -> Bool {
 }
 
 // Tells the shipper why, if the answer is no.
-pub fn can_take_back(shown: Named) -> Bool { after_taking_back(shown) is not none }
+pub fn can_take_back(shown: Saved) -> Bool { after_taking_back(shown) is not none }
 
 // `shown` is the day as it was when the question named its latest filing.
-pub fn take_back(shown: Named) { @store.put(after_taking_back(shown) else return) }
+pub fn take_back(shown: Saved) { @store.put(after_taking_back(shown) else return) }
 
 // The newest saved copy of a day, without that filing. If it has to stay, the page says why.
-fn after_taking_back(shown: Named) -> Saved? {
+fn after_taking_back(shown: Saved) -> Saved? {
   refresh()
-  var saved: Saved = @days.find(shown.id) else {
+  var saved: Saved = @days.find(shown.id()) else {
     warn(erased_elsewhere)
     return none
   }
 
   // This tab's copy can never be saved, so the filing would only seem to go.
-  if @store.is_overtaken(shown.id.date) {
+  if @store.is_overtaken(shown.day.date) {
     warn(
       "Another tab has saved that day, and this one's work on it isn't saved, so nothing was taken back."
     )
     return none
   }
 
-  saved.take_back(shown.day, time_for(shown.id)) catch obstacle {
+  saved.take_back(shown, time_for(shown.id())) catch obstacle {
     warn(why_it_stays(obstacle, shown.day))
     return none
   }

@@ -118,7 +118,7 @@ fn Shelf.take_in(edit self, date: time.Date, now: CentralTime) -> Bool {
     }
 
     keeps_undo = @days.find(theirs.id()) is some(ours)
-      and theirs.day.taken_back > ours.day.taken_back
+      and theirs.taken_back > ours.taken_back
       and theirs.draft == ours.draft
     @texts[date] = text
     @settle(date)

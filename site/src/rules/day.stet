@@ -76,9 +76,6 @@ pub type Day {
   pub readonly date: time.Date,
   pub readonly cycle: Cycle = :timely,
   pub readonly filings: List<Filing> = [],
-
-  // How many filings have been taken back. It tells a filing from a later one that's just the same.
-  pub readonly taken_back: Int = 0,
 }
   claim every filing in @filings { not filing.cycle.is_after(@cycle) }
   claim every i, filing in @filings { filing.takes_over_from(@filings[..i].last()) }
@@ -180,7 +177,7 @@ pub fn Day.file(edit self, request: Request) -> Bool {
 fn Day.without_latest(self) -> Day {
   require not @filings.is_empty()
 
-  Day { ..self, filings: @filings[..@filings.size - 1], taken_back: @taken_back + 1 }
+  Day { ..self, filings: @filings[..@filings.size - 1] }
 }
 
 // Whether the latest filing can go, without undoing any gas that has moved.
@@ -207,7 +204,7 @@ pub fn Day.can_take_back(self) -> Bool {
 pub fn Day.take_back(edit self) -> Bool {
   claim result == (old self).can_take_back()
   claim if result {
-    @filings == old @filings[..@filings.size - 1] and @taken_back != old @taken_back
+    @filings == old @filings[..@filings.size - 1]
   } else {
     identical(self, old self)
   }

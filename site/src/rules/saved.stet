@@ -19,6 +19,9 @@ pub type Saved {
   pub readonly draft: Request,
   last_id: Int,
   pub readonly serial: Int,
+
+  // How many filings have been taken back. It tells a filing from a later one that's just the same.
+  pub readonly taken_back: Int = 0,
 }
   claim has_ids_up_to(@draft, @last_id)
   claim every filing in @day.filings { has_ids_up_to(filing.request, @last_id) }
@@ -28,7 +31,9 @@ pub type Saved {
   claim every method { carries_on(old @day, @day) }
 
   // There's no way to clear or alter a filing but `take_back`, which is told the time.
-  claim every method except [take_back] { keeps_filings(old @day, @day) }
+  claim every method except [take_back] {
+    keeps_filings(old @day, @day) and @taken_back == old @taken_back
+  }
 
   // There's no way to add a filing but `file`, which is told the time.
   claim every method except [file] { @day.filings.size <= old @day.filings.size }
@@ -55,11 +60,17 @@ spec fn keeps_filings(was: Day, now: Day) -> Bool {
 }
 
 // A Saved as it's written. Its `next_id` may be too low, since an earlier version let that happen.
-pub data Written { day: Day, draft: Request, next_id: Int, serial: Int = 0 }
+pub data Written { day: Day, draft: Request, next_id: Int, serial: Int = 0, taken_back: Int = 0 }
 
 pub Saved is StandIn {
   fn stand_in(self) -> Written {
-    Written { day: @day, draft: @draft, next_id: @last_id.saturating_add(1), serial: @serial }
+    Written {
+      day: @day,
+      draft: @draft,
+      next_id: @last_id.saturating_add(1),
+      serial: @serial,
+      taken_back: @taken_back,
+    }
   }
 
   fn from_stand_in(take written: Written) -> Saved? { restored(written) }
@@ -71,10 +82,17 @@ pub Saved is Json { is_saved = true }
 fn restored(written: Written) -> Saved {
   claim result.day == written.day and result.draft == written.draft
   claim result.last_id >= written.next_id - 1 and result.serial == written.serial
+  claim result.taken_back == written.taken_back
 
   var last_id = max(highest_id(written.draft), written.next_id.saturating_sub(1))
   for filing in written.day.filings { last_id = max(last_id, highest_id(filing.request)) }
-  Saved { day: written.day, draft: written.draft, last_id, serial: written.serial }
+  Saved {
+    day: written.day,
+    draft: written.draft,
+    last_id,
+    serial: written.serial,
+    taken_back: written.taken_back,
+  }
 }
 
 fn highest_id(request: Request) -> Int { request.deliveries.map(it => it.id).max() else 0 }
@@ -179,18 +197,22 @@ pub fn Saved.advance(edit self, shown: Day, cycle: Cycle) -> Bool {
 pub type Obstacle = closed | changed | flowed
 
 // `named` is the day as it was saved when the question named its latest filing.
-pub fn Saved.take_back(edit self, named: Day, now: CentralTime) fails Obstacle {
+pub fn Saved.take_back(edit self, named: Saved, now: CentralTime) fails Obstacle {
   spec was = old @day
   spec is_open = not is_day_closed(was.date, now)
+  spec is_as_named = old (@serial, @day, @taken_back) == (named.serial, named.day, named.taken_back)
   claim succeeds
-    == (is_open and was == named and was.can_take_back() and was.as_of(now).can_take_back())
+    == (is_open and is_as_named and was.can_take_back() and was.as_of(now).can_take_back())
 
   // Only the filing that was named goes.
   claim if fails {
     identical(self, old self)
   } else {
-    was.filings == named.filings and @day.filings == named.filings[..named.filings.size - 1]
+    was == named.day and @day.filings == was.filings[..was.filings.size - 1]
   }
+
+  // So one question takes back one filing, even if the same is then filed again.
+  claim if succeeds { @taken_back == named.taken_back + 1 }
 
   claim @draft == old @draft and @day.cycle == was.cycle
 
@@ -201,9 +223,12 @@ pub fn Saved.take_back(edit self, named: Day, now: CentralTime) fails Obstacle {
   claim every id: Int { @day.as_of(now).flowed(id) >= was.as_of(now).flowed(id) }
 
   if is_day_closed(@day.date, now) { fail Obstacle.closed }
-  if @day != named { fail Obstacle.changed }
+  if @serial != named.serial or @day != named.day or @taken_back != named.taken_back {
+    fail Obstacle.changed
+  }
 
   // The clock's cycle isn't saved, so the gas has to be accounted for in both that and the day's
   // own.
   if not @day.as_of(now).can_take_back() or not @day.take_back() { fail Obstacle.flowed }
+  @taken_back += 1
 }

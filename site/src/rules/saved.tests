@@ -17,9 +17,7 @@ test "a desk from the first release is read, and written back as it was, with th
   saved = json.decode<Saved>(first_release)
   expect saved.day.flowed(3) == 2_032
   expect json.encode(saved)
-    == first_release
-      .replace(`"next_id":6`, `"next_id":6,"serial":0`)
-      .replace(`},"draft"`, `,"taken_back":0},"draft"`)
+    == first_release.replace(`"next_id":6`, `"next_id":6,"serial":0,"taken_back":0`)
   expect id_of_next_delivery(first_release) == 6
 }
 
@@ -47,7 +45,7 @@ fn filed_on_monday() -> Saved {
 
 test "a filing can be taken back until the clock locks in its gas, which saves no cycle" {
   var saved = filed_on_monday()
-  named = copy saved.day
+  named = copy saved
   expect saved.take_back(named, central("2027-03-01 18:00")) fails Obstacle.flowed
   saved.take_back(named, central("2027-03-01 17:59"))
   expect saved.day.filings == [] and saved.day.cycle == :timely
@@ -56,7 +54,7 @@ test "a filing can be taken back until the clock locks in its gas, which saves n
 test "a filing from Intraday 3 can be taken back until the day closes" {
   var saved = filed_on_monday()
   file_lakeport(edit saved, 12_000, central("2027-03-02 18:50"))
-  named = copy saved.day
+  named = copy saved
   closed = central(each("2027-03-02 19:00", "2027-03-03 09:00", "2099-01-01 00:00"))
   expect saved.take_back(named, closed) fails Obstacle.closed
   saved.take_back(named, central("2027-03-02 18:59"))
@@ -65,11 +63,11 @@ test "a filing from Intraday 3 can be taken back until the day closes" {
 
 test "nothing is taken back from a day that has been filed in or moved on since it was named" {
   var saved = filed_on_monday()
-  named = copy saved.day
+  named = copy saved
   if each(true, false) {
     file_lakeport(edit saved, 19_000, monday_morning)
   } else {
-    expect saved.advance(named, :evening)
+    expect saved.advance(named.day, :evening)
   }
 
   expect saved.take_back(named, monday_morning) fails Obstacle.changed

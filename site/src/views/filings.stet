@@ -5,7 +5,6 @@ import locale
 import widgets/dialog
 import ../desk
 import ../rules/day { Filing }
-import ../rules/days { named }
 import ../rules/sheet
 
 pub view Filings() {
@@ -54,10 +53,10 @@ view Entry(number: Int, filing: Filing, is_standing: Bool) {
 action ask_to_take_back() {
   skip if running
 
-  shown = named(desk.shown)
+  shown = copy desk.shown
   if not desk.can_take_back(shown) { return }
   filings = shown.day.filings
-  question = "Take back No. {filings.size} for {locale.date(shown.id.date, :full)}?"
+  question = "Take back No. {filings.size} for {locale.date(shown.day.date, :full)}?"
   detail = "{what_would_stand(filings[..filings.size - 1])} Your draft stays as it is, and Undo won't bring the filing back."
   if await dialog.confirm(question, detail, accept: "Take it back", is_destructive: true) {
     desk.take_back(shown)

@@ -378,7 +378,8 @@ fn why_it_stays(obstacle: Obstacle, day: Day) -> Text {
   date = locale.date(day.date, :full)
   match obstacle {
     :closed => "The gas day of {date} has closed, so nothing was taken back."
-    :changed => "Another tab had changed the filings or the cycle for {date}, so nothing was taken back."
+    :changed =>
+      "Another tab had changed the filings or the cycle for {date}, so nothing was taken back."
     :flowed => "Gas already counts as flowed under No. {day.filings.size}, so nothing was taken back. File a revision instead."
   }
 }

@@ -80,7 +80,10 @@ pub fn take_back(tab: BrowserTab, number: Int) {
 pub fn filings(tab: BrowserTab) -> List<Text> {
   marks = tab.texts(css(".review .list .badge"))
   var found = List<Text>()
-  for i, filing in tab.texts(css(".filing")) { found.push("{filing.cut_text(" Dth").0} {marks[i]}") }
+  for i, filing in tab.texts(css(".filing")) {
+    found.push("{filing.cut_text(" Dth").0} {marks[i]}")
+  }
+
   found
 }
 

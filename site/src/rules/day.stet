@@ -61,6 +61,16 @@ proof fn filings_agree_with_the_meter(filings: [Filing], id: Int, now: Cycle) {
   }
 }
 
+proof fn nothing_flows_early(filings: [Filing], id: Int, now: Cycle) {
+  claim if now.hours_gone == 0 and filings.all(it => it.cycle.hours_gone == 0) {
+    metered(filings, id, now) == 0
+  }
+
+  if now.hours_gone == 0 and filings.last() is some(latest) {
+    nothing_flows_early(filings[..filings.size - 1], id, latest.cycle)
+  }
+}
+
 // A delivery whose gas has begun to move, and how much of it has.
 pub data Moved { delivery: Delivery, flowed: Quantity }
 
@@ -165,6 +175,9 @@ pub fn Day.file(edit self, request: Request) -> Bool {
   // Nor does filing change the record of what has flowed, so two revisions can't do it in stages.
   claim every id: Int { @flowed(id) == (old self).flowed(id) }
 
+  // A slip can always be taken back at once.
+  claim if result { @can_take_back() }
+
   if not @accepts(request) { return false }
   flowed_before = request.deliveries.map(delivery => @flowed(delivery.id))
   filing = Filing { cycle: @cycle, request, flowed_before }
@@ -189,15 +202,24 @@ pub fn Day.can_take_back(self) -> Bool {
         and @is_covered(id, earlier.last()?.request.find(id))
     })
 
-  // It always can before any gas flows, and in the cycle that it was filed in.
-  claim if @filings.last() is some(latest) and latest.cycle.hours_gone == @cycle.hours_gone {
-    result
+  // It always can before any gas flows.
+  claim if not @filings.is_empty() and @cycle.hours_gone == 0 { result }
+
+  prove every id: Int { @cycle.hours_gone > 0 or metered(@filings, id, @cycle) == 0 } by {
+    nothing_flows_early(@filings, id, @cycle)
   }
 
-  if @filings.is_empty() { return false }
-  without = @without_latest()
-  standing = without.standing() else return @moved().is_empty()
-  @moved().all(it => it.is_kept_by(standing) and without.flowed(it.delivery.id) >= it.flowed)
+  not @filings.is_empty() and @without_latest().accounts_for(self)
+}
+
+// Whether all the gas that has moved on `other` has moved here too, on its route and its contract.
+fn Day.accounts_for(self, other: Day) -> Bool {
+  claim result == every id: Int {
+    @flowed(id) >= other.flowed(id) and other.is_covered(id, @on_file(id))
+  }
+
+  standing = @standing() else return other.moved().is_empty()
+  other.moved().all(it => it.is_kept_by(standing) and @flowed(it.delivery.id) >= it.flowed)
 }
 
 // Removes the latest filing. Returns false, and changes nothing, if that can't be done.

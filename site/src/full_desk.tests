@@ -4,7 +4,7 @@ import test_tabs { css, open_tab }
 import ./device { DeviceClock, TestClock, set_clock }
 import ./rules/helpers { march, monday_morning, revised, sound_request }
 import ./rules/saved { DayId }
-import ./steps { choose, enter, fairview, fill, saved_days }
+import ./steps { choose, enter, fairview, fill, filings, saved_days, take_back }
 
 with test_tabs, DeviceClock = TestClock {}
 
@@ -21,7 +21,7 @@ fn full_day() -> Text {
   json.encode(day)
 }
 
-test "on a full desk, an entry writes just its own day, and the download has every day" {
+test "on a full desk, an entry or taking back writes just its own day, and the download has every day" {
   set_time_limit(240s)
   set_clock(device.march(31, "09:00"))
   (tab, text) = (open_tab("/"), full_day())
@@ -33,6 +33,8 @@ test "on a full desk, an entry writes just its own day, and the download has eve
   before = saved_days(tab)
   choose(tab, "Apr 10")
   enter(tab, "Quantity for {fairview}", "5,000")
+  take_back(tab, 5)
+  expect filings(tab).size == 4
   after = saved_days(tab)
   expect after.keys().filter(key => after.get(key) != before.get(key)) == ["day/2027-04-10"]
   expect tab.count(css(".alert")) == 0

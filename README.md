@@ -21,7 +21,7 @@ As each cycle closes, the day moves on. Gas starts to flow, and your revisions h
 
 The desk keeps up to 40 gas days, each with its own draft, cycle and filings. Every rule on this page applies to each day by itself.
 
-- **The list** gives them in date order, with what's on file and when the cycle closes. It says if tomorrow isn't started. Of the closed days, it folds away all but the latest and the one shown.
+- **The list** gives them in date order, with what's on file and when the cycle closes. It says if tomorrow isn't started. On a phone it says all that in two lines a day. Of the closed days, it folds away all but the latest and the one shown.
 - **Choosing a day** shows it, at the same step of the form and with a fresh trial. Each day keeps its own Undo and Redo until the page is reloaded, or another tab changes that day other than by taking a filing back. A half-typed quantity is entered on the day that you're leaving.
 - **Each tab keeps its own choice,** even when it's reloaded. A new tab shows the earliest open day, or else the latest.
 - **You can start any day that isn't kept and hasn't closed,** up to seven days after today. It begins in the clock's cycle with nothing filed. Its draft is a copy of the shown day's draft, or of one of that day's filings. If another tab has started that date meanwhile, nothing is replaced.
@@ -40,7 +40,7 @@ On a day that hasn't closed, the latest filing has a **Take back** button in the
 - **The day goes on as if that filing had never been made.** The one before it stands, and can be taken back in turn. The next filing takes the number that was freed.
 - **The draft, its Undo steps and the day's cycle stay as they are,** in other tabs too. Undo doesn't bring a filing back.
 - **Gas that has flowed can't be taken back.** A filing stays if, without it, less of any delivery would count as flowed, or gas that has moved would change its route or its contract. File a revision instead. So a filing can always go until Evening closes, or during the cycle that it was filed in. After that it can go only if the one before it would have moved at least as much, and that larger amount then counts as flowed.
-- **Whenever a filing isn't taken back, nothing changes, and the page says why.** Besides gas that has flowed, the day may have closed since the question was asked, or another tab may have erased it, moved it on or changed its filings, even by taking one back and filing the same again. It doesn't matter if another tab has changed only the draft, or if the clock has only closed a cycle. If the answer is already no when the button is pressed, the page says so without asking.
+- **Whenever a filing isn't taken back, nothing changes, and the page says why.** Besides gas that has flowed, the day may have closed since the question was asked, or another tab may have erased it, moved it on or changed its filings, even by taking one back and filing the same again. It doesn't matter if another tab has changed only the draft, or if the clock has only closed a cycle. Nor is one taken back if this tab's work on the day isn't saved and another tab has saved over it. If the answer is already no when the button is pressed, the page says so without asking.
 
 **An open question for the owner.** The ticket lets any open day's latest filing be taken back, but SPEC.md says that a revision never goes below what has flowed. Taking back a filing whose gas has moved would let the next one do just that, so there the spec wins. It means that a day that was filed by mistake can't return to "Nothing filed" once its gas counts as flowed, which for a Timely filing is from 6 pm the day before. Should it?
 
@@ -62,7 +62,7 @@ Due times, "today" and "tomorrow" are in US Central time, with its daylight savi
 - **Starting over and a first visit** open tomorrow, or from 6 pm the day after, in the cycle that the clock gives it. Only the clock counts here, so starting over can reopen a day that was moved ahead by hand.
 - **If time overtakes an open question,** so that the date that it named has closed or is no longer the one that starting over opens, nothing is done, and the page says so.
 
-**The page trusts the device's clock,** since it has no other. If that's slow or set back, you can file in a cycle that has really closed. An open page doesn't take any of its days back with it, even when you start another, so reload once you've corrected a clock that ran ahead. A page that's opened afresh does go back, but never to a cycle before the day's last filing, one that you chose, or the one that it was started in.
+**The page trusts the device's clock,** since it has no other. If that's slow or set back, you can file in a cycle that has really closed. An open page doesn't take any of its days back with it, even when you start another, so reload once you've corrected a clock that ran ahead. A page that's opened afresh does go back, but never to a cycle before the day's last filing (even if it was taken back), one that you chose, or the one that it was started in.
 
 ## The rules, and what's proved
 
@@ -83,27 +83,29 @@ These are proved for every input, by the claims in site/src/rules.
 - **While its cycle is open, every request that keeps those rules is accepted,** even one that's right at a limit. The list of problems has just the rules that a request breaks, so on an open day it's empty just when filing would succeed. (day.stet, saved.stet, problems.stet)
 - **A mend ends its problem, and changes only the one delivery or receipt.** It does nothing if a full request has no room to bring a delivery back, or if no one move would end an overload. If any move would, the smallest is offered, and it overloads no other contract. A mend can leave a new problem, as when a raised delivery needs more put in. (problems.stet)
 - **A new delivery never overwrites another, or takes the id of one that's on file for the day,** whatever was saved in the browser. (saved.stet)
-- **No change to a day clears a filing.** That doesn't cover erasing the whole day, or the example taking its place if it can't be read. (saved.stet)
+- **Taking back removes just the latest filing, and only from the day as it was named,** with the same cycle and filings, and none taken back since. The draft and the cycle stay. If it's refused, nothing changes. (saved.stet, day.stet)
+- **Taking back never lessens what has flowed,** or changes the route or the contract of gas that has moved, in the clock's cycle or in the one that the day was saved in. On an open day that's as it was named, nothing else stops it. No gas stands in the way before Intraday 1, or just after filing. (saved.stet, day.stet)
+- **No other change to a day clears a filing, and a closed day's filings never change,** going by the time that the rules are given. That doesn't cover erasing the whole day, or the example taking its place if it can't be read. (saved.stet)
 - **Filing, moving on and starting a day act only on the day that they're told was shown,** with the same cycle and filings, and filing only on the same draft. For moving on and starting a day, it doesn't matter if the clock has closed a cycle since. Otherwise they change nothing. (saved.stet, days.stet)
 - **On a restricted stretch, lower priorities are cut first.** No delivery loses a unit while a lower one on that stretch has gas yet to flow. Equal priorities lose the same share of what has yet to flow, but for rounding each cut to a whole unit. (cutback.stet)
 - **Deliveries that don't use the stretch are untouched.** (cutback.stet)
 - **A cut takes no more than it has to, and never takes gas that has flowed.** It meets the limit unless more than that has flowed. The result balances, and can be filed if the request could. (cutback.stet)
 - **The flows add up.** All the gas that reaches a station leaves it. (request.stet, network.stet)
 
-It's also proved that the page has asked that step's own question, and been told yes, before it moves to a later cycle, starts a day or starts over. For starting a day, the proof is that it starts just what the question returned, and it's only tested that the question returns nothing unless Start is pressed. That proof relies on Stet's experimental model of a page. (app.stet)
+It's also proved that the page has asked that step's own question, and been told yes, before it moves to a later cycle, takes a filing back, starts a day or starts over. For starting a day, the proof is that it starts just what the question returned, and it's only tested that the question returns nothing unless Start is pressed. That proof relies on Stet's experimental model of a page. (app.stet)
 
 These are checked at run time, each time that a saved day is read: every filing balances, fits its contracts and starts from what had flowed under the one before, and no request has an id twice.
 
 These are only tested:
 
-- The facts that the rules are stated in: the contracts' limits, the cycles' hours and due times, and the stretches and fuel rate of each of the 15 routes. They're compared with figures worked out by hand, as are the totals for each stretch. What has flowed is also compared with an hourly meter on every delivery, as deliveries are added, removed and put back.
+- The facts that the rules are stated in: the contracts' limits, the cycles' hours and due times, and the stretches and fuel rate of each of the 15 routes. They're compared with figures worked out by hand, as are the totals for each stretch. What has flowed is also compared with an hourly meter on every delivery, as deliveries are added, removed and put back, and as filings are taken back.
 - That each control hands the rules the right delivery, day, draft and time. The proofs stop where desk.stet calls them.
-- That a question's words name the days that the rules are told it named, and that it warns once Evening has closed.
+- That a question's words name the days or the filing that the rules are told it named, and that it warns once Evening has closed.
 - The list, each tab's choice, each day's Undo, and what becomes of an entry or a question when the day is left or erased.
 - Reading the clock: Central time from another zone and as daylight saving begins and ends, a device that sleeps, a hidden tab, and a clock that's set back.
 - That the clock saves nothing, and so leaves the draft and the filings as they were.
 - Which delivery bears the odd unit of a cut.
-- What each problem says, which filing is said to have stood, and the CSVs.
+- What each problem says, why a filing wasn't taken back, which filing is said to have stood, and the CSVs.
 - Saving: that a day reads back as it was written, that a change writes no other day, two tabs at once, a tab that has missed another's change, storage that's full, a day that can't be read, and one that an earlier release saved.
 - The rest of the page: its figures, the map and the bars, typing, undo, the keyboard, the question before it's left, the download and the layout.
 
@@ -130,6 +132,7 @@ Not prevented: a browser has no lock on its storage, so if two tabs save the sam
 - If a saved day can't be read, or fails the checks above, the page says so and gives that day the example, with nothing filed. The other days are unharmed. The next change to that day copies the old text to a storage key such as "day/2027-03-02.unread". A day whose only fault is a next id that's too low is repaired instead.
 - If another tab has changed the day since this one showed it or asked its question, this one doesn't file, move on or start a day from it. If either the day or the draft has changed unseen, it doesn't file, mend, cut, remove, discard, undo or redo. It says so, and shows what's new. An entry in a field joins the other tab's changes, and a new day copies the draft as it then is.
 - Each day is kept under its own key in Stet's `:unsent` storage, which outlasts a killed browser.
+- A day also saves how many of its filings have been taken back, but not what they were. The last release ignores that count.
 - The desk that an earlier release saved opens as one kept day. It's read until the first save, and never changed, even if it can't be read. So that release, after a rollback or in a tab that's still open, doesn't share later work.
 
 ## The code

@@ -39,7 +39,7 @@ On a day that hasn't closed, the latest filing has a **Take back** button in the
 
 - **The day goes on as if that filing had never been made.** The one before it stands, and can be taken back in turn. The next filing takes the number that was freed.
 - **The draft, its Undo steps and the day's cycle stay as they are,** in other tabs too. Undo doesn't bring a filing back.
-- **Gas that has flowed can't be taken back.** A filing stays if, without it, less of any delivery would count as flowed, or gas that has moved would change its route or its contract. File a revision instead. So a filing can always go until Evening closes, or during the cycle that it was filed in. After that it can go only if the one before it would have moved at least as much, and that larger amount then counts as flowed.
+- **Gas that has flowed can't be taken back.** A filing stays if, without it, less of any delivery would count as flowed, or gas that has moved would change its route or its contract. File a revision instead. So gas never keeps a filing from going while the day is in Timely or Evening, or during the cycle that it was filed in. After that it can go only if the one before it would have moved at least as much, and that larger amount then counts as flowed.
 - **Whenever a filing isn't taken back, nothing changes, and the page says why.** Besides gas that has flowed, the day may have closed since the question was asked, or another tab may have erased it, moved it on or changed its filings, even by taking one back and filing the same again. It doesn't matter if another tab has changed only the draft, or if the clock has only closed a cycle. Nor is one taken back if this tab's work on the day isn't saved and another tab has saved over it. If the answer is already no when the button is pressed, the page says so without asking.
 
 **An open question for the owner.** The ticket lets any open day's latest filing be taken back, but SPEC.md says that a revision never goes below what has flowed. Taking back a filing whose gas has moved would let the next one do just that, so there the spec wins. It means that a day that was filed by mistake can't return to "Nothing filed" once its gas counts as flowed, which for a Timely filing is from 6 pm the day before. Should it?
@@ -132,7 +132,7 @@ Not prevented: a browser has no lock on its storage, so if two tabs save the sam
 - If a saved day can't be read, or fails the checks above, the page says so and gives that day the example, with nothing filed. The other days are unharmed. The next change to that day copies the old text to a storage key such as "day/2027-03-02.unread". A day whose only fault is a next id that's too low is repaired instead.
 - If another tab has changed the day since this one showed it or asked its question, this one doesn't file, move on or start a day from it. If either the day or the draft has changed unseen, it doesn't file, mend, cut, remove, discard, undo or redo. It says so, and shows what's new. An entry in a field joins the other tab's changes, and a new day copies the draft as it then is.
 - Each day is kept under its own key in Stet's `:unsent` storage, which outlasts a killed browser.
-- A day also saves how many of its filings have been taken back, but not what they were. The last release ignores that count.
+- A day also saves how many of its filings have been taken back, but not what they were. Earlier releases ignore that count.
 - The desk that an earlier release saved opens as one kept day. It's read until the first save, and never changed, even if it can't be read. So that release, after a rollback or in a tab that's still open, doesn't share later work.
 
 ## The code

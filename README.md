@@ -66,41 +66,60 @@ Due times, "today" and "tomorrow" are in US Central time, with its daylight savi
 
 ## The rules, and what's proved
 
-These are proved for every input, by the claims in site/src/rules.
+The rules below are proved for every input, by the claims in site/src/rules. They share three limits:
 
-- **Receipts equal deliveries plus fuel, exactly.** No request is on file unless each source balances in whole dekatherms, and then its totals balance too. A delivery's fuel is its route's share of what goes in, to the nearest unit. (day.stet, request.stet, fuel.stet)
+- **The proofs cover the rules, and not the page around them.** It's only tested that each control passes on the right delivery, day, cycle, draft and time, and that the answer is shown and saved.
+- **"Closed" goes by the device's clock.** If you set it back and reload, a closed day can open again, and its filings can be revised or taken back.
+- **"Flowed" goes by the filings that this tab has for the day.** It's forgotten if the day is erased or can't be read. A tab with unsaved work on a day doesn't see what other tabs do to that day, unless they erase it.
+
+### Filing
+
+- **Receipts equal deliveries plus fuel, exactly.** A request is on file only if each source balances in whole dekatherms, and then its totals balance too. A delivery's fuel is its route's share of what goes in, to the nearest unit. (day.stet, request.stet, fuel.stet)
 - **No request on file overloads a contract.** (day.stet)
 - **A revision never goes below what has flowed,** whether it lowers a delivery or leaves it out, and whether the clock moved the day on or you did. Gas that has moved keeps its route and its contract. (day.stet, saved.stet)
-- **Nothing is filed in a cycle that has closed, or in one that wasn't shown,** going by the time and the shown day that filing is given. There's no other way to add a filing. (saved.stet)
-- **A day is in its first cycle that's still open, or in a later one that was chosen or filed in.** Working that out changes no filing. A later time never reopens a cycle, and a day is closed just when all five are. (deadlines.stet, day.stet)
-- **Next day's date hasn't closed, and skips none that's open.** (deadlines.stet)
-- **A first visit and starting over open tomorrow, or from 6 pm the day after,** so the clock has locked in no gas for that day. (deadlines.stet, saved.stet, days.stet)
-- **A day can be started just if it isn't kept, hasn't closed and is at most seven days after today,** so long as the question still holds. It begins in the clock's cycle with nothing filed, and with the draft or the filing that was chosen. (days.stet, deadlines.stet)
-- **Work on one day never changes another.** No change to a day alters its date, and putting it back among the days leaves every other as it was. (saved.stet, days.stet)
-- **A day is erased only by starting over or by the 40-day limit, and only if it's among those named,** with the cycle and filings that it has now. Starting over leaves no later day. Both steps keep every other day as it was, drop the earliest only for a 41st, and leave at most 40. The one other way that a day leaves a tab is by following what's stored, which is only tested. (days.stet)
-- **The days are in date order, with no date twice.** The one picked for a new tab is the earliest that's open, or else the latest. (days.stet)
-- **What has flowed follows from what was filed and when,** through any number of revisions: each spreads what's left of a delivery evenly over what's left of the day, rounded up to a whole unit. Filing doesn't change it, and moving to a later cycle never lessens it. (day.stet, cycle.stet)
-- **While its cycle is open, every request that keeps those rules is accepted,** even one that's right at a limit. The list of problems has just the rules that a request breaks, so on an open day it's empty just when filing would succeed. (day.stet, saved.stet, problems.stet)
-- **A mend ends its problem, and changes only the one delivery or receipt.** It does nothing if a full request has no room to bring a delivery back, or if no one move would end an overload. If any move would, the smallest is offered, and it overloads no other contract. A mend can leave a new problem, as when a raised delivery needs more put in. (problems.stet)
-- **A new delivery never overwrites another, or takes the id of one that's on file for the day,** whatever was saved in the browser. (saved.stet)
-- **Taking back removes just the latest filing, and only from the day as it was named,** with the same cycle and filings, and none taken back since. The draft and the cycle stay. If it's refused, nothing changes. (saved.stet, day.stet)
-- **Taking back never lessens what has flowed,** or changes the route or the contract of gas that has moved, in the clock's cycle or in the one that the day was saved in. On an open day that's as it was named, nothing else stops it. No gas stands in the way before Intraday 1, or just after filing. (saved.stet, day.stet)
-- **No other change to a day clears a filing, and a closed day's filings never change,** going by the time that the rules are given. That doesn't cover erasing the whole day, or the example taking its place if it can't be read. (saved.stet)
-- **Filing, moving on and starting a day act only on the day that they're told was shown,** with the same cycle and filings, and filing only on the same draft. For moving on and starting a day, it doesn't matter if the clock has closed a cycle since. Otherwise they change nothing. (saved.stet, days.stet)
+- **What has flowed follows from the day's filings and their cycles.** Each filing spreads what's left of a delivery evenly over what's left of the day, rounded up to a whole unit. Filing doesn't change what has flowed, and a later cycle never lessens it. (day.stet, cycle.stet)
+- **Nothing is filed in a cycle that has closed.** Nor is it filed if the cycle, the filings or the draft differ from what was shown. Keeping track of which cycle was shown when you began to press is only tested. (saved.stet)
+- **In an open cycle, the rules accept every request that keeps them,** even one that's right at a limit. The list of problems has just the rules that a request breaks. The File button also won't file an empty first request, or one that's already on file, and that's only tested. (day.stet, saved.stet, problems.stet)
+- **A mend ends its problem, and changes only one delivery or receipt.** For an overload, it moves the smallest delivery that would end it without overloading another contract. There's no mend if no one move would do, or if a full request has no room to bring a delivery back. A mend can leave a new problem, as when a raised delivery needs more put in. (problems.stet)
+- **A new delivery never overwrites another, and is never mistaken for one that's on file.** (saved.stet)
+
+### Taking back
+
+- **Only the latest filing goes, and only if the day's filings and saved cycle haven't changed since the question.** Taking one back and filing the same again counts as a change. The draft and the cycle stay, and a refusal changes nothing. Keeping the Undo steps is only tested. (saved.stet, day.stet)
+- **Taking back never lessens what has flowed,** or changes the route or the contract of gas that has moved. It can raise what has flowed, if the filing before asked for more. (saved.stet, day.stet)
+- **The rules refuse only if the day has closed, has changed, or would lose gas that has flowed.** Gas is never the reason before Intraday 1, or just after filing. The page also refuses if another tab has saved a day on which this one has unsaved work, and that's only tested. (saved.stet, day.stet)
+- **Nothing else removes or alters a filing, and a closed day's filings never change.** A whole day can still be erased, or be replaced by the example if it can't be read. (saved.stet)
+
+### Cutbacks and flows
+
 - **On a restricted stretch, lower priorities are cut first.** No delivery loses a unit while a lower one on that stretch has gas yet to flow. Equal priorities lose the same share of what has yet to flow, but for rounding each cut to a whole unit. (cutback.stet)
 - **Deliveries that don't use the stretch are untouched.** (cutback.stet)
-- **A cut takes no more than it has to, and never takes gas that has flowed.** It meets the limit unless more than that has flowed. The result balances, and can be filed if the request could. (cutback.stet)
+- **A cut takes no more than it has to, and never takes gas that has flowed.** It meets the limit unless more than that has flowed. The result balances, and has no problems if the request had none. (cutback.stet)
 - **The flows add up.** All the gas that reaches a station leaves it. (request.stet, network.stet)
 
-It's also proved that the page has asked that step's own question, and been told yes, before it moves to a later cycle, takes a filing back, starts a day or starts over. For starting a day, the proof is that it starts just what the question returned, and it's only tested that the question returns nothing unless Start is pressed. That proof relies on Stet's experimental model of a page. (app.stet)
+### Days and cycles
+
+- **A day is in its first cycle that's still open, or in a later one that was chosen or filed in.** Time changes no filing and reopens no cycle. A day is closed once all five cycles are. (deadlines.stet, day.stet)
+- **Next day's date hasn't closed, and skips none that's open.** (deadlines.stet)
+- **A first visit and starting over open tomorrow, or from 6 pm the day after,** so the clock has locked in no gas for that day. (deadlines.stet, saved.stet, days.stet)
+- **You can start any day that isn't kept, hasn't closed and is at most seven days after today, and no other.** It begins in the clock's cycle with nothing filed, from the draft or the filing that you chose. (days.stet, deadlines.stet)
+- **Moving on and starting a day do nothing if another tab has changed the shown day's cycle or filings since the question.** (saved.stet, days.stet)
+- **Work on one day never changes another.** (saved.stet, days.stet)
+- **A day is erased only by starting over or by the 40-day limit, and only if the question named it.** If its cycle or filings have changed since, nothing is done, but a change to its draft doesn't save it. Starting over leaves no later day. The limit drops only the earliest, to leave 40. Following what another tab has erased is only tested. (days.stet)
+- **The days are in date order, with no date twice.** A new tab picks the earliest that's open, or else the latest. (days.stet)
+
+### Asking first
+
+**The page asks, and is told yes, before it moves to a later cycle, takes a filing back, starts a day or starts over.** This is the one proof about the page itself, and it relies on Stet's experimental model of a page. For starting a day, it proves that the page starts just what the question gave as its answer. It's only tested that Cancel gives no answer. (app.stet)
+
+### What isn't proved
 
 These are checked at run time, each time that a saved day is read: every filing balances, fits its contracts and starts from what had flowed under the one before, and no request has an id twice.
 
 These are only tested:
 
 - The facts that the rules are stated in: the contracts' limits, the cycles' hours and due times, and the stretches and fuel rate of each of the 15 routes. They're compared with figures worked out by hand, as are the totals for each stretch. What has flowed is also compared with an hourly meter on every delivery, as deliveries are added, removed and put back, and as filings are taken back.
-- That each control hands the rules the right delivery, day, draft and time. The proofs stop where desk.stet calls them.
-- That a question's words name the days or the filing that the rules are told it named, and that it warns once Evening has closed.
+- That a question's words name the right days or filing, and that it warns once Evening has closed.
 - The list, each tab's choice, each day's Undo, and what becomes of an entry or a question when the day is left or erased.
 - Reading the clock: Central time from another zone and as daylight saving begins and ends, a device that sleeps, a hidden tab, and a clock that's set back.
 - That the clock saves nothing, and so leaves the draft and the filings as they were.

@@ -87,6 +87,12 @@ pub fn filings(tab: BrowserTab) -> List<Text> {
   found
 }
 
+// What has flowed on each delivery in the draft, or nothing if no gas has.
+pub fn flowed(tab: BrowserTab) -> List<Text> {
+  tab.click("Request")
+  tab.texts(css(".deliveries .flowed"))
+}
+
 pub fn current_cycle(tab: BrowserTab) -> Text {
   tab.texts(css(".stop[aria-current=true] strong")).join(" ")
 }

@@ -2,8 +2,8 @@
 import test_tabs { BrowserTab, css }
 import ../device { DeviceClock, TestClock, file_on_monday, march, set_clock, wait_until }
 import ../steps {
-  choose, day, file_lakeport, filings, lakeport, lakeport_on, listed, move_on, notices, revise,
-  saved_days, start_next_day, take_back,
+  choose, day, file_lakeport, file_revision, filings, flowed, lakeport, lakeport_on, listed,
+  move_on, notices, problems, revise, saved_days, start_next_day, take_back,
 }
 
 with test_tabs, DeviceClock = TestClock {}
@@ -110,7 +110,7 @@ test "nothing is taken back if the day closes while the question is open" {
   expect tab.texts(css(".outcome")) == ["No. 2 stood, at 55,500 Dth. It was filed in Intraday 3."]
 }
 
-const flowed =
+const less_would_flow =
   "Gas already counts as flowed under No. 1, so nothing was taken back. File a revision instead. ×"
 
 test "a filing whose gas has flowed stays, so no revision can go below that" {
@@ -118,7 +118,7 @@ test "a filing whose gas has flowed stays, so no revision can go below that" {
   if each(true, false) { move_on(tab, "Intraday 1") } else { set_clock(march(1, "18:00")) }
   before = saved_days(tab)
   for label in ["Review and file", "Take back no. 1"] { tab.click(label) }
-  expect question(tab) == "" and notices(tab).has(flowed) and saved_days(tab) == before
+  expect question(tab) == "" and notices(tab).has(less_would_flow) and saved_days(tab) == before
   revise(tab, "3,749")
   expect tab.is_disabled("File this revision")
 }
@@ -129,8 +129,56 @@ test "a cycle that closes during the question matters only if it locks in gas" {
   (time, is_too_late) = each(("17:59", false), ("18:00", true))
   set_clock(march(1, time))
   tab.click("Take it back")
-  expect notices(tab).has(flowed) == is_too_late
+  expect notices(tab).has(less_would_flow) == is_too_late
   expect filings(tab).size == if is_too_late { 1 } else { 0 }
+}
+
+const more_would_flow = "Without No. 2, more gas would count as flowed, so nothing was taken back. File a revision instead. ×"
+
+fn lower_lakeport_at_eleven() -> BrowserTab {
+  tab = file_on_monday()
+  wait_until(march(2, "11:00"))
+  file_lakeport(tab, "9,000")
+  tab
+}
+
+test "a filing that has held gas back stays, so that gas never counts as flowed" {
+  tab = lower_lakeport_at_eleven()
+  wait_until(march(2, "15:00"))
+  before = saved_days(tab)
+  tab.click("Take back no. 2")
+  expect question(tab) == "" and notices(tab).has(more_would_flow) and saved_days(tab) == before
+  expect listed(tab)[0].starts_with("Tuesday, Mar 2 On file 52,500 Dth on file")
+  expect flowed(tab)[0] == "7,350"
+}
+
+test "it stays too if its cycle closes during the question" {
+  tab = lower_lakeport_at_eleven()
+  wait_until(march(2, "14:00"))
+  expect flowed(tab)[0] == "6,750"
+  for label in ["Review and file", "Take back no. 2"] { tab.click(label) }
+  (time, is_too_late) = each(("14:29", false), ("14:30", true))
+  if each(true, false) { set_clock(march(2, time)) } else { wait_until(march(2, time)) }
+  tab.click("Take it back")
+  expect notices(tab).has(more_would_flow) == is_too_late
+  expect listed(tab)[0].contains(if is_too_late { "On file 52,500" } else { "not filed 61,500" })
+  expect flowed(tab)[0] == if is_too_late { "7,350" } else { "6,750" }
+}
+
+test "a filing that withdrew a delivery stays once that delivery's gas would have flowed" {
+  tab = file_on_monday()
+  for label in ["Request", "Remove {lakeport}"] { tab.click(label) }
+  file_revision(tab)
+  if each(true, false) {
+    wait_until(march(1, "17:59"))
+    take_back(tab, 2)
+    expect filings(tab) == ["No. 1, Timely 61,500 Stands"]
+  } else {
+    wait_until(march(1, "18:00"))
+    tab.click("Take back no. 2")
+    expect question(tab) == "" and notices(tab).has(more_would_flow) and problems(tab) == []
+    expect filings(tab)[0] == "No. 2, Timely 43,500 Stands"
+  }
 }
 
 test "a slip that moved less gas can go later, and what has flowed follows the filing before" {

@@ -97,6 +97,11 @@ pub type Day {
     }
   }
 
+  // Only a later cycle changes what has flowed, up or down.
+  claim every method {
+    every id: Int { @cycle != old @cycle or @flowed(id) == (old self).flowed(id) }
+  }
+
 pub Day is Json
 
 pub fn Day.new(date: time.Date) -> Day { Day { date } }

@@ -110,7 +110,7 @@ fn meters_after(filed: [(Int, Request)], hour: Int) -> List<Meter> {
   meters
 }
 
-test "a filing is taken back just if no meter would run backward, and is then as if never made" (
+test "a filing is taken back just if no meter would read otherwise, and is then as if never made" (
   seed: u32,
 ) {
   var dice = random.new(seed), day = new_day(), filed = List<(Int, Request)>()
@@ -126,7 +126,7 @@ test "a filing is taken back just if no meter would run backward, and is then as
       } else {
         without = meters_after(filed[..filed.size - 1], hour)
         is_allowed = every id, meter in meters_after(filed, hour) {
-          without[id].flowed() >= meter.flowed() and meter.allows(without[id].delivery)
+          without[id].flowed() == meter.flowed() and meter.allows(without[id].delivery)
         }
 
         expect day.take_back() == is_allowed

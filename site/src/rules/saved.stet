@@ -219,8 +219,8 @@ pub fn Saved.take_back(edit self, named: Saved, now: CentralTime) fails Obstacle
   // A closed day's filings never change.
   claim if not is_open { @day == was }
 
-  // It opens no way to file less than has flowed, even if it was the clock that moved the day on.
-  claim every id: Int { @day.as_of(now).flowed(id) >= was.as_of(now).flowed(id) }
+  // What has flowed stays just as it is, even if it was the clock that moved the day on.
+  claim every id: Int { @day.as_of(now).flowed(id) == was.as_of(now).flowed(id) }
 
   if is_day_closed(@day.date, now) { fail Obstacle.closed }
   if @serial != named.serial or @day != named.day or @taken_back != named.taken_back {

@@ -39,10 +39,8 @@ On a day that hasn't closed, the latest filing has a **Take back** button in the
 
 - **The day goes on as if that filing had never been made.** The one before it stands, and can be taken back in turn. The next filing takes the number that was freed.
 - **The draft, its Undo steps and the day's cycle stay as they are,** in other tabs too. Undo doesn't bring a filing back.
-- **Gas that has flowed can't be taken back.** A filing stays if, without it, less of any delivery would count as flowed, or gas that has moved would change its route or its contract. File a revision instead. So gas never keeps a filing from going while the day is in Timely or Evening, or during the cycle that it was filed in. After that it can go only if the one before it would have moved at least as much, and that larger amount then counts as flowed.
-- **Whenever a filing isn't taken back, nothing changes, and the page says why.** Besides gas that has flowed, the day may have closed since the question was asked, or another tab may have erased it, moved it on or changed its filings, even by taking one back and filing the same again. It doesn't matter if another tab has changed only the draft, or if the clock has only closed a cycle. Nor is one taken back if this tab's work on the day isn't saved and another tab has saved over it. If the answer is already no when the button is pressed, the page says so without asking.
-
-**An open question for the owner.** The ticket lets any open day's latest filing be taken back, but SPEC.md says that a revision never goes below what has flowed. Taking back a filing whose gas has moved would let the next one do just that, so there the spec wins. It means that a day that was filed by mistake can't return to "Nothing filed" once its gas counts as flowed, which for a Timely filing is from 6 pm the day before. Should it?
+- **Taking back never changes what has flowed.** A filing stays if, without it, more or less of any delivery would count as flowed, even one that it withdrew, or if gas that has moved would change its route or its contract. File a revision instead. So gas never keeps a filing from going while the day is in Timely or Evening, or during the cycle that it was filed in. After that it can go only if it has made no difference to what has flowed. Once a filing's gas counts as flowed, which can be from 6 pm the day before, the day can't return to "Nothing filed".
+- **Whenever a filing isn't taken back, nothing changes, and the page says why.** Besides gas that has flowed, the day may have closed since the question was asked, or another tab may have erased it, moved it on or changed its filings, even by taking one back and filing the same again. It doesn't matter if another tab has changed only the draft. If a cycle closes while the question is open, what has flowed by the new one decides. Nor is one taken back if this tab's work on the day isn't saved and another tab has saved over it. If the answer is already no when the button is pressed, the page says so without asking.
 
 ## The clock
 
@@ -62,7 +60,7 @@ Due times, "today" and "tomorrow" are in US Central time, with its daylight savi
 - **Starting over and a first visit** open tomorrow, or from 6 pm the day after, in the cycle that the clock gives it. Only the clock counts here, so starting over can reopen a day that was moved ahead by hand.
 - **If time overtakes an open question,** so that the date that it named has closed or is no longer the one that starting over opens, nothing is done, and the page says so.
 
-**The page trusts the device's clock,** since it has no other. If that's slow or set back, you can file in a cycle that has really closed. An open page doesn't take any of its days back with it, even when you start another, so reload once you've corrected a clock that ran ahead. A page that's opened afresh does go back, but never to a cycle before the day's last filing (even if it was taken back), one that you chose, or the one that it was started in.
+**The page trusts the device's clock,** since it has no other. If that's slow or set back, you can file in a cycle that has really closed. An open page doesn't take any of its days back with it, even when you start another, so reload once you've corrected a clock that ran ahead. A page that's opened afresh does go back, but never to a cycle before the day's last filing (even if it was taken back), one that you chose, or the one that it was started in. Nor does it go back past taking a filing back, if a unit of rounding would then make that change what had flowed.
 
 ## The rules, and what's proved
 
@@ -86,8 +84,8 @@ The rules below are proved for every input, by the claims in site/src/rules. The
 ### Taking back
 
 - **Only the latest filing goes, and only if the day's filings and saved cycle haven't changed since the question.** Taking one back and filing the same again counts as a change. The draft and the cycle stay, and a refusal changes nothing. Keeping the Undo steps is only tested. (saved.stet, day.stet)
-- **Taking back never lessens what has flowed,** or changes the route or the contract of gas that has moved. It can raise what has flowed, if the filing before asked for more. (saved.stet, day.stet)
-- **The rules refuse only if the day has closed, has changed, or would lose gas that has flowed.** Gas is never the reason before Intraday 1, or just after filing. The page also refuses if another tab has saved a day on which this one has unsaved work, and that's only tested. (saved.stet, day.stet)
+- **Taking back never changes what has flowed, up or down,** or the route or the contract of gas that has moved. (saved.stet, day.stet)
+- **The rules refuse only if the day has closed, has changed, or would differ in the gas that has flowed.** Gas is never the reason before Intraday 1, or just after filing. The page also refuses if another tab has saved a day on which this one has unsaved work, and that's only tested. (saved.stet, day.stet)
 - **Nothing else removes or alters a filing, and a closed day's filings never change.** A whole day can still be erased, or be replaced by the example if it can't be read. (saved.stet)
 
 ### Cutbacks and flows

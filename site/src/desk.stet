@@ -381,5 +381,6 @@ fn why_it_stays(obstacle: Obstacle, day: Day) -> Text {
     :changed =>
       "Another tab had changed the filings or the cycle for {date}, so nothing was taken back."
     :flowed => "Gas already counts as flowed under No. {day.filings.size}, so nothing was taken back. File a revision instead."
+    :held_back => "Without No. {day.filings.size}, more gas would count as flowed, so nothing was taken back. File a revision instead."
   }
 }

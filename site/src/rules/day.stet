@@ -198,12 +198,12 @@ fn Day.without_latest(self) -> Day {
   Day { ..self, filings: @filings[..@filings.size - 1] }
 }
 
-// Whether the latest filing can go, without undoing any gas that has moved.
+// Whether the latest filing can go, without making any difference to the gas that has moved.
 pub fn Day.can_take_back(self) -> Bool {
   spec earlier = @filings[..max(@filings.size - 1, 0)]
   claim result
     == (not @filings.is_empty() and every id: Int {
-      metered(earlier, id, @cycle) >= @flowed(id)
+      metered(earlier, id, @cycle) == @flowed(id)
         and @is_covered(id, earlier.last()?.request.find(id))
     })
 
@@ -214,7 +214,13 @@ pub fn Day.can_take_back(self) -> Bool {
     nothing_flows_early(@filings, id, @cycle)
   }
 
-  not @filings.is_empty() and @without_latest().accounts_for(self)
+  not @filings.is_empty() and not @latest_has_moved_gas() and @accounts_for(@without_latest())
+}
+
+// Whether some gas wouldn't have moved as it has, on its route and its contract, but for the latest
+// filing.
+pub fn Day.latest_has_moved_gas(self) -> Bool {
+  not @filings.is_empty() and not @without_latest().accounts_for(self)
 }
 
 // Whether all the gas that has moved on `other` has moved here too, on its route and its contract.

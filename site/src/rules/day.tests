@@ -92,14 +92,15 @@ test "the only filing can be taken back until its gas flows" {
   expect not day.take_back() and day == day_at(:intraday_1)
 }
 
-test "a filing whose gas has flowed can go only if the one before would have moved as much" {
-  // By 2 pm, the first filing moves 3,750. So does 17,996, and 18,001 moves a unit more.
-  (quantity, can_go) = each((1_800, true), (17_996, true), (18_000, true), (18_001, false))
+test "a filing whose gas has flowed can go only if the one before would have moved just as much" {
+  // By 2 pm, the first filing moves 3,750. So does 17,996, but 17,995 and 18,001 are a unit off.
+  (quantity, flowed) =
+    each((1_800, 375), (17_995, 3_749), (17_996, 3_750), (18_000, 3_750), (18_001, 3_751))
   var day = day_at(:timely)
   expect day.file(lakeport_at(quantity))
   day.advance(:intraday_1)
-  expect day.take_back() == can_go
-  expect day.flowed(1) == if can_go { 3_750 } else { 3_751 }
+  expect day.take_back() == (flowed == 3_750)
+  expect day.flowed(1) == flowed
 }
 
 test "taking back doesn't drop gas that has moved, reroute it or put it on another contract" {

@@ -193,16 +193,16 @@ pub fn Saved.advance(edit self, shown: Day, cycle: Cycle) -> Bool {
 }
 
 // Why a filing can't be taken back. `changed` means that another tab has been at the day's filings
-// or its cycle.
-pub type Obstacle = closed | changed | flowed
+// or its cycle. `flowed` means that the filing has moved gas, and `held_back` that it has kept some
+// from moving.
+pub type Obstacle = closed | changed | flowed | held_back
 
 // `named` is the day as it was saved when the question named its latest filing.
 pub fn Saved.take_back(edit self, named: Saved, now: CentralTime) fails Obstacle {
   spec was = old @day
   spec is_open = not is_day_closed(was.date, now)
   spec is_as_named = old (@serial, @day, @taken_back) == (named.serial, named.day, named.taken_back)
-  claim succeeds
-    == (is_open and is_as_named and was.can_take_back() and was.as_of(now).can_take_back())
+  claim succeeds == (is_open and is_as_named and was.as_of(now).can_take_back())
 
   // Only the filing that was named goes.
   claim if fails {
@@ -214,7 +214,8 @@ pub fn Saved.take_back(edit self, named: Saved, now: CentralTime) fails Obstacle
   // So one question takes back one filing, even if the same is then filed again.
   claim if succeeds { @taken_back == named.taken_back + 1 }
 
-  claim @draft == old @draft and @day.cycle == was.cycle
+  claim @draft == old @draft and @day.as_of(now).cycle == was.as_of(now).cycle
+  claim if was.can_take_back() { @day.cycle == was.cycle }
 
   // A closed day's filings never change.
   claim if not is_open { @day == was }
@@ -227,8 +228,12 @@ pub fn Saved.take_back(edit self, named: Saved, now: CentralTime) fails Obstacle
     fail Obstacle.changed
   }
 
-  // The clock's cycle isn't saved, so the gas has to be accounted for in both that and the day's
-  // own.
-  if not @day.as_of(now).can_take_back() or not @day.take_back() { fail Obstacle.flowed }
+  var day = @day.as_of(now)
+  if day.latest_has_moved_gas() { fail Obstacle.flowed }
+  if not day.take_back() { fail Obstacle.held_back }
+
+  // Two amounts can round alike in the clock's cycle, and not in the earlier one that's saved. Only
+  // then is the clock's saved, so that setting the clock back can't show a figure that has changed.
+  if not @day.take_back() { @day = day }
   @taken_back += 1
 }

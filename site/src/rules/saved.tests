@@ -51,6 +51,29 @@ test "a filing can be taken back until the clock locks in its gas, which saves n
   expect saved.day.filings == [] and saved.day.cycle == :timely
 }
 
+test "the reason that a filing stays says whether it moved gas or held some back" {
+  (quantity, reason) = each((18_001, Obstacle.flowed), (17_995, Obstacle.held_back))
+  var saved = filed_on_monday()
+  file_lakeport(edit saved, quantity, monday_morning)
+  saved.take_back(copy saved, central("2027-03-01 18:00")) catch obstacle {
+    expect obstacle == reason
+  }
+
+  expect saved.day.filings.size == 2
+}
+
+test "a filing can go if it makes no difference now, though it did in a cycle that was chosen" {
+  // By 2 pm these move 3,751 and 3,752, but by 6 pm they both move 6,752.
+  var saved = filed_on_monday()
+  for quantity in each([18_004, 18_005], [18_005, 18_004]) {
+    file_lakeport(edit saved, quantity, monday_morning)
+  }
+
+  expect saved.advance(copy saved.day, :intraday_1) and not saved.day.can_take_back()
+  saved.take_back(copy saved, central("2027-03-02 10:00"))
+  expect (saved.day.filings.size, saved.day.cycle, saved.day.flowed(1)) == (2, :intraday_2, 6_752)
+}
+
 test "a filing from Intraday 3 can be taken back until the day closes" {
   var saved = filed_on_monday()
   file_lakeport(edit saved, 12_000, central("2027-03-02 18:50"))

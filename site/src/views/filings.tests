@@ -181,16 +181,16 @@ test "a filing that withdrew a delivery stays once that delivery's gas would hav
   }
 }
 
-test "a slip that moved less gas can go later, and what has flowed follows the filing before" {
+test "a slip that moved less gas stays, and a revision goes on from what did flow" {
   tab = file_on_monday()
   file_lakeport(tab, "1,800")
   wait_until(march(2, "08:00"))
-  take_back(tab, 2)
-  expect filings(tab) == ["No. 1, Timely 61,500 Stands"]
-  revise(tab, "3,749")
+  tab.click("Take back no. 2")
+  expect question(tab) == "" and notices(tab).has(more_would_flow)
+  revise(tab, "374")
   expect tab.is_disabled("File this revision")
-  file_lakeport(tab, "3,750")
-  expect filings(tab)[0] == "No. 2, Intraday 1 47,250 Stands"
+  file_lakeport(tab, "375")
+  expect filings(tab)[0] == "No. 3, Intraday 1 43,875 Stands"
 }
 
 test "on a phone, the button cuts off none of a filing's words, and its question is legible" {

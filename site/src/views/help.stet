@@ -47,7 +47,7 @@ pub view Help(on.close) {
         "When a cycle closes, the day moves to the next, and your draft is kept. To move ahead sooner, choose a later cycle at the top of the page. Gas flows evenly, and a revision can't go below what has gone."
       </Topic>
       <Topic title="Taking a filing back">
-        "Until a day closes, its latest filing has a Take back button in the review, which asks first. The day goes on as if that filing had never been made: the one before it stands, or nothing is on file, and the next filing takes its number. Your draft, its Undo and the cycle stay as they are, and Undo doesn't bring the filing back. A filing stays if taking it back would undo gas that counts as flowed, so file a revision instead. Whenever the page doesn't take one back, it changes nothing and says why."
+        "Until a day closes, its latest filing has a Take back button in the review, which asks first. The day goes on as if that filing had never been made: the one before it stands, or nothing is on file, and the next filing takes its number. Your draft, its Undo and the cycle stay as they are, and Undo doesn't bring the filing back. A filing stays if, without it, more or less of any delivery would count as flowed, or gas that has moved would change its route or contract. File a revision instead. Whenever the page doesn't take one back, it changes nothing and says why."
       </Topic>
       <Topic title="Several days">
         "Each gas day has its own draft, cycle, filings and Undo, so you can file for tomorrow and still revise today. Choose a day in the list to show it. Each tab keeps its own choice."

@@ -32,7 +32,11 @@ test "the help gives the limits on days, and what starting over keeps" {
 test "the help says how a filing is taken back, and when it can't be" {
   tab = open_tab("/")
   tab.click("How it works")
-  for words in ["a Take back button", "Undo doesn't bring the filing back", "would undo gas"] {
+  for words in [
+    "a Take back button",
+    "Undo doesn't bring the filing back",
+    "more or less of any delivery",
+  ] {
     expect tab.has_text(css("dialog"), words)
   }
 }

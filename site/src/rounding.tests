@@ -1,0 +1,89 @@
+// How what has flowed is rounded. Times are US Central, in 2027.
+import test_tabs { BrowserTab, css, open_tab }
+import ./device { DeviceClock, TestClock, march, set_clock, wait_until }
+import ./steps {
+  enter, fairview, file_lakeport, file_revision, filings, flowed, glassworks, listed, mend_example,
+  notices, open_with_text, problems, take_back,
+}
+
+with test_tabs, DeviceClock = TestClock {}
+
+fn set_fairview(tab: BrowserTab, quantity: Str) {
+  tab.click("Request")
+  enter(tab, "Quantity for {fairview}", quantity)
+}
+
+// Files Fairview Town at 10,000, of which 2,083⅓ flow by 2 pm and exactly 3,750 by 6 pm. Then it
+// waits until 9:30 am on Tuesday, in Intraday 1.
+fn file_with_more() -> BrowserTab {
+  set_clock(march(1, "09:00"))
+  tab = open_tab("/")
+  mend_example(tab)
+  set_fairview(tab, "10,000")
+  for label in ["Balance all", "Review it for filing", "File this request"] { tab.click(label) }
+  wait_until(march(2, "09:30"))
+  tab
+}
+
+test "revising one delivery adds nothing to what has flowed on another" {
+  tab = file_with_more()
+  file_lakeport(tab, "9,000")
+  wait_until(march(2, "10:05"))
+  tab.click("Take back no. 2")
+  expect tab.count(css("dialog")) == 0 and notices(tab).any(it => it.starts_with("Without No. 2"))
+  expect filings(tab)[0] == "No. 2, Intraday 1 56,500 Stands"
+  expect flowed(tab)[..2] == ["4,856", "3,750"]
+
+  if each(true, false) {
+    wait_until(march(2, "15:00"))
+    expect flowed(tab)[..2] == ["5,961", "5,417"]
+  } else {
+    set_fairview(tab, "3,749")
+    expect problems(tab).has("Too late for {fairview}")
+    set_fairview(tab, "3,750")
+    file_revision(tab)
+    tab.reload()
+    tab.click("Review and file")
+    expect filings(tab)[0] == "No. 3, Intraday 2 50,250 Stands"
+  }
+}
+
+test "a filing that changed only a priority can be taken back in a later cycle" {
+  tab = file_with_more()
+  tab.click("Request")
+  tab.type("Priority for {glassworks}", "5 · First to go")
+  for label in ["Review it for filing", "File this revision"] { tab.click(label) }
+  wait_until(march(2, "10:05"))
+  expect flowed(tab)[1] == "3,750"
+  take_back(tab, 2)
+  expect filings(tab) == ["No. 1, Timely 65,500 Stands"] and flowed(tab)[1] == "3,750"
+}
+
+test "a quantity that's filed and replaced within a cycle makes no difference" {
+  tab = file_with_more()
+  for quantity in ["9,000", "10,000"] {
+    set_fairview(tab, quantity)
+    file_revision(tab)
+  }
+
+  wait_until(march(2, "10:05"))
+  expect filings(tab).size == 3 and flowed(tab)[1] == "3,750"
+}
+
+// An earlier release saved this. It has the first test's two filings, and then Fairview at 3,751,
+// which is what that release said had flowed.
+const earlier_rounding: [u8] = embed "samples/earlier_rounding.json"
+
+test "a day that was saved when every filing rounded up opens with all its filings" {
+  set_clock(march(2, "10:05"))
+  tab = open_with_text(earlier_rounding.utf8_lossy())
+  tab.click("Review and file")
+  expect tab.count(css(".alert")) == 0 and notices(tab) == [] and problems(tab) == []
+  expect filings(tab) == [
+    "No. 3, Intraday 2 50,251 Stands",
+    "No. 2, Intraday 1 56,500 Replaced",
+    "No. 1, Timely 65,500 Replaced",
+  ]
+  expect listed(tab)[0].starts_with("Tuesday, Mar 2 On file 50,251 Dth on file")
+  expect flowed(tab)[..2] == ["4,856", "3,750"]
+}

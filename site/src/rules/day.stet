@@ -40,14 +40,33 @@ fn Filing.takes_over_from(self, previous: Filing?) -> Bool {
     })
 }
 
-// What has flowed by the cycle `now`, worked out from nothing but what was filed and when. Each
-// filing spreads what's left of a delivery evenly over what's left of the day, until the next one.
-spec fn metered(filings: [Filing], id: Int, now: Cycle) -> Int {
+// The quantity that a delivery runs at from this hour, which is the last to be filed in time for it.
+spec fn in_effect(filings: [Filing], id: Int, hour: Int) -> Int {
   latest = filings.last() else return 0
-  before = metered(filings[..filings.size - 1], id, latest.cycle)
-  left = (latest.request.find(id)?.quantity else 0) - before
-  hours_run = now.hours_gone - latest.cycle.hours_gone
-  before + (left * hours_run).ceil_div(24 - latest.cycle.hours_gone)
+  if latest.cycle.hours_gone > hour { return in_effect(filings[..filings.size - 1], id, hour) }
+  latest.request.find(id)?.quantity else 0
+}
+
+// What has flowed by the cycle `now`, worked out from nothing but the quantities that took effect
+// at 9 am, 2 pm and 6 pm. Only a change of quantity starts again from a rounded amount.
+spec fn metered(filings: [Filing], id: Int, now: Cycle) -> Int {
+  (first, second, third) =
+    (in_effect(filings, id, 0), in_effect(filings, id, 5), in_effect(filings, id, 9))
+  by_2_pm = (first * 5).ceil_div(24)
+  by_6_pm = if second == first {
+    (first * 9).ceil_div(24)
+  } else {
+    by_2_pm + ((second - by_2_pm) * 4).ceil_div(19)
+  }
+
+  match now {
+    :timely | :evening => 0
+    :intraday_1 => by_2_pm
+    :intraday_2 => by_6_pm
+    :intraday_3 if third != second => by_6_pm + ((third - by_6_pm) * 4).ceil_div(15)
+    :intraday_3 if second != first => by_2_pm + ((second - by_2_pm) * 8).ceil_div(19)
+    :intraday_3 => (first * 13).ceil_div(24)
+  }
 }
 
 proof fn filings_agree_with_the_meter(filings: [Filing], id: Int, now: Cycle) {
@@ -58,16 +77,6 @@ proof fn filings_agree_with_the_meter(filings: [Filing], id: Int, now: Cycle) {
   last = filings.size - 1
   if last > 0 {
     filings_agree_with_the_meter(filings[..last], id, filings[last].cycle)
-  }
-}
-
-proof fn nothing_flows_early(filings: [Filing], id: Int, now: Cycle) {
-  claim if now.hours_gone == 0 and filings.all(it => it.cycle.hours_gone == 0) {
-    metered(filings, id, now) == 0
-  }
-
-  if now.hours_gone == 0 and filings.last() is some(latest) {
-    nothing_flows_early(filings[..filings.size - 1], id, latest.cycle)
   }
 }
 
@@ -116,6 +125,15 @@ pub fn Day.flowed(self, id: Int) -> Quantity {
   filing = @filings.last() else return 0
   proof filings_agree_with_the_meter(@filings, id, @cycle)
   filing.flowed(id, @cycle)
+}
+
+// However else two days were filed, a delivery that ran at the same quantities has flowed the same.
+pub proof fn only_what_took_effect_counts(one: Day, other: Day, id: Int) {
+  spec ran_alike = every hour in 0..one.cycle.hours_gone {
+    in_effect(one.filings, id, hour) == in_effect(other.filings, id, hour)
+  }
+
+  claim if one.cycle == other.cycle and ran_alike { one.flowed(id) == other.flowed(id) }
 }
 
 pub fn Day.moved(self) -> List<Moved> {
@@ -209,10 +227,6 @@ pub fn Day.can_take_back(self) -> Bool {
 
   // It always can before any gas flows.
   claim if not @filings.is_empty() and @cycle.hours_gone == 0 { result }
-
-  prove every id: Int { @cycle.hours_gone > 0 or metered(@filings, id, @cycle) == 0 } by {
-    nothing_flows_early(@filings, id, @cycle)
-  }
 
   not @filings.is_empty() and not @latest_has_moved_gas() and @accounts_for(@without_latest())
 }

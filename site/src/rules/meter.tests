@@ -11,8 +11,9 @@ const parts = 24 * 19 * 15 * 11
 
 const slots = 4
 
-// `delivery` is none while it isn't on file. `reading` and `hourly` are in parts.
-data Meter { delivery: Delivery? = none, reading: Int = 0, hourly: Int = 0 }
+// `delivery` is none while it isn't on file, and `quantity` is what the last hour's gas ran at.
+// `reading` and `hourly` are in parts.
+data Meter { delivery: Delivery? = none, quantity: Int = 0, reading: Int = 0, hourly: Int = 0 }
 
 fn Meter.flowed(self) -> Int { @reading.ceil_div(parts) }
 
@@ -22,10 +23,16 @@ fn Meter.allows(self, revised: Delivery?) -> Bool {
   now.quantity * parts >= @reading and (now.route, now.contract) == (was.route, was.contract)
 }
 
-fn Meter.follow(edit self, revised: Delivery?, hour: Int) {
-  @delivery = revised
-  @reading = @flowed() * parts
-  @hourly = ((revised?.quantity else 0) * parts - @reading) / (24 - hour)
+// Moves one hour's gas. The meter knows nothing of filings, and only sees if its quantity is new.
+fn Meter.run(edit self, hour: Int) {
+  asked = @delivery?.quantity else 0
+  if asked != @quantity {
+    @quantity = asked
+    @reading = @flowed() * parts
+    @hourly = (asked * parts - @reading) / (24 - hour)
+  }
+
+  @reading += @hourly
 }
 
 // Each cycle, the hours that have gone by then, and when the clock brings January 10 into it.
@@ -75,7 +82,7 @@ test "every delivery matches its meter, as deliveries are added, revised, remove
     if dice.below(5) == 0 { continue }
     if dice.below(2) == 0 { day.advance(cycle) } else { day = day.as_of(central(by_clock)) }
     while hour < starts_at {
-      for edit meter in meters { meter.reading += meter.hourly }
+      for edit meter in meters { meter.run(hour) }
       hour += 1
     }
 
@@ -85,7 +92,7 @@ test "every delivery matches its meter, as deliveries are added, revised, remove
       is_allowed = meters[id].allows(request.find(id))
       expect day.file(request) == is_allowed
       if is_allowed {
-        for other in 0..slots { meters[other].follow(request.find(other), hour) }
+        for other in 0..slots { meters[other].delivery = request.find(other) }
       }
     }
 
@@ -100,11 +107,11 @@ fn meters_after(filed: [(Int, Request)], hour: Int) -> List<Meter> {
   for now in 0..=hour {
     for (takes_effect, request) in filed {
       if takes_effect != now { continue }
-      for id in 0..slots { meters[id].follow(request.find(id), now) }
+      for id in 0..slots { meters[id].delivery = request.find(id) }
     }
 
     if now == hour { break }
-    for edit meter in meters { meter.reading += meter.hourly }
+    for edit meter in meters { meter.run(now) }
   }
 
   meters

@@ -33,6 +33,19 @@ The desk keeps up to 40 gas days, each with its own draft, cycle and filings. Ev
 - **If another tab erases the day that's shown,** whatever was half entered or being asked about it comes to nothing. The page says so until you dismiss that, and shows the day that has taken its date, or else the one that a new tab would.
 - **The record.** A closed day's review says which filing stood, or that nothing was filed. One CSV has every kept day's latest filing, in date order, and leaves out days with nothing filed.
 
+## What has flowed
+
+A revision takes effect at its cycle's hour, so "flowed" means by then: 0, 5, 9 or 13 of the day's 24 hours. Each delivery is worked out by itself.
+
+- **The quantity that takes effect at an hour is the last one filed in time for it.** One that's replaced before then plays no part. A delivery that isn't on file has a quantity of 0.
+- **Gas flows evenly from the last hour at which that quantity changed.** If `before` had flowed by that hour, `start`, then by the hour `now`:
+
+      flowed = before + (quantity − before) × (now − start) ÷ (24 − start)
+
+- **That's rounded up,** since a unit that has partly moved counts as flowed. The rounded figure becomes `before` only when a different quantity takes effect, so a filing that repeats a quantity makes no difference to it.
+
+So 10,000 has flowed 2,084 by 2 pm, 3,750 by 6 pm and 5,417 by 10 pm, whatever else is filed. If it's changed to 9,000 from 2 pm, then by 6 pm it has flowed 2,084 + 6,916 × 4 ÷ 19, which is 3,540.
+
 ## Taking a filing back
 
 On a day that hasn't closed, the latest filing has a **Take back** button in the review. Its question names the day and the filing, and says which filing will stand, at how many Dth, or that nothing will be on file.
@@ -75,7 +88,7 @@ The rules below are proved for every input, by the claims in site/src/rules. The
 - **Receipts equal deliveries plus fuel, exactly.** A request is on file only if each source balances in whole dekatherms, and then its totals balance too. A delivery's fuel is its route's share of what goes in, to the nearest unit. (day.stet, request.stet, fuel.stet)
 - **No request on file overloads a contract.** (day.stet)
 - **A revision never goes below what has flowed,** whether it lowers a delivery or leaves it out, and whether the clock moved the day on or you did. Gas that has moved keeps its route and its contract. (day.stet, saved.stet)
-- **What has flowed follows from the day's filings and their cycles.** Each filing spreads what's left of a delivery evenly over what's left of the day, rounded up to a whole unit. Filing doesn't change what has flowed, and a later cycle never lessens it. (day.stet, cycle.stet)
+- **What flows on a delivery depends only on the quantities that took effect for it,** and is rounded just as "What has flowed" says above. Filing doesn't change what has flowed, and a later cycle never lessens it. (day.stet, cycle.stet)
 - **Nothing is filed in a cycle that has closed.** Nor is it filed if the cycle, the filings or the draft differ from what was shown. Keeping track of which cycle was shown when you began to press is only tested. (saved.stet)
 - **In an open cycle, the rules accept every request that keeps them,** even one that's right at a limit. The list of problems has just the rules that a request breaks. The File button also won't file an empty first request, or one that's already on file, and that's only tested. (day.stet, saved.stet, problems.stet)
 - **A mend ends its problem, and changes only one delivery or receipt.** For an overload, it moves the smallest delivery that would end it without overloading another contract. There's no mend if no one move would do, or if a full request has no room to bring a delivery back. A mend can leave a new problem, as when a raised delivery needs more put in. (problems.stet)
@@ -112,7 +125,7 @@ The rules below are proved for every input, by the claims in site/src/rules. The
 
 ### What isn't proved
 
-These are checked at run time, each time that a saved day is read: every filing balances, fits its contracts and starts from what had flowed under the one before, and no request has an id twice.
+These are checked at run time, each time that a saved day is read: every filing balances, fits its contracts and covers what had flowed under those before it, and no request has an id twice.
 
 These are only tested:
 
@@ -138,7 +151,6 @@ Not prevented: a browser has no lock on its storage, so if two tabs save the sam
 - A route's fuel rate is the sum of its stations' rates. Fuel is kept back where the gas enters, so it doesn't count against a stretch or a contract.
 - Fuel is rounded for each delivery, so a small one pays none. From Salt Dome to Elk River Power, 100 deliveries of 90 Dth pay nothing, where one of 9,000 pays 50.
 - Contracts and stretches have only a daily limit. So a request in Intraday 3 can put a whole day's contract through in 11 hours.
-- Gas flows evenly over what's left of the day, and a unit that has partly moved counts as flowed. A revision takes effect at its cycle's hour, so "flowed" means by then.
 - Where "cut lower priorities first" meets "never go below what has flowed", the second wins. A low priority keeps what has flowed, and the cut moves up to the next.
 - The odd unit of an equal cut is borne by the later delivery, in the order in which they were added to the request, however a table is sorted. Each share is rounded down and its fraction is carried to the next, and the delivery at which the fractions make a whole unit loses that unit too. So two equal deliveries lose 2 and 3 of a cut of 5, and four lose 0, 1, 0 and 1 of a cut of 2.
 - A trial restricts one stretch at a time, and its limit is for the whole day. Applying it balances every source.
@@ -150,6 +162,7 @@ Not prevented: a browser has no lock on its storage, so if two tabs save the sam
 - If another tab has changed the day since this one showed it or asked its question, this one doesn't file, move on or start a day from it. If either the day or the draft has changed unseen, it doesn't file, mend, cut, remove, discard, undo or redo. It says so, and shows what's new. An entry in a field joins the other tab's changes, and a new day copies the draft as it then is.
 - Each day is kept under its own key in Stet's `:unsent` storage, which outlasts a killed browser.
 - A day also saves how many of its filings have been taken back, but not what they were. Earlier releases ignore that count.
+- Earlier releases rounded up at every filing. Their days open with all their filings, and what has flowed follows the rule above, so it can be a unit or two less than they showed. They can read a day that this release saves, unless a revision in it goes below their higher figure.
 - The desk that an earlier release saved opens as one kept day. It's read until the first save, and never changed, even if it can't be read. So that release, after a rollback or in a tab that's still open, doesn't share later work.
 
 ## The code

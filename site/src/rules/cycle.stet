@@ -17,15 +17,15 @@ pub table Cycle | label: Str   | due: Str              | takes_effect: Str | hou
 
 pub fn Cycle.is_after(self, other: Cycle) -> Bool { Int(self) > Int(other) }
 
-// How much of a delivery has flowed by the cycle `now`, if `quantity` was filed in the cycle
+// How much of a delivery has flowed by the cycle `now`, if `quantity` took effect in the cycle
 // `filed`, when `before` had flowed. The rest of it is spread evenly over the rest of the day. A
 // unit that has partly moved counts as gone.
 pub fn flowed(quantity: Quantity, before: Quantity, filed: Cycle, now: Cycle) -> Quantity {
-  require before <= quantity and not filed.is_after(now)
+  require not filed.is_after(now)
   spec hours_left = hours_in_day - filed.hours_gone
   spec moved = (quantity - before) * (now.hours_gone - filed.hours_gone)
   claim moved <= (result - before) * hours_left < moved + hours_left
-  claim before <= result <= quantity
+  claim if before <= quantity { before <= result <= quantity }
 
   hours_run = now.hours_gone - filed.hours_gone
   before + ((quantity - before) * hours_run).ceil_div(hours_in_day - filed.hours_gone)

@@ -9,7 +9,8 @@ import ./request { Contract, Delivery, Request }
 
 must not panic
 
-// A request as it was filed. `flowed_before` has what each of its deliveries had flowed by then.
+// A request as it was filed. `flowed_before` has what each of its deliveries had flowed by then, as
+// earlier releases count it. It's saved only because they can't read a day without it.
 pub type Filing {
   pub readonly cycle: Cycle,
   pub readonly request: Request,
@@ -22,25 +23,82 @@ pub type Filing {
 
 pub Filing is Json
 
-// How much of a delivery has flowed by the cycle `now`, while this filing stands.
-fn Filing.flowed(self, id: Int, now: Cycle) -> Quantity {
-  require not @cycle.is_after(now)
+fn Filing.quantity(self, id: Int) -> Quantity { @request.find(id)?.quantity else 0 }
 
-  position = @request.deliveries.find_where(delivery => delivery.id == id) else return 0
-  cycle.flowed(@request.deliveries[position].quantity, @flowed_before[position], @cycle, now)
+// What a filing in the cycle `now` saves in `flowed_before`. Earlier releases round up at every
+// filing, so their count can be a little more than a revision now has to cover.
+fn earlier_count(previous: read Filing?, delivery: Delivery, now: Cycle) -> Quantity {
+  require previous is not some(filing) or not filing.cycle.is_after(now)
+
+  replaced = previous else return 0
+  position = replaced.request.deliveries.find_where(it => it.id == delivery.id) else return 0
+  asked = replaced.request.deliveries[position].quantity
+  min(cycle.flowed(asked, replaced.flowed_before[position], replaced.cycle, now), delivery.quantity)
 }
 
-// Whether this filing starts from what had flowed under the one before it, if there was one.
-fn Filing.takes_over_from(self, previous: Filing?) -> Bool {
-  replaced = previous else return @flowed_before.all(flowed => flowed == 0)
+// Whether this filing can follow the earlier ones, and covers all that had flowed under them.
+fn Filing.takes_over_from(self, earlier: [Filing]) -> Bool {
+  replaced = earlier.last() else return @flowed_before.all(flowed => flowed == 0)
   not replaced.cycle.is_after(@cycle)
-    and (every i, it in @request.deliveries { @flowed_before[i] == replaced.flowed(it.id, @cycle) })
-    and replaced.request.deliveries.all(it => {
-      replaced.flowed(it.id, @cycle) == 0 or @request.find(it.id) is not none
+    and (every i, it in @request.deliveries {
+      @flowed_before[i] == earlier_count(replaced, it, @cycle)
     })
+    and replaced.request.deliveries.all(
+      it => @quantity(it.id) >= flowed_under(earlier, it.id, @cycle)
+    )
 }
 
-// The quantity that a delivery runs at from this hour, which is the last to be filed in time for it.
+// A delivery has run at `quantity` from the cycle `since`, when `before` had flowed.
+data Run { quantity: Quantity, before: Quantity, since: Cycle }
+
+fn Run.flowed(self, now: Cycle) -> Quantity {
+  require not @since.is_after(now)
+
+  cycle.flowed(@quantity, @before, @since, now)
+}
+
+// Only a different quantity starts a new run, since that rounds up what has flowed.
+fn Run.follow(edit self, quantity: Quantity, since: Cycle) {
+  require not @since.is_after(since)
+
+  if quantity != @quantity { self = Run { quantity, before: @flowed(since), since } }
+}
+
+// How much of a delivery has flowed by the cycle `now`.
+fn flowed_under(filings: [Filing], id: Int, now: Cycle) -> Quantity {
+  claim result == metered(filings, id, now)
+
+  if not now.is_after(:evening) { return 0 }
+  var run = Run { quantity: quantity_from(filings, id, :evening), before: 0, since: :evening }
+  if now.is_after(:intraday_1) {
+    run.follow(quantity_from(filings, id, :intraday_1), :intraday_1)
+  }
+
+  prove run.before == metered(filings, id, run.since)
+  prove if now.is_after(:intraday_1) {
+    run.flowed(:intraday_2) == metered(filings, id, :intraday_2)
+  }
+
+  if now.is_after(:intraday_2) {
+    run.follow(quantity_from(filings, id, :intraday_2), :intraday_2)
+  }
+
+  prove run.flowed(now) == metered(filings, id, now) by {
+    cases now
+    cases run.since
+  }
+
+  run.flowed(now)
+}
+
+fn quantity_from(filings: [Filing], id: Int, start: Cycle) -> Quantity {
+  claim result == in_effect(filings, id, start.hours_gone)
+
+  filings.last_where(filing => filing.cycle.hours_gone <= start.hours_gone)?.quantity(id) else 0
+}
+
+// The quantity that a delivery runs at from this hour, which is the last to be filed in time for
+// it.
 spec fn in_effect(filings: [Filing], id: Int, hour: Int) -> Int {
   latest = filings.last() else return 0
   if latest.cycle.hours_gone > hour { return in_effect(filings[..filings.size - 1], id, hour) }
@@ -69,14 +127,27 @@ spec fn metered(filings: [Filing], id: Int, now: Cycle) -> Int {
   }
 }
 
-proof fn filings_agree_with_the_meter(filings: [Filing], id: Int, now: Cycle) {
-  require filings.size > 0 and not filings[filings.size - 1].cycle.is_after(now)
-  require every i, filing in filings { filing.takes_over_from(filings[..i].last()) }
-  claim filings[filings.size - 1].flowed(id, now) == metered(filings, id, now)
+// Each filing covers what had flowed, so the meter never passes the quantity that's in effect.
+proof fn filings_cover_the_meter(filings: [Filing], id: Int) {
+  require every i, filing in filings { filing.takes_over_from(filings[..i]) }
+  claim every now: Cycle {
+    0 <= metered(filings, id, now) <= in_effect(filings, id, now.hours_gone)
+  }
 
-  last = filings.size - 1
-  if last > 0 {
-    filings_agree_with_the_meter(filings[..last], id, filings[last].cycle)
+  if filings.last() is some(latest) {
+    earlier = filings[..filings.size - 1]
+    filings_cover_the_meter(earlier, id)
+    prove latest.takes_over_from(earlier)
+    prove latest.quantity(id) >= metered(earlier, id, latest.cycle)
+    flow_ignores_later_filings(filings, id)
+  }
+}
+
+proof fn flow_ignores_later_filings(filings: [Filing], id: Int) {
+  require filings.size > 0
+  claim every now: Cycle {
+    now.hours_gone > filings[filings.size - 1].cycle.hours_gone
+      or metered(filings, id, now) == metered(filings[..filings.size - 1], id, now)
   }
 }
 
@@ -97,7 +168,8 @@ pub type Day {
   pub readonly filings: List<Filing> = [],
 }
   claim every filing in @filings { not filing.cycle.is_after(@cycle) }
-  claim every i, filing in @filings { filing.takes_over_from(@filings[..i].last()) }
+  // allow(slow-guard): a day has few filings, each of at most 100 deliveries.
+  claim every i, filing in @filings { filing.takes_over_from(@filings[..i]) }
 
   // Whatever is done to a day, gas that has moved stays moved, on its route and its contract.
   claim every method {
@@ -121,10 +193,10 @@ pub fn Day.standing(self) -> Request? { @filings.last()?.request }
 // How much of a delivery will have flowed by the time that a request filed now takes effect.
 pub fn Day.flowed(self, id: Int) -> Quantity {
   claim result == metered(@filings, id, @cycle)
+  claim result <= (@on_file(id)?.quantity else 0)
 
-  filing = @filings.last() else return 0
-  proof filings_agree_with_the_meter(@filings, id, @cycle)
-  filing.flowed(id, @cycle)
+  proof filings_cover_the_meter(@filings, id)
+  flowed_under(@filings, id, @cycle)
 }
 
 // However else two days were filed, a delivery that ran at the same quantities has flowed the same.
@@ -202,9 +274,9 @@ pub fn Day.file(edit self, request: Request) -> Bool {
   claim if result { @can_take_back() }
 
   if not @accepts(request) { return false }
-  flowed_before = request.deliveries.map(delivery => @flowed(delivery.id))
+  flowed_before = request.deliveries.map(it => earlier_count(@filings.last(), it, @cycle))
   filing = Filing { cycle: @cycle, request, flowed_before }
-  prove filing.takes_over_from(@filings.last())
+  prove filing.takes_over_from(@filings)
   @filings.push(filing)
   true
 }
@@ -268,6 +340,12 @@ pub fn Day.advance(edit self, to: Cycle) {
   claim @cycle == if to.is_after(old @cycle) { to } else { old @cycle }
   claim identical(@filings, old @filings) and @date == old @date
   claim every id: Int { @flowed(id) >= (old self).flowed(id) }
+
+  prove every id: Int {
+    not to.is_after(@cycle) or metered(@filings, id, to) >= @flowed(id)
+  } by {
+    filings_cover_the_meter(@filings, id)
+  }
 
   if to.is_after(@cycle) { @cycle = to }
 }

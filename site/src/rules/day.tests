@@ -144,6 +144,34 @@ test "a saved day whose filings disagree about what has flowed isn't loaded" {
   expect json.try_decode<Day>(json.encode(day_at(:timely)).replace("[0,", "[1,")) is none
 }
 
+test "a saved day whose revision is below what had flowed isn't loaded" {
+  (quantity, is_loaded) = each((3_750, true), (3_749, false))
+  revision = Filing {
+    cycle: :intraday_1,
+    request: lakeport_at(quantity),
+    flowed_before: [quantity, 1_250, 1_500, 2_500, 1_000, 1_250, 1_563],
+  }
+
+  saved = json.encode(day_at(:intraday_1)).replace("0]}]", "0]},{json.encode(revision)}]")
+  expect (json.try_decode<Day>(saved)?.filings.size == 2) == is_loaded
+}
+
+// A revision of none repeats the quantity, and a small one is at or just above what has flowed.
+test "whatever an earlier release could file is accepted, and is saved as it would save it" (
+  revisions: List<(Cycle, u16?)>,
+) {
+  var day = new_day(), quantity = 0, counted = 0, hour = 0
+  for (now, drawn) in revisions.sorted_by(revision => Int(revision.0)) {
+    day.advance(now)
+    counted += ((quantity - counted) * (now.hours_gone - hour)).ceil_div(24 - hour)
+    hour = now.hours_gone
+    if drawn is some(more) { quantity = min(counted + Int(more) % 10_000, 22_000) }
+    expect day.file(lakeport_at(quantity)) and day.filings.last()?.flowed_before[0] == counted
+  }
+
+  expect json.try_decode<Day>(json.encode(day)) == day
+}
+
 // The model runs the pipe an hour at a time, in fractions of a unit.
 test "what has flowed matches an hourly meter, through any revisions" (
   revisions: List<(Cycle, u16)>,

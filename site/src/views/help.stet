@@ -44,7 +44,7 @@ pub view Help(on.close) {
         "The gas day runs for 24 hours from 9 am, and the clock closes each of its cycles. Timely closes at 1 pm the day before, Evening at 6 pm the day before, Intraday 1 at 10 am, Intraday 2 at 2:30 pm and Intraday 3 at 7 pm. All times are US Central, by this device's clock."
       </Topic>
       <Topic title="Revisions">
-        "When a cycle closes, the day moves to the next, and your draft is kept. To move ahead sooner, choose a later cycle at the top of the page. Gas flows evenly, and a revision can't go below what has gone."
+        "When a cycle closes, the day moves to the next, and your draft is kept. To move ahead sooner, choose a later cycle at the top of the page. Gas flows evenly, a unit that has partly moved counts as flowed, and a revision can't go below what has flowed."
       </Topic>
       <Topic title="Taking a filing back">
         "Until a day closes, its latest filing has a Take back button in the review, which asks first. The day goes on as if that filing had never been made: the one before it stands, or nothing is on file, and the next filing takes its number. Your draft, its Undo and the cycle stay as they are, and Undo doesn't bring the filing back. A filing stays if, without it, more or less of any delivery would count as flowed, or gas that has moved would change its route or contract. File a revision instead. Whenever the page doesn't take one back, it changes nothing and says why."

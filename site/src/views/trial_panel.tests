@@ -1,6 +1,6 @@
 import test_tabs { BrowserTab, css, open_tab }
 import ../rules/entry
-import ../steps { enter, glassworks, lakeport, problems }
+import ../steps { enter, glassworks, lakeport, mend_example, notices, problems }
 
 with test_tabs
 
@@ -85,6 +85,26 @@ test "applying a cut leaves a balanced request, happens once, and can be undone"
   expect tab.value("Put in at Antelope Plant") == "12,146"
   tab.click("Undo")
   expect tab.value("Quantity for {glassworks}") == "4,800"
+}
+
+const apply_cut = "Apply this cut to my request"
+
+test "the press that turns down a limit applies no cut, and a good limit takes one press" {
+  tab = open_tab("/")
+  mend_example(tab)
+  tab.click("Trial cutback")
+  is_by_touch = each(false, true)
+  tab.type("could carry only", "40.000")
+  if is_by_touch { tab.tap(apply_cut) } else { tab.click(apply_cut) }
+  expect notices(tab).size == 1 and notices(tab)[0].starts_with("That wasn't a quantity")
+  expect tab.value("could carry only") == "32,640"
+  expect column(tab, "asked").starts_with("18,000 | 12,000 | 4,800 | 6,000 |")
+
+  is_retyped = each(true, false)
+  if is_retyped { tab.type("could carry only", "40,000") }
+  if is_by_touch { tab.tap(apply_cut) } else { tab.click(apply_cut) }
+  left = if is_retyped { "4,800 | 5,200" } else { "2,640 | 0" }
+  expect column(tab, "asked").starts_with("18,000 | 12,000 | {left} |")
 }
 
 test "the ladder is drawn to scale, and dragging its handle sets the limit" {

@@ -107,6 +107,57 @@ test "the press that turns down a limit applies no cut, and a good limit takes o
   expect column(tab, "asked").starts_with("18,000 | 12,000 | {left} |")
 }
 
+type Press = enter_in_field | click | tap | slide_off | tab_and_enter
+
+// The pointer goes by position, since Apply may be disabled until the press enters a limit.
+fn make(tab: BrowserTab, press: Press) {
+  (row, x, y) = (css(".verdict"), 800.0, 10.0)
+  match press {
+    :enter_in_field => tab.press_in("could carry only", "enter")
+    :click | :slide_off => {
+      tab.point_at(row, x, y)
+      tab.pointer_down()
+      if press == :slide_off { tab.point_at(css("h1"), 1.0, 1.0) }
+      tab.pointer_up()
+    }
+    :tap => {
+      tab.finger_down(row, x, y)
+      tab.finger_up()
+    }
+    :tab_and_enter => {
+      tab.focus("Limit")
+      if tab.is_enabled(apply_cut) { tab.press_in(apply_cut, "enter") }
+    }
+  }
+}
+
+test "whatever is typed and pressed, Apply cuts unless that very press turns down the limit" {
+  set_time_limit(120s)
+  (is_mistyped, is_enabled) = (each(true, false), each(true, false))
+  tab = open_trial("40,800")
+  tab.resize(1280, 2400)
+  var flow = 40_800, limit = 40_800
+  for first in Press.all {
+    for second in [Press.click, :tap, :tab_and_enter] {
+      if is_enabled {
+        limit -= 100
+        tab.type("Limit", "{limit}")
+      }
+
+      if not is_mistyped { limit -= 100 }
+      tab.type("could carry only", if is_mistyped { "4." } else { "{limit}" })
+      make(tab, first)
+      if first == :tab_and_enter or (first is :click | :tap) and not is_mistyped { flow = limit }
+      expect tab.value("could carry only") == limit.with_commas()
+      expect tab.texts(css(".ladder p span")).last() == "All {flow.with_commas()}"
+
+      make(tab, second)
+      flow = limit
+      expect tab.texts(css(".ladder p span")).last() == "All {flow.with_commas()}"
+    }
+  }
+}
+
 test "the ladder is drawn to scale, and dragging its handle sets the limit" {
   tab = open_trial("30,600")
   (bar, lost) = (tab.bounding_box(css(".rungs")), tab.bounding_box(css(".rungs .lost")))

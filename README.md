@@ -154,6 +154,7 @@ Not prevented: a browser has no lock on its storage, so if two tabs save the sam
 - Where "cut lower priorities first" meets "never go below what has flowed", the second wins. A low priority keeps what has flowed, and the cut moves up to the next.
 - The odd unit of an equal cut is borne by the later delivery, in the order in which they were added to the request, however a table is sorted. Each share is rounded down and its fraction is carried to the next, and the delivery at which the fractions make a whole unit loses that unit too. So two equal deliveries lose 2 and 3 of a cut of 5, and four lose 0, 1, 0 and 1 of a cut of 2.
 - A trial restricts one stretch at a time, and its limit is for the whole day. Applying it balances every source.
+- A press on Apply enters a limit that's been typed, and applies it. If that isn't a quantity, the press only turns it down, and a later one applies the limit that's then shown.
 - A priority that's changed in a trial changes the request at once, and the page says so.
 - A quantity is at most 999,999, and a request has at most 100 deliveries.
 - If storage is full, the page goes on, under a warning that stays until the work is saved, and it asks before it's closed. The list marks each day that isn't saved. Once there's room, the next change or the warning's button saves everything. But if another tab has saved that day meanwhile, that tab's work stands, and this one's filings can only be downloaded. If it has erased the day, they go too.

@@ -41,9 +41,12 @@ pub fn dates_of(days: [Named]) -> Text {
   days.map(day => locale.date(day.id.date, :full)).join(" and ")
 }
 
+// Whether a click came from the keyboard, or from anything else that isn't a pointer.
+pub fn is_by_key(click: PointerEvent) -> Bool { click.click_count == 0 }
+
 // What's typed takes effect on Enter, or as the focus leaves. If it isn't a quantity, the field
 // goes back to what it held, and a toast says why.
-pub view QuantityField(quantity: Int, on.enter: Quantity, ...input) {
+pub view QuantityField(quantity: Int, on.enter: Quantity, on.refuse, ...input) {
   var unfinished: Text? = none
 
   task hold_entry {
@@ -58,6 +61,7 @@ pub view QuantityField(quantity: Int, on.enter: Quantity, ...input) {
       on.enter(entered)
     } else {
       toasts.show("That wasn't a quantity, so nothing changed. {quantity_hint}", kind: :error)
+      on.refuse()
     }
   }
 

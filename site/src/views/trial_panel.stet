@@ -8,11 +8,14 @@ import ../rules/cutback
 import ../rules/network { stretches }
 import ../rules/request { Delivery }
 import ../trial
-import ./controls { PriorityField, QuantityField, RouteName, name_of }
+import ./controls { PriorityField, QuantityField, RouteName, is_by_key, name_of }
 import ./delivery_table { DeliveryTable }
 import ./ladder { Ladder }
 
 pub view TrialPanel() {
+  // A press on Apply takes the focus from the field, and so can turn down a limit before its click.
+  var has_press_refused_limit = false
+
   if trial.is_blocked {
     <p class="alert warning">
       "This request contradicts gas that has already flowed. Mend that before you try a cutback."
@@ -34,13 +37,22 @@ pub view TrialPanel() {
         </select>
       </label>
       <label>
-        "could carry only" <QuantityField quantity={trial.limit} on.enter={trial.set_limit(value)}/>
+        "could carry only"
+        <QuantityField
+          quantity={trial.limit}
+          on.enter={trial.set_limit(value)}
+          on.refuse={@has_press_refused_limit = true}
+        />
       </label>
     </div>
     if trial.flow > 0 { <Ladder/> }
     <div class="verdict">
       <p role="status">{verdict()}</p>
-      <button disabled={trial.outcome.deliveries == desk.draft.deliveries} on.click={apply()}>
+      <button
+        disabled={trial.outcome.deliveries == desk.draft.deliveries}
+        on.pointerdown={@has_press_refused_limit = false}
+        on.click={if is_by_key(event) or not @has_press_refused_limit { apply() }}
+      >
         <Icon name={icons.scissors}/>"Apply this cut to my request"
       </button>
     </div>

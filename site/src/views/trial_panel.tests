@@ -144,7 +144,12 @@ test "whatever is typed and pressed, Apply cuts unless that very press turns dow
         tab.type("Limit", "{limit}")
       }
 
-      if not is_mistyped { limit -= 100 }
+      // A limit that was turned down earlier doesn't count against this one.
+      if not is_mistyped {
+        enter(tab, "could carry only", ".")
+        limit -= 100
+      }
+
       tab.type("could carry only", if is_mistyped { "4." } else { "{limit}" })
       make(tab, first)
       if first == :tab_and_enter or (first is :click | :tap) and not is_mistyped { flow = limit }

@@ -1,6 +1,6 @@
 // What "Review it for filing" brings into sight.
 import test_tabs { BrowserTab, css, open_blank_tab, wait }
-import ../steps { listed, mend_example }
+import ../steps { enter, filings, lakeport, listed, mend_example }
 
 with test_tabs
 
@@ -44,4 +44,55 @@ test "the review's heading and its File button come into sight, and a double tap
 fn tap_window(tab: BrowserTab, x: F64, y: F64) {
   tab.finger_down(css("html"), x, y - tab.bounding_box(css("html")).y)
   tab.finger_up()
+}
+
+// Scrolls until the middle of the Review button is as near to `y` as the page allows.
+fn place_review_at(tab: BrowserTab, y: F64) {
+  tab.hover(review)
+  button = tab.bounding_box(review)
+  tab.scroll_by(review, 0.0, button.y + button.height / 2.0 - y)
+  wait(1s)
+}
+
+// The revision has one more button, and the warning about unsaved work stays at the window's top.
+fn make_revision(tab: BrowserTab, is_unsaved: Bool) {
+  for label in ["Review and file", "File this request", "Request"] { tab.click(label) }
+  tab.set_storage_full(is_unsaved)
+  enter(tab, "Quantity for {lakeport}", "19,000")
+  tab.click("Balance all")
+}
+
+test "on any screen and from either step, nothing hides the heading or the File button" {
+  set_time_limit(240s)
+  is_unsaved = each(false, true)
+  tab = open_mended(1280, 800)
+  make_revision(tab, is_unsaved)
+  for (width, height) in [(320, 568), (390, 800), (667, 320), (820, 1180), (1280, 500)] {
+    tab.resize(width, height)
+    for (step, y) in [("Request", height - 30), ("Trial cutback", height / 2)] {
+      tab.click(step)
+      place_review_at(tab, F64(y))
+      if step == "Request" { tab.tap(review) } else { tab.press_in(review, "enter") }
+      warning = if is_unsaved { some(tab.bounding_box(css(".unsaved"))) } else { none }
+      top = max(warning.map(box => box.y + box.height) else 0.0, 0.0)
+      expect is_between(tab, css(".verdict h2"), top, height)
+      expect is_between(tab, "File this revision", top, height)
+      expect filings(tab).size == 1
+      wait(1s)
+    }
+  }
+}
+
+test "a double tap does no more than one, even with a button right under the finger" {
+  set_time_limit(120s)
+  tab = open_mended(390, 400)
+  make_revision(tab, false)
+  wait(1s)
+  tab.tap(review)
+  beneath = tab.bounding_box(each("File this revision", "Discard changes"))
+  (x, y) = (beneath.x + 10.0, beneath.y + beneath.height / 2.0)
+  tab.click("Request")
+  place_review_at(tab, y)
+  for _ in 0..2 { tap_window(tab, min(x, 170.0), y) }
+  expect tab.is_visible("Ready for the Timely cycle") and filings(tab).size == 1
 }

@@ -156,6 +156,7 @@ Not prevented: a browser has no lock on its storage, so if two tabs save the sam
 - A trial restricts one stretch at a time, and its limit is for the whole day. Applying it balances every source.
 - A press on Apply enters a limit that's been typed, and applies it. If that isn't a quantity, the press only turns it down, and a later one applies the limit that's then shown.
 - A priority that's changed in a trial changes the request at once, and the page says so.
+- "Review it for filing" scrolls to the review's heading and its File button, and moves the focus to the heading's panel. Stet drops the second half of a double tap, so that files nothing.
 - A quantity is at most 999,999, and a request has at most 100 deliveries.
 - If storage is full, the page goes on, under a warning that stays until the work is saved, and it asks before it's closed. The list marks each day that isn't saved. Once there's room, the next change or the warning's button saves everything. But if another tab has saved that day meanwhile, that tab's work stands, and this one's filings can only be downloaded. If it has erased the day, they go too.
 - The page also asks before it's closed with a quantity or a new delivery half entered. A phone's browser may not ask.

@@ -5,6 +5,7 @@ import extra/data_table
 import ../desk
 import ../rules/day { Day }
 import ../rules/request { Delivery }
+import ../trial
 import ./controls { RouteName, name_of, priority_name }
 import ./delivery_table { DeliveryTable }
 import ./filings { Filings }
@@ -17,6 +18,13 @@ pub view Review() {
   </section>
 }
 
+// The focus goes to the verdict and not to its File button, so that a second key files nothing.
+pub fn bring_into_sight() {
+  trial.open(:file)
+  Window.focus("verdict")
+  Window.scroll_to("verdict")
+}
+
 view Verdict() {
   (request, cycle) = (desk.draft, desk.today.cycle)
   problem_count = desk.open_problems.size
@@ -25,7 +33,7 @@ view Verdict() {
   is_safe = desk.is_filed and not is_unsaved
   is_refused = problem_count > 0 or desk.is_closed and not desk.is_filed
 
-  <div class="verdict" class.is-filed={is_safe} class.is-refused={is_refused}>
+  <div id="verdict" tabindex="-1" class="verdict" class.is-filed={is_safe} class.is-refused={is_refused}>
     <div role="status">
       if desk.is_closed {
         <h2>"This gas day is closed"</h2>

@@ -1,6 +1,6 @@
 // What "Review it for filing" brings into sight.
 import test_tabs { BrowserTab, css, open_blank_tab, wait }
-import ../steps { enter, filings, lakeport, listed, mend_example }
+import ../steps { enter, filings, lakeport, listed, mend_example, saved_days }
 
 with test_tabs
 
@@ -86,13 +86,18 @@ test "on any screen and from either step, nothing hides the heading or the File 
 test "a double tap does no more than one, even with a button right under the finger" {
   set_time_limit(120s)
   tab = open_mended(390, 400)
-  make_revision(tab, false)
+  label = each("File this request", "Discard changes")
+  if label == "Discard changes" { make_revision(tab, false) }
   wait(1s)
   tab.tap(review)
-  beneath = tab.bounding_box(each("File this revision", "Discard changes"))
-  (x, y) = (beneath.x + 10.0, beneath.y + beneath.height / 2.0)
+  (beneath, before) = (tab.bounding_box(label), saved_days(tab))
+  (x, y) = (beneath.x + beneath.width / 2.0, beneath.y + beneath.height / 2.0)
   tab.click("Request")
   place_review_at(tab, y)
-  for _ in 0..2 { tap_window(tab, min(x, 170.0), y) }
-  expect tab.is_visible("Ready for the Timely cycle") and filings(tab).size == 1
+
+  // A finger seldom lands twice on just the same spot.
+  tap_window(tab, x - 20.0, y - 10.0)
+  expect tab.bounding_box(label) == beneath
+  tap_window(tab, x, y)
+  expect tab.is_visible("Ready for the Timely cycle") and saved_days(tab) == before
 }

@@ -214,6 +214,24 @@ test "a press that began before the cycle closed files nothing in the next" {
   expect filings(tab)[0] == "No. 2, Evening 62,500"
 }
 
+const too_late =
+  "Tuesday's Timely has closed, so nothing was filed. The gas day of Mar 2 is now in Evening. ×"
+
+test "nor does Space that's held down, and repeats as the cycle closes" {
+  tab = file_on_monday()
+  revise(tab, "19,000")
+  wait_until(march(1, "12:59"))
+  tab.focus("File this revision")
+  tab.key_down("space")
+  tab.key_repeat("space")
+  wait_until(march(1, "13:00"))
+  tab.key_repeat("space")
+  tab.key_up("space")
+  expect filings(tab).size == 1 and notices(tab).first() == too_late
+  tab.press("space")
+  expect filings(tab)[0] == "No. 2, Evening 62,500"
+}
+
 test "the clock keeps the draft, its Undo and an entry that's half typed, in every tab" {
   (tab, other) = (file_on_monday(), open_tab("/"))
   revise(tab, "19,000")

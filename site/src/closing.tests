@@ -232,6 +232,77 @@ test "nor does Space that's held down, and repeats as the cycle closes" {
   expect filings(tab)[0] == "No. 2, Evening 62,500"
 }
 
+type Input = space | enter | shift | mouse | finger
+
+fn hold(tab: BrowserTab, input: Input) {
+  match input {
+    :mouse => {
+      tab.hover("File this revision")
+      tab.pointer_down()
+    }
+    :finger => tab.finger_down("File this revision", 20.0, 10.0)
+    else => tab.key_down(input.name)
+  }
+}
+
+fn repeat(tab: BrowserTab, input: Input) {
+  if input is not (:mouse | :finger) { tab.key_repeat(input.name) }
+}
+
+fn release(tab: BrowserTab, input: Input) {
+  match input {
+    :mouse => tab.pointer_up()
+    :finger => tab.finger_up()
+    else => tab.key_up(input.name)
+  }
+}
+
+test "a press belongs to the cycle that it began in, whatever else goes down before it ends" {
+  set_time_limit(120s)
+  (press, other) = each<(Input, Input?)>(
+    (:space, none),
+    (:space, :shift),
+    (:space, :mouse),
+    (:space, :finger),
+    (:mouse, none),
+    (:mouse, :shift),
+    (:mouse, :space),
+    (:finger, none),
+    (:finger, :shift),
+    (:finger, :space),
+  )
+  tab = file_on_monday()
+  revise(tab, "19,000")
+  wait(1s)
+  tab.focus("File this revision")
+  hold(tab, press)
+  is_too_late = each(true, false)
+  wait_until(march(1, if is_too_late { "13:00" } else { "12:59" }))
+  repeat(tab, press)
+  if other is some(input) {
+    hold(tab, input)
+    repeat(tab, input)
+  }
+
+  release(tab, press)
+  if is_too_late {
+    expect filings(tab).size == 1 and notices(tab).first() == too_late
+  } else {
+    expect filings(tab) == ["No. 2, Timely 62,500", "No. 1, Timely 61,500"]
+  }
+}
+
+test "Enter that's held down doesn't try again in the cycle that its refusal brings up" {
+  tab = file_on_monday()
+  revise(tab, "19,000")
+  tab.focus("File this revision")
+  set_clock(march(1, "13:00"))
+  hold(tab, :enter)
+  for _ in 0..2 { repeat(tab, :enter) }
+  release(tab, :enter)
+  expect filings(tab).size == 1 and notices(tab) == [too_late]
+}
+
 test "the clock keeps the draft, its Undo and an entry that's half typed, in every tab" {
   (tab, other) = (file_on_monday(), open_tab("/"))
   revise(tab, "19,000")

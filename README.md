@@ -68,7 +68,7 @@ Due times, "today" and "tomorrow" are in US Central time, with its daylight savi
 | Intraday 3 | 7 pm | 10 pm |
 
 - **When a cycle closes,** the day is in the next, with no question, and the draft is kept. An open page says so at once, for every kept day and by name, or within five seconds of the device waking. A day that was moved ahead by hand waits for the clock. A line under the header always says when the current cycle closes.
-- **If the cycle that was shown has closed when you press to file,** or closes while the button is down, nothing is filed. The page says why, and shows the new cycle.
+- **If the cycle that was shown has closed when you press to file,** or closes while the button is held down by a mouse, a finger or a key, nothing is filed. The page says why, and shows the new cycle.
 - **A day closes when Intraday 3 does,** and nothing more can be filed for it or taken back. Its figures stay as in Intraday 3. You can still download its filings and work on the draft.
 - **Starting over and a first visit** open tomorrow, or from 6 pm the day after, in the cycle that the clock gives it. Only the clock counts here, so starting over can reopen a day that was moved ahead by hand.
 - **If time overtakes an open question,** so that the date that it named has closed or is no longer the one that starting over opens, nothing is done, and the page says so.

@@ -6,7 +6,7 @@ import ../desk
 import ../rules/day { Day }
 import ../rules/request { Delivery }
 import ../trial
-import ./controls { RouteName, name_of, priority_name }
+import ./controls { RouteName, is_by_key, name_of, priority_name }
 import ./delivery_table { DeliveryTable }
 import ./filings { Filings }
 
@@ -80,14 +80,19 @@ fn what_stood() -> Text {
 
 view FileButton(day: Day) {
   // A cycle can close while the button is down, so a press is for the day as it was when it began.
-  var pressed_on: Day? = none
+  // A key and a pointer can be down at once, so each has its own.
+  var key_began_on: Day? = none
+  var pointer_began_on: Day? = none
 
   <button
     class="primary"
     disabled={not desk.can_file}
-    on.pointerdown={@pressed_on = day}
-    on.keydown={@pressed_on = day}
-    on.click={desk.file(@pressed_on.take() else day)}
+    on.pointerdown={@pointer_began_on = day}
+    on.keydown={if event.key is " " | "Enter" and not event.repeat { @key_began_on = day }}
+    on.click={
+      began_on = if is_by_key(event) { @key_began_on.take() } else { @pointer_began_on.take() }
+      desk.file(began_on else day)
+    }
   >
     if day.filings.is_empty() { "File this request" } else { "File this revision" }
   </button>

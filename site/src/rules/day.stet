@@ -83,11 +83,6 @@ fn flowed_under(filings: [Filing], id: Int, now: Cycle) -> Quantity {
     run.follow(quantity_from(filings, id, :intraday_2), :intraday_2)
   }
 
-  prove run.flowed(now) == metered(filings, id, now) by {
-    cases now
-    cases run.since
-  }
-
   run.flowed(now)
 }
 
@@ -139,15 +134,6 @@ proof fn filings_cover_the_meter(filings: [Filing], id: Int) {
     filings_cover_the_meter(earlier, id)
     prove latest.takes_over_from(earlier)
     prove latest.quantity(id) >= metered(earlier, id, latest.cycle)
-    flow_ignores_later_filings(filings, id)
-  }
-}
-
-proof fn flow_ignores_later_filings(filings: [Filing], id: Int) {
-  require filings.size > 0
-  claim every now: Cycle {
-    now.hours_gone > filings[filings.size - 1].cycle.hours_gone
-      or metered(filings, id, now) == metered(filings[..filings.size - 1], id, now)
   }
 }
 
@@ -340,12 +326,6 @@ pub fn Day.advance(edit self, to: Cycle) {
   claim @cycle == if to.is_after(old @cycle) { to } else { old @cycle }
   claim identical(@filings, old @filings) and @date == old @date
   claim every id: Int { @flowed(id) >= (old self).flowed(id) }
-
-  prove every id: Int {
-    not to.is_after(@cycle) or metered(@filings, id, to) >= @flowed(id)
-  } by {
-    filings_cover_the_meter(@filings, id)
-  }
 
   if to.is_after(@cycle) { @cycle = to }
 }

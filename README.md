@@ -133,10 +133,11 @@ These are only tested:
 - That a question's words name the right days or filing, and that it warns once Evening has closed.
 - The list, each tab's choice, each day's Undo, and what becomes of an entry or a question when the day is left or erased.
 - Reading the clock: Central time from another zone and as daylight saving begins and ends, a device that sleeps, a hidden tab, and a clock that's set back.
+- What one press does: that a press on File stays in the cycle that it began in, that Apply cuts nothing while it turns down a limit, and that "Review it for filing" brings the File button into sight and files nothing on a double tap.
 - That the clock saves nothing, and so leaves the draft and the filings as they were.
 - Which delivery bears the odd unit of a cut.
 - What each problem says, why a filing wasn't taken back, which filing is said to have stood, and the CSVs.
-- Saving: that a day reads back as it was written, that a change writes no other day, two tabs at once, a tab that has missed another's change, storage that's full, a day that can't be read, and one that an earlier release saved.
+- Saving: that a day reads back as it was written, that a change writes no other day, two tabs at once, a tab that has missed another's change, storage that's full, a day that can't be read, one that an earlier release saved, and that a filing is saved as earlier releases expect.
 - The rest of the page: its figures, the map and the bars, typing, undo, the keyboard, the question before it's left, the download and the layout.
 
 That a filing outlasts a killed browser was tried by hand, in Chromium. The tests only check which storage area it's in.
@@ -156,7 +157,7 @@ Not prevented: a browser has no lock on its storage, so if two tabs save the sam
 - A trial restricts one stretch at a time, and its limit is for the whole day. Applying it balances every source.
 - A press on Apply enters a limit that's been typed, and applies it. If that isn't a quantity, the press only turns it down, and a later one applies the limit that's then shown.
 - A priority that's changed in a trial changes the request at once, and the page says so.
-- "Review it for filing" scrolls to the review's heading and its File button, and moves the focus to the heading's panel. Stet drops the second half of a double tap, so that files nothing.
+- "Review it for filing" scrolls to the review's heading and its File button, and moves the focus to the heading's panel. A second tap in the same place within half a second is dropped, so a double tap files nothing.
 - A quantity is at most 999,999, and a request has at most 100 deliveries.
 - If storage is full, the page goes on, under a warning that stays until the work is saved, and it asks before it's closed. The list marks each day that isn't saved. Once there's room, the next change or the warning's button saves everything. But if another tab has saved that day meanwhile, that tab's work stands, and this one's filings can only be downloaded. If it has erased the day, they go too.
 - The page also asks before it's closed with a quantity or a new delivery half entered. A phone's browser may not ask.

@@ -1,5 +1,7 @@
 # Reviews
 
+Each review describes the page as it was then. Since the second, these have been mended: the first review's bug 1, and the second's bugs 1 and 2 and its fault on a phone. Taking back can no longer lock in more gas, which ends the first review's question 1. On the other questions, the owner has decided that the page stays as README.md describes it.
+
 ## 2027-01-09, at 61dc34f
 
 Three bugs, all small. None put a wrong quantity on file, or lost a filing.

@@ -193,6 +193,9 @@ test "a tab that was hidden tells of a closed cycle as soon as it's shown" {
   expect notices(tab) == ["Tuesday's Timely has closed. The gas day of Mar 2 is now in Evening. ×"]
 }
 
+const too_late =
+  "Tuesday's Timely has closed, so nothing was filed. The gas day of Mar 2 is now in Evening. ×"
+
 test "a press that began before the cycle closed files nothing in the next" {
   tab = file_on_monday()
   revise(tab, "19,000")
@@ -208,14 +211,10 @@ test "a press that began before the cycle closed files nothing in the next" {
   wait_until(march(1, "13:00"))
   if is_by_key { tab.key_up("space") } else { tab.pointer_up() }
   expect filings(tab).size == 1
-  expect notices(tab).first()
-    == "Tuesday's Timely has closed, so nothing was filed. The gas day of Mar 2 is now in Evening. ×"
+  expect notices(tab).first() == too_late
   tab.press_in("File this revision", "enter")
   expect filings(tab)[0] == "No. 2, Evening 62,500"
 }
-
-const too_late =
-  "Tuesday's Timely has closed, so nothing was filed. The gas day of Mar 2 is now in Evening. ×"
 
 test "nor does Space that's held down, and repeats as the cycle closes" {
   tab = file_on_monday()

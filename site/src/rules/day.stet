@@ -74,6 +74,7 @@ fn flowed_under(filings: [Filing], id: Int, now: Cycle) -> Quantity {
     run.follow(quantity_from(filings, id, :intraday_1), :intraday_1)
   }
 
+  // The rounding is nonlinear, so the prover takes it a cycle at a time.
   prove run.before == metered(filings, id, run.since)
   prove if now.is_after(:intraday_1) {
     run.flowed(:intraday_2) == metered(filings, id, :intraday_2)
@@ -92,8 +93,7 @@ fn quantity_from(filings: [Filing], id: Int, start: Cycle) -> Quantity {
   filings.last_where(filing => filing.cycle.hours_gone <= start.hours_gone)?.quantity(id) else 0
 }
 
-// The quantity that a delivery runs at from this hour, which is the last to be filed in time for
-// it.
+// The quantity that a delivery runs at from this hour, which is the last one filed in time.
 spec fn in_effect(filings: [Filing], id: Int, hour: Int) -> Int {
   latest = filings.last() else return 0
   if latest.cycle.hours_gone > hour { return in_effect(filings[..filings.size - 1], id, hour) }

@@ -40,7 +40,9 @@ pub view Checks() {
       } else if desk.open_problems.is_empty() {
         <p class="clear good"><Icon name={icons.circle_check}/>"Every check passes."</p>
         if desk.can_file and trial.step != :file {
-          <button class="primary" on.click={review.bring_into_sight()}>"Review it for filing"</button>
+          <button class="primary" on.click={review.bring_into_sight()}>
+            "Review it for filing"
+          </button>
         }
       }
     </div>

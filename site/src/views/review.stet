@@ -33,7 +33,13 @@ view Verdict() {
   is_safe = desk.is_filed and not is_unsaved
   is_refused = problem_count > 0 or desk.is_closed and not desk.is_filed
 
-  <div id="verdict" tabindex="-1" class="verdict" class.is-filed={is_safe} class.is-refused={is_refused}>
+  <div
+    id="verdict"
+    tabindex="-1"
+    class="verdict"
+    class.is-filed={is_safe}
+    class.is-refused={is_refused}
+  >
     <div role="status">
       if desk.is_closed {
         <h2>"This gas day is closed"</h2>

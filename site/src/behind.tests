@@ -2,7 +2,7 @@
 // open from before that. What the shipper then agrees to was about a desk that's no longer there.
 import test_tabs { BrowserTab, css }
 import ./steps {
-  add_from_sage_basin, enter, file_revision, lakeport, move_on, open_filed, open_with_text,
+  add_from_sage_basin, deliveries, enter, fairview, file_revision, glassworks, lakeport, meanwhile, move_on, notices, open_filed, open_with_text,
   saved_days, saved_text, start_over, tuesday_key,
 }
 
@@ -114,4 +114,29 @@ test "a row's controls never change another delivery, which has its id since a s
 
   expect saved_text(tab) == saved_text(other)
   expect tab.value("Quantity for Glassworks from Sage Basin") == "5"
+}
+
+// This tab sets Fairview Town to 5,000, and misses the news that another has set Lakeport City.
+fn open_behind_an_entry() -> BrowserTab {
+  tab = open_filed()
+  tab.click("Request")
+  enter(tab, "Quantity for {fairview}", "5,000")
+  meanwhile(tab, false, other => enter(other, "Quantity for {lakeport}", "17,000"))
+  tab
+}
+
+test "Remove is refused in a tab that has missed another's entry" {
+  tab = open_behind_an_entry()
+  tab.click("Remove {glassworks}")
+  expect deliveries(tab).has(glassworks) and notices(tab) == ["{nothing_done} ×"]
+  expect tab.value("Quantity for {lakeport}") == "17,000"
+}
+
+test "Balance all joins an entry that the tab has missed, and Undo goes back no further than that" {
+  tab = open_behind_an_entry()
+  tab.click("Balance all")
+  expect notices(tab) == [] and tab.value("Put in at Sage Basin") == "34,703"
+  tab.click("Undo")
+  expect tab.value("Put in at Sage Basin") == "36,744" and tab.is_disabled("Undo")
+  expect tab.value("Quantity for {lakeport}") == "17,000"
 }

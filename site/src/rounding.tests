@@ -1,9 +1,9 @@
 // How what has flowed is rounded. Times are US Central, in 2027.
 import test_tabs { BrowserTab, css, open_tab }
-import ./device { DeviceClock, TestClock, march, set_clock, wait_until }
+import ./device { DeviceClock, TestClock, file_on_monday, march, set_clock, wait_until }
 import ./steps {
   enter, fairview, file_lakeport, file_revision, filings, flowed, glassworks, listed, mend_example,
-  notices, open_with_text, problems, take_back,
+  notices, open_with_text, problems, saved_text, take_back,
 }
 
 with test_tabs, DeviceClock = TestClock {}
@@ -68,6 +68,25 @@ test "a quantity that's filed and replaced within a cycle makes no difference" {
 
   wait_until(march(2, "10:05"))
   expect filings(tab).size == 3 and flowed(tab)[1] == "3,750"
+}
+
+// A release saved this after the steps below, and later ones have to save just the same.
+const four_filings: [u8] = embed "samples/four_filings.json"
+
+test "each change of quantity starts from the rounded figure, and the day is saved as it always was" {
+  tab = file_on_monday()
+  set_fairview(tab, "10,000")
+  file_revision(tab)
+  wait_until(march(2, "09:30"))
+  set_fairview(tab, "9,000")
+  file_revision(tab)
+  wait_until(march(2, "11:00"))
+  expect flowed(tab)[1] == "3,540"
+  set_fairview(tab, "8,000")
+  file_revision(tab)
+  wait_until(march(2, "15:00"))
+  expect filings(tab)[0] == "No. 4, Intraday 2 63,500 Stands" and flowed(tab)[1] == "4,730"
+  expect saved_text(tab) == four_filings.utf8_lossy()
 }
 
 // An earlier release saved this. It has the first test's two filings, and then Fairview at 3,751,

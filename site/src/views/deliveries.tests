@@ -2,7 +2,7 @@ import test_tabs { css, open_tab, role }
 import ../rules/example
 import ../rules/helpers { monday_morning }
 import ../rules/saved { Saved }
-import ../steps { deliveries, enter, fairview, fill, lakeport, open_saved }
+import ../steps { deliveries, enter, fairview, fill, lakeport, open_filed, open_saved }
 
 with test_tabs
 
@@ -39,6 +39,19 @@ test "a new delivery previews its fuel, and joins the table" {
   expect tab.value("Contract for Glassworks from Salt Dome") == "peaking"
   expect tab.value("Priority for Glassworks from Salt Dome") == "4"
   expect tab.value("Quantity for Glassworks from Salt Dome") == "1,981"
+}
+
+test "a new delivery is offered each contract, with the room that the draft leaves on it" {
+  tab = open_filed()
+  tab.click("Request")
+  enter(tab, "Quantity for Lakeport City from Salt Dome", "10,000")
+  for label in ["Balance all", "Add a delivery"] { tab.click(label) }
+  expect tab.texts(css("dialog label:nth-of-type(3) option"))
+    == ["Annual (4,000 free)", "Winter (2,000 free)", "Peaking (full)"]
+  tab.type("From", "Antelope Plant")
+  tab.type("To", "Glassworks")
+  tab.type("Quantity to deliver, in Dth", "1,000")
+  expect tab.is_visible("Put in 1,016, of which 16 (1.60%) is kept as fuel.")
 }
 
 test "a delivery can't be added without a quantity, or against the flow" {

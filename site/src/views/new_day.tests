@@ -1,5 +1,5 @@
 // Times are US Central, in 2027.
-import test_tabs { BrowserTab, css, open_tab }
+import test_tabs { BrowserTab, css, open_tab, wait }
 import ../device { DeviceClock, TestClock, file_on_monday, march, set_clock, wait_until }
 import ../steps {
   choose, day, enter, lakeport, listed, notices, open_with_days, problems, saved_days, start_day,
@@ -84,6 +84,22 @@ test "beyond the seven days, Next day starts nothing and says why" {
   expect tab.count(css("dialog")) == 0 and saved_days(tab) == before
   expect notices(tab)
     == ["Tuesday, March 9, 2027 can't be started yet, since it's more than 7 days after today. ×"]
+}
+
+test "a warning goes after ten seconds, but the notice that the day was erased stays" {
+  tab = file_on_monday()
+  start_day(tab, "Monday, March 8, 2027")
+  tab.click("Next day")
+  wait(9s)
+  expect notices(tab).size == 1 and notices(tab)[0].contains("March 9, 2027 can't be started yet")
+  wait(2s)
+  expect notices(tab) == []
+
+  start_over(open_tab("/"), "the example")
+  wait(1m)
+  expect notices(tab) == [
+    "Another tab has erased Monday, March 8, 2027, so nothing more can be done to it. This is Tuesday, March 2, 2027. ×",
+  ]
 }
 
 test "Start a day says so if there's none left to start" {

@@ -1,6 +1,7 @@
 import test_tabs { BrowserTab, css, open_tab }
+import ../device { DeviceClock, TestClock, file_on_monday, march, wait_until }
 import ../rules/entry
-import ../steps { enter, glassworks, lakeport, mend_example, notices, problems }
+import ../steps { enter, flowed, glassworks, lakeport, mend_example, notices, problems }
 
 with test_tabs
 
@@ -88,6 +89,36 @@ test "applying a cut leaves a balanced request, happens once, and can be undone"
 }
 
 const apply_cut = "Apply this cut to my request"
+
+test "an intraday cut spares what has flowed, and gas then flows at the quantities that it left" with DeviceClock = TestClock {} {
+  tab = file_on_monday()
+  wait_until(march(2, "10:05"))
+  tab.click("Trial cutback")
+  tab.type("If this stretch", "Prairie Hub to Millbrook")
+  enter(tab, "could carry only", "24,000")
+  expect tab.texts(css(".trial .route"))[..3] == [lakeport, glassworks, "Lakeport City from Salt Dome"]
+  expect column(tab, "effect").starts_with("Kept in full | Cut to what has flowed | Partly cut |")
+  expect column(tab, "left").starts_with("18,000 | 1,800 | 4,200 |")
+
+  for label in [apply_cut, "Review it for filing", "File this revision"] { tab.click(label) }
+  expect tab.is_visible("This request is on file")
+  expect tab.is_visible("56,126 put in = 55,200 taken out + 926 fuel")
+  wait_until(march(2, "15:00"))
+  figures = flowed(tab)
+  expect (figures[0], figures[4], figures[6]) == ("9,750", "1,800", "3,183")
+}
+
+test "the odd unit of a cut is borne by the delivery that was added later, however the table is sorted" {
+  tab = open_tab("/")
+  mend_example(tab)
+  tab.type("Priority for {glassworks}", "5 · First to go")
+  tab.click("Trial cutback")
+  tab.type("If this stretch", "Cottonwood to Prairie Hub")
+  enter(tab, "could carry only", "40,795")
+  tab.click(css("th button", text: "Delivery"))
+  expect tab.texts(css(".trial .route strong"))[2..4] == ["Fertilizer Works", "Glassworks"]
+  expect column(tab, "cut") == "0 | 0 | −3 | −2 | 0 | 0 | 0"
+}
 
 test "the press that turns down a limit applies no cut, and a good limit takes one press" {
   tab = open_tab("/")

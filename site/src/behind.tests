@@ -2,8 +2,9 @@
 // open from before that. What the shipper then agrees to was about a desk that's no longer there.
 import test_tabs { BrowserTab, css }
 import ./steps {
-  add_from_sage_basin, deliveries, enter, fairview, file_revision, glassworks, lakeport, meanwhile, move_on, notices, open_filed, open_with_text,
-  saved_days, saved_text, start_over, tuesday_key,
+  add_from_sage_basin, deliveries, enter, fairview, file_revision, glassworks, lakeport, meanwhile,
+  move_on, notices, open_filed, open_with_text, saved_days, saved_text, start_over, take_back,
+  tuesday_key,
 }
 
 with test_tabs
@@ -139,4 +140,42 @@ test "Balance all joins an entry that the tab has missed, and Undo goes back no 
   tab.click("Undo")
   expect tab.value("Put in at Sage Basin") == "36,744" and tab.is_disabled("Undo")
   expect tab.value("Quantity for {lakeport}") == "17,000"
+}
+
+// The presses for each step, and whether it's stopped if the only difference is in the draft, or
+// in how many filings have been taken back.
+const compared: List<(List<Text>, Bool, Bool)> = [
+  (["Review it for filing", "File this revision"], true, false),
+  (["Remove {glassworks}"], true, false),
+  (["Intraday 2", "Move on"], false, false),
+  (["Next day", "Start"], false, false),
+  (["How it works", "Start with an empty form", "Start over"], false, false),
+  (["Review it for filing", "Take back no. 1", "Take it back"], false, true),
+]
+
+// It leaves the filings and the draft just as they were.
+fn take_back_and_file_again(tab: BrowserTab) {
+  for label in ["Review and file", "Discard changes"] { tab.click(label) }
+  take_back(tab, 1)
+  for label in ["File this request", "Undo"] { tab.click(label) }
+}
+
+test "a new draft, or a filing that was taken back and made again, stops only the steps that compare it" {
+  set_time_limit(120s)
+  tab = open_revised()
+  (presses, compares_draft, compares_taken_back) = compared[each(0..compared.size)]
+  last = presses.size - 1
+  for label in presses[..last] { tab.click(label) }
+  is_draft_changed = each(true, false)
+  meanwhile(tab, false, other => if is_draft_changed {
+    other.type("Priority for {lakeport}", "2 · High")
+  } else {
+    take_back_and_file_again(other)
+  })
+
+  before = saved_days(tab)
+  tab.click(presses[last])
+  is_stopped = if is_draft_changed { compares_draft } else { compares_taken_back }
+  expect (saved_days(tab) == before) == is_stopped
+  expect notices(tab).size == if is_stopped { 1 } else { 0 }
 }

@@ -96,6 +96,25 @@ test "if every stored day goes, an open tab sees what a new one would" {
   expect contents(shelf) == contents(open()) and not shelf.is_lost(march(2))
 }
 
+test "a first visit's day stays beside another tab's, and is saved with the first change to either" {
+  var shelf = open()
+  theirs = saved.started(DayId { date: march(3), serial: 0 }, monday_morning, sound_request())
+  expect Storage.set(:unsent, key(march(3)), json.encode(theirs))
+  _ = shelf.catch_up(monday_morning)
+  expect shelf.is_first_visit(march(2)) and contents(open()) == [(3, 18_000)]
+  set_lakeport(edit shelf, 3, 5)
+  expect not shelf.is_first_visit(march(2)) and contents(open()) == [(2, 18_000), (3, 5)]
+}
+
+test "a first visit ends when another tab saves its day, but not if that can't be read" {
+  var shelf = open()
+  is_readable = each(true, false)
+  text = if is_readable { json.encode(Saved(monday_morning, Request())) } else { "damaged" }
+  expect Storage.set(:unsent, key(march(2)), text)
+  _ = shelf.catch_up(monday_morning)
+  expect shelf.is_first_visit(march(2)) == not is_readable and not shelf.is_lost(march(2))
+}
+
 test "a day that can't be read costs no other, and is left alone until it's changed" {
   var shelf = open()
   set_lakeport(edit shelf, 2, 5)

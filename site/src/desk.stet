@@ -1,13 +1,12 @@
 // The shipper's desk: the gas days that are saved in the browser, and the one that this tab shows.
 // Other files change them only through the functions here.
 import json
-import locale
 import router
 import storage
 import tab
 import time
 import extra/undo
-import widgets/toasts
+import ./desk/notices
 import ./device { DeviceClock }
 import ./rules/cutback { Restriction }
 import ./rules/cycle { Cycle }
@@ -18,7 +17,7 @@ import ./rules/fuel { Quantity }
 import ./rules/network { Source }
 import ./rules/problems { Problem }
 import ./rules/request { Delivery, Request }
-import ./rules/saved { DayId, Obstacle, Saved }
+import ./rules/saved { DayId, Saved }
 import ./shelf { Shelf }
 
 // Every due time is a whole number of these, so the page reads the clock just as a cycle closes.
@@ -85,7 +84,7 @@ pub fn choose(id: DayId) { @chosen = id }
 
 task report_missing_choice {
   if @remembered is some(id) and id != @chosen {
-    alert("{locale.date(id.date, :full)}, which this tab was showing, has been erased.")
+    notices.alert(notices.erased_before_reload(id.date))
   }
 }
 
@@ -97,14 +96,7 @@ task remember_choice {
 }
 
 pub fn leave_erased_day() {
-  erased = "Another tab has erased {locale.date(@chosen.date, :full)}"
-  alert(
-    if @today.date == @chosen.date {
-      "{erased}, and started it afresh. This is the new one."
-    } else {
-      "{erased}, so nothing more can be done to it. This is {locale.date(@today.date, :full)}."
-    }
-  )
+  notices.alert(notices.erased_while_shown(@chosen.date, @today.date))
   choose(@shown.id())
 }
 
@@ -137,7 +129,8 @@ fn read_clock(unless: DayId? = none) {
   @now = reading
   for (id, cycle) in were_open {
     if id != unless and open_cycle(id) != cycle {
-      warn("{closed_in_words(id.date, cycle)}. {where_it_stands(id)}")
+      closed = notices.cycle_closed(id.date, cycle)
+      notices.warn("{closed}. {notices.where_it_stands(id.date, open_cycle(id))}")
     }
   }
 }
@@ -146,10 +139,6 @@ fn read_clock(unless: DayId? = none) {
 pub fn open_cycle(id: DayId) -> Cycle? {
   if is_day_closed(id.date, time_for(id)) { return none }
   (try @days.find(id)).day.as_of(time_for(id)).cycle
-}
-
-pub fn closed_in_words(date: time.Date, cycle: Cycle) -> Text {
-  "{locale.date(date, :weekday)}'s {cycle.label} has closed"
 }
 
 // Takes in other tabs' work, which Undo mustn't erase.
@@ -169,33 +158,18 @@ pub fn save_again() {
   @store.save()
 }
 
-fn where_it_stands(id: DayId) -> Text {
-  day = "The gas day of {locale.date(id.date, :month_and_day)}"
-  if open_cycle(id) is some(cycle) { "{day} is now in {cycle.label}." } else { "{day} is closed." }
-}
-
-fn warn(notice: Str) { toasts.show(notice, kind: :warning, duration: 10s) }
-
-// It stays until it's dismissed, since the shipper is probably in the other tab.
-fn alert(notice: Str) { toasts.show(notice, kind: :warning, duration: 0s) }
-
-const changed_elsewhere =
-  "Another tab had changed this, so nothing was done. Check it, and try again."
-
-const erased_elsewhere = "Another tab had erased that day, so nothing was done."
-
 // Makes a change to the newest saved copy of one day. `change` returns false if it found that the
 // day wasn't as the shipper had seen it. The page then shows what's new.
 fn change_day(id: DayId, change: fn(edit Saved) -> Bool) -> Bool {
   catch_up()
   before = @days.find(id) else {
-    warn(erased_elsewhere)
+    notices.warn(notices.erased_elsewhere)
     return false
   }
 
   var saved: Saved = before
   if not change(edit saved) {
-    warn(changed_elsewhere)
+    notices.warn(notices.changed_elsewhere)
     return false
   }
 
@@ -208,13 +182,7 @@ fn open_day(date: time.Date, step: fn(edit Days, CentralTime) fails Refusal) -> 
   refresh()
   var changed = @days
   step(edit changed, @now) catch refusal {
-    warn(match refusal {
-      :already_started => "{locale.date(date, :full)} is already started, so nothing was done."
-      :wrong_date => "That's no longer the day to start, so nothing was done. Try again."
-      :source_erased => erased_elsewhere
-      :changed => changed_elsewhere
-    })
-
+    notices.warn(notices.why_not_opened(refusal, date))
     return false
   }
 
@@ -332,8 +300,9 @@ pub fn file(shown: Day) {
   read_clock(unless: @chosen)
   filed_at = @shown_time
   if has_closed(shown.date, shown.cycle, filed_at) {
-    closed = closed_in_words(shown.date, shown.cycle)
-    warn("{closed}, so nothing was filed. {where_it_stands(@chosen)}")
+    closed = notices.cycle_closed(shown.date, shown.cycle)
+    stands = notices.where_it_stands(@chosen.date, open_cycle(@chosen))
+    notices.warn("{closed}, so nothing was filed. {stands}")
     return
   }
 
@@ -354,33 +323,20 @@ pub fn take_back(shown: Saved) { @store.put(after_taking_back(shown) else return
 fn after_taking_back(shown: Saved) -> Saved? {
   refresh()
   var saved: Saved = @days.find(shown.id()) else {
-    warn(erased_elsewhere)
+    notices.warn(notices.erased_elsewhere)
     return none
   }
 
   // This tab's copy can never be saved, so the filing would only seem to go.
   if @store.is_overtaken(shown.day.date) {
-    warn(
-      "Another tab has saved that day, and this one's work on it isn't saved, so nothing was taken back."
-    )
+    notices.warn(notices.overtaken)
     return none
   }
 
   saved.take_back(shown, time_for(shown.id())) catch obstacle {
-    warn(why_it_stays(obstacle, shown.day))
+    notices.warn(notices.why_it_stays(obstacle, shown.day))
     return none
   }
 
   saved
-}
-
-fn why_it_stays(obstacle: Obstacle, day: Day) -> Text {
-  date = locale.date(day.date, :full)
-  match obstacle {
-    :closed => "The gas day of {date} has closed, so nothing was taken back."
-    :changed =>
-      "Another tab had changed the filings or the cycle for {date}, so nothing was taken back."
-    :flowed => "Gas already counts as flowed under No. {day.filings.size}, so nothing was taken back. File a revision instead."
-    :held_back => "Without No. {day.filings.size}, more gas would count as flowed, so nothing was taken back. File a revision instead."
-  }
 }

@@ -3,8 +3,8 @@ import browser
 import icons { Icon }
 import locale
 import time
-import widgets/toasts
 import ../desk
+import ../desk/notices
 import ../rules/cycle { Cycle }
 import ../rules/deadlines { cycle_at }
 import ../rules/saved { Saved }
@@ -68,8 +68,7 @@ fn download_all() {
   Files.download(File([sheet.text_of_all(desk.days)], "gas-requests-{desk.now.date}.csv"))
   for saved in desk.days.kept {
     if desk.has_lost(saved.day.date) {
-      left_out = "{locale.date(saved.day.date, :full)} couldn't be read, so it's left out."
-      toasts.show(left_out, kind: :warning, duration: 10s)
+      notices.warn("{locale.date(saved.day.date, :full)} couldn't be read, so it's left out.")
     }
   }
 }

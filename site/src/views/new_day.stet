@@ -3,8 +3,8 @@ import browser
 import locale
 import time
 import widgets/dialog
-import widgets/toasts
 import ../desk
+import ../desk/notices
 import ../rules/days { Start, most_days, named }
 import ../rules/deadlines { cycle_at, has_closed, is_in_reach, most_days_ahead, next_date }
 import ../trial
@@ -28,8 +28,6 @@ fn startable_dates() -> List<time.Date> {
   desk.now.date.through(last).filter(it => is_in_reach(it, desk.now) and desk.days.on(it) is none)
 }
 
-fn say_why_not(reason: Str) { toasts.show(reason, kind: :warning, duration: 10s) }
-
 // Shows the day if it's kept, and otherwise offers to start it.
 pub fn go_to(date: time.Date) {
   // A tap on a phone may leave the focus in a field, whose entry belongs to the day being left.
@@ -45,11 +43,11 @@ pub fn go_to(date: time.Date) {
   } else if is_in_reach(date, desk.now) {
     if await ask(date) is some(start) and desk.start_day(start) { trial.open(:write) }
   } else if date > desk.now.date {
-    say_why_not(
+    notices.warn(
       "{locale.date(date, :full)} can't be started yet, since it's more than {most_days_ahead} days after today."
     )
   } else {
-    say_why_not("{locale.date(date, :full)} can't be started, since it has closed.")
+    notices.warn("{locale.date(date, :full)} can't be started, since it has closed.")
   }
 }
 
@@ -63,7 +61,7 @@ pub fn start_any() {
   desk.refresh()
   dates = startable_dates()
   date = dates.first_where(date => date > desk.now.date) else dates.first() else {
-    say_why_not("Every open day up to {most_days_ahead} days after today is already started.")
+    notices.warn("Every open day up to {most_days_ahead} days after today is already started.")
     return
   }
 

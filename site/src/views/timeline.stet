@@ -4,6 +4,7 @@ import locale
 import time
 import widgets/dialog
 import ../desk
+import ../desk/notices
 import ../rules/cycle { Cycle, hours_in_day }
 import ../rules/days { named }
 import ../rules/deadlines { has_closed }
@@ -32,7 +33,7 @@ pub view Closing() {
         " {now.label} closed at {due_in_words(date, now)}, so nothing more can be filed. Choose Next day to go on."
       } else {
         if previous is some(cycle) and has_closed(date, cycle, desk.shown_time) {
-          "{desk.closed_in_words(date, cycle)}. "
+          "{notices.cycle_closed(date, cycle)}. "
         }
         <strong>"{now.label} closes at {due_in_words(date, now)}."</strong>
       }

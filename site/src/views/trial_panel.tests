@@ -90,13 +90,15 @@ test "applying a cut leaves a balanced request, happens once, and can be undone"
 
 const apply_cut = "Apply this cut to my request"
 
-test "an intraday cut spares what has flowed, and gas then flows at the quantities that it left" with DeviceClock = TestClock {} {
+test "an intraday cut spares what has flowed, and gas then flows at the quantities that it left"
+    with DeviceClock = TestClock {} {
   tab = file_on_monday()
   wait_until(march(2, "10:05"))
   tab.click("Trial cutback")
   tab.type("If this stretch", "Prairie Hub to Millbrook")
   enter(tab, "could carry only", "24,000")
-  expect tab.texts(css(".trial .route"))[..3] == [lakeport, glassworks, "Lakeport City from Salt Dome"]
+  expect tab.texts(css(".trial .route"))[..3]
+    == [lakeport, glassworks, "Lakeport City from Salt Dome"]
   expect column(tab, "effect").starts_with("Kept in full | Cut to what has flowed | Partly cut |")
   expect column(tab, "left").starts_with("18,000 | 1,800 | 4,200 |")
 

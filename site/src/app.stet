@@ -8,6 +8,7 @@ import widgets/tabs
 import widgets/toasts
 import widgets/tooltips
 import ./desk
+import ./desk/store
 import ./device { BrowserClock, DeviceClock }
 import ./trial { Step }
 import ./views/checks { Checks, ProblemBar }
@@ -59,12 +60,12 @@ view Page() {
     <Masthead/>
     <DayList/>
     <Closing/>
-    if desk.has_lost(desk.today.date) {
+    if store.has_lost(desk.today.date) {
       <p class="alert warning" role="alert">
         "Your saved work couldn't be read, so this is the example. It knows nothing of what you had filed, or of the gas that had flowed."
       </p>
     }
-    if desk.is_unsaved { <UnsavedWarning/> }
+    if store.is_unsaved { <UnsavedWarning/> }
     // Whatever is half entered, sorted or being pressed goes with the day that it began on.
     <main key={desk.chosen}>
       <div class="work">
@@ -86,7 +87,7 @@ view UnsavedWarning() {
     <p role="alert">
       "Your latest work isn't saved, and will be lost if this page is closed. The browser's storage is full or blocked, or another tab has saved in the meantime. Download any filing that you need."
     </p>
-    <button class="small" on.click={desk.save_again()}>"Try saving again"</button>
+    <button class="small" on.click={store.save_again()}>"Try saving again"</button>
   </div>
 }
 

@@ -4,7 +4,10 @@ import icons { Icon }
 import locale
 import time
 import ../desk
+import ../desk/clock
 import ../desk/notices
+import ../desk/store
+import ../desk/timekeeper
 import ../rules/cycle { Cycle }
 import ../rules/deadlines { cycle_at }
 import ../rules/saved { Saved }
@@ -15,13 +18,13 @@ import ./new_day
 pub view DayList() {
   var is_unfolded = false
 
-  kept = desk.days.kept
+  kept = store.days.kept
 
   // These are the closed days but for the latest, which would otherwise crowd out the open ones.
   earlier =
-    max((kept.find_where(saved => desk.open_cycle(saved.id()) is not none) else kept.size) - 1, 0)
+    max((kept.find_where(saved => clock.open_cycle(saved) is not none) else kept.size) - 1, 0)
   listed = kept[..earlier].filter(saved => @is_unfolded or saved.id() == desk.chosen)
-  tomorrow = desk.now.date.plus_days(1) else panic("the calendar has run out")
+  tomorrow = clock.now.date.plus_days(1) else panic("the calendar has run out")
 
   <nav class="days" aria-label="Gas days">
     <div class="bar">
@@ -53,7 +56,7 @@ pub view DayList() {
     }
     <ul>
       for date in dates_from(earlier, tomorrow) key "{date}" {
-        if desk.days.on(date) is some(saved) {
+        if store.days.on(date) is some(saved) {
           <KeptDay saved={saved}/>
         } else {
           <Unstarted date={date}/>
@@ -64,10 +67,10 @@ pub view DayList() {
 }
 
 fn download_all() {
-  desk.refresh()
-  Files.download(File([sheet.text_of_all(desk.days)], "gas-requests-{desk.now.date}.csv"))
-  for saved in desk.days.kept {
-    if desk.has_lost(saved.day.date) {
+  timekeeper.refresh()
+  Files.download(File([sheet.text_of_all(store.days)], "gas-requests-{clock.now.date}.csv"))
+  for saved in store.days.kept {
+    if store.has_lost(saved.day.date) {
       notices.warn("{locale.date(saved.day.date, :full)} couldn't be read, so it's left out.")
     }
   }
@@ -75,14 +78,14 @@ fn download_all() {
 
 // Tomorrow is listed whether or not it's kept.
 fn dates_from(position: Size, tomorrow: time.Date) -> List<time.Date> {
-  var dates = desk.days.kept[position..].map(saved => saved.day.date)
-  if desk.days.on(tomorrow) is none { dates.push(tomorrow) }
+  var dates = store.days.kept[position..].map(saved => saved.day.date)
+  if store.days.on(tomorrow) is none { dates.push(tomorrow) }
   dates.sorted()
 }
 
 view KeptDay(saved: Saved) {
   (id, day) = (saved.id(), saved.day)
-  (standing, open_cycle) = (day.standing(), desk.open_cycle(id))
+  (standing, open_cycle) = (day.standing(), clock.open_cycle(saved))
 
   <li>
     <button
@@ -91,7 +94,7 @@ view KeptDay(saved: Saved) {
       on.click={await new_day.go_to(id.date)}
     >
       <strong>{short_date(day.date)}</strong>
-      if desk.has_lost(day.date) {
+      if store.has_lost(day.date) {
         <span class="badge danger">"Couldn't be read"</span>
       } else if open_cycle is none {
         <span class="badge">"Closed"</span>
@@ -104,7 +107,7 @@ view KeptDay(saved: Saved) {
       }
       <small class="amount">
         "{(standing?.delivered() else 0).with_commas()} Dth on file"
-        if desk.has_unsaved(day.date) { <span class="bad">" · Not saved"</span> }
+        if store.has_unsaved(day.date) { <span class="bad">" · Not saved"</span> }
       </small>
       if open_cycle is some(cycle) { <small class="due">{closes(day.date, cycle)}</small> }
     </button>
@@ -116,7 +119,7 @@ view Unstarted(date: time.Date) {
     <button class="plain day unstarted" on.click={await new_day.go_to(date)}>
       <strong>{short_date(date)}</strong>
       <small class="mark">"Tomorrow isn't started"</small>
-      <small class="due">{closes(date, cycle_at(date, desk.now))}</small>
+      <small class="due">{closes(date, cycle_at(date, clock.now))}</small>
     </button>
   </li>
 }
@@ -127,6 +130,6 @@ fn short_date(date: time.Date) -> Text {
 
 fn closes(date: time.Date, cycle: Cycle) -> Text {
   due_on = due_date(date, cycle)
-  day = if due_on == desk.now.date { "today" } else { "on {locale.date(due_on, :month_and_day)}" }
+  day = if due_on == clock.now.date { "today" } else { "on {locale.date(due_on, :month_and_day)}" }
   "{cycle.label} closes at {due_time(cycle)} {day}"
 }

@@ -3,6 +3,9 @@ import locale
 import time
 import widgets/dialog
 import ../desk
+import ../desk/clock
+import ../desk/store
+import ../desk/timekeeper
 import ../rules/days { Named, most_days }
 import ../rules/deadlines { first_date, most_days_ahead }
 import ../rules/example
@@ -12,9 +15,9 @@ import ./controls { dates_of }
 
 pub view Help(on.close) {
   fn start_over(request: Request) {
-    desk.refresh()
-    date = first_date(desk.now) else panic("the device's clock is far off")
-    erased = desk.days.erased_from(date)
+    timekeeper.refresh()
+    date = first_date(clock.now) else panic("the device's clock is far off")
+    erased = store.days.erased_from(date)
     detail = "{erasure(erased, date)}, and the gas day will be {locale.date(date, :full)}."
     if await dialog.confirm("Start over?", detail, accept: "Start over", is_destructive: true) {
       if desk.start_over(date, erased, request) { trial.open(:write) }

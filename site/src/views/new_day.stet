@@ -4,7 +4,10 @@ import locale
 import time
 import widgets/dialog
 import ../desk
+import ../desk/clock
 import ../desk/notices
+import ../desk/store
+import ../desk/timekeeper
 import ../rules/days { Start, most_days, named }
 import ../rules/deadlines { cycle_at, has_closed, is_in_reach, most_days_ahead, next_date }
 import ../trial
@@ -18,14 +21,15 @@ var answer: Start? = none
 // Gives what the question said when Start was pressed, or none if it was canceled.
 pub fn ask(date: time.Date) -> Start? {
   @offered = startable_dates()
-  @asked = Start { date, source: named(desk.shown), filing: none, dropped: desk.days.dropped() }
+  @asked = Start { date, source: named(desk.shown), filing: none, dropped: store.days.dropped() }
   await until @asked is none
   @answer.take()
 }
 
 fn startable_dates() -> List<time.Date> {
-  last = desk.now.date.plus_days(most_days_ahead) else panic("the calendar has run out")
-  desk.now.date.through(last).filter(it => is_in_reach(it, desk.now) and desk.days.on(it) is none)
+  last = clock.now.date.plus_days(most_days_ahead) else panic("the calendar has run out")
+  clock.now.date.through(last)
+    .filter(it => is_in_reach(it, clock.now) and store.days.on(it) is none)
 }
 
 // Shows the day if it's kept, and otherwise offers to start it.
@@ -36,13 +40,13 @@ pub fn go_to(date: time.Date) {
     await next_draw()
   }
 
-  desk.refresh()
+  timekeeper.refresh()
   if desk.is_erased { return }
-  if desk.days.on(date)?.id() is some(id) {
+  if store.days.on(date)?.id() is some(id) {
     desk.choose(id)
-  } else if is_in_reach(date, desk.now) {
+  } else if is_in_reach(date, clock.now) {
     if await ask(date) is some(start) and desk.start_day(start) { trial.open(:write) }
-  } else if date > desk.now.date {
+  } else if date > clock.now.date {
     notices.warn(
       "{locale.date(date, :full)} can't be started yet, since it's more than {most_days_ahead} days after today."
     )
@@ -52,15 +56,15 @@ pub fn go_to(date: time.Date) {
 }
 
 pub fn go_to_next() {
-  desk.refresh()
-  await go_to(next_date(desk.today.date, desk.now) else panic("the calendar has run out"))
+  timekeeper.refresh()
+  await go_to(next_date(desk.today.date, clock.now) else panic("the calendar has run out"))
 }
 
 // Today comes with a warning, so it's suggested only if there's no other.
 pub fn start_any() {
-  desk.refresh()
+  timekeeper.refresh()
   dates = startable_dates()
-  date = dates.first_where(date => date > desk.now.date) else dates.first() else {
+  date = dates.first_where(date => date > clock.now.date) else dates.first() else {
     notices.warn("Every open day up to {most_days_ahead} days after today is already started.")
     return
   }
@@ -70,7 +74,7 @@ pub fn start_any() {
 
 pub view StartQuestion() {
   start = @asked else return
-  cycle = cycle_at(start.date, desk.now)
+  cycle = cycle_at(start.date, clock.now)
   title = "Start the request for {locale.date(start.date, :full)}, in {cycle.label}?"
 
   <dialog.AlertDialog aria-label={title} on.close={@asked = none}>
@@ -102,7 +106,7 @@ pub view StartQuestion() {
           }
         </select>
       </label>
-      if has_closed(start.date, :evening, desk.now) {
+      if has_closed(start.date, :evening, clock.now) {
         <p class="alert warning" role="alert">
           "Evening has closed for that day, and this page has no filing for it. So nothing will count as flowed, even if you filed for it elsewhere."
         </p>

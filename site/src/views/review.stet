@@ -3,6 +3,7 @@ import fields { Fields }
 import icons { Icon }
 import extra/data_table
 import ../desk
+import ../desk/store
 import ../rules/day { Day }
 import ../rules/request { Delivery }
 import ../trial
@@ -29,7 +30,7 @@ view Verdict() {
   (request, cycle) = (desk.draft, desk.today.cycle)
   problem_count = desk.open_problems.size
   is_revision = not desk.today.filings.is_empty()
-  is_unsaved = desk.has_unsaved(desk.today.date)
+  is_unsaved = store.has_unsaved(desk.today.date)
   is_safe = desk.is_filed and not is_unsaved
   is_refused = problem_count > 0 or desk.is_closed and not desk.is_filed
 
@@ -79,7 +80,7 @@ view Verdict() {
 }
 
 fn what_stood() -> Text {
-  if desk.has_lost(desk.today.date) { return "There's no telling what was filed." }
+  if store.has_lost(desk.today.date) { return "There's no telling what was filed." }
   filing = desk.today.filings.last() else return "Nothing was filed."
   "No. {desk.today.filings.size} stood, at {filing.request.delivered().with_commas()} Dth. It was filed in {filing.cycle.label}."
 }

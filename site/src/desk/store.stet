@@ -1,0 +1,77 @@
+// The gas days that this browser keeps, for all of its tabs. Every change is made to the newest
+// saved copy, and then saved.
+import router
+import storage
+import time
+import ../rules/days { Days, Refusal }
+import ../rules/saved { DayId, Saved }
+import ../shelf { Shelf }
+import ./clock
+import ./history
+import ./notices
+
+var kept = Shelf(clock.now)
+
+live other_tabs = storage.watch(shelf.prefix, on.outside_change: catch_up())
+live earlier_release = storage.watch(shelf.earlier_key, on.outside_change: catch_up())
+
+pub live days = @kept.days
+
+// Storage is full or refused, so the latest changes are only in this page.
+pub live is_unsaved = @kept.is_unsaved()
+
+pub fn has_unsaved(date: time.Date) -> Bool { @kept.has_unsaved(date) }
+
+// A tab that was already open loses nothing, since it keeps the last copy that it could read.
+pub fn has_lost(date: time.Date) -> Bool { @kept.is_lost(date) }
+
+pub fn is_first_visit(date: time.Date) -> Bool { @kept.is_first_visit(date) }
+
+pub fn is_overtaken(date: time.Date) -> Bool { @kept.is_overtaken(date) }
+
+task hold_unsaved_work {
+  run while @is_unsaved
+
+  await router.ask_before_leaving("Leave, and lose the work that isn't saved?")
+}
+
+// Takes in other tabs' work, which Undo mustn't erase.
+pub fn catch_up() {
+  changed = @kept.catch_up(clock.now)
+  history.keep_only(id => not changed.has(id.date))
+}
+
+pub fn save_again() {
+  catch_up()
+  @kept.save()
+}
+
+pub fn put(take saved: Saved) { @kept.put(saved) }
+
+// Makes a change to the newest saved copy of one day. `change` returns false if it found that the
+// day wasn't as the shipper had seen it. The page then shows what's new.
+pub fn change_day(id: DayId, change: fn(edit Saved) -> Bool) -> Bool {
+  catch_up()
+  before = @days.find(id) else {
+    notices.warn(notices.erased_elsewhere)
+    return false
+  }
+
+  var saved: Saved = before
+  if not change(edit saved) {
+    notices.warn(notices.changed_elsewhere)
+    return false
+  }
+
+  if saved != before { @kept.put(saved) }
+  true
+}
+
+// Makes a change to which days are kept. An erased day's Undo goes with it.
+pub fn change_days(change: fn(edit Days) fails Refusal) fails Refusal {
+  catch_up()
+  var changed = @days
+  change(edit changed)
+  history.keep_only(id => changed.find(id) is not none)
+  @kept.replace(changed)
+}

@@ -1,5 +1,5 @@
 // A shipper's daily request to a gas pipeline. This file lays out the page. Its parts are in
-// views/, what it remembers is in desk.stet, and the rules that it keeps are in rules/.
+// views/, what it remembers is in desk/, and the rules that it keeps are in rules/.
 import icons { Icon }
 import locale
 import widgets/dialog
@@ -7,7 +7,9 @@ import widgets/shortcuts
 import widgets/tabs
 import widgets/toasts
 import widgets/tooltips
-import ./desk
+import ./desk/decisions
+import ./desk/edits
+import ./desk/shown
 import ./desk/store
 import ./device { BrowserClock, DeviceClock }
 import ./trial { Step }
@@ -26,18 +28,18 @@ import ./views/trial_panel { TrialPanel }
 with DeviceClock = BrowserClock {}
 
 // No handler takes one of these steps, which can't be undone, unless the shipper has agreed.
-claim before desk.start_over(_, _, _) { dialog.confirm(accept: "Start over") returned true }
-claim before desk.start_day(start) { new_day.ask returned some(start) }
-claim before desk.advance(_, _) { dialog.confirm(accept: "Move on") returned true }
-claim before desk.take_back(_) { dialog.confirm(accept: "Take it back") returned true }
+claim before decisions.start_over(_, _, _) { dialog.confirm(accept: "Start over") returned true }
+claim before decisions.start_day(start) { new_day.ask returned some(start) }
+claim before decisions.advance(_, _) { dialog.confirm(accept: "Move on") returned true }
+claim before decisions.take_back(_) { dialog.confirm(accept: "Take it back") returned true }
 
 type Command = undo | redo
 
 // Going back to the first step keeps another day's File button from appearing under the pointer.
 task notice_erased_day {
-  run while desk.is_erased
+  run while shown.is_erased
 
-  desk.leave_erased_day()
+  shown.leave_erased_day()
   trial.open(:write)
 }
 
@@ -52,22 +54,22 @@ view Page() {
   <div
     class="page"
     on.keydown={match @listener.press(event, @commands) {
-      some(:undo) => desk.undo()
-      some(:redo) => desk.redo()
+      some(:undo) => edits.undo()
+      some(:redo) => edits.redo()
       none => {}
     }}
   >
     <Masthead/>
     <DayList/>
     <Closing/>
-    if store.has_lost(desk.today.date) {
+    if store.has_lost(shown.day.date) {
       <p class="alert warning" role="alert">
         "Your saved work couldn't be read, so this is the example. It knows nothing of what you had filed, or of the gas that had flowed."
       </p>
     }
     if store.is_unsaved { <UnsavedWarning/> }
     // Whatever is half entered, sorted or being pressed goes with the day that it began on.
-    <main key={desk.chosen}>
+    <main key={shown.id}>
       <div class="work">
         <FlowMap/>
         <Steps/>
@@ -123,7 +125,7 @@ view Masthead() {
     <img src="/icon.svg" alt="" width="40" height="40"/>
     <hgroup>
       <h1>"Daily gas shipping request"</h1>
-      <p>"For the gas day of {locale.date(desk.today.date, :full)}"</p>
+      <p>"For the gas day of {locale.date(shown.day.date, :full)}"</p>
     </hgroup>
     <div class="cycles"><Timeline/></div>
     <div class="tools">
@@ -131,8 +133,8 @@ view Masthead() {
         class="ghost icon"
         aria-label="Undo"
         data-tip="Undo"
-        disabled={not desk.can_undo}
-        on.click={desk.undo()}
+        disabled={not shown.can_undo}
+        on.click={edits.undo()}
       >
         <Icon name={icons.undo_2}/>
       </button>
@@ -140,8 +142,8 @@ view Masthead() {
         class="ghost icon"
         aria-label="Redo"
         data-tip="Redo"
-        disabled={not desk.can_redo}
-        on.click={desk.redo()}
+        disabled={not shown.can_redo}
+        on.click={edits.redo()}
       >
         <Icon name={icons.redo_2}/>
       </button>

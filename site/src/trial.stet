@@ -1,6 +1,7 @@
 // Which step of the form is open, and the cutback that's being tried. A trial is never saved, and
 // leaves the draft's quantities alone until it's applied.
-import ./desk
+import ./desk/edits
+import ./desk/shown
 import ./rules/cutback { Restriction }
 import ./rules/network { Stretch }
 import ./rules/request { Delivery }
@@ -18,27 +19,27 @@ pub var stretch = first_stretch
 var chosen_limit: Size? = none
 
 task start_afresh {
-  restart on desk.chosen
+  restart on shown.id
 
   (@stretch, @chosen_limit) = (first_stretch, none)
 }
 
-pub live flow = desk.draft.flow(@stretch)
+pub live flow = shown.draft.flow(@stretch)
 
 // Until a limit is chosen, the stretch loses a fifth of its flow.
 pub live limit: Size = @chosen_limit else @flow * 4 / 5
 
 // A draft that contradicts what has flowed would give figures that couldn't come true.
-pub live is_blocked = desk.open_problems.any(problem => problem is :late(_))
+pub live is_blocked = shown.open_problems.any(problem => problem is :late(_))
 pub live is_showing = @step == :trial and not @is_blocked
 
 live restriction = Restriction { stretch: @stretch, limit: @limit }
 
 // The draft as the page should show it, which is cut back only during a trial.
 pub live outcome = if @is_showing {
-  cutback.cut_back(desk.draft, desk.today, @restriction)
+  cutback.cut_back(shown.draft, shown.day, @restriction)
 } else {
-  desk.draft
+  shown.draft
 }
 
 pub fn cut_from(delivery: Delivery) -> Int {
@@ -57,5 +58,5 @@ pub fn set_limit(chosen: Size) { @chosen_limit = chosen }
 pub fn apply() -> Bool {
   // The limit is pinned, or the trial would go on to cut a fifth of what's left.
   @chosen_limit = @limit
-  desk.cut_back(@restriction)
+  edits.cut_back(@restriction)
 }

@@ -9,18 +9,18 @@ pub fn can_undo(id: DayId) -> Bool { @histories.get(id)?.can_undo() else false }
 
 pub fn can_redo(id: DayId) -> Bool { @histories.get(id)?.can_redo() else false }
 
-pub fn record(id: DayId, take before: Request) {
+internal fn record(id: DayId, take before: Request) {
   @histories.get_or_insert(id, undo.History<Request>.new()).record(before)
 }
 
 // Gives the draft that came before this one, which Redo then has.
-pub fn step_back(id: DayId, take draft: Request) -> Request? {
+internal fn step_back(id: DayId, take draft: Request) -> Request? {
   if can_undo(id) and @histories[id].undo(edit draft) { draft } else { none }
 }
 
 // Gives the draft that was last undone, and Undo then has this one.
-pub fn step_forward(id: DayId, take draft: Request) -> Request? {
+internal fn step_forward(id: DayId, take draft: Request) -> Request? {
   if can_redo(id) and @histories[id].redo(edit draft) { draft } else { none }
 }
 
-pub fn keep_only(is_kept: fn(DayId) -> Bool) { @histories.retain((id, _) => is_kept(id)) }
+internal fn keep_only(is_kept: fn(DayId) -> Bool) { @histories.retain((id, _) => is_kept(id)) }

@@ -1,5 +1,5 @@
 // The gas days that this browser keeps, for all of its tabs. Every change is made to the newest
-// saved copy, and then saved.
+// saved copy, and then saved. Views change them only through edits.stet and decisions.stet.
 import router
 import storage
 import time
@@ -25,9 +25,9 @@ pub fn has_unsaved(date: time.Date) -> Bool { @kept.has_unsaved(date) }
 // A tab that was already open loses nothing, since it keeps the last copy that it could read.
 pub fn has_lost(date: time.Date) -> Bool { @kept.is_lost(date) }
 
-pub fn is_first_visit(date: time.Date) -> Bool { @kept.is_first_visit(date) }
+internal fn is_first_visit(date: time.Date) -> Bool { @kept.is_first_visit(date) }
 
-pub fn is_overtaken(date: time.Date) -> Bool { @kept.is_overtaken(date) }
+internal fn is_overtaken(date: time.Date) -> Bool { @kept.is_overtaken(date) }
 
 task hold_unsaved_work {
   run while @is_unsaved
@@ -36,7 +36,7 @@ task hold_unsaved_work {
 }
 
 // Takes in other tabs' work, which Undo mustn't erase.
-pub fn catch_up() {
+internal fn catch_up() {
   changed = @kept.catch_up(clock.now)
   history.keep_only(id => not changed.has(id.date))
 }
@@ -46,11 +46,11 @@ pub fn save_again() {
   @kept.save()
 }
 
-pub fn put(take saved: Saved) { @kept.put(saved) }
+internal fn put(take saved: Saved) { @kept.put(saved) }
 
 // Makes a change to the newest saved copy of one day. `change` returns false if it found that the
 // day wasn't as the shipper had seen it. The page then shows what's new.
-pub fn change_day(id: DayId, change: fn(edit Saved) -> Bool) -> Bool {
+internal fn change_day(id: DayId, change: fn(edit Saved) -> Bool) -> Bool {
   catch_up()
   before = @days.find(id) else {
     notices.warn(notices.erased_elsewhere)
@@ -68,7 +68,7 @@ pub fn change_day(id: DayId, change: fn(edit Saved) -> Bool) -> Bool {
 }
 
 // Makes a change to which days are kept. An erased day's Undo goes with it.
-pub fn change_days(change: fn(edit Days) fails Refusal) fails Refusal {
+internal fn change_days(change: fn(edit Days) fails Refusal) fails Refusal {
   catch_up()
   var changed = @days
   change(edit changed)

@@ -21,7 +21,7 @@ task follow_the_clock {
 }
 
 // Tells of each day whose cycle has closed, unless the caller has its own words for that day.
-pub fn read_clock(unless: DayId? = none) {
+internal fn read_clock(unless: DayId? = none) {
   reading = device.central_time()
   if reading == clock.now { return }
   cycles_before = store.days.kept.map(saved => clock.open_cycle(saved))

@@ -1,6 +1,7 @@
 // The running balance, and each problem with a button that mends it.
 import icons { Icon }
-import ../desk
+import ../desk/edits
+import ../desk/shown
 import ../rules/day { Moved }
 import ../rules/network { Source }
 import ../rules/problems { Problem }
@@ -10,7 +11,7 @@ import ./controls { name_of }
 import ./review
 
 pub view Checks() {
-  request = desk.draft
+  request = shown.draft
   left = request.received() - request.fuel() - request.delivered()
 
   <section class="panel stack" id="checks" tabindex="-1">
@@ -26,20 +27,20 @@ pub view Checks() {
         <dd>{left.abs().with_commas()}</dd>
       </div>
     </dl>
-    if desk.is_first_visit and not desk.is_closed {
+    if shown.is_first_visit and not shown.is_closed {
       <p class="welcome">
         "This example has two mistakes. Mend them, try a cutback, and then file it."
       </p>
     }
     <div class="stack problems" aria-live="polite">
-      for problem in desk.open_problems key subject(problem) { <ProblemCard problem={problem}/> }
-      if desk.is_closed {
+      for problem in shown.open_problems key subject(problem) { <ProblemCard problem={problem}/> }
+      if shown.is_closed {
         <p class="closed">
           "This gas day is closed. To file this draft, start another day from it."
         </p>
-      } else if desk.open_problems.is_empty() {
+      } else if shown.open_problems.is_empty() {
         <p class="clear good"><Icon name={icons.circle_check}/>"Every check passes."</p>
-        if desk.can_file and trial.step != :file {
+        if shown.can_file and trial.step != :file {
           <button class="primary" on.click={review.bring_into_sight()}>
             "Review it for filing"
           </button>
@@ -51,7 +52,7 @@ pub view Checks() {
 
 // On a narrow screen the checks are below the form, so this stays in sight and leads to them.
 pub view ProblemBar() {
-  count = desk.open_problems.size
+  count = shown.open_problems.size
 
   if count > 0 {
     <a class="problem-bar" href="#checks">
@@ -65,7 +66,7 @@ pub view ProblemBar() {
 fn subject(problem: Problem) -> Text {
   match problem {
     :late(moved) => "{moved.delivery.id}"
-    :overloaded(contract) => match problems.relief(desk.draft, desk.today, contract) {
+    :overloaded(contract) => match problems.relief(shown.draft, shown.day, contract) {
       some(moved) => "{contract.name}: {moved.id} to {moved.contract.name}"
       none => contract.name
     }
@@ -87,7 +88,7 @@ view ProblemCard(problem: Problem) {
     <h3>{advice.title}</h3>
     <p>{advice.detail}</p>
     if advice.mend is some(label) {
-      <button class="small" on.click={desk.mend(problem)}>{label}</button>
+      <button class="small" on.click={edits.mend(problem)}>{label}</button>
     }
   </div>
 }
@@ -95,9 +96,9 @@ view ProblemCard(problem: Problem) {
 fn on_late(moved: Moved) -> Advice {
   (filed, flowed) = (moved.delivery, moved.flowed.with_commas())
   title = "Too late for {name_of(filed)}"
-  drafted = desk.draft.find(filed.id) else {
+  drafted = shown.draft.find(filed.id) else {
     removed = "It's been removed, but {flowed} has already flowed."
-    if desk.draft.is_full() {
+    if shown.draft.is_full() {
       return Advice { title, detail: "{removed} Remove another delivery to make room for it." }
     }
 
@@ -115,10 +116,10 @@ fn on_late(moved: Moved) -> Advice {
 }
 
 fn on_overloaded(contract: Contract) -> Advice {
-  excess = desk.draft.load(contract) - contract.limit
+  excess = shown.draft.load(contract) - contract.limit
   title = "The {contract.label} contract is overloaded"
   detail = "It's {excess.with_commas()} over its limit."
-  moved = problems.relief(desk.draft, desk.today, contract) else return Advice {
+  moved = problems.relief(shown.draft, shown.day, contract) else return Advice {
     title,
     detail: "{detail} Lower a delivery, or split it between contracts.",
   }
@@ -127,7 +128,7 @@ fn on_overloaded(contract: Contract) -> Advice {
 }
 
 fn on_unbalanced(source: Source) -> Advice {
-  (received, needed) = (desk.draft.receipts.at(source), desk.draft.needed_at(source))
+  (received, needed) = (shown.draft.receipts.at(source), shown.draft.needed_at(source))
   gap = (received - needed).abs().with_commas()
   Advice {
     title: if received < needed {

@@ -1,12 +1,12 @@
 // How full each contract is.
-import ../desk
+import ../desk/shown
 import ../rules/request { Contract }
 
 pub view Contracts() {
   <section class="panel stack">
     <h2>"Contracts"</h2>
     for contract in Contract.all {
-      <Gauge contract={contract} load={desk.draft.load(contract)}/>
+      <Gauge contract={contract} load={shown.draft.load(contract)}/>
     }
   </section>
 }

@@ -3,9 +3,9 @@ import browser
 import icons { Icon }
 import locale
 import time
-import ../desk
 import ../desk/clock
 import ../desk/notices
+import ../desk/shown
 import ../desk/store
 import ../desk/timekeeper
 import ../rules/cycle { Cycle }
@@ -23,7 +23,7 @@ pub view DayList() {
   // These are the closed days but for the latest, which would otherwise crowd out the open ones.
   earlier =
     max((kept.find_where(saved => clock.open_cycle(saved) is not none) else kept.size) - 1, 0)
-  listed = kept[..earlier].filter(saved => @is_unfolded or saved.id() == desk.chosen)
+  listed = kept[..earlier].filter(saved => @is_unfolded or saved.id() == shown.id)
   tomorrow = clock.now.date.plus_days(1) else panic("the calendar has run out")
 
   <nav class="days" aria-label="Gas days">
@@ -88,11 +88,7 @@ view KeptDay(saved: Saved) {
   (standing, open_cycle) = (day.standing(), clock.open_cycle(saved))
 
   <li>
-    <button
-      class="plain day"
-      aria-current={id == desk.chosen}
-      on.click={await new_day.go_to(id.date)}
-    >
+    <button class="plain day" aria-current={id == shown.id} on.click={await new_day.go_to(id.date)}>
       <strong>{short_date(day.date)}</strong>
       if store.has_lost(day.date) {
         <span class="badge danger">"Couldn't be read"</span>

@@ -2,7 +2,8 @@
 import fields { Fields }
 import icons { Icon }
 import extra/data_table
-import ../desk
+import ../desk/edits
+import ../desk/shown
 import ../rules/fuel
 import ../rules/request { Contract, Delivery, max_deliveries }
 import ./controls { PriorityField, QuantityField, RouteName, name_of, percent }
@@ -13,7 +14,7 @@ data Row { name: Text, delivery: Delivery, priority: Text, flowed: Int, fuel: In
 Row is Fields
 
 fn row_for(delivery: Delivery) -> Row {
-  flowed = desk.today.flowed(delivery.id)
+  flowed = shown.day.flowed(delivery.id)
   Row {
     name: name_of(delivery),
     delivery,
@@ -27,7 +28,7 @@ fn row_for(delivery: Delivery) -> Row {
 pub view Deliveries() {
   var is_adding = false
 
-  live is_flowing = not desk.today.moved().is_empty()
+  live is_flowing = not shown.day.moved().is_empty()
 
   // There isn't room for every column, so "Flowed" takes the place of "To put in".
   live columns = [
@@ -41,7 +42,7 @@ pub view Deliveries() {
     data_table.actions_column("Remove"),
   ]
   live table = data_table.table(
-    desk.draft.deliveries.map(it => row_for(it)),
+    shown.draft.deliveries.map(it => row_for(it)),
     row => "{row.delivery.id}",
     @columns,
   )
@@ -52,15 +53,15 @@ pub view Deliveries() {
         <h2>"Gas taken out"</h2>
         <p>
           "Quantities are in dekatherms (Dth) for the whole day."
-          if desk.draft.is_full() {
+          if shown.draft.is_full() {
             " A request can't have more than {max_deliveries} deliveries."
           }
           if @is_flowing {
-            " What has flowed by {desk.today.cycle.takes_effect} is locked in."
+            " What has flowed by {shown.day.cycle.takes_effect} is locked in."
           }
         </p>
       </div>
-      <button disabled={desk.draft.is_full()} on.click={@is_adding = true}>
+      <button disabled={shown.draft.is_full()} on.click={@is_adding = true}>
         <Icon name={icons.plus}/>"Add a delivery"
       </button>
     </div>
@@ -83,20 +84,20 @@ view Cell(row: Row, field: Text) {
       aria-label="Contract for {row.name}"
       value={delivery.contract}
       disabled={row.flowed > 0}
-      on.change={desk.change_delivery(delivery.id, it => it.contract = value)}
+      on.change={edits.change_delivery(delivery.id, it => it.contract = value)}
     >
       for contract in Contract.all { <option value={contract.name}>{contract.label}</option> }
     </select>
     "priority" => <PriorityField
       aria-label="Priority for {row.name}"
       priority={delivery.priority}
-      on.choose={desk.change_delivery(delivery.id, it => it.priority = value)}
+      on.choose={edits.change_delivery(delivery.id, it => it.priority = value)}
     />
     "delivery.quantity" => <QuantityField
       aria-label="Quantity for {row.name}"
       aria-invalid={delivery.quantity < row.flowed}
       quantity={delivery.quantity}
-      on.enter={desk.change_delivery(delivery.id, it => it.quantity = value)}
+      on.enter={edits.change_delivery(delivery.id, it => it.quantity = value)}
     />
     "flowed" => <span class="flowed" class.bad={delivery.quantity < row.flowed}>
       if row.flowed > 0 { <Icon name={icons.lock}/> }
@@ -110,7 +111,7 @@ view Cell(row: Row, field: Text) {
       class="ghost icon"
       aria-label="Remove {row.name}"
       disabled={row.flowed > 0}
-      on.click={desk.remove_delivery(delivery.id)}
+      on.click={edits.remove_delivery(delivery.id)}
     >
       <Icon name={icons.trash_2}/>
     </button>

@@ -3,12 +3,13 @@ import browser
 import icons { Icon }
 import locale
 import widgets/dialog
-import ../desk
+import ../desk/decisions
+import ../desk/shown
 import ../rules/day { Filing }
 import ../rules/sheet
 
 pub view Filings() {
-  filings = desk.today.filings
+  filings = shown.day.filings
 
   <div class="heading">
     <h2>"Filed for this gas day"</h2>
@@ -23,7 +24,7 @@ pub view Filings() {
 
 view Entry(number: Int, filing: Filing, is_standing: Bool) {
   fn download() {
-    date = desk.today.date
+    date = shown.day.date
     Files.download(File([sheet.text(date, filing)], "gas-request-{date}-{number}.csv"))
   }
 
@@ -35,9 +36,9 @@ view Entry(number: Int, filing: Filing, is_standing: Bool) {
       </small>
     </div>
     <span class="badge" class.success={is_standing}>
-      if not is_standing { "Replaced" } else if desk.is_closed { "Stood" } else { "Stands" }
+      if not is_standing { "Replaced" } else if shown.is_closed { "Stood" } else { "Stands" }
     </span>
-    if is_standing and not desk.is_closed {
+    if is_standing and not shown.is_closed {
       <button class="small" aria-label="Take back no. {number}" on.click={ask_to_take_back()}>
         "Take back"
       </button>
@@ -53,13 +54,13 @@ view Entry(number: Int, filing: Filing, is_standing: Bool) {
 action ask_to_take_back() {
   skip if running
 
-  shown = copy desk.shown
-  if not desk.can_take_back(shown) { return }
-  filings = shown.day.filings
-  question = "Take back No. {filings.size} for {locale.date(shown.day.date, :full)}?"
+  seen = copy shown.as_saved
+  if not decisions.can_take_back(seen) { return }
+  filings = seen.day.filings
+  question = "Take back No. {filings.size} for {locale.date(seen.day.date, :full)}?"
   detail = "{what_would_stand(filings[..filings.size - 1])} Your draft stays as it is, and Undo won't bring the filing back."
   if await dialog.confirm(question, detail, accept: "Take it back", is_destructive: true) {
-    desk.take_back(shown)
+    decisions.take_back(seen)
   }
 }
 

@@ -2,8 +2,8 @@
 import locale
 import time
 import widgets/dialog
-import ../desk
 import ../desk/clock
+import ../desk/decisions
 import ../desk/store
 import ../desk/timekeeper
 import ../rules/days { Named, most_days }
@@ -20,7 +20,7 @@ pub view Help(on.close) {
     erased = store.days.erased_from(date)
     detail = "{erasure(erased, date)}, and the gas day will be {locale.date(date, :full)}."
     if await dialog.confirm("Start over?", detail, accept: "Start over", is_destructive: true) {
-      if desk.start_over(date, erased, request) { trial.open(:write) }
+      if decisions.start_over(date, erased, request) { trial.open(:write) }
       await on.close()
     }
   }

@@ -1,6 +1,6 @@
 // The gas on the restricted stretch, laid out so that what's cut first is on the right. Its slider
 // sets the limit, and everything beyond the handle is lost.
-import ../desk
+import ../desk/shown
 import ../rules/cutback
 import ../rules/request { Priority, lowest_priority }
 import ../trial
@@ -11,7 +11,7 @@ const slider_step = 100
 pub view Ladder() {
   // The slider has to reach the whole flow, which needn't be a round number.
   span = trial.flow.ceil_div(slider_step) * slider_step
-  flowed = cutback.least_flow(desk.draft, desk.today, trial.stretch)
+  flowed = cutback.least_flow(shown.draft, shown.day, trial.stretch)
   left = trial.outcome.flow(trial.stretch)
 
   <div class="ladder">
@@ -59,9 +59,9 @@ view Rung(label: Str, quantity: Int, span: Int, ...div) {
 }
 
 fn spare_at(priority: Priority) -> Int {
-  desk.draft.deliveries
+  shown.draft.deliveries
     .filter(delivery => delivery.priority == priority)
-    .sum(delivery => cutback.spare(delivery, desk.today, trial.stretch))
+    .sum(delivery => cutback.spare(delivery, shown.day, trial.stretch))
 }
 
 fn share(part: Int, whole: Int) -> F64 { 100.0 * F64(part) / F64(max(whole, 1)) }

@@ -1,5 +1,5 @@
 // The map of the pipeline, with the flow through every stretch.
-import ../desk
+import ../desk/shown
 import ../rules/network { Outlet, Source, Station }
 import ../rules/request { lowest_priority }
 import ../trial
@@ -22,7 +22,7 @@ pub view Spotlight(id: Int) {
 }
 
 pub view FlowMap() {
-  live pipes = diagram.pipes(desk.draft)
+  live pipes = diagram.pipes(shown.draft)
 
   <section class="map" aria-label="Flow through the pipeline">
     <div class="scroller">
@@ -74,7 +74,7 @@ view StrandMark(strand: Strand) {
   (delivery, ribbon) = (strand.delivery, strand.ribbon)
   lost = ribbon.thickness * F64(trial.cut_from(delivery)) / F64(delivery.quantity)
   kept = ribbon.slice(0.0, ribbon.thickness - lost)
-  is_dim = not @spotlit.has(delivery.id) and desk.draft.deliveries.any(it => @spotlit.has(it.id))
+  is_dim = not @spotlit.has(delivery.id) and shown.draft.deliveries.any(it => @spotlit.has(it.id))
 
   <g class="strand priority-{delivery.priority}" class.is-dim={is_dim}>
     <path class="gas" d={kept.outline()}/>
@@ -135,7 +135,7 @@ view SourceMark(source: Source) {
 
 view OutletMark(outlet: Outlet) {
   point = diagram.outlet_point(outlet)
-  cut = desk.draft.flow(:lateral(outlet)) - trial.outcome.flow(:lateral(outlet))
+  cut = shown.draft.flow(:lateral(outlet)) - trial.outcome.flow(:lateral(outlet))
 
   <g class="outlet-mark" class.is-off={cut > 0}>
     <text x={point.x + 10.0} y={point.y + if cut > 0 { -3.0 } else { 5.0 }}>

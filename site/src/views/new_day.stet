@@ -3,9 +3,10 @@ import browser
 import locale
 import time
 import widgets/dialog
-import ../desk
 import ../desk/clock
+import ../desk/decisions
 import ../desk/notices
+import ../desk/shown
 import ../desk/store
 import ../desk/timekeeper
 import ../rules/days { Start, most_days, named }
@@ -21,7 +22,13 @@ var answer: Start? = none
 // Gives what the question said when Start was pressed, or none if it was canceled.
 pub fn ask(date: time.Date) -> Start? {
   @offered = startable_dates()
-  @asked = Start { date, source: named(desk.shown), filing: none, dropped: store.days.dropped() }
+  @asked = Start {
+    date,
+    source: named(shown.as_saved),
+    filing: none,
+    dropped: store.days.dropped(),
+  }
+
   await until @asked is none
   @answer.take()
 }
@@ -41,11 +48,11 @@ pub fn go_to(date: time.Date) {
   }
 
   timekeeper.refresh()
-  if desk.is_erased { return }
+  if shown.is_erased { return }
   if store.days.on(date)?.id() is some(id) {
-    desk.choose(id)
+    shown.choose(id)
   } else if is_in_reach(date, clock.now) {
-    if await ask(date) is some(start) and desk.start_day(start) { trial.open(:write) }
+    if await ask(date) is some(start) and decisions.start_day(start) { trial.open(:write) }
   } else if date > clock.now.date {
     notices.warn(
       "{locale.date(date, :full)} can't be started yet, since it's more than {most_days_ahead} days after today."
@@ -57,7 +64,7 @@ pub fn go_to(date: time.Date) {
 
 pub fn go_to_next() {
   timekeeper.refresh()
-  await go_to(next_date(desk.today.date, clock.now) else panic("the calendar has run out"))
+  await go_to(next_date(shown.day.date, clock.now) else panic("the calendar has run out"))
 }
 
 // Today comes with a warning, so it's suggested only if there's no other.

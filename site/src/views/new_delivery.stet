@@ -1,7 +1,8 @@
 // The dialog that adds a delivery.
 import router
 import widgets/dialog
-import ../desk
+import ../desk/edits
+import ../desk/shown
 import ../rules/entry
 import ../rules/fuel
 import ../rules/network { Outlet, Route, Source, can_reach }
@@ -34,7 +35,7 @@ pub view NewDelivery(on.close) {
     @has_tried = true
     chosen = @route else return
     amount = @quantity else return
-    is_added = desk.add_delivery(Delivery {
+    is_added = edits.add_delivery(Delivery {
       id: 0,
       route: chosen,
       contract: @contract,
@@ -76,7 +77,7 @@ pub view NewDelivery(on.close) {
         "Quantity to deliver, in Dth"
         <input inputmode="numeric" autocomplete="off" value={edit @typed}/>
       </label>
-      if desk.draft.is_full() {
+      if shown.draft.is_full() {
         <p class="bad" role="alert">"The request is full, so this can't be added."</p>
       } else if @route is none {
         <p class="bad" role="alert">
@@ -96,7 +97,7 @@ pub view NewDelivery(on.close) {
 }
 
 fn with_room(contract: Contract) -> Text {
-  room = contract.limit - desk.draft.load(contract)
+  room = contract.limit - shown.draft.load(contract)
   if room > 0 { "{contract.label} ({room.with_commas()} free)" } else { "{contract.label} (full)" }
 }
 

@@ -1,6 +1,7 @@
 // What the shipper puts in at each source, beside what that source has to cover.
 import icons { Icon }
-import ../desk
+import ../desk/edits
+import ../desk/shown
 import ../rules/network { Source }
 import ./controls { QuantityField }
 
@@ -11,7 +12,7 @@ pub view Receipts() {
         <h2>"Gas put in"</h2>
         <p>"Each source has to cover its own deliveries and their fuel, exactly."</p>
       </div>
-      <button disabled={desk.draft.is_balanced()} on.click={desk.balance()}>
+      <button disabled={shown.draft.is_balanced()} on.click={edits.balance()}>
         <Icon name={icons.scale}/>"Balance all"
       </button>
     </div>
@@ -22,8 +23,8 @@ pub view Receipts() {
 }
 
 view SourceCard(source: Source) {
-  received = desk.draft.receipts.at(source)
-  needed = desk.draft.needed_at(source)
+  received = shown.draft.receipts.at(source)
+  needed = shown.draft.needed_at(source)
 
   <div class="source" class.is-off={received != needed}>
     <div class="top">
@@ -31,11 +32,11 @@ view SourceCard(source: Source) {
       <QuantityField
         aria-label="Put in at {source.label}"
         quantity={received}
-        on.enter={desk.set_receipt(source, value)}
+        on.enter={edits.set_receipt(source, value)}
       />
     </div>
     <p class="sum">
-      "{desk.draft.flow(:feeder(source)).with_commas()} out + {desk.draft.fuel_at(source).with_commas()} fuel = {needed.with_commas()}"
+      "{shown.draft.flow(:feeder(source)).with_commas()} out + {shown.draft.fuel_at(source).with_commas()} fuel = {needed.with_commas()}"
     </p>
     <span class="status" class.success={received == needed} class.danger={received != needed}>
       {standing(received - needed)}

@@ -2,7 +2,9 @@
 import fields { Fields }
 import icons { Icon }
 import extra/data_table
-import ../desk
+import ../desk/decisions
+import ../desk/edits
+import ../desk/shown
 import ../desk/store
 import ../rules/day { Day }
 import ../rules/request { Delivery }
@@ -15,7 +17,7 @@ pub view Review() {
   <section class="stack review">
     <Verdict/>
     <Summary/>
-    if not desk.today.filings.is_empty() { <Filings/> }
+    if not shown.day.filings.is_empty() { <Filings/> }
   </section>
 }
 
@@ -27,12 +29,12 @@ pub fn bring_into_sight() {
 }
 
 view Verdict() {
-  (request, cycle) = (desk.draft, desk.today.cycle)
-  problem_count = desk.open_problems.size
-  is_revision = not desk.today.filings.is_empty()
-  is_unsaved = store.has_unsaved(desk.today.date)
-  is_safe = desk.is_filed and not is_unsaved
-  is_refused = problem_count > 0 or desk.is_closed and not desk.is_filed
+  (request, cycle) = (shown.draft, shown.day.cycle)
+  problem_count = shown.open_problems.size
+  is_revision = not shown.day.filings.is_empty()
+  is_unsaved = store.has_unsaved(shown.day.date)
+  is_safe = shown.is_filed and not is_unsaved
+  is_refused = problem_count > 0 or shown.is_closed and not shown.is_filed
 
   <div
     id="verdict"
@@ -42,21 +44,21 @@ view Verdict() {
     class.is-refused={is_refused}
   >
     <div role="status">
-      if desk.is_closed {
+      if shown.is_closed {
         <h2>"This gas day is closed"</h2>
         <p class="outcome">{what_stood()}</p>
         <p>"Nothing more can be filed for it. Choose Next day to go on."</p>
       } else if problem_count > 0 {
         <h2>"Mend {problem_count.with_noun("problem", "problems")} before you file"</h2>
         <p><a href="#checks">"See what's wrong"</a></p>
-      } else if not desk.is_filed and not desk.can_file {
+      } else if not shown.is_filed and not shown.can_file {
         <h2>"There's nothing to file yet"</h2>
         <p>"Add a delivery to begin."</p>
       } else {
         <h2>
-          if desk.is_filed and is_unsaved {
+          if shown.is_filed and is_unsaved {
             "This request is filed, but your latest work isn't saved"
-          } else if desk.is_filed {
+          } else if shown.is_filed {
             "This request is on file"
           } else {
             "Ready for the {cycle.label} cycle"
@@ -68,21 +70,21 @@ view Verdict() {
       }
     </div>
     if is_safe { <Icon name={icons.badge_check} class="seal"/> }
-    if not desk.is_filed {
+    if not shown.is_filed {
       <div class="row">
         if is_revision {
-          <button class="ghost" on.click={desk.discard_changes()}>"Discard changes"</button>
+          <button class="ghost" on.click={edits.discard_changes()}>"Discard changes"</button>
         }
-        <FileButton day={desk.today}/>
+        <FileButton day={shown.day}/>
       </div>
     }
   </div>
 }
 
 fn what_stood() -> Text {
-  if store.has_lost(desk.today.date) { return "There's no telling what was filed." }
-  filing = desk.today.filings.last() else return "Nothing was filed."
-  "No. {desk.today.filings.size} stood, at {filing.request.delivered().with_commas()} Dth. It was filed in {filing.cycle.label}."
+  if store.has_lost(shown.day.date) { return "There's no telling what was filed." }
+  filing = shown.day.filings.last() else return "Nothing was filed."
+  "No. {shown.day.filings.size} stood, at {filing.request.delivered().with_commas()} Dth. It was filed in {filing.cycle.label}."
 }
 
 view FileButton(day: Day) {
@@ -93,12 +95,12 @@ view FileButton(day: Day) {
 
   <button
     class="primary"
-    disabled={not desk.can_file}
+    disabled={not shown.can_file}
     on.pointerdown={@pointer_began_on = day}
     on.keydown={if event.key is " " | "Enter" and not event.repeat { @key_began_on = day }}
     on.click={
       began_on = if is_by_key(event) { @key_began_on.take() } else { @pointer_began_on.take() }
-      desk.file(began_on else day)
+      decisions.file(began_on else day)
     }
   >
     if day.filings.is_empty() { "File this request" } else { "File this revision" }
@@ -121,9 +123,9 @@ fn row_for(delivery: Delivery, change: Text) -> Row {
 
 // A delivery that's on file but has left the draft is listed too, since filing would withdraw it.
 fn rows() -> List<Row> {
-  standing = desk.today.standing() else return desk.draft.deliveries.map(it => row_for(it, ""))
-  withdrawn = standing.deliveries.filter(it => desk.draft.find(it.id) is none)
-  desk.draft.deliveries.map(it => row_for(it, change(standing.find(it.id), it)))
+  standing = shown.day.standing() else return shown.draft.deliveries.map(it => row_for(it, ""))
+  withdrawn = standing.deliveries.filter(it => shown.draft.find(it.id) is none)
+  shown.draft.deliveries.map(it => row_for(it, change(standing.find(it.id), it)))
     + withdrawn.map(it => row_for(Delivery { ..it, quantity: 0 }, "Withdrawn"))
 }
 

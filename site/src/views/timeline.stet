@@ -3,8 +3,9 @@ import icons { Icon }
 import locale
 import time
 import widgets/dialog
-import ../desk
+import ../desk/decisions
 import ../desk/notices
+import ../desk/shown
 import ../rules/cycle { Cycle, hours_in_day }
 import ../rules/days { named }
 import ../rules/deadlines { has_closed }
@@ -22,17 +23,17 @@ pub view Timeline() {
 }
 
 pub view Closing() {
-  (date, now) = (desk.today.date, desk.today.cycle)
+  (date, now) = (shown.day.date, shown.day.cycle)
   previous = Cycle.all.last_where(cycle => now.is_after(cycle))
 
-  <p class="closing" class.is-closed={desk.is_closed}>
+  <p class="closing" class.is-closed={shown.is_closed}>
     <Icon name={icons.clock}/>
     <span>
-      if desk.is_closed {
+      if shown.is_closed {
         <strong>"{locale.date(date, :weekday)}'s gas day is closed."</strong>
         " {now.label} closed at {due_in_words(date, now)}, so nothing more can be filed. Choose Next day to go on."
       } else {
-        if previous is some(cycle) and has_closed(date, cycle, desk.shown_time) {
+        if previous is some(cycle) and has_closed(date, cycle, shown.now) {
           "{notices.cycle_closed(date, cycle)}. "
         }
         <strong>"{now.label} closes at {due_in_words(date, now)}."</strong>
@@ -46,8 +47,8 @@ fn due_in_words(date: time.Date, cycle: Cycle) -> Text {
 }
 
 view Stop(cycle: Cycle) {
-  now = desk.today.cycle
-  was_filed = desk.today.filings.any(filing => filing.cycle == cycle)
+  now = shown.day.cycle
+  was_filed = shown.day.filings.any(filing => filing.cycle == cycle)
 
   // A cycle that has come still takes the focus, so that the keyboard can reach its tooltip.
   <button
@@ -68,20 +69,20 @@ view Stop(cycle: Cycle) {
 }
 
 fn move_to(cycle: Cycle) {
-  shown = named(desk.shown)
-  if not cycle.is_after(desk.today.cycle) { return }
+  seen = named(shown.as_saved)
+  if not cycle.is_after(shown.day.cycle) { return }
   question = "Move on to {cycle.label}?"
   if await dialog.confirm(
     question,
     "{consequence(cycle)} The day can't go back.",
     accept: "Move on",
   ) {
-    if desk.advance(shown, cycle) { trial.open(:write) }
+    if decisions.advance(seen, cycle) { trial.open(:write) }
   }
 }
 
 fn consequence(cycle: Cycle) -> Text {
-  if desk.today.filings.is_empty() {
+  if shown.day.filings.is_empty() {
     return "Nothing has been filed, so no gas can flow before {cycle.takes_effect}."
   }
 
@@ -91,7 +92,7 @@ fn consequence(cycle: Cycle) -> Text {
     "By {cycle.takes_effect}, {cycle.hours_gone} of the day's {hours_in_day} hours will have flowed, and that gas can't be taken back."
   }
 
-  if desk.is_filed {
+  if shown.is_filed {
     flowing
   } else {
     "{flowing} Your latest changes aren't filed, so the pipeline won't follow them."

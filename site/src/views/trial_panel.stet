@@ -3,7 +3,8 @@ import fields { Fields }
 import icons { Icon }
 import extra/data_table
 import widgets/toasts
-import ../desk
+import ../desk/edits
+import ../desk/shown
 import ../rules/cutback
 import ../rules/network { stretches }
 import ../rules/request { Delivery }
@@ -49,7 +50,7 @@ pub view TrialPanel() {
     <div class="verdict">
       <p role="status">{verdict()}</p>
       <button
-        disabled={trial.outcome.deliveries == desk.draft.deliveries}
+        disabled={trial.outcome.deliveries == shown.draft.deliveries}
         on.pointerdown={@has_press_refused_limit = false}
         on.click={if is_by_key(event) or not @has_press_refused_limit { apply() }}
       >
@@ -80,7 +81,7 @@ fn verdict() -> Text {
     return "All {left.with_commas()} has already flowed, so none of it can be cut."
   }
 
-  shrunk = desk.draft.deliveries.count(delivery => trial.cut_from(delivery) > 0)
+  shrunk = shown.draft.deliveries.count(delivery => trial.cut_from(delivery) > 0)
   loss = "{shrunk.with_noun("delivery", "deliveries")} would shrink, by {(trial.flow - left).with_commas()} in all."
   if left <= trial.limit { return loss }
   "{loss} The stretch would still be {(left - trial.limit).with_commas()} over, since {left.with_commas()} has already flowed."
@@ -105,7 +106,7 @@ fn effect(delivery: Delivery, cut: Int) -> Text {
   if not delivery.route.uses(trial.stretch) { return "Not on this stretch" }
   if cut == 0 { return "Kept in full" }
   if cut == delivery.quantity { return "Stopped" }
-  if cut == cutback.spare(delivery, desk.today, trial.stretch) { return "Cut to what has flowed" }
+  if cut == cutback.spare(delivery, shown.day, trial.stretch) { return "Cut to what has flowed" }
   "Partly cut"
 }
 
@@ -118,7 +119,7 @@ view Outcomes() {
     data_table.column("left", "Left"),
     data_table.column("effect", "Effect"),
   ]
-  live on_stretch_first = desk.draft.deliveries.sorted_by(it => not it.route.uses(trial.stretch))
+  live on_stretch_first = shown.draft.deliveries.sorted_by(it => not it.route.uses(trial.stretch))
   live table =
     data_table.table(@on_stretch_first.map(it => row_for(it)), row => "{row.delivery.id}", @columns)
 
@@ -138,7 +139,7 @@ view Cell(row: Row, field: Text) {
     "priority" => <PriorityField
       aria-label="Priority for {row.name}"
       priority={delivery.priority}
-      on.choose={desk.change_delivery(delivery.id, it => it.priority = value)}
+      on.choose={edits.change_delivery(delivery.id, it => it.priority = value)}
     />
     "delivery.quantity" => <span class="asked">{delivery.quantity.with_commas()}</span>
     "cut" => <span class="cut" class.bad={row.cut > 0}>

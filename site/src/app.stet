@@ -31,7 +31,7 @@ with DeviceClock = BrowserClock {}
 claim before decisions.start_over(_, _, _) { dialog.confirm(accept: "Start over") returned true }
 claim before decisions.start_day(start) { new_day.ask returned some(start) }
 claim before decisions.advance(_, _) { dialog.confirm(accept: "Move on") returned true }
-claim before decisions.take_back(_) { dialog.confirm(accept: "Take it back") returned true }
+claim before decisions.take_back(_, _) { dialog.confirm(accept: "Take it back") returned true }
 
 type Command = undo | redo
 

@@ -1,5 +1,5 @@
 import page { FakeStorage, StorageArea }
-import ./rules/days { Start, named }
+import ./rules/days { Start }
 import ./rules/helpers { march, monday_morning, revised, sound_request }
 import ./rules/request { Request }
 
@@ -23,7 +23,7 @@ fn set_lakeport(edit shelf: Shelf, day: Int, quantity: u16) {
 fn start(edit shelf: Shelf, day: Int) {
   _ = shelf.catch_up(monday_morning)
   var days = copy shelf.days
-  asked = Start { date: march(day), source: named(days.kept[0]), filing: none, dropped: [] }
+  asked = Start { date: march(day), source: days.kept[0].seen(), filing: none, dropped: [] }
   _ = days.start(asked, monday_morning) catch :already_started { return }
   shelf.replace(days)
 }

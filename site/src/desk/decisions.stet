@@ -3,45 +3,49 @@
 import time
 import ../rules/cycle { Cycle }
 import ../rules/day { Day }
-import ../rules/days { Days, Named, Refusal, Start }
+import ../rules/days { Days, Refusal, Start }
 import ../rules/deadlines { CentralTime, has_closed }
 import ../rules/request { Request }
-import ../rules/saved { Saved }
+import ../rules/saved { Saved, Seen }
 import ./clock
 import ./notices
 import ./shown
 import ./store
 import ./timekeeper
 
-pub fn file(seen: Day) {
+pub fn file(seen: Seen) {
   if not shown.can_file { return }
   request = shown.draft
-  timekeeper.read_clock(unless: shown.id)
+  timekeeper.read_clock(unless: seen.id)
   filed_at = shown.now
-  if has_closed(seen.date, seen.cycle, filed_at) {
-    closed = notices.cycle_closed(seen.date, seen.cycle)
-    stands = notices.where_it_stands(shown.id.date, clock.open_cycle(shown.as_saved))
+  if has_closed(seen.day.date, seen.day.cycle, filed_at) {
+    closed = notices.cycle_closed(seen.day.date, seen.day.cycle)
+    stands = notices.where_it_stands(seen.id.date, clock.open_cycle(shown.as_saved))
     notices.warn("{closed}, so nothing was filed. {stands}")
     return
   }
 
-  _ = store.change_day(shown.id, saved => saved.file(seen, request, filed_at))
+  _ = store.change_day(seen.id, saved => saved.file(seen, request, filed_at))
 }
 
-pub fn advance(seen: Named, cycle: Cycle) -> Bool {
-  store.change_day(seen.id, saved => saved.advance(seen.day, cycle))
+pub fn advance(seen: Seen, cycle: Cycle) -> Bool {
+  store.change_day(seen.id, saved => saved.advance(seen, cycle))
 }
 
 // Tells the shipper why, if the answer is no.
-pub fn can_take_back(seen: Saved) -> Bool { after_taking_back(seen) is not none }
+pub fn can_take_back(seen: Seen, seen_taken_back: Int) -> Bool {
+  after_taking_back(seen, seen_taken_back) is not none
+}
 
 // `seen` is the day as it was when the question named its latest filing.
-pub fn take_back(seen: Saved) { store.put(after_taking_back(seen) else return) }
+pub fn take_back(seen: Seen, seen_taken_back: Int) {
+  store.put(after_taking_back(seen, seen_taken_back) else return)
+}
 
 // The newest saved copy of a day, without that filing. If it has to stay, the page says why.
-fn after_taking_back(seen: Saved) -> Saved? {
+fn after_taking_back(seen: Seen, seen_taken_back: Int) -> Saved? {
   timekeeper.refresh()
-  var saved: Saved = store.days.find(seen.id()) else {
+  var saved: Saved = store.days.find(seen.id) else {
     notices.warn(notices.erased_elsewhere)
     return none
   }
@@ -52,7 +56,7 @@ fn after_taking_back(seen: Saved) -> Saved? {
     return none
   }
 
-  saved.take_back(seen, clock.time_for(seen.id())) catch obstacle {
+  saved.take_back(seen, seen_taken_back, clock.time_for(seen.id)) catch obstacle {
     notices.warn(notices.why_it_stays(obstacle, seen.day))
     return none
   }
@@ -77,6 +81,6 @@ pub fn start_day(start: Start) -> Bool {
 }
 
 // `date` and `erased` are what the question named.
-pub fn start_over(date: time.Date, erased: [Named], draft: Request) -> Bool {
+pub fn start_over(date: time.Date, erased: [Seen], draft: Request) -> Bool {
   open_day(date, (edit days, now) => days.start_over(date, erased, draft, now))
 }

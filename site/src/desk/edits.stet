@@ -6,7 +6,7 @@ import ../rules/fuel { Quantity }
 import ../rules/network { Source }
 import ../rules/problems { Problem }
 import ../rules/request { Delivery, Request }
-import ../rules/saved { Saved }
+import ../rules/saved { Saved, Seen }
 import ./history
 import ./shown
 import ./store
@@ -84,13 +84,8 @@ fn join_in_draft(entry: pure fn(edit Request)) {
 
 // Replaces the draft that's showing. Returns false if that was refused.
 fn replace_or_refuse(take request: Request, is_new_step: Bool = true) -> Bool {
-  (day, before) = (shown.as_saved.day, shown.draft)
-  is_done = store.change_day(shown.id, saved => {
-    if saved.day != day or saved.draft != before { return false }
-    saved.revise(request)
-    true
-  })
-
+  (seen, before) = (Seen { id: shown.id, day: shown.as_saved.day }, shown.draft)
+  is_done = store.change_day(seen.id, saved => saved.replace_draft(seen, before, request))
   if is_done and is_new_step and before != shown.draft { history.record(shown.id, before) }
   is_done
 }

@@ -1,10 +1,9 @@
 // The gas days that the desk keeps, and the two steps that add one: starting a day and starting
 // over. Those are also the only steps that erase one.
 import time
-import ./day { Day }
 import ./deadlines { CentralTime, cycle_at, first_date, is_day_closed, is_in_reach }
 import ./request { Request }
-import ./saved { DayId, Saved }
+import ./saved { DayId, Saved, Seen }
 
 must only panic explicitly
 
@@ -85,32 +84,22 @@ pub fn Days.forget(edit self, erased: time.Date) {
   _ = @kept.remove(position)
 }
 
-// A day as it was when a question named it. Its draft isn't part of that.
-pub data Named { id: DayId, day: Day }
-
-pub fn named(saved: Saved) -> Named {
-  claim result.id == DayId { date: saved.day.date, serial: saved.serial }
-    and result.day == saved.day
-
-  Named { id: saved.id(), day: saved.day }
-}
-
 // `changed` means that another tab has been at a day that the step copies or erases.
 pub type Refusal = already_started | wrong_date | source_erased | changed
 
 // `filing` is the position of the source's filing to copy, or none for its draft. `dropped` has the
 // days that the question said would go.
-pub data Start { date: time.Date, source: Named, filing: Size?, dropped: List<Named> }
+pub data Start { date: time.Date, source: Seen, filing: Size?, dropped: List<Seen> }
 
 // The earliest of `days`, which have to go to make room for one more.
 fn excess(days: [Saved]) -> Size { max(days.size - (most_days - 1), 0) }
 
 // The days that starting one would drop.
-pub fn Days.dropped(self) -> List<Named> {
+pub fn Days.dropped(self) -> List<Seen> {
   claim result.size == max(@kept.size - 39, 0)
-  claim every i, day in result { day == named(@kept[i]) }
+  claim every i, day in result { day == @kept[i].seen() }
 
-  @kept[..excess(@kept)].map(named)
+  @kept[..excess(@kept)].map(it => it.seen())
 }
 
 fn Days.count_before(self, date: time.Date) -> Size {
@@ -121,15 +110,15 @@ fn Days.count_before(self, date: time.Date) -> Size {
 }
 
 // The days that starting over at `date` would erase, in date order.
-pub fn Days.erased_from(self, date: time.Date) -> List<Named> {
+pub fn Days.erased_from(self, date: time.Date) -> List<Seen> {
   claim every i, saved in @kept {
-    result.has(named(saved)) == (saved.day.date >= date or i + 40 <= @count_before(date))
+    result.has(saved.seen()) == (saved.day.date >= date or i + 40 <= @count_before(date))
   }
 
-  claim every day in result { @kept.any(saved => named(saved) == day) }
+  claim every day in result { @kept.any(saved => saved.seen() == day) }
 
   earlier = @count_before(date)
-  @kept[..excess(@kept[..earlier])].map(named) + @kept[earlier..].map(named)
+  @kept[..excess(@kept[..earlier])].map(it => it.seen()) + @kept[earlier..].map(it => it.seen())
 }
 
 // The newest day is never erased but by a newer one, so no serial number is given out twice.
@@ -163,8 +152,8 @@ spec fn has_begun(
 }
 
 // Each day is just as it was, unless the question named it, with the cycle and filings that it has.
-spec fn erases_only(was: Days, days: Days, agreed: [Named]) -> Bool {
-  every saved in was.kept { days.on(saved.day.date) == saved or agreed.has(named(saved)) }
+spec fn erases_only(was: Days, days: Days, agreed: [Seen]) -> Bool {
+  every saved in was.kept { days.on(saved.day.date) == saved or agreed.has(saved.seen()) }
 }
 
 spec fn adds_only(was: Days, days: Days, date: time.Date) -> Bool {
@@ -179,7 +168,7 @@ pub fn Days.start(edit self, start: Start, now: CentralTime) fails Refusal {
       and is_in_reach(start.date, now)
       and was.find(start.source.id)?.day == start.source.day
       and draft is not none
-      and every i, saved in was.kept { i + 40 > was.kept.size or start.dropped.has(named(saved)) })
+      and every i, saved in was.kept { i + 40 > was.kept.size or start.dropped.has(saved.seen()) })
   claim if fails { self == was } else { has_begun(was, self, start.date, draft, now) }
   claim erases_only(was, self, start.dropped) and adds_only(was, self, start.date)
 
@@ -189,7 +178,7 @@ pub fn Days.start(edit self, start: Start, now: CentralTime) fails Refusal {
   if @on(start.date) is not none { fail Refusal.already_started }
   if not is_in_reach(start.date, now) { fail Refusal.wrong_date }
   source = @find(start.source.id) else fail Refusal.source_erased
-  if source.day != start.source.day { fail Refusal.changed }
+  if not source.is_as(start.source) { fail Refusal.changed }
   if not @dropped().all(day => start.dropped.has(day)) { fail Refusal.changed }
 
   request = match start.filing {
@@ -203,18 +192,13 @@ pub fn Days.start(edit self, start: Start, now: CentralTime) fails Refusal {
 }
 
 // `date` and `erased` are what the question named.
-pub fn Days.start_over(
-  edit self,
-  date: time.Date,
-  erased: [Named],
-  draft: Request,
-  now: CentralTime,
-) fails Refusal {
+pub fn Days.start_over(edit self, date: time.Date, erased: [Seen], draft: Request, now: CentralTime)
+    fails Refusal {
   spec was = old self
   spec earlier = was.kept.count(saved => saved.day.date < date)
   claim succeeds
     == (date == first_date(now) and every i, saved in was.kept {
-      saved.day.date < date and i + 40 > earlier or erased.has(named(saved))
+      saved.day.date < date and i + 40 > earlier or erased.has(saved.seen())
     })
 
   claim if fails { self == was } else { has_begun(was, self, date, draft, now) }

@@ -15,7 +15,7 @@ fn dates(days: Days) -> List<time.Date> { days.kept.map(saved => saved.day.date)
 
 // What the question would say, if it were asked now on the earliest day.
 fn asked(days: Days, day: Int, filing: Size? = none) -> Start {
-  Start { date: march(day), source: named(days.kept[0]), filing, dropped: days.dropped() }
+  Start { date: march(day), source: days.kept[0].seen(), filing, dropped: days.dropped() }
 }
 
 test "on Monday morning, March 1 and March 3 to 8 can be started" {
@@ -46,9 +46,7 @@ test "a new day copies the draft, or the filing that was chosen" {
   for quantity in [18_000, 17_000, 16_000] {
     request = revised(sound_request(), 1, it => it.quantity = quantity)
     tuesday.revise(request)
-    if quantity != 16_000 {
-      expect tuesday.file(copy tuesday.day, request, monday_morning)
-    }
+    if quantity != 16_000 { expect tuesday.file(tuesday.seen(), request, monday_morning) }
   }
 
   days.put(tuesday)

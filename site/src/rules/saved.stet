@@ -45,6 +45,33 @@ pub DayId is Json { is_saved = true }
 
 pub fn Saved.id(self) -> DayId { DayId { date: @day.date, serial: @serial } }
 
+// A day as the shipper saw it: which one it was, its cycle and its filings. Another tab may have
+// changed it since, so a step that rests on it is given this, and does nothing if it differs. Some
+// steps are given one more thing to compare, and no step compares anything else.
+//
+//   Step                 Days that it compares             Cycle          Also
+//   Saved.replace_draft  its own                           as saved       the draft
+//   Saved.file           its own                           by the clock   the draft
+//   Saved.advance        its own                           as saved
+//   Saved.take_back      its own                           as saved       `taken_back`
+//   Days.start           the source, and any that it drops as saved
+//   Days.start_over      those that it erases              as saved
+//
+// So the passing of time leaves a question good, but not a press on File.
+pub data Seen { id: DayId, day: Day }
+
+pub fn Saved.seen(self) -> Seen {
+  claim result.id == DayId { date: @day.date, serial: @serial } and result.day == @day
+
+  Seen { id: @id(), day: @day }
+}
+
+pub fn Saved.is_as(self, seen: Seen) -> Bool {
+  claim result == (@seen() == seen)
+
+  @id() == seen.id and @day == seen.day
+}
+
 fn has_ids_up_to(request: Request, last_id: Int) -> Bool {
   request.deliveries.all(delivery => delivery.id <= last_id)
 }
@@ -142,14 +169,28 @@ pub fn Saved.revise(edit self, take draft: Request) {
   if has_ids_up_to(draft, @last_id) { @draft = draft }
 }
 
-// Undo doesn't cover the three steps below. Each is given the day that the page had when the
-// shipper chose it, and does nothing if another tab has changed that since.
+// `request` was worked out from the day and the draft that were seen, so it replaces no others.
+pub fn Saved.replace_draft(
+  edit self,
+  seen: Seen,
+  seen_draft: Request,
+  take request: Request,
+) -> Bool {
+  claim result == old (@seen() == seen and @draft == seen_draft)
+  claim @draft == if result and has_ids_up_to(request, @last_id) { request } else { old @draft }
+  claim @day == old @day
 
-// `shown` is in the cycle that the clock had given it, and `request` is the draft as it was shown.
-pub fn Saved.file(edit self, shown: Day, request: Request, now: CentralTime) -> Bool {
-  spec is_as_shown = old (@day.as_of(now) == shown and @draft == request)
+  if not @is_as(seen) or @draft != seen_draft { return false }
+  @revise(request)
+  true
+}
+
+// `seen` is in the cycle that the clock had given it, and `request` is the draft as it was seen.
+pub fn Saved.file(edit self, seen: Seen, request: Request, now: CentralTime) -> Bool {
+  spec shown = seen.day
+  spec is_as_seen = old (@id() == seen.id and @day.as_of(now) == shown and @draft == request)
   spec is_open = not has_closed(shown.date, shown.cycle, now)
-  claim result == (is_as_shown and is_open and shown.accepts(request))
+  claim result == (is_as_seen and is_open and shown.accepts(request))
   claim if result {
     @day.standing() == request and @day.filings.last()?.cycle == shown.cycle
   } else {
@@ -176,18 +217,19 @@ pub fn Saved.file(edit self, shown: Day, request: Request, now: CentralTime) -> 
   }
 
   var day = @day.as_of(now)
-  if day != shown or @draft != request or has_closed(day.date, day.cycle, now) { return false }
+  if @id() != seen.id or day != seen.day or @draft != request { return false }
+  if has_closed(day.date, day.cycle, now) { return false }
   if not day.file(request) { return false }
   @day = day
   true
 }
 
-pub fn Saved.advance(edit self, shown: Day, cycle: Cycle) -> Bool {
-  claim result == old (@day == shown and cycle.is_after(@day.cycle))
+pub fn Saved.advance(edit self, seen: Seen, cycle: Cycle) -> Bool {
+  claim result == old (@seen() == seen and cycle.is_after(@day.cycle))
   claim @day.cycle == if result { cycle } else { old @day.cycle }
   claim @day.filings == old @day.filings and @draft == old @draft
 
-  if @day != shown or not cycle.is_after(@day.cycle) { return false }
+  if not @is_as(seen) or not cycle.is_after(@day.cycle) { return false }
   @day.advance(cycle)
   true
 }
@@ -197,22 +239,23 @@ pub fn Saved.advance(edit self, shown: Day, cycle: Cycle) -> Bool {
 // from moving.
 pub type Obstacle = closed | changed | flowed | held_back
 
-// `named` is the day as it was saved when the question named its latest filing.
-pub fn Saved.take_back(edit self, named: Saved, now: CentralTime) fails Obstacle {
+// `seen` and `seen_taken_back` are from when the question named the day's latest filing.
+pub fn Saved.take_back(edit self, seen: Seen, seen_taken_back: Int, now: CentralTime)
+    fails Obstacle {
   spec was = old @day
   spec is_open = not is_day_closed(was.date, now)
-  spec is_as_named = old (@serial, @day, @taken_back) == (named.serial, named.day, named.taken_back)
-  claim succeeds == (is_open and is_as_named and was.as_of(now).can_take_back())
+  spec is_as_seen = old (@seen() == seen and @taken_back == seen_taken_back)
+  claim succeeds == (is_open and is_as_seen and was.as_of(now).can_take_back())
 
   // Only the filing that was named goes.
   claim if fails {
     identical(self, old self)
   } else {
-    was == named.day and @day.filings == was.filings[..was.filings.size - 1]
+    was == seen.day and @day.filings == was.filings[..was.filings.size - 1]
   }
 
   // So one question takes back one filing, even if the same is then filed again.
-  claim if succeeds { @taken_back == named.taken_back + 1 }
+  claim if succeeds { @taken_back == seen_taken_back + 1 }
 
   claim @draft == old @draft and @day.as_of(now).cycle == was.as_of(now).cycle
   claim if was.can_take_back() { @day.cycle == was.cycle }
@@ -224,9 +267,7 @@ pub fn Saved.take_back(edit self, named: Saved, now: CentralTime) fails Obstacle
   claim every id: Int { @day.as_of(now).flowed(id) == was.as_of(now).flowed(id) }
 
   if is_day_closed(@day.date, now) { fail Obstacle.closed }
-  if @serial != named.serial or @day != named.day or @taken_back != named.taken_back {
-    fail Obstacle.changed
-  }
+  if not @is_as(seen) or @taken_back != seen_taken_back { fail Obstacle.changed }
 
   var day = @day.as_of(now)
   if day.latest_has_moved_gas() { fail Obstacle.flowed }

@@ -4,11 +4,11 @@ import router
 import time
 import widgets/toasts
 import ../rules/cycle { Cycle }
-import ../rules/days { Named }
 import ../rules/deadlines { deadline }
 import ../rules/entry
 import ../rules/fuel { Quantity, Rate, max_quantity }
 import ../rules/request { Delivery, Priority, lowest_priority }
+import ../rules/saved { Seen }
 
 pub const quantity_hint = "Enter a whole number from 0 to {max_quantity.with_commas()}."
 
@@ -37,7 +37,7 @@ pub fn due_time(cycle: Cycle) -> Text {
 }
 
 // A full date has commas of its own, so these are joined by "and".
-pub fn dates_of(days: [Named]) -> Text {
+pub fn dates_of(days: [Seen]) -> Text {
   days.map(day => locale.date(day.id.date, :full)).join(" and ")
 }
 

@@ -54,13 +54,13 @@ view Entry(number: Int, filing: Filing, is_standing: Bool) {
 action ask_to_take_back() {
   skip if running
 
-  seen = copy shown.as_saved
-  if not decisions.can_take_back(seen) { return }
+  (seen, taken_back) = (shown.as_saved.seen(), shown.as_saved.taken_back)
+  if not decisions.can_take_back(seen, taken_back) { return }
   filings = seen.day.filings
   question = "Take back No. {filings.size} for {locale.date(seen.day.date, :full)}?"
   detail = "{what_would_stand(filings[..filings.size - 1])} Your draft stays as it is, and Undo won't bring the filing back."
   if await dialog.confirm(question, detail, accept: "Take it back", is_destructive: true) {
-    decisions.take_back(seen)
+    decisions.take_back(seen, taken_back)
   }
 }
 

@@ -6,10 +6,11 @@ import ../desk/clock
 import ../desk/decisions
 import ../desk/store
 import ../desk/timekeeper
-import ../rules/days { Named, most_days }
+import ../rules/days { most_days }
 import ../rules/deadlines { first_date, most_days_ahead }
 import ../rules/example
 import ../rules/request { Request }
+import ../rules/saved { Seen }
 import ../trial
 import ./controls { dates_of }
 
@@ -72,7 +73,7 @@ pub view Help(on.close) {
   </dialog.Sheet>
 }
 
-fn erasure(erased: [Named], opened: time.Date) -> Text {
+fn erasure(erased: [Seen], opened: time.Date) -> Text {
   if erased.is_empty() { return "Nothing will be erased" }
   reason = if erased[0].id.date < opened { "At most {most_days} days are kept. " } else { "" }
   "{reason}The draft and the filings for {dates_of(erased)} will be erased"

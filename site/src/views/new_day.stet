@@ -9,7 +9,7 @@ import ../desk/notices
 import ../desk/shown
 import ../desk/store
 import ../desk/timekeeper
-import ../rules/days { Start, most_days, named }
+import ../rules/days { Start, most_days }
 import ../rules/deadlines { cycle_at, has_closed, is_in_reach, most_days_ahead, next_date }
 import ../trial
 import ./controls { dates_of }
@@ -24,7 +24,7 @@ pub fn ask(date: time.Date) -> Start? {
   @offered = startable_dates()
   @asked = Start {
     date,
-    source: named(shown.as_saved),
+    source: shown.as_saved.seen(),
     filing: none,
     dropped: store.days.dropped(),
   }

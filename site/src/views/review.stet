@@ -8,6 +8,7 @@ import ../desk/shown
 import ../desk/store
 import ../rules/day { Day }
 import ../rules/request { Delivery }
+import ../rules/saved { Seen }
 import ../trial
 import ./controls { RouteName, is_by_key, name_of, priority_name }
 import ./delivery_table { DeliveryTable }
@@ -100,7 +101,7 @@ view FileButton(day: Day) {
     on.keydown={if event.key is " " | "Enter" and not event.repeat { @key_began_on = day }}
     on.click={
       began_on = if is_by_key(event) { @key_began_on.take() } else { @pointer_began_on.take() }
-      decisions.file(began_on else day)
+      decisions.file(Seen { id: shown.id, day: began_on else day })
     }
   >
     if day.filings.is_empty() { "File this request" } else { "File this revision" }

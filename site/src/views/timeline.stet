@@ -7,7 +7,6 @@ import ../desk/decisions
 import ../desk/notices
 import ../desk/shown
 import ../rules/cycle { Cycle, hours_in_day }
-import ../rules/days { named }
 import ../rules/deadlines { has_closed }
 import ../trial
 import ./controls { due_date, due_time }
@@ -69,7 +68,7 @@ view Stop(cycle: Cycle) {
 }
 
 fn move_to(cycle: Cycle) {
-  seen = named(shown.as_saved)
+  seen = shown.as_saved.seen()
   if not cycle.is_after(shown.day.cycle) { return }
   question = "Move on to {cycle.label}?"
   if await dialog.confirm(

@@ -15,7 +15,7 @@ fn full_day() -> Text {
   for quantity in 1..=5 {
     request = revised(day.draft, 100, it => it.quantity = quantity)
     day.revise(request)
-    expect day.file(day.seen(), request, monday_morning)
+    expect day.file(day.seen(), request, monday_morning) succeeds
   }
 
   json.encode(day)

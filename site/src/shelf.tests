@@ -24,7 +24,7 @@ fn start(edit shelf: Shelf, day: Int) {
   _ = shelf.catch_up(monday_morning)
   var days = copy shelf.days
   asked = Start { date: march(day), source: days.kept[0].seen(), filing: none, dropped: [] }
-  _ = days.start(asked, monday_morning) catch :already_started { return }
+  _ = days.start(asked, monday_morning) catch :already_started(_) { return }
   shelf.replace(days)
 }
 

@@ -156,7 +156,7 @@ pub fn open_with_days(count: Int) -> BrowserTab {
   for serial in 0..count {
     var day =
       saved.started(DayId { date: march(2 + serial), serial }, monday_morning, sound_request())
-    expect day.file(day.seen(), sound_request(), monday_morning)
+    expect day.file(day.seen(), sound_request(), monday_morning) succeeds
     tab.store(:unsent, "day/{day.day.date}", json.encode(day), is_heard: false)
   }
 

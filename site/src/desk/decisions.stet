@@ -1,86 +1,87 @@
 // The steps that Undo doesn't cover: filing, moving on, taking back, starting a day and starting
-// over.
+// over. None of them joins another tab's work. Each is given the day as the shipper saw it, and
+// rules/saved.stet says what has to be the same. If a step is refused, the page says why.
 import time
 import ../rules/cycle { Cycle }
-import ../rules/day { Day }
-import ../rules/days { Days, Refusal, Start }
-import ../rules/deadlines { CentralTime, has_closed }
+import ../rules/days { Days, Start }
+import ../rules/deadlines { has_closed }
+import ../rules/refusal { Refusal }
 import ../rules/request { Request }
-import ../rules/saved { Saved, Seen }
+import ../rules/saved { DayId, Saved, Seen }
 import ./clock
 import ./notices
 import ./shown
 import ./store
 import ./timekeeper
 
+// Files the draft that's showing.
 pub fn file(seen: Seen) {
   if not shown.can_file { return }
-  request = shown.draft
+  (date, cycle, request) = (seen.day.date, seen.day.cycle, shown.draft)
   timekeeper.read_clock(unless: seen.id)
-  filed_at = shown.now
-  if has_closed(seen.day.date, seen.day.cycle, filed_at) {
-    closed = notices.cycle_closed(seen.day.date, seen.day.cycle)
-    stands = notices.where_it_stands(seen.id.date, clock.open_cycle(shown.as_saved))
-    notices.warn("{closed}, so nothing was filed. {stands}")
+  now = shown.now
+  if has_closed(date, cycle, now) {
+    notices.warn(notices.too_late_to_file(date, cycle, clock.open_cycle(shown.as_saved)))
     return
   }
 
-  _ = store.change_day(seen.id, saved => saved.file(seen, request, filed_at))
+  _ = change_day(seen.id, saved => saved.file(seen, request, now))
 }
 
 pub fn advance(seen: Seen, cycle: Cycle) -> Bool {
-  store.change_day(seen.id, saved => saved.advance(seen, cycle))
+  change_day(seen.id, saved => saved.advance(seen, cycle))
 }
 
-// Tells the shipper why, if the answer is no.
-pub fn can_take_back(seen: Seen, seen_taken_back: Int) -> Bool {
-  after_taking_back(seen, seen_taken_back) is not none
-}
-
-// `seen` is the day as it was when the question named its latest filing.
 pub fn take_back(seen: Seen, seen_taken_back: Int) {
-  store.put(after_taking_back(seen, seen_taken_back) else return)
-}
-
-// The newest saved copy of a day, without that filing. If it has to stay, the page says why.
-fn after_taking_back(seen: Seen, seen_taken_back: Int) -> Saved? {
-  timekeeper.refresh()
-  var saved: Saved = store.days.find(seen.id) else {
-    notices.warn(notices.erased_elsewhere)
-    return none
-  }
-
-  // This tab's copy can never be saved, so the filing would only seem to go.
-  if store.is_overtaken(seen.day.date) {
-    notices.warn(notices.overtaken)
-    return none
-  }
-
-  saved.take_back(seen, seen_taken_back, clock.time_for(seen.id)) catch obstacle {
-    notices.warn(notices.why_it_stays(obstacle, seen.day))
-    return none
-  }
-
-  saved
-}
-
-// Takes a step that adds the day on `date` to the newest saved days, and then shows that day.
-fn open_day(date: time.Date, step: fn(edit Days, CentralTime) fails Refusal) -> Bool {
   timekeeper.read_clock()
-  store.change_days(days => step(edit days, clock.now)) catch refusal {
-    notices.warn(notices.why_not_opened(refusal, date))
-    return false
-  }
+  _ = change_day(seen.id, saved => remove_latest_filing(edit saved, seen, seen_taken_back))
+}
 
-  shown.choose(store.days.on(date)?.id() else panic("that day was just started"))
-  true
+// Fails just as `take_back` would be refused, but takes nothing back and says nothing of that.
+pub fn rehearse_take_back(seen: Seen, seen_taken_back: Int) fails Refusal {
+  timekeeper.read_clock()
+  var saved = store.newest(seen.id)
+  remove_latest_filing(edit saved, seen, seen_taken_back)
+}
+
+fn remove_latest_filing(edit saved: Saved, seen: Seen, seen_taken_back: Int) fails Refusal {
+  // This tab's copy can never be saved, so the filing would only seem to go.
+  if store.is_overtaken(seen.id.date) { fail Refusal.overtaken }
+  saved.take_back(seen, seen_taken_back, clock.time_for(seen.id))
+}
+
+// Takes a step on one day. Returns false if it was refused.
+fn change_day(id: DayId, step: fn(edit Saved) fails Refusal) -> Bool {
+  {
+    var saved = store.newest(id)
+    step(edit saved)
+    store.put(saved)
+    true
+  } catch refusal {
+    notices.report(refusal)
+    false
+  }
 }
 
 pub fn start_day(start: Start) -> Bool {
-  open_day(start.date, (edit days, now) => days.start(start, now))
+  open_day(start.date, days => days.start(start, clock.now))
 }
 
 // `date` and `erased` are what the question named.
 pub fn start_over(date: time.Date, erased: [Seen], draft: Request) -> Bool {
-  open_day(date, (edit days, now) => days.start_over(date, erased, draft, now))
+  open_day(date, days => days.start_over(date, erased, draft, clock.now))
+}
+
+// Takes a step that adds the day on `date`, and then shows that day.
+fn open_day(date: time.Date, step: fn(edit Days) fails Refusal) -> Bool {
+  timekeeper.read_clock()
+  var changed = store.newest_days()
+  step(edit changed) catch refusal {
+    notices.report(refusal)
+    return false
+  }
+
+  store.put_days(changed)
+  shown.choose(store.days.on(date)?.id() else panic("that day was just started"))
+  true
 }

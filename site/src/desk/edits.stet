@@ -8,6 +8,7 @@ import ../rules/problems { Problem }
 import ../rules/request { Delivery, Request }
 import ../rules/saved { Saved, Seen }
 import ./history
+import ./notices
 import ./shown
 import ./store
 
@@ -62,16 +63,15 @@ pub fn redo() {
 // Makes an entry in the newest saved copy of the day, as one step for Undo. Returns false if it
 // left the draft as it was.
 fn join(entry: pure fn(edit Saved)) -> Bool {
-  var before = Request()
-  is_done = store.change_day(shown.id, saved => {
-    before = saved.draft
-    entry(edit saved)
-    true
-  })
+  var saved = store.newest(shown.id) catch refusal {
+    notices.report(refusal)
+    return false
+  }
 
-  if not is_done or before == shown.draft { return false }
-  history.record(shown.id, before)
-  true
+  before = copy saved.draft
+  entry(edit saved)
+  store.put(saved)
+  record_step(before)
 }
 
 fn join_in_draft(entry: pure fn(edit Request)) {
@@ -85,7 +85,22 @@ fn join_in_draft(entry: pure fn(edit Request)) {
 // Replaces the draft that's showing. Returns false if that was refused.
 fn replace_or_refuse(take request: Request, is_new_step: Bool = true) -> Bool {
   (seen, before) = (Seen { id: shown.id, day: shown.as_saved.day }, shown.draft)
-  is_done = store.change_day(seen.id, saved => saved.replace_draft(seen, before, request))
-  if is_done and is_new_step and before != shown.draft { history.record(shown.id, before) }
-  is_done
+  {
+    var saved = store.newest(seen.id)
+    saved.replace_draft(seen, before, request)
+    store.put(saved)
+  } catch refusal {
+    notices.report(refusal)
+    return false
+  }
+
+  if is_new_step { _ = record_step(before) }
+  true
+}
+
+// Gives Undo a step back to `before`. Returns false if the draft is still the same.
+fn record_step(take before: Request) -> Bool {
+  if before == shown.draft { return false }
+  history.record(shown.id, before)
+  true
 }

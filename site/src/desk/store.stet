@@ -3,12 +3,12 @@
 import router
 import storage
 import time
-import ../rules/days { Days, Refusal }
+import ../rules/days { Days }
+import ../rules/refusal { Refusal }
 import ../rules/saved { DayId, Saved }
 import ../shelf { Shelf }
 import ./clock
 import ./history
-import ./notices
 
 var kept = Shelf(clock.now)
 
@@ -46,32 +46,25 @@ pub fn save_again() {
   @kept.save()
 }
 
-internal fn put(take saved: Saved) { @kept.put(saved) }
-
-// Makes a change to the newest saved copy of one day. `change` returns false if it found that the
-// day wasn't as the shipper had seen it. The page then shows what's new.
-internal fn change_day(id: DayId, change: fn(edit Saved) -> Bool) -> Bool {
+// A day as it's now saved, by whichever tab.
+internal fn newest(id: DayId) -> Saved fails Refusal {
   catch_up()
-  before = @days.find(id) else {
-    notices.warn(notices.erased_elsewhere)
-    return false
-  }
-
-  var saved: Saved = before
-  if not change(edit saved) {
-    notices.warn(notices.changed_elsewhere)
-    return false
-  }
-
-  if saved != before { @kept.put(saved) }
-  true
+  @days.find(id) else fail Refusal.erased
 }
 
-// Makes a change to which days are kept. An erased day's Undo goes with it.
-internal fn change_days(change: fn(edit Days) fails Refusal) fails Refusal {
+// Saves a day that came from `newest`, if it has been changed.
+internal fn put(take saved: Saved) {
+  if @days.find(saved.id()) != saved { @kept.put(saved) }
+}
+
+// The days as they're now saved, by whichever tabs.
+internal fn newest_days() -> Days {
   catch_up()
-  var changed = @days
-  change(edit changed)
+  @days
+}
+
+// Saves the days as they are once one has been started. An erased day's Undo goes with it.
+internal fn put_days(take changed: Days) {
   history.keep_only(id => changed.find(id) is not none)
   @kept.replace(changed)
 }

@@ -30,7 +30,7 @@ internal fn read_clock(unless: DayId? = none) {
     was = cycles_before[position] else continue
     (date, open_cycle) = (saved.day.date, clock.open_cycle(saved))
     if saved.id() != unless and open_cycle != was {
-      notices.warn("{notices.cycle_closed(date, was)}. {notices.where_it_stands(date, open_cycle)}")
+      notices.warn(notices.cycle_passed(date, was, open_cycle))
     }
   }
 }

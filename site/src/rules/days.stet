@@ -2,6 +2,7 @@
 // over. Those are also the only steps that erase one.
 import time
 import ./deadlines { CentralTime, cycle_at, first_date, is_day_closed, is_in_reach }
+import ./refusal { Refusal }
 import ./request { Request }
 import ./saved { DayId, Saved, Seen }
 
@@ -83,9 +84,6 @@ pub fn Days.forget(edit self, erased: time.Date) {
   position = @kept.find_where(saved => saved.day.date == erased) else return
   _ = @kept.remove(position)
 }
-
-// `changed` means that another tab has been at a day that the step copies or erases.
-pub type Refusal = already_started | wrong_date | source_erased | changed
 
 // `filing` is the position of the source's filing to copy, or none for its draft. `dropped` has the
 // days that the question said would go.
@@ -175,9 +173,9 @@ pub fn Days.start(edit self, start: Start, now: CentralTime) fails Refusal {
   // Only a 41st day drops one, and that's the earliest.
   claim every i, saved in was.kept { i + 40 <= was.kept.size or @on(saved.day.date) == saved }
 
-  if @on(start.date) is not none { fail Refusal.already_started }
+  if @on(start.date) is not none { fail Refusal.already_started(start.date) }
   if not is_in_reach(start.date, now) { fail Refusal.wrong_date }
-  source = @find(start.source.id) else fail Refusal.source_erased
+  source = @find(start.source.id) else fail Refusal.erased
   if not source.is_as(start.source) { fail Refusal.changed }
   if not @dropped().all(day => start.dropped.has(day)) { fail Refusal.changed }
 

@@ -24,7 +24,7 @@ test "on Monday morning, March 1 and March 3 to 8 can be started" {
   start = asked(days, day)
   match day {
     0 | 9 => expect days.start(start, central("2027-03-01 11:00")) fails :wrong_date
-    2 => expect days.start(start, central("2027-03-01 11:00")) fails :already_started
+    2 => expect days.start(start, central("2027-03-01 11:00")) fails :already_started(_)
     else => {
       days.start(start, central("2027-03-01 11:00"))
       expect dates(days) == [march(2), march(day)].sorted()
@@ -46,7 +46,9 @@ test "a new day copies the draft, or the filing that was chosen" {
   for quantity in [18_000, 17_000, 16_000] {
     request = revised(sound_request(), 1, it => it.quantity = quantity)
     tuesday.revise(request)
-    if quantity != 16_000 { expect tuesday.file(tuesday.seen(), request, monday_morning) }
+    if quantity != 16_000 {
+      expect tuesday.file(tuesday.seen(), request, monday_morning) succeeds
+    }
   }
 
   days.put(tuesday)

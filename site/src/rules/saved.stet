@@ -5,6 +5,7 @@ import time
 import ./cycle { Cycle }
 import ./day { Day }
 import ./deadlines { CentralTime, cycle_at, first_date, has_closed, is_day_closed }
+import ./refusal { Refusal }
 import ./request { Delivery, Request }
 
 must only panic explicitly
@@ -170,34 +171,29 @@ pub fn Saved.revise(edit self, take draft: Request) {
 }
 
 // `request` was worked out from the day and the draft that were seen, so it replaces no others.
-pub fn Saved.replace_draft(
-  edit self,
-  seen: Seen,
-  seen_draft: Request,
-  take request: Request,
-) -> Bool {
-  claim result == old (@seen() == seen and @draft == seen_draft)
-  claim @draft == if result and has_ids_up_to(request, @last_id) { request } else { old @draft }
+pub fn Saved.replace_draft(edit self, seen: Seen, seen_draft: Request, take request: Request)
+    fails Refusal {
+  claim succeeds == old (@seen() == seen and @draft == seen_draft)
+  claim @draft == if succeeds and has_ids_up_to(request, @last_id) { request } else { old @draft }
   claim @day == old @day
 
-  if not @is_as(seen) or @draft != seen_draft { return false }
+  if not @is_as(seen) or @draft != seen_draft { fail Refusal.changed }
   @revise(request)
-  true
 }
 
 // `seen` is in the cycle that the clock had given it, and `request` is the draft as it was seen.
-pub fn Saved.file(edit self, seen: Seen, request: Request, now: CentralTime) -> Bool {
+pub fn Saved.file(edit self, seen: Seen, request: Request, now: CentralTime) fails Refusal {
   spec shown = seen.day
   spec is_as_seen = old (@id() == seen.id and @day.as_of(now) == shown and @draft == request)
   spec is_open = not has_closed(shown.date, shown.cycle, now)
-  claim result == (is_as_seen and is_open and shown.accepts(request))
-  claim if result {
+  claim succeeds == (is_as_seen and is_open and shown.accepts(request))
+  claim if succeeds {
     @day.standing() == request and @day.filings.last()?.cycle == shown.cycle
   } else {
     @day == old @day
   }
 
-  claim @draft == old @draft and @day.cycle == if result { shown.cycle } else { old @day.cycle }
+  claim @draft == old @draft and @day.cycle == if succeeds { shown.cycle } else { old @day.cycle }
 
   // Nothing is ever filed in a cycle that has closed, or in one that the shipper wasn't shown.
   claim every filing in @day.filings[old @day.filings.size..] {
@@ -209,7 +205,7 @@ pub fn Saved.file(edit self, seen: Seen, request: Request, now: CentralTime) -> 
   claim if is_day_closed(@day.date, now) { @day == old @day }
 
   // A revision never goes below what has flowed, whether the clock or the shipper moved the day on.
-  claim if result {
+  claim if succeeds {
     every id: Int {
       (request.find(id)?.quantity else 0)
         >= max(old @day.as_of(now).flowed(id), old @day.flowed(id))
@@ -217,31 +213,25 @@ pub fn Saved.file(edit self, seen: Seen, request: Request, now: CentralTime) -> 
   }
 
   var day = @day.as_of(now)
-  if @id() != seen.id or day != seen.day or @draft != request { return false }
-  if has_closed(day.date, day.cycle, now) { return false }
-  if not day.file(request) { return false }
+  if @id() != seen.id or day != seen.day or @draft != request { fail Refusal.changed }
+  if has_closed(day.date, day.cycle, now) { fail Refusal.not_allowed }
+  if not day.file(request) { fail Refusal.not_allowed }
   @day = day
-  true
 }
 
-pub fn Saved.advance(edit self, seen: Seen, cycle: Cycle) -> Bool {
-  claim result == old (@seen() == seen and cycle.is_after(@day.cycle))
-  claim @day.cycle == if result { cycle } else { old @day.cycle }
+pub fn Saved.advance(edit self, seen: Seen, cycle: Cycle) fails Refusal {
+  claim succeeds == old (@seen() == seen and cycle.is_after(@day.cycle))
+  claim @day.cycle == if succeeds { cycle } else { old @day.cycle }
   claim @day.filings == old @day.filings and @draft == old @draft
 
-  if not @is_as(seen) or not cycle.is_after(@day.cycle) { return false }
+  if not @is_as(seen) { fail Refusal.changed }
+  if not cycle.is_after(@day.cycle) { fail Refusal.not_allowed }
   @day.advance(cycle)
-  true
 }
-
-// Why a filing can't be taken back. `changed` means that another tab has been at the day's filings
-// or its cycle. `flowed` means that the filing has moved gas, and `held_back` that it has kept some
-// from moving.
-pub type Obstacle = closed | changed | flowed | held_back
 
 // `seen` and `seen_taken_back` are from when the question named the day's latest filing.
 pub fn Saved.take_back(edit self, seen: Seen, seen_taken_back: Int, now: CentralTime)
-    fails Obstacle {
+    fails Refusal {
   spec was = old @day
   spec is_open = not is_day_closed(was.date, now)
   spec is_as_seen = old (@seen() == seen and @taken_back == seen_taken_back)
@@ -266,12 +256,12 @@ pub fn Saved.take_back(edit self, seen: Seen, seen_taken_back: Int, now: Central
   // What has flowed stays just as it is, even if it was the clock that moved the day on.
   claim every id: Int { @day.as_of(now).flowed(id) == was.as_of(now).flowed(id) }
 
-  if is_day_closed(@day.date, now) { fail Obstacle.closed }
-  if not @is_as(seen) or @taken_back != seen_taken_back { fail Obstacle.changed }
+  if is_day_closed(@day.date, now) { fail Refusal.day_closed(@day.date) }
+  if not @is_as(seen) or @taken_back != seen_taken_back { fail Refusal.filings_changed(@day.date) }
 
   var day = @day.as_of(now)
-  if day.latest_has_moved_gas() { fail Obstacle.flowed }
-  if not day.take_back() { fail Obstacle.held_back }
+  if day.latest_has_moved_gas() { fail Refusal.moved_gas(@day.filings.size) }
+  if not day.take_back() { fail Refusal.held_gas_back(@day.filings.size) }
 
   // Two amounts can round alike in the clock's cycle, and not in the earlier one that's saved. Only
   // then is the clock's saved, so that setting the clock back can't show a figure that has changed.

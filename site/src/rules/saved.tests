@@ -34,7 +34,11 @@ test "a draft can't bring in an id that was never given out" {
 
 fn file_lakeport(edit saved: Saved, quantity: Int, now: CentralTime) {
   saved.revise(revised(sound_request(), 1, it => it.quantity = quantity))
-  expect saved.file(Seen { id: saved.id(), day: saved.day.as_of(now) }, copy saved.draft, now)
+  expect saved.file(
+    Seen { id: saved.id(), day: saved.day.as_of(now) },
+    copy saved.draft,
+    now,
+  ) succeeds
 }
 
 fn filed_on_monday() -> Saved {
@@ -46,17 +50,17 @@ fn filed_on_monday() -> Saved {
 test "a filing can be taken back until the clock locks in its gas, which saves no cycle" {
   var saved = filed_on_monday()
   seen = saved.seen()
-  expect saved.take_back(seen, 0, central("2027-03-01 18:00")) fails Obstacle.flowed
+  expect saved.take_back(seen, 0, central("2027-03-01 18:00")) fails Refusal.moved_gas(1)
   saved.take_back(seen, 0, central("2027-03-01 17:59"))
   expect saved.day.filings == [] and saved.day.cycle == :timely
 }
 
 test "the reason that a filing stays says whether it moved gas or held some back" {
-  (quantity, reason) = each((18_001, Obstacle.flowed), (17_995, Obstacle.held_back))
+  (quantity, reason) = each((18_001, Refusal.moved_gas(2)), (17_995, Refusal.held_gas_back(2)))
   var saved = filed_on_monday()
   file_lakeport(edit saved, quantity, monday_morning)
-  saved.take_back(saved.seen(), 0, central("2027-03-01 18:00")) catch obstacle {
-    expect obstacle == reason
+  saved.take_back(saved.seen(), 0, central("2027-03-01 18:00")) catch refusal {
+    expect refusal == reason
   }
 
   expect saved.day.filings.size == 2
@@ -69,7 +73,8 @@ test "a filing can go if it makes no difference now, though it did in a cycle th
     file_lakeport(edit saved, quantity, monday_morning)
   }
 
-  expect saved.advance(saved.seen(), :intraday_1) and not saved.day.can_take_back()
+  expect saved.advance(saved.seen(), :intraday_1) succeeds
+  expect not saved.day.can_take_back()
   saved.take_back(saved.seen(), 0, central("2027-03-02 10:00"))
   expect (saved.day.filings.size, saved.day.cycle, saved.day.flowed(1)) == (2, :intraday_2, 6_752)
 }
@@ -79,7 +84,7 @@ test "a filing from Intraday 3 can be taken back until the day closes" {
   file_lakeport(edit saved, 12_000, central("2027-03-02 18:50"))
   seen = saved.seen()
   closed = central(each("2027-03-02 19:00", "2027-03-03 09:00", "2099-01-01 00:00"))
-  expect saved.take_back(seen, 0, closed) fails Obstacle.closed
+  expect saved.take_back(seen, 0, closed) fails Refusal.day_closed(_)
   saved.take_back(seen, 0, central("2027-03-02 18:59"))
   expect saved.day.standing() == sound_request() and saved.day.cycle == :intraday_3
 }
@@ -90,8 +95,8 @@ test "nothing is taken back from a day that has been filed in or moved on since 
   if each(true, false) {
     file_lakeport(edit saved, 19_000, monday_morning)
   } else {
-    expect saved.advance(seen, :evening)
+    expect saved.advance(seen, :evening) succeeds
   }
 
-  expect saved.take_back(seen, 0, monday_morning) fails Obstacle.changed
+  expect saved.take_back(seen, 0, monday_morning) fails Refusal.filings_changed(_)
 }

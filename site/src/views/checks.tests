@@ -73,11 +73,11 @@ test "a contract may be exactly full" {
 
 test "a full request has to make room before a delivery that has flowed can come back" {
   var saved = Saved(monday_morning, sound_request()), without = sound_request()
-  expect saved.file(saved.seen(), sound_request(), monday_morning)
+  expect saved.file(saved.seen(), sound_request(), monday_morning) succeeds
   without.remove(2)
   saved.revise(without)
   fill(edit saved, 100, 0)
-  expect saved.advance(saved.seen(), :intraday_1)
+  expect saved.advance(saved.seen(), :intraday_1) succeeds
 
   tab = open_saved(saved)
   expect tab.is_visible(

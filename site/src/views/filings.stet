@@ -4,6 +4,7 @@ import icons { Icon }
 import locale
 import widgets/dialog
 import ../desk/decisions
+import ../desk/notices
 import ../desk/shown
 import ../rules/day { Filing }
 import ../rules/sheet
@@ -55,7 +56,11 @@ action ask_to_take_back() {
   skip if running
 
   (seen, taken_back) = (shown.as_saved.seen(), shown.as_saved.taken_back)
-  if not decisions.can_take_back(seen, taken_back) { return }
+  decisions.rehearse_take_back(seen, taken_back) catch refusal {
+    notices.report(refusal)
+    return
+  }
+
   filings = seen.day.filings
   question = "Take back No. {filings.size} for {locale.date(seen.day.date, :full)}?"
   detail = "{what_would_stand(filings[..filings.size - 1])} Your draft stays as it is, and Undo won't bring the filing back."

@@ -3,139 +3,14 @@ import json { Json }
 import time
 import ./cycle { Cycle }
 import ./deadlines { CentralTime, cycle_at }
+import ./filing { Filing }
 import ./fuel { Quantity }
+import ./metering
+import ./metering_spec { filings_cover_the_meter, in_effect, metered }
 import ./network { Source }
 import ./request { Contract, Delivery, Request }
 
 must not panic
-
-// A request as it was filed. `flowed_before` has what each of its deliveries had flowed by then, as
-// earlier releases count it. It's saved only because they can't read a day without it.
-pub type Filing {
-  pub readonly cycle: Cycle,
-  pub readonly request: Request,
-  flowed_before: List<Quantity>,
-}
-  claim @request.is_balanced()
-  claim Contract.all.all(contract => @request.load(contract) <= contract.limit)
-  claim @flowed_before.size == @request.deliveries.size
-  claim every i in 0..@flowed_before.size { @flowed_before[i] <= @request.deliveries[i].quantity }
-
-pub Filing is Json
-
-fn Filing.quantity(self, id: Int) -> Quantity { @request.find(id)?.quantity else 0 }
-
-// What a filing in the cycle `now` saves in `flowed_before`. Earlier releases round up at every
-// filing, so their count can be a little more than a revision now has to cover.
-fn earlier_count(previous: read Filing?, delivery: Delivery, now: Cycle) -> Quantity {
-  require previous is not some(filing) or not filing.cycle.is_after(now)
-
-  replaced = previous else return 0
-  position = replaced.request.deliveries.find_where(it => it.id == delivery.id) else return 0
-  asked = replaced.request.deliveries[position].quantity
-  min(cycle.flowed(asked, replaced.flowed_before[position], replaced.cycle, now), delivery.quantity)
-}
-
-// Whether this filing can follow the earlier ones, and covers all that had flowed under them.
-fn Filing.takes_over_from(self, earlier: [Filing]) -> Bool {
-  replaced = earlier.last() else return @flowed_before.all(flowed => flowed == 0)
-  not replaced.cycle.is_after(@cycle)
-    and (every i, it in @request.deliveries {
-      @flowed_before[i] == earlier_count(replaced, it, @cycle)
-    })
-    and replaced.request.deliveries.all(
-      it => @quantity(it.id) >= flowed_under(earlier, it.id, @cycle)
-    )
-}
-
-// A delivery has run at `quantity` from the cycle `since`, when `before` had flowed.
-data Run { quantity: Quantity, before: Quantity, since: Cycle }
-
-fn Run.flowed(self, now: Cycle) -> Quantity {
-  require not @since.is_after(now)
-
-  cycle.flowed(@quantity, @before, @since, now)
-}
-
-// Only a different quantity starts a new run, since that rounds up what has flowed.
-fn Run.follow(edit self, quantity: Quantity, since: Cycle) {
-  require not @since.is_after(since)
-
-  if quantity != @quantity { self = Run { quantity, before: @flowed(since), since } }
-}
-
-// How much of a delivery has flowed by the cycle `now`.
-fn flowed_under(filings: [Filing], id: Int, now: Cycle) -> Quantity {
-  claim result == metered(filings, id, now)
-
-  if not now.is_after(:evening) { return 0 }
-  var run = Run { quantity: quantity_from(filings, id, :evening), before: 0, since: :evening }
-  if now.is_after(:intraday_1) {
-    run.follow(quantity_from(filings, id, :intraday_1), :intraday_1)
-  }
-
-  // The rounding is nonlinear, so the prover takes it a cycle at a time.
-  prove run.before == metered(filings, id, run.since)
-  prove if now.is_after(:intraday_1) {
-    run.flowed(:intraday_2) == metered(filings, id, :intraday_2)
-  }
-
-  if now.is_after(:intraday_2) {
-    run.follow(quantity_from(filings, id, :intraday_2), :intraday_2)
-  }
-
-  run.flowed(now)
-}
-
-fn quantity_from(filings: [Filing], id: Int, start: Cycle) -> Quantity {
-  claim result == in_effect(filings, id, start.hours_gone)
-
-  filings.last_where(filing => filing.cycle.hours_gone <= start.hours_gone)?.quantity(id) else 0
-}
-
-// The quantity that a delivery runs at from this hour, which is the last one filed in time.
-spec fn in_effect(filings: [Filing], id: Int, hour: Int) -> Int {
-  latest = filings.last() else return 0
-  if latest.cycle.hours_gone > hour { return in_effect(filings[..filings.size - 1], id, hour) }
-  latest.request.find(id)?.quantity else 0
-}
-
-// What has flowed by the cycle `now`, worked out from nothing but the quantities that took effect
-// at 9 am, 2 pm and 6 pm. Only a change of quantity starts again from a rounded amount.
-spec fn metered(filings: [Filing], id: Int, now: Cycle) -> Int {
-  (first, second, third) =
-    (in_effect(filings, id, 0), in_effect(filings, id, 5), in_effect(filings, id, 9))
-  by_2_pm = (first * 5).ceil_div(24)
-  by_6_pm = if second == first {
-    (first * 9).ceil_div(24)
-  } else {
-    by_2_pm + ((second - by_2_pm) * 4).ceil_div(19)
-  }
-
-  match now {
-    :timely | :evening => 0
-    :intraday_1 => by_2_pm
-    :intraday_2 => by_6_pm
-    :intraday_3 if third != second => by_6_pm + ((third - by_6_pm) * 4).ceil_div(15)
-    :intraday_3 if second != first => by_2_pm + ((second - by_2_pm) * 8).ceil_div(19)
-    :intraday_3 => (first * 13).ceil_div(24)
-  }
-}
-
-// Each filing covers what had flowed, so the meter never passes the quantity that's in effect.
-proof fn filings_cover_the_meter(filings: [Filing], id: Int) {
-  require every i, filing in filings { filing.takes_over_from(filings[..i]) }
-  claim every now: Cycle {
-    0 <= metered(filings, id, now) <= in_effect(filings, id, now.hours_gone)
-  }
-
-  if filings.last() is some(latest) {
-    earlier = filings[..filings.size - 1]
-    filings_cover_the_meter(earlier, id)
-    prove latest.takes_over_from(earlier)
-    prove latest.quantity(id) >= metered(earlier, id, latest.cycle)
-  }
-}
 
 // A delivery whose gas has begun to move, and how much of it has.
 pub data Moved { delivery: Delivery, flowed: Quantity }
@@ -182,7 +57,7 @@ pub fn Day.flowed(self, id: Int) -> Quantity {
   claim result <= (@on_file(id)?.quantity else 0)
 
   proof filings_cover_the_meter(@filings, id)
-  flowed_under(@filings, id, @cycle)
+  metering.flowed(@filings, id, @cycle)
 }
 
 // However else two days were filed, a delivery that ran at the same quantities has flowed the same.
@@ -206,8 +81,8 @@ spec fn Day.on_file(self, id: Int) -> Delivery? { (try @standing()).find(id) }
 // Whether `revised` accounts for all the gas that has moved under this id.
 spec fn Day.is_covered(self, id: Int, revised: Delivery?) -> Bool {
   if @flowed(id) == 0 { return true }
-  (some(was), some(now)) = (@on_file(id), revised) else return false
-  now.quantity >= @flowed(id) and now.route == was.route and now.contract == was.contract
+  (some(was), some(asked)) = (@on_file(id), revised) else return false
+  asked.quantity >= @flowed(id) and asked.route == was.route and asked.contract == was.contract
 }
 
 // The brief's rules, stated without the helpers that check them.
@@ -260,10 +135,9 @@ pub fn Day.file(edit self, request: Request) -> Bool {
   claim if result { @can_take_back() }
 
   if not @accepts(request) { return false }
-  flowed_before = request.deliveries.map(it => earlier_count(@filings.last(), it, @cycle))
-  filing = Filing { cycle: @cycle, request, flowed_before }
-  prove filing.takes_over_from(@filings)
-  @filings.push(filing)
+  latest = filing.after(@filings, @cycle, request)
+  prove latest.takes_over_from(@filings)
+  @filings.push(latest)
   true
 }
 

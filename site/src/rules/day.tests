@@ -1,8 +1,4 @@
-import ./helpers { day_at, new_day, revised, sound_request }
-
-fn lakeport_at(quantity: Quantity) -> Request {
-  revised(sound_request(), 1, it => it.quantity = quantity)
-}
+import ./helpers { day_at, lakeport_at, new_day, revised, sound_request }
 
 test "a request that's a unit out of balance is refused" {
   var day = new_day(), request = sound_request()
@@ -124,52 +120,6 @@ test "the day doesn't go back" {
   var day = day_at(:intraday_2)
   day.advance(:evening)
   expect day.cycle == :intraday_2
-}
-
-test "a saved day that breaks a rule isn't loaded" {
-  saved = json.encode(day_at(:intraday_1))
-  expect json.try_decode<Day>(saved) == day_at(:intraday_1)
-  expect json.try_decode<Day>(saved.replace("18219", "18220")) is none
-  expect json.try_decode<Day>(saved.replace("peaking", "winter")) is none
-}
-
-test "a saved day whose filings disagree about what has flowed isn't loaded" {
-  var day = day_at(:intraday_1)
-  expect day.file(lakeport_at(5_650))
-  day.advance(:intraday_3)
-  saved = json.encode(day)
-  expect json.try_decode<Day>(saved) == day
-  expect json.try_decode<Day>(saved.replace("[3750,", each("[3749,", "[3751,"))) is none
-  expect json.try_decode<Day>(saved.replace("timely", "intraday_2")) is none
-  expect json.try_decode<Day>(json.encode(day_at(:timely)).replace("[0,", "[1,")) is none
-}
-
-test "a saved day whose revision is below what had flowed isn't loaded" {
-  (quantity, is_loaded) = each((3_750, true), (3_749, false))
-  revision = Filing {
-    cycle: :intraday_1,
-    request: lakeport_at(quantity),
-    flowed_before: [quantity, 1_250, 1_500, 2_500, 1_000, 1_250, 1_563],
-  }
-
-  saved = json.encode(day_at(:intraday_1)).replace("0]}]", "0]},{json.encode(revision)}]")
-  expect (json.try_decode<Day>(saved)?.filings.size == 2) == is_loaded
-}
-
-// A revision of none repeats the quantity, and a small one is at or just above what has flowed.
-test "whatever an earlier release could file is accepted, and is saved as it would save it" (
-  revisions: List<(Cycle, u16?)>,
-) {
-  var day = new_day(), quantity = 0, counted = 0, hour = 0
-  for (now, drawn) in revisions.sorted_by(revision => Int(revision.0)) {
-    day.advance(now)
-    counted += ((quantity - counted) * (now.hours_gone - hour)).ceil_div(24 - hour)
-    hour = now.hours_gone
-    if drawn is some(more) { quantity = min(counted + Int(more) % 10_000, 22_000) }
-    expect day.file(lakeport_at(quantity)) and day.filings.last()?.flowed_before[0] == counted
-  }
-
-  expect json.try_decode<Day>(json.encode(day)) == day
 }
 
 // The model runs the pipe an hour at a time, in fractions of a unit.

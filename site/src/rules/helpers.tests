@@ -3,6 +3,7 @@ import ./cycle { Cycle }
 import ./day { Day }
 import ./deadlines { CentralTime }
 import ./example
+import ./fuel { Quantity }
 import ./request { Delivery, Request }
 
 // The morning on which a page test begins.
@@ -38,6 +39,11 @@ pub fn revised(request: Request, id: Int, change: fn(edit Delivery)) -> Request 
 
 // The example with its mistakes mended, by moving Glassworks to the Annual contract.
 pub fn sound_request() -> Request { revised(example.request(), 5, it => it.contract = :annual) }
+
+// The sound request, with a new quantity for Lakeport City from Sage Basin.
+pub fn lakeport_at(quantity: Quantity) -> Request {
+  revised(sound_request(), 1, it => it.quantity = quantity)
+}
 
 // A day on which the sound request was filed in time, and has flowed ever since.
 pub fn day_at(cycle: Cycle) -> Day {

@@ -1,8 +1,8 @@
 // Filed requests as a spreadsheet.
 import csv
 import time
-import ./day { Filing }
 import ./days { Days }
+import ./filing { Filing }
 
 const headings: List<Text> = [
   "Gas day", "Cycle", "From", "To", "Contract", "Priority", "Put in", "Fuel", "Delivered",

@@ -6,7 +6,7 @@ import widgets/dialog
 import ../desk/decisions
 import ../desk/notices
 import ../desk/shown
-import ../rules/day { Filing }
+import ../rules/filing { Filing }
 import ../rules/sheet
 
 pub view Filings() {

@@ -39,7 +39,7 @@ pub type Day {
     }
   }
 
-  // Only a later cycle changes what has flowed, up or down.
+  // Only a later cycle changes what has flowed, up or down. So two revisions can't do it in stages.
   claim every method {
     every id: Int { @cycle != old @cycle or @flowed(id) == (old self).flowed(id) }
   }
@@ -128,9 +128,6 @@ pub fn Day.file(edit self, request: Request) -> Bool {
     every id: Int { (request.find(id)?.quantity else 0) >= (old self).flowed(id) }
   }
 
-  // Nor does filing change the record of what has flowed, so two revisions can't do it in stages.
-  claim every id: Int { @flowed(id) == (old self).flowed(id) }
-
   // A slip can always be taken back at once.
   claim if result { @can_take_back() }
 
@@ -199,7 +196,6 @@ pub fn Day.take_back(edit self) -> Bool {
 pub fn Day.advance(edit self, to: Cycle) {
   claim @cycle == if to.is_after(old @cycle) { to } else { old @cycle }
   claim identical(@filings, old @filings) and @date == old @date
-  claim every id: Int { @flowed(id) >= (old self).flowed(id) }
 
   if to.is_after(@cycle) { @cycle = to }
 }

@@ -128,8 +128,8 @@ test "what has flowed matches an hourly meter, through any revisions" (
 ) {
   var day = day_at(:timely)
   var hour = 0, ordered = 18_000.0, metered = 0.0
-  for (now, drawn) in revisions {
-    day.advance(now)
+  for (cycle, drawn) in revisions {
+    day.advance(cycle)
     while hour < day.cycle.hours_gone {
       metered += (ordered - metered) / F64(24 - hour)
       hour += 1

@@ -77,14 +77,14 @@ fn has_ids_up_to(request: Request, last_id: Int) -> Bool {
   request.deliveries.all(delivery => delivery.id <= last_id)
 }
 
-spec fn carries_on(was: Day, now: Day) -> Bool {
-  now.date == was.date
-    and not was.cycle.is_after(now.cycle)
-    and every id: Int { now.flowed(id) >= was.flowed(id) }
+spec fn carries_on(was: Day, after: Day) -> Bool {
+  after.date == was.date
+    and not was.cycle.is_after(after.cycle)
+    and every id: Int { after.flowed(id) >= was.flowed(id) }
 }
 
-spec fn keeps_filings(was: Day, now: Day) -> Bool {
-  was.filings.size <= now.filings.size and now.filings[..was.filings.size] == was.filings
+spec fn keeps_filings(was: Day, after: Day) -> Bool {
+  was.filings.size <= after.filings.size and after.filings[..was.filings.size] == was.filings
 }
 
 // A Saved as it's written. Its `next_id` may be too low, since an earlier version let that happen.

@@ -22,20 +22,20 @@ pub view Timeline() {
 }
 
 pub view Closing() {
-  (date, now) = (shown.day.date, shown.day.cycle)
-  previous = Cycle.all.last_where(cycle => now.is_after(cycle))
+  (date, current) = (shown.day.date, shown.day.cycle)
+  previous = Cycle.all.last_where(cycle => current.is_after(cycle))
 
   <p class="closing" class.is-closed={shown.is_closed}>
     <Icon name={icons.clock}/>
     <span>
       if shown.is_closed {
         <strong>"{locale.date(date, :weekday)}'s gas day is closed."</strong>
-        " {now.label} closed at {due_in_words(date, now)}, so nothing more can be filed. Choose Next day to go on."
+        " {current.label} closed at {due_in_words(date, current)}, so nothing more can be filed. Choose Next day to go on."
       } else {
         if previous is some(cycle) and has_closed(date, cycle, shown.now) {
           "{notices.cycle_closed(date, cycle)}. "
         }
-        <strong>"{now.label} closes at {due_in_words(date, now)}."</strong>
+        <strong>"{current.label} closes at {due_in_words(date, current)}."</strong>
       }
     </span>
   </p>
@@ -46,15 +46,15 @@ fn due_in_words(date: time.Date, cycle: Cycle) -> Text {
 }
 
 view Stop(cycle: Cycle) {
-  now = shown.day.cycle
+  current = shown.day.cycle
   was_filed = shown.day.filings.any(filing => filing.cycle == cycle)
 
   // A cycle that has come still takes the focus, so that the keyboard can reach its tooltip.
   <button
     class="plain stop"
     aria-label={cycle.label}
-    aria-current={cycle == now}
-    aria-disabled={not cycle.is_after(now)}
+    aria-current={cycle == current}
+    aria-disabled={not cycle.is_after(current)}
     data-tip="Due by {cycle.due}, and in effect from {cycle.takes_effect}"
     on.click={await move_to(cycle)}
   >

@@ -36,6 +36,11 @@ pub fn due_time(cycle: Cycle) -> Text {
   "{(due.hour + 11) % 12 + 1}{minutes} {if due.hour < 12 { "am" } else { "pm" }}"
 }
 
+// When a cycle is due on any gas day, such as "1 pm the day before".
+pub fn due_each_day(cycle: Cycle) -> Text {
+  if deadline(cycle).days_early == 0 { due_time(cycle) } else { "{due_time(cycle)} the day before" }
+}
+
 // A full date has commas of its own, so these are joined by "and".
 pub fn dates_of(days: [Seen]) -> Text {
   days.map(day => locale.date(day.id.date, :full)).join(" and ")

@@ -6,13 +6,14 @@ import ../desk/clock
 import ../desk/decisions
 import ../desk/store
 import ../desk/timekeeper
+import ../rules/cycle { Cycle }
 import ../rules/days { most_days }
 import ../rules/deadlines { first_date, most_days_ahead }
 import ../rules/example
 import ../rules/request { Request }
 import ../rules/saved { Seen }
 import ../trial
-import ./controls { dates_of }
+import ./controls { dates_of, due_each_day, due_time }
 
 pub view Help(on.close) {
   fn start_over(request: Request) {
@@ -45,7 +46,7 @@ pub view Help(on.close) {
         "If a stretch can't carry everything, priority 5 is cut first and priority 1 last. Equal priorities lose the same share of what has yet to flow. Deliveries that don't use the stretch are untouched."
       </Topic>
       <Topic title="Cycles">
-        "The gas day runs for 24 hours from 9 am, and the clock closes each of its cycles. Timely closes at 1 pm the day before, Evening at 6 pm the day before, Intraday 1 at 10 am, Intraday 2 at 2:30 pm and Intraday 3 at 7 pm. All times are US Central, by this device's clock."
+        "The gas day runs for 24 hours from 9 am, and the clock closes each of its cycles. {closing_times()} All times are US Central, by this device's clock."
       </Topic>
       <Topic title="Revisions">
         "When a cycle closes, the day moves to the next, and your draft is kept. To move ahead sooner, choose a later cycle at the top of the page. Gas flows evenly, a unit that has partly moved counts as flowed, and a revision can't go below what has flowed."
@@ -63,7 +64,7 @@ pub view Help(on.close) {
         "Once Intraday 3 closes, nothing more can be filed for that day or taken back, and its review says which filing stood. Download all days gives each day's latest filing in one CSV. At most {most_days} days are kept, so starting another drops the earliest."
       </Topic>
       <Topic title="Starting over">
-        "Your work is saved in this browser, and nowhere else. Starting over opens tomorrow, or from 6 pm the day after. It erases that day and all later ones, and keeps the earlier ones."
+        "Your work is saved in this browser, and nowhere else. Starting over opens tomorrow, or from {due_time(:evening)} the day after. It erases that day and all later ones, and keeps the earlier ones."
       </Topic>
       <div class="row">
         <button on.click={await start_over(Request())}>"Start with an empty form"</button>
@@ -71,6 +72,15 @@ pub view Help(on.close) {
       </div>
     </div>
   </dialog.Sheet>
+}
+
+fn closing_times() -> Text {
+  times = Cycle.all.map(cycle => {
+    verb = if cycle == :timely { "closes at" } else { "at" }
+    "{cycle.label} {verb} {due_each_day(cycle)}"
+  })
+
+  "{times[..times.size - 1].join(", ")} and {times[times.size - 1]}."
 }
 
 fn erasure(erased: [Seen], opened: time.Date) -> Text {

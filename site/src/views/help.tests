@@ -1,5 +1,4 @@
 import test_tabs { css, open_tab }
-import ../rules/cycle { Cycle }
 import ../steps { deliveries, mend_example, move_on, open_filed, problems }
 
 with test_tabs
@@ -15,10 +14,10 @@ test "the help gives each cycle's due time, and says that it's Central" {
   tab = open_tab("/")
   tab.click("How it works")
   help = tab.texts(css("dialog")).join(" ")
-  expect Cycle.all.all(
-    cycle => help.replace(" closes", "").contains("{cycle.label} at {cycle.due}")
+  expect help.contains(
+    "its cycles. Timely closes at 1 pm the day before, Evening at 6 pm the day before, Intraday 1 at 10 am, Intraday 2 at 2:30 pm and Intraday 3 at 7 pm. All times are US Central"
   )
-  expect help.contains("All times are US Central")
+  expect help.contains("Starting over opens tomorrow, or from 6 pm the day after.")
 }
 
 test "the help gives the limits on days, and what starting over keeps" {

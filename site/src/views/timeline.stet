@@ -9,7 +9,7 @@ import ../desk/shown
 import ../rules/cycle { Cycle, hours_in_day }
 import ../rules/deadlines { has_closed }
 import ../trial
-import ./controls { due_date, due_time }
+import ./controls { due_date, due_each_day, due_time }
 import ./new_day
 
 pub view Timeline() {
@@ -55,7 +55,7 @@ view Stop(cycle: Cycle) {
     aria-label={cycle.label}
     aria-current={cycle == current}
     aria-disabled={not cycle.is_after(current)}
-    data-tip="Due by {cycle.due}, and in effect from {cycle.takes_effect}"
+    data-tip="Due by {due_each_day(cycle)}, and in effect from {cycle.takes_effect}"
     on.click={await move_to(cycle)}
   >
     <strong>

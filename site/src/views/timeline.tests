@@ -31,19 +31,26 @@ test "the keyboard can find out when the current cycle is due" {
   expect tab.texts(role(:tooltip)) == ["Due by 1 pm the day before, and in effect from 9 am"]
 }
 
+table hours(cycle: Cycle) -> Str {
+  :timely     => "Due by 1 pm the day before, and in effect from 9 am"
+  :evening    => "Due by 6 pm the day before, and in effect from 9 am"
+  :intraday_1 => "Due by 10 am, and in effect from 2 pm"
+  :intraday_2 => "Due by 2:30 pm, and in effect from 6 pm"
+  :intraday_3 => "Due by 7 pm, and in effect from 10 pm"
+}
+
 test "Tab reaches every cycle and its hours, and Enter offers only a later one" {
   tab = open_tab("/")
-  now = Cycle.all[each(0..Cycle.all.size)]
-  if now != :timely { move_on(tab, now.label) }
+  chosen = Cycle.all[each(0..Cycle.all.size)]
+  if chosen != :timely { move_on(tab, chosen.label) }
   tab.focus("Next day")
   for cycle in Cycle.all.reversed() {
     tab.press("shift+tab")
     wait(1s)
-    expect tab.texts(role(:tooltip))
-      == ["Due by {cycle.due}, and in effect from {cycle.takes_effect}"]
+    expect tab.texts(role(:tooltip)) == [hours(cycle)]
     tab.press("enter")
-    expect tab.count(css("dialog")) == if cycle.is_after(now) { 1 } else { 0 }
-    if cycle.is_after(now) { tab.press("escape") }
+    expect tab.count(css("dialog")) == if cycle.is_after(chosen) { 1 } else { 0 }
+    if cycle.is_after(chosen) { tab.press("escape") }
   }
 }
 

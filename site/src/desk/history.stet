@@ -1,7 +1,9 @@
 // Each day's steps for Undo and Redo. They're drafts, and are kept only in this tab.
 import extra/undo
+import ../rules/days { Days }
 import ../rules/request { Request }
-import ../rules/saved { DayId }
+import ../rules/saved { DayId, Saved }
+import ./shelf { News }
 
 var histories = Map<DayId, undo.History<Request>>()
 
@@ -23,4 +25,19 @@ internal fn step_forward(id: DayId, take draft: Request) -> Request? {
   if can_redo(id) and @histories[id].redo(edit draft) { draft } else { none }
 }
 
-internal fn keep_only(is_kept: fn(DayId) -> Bool) { @histories.retain((id, _) => is_kept(id)) }
+// Undo mustn't erase another tab's work, so that ends a day's steps. `days` has that work in it.
+internal fn follow(news: News, days: Days) {
+  match news {
+    :erased(id) => _ = @histories.swap_remove(id)
+    :replaced(was) => if not spares_undo(was, days) { _ = @histories.swap_remove(was.id()) }
+  }
+}
+
+// The steps stay if the other tab took a filing back, and left the draft as it was.
+fn spares_undo(was: Saved, days: Days) -> Bool {
+  theirs = days.find(was.id()) else return false
+  theirs.taken_back > was.taken_back and theirs.draft == was.draft
+}
+
+// Drops the steps of the days that this tab has erased.
+internal fn keep_only(days: Days) { @histories.retain((id, _) => days.find(id) is not none) }

@@ -6,7 +6,7 @@ import time
 import ../rules/days { Days }
 import ../rules/refusal { Refusal }
 import ../rules/saved { DayId, Saved }
-import ../shelf { Shelf }
+import ./shelf { Shelf }
 import ./clock
 import ./history
 
@@ -35,10 +35,9 @@ task hold_unsaved_work {
   await router.ask_before_leaving("Leave, and lose the work that isn't saved?")
 }
 
-// Takes in other tabs' work, which Undo mustn't erase.
+// Takes in other tabs' work.
 internal fn catch_up() {
-  changed = @kept.catch_up(clock.now)
-  history.keep_only(id => not changed.has(id.date))
+  for news in @kept.catch_up(clock.now) { history.follow(news, @days) }
 }
 
 pub fn save_again() {
@@ -65,6 +64,6 @@ internal fn newest_days() -> Days {
 
 // Saves the days as they are once one has been started. An erased day's Undo goes with it.
 internal fn put_days(take changed: Days) {
-  history.keep_only(id => changed.find(id) is not none)
+  history.keep_only(changed)
   @kept.replace(changed)
 }

@@ -3,10 +3,10 @@
 // that come and go.
 import json
 import time
-import ./rules/days { Days }
-import ./rules/deadlines { CentralTime }
-import ./rules/example
-import ./rules/saved { DayId, Saved }
+import ../rules/days { Days }
+import ../rules/deadlines { CentralTime }
+import ../rules/example
+import ../rules/saved { DayId, Saved }
 
 // The keys are in :unsent, which is the one area that outlasts a browser that's killed.
 pub const prefix = "day/"
@@ -35,6 +35,9 @@ pub type Shelf {
   earlier_text: Text? = none,
 }
 
+// What another tab has done to a day that this one had. `was` is the copy that this one had.
+pub type News = erased(DayId) | replaced(was: Saved)
+
 pub fn Shelf.new(now: CentralTime) -> Shelf {
   var shelf = Shelf {}
   _ = shelf.catch_up(now)
@@ -59,20 +62,20 @@ pub fn Shelf.is_overtaken(self, date: time.Date) -> Bool {
   Storage.get(:unsent, key(date)) != @texts.get(date)
 }
 
-// Takes in what other tabs have saved, and returns the dates whose Undo that ends. It always leaves
-// at least one day.
-pub fn Shelf.catch_up(edit self, now: CentralTime) -> List<time.Date> {
+// Takes in what other tabs have saved. It always leaves at least one day.
+pub fn Shelf.catch_up(edit self, now: CentralTime) -> List<News> {
   stored = Storage.keys(:unsent).filter_map(name => time.Date.parse(try name.strip_prefix(prefix)))
-  var changed = @texts.keys().filter(date => not stored.has(date))
-  for erased in changed {
+  var news = List<News>()
+  for erased in @texts.keys().filter(date => not stored.has(date)) {
+    if @days.on(erased) is some(ours) { news.push(:erased(ours.id())) }
     _ = @texts.swap_remove(erased)
     @settle(erased)
     @days.forget(erased)
   }
 
-  changed += @follow_earlier_release(is_superseded: not stored.is_empty())
+  @follow_earlier_release(is_superseded: not stored.is_empty())
   for date in stored {
-    if @take_in(date, now) { changed.push(date) }
+    if @take_in(date, now) is some(was) { news.push(:replaced(was)) }
   }
 
   if @days.kept.is_empty() {
@@ -81,57 +84,49 @@ pub fn Shelf.catch_up(edit self, now: CentralTime) -> List<time.Date> {
     @days.put(first)
   }
 
-  changed
+  news
 }
 
-fn Shelf.follow_earlier_release(edit self, is_superseded: Bool = false) -> List<time.Date> {
+fn Shelf.follow_earlier_release(edit self, is_superseded: Bool = false) {
   text = if is_superseded {
     none
   } else {
     Storage.get(:unsent, earlier_key) else Storage.get(:local, earlier_key)
   }
 
-  if text == @earlier_text or @is_unsaved() { return [] }
-  var changed = List<time.Date>()
-  if @stand_in.take() is some(date) {
-    @days.forget(date)
-    changed.push(date)
-  }
-
+  if text == @earlier_text or @is_unsaved() { return }
+  if @stand_in.take() is some(date) { @days.forget(date) }
   if json.try_decode<Saved>(text else "") is some(earlier) {
     (@stand_in, @is_stand_in_example) = (earlier.day.date, false)
     @days.put(earlier)
   }
 
   @earlier_text = text
-  changed
 }
 
-// Returns true if the day has changed, unless a filing was taken back and the draft is as it was.
-fn Shelf.take_in(edit self, date: time.Date, now: CentralTime) -> Bool {
-  text = Storage.get(:unsent, key(date)) else return false
-  if text == @texts.get(date) { return false }
+// Reads one day if its text has changed, and gives the copy that it replaces.
+fn Shelf.take_in(edit self, date: time.Date, now: CentralTime) -> Saved? {
+  text = try Storage.get(:unsent, key(date))
+  if text == @texts.get(date) { return none }
   if json.try_decode<Saved>(text) is some(theirs) and theirs.day.date == date {
     // Work that couldn't be saved stays here to be downloaded, unless its day has been erased.
     if @unsaved.has(date) and @days.on(date) is some(ours) {
-      if not (@texts.has(date) and theirs.serial > ours.serial) { return false }
+      if not (@texts.has(date) and theirs.serial > ours.serial) { return none }
     }
 
-    keeps_undo = @days.find(theirs.id()) is some(ours)
-      and theirs.taken_back > ours.taken_back
-      and theirs.draft == ours.draft
+    was: Saved? = copy @days.on(date)
     @texts[date] = text
     @settle(date)
     @days.put(theirs)
-    return not keeps_undo
+    return was
   }
 
   @texts[date] = text
   @unreadable.add(date)
-  if @days.on(date) is not none or @unsaved.has(date) { return false }
+  if @days.on(date) is not none or @unsaved.has(date) { return none }
   @lost.add(date)
   @days.put(saved.started(DayId { date, serial: 0 }, now, example.request()))
-  true
+  none
 }
 
 // Notes that this tab and storage agree about a date.

@@ -1,7 +1,7 @@
 import page { FakeStorage, StorageArea }
-import ./rules/days { Start }
-import ./rules/helpers { march, monday_morning, revised, sound_request }
-import ./rules/request { Request }
+import ../rules/days { Start }
+import ../rules/helpers { march, monday_morning, revised, sound_request }
+import ../rules/request { Request }
 
 with Storage = FakeStorage()
 

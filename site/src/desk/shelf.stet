@@ -11,10 +11,14 @@ import ../rules/saved { DayId, Saved }
 // The keys are in :unsent, which is the one area that outlasts a browser that's killed.
 pub const prefix = "day/"
 
-// Earlier releases kept their one day here. It's never changed, and stands in until the first save.
-pub const earlier_key = "desk"
-
 pub fn key(date: time.Date) -> Text { "{prefix}{date}" }
+
+pub fn stored_dates() -> List<time.Date> {
+  Storage.keys(:unsent).filter_map(name => time.Date.parse(try name.strip_prefix(prefix)))
+}
+
+// Why a day is on the shelf though it didn't come from its key, nor from the shipper.
+pub type Placeholder = for_lost_day | first_visit | earlier_desk
 
 pub type Shelf {
   pub readonly days: Days = Days(),
@@ -25,46 +29,38 @@ pub type Shelf {
   // The days that this tab has changed or erased, and storage hasn't taken, in that order.
   unsaved: List<time.Date> = [],
 
-  // The days whose text can't be read. If this tab had no copy, the day is lost too.
+  // The days whose text can't be read.
   unreadable: Set<time.Date> = Set(),
-  lost: Set<time.Date> = Set(),
 
-  // The day that's shown while none is stored, which is the example or an earlier release's.
-  stand_in: time.Date? = none,
-  is_stand_in_example: Bool = false,
-  earlier_text: Text? = none,
+  // A placeholder isn't written. It becomes a day like any other once it's changed, by any tab.
+  pub readonly placeholders: Map<time.Date, Placeholder> = Map(),
 }
 
 // What another tab has done to a day that this one had. `was` is the copy that this one had.
 pub type News = erased(DayId) | replaced(was: Saved)
 
-pub fn Shelf.new(now: CentralTime) -> Shelf {
-  var shelf = Shelf {}
-  _ = shelf.catch_up(now)
-  shelf
-}
+pub fn Shelf.new() -> Shelf { Shelf {} }
 
 pub fn Shelf.is_unsaved(self) -> Bool { not @unsaved.is_empty() }
 
 pub fn Shelf.has_unsaved(self, date: time.Date) -> Bool { @unsaved.has(date) }
-
-pub fn Shelf.is_first_visit(self, date: time.Date) -> Bool {
-  @stand_in == date and @is_stand_in_example
-}
-
-// Whether the example has taken the place of work that couldn't be read.
-pub fn Shelf.is_lost(self, date: time.Date) -> Bool {
-  @lost.has(date) or @is_first_visit(date) and @earlier_text is not none
-}
 
 // Whether another tab has saved this day since this tab last took it in.
 pub fn Shelf.is_overtaken(self, date: time.Date) -> Bool {
   Storage.get(:unsent, key(date)) != @texts.get(date)
 }
 
-// Takes in what other tabs have saved. It always leaves at least one day.
-pub fn Shelf.catch_up(edit self, now: CentralTime) -> List<News> {
-  stored = Storage.keys(:unsent).filter_map(name => time.Date.parse(try name.strip_prefix(prefix)))
+pub fn Shelf.add_placeholder(edit self, take saved: Saved, reason: Placeholder) {
+  @placeholders[saved.day.date] = reason
+  @days.put(saved)
+}
+
+pub fn Shelf.remove_placeholder(edit self, date: time.Date) {
+  if @placeholders.swap_remove(date) is not none { @days.forget(date) }
+}
+
+// Drops the days that are no longer among the `stored` ones.
+pub fn Shelf.forget_erased(edit self, stored: [time.Date]) -> List<News> {
   var news = List<News>()
   for erased in @texts.keys().filter(date => not stored.has(date)) {
     if @days.on(erased) is some(ours) { news.push(:erased(ours.id())) }
@@ -73,39 +69,21 @@ pub fn Shelf.catch_up(edit self, now: CentralTime) -> List<News> {
     @days.forget(erased)
   }
 
-  @follow_earlier_release(is_superseded: not stored.is_empty())
-  for date in stored {
-    if @take_in(date, now) is some(was) { news.push(:replaced(was)) }
-  }
+  news
+}
 
-  if @days.kept.is_empty() {
-    first = Saved(now, example.request())
-    (@stand_in, @is_stand_in_example) = (first.day.date, true)
-    @days.put(first)
+// Takes in what other tabs have saved for the `stored` days.
+pub fn Shelf.take_in(edit self, stored: [time.Date], now: CentralTime) -> List<News> {
+  var news = List<News>()
+  for date in stored {
+    if @read_day(date, now) is some(was) { news.push(:replaced(was)) }
   }
 
   news
 }
 
-fn Shelf.follow_earlier_release(edit self, is_superseded: Bool = false) {
-  text = if is_superseded {
-    none
-  } else {
-    Storage.get(:unsent, earlier_key) else Storage.get(:local, earlier_key)
-  }
-
-  if text == @earlier_text or @is_unsaved() { return }
-  if @stand_in.take() is some(date) { @days.forget(date) }
-  if json.try_decode<Saved>(text else "") is some(earlier) {
-    (@stand_in, @is_stand_in_example) = (earlier.day.date, false)
-    @days.put(earlier)
-  }
-
-  @earlier_text = text
-}
-
 // Reads one day if its text has changed, and gives the copy that it replaces.
-fn Shelf.take_in(edit self, date: time.Date, now: CentralTime) -> Saved? {
+fn Shelf.read_day(edit self, date: time.Date, now: CentralTime) -> Saved? {
   text = try Storage.get(:unsent, key(date))
   if text == @texts.get(date) { return none }
   if json.try_decode<Saved>(text) is some(theirs) and theirs.day.date == date {
@@ -124,8 +102,7 @@ fn Shelf.take_in(edit self, date: time.Date, now: CentralTime) -> Saved? {
   @texts[date] = text
   @unreadable.add(date)
   if @days.on(date) is not none or @unsaved.has(date) { return none }
-  @lost.add(date)
-  @days.put(saved.started(DayId { date, serial: 0 }, now, example.request()))
+  @add_placeholder(saved.started(DayId { date, serial: 0 }, now, example.request()), :for_lost_day)
   none
 }
 
@@ -133,8 +110,7 @@ fn Shelf.take_in(edit self, date: time.Date, now: CentralTime) -> Saved? {
 fn Shelf.settle(edit self, date: time.Date) {
   @unsaved.retain(other => other != date)
   @unreadable.swap_remove(date)
-  @lost.swap_remove(date)
-  if @stand_in == date { @stand_in = none }
+  _ = @placeholders.swap_remove(date)
 }
 
 // Saves a change to one day.
@@ -155,11 +131,10 @@ pub fn Shelf.replace(edit self, take days: Days) {
   @save()
 }
 
-fn Shelf.mark_unsaved(edit self, date: time.Date) {
-  // The stand-in goes first, since it's no longer looked for once any day is stored.
-  if @stand_in.take() is some(first) { @unsaved.push(first) }
+// Has a day written at the next save, or erased if it's no longer here.
+pub fn Shelf.mark_unsaved(edit self, date: time.Date) {
   if not @unsaved.has(date) { @unsaved.push(date) }
-  @lost.swap_remove(date)
+  _ = @placeholders.swap_remove(date)
 }
 
 // Writes all that's unsaved, as far as storage allows.

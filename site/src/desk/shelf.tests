@@ -1,39 +1,41 @@
+// These drive the shelf as the store does, with a StockedShelf for each tab.
 import page { FakeStorage, StorageArea }
 import ../rules/days { Start }
 import ../rules/helpers { march, monday_morning, revised, sound_request }
 import ../rules/request { Request }
+import ./stocked_shelf { StockedShelf }
 
 with Storage = FakeStorage()
 
-fn open() -> Shelf { Shelf(monday_morning) }
+fn open() -> StockedShelf { StockedShelf(monday_morning) }
 
 // Each day of March that's kept, with its Lakeport City.
-fn contents(shelf: Shelf) -> List<(Int, Int)> {
-  shelf.days.kept.map(it => (Int(it.day.date.day), Int(it.draft.find(1)?.quantity else 0)))
+fn contents(tab: StockedShelf) -> List<(Int, Int)> {
+  tab.shelf.days.kept.map(it => (Int(it.day.date.day), Int(it.draft.find(1)?.quantity else 0)))
 }
 
-fn set_lakeport(edit shelf: Shelf, day: Int, quantity: u16) {
-  _ = shelf.catch_up(monday_morning)
-  var work = copy shelf.days.on(march(day)) else return
+fn set_lakeport(edit tab: StockedShelf, day: Int, quantity: u16) {
+  _ = tab.catch_up(monday_morning)
+  var work = copy tab.shelf.days.on(march(day)) else return
   work.revise(revised(work.draft, 1, it => it.quantity = quantity))
-  shelf.put(work)
+  tab.put(work)
 }
 
 // It copies the earliest day.
-fn start(edit shelf: Shelf, day: Int) {
-  _ = shelf.catch_up(monday_morning)
-  var days = copy shelf.days
+fn start(edit tab: StockedShelf, day: Int) {
+  _ = tab.catch_up(monday_morning)
+  var days = copy tab.shelf.days
   asked = Start { date: march(day), source: days.kept[0].seen(), filing: none, dropped: [] }
   _ = days.start(asked, monday_morning) catch :already_started(_) { return }
-  shelf.replace(days)
+  tab.replace(days)
 }
 
-fn start_over(edit shelf: Shelf) {
-  _ = shelf.catch_up(monday_morning)
-  var days = copy shelf.days
+fn start_over(edit tab: StockedShelf) {
+  _ = tab.catch_up(monday_morning)
+  var days = copy tab.shelf.days
   erased = days.erased_from(march(2))
   days.start_over(march(2), erased, sound_request(), monday_morning)
-  shelf.replace(days)
+  tab.replace(days)
 }
 
 type DayOfMarch = Int where 1 <= it <= 4
@@ -63,22 +65,22 @@ test "two tabs that never hear of each other agree with one plain map" (steps: L
     }
 
     expected = model.map((day, quantity) => (day, quantity)).sorted()
-    expect contents(tab) == expected and contents(open()) == expected and not tab.is_unsaved()
+    expect contents(tab) == expected and contents(open()) == expected and not tab.shelf.is_unsaved()
   }
 }
 
 test "an earlier release's desk is followed until the first save, and then kept as one day" {
-  var earlier = Saved(monday_morning, Request()), shelf = open()
+  var earlier = Saved(monday_morning, Request()), tab = open()
   for draft in [Request(), sound_request()] {
     earlier = saved.started(DayId { date: march(5), serial: 0 }, monday_morning, draft)
     expect Storage.set(:unsent, "desk", json.encode(earlier))
-    _ = shelf.catch_up(monday_morning)
-    expect shelf.days.kept == [earlier] and Storage.keys(:unsent) == ["desk"]
+    _ = tab.catch_up(monday_morning)
+    expect tab.shelf.days.kept == [earlier] and Storage.keys(:unsent) == ["desk"]
   }
 
-  start(edit shelf, 3)
+  start(edit tab, 3)
   expect contents(open()) == [(3, 18_000), (5, 18_000)]
-  start_over(edit shelf)
+  start_over(edit tab)
   expect contents(open()) == [(2, 18_000)] and Storage.get(:unsent, "desk") == json.encode(earlier)
 }
 
@@ -87,46 +89,46 @@ test "if every stored day goes, an open tab sees what a new one would" {
     expect Storage.set(:unsent, "desk", json.encode(Saved(monday_morning, sound_request())))
   }
 
-  var shelf = open()
-  set_lakeport(edit shelf, 2, 5)
-  start(edit shelf, 3)
-  _ = shelf.catch_up(monday_morning)
+  var tab = open()
+  set_lakeport(edit tab, 2, 5)
+  start(edit tab, 3)
+  _ = tab.catch_up(monday_morning)
   for day in [2, 3] { expect Storage.set(:unsent, key(march(day)), none) }
-  _ = shelf.catch_up(monday_morning)
-  expect contents(shelf) == contents(open()) and not shelf.is_lost(march(2))
+  _ = tab.catch_up(monday_morning)
+  expect contents(tab) == contents(open()) and not tab.is_lost(march(2))
 }
 
 test "a first visit's day stays beside another tab's, and is saved with the first change to either" {
-  var shelf = open()
+  var tab = open()
   theirs = saved.started(DayId { date: march(3), serial: 0 }, monday_morning, sound_request())
   expect Storage.set(:unsent, key(march(3)), json.encode(theirs))
-  _ = shelf.catch_up(monday_morning)
-  expect shelf.is_first_visit(march(2)) and contents(open()) == [(3, 18_000)]
-  set_lakeport(edit shelf, 3, 5)
-  expect not shelf.is_first_visit(march(2)) and contents(open()) == [(2, 18_000), (3, 5)]
+  _ = tab.catch_up(monday_morning)
+  expect tab.is_first_visit(march(2)) and contents(open()) == [(3, 18_000)]
+  set_lakeport(edit tab, 3, 5)
+  expect not tab.is_first_visit(march(2)) and contents(open()) == [(2, 18_000), (3, 5)]
 }
 
 test "a first visit ends when another tab saves its day, but not if that can't be read" {
-  var shelf = open()
+  var tab = open()
   is_readable = each(true, false)
   text = if is_readable { json.encode(Saved(monday_morning, Request())) } else { "damaged" }
   expect Storage.set(:unsent, key(march(2)), text)
-  _ = shelf.catch_up(monday_morning)
-  expect shelf.is_first_visit(march(2)) == not is_readable and not shelf.is_lost(march(2))
+  _ = tab.catch_up(monday_morning)
+  expect tab.is_first_visit(march(2)) == not is_readable and not tab.is_lost(march(2))
 }
 
 test "a day that can't be read costs no other, and is left alone until it's changed" {
-  var shelf = open()
-  set_lakeport(edit shelf, 2, 5)
-  start(edit shelf, 3)
+  var tab = open()
+  set_lakeport(edit tab, 2, 5)
+  start(edit tab, 3)
   damaged = each("damaged", Storage.get(:unsent, "day/2027-03-02") else "")
   expect Storage.set(:unsent, "day/2027-03-03", damaged)
-  shelf = open()
-  set_lakeport(edit shelf, 2, 6)
-  expect contents(shelf) == [(2, 6), (3, 18_000)]
-  expect shelf.is_lost(march(3)) and not shelf.is_lost(march(2))
+  tab = open()
+  set_lakeport(edit tab, 2, 6)
+  expect contents(tab) == [(2, 6), (3, 18_000)]
+  expect tab.is_lost(march(3)) and not tab.is_lost(march(2))
   expect Storage.get(:unsent, "day/2027-03-03") == damaged
-  if each(false, true) { set_lakeport(edit shelf, 3, 7) } else { start_over(edit shelf) }
+  if each(false, true) { set_lakeport(edit tab, 3, 7) } else { start_over(edit tab) }
   expect Storage.get(:unsent, "day/2027-03-03.unread") == damaged and not open().is_lost(march(3))
 }
 
@@ -145,7 +147,7 @@ test "unsaved work gives way only to another tab's work on the same day" {
 
   _ = ours.catch_up(monday_morning)
   ours.save()
-  expect (contents(ours), contents(open()), ours.is_unsaved()) == match other_work {
+  expect (contents(ours), contents(open()), ours.shelf.is_unsaved()) == match other_work {
     0 => ([(2, 6), (3, 5)], [(2, 6), (3, 5)], false)
     1 => ([(2, 18_000), (3, 5)], [(2, 18_000), (3, 6)], true)
     else => ([(2, 18_000)], [(2, 18_000)], false)
@@ -153,16 +155,16 @@ test "unsaved work gives way only to another tab's work on the same day" {
 }
 
 test "storage that takes no writes loses no day, and takes the erasing once it can" {
-  var shelf = open()
-  set_lakeport(edit shelf, 2, 5)
-  start(edit shelf, 3)
+  var tab = open()
+  set_lakeport(edit tab, 2, 5)
+  start(edit tab, 3)
   Storage.is_full = true
-  start_over(edit shelf)
-  _ = shelf.catch_up(monday_morning)
-  expect contents(shelf) == [(2, 18_000)] and contents(open()) == [(2, 5), (3, 5)]
+  start_over(edit tab)
+  _ = tab.catch_up(monday_morning)
+  expect contents(tab) == [(2, 18_000)] and contents(open()) == [(2, 5), (3, 5)]
   Storage.is_full = false
-  shelf.save()
-  expect contents(open()) == [(2, 18_000)] and not shelf.is_unsaved()
+  tab.save()
+  expect contents(open()) == [(2, 18_000)] and not tab.shelf.is_unsaved()
 }
 
 // It has room for just two days.
@@ -178,11 +180,11 @@ SmallStorage is Storage {
 }
 
 test "a new day takes the room of one that it erases" with Storage = SmallStorage {} {
-  var shelf = open()
-  start(edit shelf, 3)
-  var days = copy shelf.days
+  var tab = open()
+  start(edit tab, 3)
+  var days = copy tab.shelf.days
   days.forget(march(2))
   days.put(saved.started(DayId { date: march(4), serial: 2 }, monday_morning, sound_request()))
-  shelf.replace(days)
-  expect contents(open()) == [(3, 18_000), (4, 18_000)] and not shelf.is_unsaved()
+  tab.replace(days)
+  expect contents(open()) == [(3, 18_000), (4, 18_000)] and not tab.shelf.is_unsaved()
 }

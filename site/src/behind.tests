@@ -1,6 +1,6 @@
 // A tab can be behind what's saved: it was frozen while another tab saved, or it has a question
 // open from before that. What the shipper then agrees to was about a desk that's no longer there.
-import test_tabs { BrowserTab, css }
+import test_tabs { BrowserTab }
 import ./steps {
   add_from_sage_basin, deliveries, enter, fairview, file_revision, glassworks, lakeport, meanwhile,
   move_on, notices, open_filed, open_with_text, saved_days, saved_text, start_over, take_back,
@@ -96,7 +96,7 @@ test "a change that's worked out from the draft is made only to the desk as it w
   tab.store(:unsent, tuesday_key, newer, is_heard: false)
   tab.click(presses[last])
   expect saved_text(tab) == newer
-  expect tab.texts(css(".toast")) == ["{nothing_done} ×"]
+  expect notices(tab) == ["{nothing_done} ×"]
 }
 
 test "a row's controls never change another delivery, which has its id since a start over" {

@@ -1,27 +1,21 @@
 // The clock closes each cycle, whether or not the page is open. Times are US Central, in 2027.
 import test_tabs { BrowserTab, css, open_tab, wait }
-import ./device { DeviceClock, TestClock, file_on_monday, march, set_clock, wait_until }
+import ./device { DeviceClock, TestClock, file_on_monday, march_at, set_clock, wait_until }
 import ./steps {
-  current_cycle, lakeport, mend_example, move_on, notices, problems, revise, saved_days, saved_text,
-  start_next_day, tuesday_key,
+  current_cycle, filings, flowed, in_request, in_review, lakeport, mend_example, move_on, notices,
+  problems, revise, saved_days, saved_text, start_next_day, tuesday_key,
 }
 
 with test_tabs, DeviceClock = TestClock {}
 
 fn verdict(tab: BrowserTab) -> Text { tab.texts(css(".verdict h2")).join(" ") }
 
-fn filings(tab: BrowserTab) -> List<Text> {
-  tab.texts(css(".filing")).map(it => "{it.cut_text(" Dth").0}")
-}
-
 fn closing(tab: BrowserTab) -> Text { tab.texts(css(".closing")).join(" ") }
 
 // The cycle, what has flowed to Lakeport City, and the review's verdict.
 fn standing(tab: BrowserTab) -> (Text, Text, Text) {
-  tab.click("Request")
-  flowed = tab.texts(css(".deliveries .flowed")).first() else "0"
-  tab.click("Review and file")
-  (current_cycle(tab), flowed, verdict(tab))
+  to_lakeport = flowed(in_request(tab)).first() else "0"
+  (current_cycle(tab), to_lakeport, verdict(in_review(tab)))
 }
 
 const on_file = "This request is on file"
@@ -32,13 +26,13 @@ test "each cycle closes at its due time, in a page that's left open or opened af
   filed = saved_text(tab)
   is_left_open = each(true, false)
   for (moment, expected) in [
-    (march(1, "12:59"), ("Timely", "0", on_file)),
-    (march(1, "13:00"), ("Evening", "0", on_file)),
-    (march(1, "18:00"), ("Intraday 1", "3,750", on_file)),
-    (march(2, "10:00"), ("Intraday 2", "6,750", on_file)),
-    (march(2, "14:30"), ("Intraday 3", "9,750", on_file)),
-    (march(2, "19:00") - 1ms, ("Intraday 3", "9,750", on_file)),
-    (march(2, "19:00"), ("Intraday 3", "9,750", closed)),
+    (march_at(1, "12:59"), ("Timely", "0", on_file)),
+    (march_at(1, "13:00"), ("Evening", "0", on_file)),
+    (march_at(1, "18:00"), ("Intraday 1", "3,750", on_file)),
+    (march_at(2, "10:00"), ("Intraday 2", "6,750", on_file)),
+    (march_at(2, "14:30"), ("Intraday 3", "9,750", on_file)),
+    (march_at(2, "19:00") - 1ms, ("Intraday 3", "9,750", on_file)),
+    (march_at(2, "19:00"), ("Intraday 3", "9,750", closed)),
   ] {
     if is_left_open {
       wait_until(moment)
@@ -56,7 +50,7 @@ test "each cycle closes at its due time, in a page that's left open or opened af
 test "on Thursday, nothing can be filed for Tuesday, and its filing still downloads as it did" {
   tab = file_on_monday()
   tab.click("Download no. 1")
-  set_clock(march(4, "09:00"))
+  set_clock(march_at(4, "09:00"))
   tab.reload()
   revise(tab, each("0", "19,000"))
   expect tab.is_disabled("File this revision") and verdict(tab) == closed
@@ -66,36 +60,36 @@ test "on Thursday, nothing can be filed for Tuesday, and its filing still downlo
 }
 
 test "a closed day's draft isn't said to pass, or to be worth filing" {
-  set_clock(march(1, "09:00"))
+  set_clock(march_at(1, "09:00"))
   tab = open_tab("/")
   is_mended = each(false, true)
   if is_mended { mend_example(tab) }
   encouragement = css(if is_mended { ".clear" } else { ".welcome" })
   expect tab.is_visible(encouragement)
-  wait_until(march(2, "19:00"))
+  wait_until(march_at(2, "19:00"))
   expect tab.count(encouragement) == 0 and not tab.is_visible("Review it for filing")
   expect tab.is_visible("This gas day is closed. To file this draft, start another day from it.")
 }
 
 test "a revision that waits past its cycle has to cover what has flowed by the next" {
   tab = file_on_monday()
-  wait_until(march(2, "09:59"))
+  wait_until(march_at(2, "09:59"))
   revise(tab, "3,750")
   expect verdict(tab) == "Ready for the Intraday 1 cycle"
-  wait_until(march(2, "10:00"))
+  wait_until(march_at(2, "10:00"))
   expect tab.is_disabled("File this revision") and problems(tab) == ["Too late for {lakeport}"]
   expect tab.is_visible("It asks for 3,750, but 6,750 has already flowed.")
   revise(tab, "6,750")
   tab.click("File this revision")
-  expect filings(tab) == ["No. 2, Intraday 2 50,250", "No. 1, Timely 61,500"]
+  expect filings(tab) == ["No. 2, Intraday 2 50,250 Stands", "No. 1, Timely 61,500 Replaced"]
 }
 
 test "nothing is filed if the cycle that's shown closed while the device slept" {
   tab = file_on_monday()
-  set_clock(march(2, "09:59"))
+  set_clock(march_at(2, "09:59"))
   tab.reload()
   revise(tab, "19,000")
-  set_clock(march(2, "10:05"))
+  set_clock(march_at(2, "10:05"))
   expect verdict(tab) == "Ready for the Intraday 1 cycle"
   tab.click("File this revision")
   expect filings(tab).size == 1 and verdict(tab) == "Ready for the Intraday 2 cycle"
@@ -103,15 +97,15 @@ test "nothing is filed if the cycle that's shown closed while the device slept" 
     "Tuesday's Intraday 1 has closed, so nothing was filed. The gas day of Mar 2 is now in Intraday 2. ×",
   ]
   tab.click("File this revision")
-  expect filings(tab) == ["No. 2, Intraday 2 62,500", "No. 1, Timely 61,500"]
+  expect filings(tab) == ["No. 2, Intraday 2 62,500 Stands", "No. 1, Timely 61,500 Replaced"]
 }
 
 test "nor if the whole day did" {
   tab = file_on_monday()
-  set_clock(march(2, "18:59"))
+  set_clock(march_at(2, "18:59"))
   tab.reload()
   revise(tab, "19,000")
-  set_clock(march(2, "19:00"))
+  set_clock(march_at(2, "19:00"))
   tab.click("File this revision")
   expect filings(tab).size == 1 and verdict(tab) == closed
   expect notices(tab)
@@ -121,12 +115,12 @@ test "nor if the whole day did" {
 test "a day that's moved ahead by hand waits there for the clock" {
   tab = file_on_monday()
   move_on(tab, "Intraday 2")
-  for moment in [march(1, "18:00"), march(2, "14:29")] {
+  for moment in [march_at(1, "18:00"), march_at(2, "14:29")] {
     wait_until(moment)
     expect current_cycle(tab) == "Intraday 2" and notices(tab) == []
   }
 
-  wait_until(march(2, "14:30"))
+  wait_until(march_at(2, "14:30"))
   expect current_cycle(tab) == "Intraday 3"
 }
 
@@ -136,22 +130,22 @@ test "the page says when the current cycle closes, and tells of each one that ha
   expect closing(tab) == "Timely closes at 1 pm Central on Monday, March 1, 2027."
   for (moment, notice, line) in [
     (
-      march(1, "13:00"),
+      march_at(1, "13:00"),
       "Tuesday's Timely has closed. The gas day of Mar 2 is now in Evening.",
       "Tuesday's Timely has closed. Evening closes at 6 pm Central on Monday, March 1, 2027.",
     ),
     (
-      march(1, "18:00"),
+      march_at(1, "18:00"),
       "Tuesday's Evening has closed. The gas day of Mar 2 is now in Intraday 1.",
       "Tuesday's Evening has closed. Intraday 1 closes at 10 am Central on Tuesday, March 2, 2027.",
     ),
     (
-      march(2, "14:30"),
+      march_at(2, "14:30"),
       "Tuesday's Intraday 1 has closed. The gas day of Mar 2 is now in Intraday 3.",
       "Tuesday's Intraday 2 has closed. Intraday 3 closes at 7 pm Central on Tuesday, March 2, 2027.",
     ),
     (
-      march(2, "19:00"),
+      march_at(2, "19:00"),
       "Tuesday's Intraday 3 has closed. The gas day of Mar 2 is closed.",
       "Tuesday's gas day is closed. Intraday 3 closed at 7 pm Central on Tuesday, March 2, 2027, so nothing more can be filed. Choose Next day to go on.",
     ),
@@ -167,11 +161,11 @@ test "a day that isn't shown is told of too, even if it's a press that finds the
   tab = file_on_monday()
   start_next_day(tab)
   tab.click("Review and file")
-  set_clock(march(1, "13:00"))
+  set_clock(march_at(1, "13:00"))
   if each(true, false) { wait(5s) } else { tab.click("File this request") }
   expect notices(tab) == ["Tuesday's Timely has closed. The gas day of Mar 2 is now in Evening. ×"]
   wait(15s)
-  wait_until(march(2, "19:00"))
+  wait_until(march_at(2, "19:00"))
   expect notices(tab).sorted() == [
     "Tuesday's Evening has closed. The gas day of Mar 2 is closed. ×",
     "Wednesday's Timely has closed. The gas day of Mar 3 is now in Intraday 1. ×",
@@ -187,7 +181,7 @@ test "a cycle that was skipped by hand isn't said to have closed" {
 test "a tab that was hidden tells of a closed cycle as soon as it's shown" {
   tab = file_on_monday()
   tab.hide()
-  wait_until(march(1, "13:00"))
+  wait_until(march_at(1, "13:00"))
   wait(1m)
   tab.show()
   expect notices(tab) == ["Tuesday's Timely has closed. The gas day of Mar 2 is now in Evening. ×"]
@@ -208,27 +202,27 @@ test "a press that began before the cycle closed files nothing in the next" {
     tab.pointer_down()
   }
 
-  wait_until(march(1, "13:00"))
+  wait_until(march_at(1, "13:00"))
   if is_by_key { tab.key_up("space") } else { tab.pointer_up() }
   expect filings(tab).size == 1
   expect notices(tab).first() == too_late
   tab.press_in("File this revision", "enter")
-  expect filings(tab)[0] == "No. 2, Evening 62,500"
+  expect filings(tab)[0] == "No. 2, Evening 62,500 Stands"
 }
 
 test "nor does Space that's held down, and repeats as the cycle closes" {
   tab = file_on_monday()
   revise(tab, "19,000")
-  wait_until(march(1, "12:59"))
+  wait_until(march_at(1, "12:59"))
   tab.focus("File this revision")
   tab.key_down("space")
   tab.key_repeat("space")
-  wait_until(march(1, "13:00"))
+  wait_until(march_at(1, "13:00"))
   tab.key_repeat("space")
   tab.key_up("space")
   expect filings(tab).size == 1 and notices(tab).first() == too_late
   tab.press("space")
-  expect filings(tab)[0] == "No. 2, Evening 62,500"
+  expect filings(tab)[0] == "No. 2, Evening 62,500 Stands"
 }
 
 type Input = space | enter | shift | mouse | finger
@@ -276,7 +270,7 @@ test "a press belongs to the cycle that it began in, whatever else goes down bef
   tab.focus("File this revision")
   hold(tab, press)
   is_too_late = each(true, false)
-  wait_until(march(1, if is_too_late { "13:00" } else { "12:59" }))
+  wait_until(march_at(1, if is_too_late { "13:00" } else { "12:59" }))
   repeat(tab, press)
   if other is some(input) {
     hold(tab, input)
@@ -287,7 +281,7 @@ test "a press belongs to the cycle that it began in, whatever else goes down bef
   if is_too_late {
     expect filings(tab).size == 1 and notices(tab).first() == too_late
   } else {
-    expect filings(tab) == ["No. 2, Timely 62,500", "No. 1, Timely 61,500"]
+    expect filings(tab) == ["No. 2, Timely 62,500 Stands", "No. 1, Timely 61,500 Replaced"]
   }
 }
 
@@ -295,7 +289,7 @@ test "Enter that's held down doesn't try again in the cycle that its refusal bri
   tab = file_on_monday()
   revise(tab, "19,000")
   tab.focus("File this revision")
-  set_clock(march(1, "13:00"))
+  set_clock(march_at(1, "13:00"))
   hold(tab, :enter)
   for _ in 0..2 { repeat(tab, :enter) }
   release(tab, :enter)
@@ -308,7 +302,7 @@ test "the clock keeps the draft, its Undo and an entry that's half typed, in eve
   tab.click("Request")
   before = saved_text(tab)
   tab.type("Quantity for {lakeport}", "1700")
-  wait_until(each(march(1, "18:00"), march(2, "19:00")))
+  wait_until(each(march_at(1, "18:00"), march_at(2, "19:00")))
   expect saved_text(tab) == before
     and current_cycle(other) == current_cycle(tab)
     and current_cycle(tab) != "Timely"
@@ -329,7 +323,7 @@ test "the clock saves nothing, over a first visit, an earlier release's desk or 
   tab.reload()
   before = saved_days(tab)
   alerts = tab.texts(css(".alert"))
-  wait_until(march(2, "10:00"))
+  wait_until(march_at(2, "10:00"))
   expect current_cycle(tab) == "Intraday 2" and tab.texts(css(".alert")) == alerts
   expect standing(tab).1 == if earlier is none { "0" } else { "6,750" }
   expect (tab.stored(:local, "desk"), tab.stored(:unsent, key)) == (earlier, saved)
@@ -338,17 +332,17 @@ test "the clock saves nothing, over a first visit, an earlier release's desk or 
 
 test "setting the clock back moves no open page back, nor any before a filing or a chosen cycle" {
   tab = file_on_monday()
-  wait_until(march(1, "18:00"))
+  wait_until(march_at(1, "18:00"))
   if each(true, false) {
-    wait_until(march(2, "10:00"))
+    wait_until(march_at(2, "10:00"))
     revise(tab, "19,000")
     tab.click("File this revision")
   } else {
     move_on(tab, "Intraday 2")
   }
 
-  wait_until(march(2, "19:00"))
-  wait_until(march(1, "09:00"))
+  wait_until(march_at(2, "19:00"))
+  wait_until(march_at(1, "09:00"))
   expect standing(tab).2 == closed
   tab.reload()
   expect current_cycle(tab) == "Intraday 2" and standing(tab).1 == "6,750"
@@ -357,7 +351,8 @@ test "setting the clock back moves no open page back, nor any before a filing or
 test "a question about moving on holds good as the clock goes by, and never moves the day back" {
   tab = file_on_monday()
   tab.click("Intraday 2")
-  (moment, expected) = each((march(1, "13:00"), "Intraday 2"), (march(2, "14:30"), "Intraday 3"))
+  (moment, expected) =
+    each((march_at(1, "13:00"), "Intraday 2"), (march_at(2, "14:30"), "Intraday 3"))
   wait_until(moment)
   tab.click("Move on")
   expect current_cycle(tab) == expected and notices(tab).size == 1

@@ -1,19 +1,14 @@
 // What's saved, as a shipper meets it: the ids of deliveries, other tabs, and storage that fails.
 import test_tabs { BrowserTab, TabStorageArea, css, open_tab, role }
 import ./steps {
-  add_from_sage_basin, deliveries, enter, file_revision, lakeport, mend_example, move_on,
-  open_filed, saved_days, saved_text, tuesday_key,
+  add_from_sage_basin, deliveries, enter, file_revision, filings, flowed, in_review, lakeport,
+  mend_example, move_on, open_filed, saved_days, saved_text, tuesday_key,
 }
 
 with test_tabs
 
 const from_salt_dome = "Lakeport City from Salt Dome"
 const elk_river = "Elk River Power from Sage Basin"
-
-fn filings(tab: BrowserTab) -> List<Text> {
-  tab.click("Review and file")
-  tab.texts(css(".filing"))
-}
 
 // Changes what's saved, as another tab would while this one was frozen.
 fn change_unheard(tab: BrowserTab, from: Str, to: Str) {
@@ -28,7 +23,7 @@ test "a new delivery isn't taken for a filed one that has left the draft" {
   if each(false, true) { tab.reload() }
   add_from_sage_basin(tab, "Elk River Power", "2,400")
   move_on(tab, "Intraday 1")
-  expect tab.texts(css(".deliveries .flowed")).last() == "0"
+  expect flowed(tab).last() == "0"
   tab.click("Bring it back at 1,563")
   expect deliveries(tab)[6..] == [elk_river, from_salt_dome]
 }
@@ -53,7 +48,7 @@ test "a desk whose next id is too low still loads, and a new delivery overwrites
   add_from_sage_basin(tab, "Elk River Power", "5")
   expect deliveries(tab).size == 8 and deliveries(tab).last() == elk_river
   expect tab.value("Quantity for {lakeport}") == "18,000"
-  expect filings(tab).size == 1
+  expect filings(in_review(tab)).size == 1
 }
 
 test "two tabs that add a delivery at the same time keep both" {
@@ -81,7 +76,8 @@ test "a Start question that's left open doesn't wipe what another tab has filed 
   before = saved_days(second)
   first.click("Start")
   expect saved_days(first) == before
-  expect filings(second) == ["No. 1, Timely 61,500 Dth for the day, in effect from 9 am"]
+  expect in_review(second).texts(css(".filing"))
+    == ["No. 1, Timely 61,500 Dth for the day, in effect from 9 am"]
 }
 
 test "a tab that has missed a change files nothing that it didn't show" {
@@ -91,11 +87,11 @@ test "a tab that has missed a change files nothing that it didn't show" {
   (from, to) = each((`"serial":0`, `"serial":1`), (`"priority":4`, `"priority":3`))
   change_unheard(tab, from, to)
   tab.click("File this request")
-  expect filings(tab) == []
+  expect filings(in_review(tab)) == []
 
   // The page has now caught up.
   tab.click("File this request")
-  expect filings(tab).size == 1 and saved_text(tab).contains(to)
+  expect filings(in_review(tab)).size == 1 and saved_text(tab).contains(to)
 }
 
 test "a request that's shown as ready for one cycle isn't filed in another" {
@@ -105,7 +101,7 @@ test "a request that's shown as ready for one cycle isn't filed in another" {
   expect tab.is_visible("Ready for the Timely cycle")
   change_unheard(tab, "timely", "intraday_3")
   tab.click("File this request")
-  expect filings(tab) == [] and tab.is_visible("Ready for the Intraday 3 cycle")
+  expect filings(in_review(tab)) == [] and tab.is_visible("Ready for the Intraday 3 cycle")
 }
 
 test "a Start question that's left open doesn't wipe a filing that has been made since" {
@@ -115,7 +111,7 @@ test "a Start question that's left open doesn't wipe a filing that has been made
   second.click("Review it for filing")
   second.click("File this request")
   first.click("Start")
-  expect filings(second).size == 1
+  expect filings(in_review(second)).size == 1
 }
 
 test "a tab that has missed a change can't undo or redo over it" {
@@ -165,7 +161,8 @@ test "while storage is full, the page says so and goes on working, and it saves 
   move_on(tab, "Evening")
   expect tab.texts(role(:alert)) == []
   tab.reload()
-  expect filings(tab) == ["No. 1, Timely 61,800 Dth for the day, in effect from 9 am"]
+  expect in_review(tab).texts(css(".filing"))
+    == ["No. 1, Timely 61,800 Dth for the day, in effect from 9 am"]
 }
 
 test "a revision that couldn't be saved is warned of, and leaves the last saved desk whole" {
@@ -179,7 +176,7 @@ test "a revision that couldn't be saved is warned of, and leaves the last saved 
   tab.click("File this revision")
   expect tab.texts(role(:alert)) == [not_saved] and saved_text(tab) == before
   tab.reload()
-  expect filings(tab).size == 1 and tab.is_visible("Ready for the Intraday 1 cycle")
+  expect filings(in_review(tab)).size == 1 and tab.is_visible("Ready for the Intraday 1 cycle")
 }
 
 test "a filing that couldn't be saved isn't shown as safely on file, or lost without a question" {
@@ -199,7 +196,7 @@ test "a filing outlasts the loss of what a killed browser hadn't written out" {
   tab = open_filed()
   tab.store(:local, tuesday_key, none, is_heard: false)
   tab.reload()
-  expect filings(tab).size == 1
+  expect filings(in_review(tab)).size == 1
 }
 
 test "a saved desk that can't be read is reported, and set aside before anything replaces it" {
@@ -218,7 +215,7 @@ test "a saved desk that can't be read is reported, and set aside before anything
   tab.store(:unsent, tuesday_key, damaged)
   tab.reload()
   expect tab.has_text(role(:alert), "Your saved work couldn't be read, so this is the example.")
-  expect filings(tab) == [] and saved_text(tab) == damaged
+  expect filings(in_review(tab)) == [] and saved_text(tab) == damaged
 
   mend_example(tab)
   expect tab.stored(:unsent, "{tuesday_key}.unread") == damaged and tab.texts(role(:alert)) == []
@@ -239,10 +236,11 @@ test "starting over ends the warning about a desk that can't be read, and doesn'
 test "a tab that's open when the saved desk is damaged keeps its own, and saves that again" {
   tab = open_filed()
   tab.store(:unsent, tuesday_key, "damaged")
-  expect filings(tab).size == 1 and tab.texts(role(:alert)) == []
+  expect filings(in_review(tab)).size == 1 and tab.texts(role(:alert)) == []
   move_on(tab, "Evening")
   tab.reload()
-  expect filings(tab).size == 1 and tab.stored(:unsent, "{tuesday_key}.unread") == "damaged"
+  expect filings(in_review(tab)).size == 1
+    and tab.stored(:unsent, "{tuesday_key}.unread") == "damaged"
 }
 
 // The first releases kept the desk in :local, and the later ones in :unsent.
@@ -257,16 +255,17 @@ test "a desk that an earlier release saved is carried on from, and left as it wa
   earlier = saved_text(open_filed()).replace(`,"serial":0`, "")
   area = each<TabStorageArea>(:local, :unsent)
   tab = open_after_earlier_release(area, earlier)
-  expect filings(tab).size == 1 and tab.count(css(".welcome, .alert")) == 0
+  expect filings(in_review(tab)).size == 1 and tab.count(css(".welcome, .alert")) == 0
   move_on(tab, "Intraday 1")
   tab.reload()
-  expect tab.texts(css(".deliveries .flowed"))[0] == "3,750" and filings(tab).size == 1
+  expect flowed(tab)[0] == "3,750" and filings(in_review(tab)).size == 1
   expect tab.stored(area, "desk") == earlier
 
   // Once there's a newer desk, the earlier one never stands in for it.
   tab.store(:unsent, tuesday_key, "damaged")
   tab.reload()
-  expect filings(tab) == [] and tab.has_text(role(:alert), "Your saved work couldn't be read")
+  expect filings(in_review(tab)) == []
+    and tab.has_text(role(:alert), "Your saved work couldn't be read")
 }
 
 test "an earlier release's desk that can't be read is reported, and left as it was" {

@@ -13,7 +13,7 @@ with DeviceClock = TestClock {}
 
 // A time on a day of March 2027, by Central standard time, which lasts until the 14th. The 1st is a
 // Monday.
-pub fn march(day: Int, hour_and_minute: Str) -> Moment {
+pub fn march_at(day: Int, hour_and_minute: Str) -> Moment {
   time.parse("2027-03-{day.zero_pad(2)}T{hour_and_minute}:00-06:00") else panic("that's no time")
 }
 
@@ -28,6 +28,6 @@ pub fn wait_until(moment: Moment) {
 
 // Mends the example and files it at 9 am on Monday, March 1, for Tuesday.
 pub fn file_on_monday() -> BrowserTab {
-  set_clock(march(1, "09:00"))
+  set_clock(march_at(1, "09:00"))
   open_filed()
 }

@@ -1,10 +1,10 @@
 // The desk at its limits: 40 days of 100 deliveries, each filed five times.
 import json
 import test_tabs { css, open_tab }
-import ./device { DeviceClock, TestClock, set_clock }
+import ./device { DeviceClock, TestClock, march_at, set_clock }
 import ./rules/helpers { march, monday_morning, revised, sound_request }
 import ./rules/saved { DayId }
-import ./steps { choose, enter, fairview, fill, filings, saved_days, take_back }
+import ./steps { choose, enter, fairview, filings, fill, saved_days, take_back }
 
 with test_tabs, DeviceClock = TestClock {}
 
@@ -23,7 +23,7 @@ fn full_day() -> Text {
 
 test "on a full desk, an entry or taking back writes just its own day, and the download has every day" {
   set_time_limit(240s)
-  set_clock(device.march(31, "09:00"))
+  set_clock(march_at(31, "09:00"))
   (tab, text) = (open_tab("/"), full_day())
   for date in march(2).through(march(41)) {
     tab.store(:unsent, "day/{date}", text.replace("2027-03-02", "{date}"), is_heard: false)

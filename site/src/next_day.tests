@@ -1,13 +1,13 @@
 // Which day is opened by Next day, by starting over and by a first visit. Times are US Central.
-import test_tabs { BrowserTab, css, open_tab }
-import ./device { DeviceClock, TestClock, file_on_monday, march, set_clock, wait_until }
-import ./steps { day, lakeport, revise, saved_days }
+import test_tabs { css, open_tab }
+import ./device { DeviceClock, TestClock, file_on_monday, march_at, set_clock, wait_until }
+import ./steps { day, lakeport, notices, revise, saved_days }
 
 with test_tabs, DeviceClock = TestClock {}
 
 test "on Thursday morning, Next day starts Thursday, and its draft can be filed" {
   tab = file_on_monday()
-  set_clock(march(4, "09:00"))
+  set_clock(march_at(4, "09:00"))
   tab.reload()
   revise(tab, "19,000")
   tab.click("Next day")
@@ -26,9 +26,9 @@ test "on Thursday morning, Next day starts Thursday, and its draft can be filed"
 test "Next day offers the earliest day that's open, in the clock's cycle, even after a sleep" {
   tab = file_on_monday()
   (moment, date, cycle) = each(
-    (march(2, "13:00"), "Wednesday, March 3, 2027", "Evening"),
-    (march(4, "18:59"), "Thursday, March 4, 2027", "Intraday 3"),
-    (march(4, "19:00"), "Friday, March 5, 2027", "Intraday 1"),
+    (march_at(2, "13:00"), "Wednesday, March 3, 2027", "Evening"),
+    (march_at(4, "18:59"), "Thursday, March 4, 2027", "Intraday 3"),
+    (march_at(4, "19:00"), "Friday, March 5, 2027", "Intraday 1"),
   )
   set_clock(moment)
   tab.click("Next day")
@@ -37,7 +37,7 @@ test "Next day offers the earliest day that's open, in the clock's cycle, even a
   expect day(tab) == "{date}: {cycle}"
 
   // That cycle was agreed to, so it outlasts a clock that's set back.
-  set_clock(march(1, "09:00"))
+  set_clock(march_at(1, "09:00"))
   tab.reload()
   expect day(tab) == "{date}: {cycle}"
 }
@@ -47,13 +47,13 @@ const nothing_done = "That's no longer the day to start, so nothing was done. Tr
 test "a Start question that's left open starts its day in the clock's cycle, unless that has closed" {
   tab = file_on_monday()
   filed = saved_days(tab)
-  wait_until(march(4, "09:00"))
+  wait_until(march_at(4, "09:00"))
   tab.click("Next day")
   has_closed = each(false, true)
-  set_clock(march(4, if has_closed { "19:00" } else { "10:00" }))
+  set_clock(march_at(4, if has_closed { "19:00" } else { "10:00" }))
   tab.click("Start")
   if has_closed {
-    expect saved_days(tab) == filed and tab.texts(css(".toast")).first() == nothing_done
+    expect saved_days(tab) == filed and notices(tab).first() == nothing_done
   } else {
     expect day(tab) == "Thursday, March 4, 2027: Intraday 2"
   }
@@ -61,7 +61,7 @@ test "a Start question that's left open starts its day in the clock's cycle, unl
 
 test "starting over on Monday evening doesn't reopen Tuesday, which has gas locked in" {
   tab = file_on_monday()
-  wait_until(march(1, "19:00"))
+  wait_until(march_at(1, "19:00"))
   for label in ["How it works", "Start with the example", "Start over"] { tab.click(label) }
   expect day(tab) == "Wednesday, March 3, 2027: Timely"
 }
@@ -69,9 +69,9 @@ test "starting over on Monday evening doesn't reopen Tuesday, which has gas lock
 test "starting over and a first visit open tomorrow, or from 6 pm the day after" {
   tab = file_on_monday()
   (moment, erased, date, cycle) = each(
-    (march(1, "17:59"), "for Tuesday, March 2, 2027", "Tuesday, March 2, 2027", "Evening"),
-    (march(1, "18:00"), "Nothing", "Wednesday, March 3, 2027", "Timely"),
-    (march(2, "00:00"), "Nothing", "Wednesday, March 3, 2027", "Timely"),
+    (march_at(1, "17:59"), "for Tuesday, March 2, 2027", "Tuesday, March 2, 2027", "Evening"),
+    (march_at(1, "18:00"), "Nothing", "Wednesday, March 3, 2027", "Timely"),
+    (march_at(2, "00:00"), "Nothing", "Wednesday, March 3, 2027", "Timely"),
   )
   set_clock(moment)
   for label in ["How it works", "Start with an empty form"] { tab.click(label) }
@@ -83,17 +83,17 @@ test "starting over and a first visit open tomorrow, or from 6 pm the day after"
 test "a question about starting over that's left open past 6 pm erases nothing" {
   tab = file_on_monday()
   filed = saved_days(tab)
-  wait_until(march(1, "17:59"))
+  wait_until(march_at(1, "17:59"))
   for label in ["How it works", "Start with the example"] { tab.click(label) }
-  set_clock(march(1, "18:00"))
+  set_clock(march_at(1, "18:00"))
   tab.click("Start over")
-  expect saved_days(tab) == filed and tab.texts(css(".toast")).first() == nothing_done
+  expect saved_days(tab) == filed and notices(tab).first() == nothing_done
 }
 
 test "once a clock that ran far ahead is put right, starting over goes by the right time" {
   tab = file_on_monday()
-  wait_until(march(13, "09:00"))
-  wait_until(march(1, "09:00"))
+  wait_until(march_at(13, "09:00"))
+  wait_until(march_at(1, "09:00"))
   for label in ["How it works", "Start with the example", "Start over"] { tab.click(label) }
   expect day(tab) == "Tuesday, March 2, 2027: Timely"
 }

@@ -1,9 +1,9 @@
 // How what has flowed is rounded. Times are US Central, in 2027.
 import test_tabs { BrowserTab, css, open_tab }
-import ./device { DeviceClock, TestClock, file_on_monday, march, set_clock, wait_until }
+import ./device { DeviceClock, TestClock, file_on_monday, march_at, set_clock, wait_until }
 import ./steps {
-  enter, fairview, file_lakeport, file_revision, filings, flowed, glassworks, listed, mend_example,
-  notices, open_with_text, problems, saved_text, take_back,
+  enter, fairview, file_lakeport, file_revision, filings, flowed, glassworks, in_request, listed,
+  mend_example, notices, open_with_text, problems, saved_text, take_back,
 }
 
 with test_tabs, DeviceClock = TestClock {}
@@ -16,27 +16,27 @@ fn set_fairview(tab: BrowserTab, quantity: Str) {
 // Files Fairview Town at 10,000, of which 2,083⅓ flow by 2 pm and exactly 3,750 by 6 pm. Then it
 // waits until 9:30 am on Tuesday, in Intraday 1.
 fn file_with_more() -> BrowserTab {
-  set_clock(march(1, "09:00"))
+  set_clock(march_at(1, "09:00"))
   tab = open_tab("/")
   mend_example(tab)
   set_fairview(tab, "10,000")
   for label in ["Balance all", "Review it for filing", "File this request"] { tab.click(label) }
-  wait_until(march(2, "09:30"))
+  wait_until(march_at(2, "09:30"))
   tab
 }
 
 test "revising one delivery adds nothing to what has flowed on another" {
   tab = file_with_more()
   file_lakeport(tab, "9,000")
-  wait_until(march(2, "10:05"))
+  wait_until(march_at(2, "10:05"))
   tab.click("Take back no. 2")
   expect tab.count(css("dialog")) == 0 and notices(tab).any(it => it.starts_with("Without No. 2"))
   expect filings(tab)[0] == "No. 2, Intraday 1 56,500 Stands"
-  expect flowed(tab)[..2] == ["4,856", "3,750"]
+  expect flowed(in_request(tab))[..2] == ["4,856", "3,750"]
 
   if each(true, false) {
-    wait_until(march(2, "15:00"))
-    expect flowed(tab)[..2] == ["5,961", "5,417"]
+    wait_until(march_at(2, "15:00"))
+    expect flowed(in_request(tab))[..2] == ["5,961", "5,417"]
   } else {
     set_fairview(tab, "3,749")
     expect problems(tab).has("Too late for {fairview}")
@@ -53,10 +53,10 @@ test "a filing that changed only a priority can be taken back in a later cycle" 
   tab.click("Request")
   tab.type("Priority for {glassworks}", "5 · First to go")
   for label in ["Review it for filing", "File this revision"] { tab.click(label) }
-  wait_until(march(2, "10:05"))
-  expect flowed(tab)[1] == "3,750"
+  wait_until(march_at(2, "10:05"))
+  expect flowed(in_request(tab))[1] == "3,750"
   take_back(tab, 2)
-  expect filings(tab) == ["No. 1, Timely 65,500 Stands"] and flowed(tab)[1] == "3,750"
+  expect filings(tab) == ["No. 1, Timely 65,500 Stands"] and flowed(in_request(tab))[1] == "3,750"
 }
 
 test "a quantity that's filed and replaced within a cycle makes no difference" {
@@ -66,8 +66,8 @@ test "a quantity that's filed and replaced within a cycle makes no difference" {
     file_revision(tab)
   }
 
-  wait_until(march(2, "10:05"))
-  expect filings(tab).size == 3 and flowed(tab)[1] == "3,750"
+  wait_until(march_at(2, "10:05"))
+  expect filings(tab).size == 3 and flowed(in_request(tab))[1] == "3,750"
 }
 
 // A release saved this after the steps below, and later ones have to save just the same.
@@ -77,15 +77,16 @@ test "each change of quantity starts from the rounded figure, and the day is sav
   tab = file_on_monday()
   set_fairview(tab, "10,000")
   file_revision(tab)
-  wait_until(march(2, "09:30"))
+  wait_until(march_at(2, "09:30"))
   set_fairview(tab, "9,000")
   file_revision(tab)
-  wait_until(march(2, "11:00"))
-  expect flowed(tab)[1] == "3,540"
+  wait_until(march_at(2, "11:00"))
+  expect flowed(in_request(tab))[1] == "3,540"
   set_fairview(tab, "8,000")
   file_revision(tab)
-  wait_until(march(2, "15:00"))
-  expect filings(tab)[0] == "No. 4, Intraday 2 63,500 Stands" and flowed(tab)[1] == "4,730"
+  wait_until(march_at(2, "15:00"))
+  expect filings(tab)[0] == "No. 4, Intraday 2 63,500 Stands"
+    and flowed(in_request(tab))[1] == "4,730"
   expect saved_text(tab) == four_filings.utf8_lossy()
 }
 
@@ -94,7 +95,7 @@ test "each change of quantity starts from the rounded figure, and the day is sav
 const earlier_rounding: [u8] = embed "samples/earlier_rounding.json"
 
 test "a day that was saved when every filing rounded up opens with all its filings" {
-  set_clock(march(2, "10:05"))
+  set_clock(march_at(2, "10:05"))
   tab = open_with_text(earlier_rounding.utf8_lossy())
   tab.click("Review and file")
   expect tab.count(css(".alert")) == 0 and notices(tab) == [] and problems(tab) == []
@@ -104,5 +105,5 @@ test "a day that was saved when every filing rounded up opens with all its filin
     "No. 1, Timely 65,500 Replaced",
   ]
   expect listed(tab)[0].starts_with("Tuesday, Mar 2 On file 50,251 Dth on file")
-  expect flowed(tab)[..2] == ["4,856", "3,750"]
+  expect flowed(in_request(tab))[..2] == ["4,856", "3,750"]
 }

@@ -76,8 +76,20 @@ pub fn take_back(tab: BrowserTab, number: Int) {
   for label in ["Review and file", "Take back no. {number}", "Take it back"] { tab.click(label) }
 }
 
-// Each filing in the review, such as "No. 1, Timely 61,500 Stands".
+// These two turn to a step of the form, for a question such as `filings(in_review(tab))`.
+pub fn in_request(tab: BrowserTab) -> BrowserTab {
+  tab.click("Request")
+  tab
+}
+
+pub fn in_review(tab: BrowserTab) -> BrowserTab {
+  tab.click("Review and file")
+  tab
+}
+
+// Each filing, such as "No. 1, Timely 61,500 Stands". The review has to be open.
 pub fn filings(tab: BrowserTab) -> List<Text> {
+  expect tab.count(css(".review")) == 1
   marks = tab.texts(css(".review .list .badge"))
   var found = List<Text>()
   for i, filing in tab.texts(css(".filing")) {
@@ -87,9 +99,10 @@ pub fn filings(tab: BrowserTab) -> List<Text> {
   found
 }
 
-// What has flowed on each delivery in the draft, or nothing if no gas has.
+// What has flowed on each delivery in the draft, or nothing if no gas has. The request has to be
+// open.
 pub fn flowed(tab: BrowserTab) -> List<Text> {
-  tab.click("Request")
+  expect tab.count(css(".deliveries")) == 1
   tab.texts(css(".deliveries .flowed"))
 }
 

@@ -1,6 +1,6 @@
 // Times are US Central, in 2027.
 import test_tabs { BoundingBox, css, open_tab }
-import ../device { DeviceClock, TestClock, file_on_monday, march, set_clock, wait_until }
+import ../device { DeviceClock, TestClock, file_on_monday, march_at, set_clock, wait_until }
 import ../steps {
   choose, day, enter, lakeport, lakeport_on, listed, move_on, open_with_days, revise,
   start_next_day, tuesday_key,
@@ -13,7 +13,7 @@ test "the list gives each day's cycle and what's on file, and says if tomorrow i
   tab.resize(each(1280, 360), 800)
   tuesday = "Tuesday, Mar 2 On file 61,500 Dth on file"
   expect listed(tab) == ["{tuesday} Timely closes at 1 pm today"]
-  wait_until(march(2, "12:30"))
+  wait_until(march_at(2, "12:30"))
   expect listed(tab) == [
     "{tuesday} Intraday 2 closes at 2:30 pm today",
     "Wednesday, Mar 3 Tomorrow isn't started Timely closes at 1 pm today",
@@ -21,7 +21,7 @@ test "the list gives each day's cycle and what's on file, and says if tomorrow i
 
   start_next_day(tab)
   move_on(tab, "Intraday 1")
-  wait_until(march(2, "19:00"))
+  wait_until(march_at(2, "19:00"))
   expect listed(tab) == [
     "Tuesday, Mar 2 Closed 61,500 Dth on file",
     "Wednesday, Mar 3 Nothing filed 0 Dth on file Intraday 1 closes at 10 am on Mar 3",
@@ -29,7 +29,7 @@ test "the list gives each day's cycle and what's on file, and says if tomorrow i
 }
 
 test "tomorrow takes its place by date, ahead of a later day that's kept" {
-  set_clock(march(1, "19:00"))
+  set_clock(march_at(1, "19:00"))
   expect listed(open_tab("/")) == [
     "Tuesday, Mar 2 Tomorrow isn't started Intraday 1 closes at 10 am on Mar 2",
     "Wednesday, Mar 3 Nothing filed 0 Dth on file Timely closes at 1 pm on Mar 2",
@@ -77,18 +77,18 @@ test "each tab keeps its day when it's reloaded, and a new one shows the earlies
   first = file_on_monday()
   second = open_tab("/")
   for _ in 0..2 { start_next_day(second) }
-  set_clock(march(2, "19:00"))
+  set_clock(march_at(2, "19:00"))
   for tab in [first, second] { tab.reload() }
   expect day(first).starts_with("Tuesday") and day(second).starts_with("Thursday")
   expect day(open_tab("/")).starts_with("Wednesday")
   expect first.texts(css(".day[aria-current=true] strong")) == ["Tuesday, Mar 2"]
-  set_clock(march(9, "09:00"))
+  set_clock(march_at(9, "09:00"))
   expect day(open_tab("/")).starts_with("Thursday")
 }
 
 test "closed days are folded away, and even unfolded leave the open ones on a phone's screen" {
   set_time_limit(120s)
-  set_clock(march(13, "09:00"))
+  set_clock(march_at(13, "09:00"))
   tab = open_with_days(13)
   tab.resize(360, 800)
   recent: List<Text> = ["Friday, Mar 12", "Saturday, Mar 13", "Sunday, Mar 14"]
@@ -106,7 +106,7 @@ test "closed days are folded away, and even unfolded leave the open ones on a ph
 // The rows were 616 pixels tall, when each day was a card of three lines.
 test "on a phone, eight open days take under half of the screen, with all their words" {
   set_time_limit(120s)
-  set_clock(march(3, "12:30"))
+  set_clock(march_at(3, "12:30"))
   tab = open_with_days(9)
   tab.store(:unsent, tuesday_key, none)
 
@@ -140,15 +140,15 @@ test "a day that can't be read is marked, and warned of only while it's shown" {
   expect tab.has_text(css(".toast"), "March 3, 2027 couldn't be read, so it's left out.")
   choose(tab, "Mar 3")
   expect tab.has_text(css(".alert"), "Your saved work couldn't be read")
-  wait_until(march(3, "19:00"))
+  wait_until(march_at(3, "19:00"))
   tab.click("Review and file")
   expect tab.texts(css(".outcome")) == ["There's no telling what was filed."]
 }
 
 test "starting a day with the clock set back gives another day none of its gas back" {
   tab = file_on_monday()
-  wait_until(march(2, "10:00"))
-  wait_until(march(1, "09:00"))
+  wait_until(march_at(2, "10:00"))
+  wait_until(march_at(1, "09:00"))
   start_next_day(tab)
   expect day(tab) == "Wednesday, March 3, 2027: Timely"
   choose(tab, "Mar 2")

@@ -1,4 +1,4 @@
-import test_tabs { css, open_tab, role }
+import test_tabs { css, open_tab }
 import ../rules/example
 import ../rules/helpers { monday_morning }
 import ../rules/saved { Saved }

@@ -1,9 +1,9 @@
 // Taking a filing back. Times are US Central, in 2027.
 import test_tabs { BrowserTab, css }
-import ../device { DeviceClock, TestClock, file_on_monday, march, set_clock, wait_until }
+import ../device { DeviceClock, TestClock, file_on_monday, march_at, set_clock, wait_until }
 import ../steps {
-  choose, day, file_lakeport, file_revision, filings, flowed, lakeport, lakeport_on, listed,
-  move_on, notices, problems, revise, saved_days, start_next_day, take_back,
+  choose, day, file_lakeport, file_revision, filings, flowed, in_request, lakeport, lakeport_on,
+  listed, move_on, notices, problems, revise, saved_days, start_next_day, take_back,
 }
 
 with test_tabs, DeviceClock = TestClock {}
@@ -77,13 +77,13 @@ test "filings go back in turn, and the draft, its Undo and the other days stay" 
 
 test "an intraday filing is taken back in its cycle, and a closed day has no button" {
   tab = file_on_monday()
-  wait_until(march(2, "11:00"))
+  wait_until(march_at(2, "11:00"))
   file_lakeport(tab, "9,000")
   expect filings(tab)[0] == "No. 2, Intraday 2 52,500 Stands"
-  wait_until(march(2, "11:05"))
+  wait_until(march_at(2, "11:05"))
   take_back(tab, 2)
   expect day(tab).ends_with("Intraday 2") and listed(tab)[0].contains(" 61,500 Dth on file")
-  wait_until(march(2, "19:00"))
+  wait_until(march_at(2, "19:00"))
   expect tab.texts(css(".outcome")) == ["No. 1 stood, at 61,500 Dth. It was filed in Timely."]
   expect buttons(tab) == 0
 }
@@ -92,17 +92,17 @@ const closed = "The gas day of Tuesday, March 2, 2027 has closed, so nothing was
 
 test "nothing is taken back if the day closes while the question is open" {
   tab = file_on_monday()
-  wait_until(march(2, "18:50"))
+  wait_until(march_at(2, "18:50"))
   file_lakeport(tab, "12,000")
-  wait_until(march(2, "18:59"))
+  wait_until(march_at(2, "18:59"))
   before = saved_days(tab)
   tab.click("Take back no. 2")
   match each(0..3) {
-    0 => set_clock(march(2, "19:00"))
-    1 => wait_until(march(2, "19:00"))
+    0 => set_clock(march_at(2, "19:00"))
+    1 => wait_until(march_at(2, "19:00"))
 
     // Setting the clock back doesn't reopen it.
-    else => for time in ["19:00", "18:59"] { wait_until(march(2, time)) }
+    else => for time in ["19:00", "18:59"] { wait_until(march_at(2, time)) }
   }
 
   tab.click("Take it back")
@@ -115,7 +115,7 @@ const less_would_flow =
 
 test "a filing whose gas has flowed stays, so no revision can go below that" {
   tab = file_on_monday()
-  if each(true, false) { move_on(tab, "Intraday 1") } else { set_clock(march(1, "18:00")) }
+  if each(true, false) { move_on(tab, "Intraday 1") } else { set_clock(march_at(1, "18:00")) }
   before = saved_days(tab)
   for label in ["Review and file", "Take back no. 1"] { tab.click(label) }
   expect question(tab) == "" and notices(tab).has(less_would_flow) and saved_days(tab) == before
@@ -127,7 +127,7 @@ test "a cycle that closes during the question matters only if it locks in gas" {
   tab = file_on_monday()
   tab.click("Take back no. 1")
   (time, is_too_late) = each(("17:59", false), ("18:00", true))
-  set_clock(march(1, time))
+  set_clock(march_at(1, time))
   tab.click("Take it back")
   expect notices(tab).has(less_would_flow) == is_too_late
   expect filings(tab).size == if is_too_late { 1 } else { 0 }
@@ -137,32 +137,32 @@ const more_would_flow = "Without No. 2, more gas would count as flowed, so nothi
 
 fn lower_lakeport_at_eleven() -> BrowserTab {
   tab = file_on_monday()
-  wait_until(march(2, "11:00"))
+  wait_until(march_at(2, "11:00"))
   file_lakeport(tab, "9,000")
   tab
 }
 
 test "a filing that has held gas back stays, so that gas never counts as flowed" {
   tab = lower_lakeport_at_eleven()
-  wait_until(march(2, "15:00"))
+  wait_until(march_at(2, "15:00"))
   before = saved_days(tab)
   tab.click("Take back no. 2")
   expect question(tab) == "" and notices(tab).has(more_would_flow) and saved_days(tab) == before
   expect listed(tab)[0].starts_with("Tuesday, Mar 2 On file 52,500 Dth on file")
-  expect flowed(tab)[0] == "7,350"
+  expect flowed(in_request(tab))[0] == "7,350"
 }
 
 test "it stays too if its cycle closes during the question" {
   tab = lower_lakeport_at_eleven()
-  wait_until(march(2, "14:00"))
-  expect flowed(tab)[0] == "6,750"
+  wait_until(march_at(2, "14:00"))
+  expect flowed(in_request(tab))[0] == "6,750"
   for label in ["Review and file", "Take back no. 2"] { tab.click(label) }
   (time, is_too_late) = each(("14:29", false), ("14:30", true))
-  if each(true, false) { set_clock(march(2, time)) } else { wait_until(march(2, time)) }
+  if each(true, false) { set_clock(march_at(2, time)) } else { wait_until(march_at(2, time)) }
   tab.click("Take it back")
   expect notices(tab).has(more_would_flow) == is_too_late
   expect listed(tab)[0].contains(if is_too_late { "On file 52,500" } else { "not filed 61,500" })
-  expect flowed(tab)[0] == if is_too_late { "7,350" } else { "6,750" }
+  expect flowed(in_request(tab))[0] == if is_too_late { "7,350" } else { "6,750" }
 }
 
 test "a filing that withdrew a delivery stays once that delivery's gas would have flowed" {
@@ -170,11 +170,11 @@ test "a filing that withdrew a delivery stays once that delivery's gas would hav
   for label in ["Request", "Remove {lakeport}"] { tab.click(label) }
   file_revision(tab)
   if each(true, false) {
-    wait_until(march(1, "17:59"))
+    wait_until(march_at(1, "17:59"))
     take_back(tab, 2)
     expect filings(tab) == ["No. 1, Timely 61,500 Stands"]
   } else {
-    wait_until(march(1, "18:00"))
+    wait_until(march_at(1, "18:00"))
     tab.click("Take back no. 2")
     expect question(tab) == "" and notices(tab).has(more_would_flow) and problems(tab) == []
     expect filings(tab)[0] == "No. 2, Timely 43,500 Stands"
@@ -184,7 +184,7 @@ test "a filing that withdrew a delivery stays once that delivery's gas would hav
 test "a slip that moved less gas stays, and a revision goes on from what did flow" {
   tab = file_on_monday()
   file_lakeport(tab, "1,800")
-  wait_until(march(2, "08:00"))
+  wait_until(march_at(2, "08:00"))
   tab.click("Take back no. 2")
   expect question(tab) == "" and notices(tab).has(more_would_flow)
   revise(tab, "374")

@@ -1,8 +1,8 @@
 // Times are US Central, in 2027.
 import test_tabs { BrowserTab, css, open_tab, wait }
-import ../device { DeviceClock, TestClock, file_on_monday, march, set_clock, wait_until }
+import ../device { DeviceClock, TestClock, file_on_monday, march_at, set_clock, wait_until }
 import ../steps {
-  choose, day, enter, lakeport, listed, notices, open_with_days, problems, saved_days, start_day,
+  choose, day, enter, listed, notices, open_with_days, problems, saved_days, start_day,
   start_next_day, start_over,
 }
 
@@ -18,7 +18,7 @@ fn warnings(tab: BrowserTab) -> List<Text> { tab.texts(css("dialog .alert")) }
 
 test "a day starts from the shown day's draft, or from a filing that came before a cut" {
   tab = file_on_monday()
-  wait_until(march(2, "11:00"))
+  wait_until(march_at(2, "11:00"))
   tab.click("Trial cutback")
   enter(tab, "could carry only", "26,000")
   for label in ["Apply this cut to my request", "Review and file", "File this revision"] {
@@ -42,7 +42,7 @@ test "a day starts from the shown day's draft, or from a filing that came before
 }
 
 test "today can be started, under a warning that nothing will count as flowed" {
-  set_clock(march(1, "11:00"))
+  set_clock(march_at(1, "11:00"))
   tab = open_tab("/")
   expect day(tab) == "Tuesday, March 2, 2027: Timely"
   tab.click("Start a day")
@@ -58,20 +58,20 @@ test "today can be started, under a warning that nothing will count as flowed" {
 }
 
 test "from 7 pm, today isn't offered" {
-  set_clock(march(1, "11:00"))
+  set_clock(march_at(1, "11:00"))
   tab = open_tab("/")
-  set_clock(march(1, "19:00"))
+  set_clock(march_at(1, "19:00"))
   tab.click("Start a day")
   expect choices(tab) == "3 4 5 6 7 8"
 }
 
 test "the list's tomorrow offers to start it, and the open question warns once Evening closes" {
   tab = file_on_monday()
-  wait_until(march(2, "17:59"))
+  wait_until(march_at(2, "17:59"))
   choose(tab, "Mar 3")
   expect tab.is_visible("Start the request for Wednesday, March 3, 2027, in Evening?")
   expect warnings(tab) == []
-  wait_until(march(2, "18:00"))
+  wait_until(march_at(2, "18:00"))
   expect tab.is_visible("Start the request for Wednesday, March 3, 2027, in Intraday 1?")
   expect warnings(tab).size == 1
 }
@@ -103,13 +103,13 @@ test "a warning goes after ten seconds, but the notice that the day was erased s
 }
 
 test "Start a day says so if there's none left to start" {
-  set_clock(march(2, "09:00"))
+  set_clock(march_at(2, "09:00"))
   tab = open_with_days(8)
   tab.click("Start a day")
   expect notices(tab) == ["Every open day up to 7 days after today is already started. ×"]
 }
 
-const april_10 = march(31, "08:00") + 240h
+const april_10 = march_at(31, "08:00") + 240h
 
 fn kept(tab: BrowserTab) -> Text {
   keys = saved_days(tab).keys().sorted()

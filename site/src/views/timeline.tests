@@ -1,26 +1,23 @@
-import test_tabs { BrowserTab, css, open_tab, role, wait }
-import ../device { DeviceClock, TestClock, file_on_monday, march, wait_until }
+import test_tabs { css, open_tab, role, wait }
+import ../device { DeviceClock, TestClock, file_on_monday, march_at, wait_until }
 import ../rules/cycle { Cycle }
 import ../steps {
-  deliveries, enter, fairview, file_revision, glassworks, lakeport, mend_example, move_on,
+  current_cycle, deliveries, enter, fairview, file_revision, flowed, glassworks, lakeport, move_on,
   open_filed, problems,
 }
 
 with test_tabs
-
-fn flowed(tab: BrowserTab) -> Text { tab.texts(css(".deliveries .flowed")).join(" ") }
-fn current(tab: BrowserTab) -> List<Text> { tab.texts(css(".stop[aria-current=true] strong")) }
 
 test "the day moves on only if that's confirmed, and never goes back" {
   tab = open_filed()
   tab.click("Intraday 2")
   expect tab.has_text(css("dialog"), "By 6 pm, 9 of the day's 24 hours will have flowed")
   tab.click("Cancel")
-  expect current(tab) == ["Timely"]
+  expect current_cycle(tab) == "Timely"
   move_on(tab, "Intraday 2")
   tab.reload()
-  expect current(tab) == ["Intraday 2"] and tab.is_disabled("Intraday 1")
-  expect flowed(tab) == "6,750 2,250 2,700 4,500 1,800 2,250 2,813"
+  expect current_cycle(tab) == "Intraday 2" and tab.is_disabled("Intraday 1")
+  expect flowed(tab).join(" ") == "6,750 2,250 2,700 4,500 1,800 2,250 2,813"
   expect tab.is_disabled("Remove {lakeport}") and tab.is_disabled("Contract for {lakeport}")
 }
 
@@ -86,7 +83,7 @@ test "a revision below what has flowed is caught, and can be raised to it" {
   expect tab.attribute("Quantity for {lakeport}", "aria-invalid") != "true"
   file_revision(tab)
   move_on(tab, "Intraday 3")
-  expect flowed(tab).starts_with("3,750 3,250")
+  expect flowed(tab)[..2] == ["3,750", "3,250"]
   expect tab.texts(css(".stop strong:has(.filed)")) == ["Timely", "Intraday 1"]
 }
 
@@ -140,7 +137,7 @@ test "if nothing was filed, nothing has flowed" {
   tab = open_tab("/")
   move_on(tab, "Intraday 3")
   tab.click("Remove {lakeport}")
-  expect flowed(tab) == ""
+  expect flowed(tab) == []
 }
 
 test "the next day starts from this one's deliveries, with nothing filed or flowed" {
@@ -149,14 +146,14 @@ test "the next day starts from this one's deliveries, with nothing filed or flow
   tab.click("Next day")
   tab.click("Start")
   expect tab.is_visible("For the gas day of Wednesday, March 3, 2027")
-  expect current(tab) == ["Timely"] and flowed(tab) == "" and deliveries(tab).size == 7
+  expect current_cycle(tab) == "Timely" and flowed(tab) == [] and deliveries(tab).size == 7
   tab.click("Review and file")
   expect tab.is_visible("Ready for the Timely cycle")
 }
 
 test "after a week away, the next day is today" with DeviceClock = TestClock {} {
   tab = file_on_monday()
-  wait_until(march(8, "09:00"))
+  wait_until(march_at(8, "09:00"))
   tab.click("Next day")
   expect tab.is_visible("Start the request for Monday, March 8, 2027, in Intraday 1?")
 }
@@ -167,7 +164,7 @@ test "a question that's left open doesn't act on the day that another tab starts
   second.click("Next day")
   second.click("Start")
   first.click("Move on")
-  expect current(first) == ["Intraday 3"] and current(second) == ["Timely"]
+  expect current_cycle(first) == "Intraday 3" and current_cycle(second) == "Timely"
 }
 
 test "once a cut has taken all that it can, the trial says so" {

@@ -1,7 +1,7 @@
 import test_tabs { BrowserTab, css, open_tab }
-import ../device { DeviceClock, TestClock, file_on_monday, march, wait_until }
+import ../device { DeviceClock, TestClock, file_on_monday, march_at, wait_until }
 import ../rules/entry
-import ../steps { enter, flowed, glassworks, lakeport, mend_example, notices, problems }
+import ../steps { enter, flowed, glassworks, in_request, lakeport, mend_example, notices, problems }
 
 with test_tabs
 
@@ -93,7 +93,7 @@ const apply_cut = "Apply this cut to my request"
 test "an intraday cut spares what has flowed, and gas then flows at the quantities that it left"
     with DeviceClock = TestClock {} {
   tab = file_on_monday()
-  wait_until(march(2, "10:05"))
+  wait_until(march_at(2, "10:05"))
   tab.click("Trial cutback")
   tab.type("If this stretch", "Prairie Hub to Millbrook")
   enter(tab, "could carry only", "24,000")
@@ -105,8 +105,8 @@ test "an intraday cut spares what has flowed, and gas then flows at the quantiti
   for label in [apply_cut, "Review it for filing", "File this revision"] { tab.click(label) }
   expect tab.is_visible("This request is on file")
   expect tab.is_visible("56,126 put in = 55,200 taken out + 926 fuel")
-  wait_until(march(2, "15:00"))
-  figures = flowed(tab)
+  wait_until(march_at(2, "15:00"))
+  figures = flowed(in_request(tab))
   expect (figures[0], figures[4], figures[6]) == ("9,750", "1,800", "3,183")
 }
 

@@ -3,8 +3,7 @@
 import test_tabs { BrowserTab }
 import ./steps {
   add_from_sage_basin, deliveries, enter, fairview, file_revision, glassworks, lakeport, meanwhile,
-  move_on, notices, open_filed, open_with_text, saved_days, saved_text, start_over, take_back,
-  tuesday_key,
+  move_on, notices, open_filed, saved_days, saved_text, start_over, take_back,
 }
 
 with test_tabs
@@ -13,9 +12,8 @@ const nothing_done = "Another tab had changed this, so nothing was done. Check i
 
 type Change = same_revision | other_revision | later_cycle | started_over
 
-// What's saved once another tab has made a change to the day. All but the last keep the draft.
-fn saved_after(change: Change, text: Str) -> Text {
-  other = open_with_text(text, browser: "other")
+// All but the last keep the draft.
+fn make(other: BrowserTab, change: Change) {
   match change {
     :same_revision => {
       other.click("Review it for filing")
@@ -29,8 +27,6 @@ fn saved_after(change: Change, text: Str) -> Text {
     :later_cycle => move_on(other, "Evening")
     :started_over => start_over(other, "the example")
   }
-
-  saved_text(other)
 }
 
 // The presses that take each step that can't be undone.
@@ -60,8 +56,8 @@ test "a step that can't be undone is taken only on the day as it was shown" {
   // A tab that hears of the change is still behind if it has a question open.
   is_heard = presses[last] != "File this revision" and each(false, true)
   change = Change.all[each(0..Change.all.size)]
-  newer = saved_after(change, saved_text(tab))
-  tab.store(:unsent, tuesday_key, newer, is_heard: is_heard)
+  meanwhile(tab, is_heard, other => make(other, change))
+  newer = saved_text(tab)
   tab.click(presses[last])
   expect saved_days(tab).values() == [newer]
   is_erased = change == :started_over and presses[last] != "Start over"
@@ -90,10 +86,14 @@ test "a change that's worked out from the draft is made only to the desk as it w
   last = presses.size - 1
   for label in presses[..last] { tab.click(label) }
 
-  (from, to) =
-    each((`"quantity":2000`, `"quantity":1000`), (`"timely","filings"`, `"intraday_1","filings"`))
-  newer = saved_text(tab).replace(from, to)
-  tab.store(:unsent, tuesday_key, newer, is_heard: false)
+  is_draft_changed = each(true, false)
+  meanwhile(tab, false, other => if is_draft_changed {
+    enter(other, "Quantity for Mesa Power from Sage Basin", "1,000")
+  } else {
+    move_on(other, "Intraday 1")
+  })
+
+  newer = saved_text(tab)
   tab.click(presses[last])
   expect saved_text(tab) == newer
   expect notices(tab) == ["{nothing_done} ×"]
@@ -102,10 +102,12 @@ test "a change that's worked out from the draft is made only to the desk as it w
 test "a row's controls never change another delivery, which has its id since a start over" {
   tab = open_filed()
   tab.click("Request")
-  other = open_with_text(saved_text(tab), browser: "other")
-  for label in ["How it works", "Start with an empty form", "Start over"] { other.click(label) }
-  add_from_sage_basin(other, "Glassworks", "5")
-  tab.store(:unsent, tuesday_key, saved_text(other), is_heard: false)
+  meanwhile(tab, false, other => {
+    start_over(other, "an empty form")
+    add_from_sage_basin(other, "Glassworks", "5")
+  })
+
+  newer = saved_text(tab)
   match each(0..4) {
     0 => tab.click("Remove {lakeport}")
     1 => enter(tab, "Quantity for {lakeport}", "9,750")
@@ -113,7 +115,7 @@ test "a row's controls never change another delivery, which has its id since a s
     else => tab.type("Contract for {lakeport}", "Winter")
   }
 
-  expect saved_text(tab) == saved_text(other)
+  expect saved_text(tab) == newer
   expect tab.value("Quantity for Glassworks from Sage Basin") == "5"
 }
 

@@ -1,20 +1,15 @@
 // What's saved, as a shipper meets it: the ids of deliveries, other tabs, and storage that fails.
 import test_tabs { BrowserTab, TabStorageArea, css, open_tab, role }
 import ./steps {
-  add_from_sage_basin, deliveries, enter, file_revision, filings, flowed, in_review, lakeport,
-  mend_example, move_on, open_filed, saved_days, saved_text, tuesday_key,
+  add_from_sage_basin, deliveries, enter, file_revision, filings, flowed, glassworks, in_review,
+  lakeport, meanwhile, mend_example, move_on, open_filed, saved_days, saved_text, start_over,
+  tuesday_key,
 }
 
 with test_tabs
 
 const from_salt_dome = "Lakeport City from Salt Dome"
 const elk_river = "Elk River Power from Sage Basin"
-
-// Changes what's saved, as another tab would while this one was frozen.
-fn change_unheard(tab: BrowserTab, from: Str, to: Str) {
-  expect saved_text(tab).contains(from)
-  tab.store(:unsent, tuesday_key, saved_text(tab).replace(from, to), is_heard: false)
-}
 
 test "a new delivery isn't taken for a filed one that has left the draft" {
   tab = open_filed()
@@ -43,7 +38,9 @@ test "nor is it taken for a filed one that was undone" {
 
 test "a desk whose next id is too low still loads, and a new delivery overwrites nothing" {
   tab = open_filed()
-  change_unheard(tab, `"next_id":8`, each(`"next_id":1`, `"next_id":7`))
+  expect saved_text(tab).contains(`"next_id":8`)
+  too_low = saved_text(tab).replace(`"next_id":8`, each(`"next_id":1`, `"next_id":7`))
+  tab.store(:unsent, tuesday_key, too_low, is_heard: false)
   tab.reload()
   add_from_sage_basin(tab, "Elk River Power", "5")
   expect deliveries(tab).size == 8 and deliveries(tab).last() == elk_river
@@ -84,14 +81,24 @@ test "a tab that has missed a change files nothing that it didn't show" {
   tab = open_tab("/")
   mend_example(tab)
   tab.click("Review it for filing")
-  (from, to) = each((`"serial":0`, `"serial":1`), (`"priority":4`, `"priority":3`))
-  change_unheard(tab, from, to)
+
+  // Starting over and mending again leaves a day that differs only in its serial number.
+  is_started_over = each(true, false)
+  meanwhile(tab, false, other => if is_started_over {
+    start_over(other, "the example")
+    mend_example(other)
+  } else {
+    other.type("Priority for {glassworks}", "3 · Normal")
+  })
+
   tab.click("File this request")
   expect filings(in_review(tab)) == []
 
   // The page has now caught up.
   tab.click("File this request")
-  expect filings(in_review(tab)).size == 1 and saved_text(tab).contains(to)
+  expect filings(in_review(tab)).size == 1
+  expect saved_text(tab)
+    .contains(if is_started_over { `"serial":1` } else { `"priority":3,"quantity":4800` })
 }
 
 test "a request that's shown as ready for one cycle isn't filed in another" {
@@ -99,7 +106,7 @@ test "a request that's shown as ready for one cycle isn't filed in another" {
   mend_example(tab)
   tab.click("Review it for filing")
   expect tab.is_visible("Ready for the Timely cycle")
-  change_unheard(tab, "timely", "intraday_3")
+  meanwhile(tab, false, other => move_on(other, "Intraday 3"))
   tab.click("File this request")
   expect filings(in_review(tab)) == [] and tab.is_visible("Ready for the Intraday 3 cycle")
 }
@@ -118,7 +125,7 @@ test "a tab that has missed a change can't undo or redo over it" {
   tab = open_tab("/")
   mend_example(tab)
   tab.click("Undo")
-  change_unheard(tab, `"quantity":7500`, `"quantity":7400`)
+  meanwhile(tab, false, other => enter(other, "Quantity for {from_salt_dome}", "7,400"))
   before = saved_text(tab)
   tab.click(each("Undo", "Redo"))
   expect saved_text(tab) == before
@@ -129,7 +136,7 @@ test "a tab that has missed a change can't undo or redo over it" {
 test "nor can it, after it has made a change of its own" {
   tab = open_tab("/")
   mend_example(tab)
-  change_unheard(tab, `"quantity":7500`, `"quantity":7400`)
+  meanwhile(tab, false, other => enter(other, "Quantity for {from_salt_dome}", "7,400"))
   enter(tab, "Quantity for {lakeport}", "100")
   for _ in 0..3 { tab.press_in("Request", "ctrl+z") }
   expect tab.value("Quantity for {lakeport}") == "18,000"
@@ -139,7 +146,11 @@ test "nor can it, after it has made a change of its own" {
 test "a tab that has missed a change doesn't move a delivery that its button didn't name" {
   tab = open_tab("/")
   tab.click("Put in 18,219")
-  change_unheard(tab, `"quantity":12000`, `"quantity":14001`)
+  meanwhile(
+    tab,
+    false,
+    other => enter(other, "Quantity for Elk River Power from Antelope Plant", "14,001"),
+  )
   tab.click("Move Glassworks to Annual")
   expect tab.value("Contract for Fertilizer Works from Antelope Plant") == "winter"
 }

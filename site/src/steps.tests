@@ -23,8 +23,8 @@ pub fn problems(tab: BrowserTab) -> List<Text> { tab.texts(css(".problem h3")) }
 
 pub fn open_saved(saved: Saved) -> BrowserTab { open_with_text(json.encode(saved)) }
 
-pub fn open_with_text(text: Str, browser: Str = "tab") -> BrowserTab {
-  tab = open_tab("/", browser: browser)
+pub fn open_with_text(text: Str) -> BrowserTab {
+  tab = open_tab("/")
   tab.store(:unsent, tuesday_key, text, is_heard: false)
   tab.reload()
   tab
@@ -183,7 +183,8 @@ pub fn start_day(tab: BrowserTab, date: Str) {
   tab.click("Start")
 }
 
-// Takes some steps in a browser of their own, and then stores what they saved where `tab` looks.
+// Another tab takes these steps, and `tab` hears of what it saves, or misses that as a frozen one
+// would. They're taken in a browser of their own, since a real second tab is always heard.
 pub fn meanwhile(tab: BrowserTab, is_heard: Bool, steps: fn(BrowserTab)) {
   other = open_tab("/", browser: "other")
   before = saved_days(tab)
@@ -191,6 +192,7 @@ pub fn meanwhile(tab: BrowserTab, is_heard: Bool, steps: fn(BrowserTab)) {
   other.reload()
   steps(other)
   after = saved_days(other)
+  expect after != before
   for key in after.keys() + before.keys() {
     if after.get(key) != before.get(key) {
       tab.store(:unsent, key, after.get(key), is_heard: is_heard)

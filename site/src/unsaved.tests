@@ -6,8 +6,8 @@ import ./rules/helpers { monday_morning }
 import ./rules/request { max_deliveries }
 import ./rules/saved { Saved }
 import ./steps {
-  choose, fairview, fill, lakeport, listed, move_on, open_filed, open_saved, saved_days, saved_text,
-  start_next_day, tuesday_key,
+  choose, fairview, fill, lakeport, listed, meanwhile, move_on, open_filed, open_saved, saved_days,
+  saved_text, start_next_day, tuesday_key,
 }
 
 with test_tabs
@@ -103,7 +103,7 @@ test "a new delivery stays in its dialog, if another tab has filled the request"
   tab.click("Add a delivery")
   tab.type(new_quantity, "5")
   fill(edit full, max_deliveries, 0)
-  tab.store(:unsent, tuesday_key, json.encode(full), is_heard: each(true, false))
+  meanwhile(tab, each(true, false), other => other.store(:unsent, tuesday_key, json.encode(full)))
   tab.click("Add")
   expect tab.texts(css("dialog [role=alert]")) == ["The request is full, so this can't be added."]
   expect tab.value(new_quantity) == "5" and json.decode<Saved>(saved_text(tab)).draft == full.draft

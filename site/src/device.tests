@@ -17,6 +17,9 @@ pub fn march_at(day: Int, hour_and_minute: Str) -> Moment {
   time.parse("2027-03-{day.zero_pad(2)}T{hour_and_minute}:00-06:00") else panic("that's no time")
 }
 
+// 9 am on the last of 40 days from March 2, by when daylight saving has begun.
+pub const april_10 = march_at(31, "08:00") + 240h
+
 // No timer runs meanwhile, so an open page misses the time, as it does while the device sleeps.
 pub fn set_clock(to: Moment) { DeviceClock.moment = to }
 

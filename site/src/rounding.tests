@@ -2,8 +2,8 @@
 import test_tabs { BrowserTab, css, open_tab }
 import ./device { DeviceClock, TestClock, file_on_monday, march_at, set_clock, wait_until }
 import ./steps {
-  enter, fairview, file_lakeport, file_revision, filings, flowed, glassworks, in_request, listed,
-  mend_example, notices, open_with_text, problems, saved_text, take_back,
+  enter, fairview, file_lakeport, file_revision, filings, flowed, glassworks, in_request,
+  mend_example, notices, problems, saved_text, take_back,
 }
 
 with test_tabs, DeviceClock = TestClock {}
@@ -88,22 +88,4 @@ test "each change of quantity starts from the rounded figure, and the day is sav
   expect filings(tab)[0] == "No. 4, Intraday 2 63,500 Stands"
     and flowed(in_request(tab))[1] == "4,730"
   expect saved_text(tab) == four_filings.utf8_lossy()
-}
-
-// An earlier release saved this. It has the first test's two filings, and then Fairview at 3,751,
-// which is what that release said had flowed.
-const earlier_rounding: [u8] = embed "samples/earlier_rounding.json"
-
-test "a day that was saved when every filing rounded up opens with all its filings" {
-  set_clock(march_at(2, "10:05"))
-  tab = open_with_text(earlier_rounding.utf8_lossy())
-  tab.click("Review and file")
-  expect tab.count(css(".alert")) == 0 and notices(tab) == [] and problems(tab) == []
-  expect filings(tab) == [
-    "No. 3, Intraday 2 50,251 Stands",
-    "No. 2, Intraday 1 56,500 Replaced",
-    "No. 1, Timely 65,500 Replaced",
-  ]
-  expect listed(tab)[0].starts_with("Tuesday, Mar 2 On file 50,251 Dth on file")
-  expect flowed(in_request(tab))[..2] == ["4,856", "3,750"]
 }

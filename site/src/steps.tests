@@ -6,8 +6,13 @@ import ./rules/request { Delivery }
 import ./rules/saved { DayId, Saved }
 
 pub const lakeport = "Lakeport City from Sage Basin"
+pub const from_salt_dome = "Lakeport City from Salt Dome"
 pub const fairview = "Fairview Town from Sage Basin"
 pub const glassworks = "Glassworks from Sage Basin"
+
+pub const new_quantity = "Quantity to deliver, in Dth"
+
+pub const changed_elsewhere = "Another tab had changed this, so nothing was done. Check it, and try again."
 
 // A first visit opens Tuesday, March 2.
 pub const tuesday_key = "day/2027-03-02"
@@ -70,6 +75,13 @@ pub fn revise(tab: BrowserTab, quantity: Str) {
 pub fn file_lakeport(tab: BrowserTab, quantity: Str) {
   revise(tab, quantity)
   tab.click("File this revision")
+}
+
+// No. 1 is the mended example, and No. 2 has Lakeport City from Sage Basin at 19,000.
+pub fn open_filed_twice() -> BrowserTab {
+  tab = open_filed()
+  file_lakeport(tab, "19,000")
+  tab
 }
 
 pub fn take_back(tab: BrowserTab, number: Int) {
@@ -140,9 +152,22 @@ pub fn day(tab: BrowserTab) -> Text {
 
 pub fn notices(tab: BrowserTab) -> List<Text> { tab.texts(css(".toast")) }
 
+// It finds out by reloading the page.
+pub fn asks_before_leaving(tab: BrowserTab) -> Bool {
+  tab.reload()
+  tab.browser_messages() == ["Leave site?"]
+}
+
 pub fn start_next_day(tab: BrowserTab) {
   tab.click("Next day")
   tab.click("Start")
+}
+
+// Gives a tab on Tuesday, which is filed, and one on Wednesday, which is just started.
+pub fn open_two_days() -> (BrowserTab, BrowserTab) {
+  wednesday = open_filed()
+  start_next_day(wednesday)
+  (open_tab("/"), wednesday)
 }
 
 pub fn start_over(tab: BrowserTab, form: Str) {

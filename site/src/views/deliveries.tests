@@ -2,7 +2,10 @@ import test_tabs { css, open_tab }
 import ../rules/example
 import ../rules/helpers { monday_morning }
 import ../rules/saved { Saved }
-import ../steps { deliveries, enter, fairview, fill, lakeport, open_filed, open_saved }
+import ../steps {
+  add_from_sage_basin, deliveries, enter, fairview, file_revision, fill, flowed, from_salt_dome,
+  lakeport, move_on, open_filed, open_saved,
+}
 
 with test_tabs
 
@@ -89,16 +92,6 @@ test "an entry that changes nothing isn't a step to undo" {
   expect tab.is_disabled("Undo")
 }
 
-test "two tabs share one draft, which outlasts a reload, and neither can undo the other's work" {
-  (first, second) = (open_tab("/"), open_tab("/"))
-  enter(first, "Quantity for {lakeport}", "100")
-  second.type("Contract for {fairview}", "Peaking")
-  expect first.is_disabled("Undo")
-  first.reload()
-  expect first.value("Quantity for {lakeport}") == "100"
-  expect first.value("Contract for {fairview}") == "peaking"
-}
-
 test "a full request says that it's full, and is shown in pages" {
   set_time_limit(120s)
   var saved = Saved(monday_morning, example.request())
@@ -114,4 +107,29 @@ test "a full request says that it's full, and is shown in pages" {
   expect tab.has_text(css(".deliveries"), "A request can't have more than 100 deliveries.")
   tab.click("Balance all")
   expect tab.texts(css(".ledger dd")) == ["95,447,055", "2,385,648", "93,061,407", "0"]
+}
+
+test "a new delivery isn't taken for a filed one that has left the draft" {
+  tab = open_filed()
+  tab.click("Request")
+  tab.click("Remove {from_salt_dome}")
+  if each(false, true) { tab.reload() }
+  add_from_sage_basin(tab, "Elk River Power", "2,400")
+  move_on(tab, "Intraday 1")
+  expect flowed(tab).last() == "0"
+  tab.click("Bring it back at 1,563")
+  expect deliveries(tab)[6..] == ["Elk River Power from Sage Basin", from_salt_dome]
+}
+
+test "nor is it taken for a filed one that was undone" {
+  tab = open_filed()
+  tab.click("Request")
+  add_from_sage_basin(tab, "Elk River Power", "2,400")
+  file_revision(tab)
+  tab.click("Undo")
+  tab.click("Undo")
+  tab.click("Request")
+  add_from_sage_basin(tab, "Elk River Power", "1,000")
+  tab.click("Review and file")
+  expect tab.texts(css(".change")) == ["New", "Withdrawn"]
 }

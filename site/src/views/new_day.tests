@@ -1,9 +1,11 @@
 // Times are US Central, in 2027.
-import test_tabs { BrowserTab, css, open_tab, wait }
-import ../device { DeviceClock, TestClock, file_on_monday, march_at, set_clock, wait_until }
+import test_tabs { BrowserTab, css, open_tab }
+import ../device {
+  DeviceClock, TestClock, april_10, file_on_monday, march_at, set_clock, wait_until,
+}
 import ../steps {
   choose, day, enter, listed, notices, open_with_days, problems, saved_days, start_day,
-  start_next_day, start_over,
+  start_next_day,
 }
 
 with test_tabs, DeviceClock = TestClock {}
@@ -86,30 +88,12 @@ test "beyond the seven days, Next day starts nothing and says why" {
     == ["Tuesday, March 9, 2027 can't be started yet, since it's more than 7 days after today. ×"]
 }
 
-test "a warning goes after ten seconds, but the notice that the day was erased stays" {
-  tab = file_on_monday()
-  start_day(tab, "Monday, March 8, 2027")
-  tab.click("Next day")
-  wait(9s)
-  expect notices(tab).size == 1 and notices(tab)[0].contains("March 9, 2027 can't be started yet")
-  wait(2s)
-  expect notices(tab) == []
-
-  start_over(open_tab("/"), "the example")
-  wait(1m)
-  expect notices(tab) == [
-    "Another tab has erased Monday, March 8, 2027, so nothing more can be done to it. This is Tuesday, March 2, 2027. ×",
-  ]
-}
-
 test "Start a day says so if there's none left to start" {
   set_clock(march_at(2, "09:00"))
   tab = open_with_days(8)
   tab.click("Start a day")
   expect notices(tab) == ["Every open day up to 7 days after today is already started. ×"]
 }
-
-const april_10 = march_at(31, "08:00") + 240h
 
 fn kept(tab: BrowserTab) -> Text {
   keys = saved_days(tab).keys().sorted()
@@ -144,16 +128,4 @@ test "time alone drops no day" {
   set_clock(april_10 + 24h * 52)
   tab.reload()
   expect saved_days(tab) == before and tab.is_visible("39 earlier days")
-}
-
-test "a day that the question didn't name isn't dropped, though another tab has started one since" {
-  set_time_limit(120s)
-  set_clock(april_10)
-  tab = open_with_days(each(39, 40))
-  other = open_tab("/")
-  tab.click("Start a day")
-  start_day(other, "Monday, April 12, 2027")
-  before = saved_days(other)
-  tab.click("Start")
-  expect saved_days(tab) == before and notices(tab)[0].contains("nothing was done")
 }

@@ -158,15 +158,6 @@ test "after a week away, the next day is today" with DeviceClock = TestClock {} 
   expect tab.is_visible("Start the request for Monday, March 8, 2027, in Intraday 1?")
 }
 
-test "a question that's left open doesn't act on the day that another tab starts" {
-  (first, second) = (open_filed(), open_tab("/"))
-  first.click("Intraday 3")
-  second.click("Next day")
-  second.click("Start")
-  first.click("Move on")
-  expect current_cycle(first) == "Intraday 3" and current_cycle(second) == "Timely"
-}
-
 test "once a cut has taken all that it can, the trial says so" {
   tab = open_filed()
   move_on(tab, "Intraday 2")

@@ -111,6 +111,9 @@ pub fn filings(tab: BrowserTab) -> List<Text> {
   found
 }
 
+// The review's heading.
+pub fn verdict(tab: BrowserTab) -> Text { tab.texts(css(".verdict h2")).join(" ") }
+
 // What has flowed on each delivery in the draft, or nothing if no gas has. The request has to be
 // open.
 pub fn flowed(tab: BrowserTab) -> List<Text> {

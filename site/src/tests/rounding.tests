@@ -1,7 +1,7 @@
 // How what has flowed is rounded. Times are US Central, in 2027.
 import test_tabs { BrowserTab, css, open_tab }
-import ./device { DeviceClock, TestClock, file_on_monday, march_at, set_clock, wait_until }
-import ./steps {
+import ../device { DeviceClock, TestClock, file_on_monday, march_at, set_clock, wait_until }
+import ../steps {
   enter, fairview, file_lakeport, file_revision, filings, flowed, glassworks, in_request,
   mend_example, notices, problems, saved_text, take_back,
 }
@@ -71,7 +71,7 @@ test "a quantity that's filed and replaced within a cycle makes no difference" {
 }
 
 // A release saved this after the steps below, and later ones have to save just the same.
-const four_filings: [u8] = embed "samples/four_filings.json"
+const four_filings: [u8] = embed "../samples/four_filings.json"
 
 test "each change of quantity starts from the rounded figure, and the day is saved as it always was" {
   tab = file_on_monday()

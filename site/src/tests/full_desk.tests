@@ -1,10 +1,10 @@
 // The desk at its limits: 40 days of 100 deliveries, each filed five times.
 import json
 import test_tabs { css, open_tab }
-import ./device { DeviceClock, TestClock, march_at, set_clock }
-import ./rules/helpers { march, monday_morning, revised, sound_request }
-import ./rules/saved { DayId }
-import ./steps { choose, enter, fairview, filings, fill, saved_days, take_back }
+import ../device { DeviceClock, TestClock, march_at, set_clock }
+import ../rules/helpers { march, monday_morning, revised, sound_request }
+import ../rules/saved { DayId }
+import ../steps { choose, enter, fairview, filings, fill, saved_days, take_back }
 
 with test_tabs, DeviceClock = TestClock {}
 

@@ -1,7 +1,7 @@
 // A shipper who files for tomorrow while today is still open. Times are US Central, in 2027.
 import test_tabs { BrowserTab, css, open_tab }
-import ./device { DeviceClock, TestClock, file_on_monday, march_at, set_clock, wait_until }
-import ./steps {
+import ../device { DeviceClock, TestClock, file_on_monday, march_at, set_clock, wait_until }
+import ../steps {
   choose, day, filings, flowed, in_review, lakeport, listed, notices, problems, revise, saved_days,
   start_day, start_next_day,
 }

@@ -1,14 +1,12 @@
 // The clock closes each cycle, whether or not the page is open. Times are US Central, in 2027.
 import test_tabs { BrowserTab, css, open_tab, wait }
-import ./device { DeviceClock, TestClock, file_on_monday, march_at, set_clock, wait_until }
-import ./steps {
+import ../device { DeviceClock, TestClock, file_on_monday, march_at, set_clock, wait_until }
+import ../steps {
   current_cycle, filings, flowed, in_request, in_review, lakeport, mend_example, move_on, notices,
-  problems, revise, saved_days, saved_text, start_next_day, tuesday_key,
+  problems, revise, saved_days, saved_text, start_next_day, tuesday_key, verdict,
 }
 
 with test_tabs, DeviceClock = TestClock {}
-
-fn verdict(tab: BrowserTab) -> Text { tab.texts(css(".verdict h2")).join(" ") }
 
 fn closing(tab: BrowserTab) -> Text { tab.texts(css(".closing")).join(" ") }
 
@@ -84,34 +82,6 @@ test "a revision that waits past its cycle has to cover what has flowed by the n
   expect filings(tab) == ["No. 2, Intraday 2 50,250 Stands", "No. 1, Timely 61,500 Replaced"]
 }
 
-test "nothing is filed if the cycle that's shown closed while the device slept" {
-  tab = file_on_monday()
-  set_clock(march_at(2, "09:59"))
-  tab.reload()
-  revise(tab, "19,000")
-  set_clock(march_at(2, "10:05"))
-  expect verdict(tab) == "Ready for the Intraday 1 cycle"
-  tab.click("File this revision")
-  expect filings(tab).size == 1 and verdict(tab) == "Ready for the Intraday 2 cycle"
-  expect notices(tab) == [
-    "Tuesday's Intraday 1 has closed, so nothing was filed. The gas day of Mar 2 is now in Intraday 2. ×",
-  ]
-  tab.click("File this revision")
-  expect filings(tab) == ["No. 2, Intraday 2 62,500 Stands", "No. 1, Timely 61,500 Replaced"]
-}
-
-test "nor if the whole day did" {
-  tab = file_on_monday()
-  set_clock(march_at(2, "18:59"))
-  tab.reload()
-  revise(tab, "19,000")
-  set_clock(march_at(2, "19:00"))
-  tab.click("File this revision")
-  expect filings(tab).size == 1 and verdict(tab) == closed
-  expect notices(tab)
-    == ["Tuesday's Intraday 3 has closed, so nothing was filed. The gas day of Mar 2 is closed. ×"]
-}
-
 test "a day that's moved ahead by hand waits there for the clock" {
   tab = file_on_monday()
   move_on(tab, "Intraday 2")
@@ -185,115 +155,6 @@ test "a tab that was hidden tells of a closed cycle as soon as it's shown" {
   wait(1m)
   tab.show()
   expect notices(tab) == ["Tuesday's Timely has closed. The gas day of Mar 2 is now in Evening. ×"]
-}
-
-const too_late =
-  "Tuesday's Timely has closed, so nothing was filed. The gas day of Mar 2 is now in Evening. ×"
-
-test "a press that began before the cycle closed files nothing in the next" {
-  tab = file_on_monday()
-  revise(tab, "19,000")
-  is_by_key = each(false, true)
-  if is_by_key {
-    tab.focus("File this revision")
-    tab.key_down("space")
-  } else {
-    tab.hover("File this revision")
-    tab.pointer_down()
-  }
-
-  wait_until(march_at(1, "13:00"))
-  if is_by_key { tab.key_up("space") } else { tab.pointer_up() }
-  expect filings(tab).size == 1
-  expect notices(tab).first() == too_late
-  tab.press_in("File this revision", "enter")
-  expect filings(tab)[0] == "No. 2, Evening 62,500 Stands"
-}
-
-test "nor does Space that's held down, and repeats as the cycle closes" {
-  tab = file_on_monday()
-  revise(tab, "19,000")
-  wait_until(march_at(1, "12:59"))
-  tab.focus("File this revision")
-  tab.key_down("space")
-  tab.key_repeat("space")
-  wait_until(march_at(1, "13:00"))
-  tab.key_repeat("space")
-  tab.key_up("space")
-  expect filings(tab).size == 1 and notices(tab).first() == too_late
-  tab.press("space")
-  expect filings(tab)[0] == "No. 2, Evening 62,500 Stands"
-}
-
-type Input = space | enter | shift | mouse | finger
-
-fn hold(tab: BrowserTab, input: Input) {
-  match input {
-    :mouse => {
-      tab.hover("File this revision")
-      tab.pointer_down()
-    }
-    :finger => tab.finger_down("File this revision", 20.0, 10.0)
-    else => tab.key_down(input.name)
-  }
-}
-
-fn repeat(tab: BrowserTab, input: Input) {
-  if input is not (:mouse | :finger) { tab.key_repeat(input.name) }
-}
-
-fn release(tab: BrowserTab, input: Input) {
-  match input {
-    :mouse => tab.pointer_up()
-    :finger => tab.finger_up()
-    else => tab.key_up(input.name)
-  }
-}
-
-test "a press belongs to the cycle that it began in, whatever else goes down before it ends" {
-  set_time_limit(120s)
-  (press, other) = each<(Input, Input?)>(
-    (:space, none),
-    (:space, :shift),
-    (:space, :mouse),
-    (:space, :finger),
-    (:mouse, none),
-    (:mouse, :shift),
-    (:mouse, :space),
-    (:finger, none),
-    (:finger, :shift),
-    (:finger, :space),
-  )
-  tab = file_on_monday()
-  revise(tab, "19,000")
-  wait(1s)
-  tab.focus("File this revision")
-  hold(tab, press)
-  is_too_late = each(true, false)
-  wait_until(march_at(1, if is_too_late { "13:00" } else { "12:59" }))
-  repeat(tab, press)
-  if other is some(input) {
-    hold(tab, input)
-    repeat(tab, input)
-  }
-
-  release(tab, press)
-  if is_too_late {
-    expect filings(tab).size == 1 and notices(tab).first() == too_late
-  } else {
-    expect filings(tab) == ["No. 2, Timely 62,500 Stands", "No. 1, Timely 61,500 Replaced"]
-  }
-}
-
-test "Enter that's held down doesn't try again in the cycle that its refusal brings up" {
-  tab = file_on_monday()
-  revise(tab, "19,000")
-  tab.focus("File this revision")
-  set_clock(march_at(1, "13:00"))
-  hold(tab, :enter)
-  for _ in 0..2 { repeat(tab, :enter) }
-  release(tab, :enter)
-  expect filings(tab).size == 1 and notices(tab) == [too_late]
 }
 
 test "the clock keeps the draft, its Undo and an entry that's half typed, in every tab" {

@@ -1,7 +1,7 @@
 // Which day is opened by Next day, by starting over and by a first visit. Times are US Central.
 import test_tabs { css, open_tab }
-import ./device { DeviceClock, TestClock, file_on_monday, march_at, set_clock, wait_until }
-import ./steps { day, lakeport, notices, revise, saved_days }
+import ../device { DeviceClock, TestClock, file_on_monday, march_at, set_clock, wait_until }
+import ../steps { day, lakeport, notices, revise, saved_days }
 
 with test_tabs, DeviceClock = TestClock {}
 
@@ -42,7 +42,7 @@ test "Next day offers the earliest day that's open, in the clock's cycle, even a
   expect day(tab) == "{date}: {cycle}"
 }
 
-const nothing_done = "That's no longer the day to start, so nothing was done. Try again. ×"
+const wrong_date = "That's no longer the day to start, so nothing was done. Try again. ×"
 
 test "a Start question that's left open starts its day in the clock's cycle, unless that has closed" {
   tab = file_on_monday()
@@ -53,7 +53,7 @@ test "a Start question that's left open starts its day in the clock's cycle, unl
   set_clock(march_at(4, if has_closed { "19:00" } else { "10:00" }))
   tab.click("Start")
   if has_closed {
-    expect saved_days(tab) == filed and notices(tab).first() == nothing_done
+    expect saved_days(tab) == filed and notices(tab).first() == wrong_date
   } else {
     expect day(tab) == "Thursday, March 4, 2027: Intraday 2"
   }
@@ -87,7 +87,7 @@ test "a question about starting over that's left open past 6 pm erases nothing" 
   for label in ["How it works", "Start with the example"] { tab.click(label) }
   set_clock(march_at(1, "18:00"))
   tab.click("Start over")
-  expect saved_days(tab) == filed and notices(tab).first() == nothing_done
+  expect saved_days(tab) == filed and notices(tab).first() == wrong_date
 }
 
 test "once a clock that ran far ahead is put right, starting over goes by the right time" {

@@ -2,7 +2,7 @@
 import clock { FakeClock }
 import test_tabs { BrowserTab, css, open_blank_tab, wait }
 import time
-import ./steps { current_cycle }
+import ../steps { current_cycle }
 
 with test_tabs, Clock = FakeClock()
 

@@ -18,7 +18,7 @@ pub fn stored_dates() -> List<time.Date> {
 }
 
 // Why a day is on the shelf though it didn't come from its key, nor from the shipper.
-pub type Placeholder = for_lost_day | first_visit | earlier_desk
+pub type Placeholder = for_lost_day | first_visit | earlier_release
 
 pub type Shelf {
   pub readonly days: Days = Days(),

@@ -69,7 +69,7 @@ test "two tabs that never hear of each other agree with one plain map" (steps: L
   }
 }
 
-test "an earlier release's desk is followed until the first save, and then kept as one day" {
+test "an earlier release's day is followed until the first save, and then kept like any other" {
   var earlier = Saved(monday_morning, Request()), tab = open()
   for draft in [Request(), sound_request()] {
     earlier = saved.started(DayId { date: march(5), serial: 0 }, monday_morning, draft)

@@ -1,4 +1,4 @@
-// A shelf that always has a day to show. While none is stored, another stands in: the desk that an
+// A shelf that always has a day to show. While none is stored, another stands in: the day that an
 // earlier release saved, or else a first visit's example. The first change saves it with the rest.
 import json
 import time
@@ -33,7 +33,7 @@ pub fn StockedShelf.is_lost(self, date: time.Date) -> Bool {
   match @shelf.placeholders.get(date) else return false {
     :for_lost_day => true
     :first_visit => @earlier_text is not none
-    :earlier_desk => false
+    :earlier_release => false
   }
 }
 
@@ -64,7 +64,7 @@ fn StockedShelf.follow_earlier_release(edit self, take text: Text?) {
   if text == @earlier_text or @shelf.is_unsaved() { return }
   if @stand_in() is some(date) { @shelf.remove_placeholder(date) }
   if json.try_decode<Saved>(text else "") is some(earlier) {
-    @shelf.add_placeholder(earlier, :earlier_desk)
+    @shelf.add_placeholder(earlier, :earlier_release)
   }
 
   @earlier_text = text

@@ -46,7 +46,7 @@ pub fn cycle_at(date: time.Date, now: CentralTime) -> Cycle {
   Cycle.all.first_where(cycle => not has_closed(date, cycle, now)) else :intraday_3
 }
 
-// The gas day that a new desk opens. There's none once the calendar has run out.
+// The gas day that a first visit or starting over opens, unless the calendar has run out.
 pub fn first_date(now: CentralTime) -> time.Date? {
   claim result == now.date.plus_days(if now.hour < 18 { 1 } else { 2 })
 

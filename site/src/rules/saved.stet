@@ -106,7 +106,7 @@ pub Saved is StandIn {
 
 pub Saved is Json { is_saved = true }
 
-// A `next_id` that's too low is raised, since refusing the desk would lose its filings.
+// A `next_id` that's too low is raised, since refusing the day would lose its filings.
 fn restored(written: Written) -> Saved {
   claim result.day == written.day and result.draft == written.draft
   claim result.last_id >= written.next_id - 1 and result.serial == written.serial

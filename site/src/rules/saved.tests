@@ -1,6 +1,6 @@
 import ./helpers { central, monday_morning, revised, sound_request }
 
-// A desk as the first release wrote it. Delivery 3 is on file, but has left the draft.
+// A day as the first release wrote it. Delivery 3 is on file, but has left the draft.
 const first_release = `{"day":{"date":"2027-01-10","cycle":"intraday_1","filings":[`
   + `{"cycle":"timely","request":{"receipts":{"sage_basin":10000,"antelope":0,"salt_dome":0},`
   + `"deliveries":[{"id":3,"route":{"source":"sage_basin","outlet":"lakeport"},`
@@ -13,7 +13,7 @@ fn id_of_next_delivery(text: Str) -> Int? {
   saved.draft.deliveries.last()?.id
 }
 
-test "a desk from the first release is read, and written back as it was, with the newer fields" {
+test "a day from the first release is read, and written back as it was, with the newer fields" {
   saved = json.decode<Saved>(first_release)
   expect saved.day.flowed(3) == 2_032
   expect json.encode(saved)

@@ -174,7 +174,7 @@ test "the clock keeps the draft, its Undo and an entry that's half typed, in eve
   expect tab.value("Quantity for {lakeport}") == "18,000"
 }
 
-test "the clock saves nothing, over a first visit, an earlier release's desk or an unreadable one" {
+test "the clock saves nothing, over a first visit, an earlier release's day or an unreadable one" {
   filed = saved_text(file_on_monday())
   (earlier, saved) = each<(Text?, Text?)>((none, none), (filed, none), (none, "damaged"))
   tab = open_tab("/", browser: "other")

@@ -8,7 +8,7 @@ import ../steps {
 
 with test_tabs
 
-// The first releases kept the desk in :local, and the later ones in :unsent.
+// The first releases kept their one day in :local, and the later ones in :unsent.
 fn open_after_earlier_release(area: TabStorageArea, text: Str) -> BrowserTab {
   tab = open_tab("/", browser: "upgraded")
   tab.store(area, "desk", text, is_heard: false)
@@ -16,7 +16,7 @@ fn open_after_earlier_release(area: TabStorageArea, text: Str) -> BrowserTab {
   tab
 }
 
-test "a desk that an earlier release saved is carried on from, and left as it was" {
+test "a day that an earlier release saved is carried on from, and left as it was" {
   earlier = saved_text(open_filed()).replace(`,"serial":0`, "")
   area = each<TabStorageArea>(:local, :unsent)
   tab = open_after_earlier_release(area, earlier)
@@ -26,14 +26,14 @@ test "a desk that an earlier release saved is carried on from, and left as it wa
   expect flowed(tab)[0] == "3,750" and filings(in_review(tab)).size == 1
   expect tab.stored(area, "desk") == earlier
 
-  // Once there's a newer desk, the earlier one never stands in for it.
+  // Once any day is stored, the earlier release's never stands in for it.
   tab.store(:unsent, tuesday_key, "damaged")
   tab.reload()
   expect filings(in_review(tab)) == []
     and tab.has_text(role(:alert), "Your saved work couldn't be read")
 }
 
-test "an earlier release's desk that can't be read is reported, and left as it was" {
+test "an earlier release's day that can't be read is reported, and left as it was" {
   area = each<TabStorageArea>(:local, :unsent)
   tab = open_after_earlier_release(area, "damaged")
   expect tab.has_text(role(:alert), "Your saved work couldn't be read")
@@ -42,7 +42,7 @@ test "an earlier release's desk that can't be read is reported, and left as it w
   expect tab.texts(role(:alert)) == [] and tab.stored(area, "desk") == "damaged"
 }
 
-test "a desk whose next id is too low still loads, and a new delivery overwrites nothing" {
+test "a day whose next id is too low still loads, and a new delivery overwrites nothing" {
   tab = open_filed()
   expect saved_text(tab).contains(`"next_id":8`)
   too_low = saved_text(tab).replace(`"next_id":8`, each(`"next_id":1`, `"next_id":7`))

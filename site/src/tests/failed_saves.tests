@@ -31,7 +31,7 @@ test "while storage is full, the page says so and goes on working, and it saves 
     == ["No. 1, Timely 61,800 Dth for the day, in effect from 9 am"]
 }
 
-test "a revision that couldn't be saved is warned of, and leaves the last saved desk whole" {
+test "a revision that couldn't be saved is warned of, and leaves the last saved day whole" {
   tab = open_filed()
   move_on(tab, "Intraday 1")
   enter(tab, "Quantity for {lakeport}", "9,750")

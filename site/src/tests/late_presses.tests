@@ -21,7 +21,7 @@ test "nothing is filed if the cycle that's shown closed while the device slept" 
   expect filings(tab) == ["No. 2, Intraday 2 62,500 Stands", "No. 1, Timely 61,500 Replaced"]
 }
 
-test "nor if the whole day did" {
+test "nothing is filed if the whole day closed while the device slept" {
   tab = file_on_monday()
   set_clock(march_at(2, "18:59"))
   tab.reload()
@@ -56,7 +56,7 @@ test "a press that began before the cycle closed files nothing in the next" {
   expect filings(tab)[0] == "No. 2, Evening 62,500 Stands"
 }
 
-test "nor does Space that's held down, and repeats as the cycle closes" {
+test "Space that's held down, and repeats as the cycle closes, files nothing" {
   tab = file_on_monday()
   revise(tab, "19,000")
   wait_until(march_at(1, "12:59"))

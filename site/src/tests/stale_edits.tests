@@ -82,7 +82,7 @@ const sweeping_steps: List<List<Text>> = [
   ["Undo", "Redo"],
 ]
 
-test "a change that's worked out from the draft is made only to the desk as it was shown" {
+test "a change that's worked out from the draft is made only to the day as it was shown" {
   set_time_limit(120s)
   tab = open_filed()
   tab.click("Request")
@@ -129,7 +129,7 @@ test "a tab that has missed a change can't undo or redo over it" {
   expect tab.is_disabled("Undo") and tab.is_disabled("Redo")
 }
 
-test "nor can it, after it has made a change of its own" {
+test "a tab that has joined a missed change with an entry can't undo back over that change" {
   tab = open_tab("/")
   mend_example(tab)
   meanwhile(tab, false, other => enter(other, "Quantity for {from_salt_dome}", "7,400"))

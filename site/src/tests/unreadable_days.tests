@@ -4,7 +4,7 @@ import ../steps { filings, in_review, mend_example, move_on, open_filed, saved_t
 
 with test_tabs
 
-test "a saved desk that can't be read is reported, and set aside before anything replaces it" {
+test "a saved day that can't be read is reported, and set aside before anything replaces it" {
   tab = open_filed()
   whole = saved_text(tab)
   expect tab.texts(role(:alert)) == []
@@ -28,7 +28,7 @@ test "a saved desk that can't be read is reported, and set aside before anything
   expect tab.is_visible("Every check passes.")
 }
 
-test "starting over ends the warning about a desk that can't be read, and doesn't lose its text" {
+test "starting over ends the warning about a day that can't be read, and doesn't lose its text" {
   tab = open_filed()
   tab.store(:unsent, tuesday_key, "damaged")
   tab.reload()
@@ -38,7 +38,7 @@ test "starting over ends the warning about a desk that can't be read, and doesn'
   expect tab.stored(:unsent, "{tuesday_key}.unread") == "damaged"
 }
 
-test "a tab that's open when the saved desk is damaged keeps its own, and saves that again" {
+test "a tab that's open when the saved day is damaged keeps its own, and saves that again" {
   tab = open_filed()
   tab.store(:unsent, tuesday_key, "damaged")
   expect filings(in_review(tab)).size == 1 and tab.texts(role(:alert)) == []

@@ -121,7 +121,7 @@ test "a new delivery isn't taken for a filed one that has left the draft" {
   expect deliveries(tab)[6..] == ["Elk River Power from Sage Basin", from_salt_dome]
 }
 
-test "nor is it taken for a filed one that was undone" {
+test "a new delivery isn't taken for a filed one that was undone" {
   tab = open_filed()
   tab.click("Request")
   add_from_sage_basin(tab, "Elk River Power", "2,400")

@@ -88,7 +88,7 @@ test "an intraday filing is taken back in its cycle, and a closed day has no but
   expect buttons(tab) == 0
 }
 
-const closed = "The gas day of Tuesday, March 2, 2027 has closed, so nothing was taken back. ×"
+const day_closed = "The gas day of Tuesday, March 2, 2027 has closed, so nothing was taken back. ×"
 
 test "nothing is taken back if the day closes while the question is open" {
   tab = file_on_monday()
@@ -106,7 +106,7 @@ test "nothing is taken back if the day closes while the question is open" {
   }
 
   tab.click("Take it back")
-  expect notices(tab).has(closed) and saved_days(tab) == before
+  expect notices(tab).has(day_closed) and saved_days(tab) == before
   expect tab.texts(css(".outcome")) == ["No. 2 stood, at 55,500 Dth. It was filed in Intraday 3."]
 }
 
@@ -152,7 +152,7 @@ test "a filing that has held gas back stays, so that gas never counts as flowed"
   expect flowed(in_request(tab))[0] == "7,350"
 }
 
-test "it stays too if its cycle closes during the question" {
+test "a filing that has held gas back stays if its cycle closes during the question" {
   tab = lower_lakeport_at_eleven()
   wait_until(march_at(2, "14:00"))
   expect flowed(in_request(tab))[0] == "6,750"

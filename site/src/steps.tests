@@ -12,7 +12,8 @@ pub const glassworks = "Glassworks from Sage Basin"
 
 pub const new_quantity = "Quantity to deliver, in Dth"
 
-pub const changed_elsewhere = "Another tab had changed this, so nothing was done. Check it, and try again."
+pub const changed_elsewhere =
+  "Another tab had changed this, so nothing was done. Check it, and try again."
 
 // A first visit opens Tuesday, March 2.
 pub const tuesday_key = "day/2027-03-02"

@@ -58,7 +58,7 @@ pub fn Saved.id(self) -> DayId { DayId { date: @day.date, serial: @serial } }
 //   Days.start           the source, and any that it drops as saved
 //   Days.start_over      those that it erases              as saved
 //
-// So the passing of time leaves a question good, but not a press on File.
+// The clock saves nothing, so a cycle that closes counts as a difference only for filing.
 pub data Seen { id: DayId, day: Day }
 
 pub fn Saved.seen(self) -> Seen {
